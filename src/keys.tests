@@ -1,0 +1,34 @@
+fn keys_rise<T: Sortable>(values: [T]) -> Bool {
+  for i in 1..values.size {
+    if values[i - 1].key() >= values[i].key() { return false }
+  }
+
+  true
+}
+
+test "floats run from minus infinity through both zeros to infinity, and then NaN" {
+  (infinity, most) = (F64.infinity(), F64.max_value())
+  expect keys_rise([-infinity, -most, -1.0, -5e-324, -0.0, 0.0, 5e-324, 1.0, most, infinity])
+  expect keys_rise([infinity, F64.nan()]) and keys_rise([infinity, -F64.nan()])
+  expect keys_rise([-F32.infinity(), F32(-1), -F32(0), F32(0), F32(1), F32.infinity(), F32.nan()])
+}
+
+test "a smaller float has a smaller key" (a: F64, b: F64, c: F32, d: F32) {
+  if a < b { expect a.key() < b.key() }
+  if c < d { expect c.key() < d.key() }
+}
+
+test "a key gives its float back" (a: F64, b: F32) {
+  expect F64.from_key(a.key()).bits() == a.bits()
+  expect F32.from_key(b.key()).bits() == b.bits()
+}
+
+test "signed integers keep their order, and come back" (a: Int, b: Int, c: i32, d: i32) {
+  expect (a < b) == (a.key() < b.key()) and Int.from_key(a.key()) == a
+  expect (c < d) == (c.key() < d.key()) and i32.from_key(c.key()) == c
+}
+
+test "unsigned integers keep their order, and come back" (a: u64, b: u64, c: u32, d: u32) {
+  expect (a < b) == (a.key() < b.key()) and u64.from_key(a.key()) == a
+  expect (c < d) == (c.key() < d.key()) and u32.from_key(c.key()) == c
+}
