@@ -1,0 +1,97 @@
+// The sort for values whose places couldn't be predicted. It's an introsort: quicksort, until too
+// many pivots have been bad, and then heapsort. It works in place, in n log n time at worst.
+import ./keys { Sortable }
+
+// A part of at most this many values is left to insertion sort.
+const short_part = 16
+
+pub fn sort<T: Sortable>(edit values: [T]) {
+  quicksort(edit values, 0, 2 * values.size.bit_width())
+}
+
+// No key in `values` is less than `floor`. Each level uses up one of `levels_left`, and takes
+// linear time in all, which is what bounds both the time and the stack.
+fn quicksort<T: Sortable>(edit values: [T], floor: u64, levels_left: Size) {
+  if values.size <= short_part { return insertion_sort(edit values) }
+  if levels_left == 0 { return heapsort(edit values) }
+
+  pivot = choose_pivot(values)
+  if pivot == floor {
+    // The pivot is the least key, so its copies are finished once they're at the front.
+    split = partition(edit values, key => key <= pivot)
+    quicksort(edit values[split..], floor, levels_left - 1)
+  } else {
+    split = partition(edit values, key => key < pivot)
+    quicksort(edit values[..split], floor, levels_left - 1)
+    quicksort(edit values[split..], pivot, levels_left - 1)
+  }
+}
+
+fn choose_pivot<T: Sortable>(values: [T]) -> u64 {
+  require values.size > short_part
+
+  if values.size < 128 { return median_of_three(values) }
+  third = values.size / 3
+  median(
+    median_of_three(values[..third]),
+    median_of_three(values[third..2 * third]),
+    median_of_three(values[2 * third..]),
+  )
+}
+
+fn median_of_three<T: Sortable>(values: [T]) -> u64 {
+  require values.size > 0
+
+  sixth = values.size / 6
+  median(values[sixth].key(), values[3 * sixth].key(), values[5 * sixth].key())
+}
+
+fn median(a: u64, b: u64, c: u64) -> u64 { max(min(a, b), min(max(a, b), c)) }
+
+// Moves the values that pass the test to the front, and returns how many there are. It swaps every
+// value, since a branch on the test would be mispredicted half of the time.
+fn partition<T: Sortable>(edit values: [T], goes_first: fn(u64) -> Bool) -> Size {
+  var split: Size = 0
+  for at in 0..values.size {
+    passes = goes_first(values[at].key())
+    values.swap(split, at)
+    split += Int(passes)
+  }
+
+  split
+}
+
+fn insertion_sort<T: Sortable>(edit values: [T]) {
+  for next in 1..values.size {
+    value = values[next]
+    var hole = next
+    while hole > 0 and values[hole - 1].key() > value.key() {
+      values[hole] = values[hole - 1]
+      hole -= 1
+    }
+
+    values[hole] = value
+  }
+}
+
+fn heapsort<T: Sortable>(edit values: [T]) {
+  for root in reverse 0..values.size / 2 { sift_down(edit values, root, values.size) }
+  for end in reverse 1..values.size {
+    values.swap(0, end)
+    sift_down(edit values, 0, end)
+  }
+}
+
+// Moves the value at `root` down the heap in `values[..end]`, until no child is larger.
+fn sift_down<T: Sortable>(edit values: [T], root: Size, end: Size) {
+  require root < end <= values.size
+
+  var parent = root
+  while 2 * parent + 1 < end {
+    var child = 2 * parent + 1
+    if child + 1 < end { child += Int(values[child].key() < values[child + 1].key()) }
+    if values[parent].key() >= values[child].key() { return }
+    values.swap(parent, child)
+    parent = child
+  }
+}

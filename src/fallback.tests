@@ -1,0 +1,33 @@
+import random
+
+fn sorts_like_std(values: [Int], levels: Size) -> Bool {
+  var sorted = copy values
+  quicksort(edit sorted, 0, levels)
+  sorted == values.sorted()
+}
+
+test "it sorts any list, at whichever level heapsort takes over" (values: List<Int>) {
+  expect sorts_like_std(values, each(0, 1, 2, 64))
+}
+
+test "it sorts long lists, with few or many repeats" (seed: u32) {
+  var rng = random.new(seed)
+  spread = 1 << rng.below(20)
+  values = List.filled_by(rng.below(600), _ => Int.min_value() + rng.below(spread))
+  expect sorts_like_std(values, rng.below(12))
+}
+
+test "it sorts rising, falling and sawtooth lists" {
+  (step, period) = (each(1, -1), each(2, 7, 100, 1000))
+  var values = List.filled_by(1000, i => step * (i % period))
+  expected = values.sorted()
+  sort(edit values)
+  expect values == expected
+}
+
+test "it sorts infinities and NaN" {
+  var values = [F64.nan(), 1.0, F64.infinity(), -F64.infinity()].repeat(10)
+  sort(edit values)
+  expect values[..30] == [-F64.infinity(), 1.0, F64.infinity()].flat_map(x => List.filled(10, x))
+  expect values[30..].all(x => x.is_nan())
+}
