@@ -1,0 +1,45 @@
+import random
+
+// Sorts the values, checks the result, and returns the tally.
+fn finish(input: [Int]) -> Tally {
+  var values = copy input, finisher = Finisher.new(input.size), tally = Tally {}
+  finisher.sort(edit values, edit tally)
+  expect values == input.sorted() and tally.total() == input.size
+  tally
+}
+
+test "it sorts any bucket" (first: Int, rest: List<Int>) { _ = finish(rest + [first]) }
+
+test "insertion sort is right however far the keys have to move" (input: List<u64>) {
+  var keys = copy input
+  insertion_sort(edit keys)
+  expect keys == input.sorted()
+}
+
+test "evenly spread values are all placed by prediction, up to the largest bucket" {
+  var rng = random.new(1)
+  size = each(1, 2, 3, 4, 1000, max_capacity)
+  expect finish(List.filled_by(size, _ => rng.below(1 << 40))) == Tally { predicted: size }
+}
+
+test "an outlier squeezes the rest into one slot, which goes to the fallback" {
+  values = List.filled_by(100, i => -i) + [Int.max_value()]
+  expect finish(values) == Tally { predicted: 1, fallback: 100 }
+}
+
+test "a slot is only crowded above the limit" {
+  expect finish(List.filled_by(32, i => -i) + [Int.max_value()]) == Tally { predicted: 33 }
+  expect finish(List.filled_by(33, i => -i) + [Int.max_value()]).fallback == 33
+}
+
+test "repeated values aren't sorted again" {
+  expect finish([3, 1, 2].repeat(50) + [0]) == Tally { predicted: 1, repeated: 150 }
+  expect finish(List.filled(max_capacity, 7)) == Tally { repeated: max_capacity }
+}
+
+test "a finisher can be used again, on a smaller bucket" {
+  var finisher = Finisher.new(5), tally = Tally {}, first = [5, 4, 3, 2, 1], second = [9, -9, 0]
+  finisher.sort(edit first, edit tally)
+  finisher.sort(edit second, edit tally)
+  expect first == [1, 2, 3, 4, 5] and second == [-9, 0, 9] and tally.predicted == 8
+}
