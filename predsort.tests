@@ -6,7 +6,7 @@ fn is_sorted_form(actual: [F64], input: [F64]) -> Bool {
 }
 
 test "it sorts every shape" {
-  input = shapes.generate(each(Shape.all), each(0, 1, 100, 5000), 1)
+  input = shapes.generate(each(Shape.all), each(0, 1, 100, 33_000), 1)
   var values = copy input
   sort(edit values)
   expect is_sorted_form(values, input)

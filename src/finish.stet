@@ -12,7 +12,7 @@ pub const max_capacity = 1 << 15
 
 // A slot is predicted to hold one value. One that holds more than this goes to the
 // fallback, so insertion sort never moves a value farther.
-const crowd_limit = 32
+pub const crowd_limit = 32
 
 pub type Capacity = Int where 1 <= it <= max_capacity
 

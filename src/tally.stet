@@ -1,3 +1,5 @@
+import ./keys { Sortable }
+
 // Counts values by how they reached their final places. Each value is counted once.
 pub data Tally {
   // Sent near their places by prediction, and finished by insertion sort.
@@ -11,3 +13,12 @@ pub data Tally {
 }
 
 pub fn Tally.total(self) -> Int { @predicted + @repeated + @presorted + @fallback }
+
+// Counts values that were found to be in order.
+pub fn Tally.add_sorted<T: Sortable>(edit self, values: [T]) {
+  if values.size > 1 and values[0].key() == values[values.size - 1].key() {
+    @repeated += values.size
+  } else {
+    @presorted += values.size
+  }
+}
