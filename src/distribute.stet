@@ -11,6 +11,8 @@ import hint
 import ./keys { Sortable }
 import ./model { BucketLimit, Model, batch_size }
 
+const cache_line_bytes = 64
+
 pub type FragmentSize = Int where 1 <= it <= 1024 and it.is_power_of_two()
 
 // Block positions count whole blocks from the start of the array.
@@ -122,6 +124,7 @@ fn Distributor.arrange_blocks(
     while @buckets[source].next < @buckets[source].unmoved_end {
       @buckets[source].unmoved_end -= 1
       @carried.copy_from(values.chunk(@buckets[source].unmoved_end, size))
+      prefetch_block(values, @buckets[source].unmoved_end - 1, size)
       @deliver(edit values, model)
     }
   }
@@ -131,11 +134,17 @@ fn Distributor.arrange_blocks(
 fn Distributor.deliver(edit self, edit values: [T], model: Model) {
   loop {
     edit bucket = @buckets[model.bucket_of(@carried[0].key())]
-    edit place = values.chunk(bucket.next, @fragment_size)
     bucket.next += 1
+    prefetch_block(values, bucket.next, @fragment_size)
+    edit place = values.chunk(bucket.next - 1, @fragment_size)
     if bucket.next > bucket.unmoved_end { return place.copy_from(@carried) }
     exchange(edit place, edit @carried)
   }
+}
+
+// Blocks are visited in no order that the processor could guess.
+fn prefetch_block<T: Sortable>(values: [T], block: Int, size: FragmentSize) {
+  for at in 0..size by cache_line_bytes / T.bytes { values.prefetch(block * size + at) }
 }
 
 simd fn exchange<T: Sortable>(edit a: [T], edit b: [T]) {
