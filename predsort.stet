@@ -5,15 +5,29 @@ pub module
 import ./src/fallback
 import ./src/keys { Sortable }
 import ./src/plan { Plan }
+import ./src/report
 import ./src/sorter
+import ./src/tally
+
+pub type Report = report.Report
+pub type Prediction = report.Prediction
+pub type Tally = tally.Tally
 
 // In a smaller array, the scratch that prediction needs would be too large a part of the input.
 const min_bytes = 256 * 1024
 
 // Sorts F64, F32, Int, i32, u64 or u32 values in place, in rising order. -0.0 comes before 0.0, and
 // NaN comes last.
-pub fn sort<T: Sortable>(edit values: [T]) {
-  if keys.is_sorted(values) { return }
-  if values.size * T.bytes < min_bytes { return fallback.sort(edit values) }
-  _ = sorter.sort(edit values, Plan.for_array(values.size))
+pub fn sort<T: Sortable>(edit values: [T]) -> Report {
+  size = values.size
+  if keys.is_sorted(values) {
+    var counts = Tally {}
+    counts.add_sorted(values)
+    Report { size, tally: counts }
+  } else if size * T.bytes < min_bytes {
+    fallback.sort(edit values)
+    Report { size, tally: Tally { fallback: size } }
+  } else {
+    sorter.sort(edit values, Plan.for_array(size))
+  }
 }

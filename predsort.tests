@@ -1,13 +1,73 @@
+import random
 import ./bench/shapes { Shape }
+
+// Just large enough to be sorted by prediction, as an array of 8-byte values.
+const large = 32_768
 
 // Compares bits, so that -0.0 differs from 0.0 and a NaN equals itself.
 fn is_sorted_form(actual: [F64], input: [F64]) -> Bool {
   actual.map(x => x.ordered_bits()) == input.map(x => x.ordered_bits()).sorted()
 }
 
-test "it sorts every shape" {
-  input = shapes.generate(each(Shape.all), each(0, 1, 100, 33_000), 1)
+// Sorts the values, checks the result, and returns the report.
+fn checked_sort(input: [F64]) -> Report {
   var values = copy input
-  sort(edit values)
+  outcome = sort(edit values)
   expect is_sorted_form(values, input)
+  expect outcome.size == input.size and outcome.tally.total() == input.size
+  outcome
+}
+
+fn expect_sorts_like_std<T: Sortable + Ordered + Equal>(input: [T]) {
+  var values = copy input
+  expect sort(edit values).prediction is not none
+  expect values == input.sorted()
+}
+
+test "it sorts every shape" {
+  _ = checked_sort(shapes.generate(each(Shape.all), each(0, 1, 100, large, large + 77), 1))
+}
+
+test "it sorts any short list of floats" (input: List<F64>) { _ = checked_sort(input) }
+
+test "it sorts infinities and extreme outliers, whether the sample misses them or is full of them" {
+  (infinity, most) = (F64.infinity(), F64.max_value())
+  extremes = [F64.nan(), infinity, most, 5e-324, 0.0, -0.0, -5e-324, -most, -infinity]
+  _ = checked_sort(extremes.repeat(each(1, 40, 4000)) + shapes.generate(:timestamps, large, 1))
+}
+
+test "it sorts every type, over its whole range or a narrow one" {
+  var rng = random.new(1)
+  shift = each(0, 40, 58)
+  bits = List.filled_by(2 * large, _ => rng.next() >> shift) + [0, 1 << 63, u64.max_value()]
+  expect_sorts_like_std(bits)
+  expect_sorts_like_std(bits.map(n => Int.wrap(n -% 5)))
+  expect_sorts_like_std(bits.map(n => u32.wrap(n)))
+  expect_sorts_like_std(bits.map(n => i32.wrap(n -% 5)))
+  expect_sorts_like_std(bits.map(n => F32(i32.wrap(n -% 5)) / 3.0))
+}
+
+test "smooth data is predicted well, and hardly any of it falls back" {
+  shape = each(Shape.uniform, :normal, :lognormal, :two_peaks, :timestamps, :sawtooth)
+  outcome = checked_sort(shapes.generate(shape, 4 * large, 1))
+  expect outcome.prediction is some(model) and model.error < 0.15 and model.overfull_buckets == 0
+  expect outcome.tally.fallback < outcome.size / 20
+}
+
+test "no model is fitted to a short array, or to one that's in order" {
+  short = shapes.generate(:normal, large - 1, 1)
+  expect checked_sort(short) == Report { size: large - 1, tally: Tally { fallback: large - 1 } }
+  rising = shapes.generate(:normal, large, 1).sorted()
+  expect checked_sort(rising) == Report { size: large, tally: Tally { presorted: large } }
+  expect checked_sort([2.5, 2.5, 2.5]) == Report { size: 3, tally: Tally { repeated: 3 } }
+}
+
+test "a report prints on one line" {
+  counts = Tally { predicted: 4, repeated: 3, presorted: 2, fallback: 1 }
+  plain = "10 values: 4 predicted, 3 repeated, 2 presorted, 1 by the fallback"
+  expect "{Report { size: 10, tally: counts }}" == plain
+
+  model = Prediction { sample_size: 8, segments: 5, buckets: 7, error: 0.125, overfull_buckets: 1 }
+  expect "{Report { size: 10, tally: counts, prediction: model }}"
+    == plain + "; 5 segments from a sample of 8, 7 buckets, 1 overfull, error 12.5%"
 }

@@ -34,7 +34,7 @@ fn compare(shape: Shape, size: Size) {
   // Each run gets new values, so that the processor can't learn their branches.
   for seed in 0..(2_000_000 / size).clamp(3, 200) {
     var actual = shapes.generate(shape, size, seed), expected = copy actual, other = copy actual
-    ours = ours.min_ignoring_nan(time(size, () => predsort.sort(edit actual)))
+    ours = ours.min_ignoring_nan(time(size, () => { _ = predsort.sort(edit actual) }))
     prelude = prelude.min_ignoring_nan(time(size, () => expected.sort()))
     vector = vector.min_ignoring_nan(time(size, () => numbers.sort_floats(edit other)))
     for at, value in actual {

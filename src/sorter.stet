@@ -7,6 +7,7 @@ import ./fit
 import ./keys { Sortable }
 import ./model { Model }
 import ./plan { Plan, samples_per_bucket }
+import ./report { Prediction, Report }
 import ./tally { Tally }
 
 // A bucket is overfull if it has over this many times what was predicted.
@@ -25,9 +26,17 @@ type Sorter<T: Sortable> {
 }
 
 // One round's buckets: where they ended up, and the share of the values predicted for each.
-data Split { bounds: List<Size>, shares: List<F64> }
+data Split {
+  bounds: List<Size>,
+  shares: List<F64>,
+  bucket_limit: Size,
+  sample_size: Size,
+  segments: Size,
+}
 
-pub fn sort<T: Sortable>(edit values: [T], plan: Plan) -> Tally {
+pub fn sort<T: Sortable>(edit values: [T], plan: Plan) -> Report {
+  require values.size > 0
+
   var sorter = Sorter<T> {
     plan,
     sample: List.filled(samples_per_bucket * plan.bucket_limit, 0),
@@ -37,7 +46,7 @@ pub fn sort<T: Sortable>(edit values: [T], plan: Plan) -> Tally {
 
   split = sorter.split(edit values)
   sorter.sort_buckets(edit values, split, max_rounds - 1)
-  sorter.tally
+  Report { size: values.size, tally: sorter.tally, prediction: split.prediction() }
 }
 
 fn Sorter.split(edit self, edit values: [T]) -> Split {
@@ -47,18 +56,23 @@ fn Sorter.split(edit self, edit values: [T]) -> Split {
   edit sample = @sample[..min(samples_per_bucket * bucket_limit, values.size)]
   fit.draw_sample(values, edit sample)
   model = Model.fit(sample, bucket_limit)
-  Split { bounds: @distributor.distribute(edit values, model), shares: model.shares }
+  Split {
+    bounds: @distributor.distribute(edit values, model),
+    bucket_limit,
+    sample_size: sample.size,
+    segments: model.segment_count,
+    shares: model.shares,
+  }
 }
 
 fn Sorter.sort_buckets(edit self, edit values: [T], split: Split, rounds_left: Size) {
-  (size, bucket_limit) = (values.size, @plan.buckets_for(values.size))
-  for at, share in split.shares {
+  for at in 0..split.shares.size {
     edit bucket = values[split.bounds[at]..split.bounds[at + 1]]
     if bucket.is_empty() { continue }
 
     if bucket.size > crowd_limit and keys.is_sorted(bucket) {
       @tally.add_sorted(bucket)
-    } else if is_overfull(F64(bucket.size) / F64(size), share, bucket_limit) {
+    } else if split.is_overfull(at) {
       @fall_back(edit bucket)
     } else if bucket.size <= @plan.capacity {
       @finisher.sort(edit bucket, edit @tally)
@@ -71,13 +85,34 @@ fn Sorter.sort_buckets(edit self, edit values: [T], split: Split, rounds_left: S
   }
 }
 
-// Compares shares of a round's values. A bucket that was predicted to be nearly empty, as those for
-// outliers are, is judged as an average one, since a few strays cost nothing.
-fn is_overfull(actual: F64, predicted: F64, bucket_limit: Int) -> Bool {
-  actual > overfull_factor * predicted.max_ignoring_nan(1.0 / F64(bucket_limit))
-}
-
 fn Sorter.fall_back(edit self, edit bucket: [T]) {
   fallback.sort(edit bucket)
   @tally.fallback += bucket.size
+}
+
+fn Split.actual_share(self, bucket: Size) -> F64 {
+  F64(@bounds[bucket + 1] - @bounds[bucket]) / F64(@bounds[@bounds.size - 1])
+}
+
+// A bucket that was predicted to be nearly empty, as those for outliers are, is judged as an
+// average one, since a few strays cost nothing.
+fn Split.is_overfull(self, bucket: Size) -> Bool {
+  predicted = @shares[bucket].max_ignoring_nan(1.0 / F64(@bucket_limit))
+  @actual_share(bucket) > overfull_factor * predicted
+}
+
+fn Split.prediction(self) -> Prediction {
+  var error = 0.0, overfull_buckets: Size = 0
+  for bucket, predicted in @shares {
+    error += (@actual_share(bucket) - predicted).max_ignoring_nan(0.0)
+    if @is_overfull(bucket) { overfull_buckets += 1 }
+  }
+
+  Prediction {
+    sample_size: @sample_size,
+    segments: @segments,
+    buckets: @shares.size,
+    error,
+    overfull_buckets,
+  }
 }

@@ -5,13 +5,13 @@ import ../bench/shapes { Shape }
 const tiny = Plan { capacity: 40, bucket_limit: 16, fragment_size: 4 }
 const small = Plan { capacity: 500, bucket_limit: 64, fragment_size: 8 }
 
-// Sorts the values, checks the result, and returns the tally.
-fn checked_sort<T: Sortable>(input: [T], plan: Plan) -> Tally {
+// Sorts the values, checks the result, and returns the report.
+fn checked_sort<T: Sortable>(input: [T], plan: Plan) -> Report {
   var values = copy input
-  tally = sort(edit values, plan)
+  report = sort(edit values, plan)
   expect values.map(value => value.key()) == input.map(value => value.key()).sorted()
-  expect tally.total() == input.size
-  tally
+  expect report.size == input.size and report.tally.total() == input.size
+  report
 }
 
 // Returns distinct values in which all that the first round samples are small, and the rest are
@@ -47,27 +47,48 @@ test "it sorts every shape over several rounds" {
 }
 
 test "buckets that are too large for the cache are predicted again" {
-  expect checked_sort(shapes.generate(:timestamps, 5000, 1), tiny) == Tally { predicted: 5000 }
+  expect checked_sort(shapes.generate(:timestamps, 5000, 1), tiny).tally
+    == Tally { predicted: 5000 }
 }
 
 test "what's still too large after the last round goes to the fallback" {
   plan = Plan { capacity: 10, bucket_limit: 4, fragment_size: 4 }
-  expect checked_sort(shapes.generate(:timestamps, 5000, 1), plan).fallback > 4000
+  expect checked_sort(shapes.generate(:timestamps, 5000, 1), plan).tally.fallback > 4000
 }
 
 test "a bucket far fuller than predicted goes to the fallback" {
-  expect checked_sort(misleading(10_000, small), small).fallback == 10_000 - 8 * 59
+  report = checked_sort(misleading(10_000, small), small)
+  expect report.tally == Tally { predicted: 472, fallback: 9528 }
+  expect report.prediction is some(Prediction { sample_size: 472, overfull_buckets: 1, error, .. })
+    and error.is_near(0.9528, 1e-9)
 }
 
-test is_overfull {
-  0.5, 0.0625, 64  => false
-  0.51, 0.0625, 64 => true
-  0.125, 0.0, 64   => false
-  0.13, 0.0, 64    => true
+// A round of a hundred values, whose first bucket was predicted to get `share` of them.
+fn two_buckets(actual: Size, share: F64) -> Split {
+  Split {
+    bounds: [0, actual, 100],
+    shares: [share, 1.0 - share],
+    bucket_limit: 64,
+    sample_size: 16,
+    segments: 2,
+  }
+}
+
+test "overfull means over eight times the prediction, or the average if that's more" {
+  expect not two_buckets(50, 0.0625).is_overfull(0) and two_buckets(51, 0.0625).is_overfull(0)
+  expect not two_buckets(12, 0.0).is_overfull(0) and two_buckets(13, 0.0).is_overfull(0)
+}
+
+test "the error is the share of the values that are surplus to their buckets" {
+  expect two_buckets(25, 0.25).prediction().error == 0.0
+  expect two_buckets(50, 0.25).prediction().error == 0.25
+  expect two_buckets(100, 0.0).prediction()
+    == Prediction { sample_size: 16, segments: 2, buckets: 2, error: 1.0, overfull_buckets: 1 }
 }
 
 test "heavily repeated values aren't sorted again" {
-  expect checked_sort(shapes.generate(:few_values, 10_000, 1), small) == Tally { repeated: 10_000 }
+  expect checked_sort(shapes.generate(:few_values, 10_000, 1), small).tally
+    == Tally { repeated: 10_000 }
   values = shapes.generate(:missing_readings, 10_000, 1)
-  expect checked_sort(values, small).repeated == values.count(value => value == -9999.0)
+  expect checked_sort(values, small).tally.repeated == values.count(value => value == -9999.0)
 }
