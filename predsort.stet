@@ -13,9 +13,6 @@ pub type Report = report.Report
 pub type Prediction = report.Prediction
 pub type Tally = tally.Tally
 
-// In a smaller array, the scratch that prediction needs would be too large a part of the input.
-const min_bytes = 256 * 1024
-
 // Sorts F64, F32, Int, i32, u64 or u32 values in place, in rising order. -0.0 comes before 0.0, and
 // NaN comes last.
 pub fn sort<T: Sortable>(edit values: [T]) -> Report {
@@ -24,10 +21,10 @@ pub fn sort<T: Sortable>(edit values: [T]) -> Report {
     var counts = Tally {}
     counts.add_sorted(values)
     Report { size, tally: counts }
-  } else if size * T.bytes < min_bytes {
+  } else if Plan.for_array(size, T.bytes) is some(plan) {
+    sorter.sort(edit values, plan)
+  } else {
     fallback.sort(edit values)
     Report { size, tally: Tally { fallback: size } }
-  } else {
-    sorter.sort(edit values, Plan.for_array(size))
   }
 }

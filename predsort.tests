@@ -1,4 +1,5 @@
 import random
+import sim
 import ./bench/shapes { Shape }
 
 // Just large enough to be sorted by prediction, as an array of 8-byte values.
@@ -62,12 +63,21 @@ test "no model is fitted to a short array, or to one that's in order" {
   expect checked_sort([2.5, 2.5, 2.5]) == Report { size: 3, tally: Tally { repeated: 3 } }
 }
 
+// This counts what was freed too, which is why it's tried on sorts that take one round.
+test "a sort allocates no more than it reports, and a short one allocates nothing" {
+  var values = shapes.generate(each(Shape.uniform, :few_values), each(1000, large, 5 * large), 1)
+  var reported = 0
+  allocated = sim.bytes_allocated(() => { reported = sort(edit values).scratch_bytes })
+  expect reported / 2 <= allocated <= reported
+}
+
 test "a report prints on one line" {
   counts = Tally { predicted: 4, repeated: 3, presorted: 2, fallback: 1 }
   plain = "10 values: 4 predicted, 3 repeated, 2 presorted, 1 by the fallback"
   expect "{Report { size: 10, tally: counts }}" == plain
 
   model = Prediction { sample_size: 8, segments: 5, buckets: 7, error: 0.125, overfull_buckets: 1 }
-  expect "{Report { size: 10, tally: counts, prediction: model }}"
-    == plain + "; 5 segments from a sample of 8, 7 buckets, 1 overfull, error 12.5%"
+  expect "{Report { size: 10, tally: counts, prediction: model, scratch_bytes: 64 }}"
+    == plain
+      + "; 5 segments from a sample of 8, 7 buckets, 1 overfull, error 12.5%; 64 bytes of scratch"
 }

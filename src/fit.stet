@@ -39,6 +39,7 @@ fn cut_within(sample: [u64], tolerance: Size, limit: Int) -> List<Piece>? {
   require sample.size > 0, tolerance > 0
 
   var pieces = List<Piece>(), first = u64(0), used: Size = 0
+  pieces.reserve(limit)
   while pieces.size < limit {
     piece = if used == sample.size {
       Piece { first, last: u64.max_value(), samples: 0 }

@@ -2,8 +2,10 @@
 // order as the values. Everything else works on keys, so no rounding, overflow or NaN can reach the
 // model.
 
+pub type ValueBytes = Int where it == 4 or it == 8
+
 pub trait Sortable: Plain {
-  const bytes: Size
+  const bytes: ValueBytes
   key(self) -> u64 uses nothing
   from_key(key: u64) -> Self uses nothing
 }

@@ -8,7 +8,7 @@ import ./line { Line }
 
 pub const max_buckets = 2048
 
-const max_segments = 256
+pub const max_segments = 256
 
 // How many values `classify` takes at once.
 pub const batch_size = 64
@@ -36,6 +36,7 @@ pub fn Model.fit(sample: [u64], bucket_limit: BucketLimit) -> Model {
 
   var lasts = [u64.max_value(); max_segments], shares = List<F64>()
   var segments = [Segment { line: Line.across(0, 0, 1), first_bucket: 0 }; max_segments]
+  shares.reserve(bucket_limit)
   for at, piece in pieces {
     // There's no use in having more buckets than keys.
     wanted = spare_buckets * piece.samples / sample.size

@@ -7,6 +7,8 @@ pub data Report {
   tally: Tally,
   // None if no model was fitted, because the array was short or already in order.
   prediction: Prediction? = none,
+  // The most scratch memory that the sort could have held at once.
+  scratch_bytes: Size = 0,
 }
 
 // The first round's model, which covers the whole array, beside what really happened.
@@ -29,6 +31,6 @@ Report is Shown {
     counts
       + "; {model.segments} segments from a sample of {model.sample_size}, "
       + "{model.buckets} buckets, {model.overfull_buckets} overfull, "
-      + "error {(100.0 * model.error).to_fixed(1)}%"
+      + "error {(100.0 * model.error).to_fixed(1)}%; {@scratch_bytes} bytes of scratch"
   }
 }

@@ -6,16 +6,12 @@ import ./finish { Finisher, crowd_limit }
 import ./fit
 import ./keys { Sortable }
 import ./model { Model }
-import ./plan { Plan, samples_per_bucket }
+import ./plan { Plan, max_rounds, samples_per_bucket }
 import ./report { Prediction, Report }
 import ./tally { Tally }
 
 // A bucket is overfull if it has over this many times what was predicted.
 const overfull_factor = 8.0
-
-// Three rounds are enough for trillions of values. The limit keeps the time that prediction can
-// waste linear, whatever the input.
-const max_rounds = 3
 
 type Sorter<T: Sortable> {
   plan: Plan,
@@ -46,7 +42,12 @@ pub fn sort<T: Sortable>(edit values: [T], plan: Plan) -> Report {
 
   split = sorter.split(edit values)
   sorter.sort_buckets(edit values, split, max_rounds - 1)
-  Report { size: values.size, tally: sorter.tally, prediction: split.prediction() }
+  Report {
+    size: values.size,
+    tally: sorter.tally,
+    prediction: split.prediction(),
+    scratch_bytes: plan.scratch_bytes(T.bytes),
+  }
 }
 
 fn Sorter.split(edit self, edit values: [T]) -> Split {
