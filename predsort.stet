@@ -3,7 +3,7 @@
 pub module
 
 import ./src/fallback
-import ./src/keys { Sortable }
+import ./src/keys
 import ./src/plan { Plan }
 import ./src/report
 import ./src/sorter
@@ -12,6 +12,9 @@ import ./src/tally
 pub type Report = report.Report
 pub type Prediction = report.Prediction
 pub type Tally = tally.Tally
+
+// The types that `sort` takes, for a caller that is generic itself.
+pub trait Sortable = keys.Sortable
 
 // Sorts F64, F32, Int, i32, u64 or u32 values in place, in rising order. -0.0 comes before 0.0, and
 // NaN comes last.

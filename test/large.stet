@@ -1,0 +1,47 @@
+// Sorts arrays of a real size with the built package, and measures the memory that it takes.
+import predsort
+import random
+import unix { Process }
+import ../bench/shapes { Shape }
+
+// The 2 MiB of scratch, and as much again for code, the stack and the allocator's rounding.
+const memory_allowance = 4 << 20
+
+fn main() {
+  for shape in Shape.all {
+    var values = shapes.generate(shape, 10_000_000, 1)
+    sort_and_check(shape.name, edit values, value => value.ordered_bits())
+  }
+
+  // This is too many for one round's buckets to fit in the cache.
+  var rng = random.new(1), values = List.filled_by(100_000_000, _ => u32.wrap(rng.next()))
+  sort_and_check("two rounds", edit values, value => value)
+}
+
+fn sort_and_check<T: predsort.Sortable>(name: Str, edit values: [T], rank: fn(T) -> u64) {
+  (checksum_before, memory_before) = (checksum(values, rank), peak_memory())
+  report = predsort.sort(edit values)
+  growth = peak_memory() - memory_before
+  Console.print("{name}: {report}; peak memory grew by {growth}")
+
+  if not values.is_sorted_by(rank) { panic("the values are out of order") }
+  if checksum(values, rank) != checksum_before { panic("the values have changed") }
+  if report.tally.total() != values.size { panic("the report's counts don't add up") }
+  if growth > memory_allowance { panic("the sort took too much memory") }
+}
+
+// The same for any order of the values. Each is scrambled first, so that errors don't cancel out.
+fn checksum<T: Plain>(values: [T], rank: fn(T) -> u64) -> u64 {
+  var sum = u64(0)
+  for value in values {
+    mixed = (rank(value) ^ (rank(value) >> 31)) *% 0x9e37_79b9_7f4a_7c15
+    sum +%= (mixed ^ (mixed >> 29)) *% 0xbf58_476d_1ce4_e5b9
+  }
+
+  sum
+}
+
+fn peak_memory() -> Int {
+  :ok(_, _, bytes) = Process.resource_usage() else panic("the process's memory can't be read")
+  bytes
+}
