@@ -11,7 +11,10 @@ pub fn sort<T: Sortable>(edit values: [T]) {
 
 // No key in `values` is less than `floor`. Each level uses up one of `levels_left`, and takes
 // linear time in all, which is what bounds both the time and the stack.
+// allow(deep-input): it starts with two levels for each bit of the size.
 fn quicksort<T: Sortable>(edit values: [T], floor: u64, levels_left: Size) {
+  decreases levels_left
+
   if values.size <= short_part { return insertion_sort(edit values) }
   if levels_left == 0 { return heapsort(edit values) }
 

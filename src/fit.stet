@@ -23,6 +23,9 @@ pub fn draw_sample<T: Sortable>(values: [T], edit sample: [u64]) {
 // evenly.
 pub fn cut(sample: [u64], limit: Int) -> List<Piece> {
   require sample.size > 0, limit >= 3
+  claim result.size <= limit
+    and cover_all_keys(result)
+    and result.sum(piece => piece.samples) <= sample.size
 
   // A smaller tolerance would follow the sample's noise, which grows with its square root.
   var tolerance = max(sample.size.isqrt() / 5, 8)
@@ -37,10 +40,18 @@ pub fn cut(sample: [u64], limit: Int) -> List<Piece> {
 // outlier from stretching a line. Returns none if that takes more than `limit` pieces.
 fn cut_within(sample: [u64], tolerance: Size, limit: Int) -> List<Piece>? {
   require sample.size > 0, tolerance > 0
+  claim if result is some(pieces) {
+    pieces.size <= limit
+      and cover_all_keys(pieces)
+      and pieces.sum(piece => piece.samples) <= sample.size
+  }
 
   var pieces = List<Piece>(), first = u64(0), used: Size = 0
   pieces.reserve(limit)
   while pieces.size < limit {
+    invariant are_end_to_end(pieces) and pieces.sum(piece => piece.samples) == used <= sample.size
+    invariant first == if pieces.is_empty() { 0 } else { pieces[pieces.size - 1].last + 1 }
+
     piece = if used == sample.size {
       Piece { first, last: u64.max_value(), samples: 0 }
     } else if first < sample[0] {
@@ -63,6 +74,7 @@ fn cut_within(sample: [u64], tolerance: Size, limit: Int) -> List<Piece>? {
 // range.
 fn longest_piece(first: u64, rest: [u64], tolerance: Size) -> Piece {
   require rest.size > 0, first <= rest[0]
+  claim result.first == first and result.samples <= rest.size
 
   var used = copies(rest, first)
   if used >= tolerance { return Piece { first, last: first, samples: used } }
@@ -94,4 +106,14 @@ fn Piece.width(self) -> F64 { F64(@last - @first) + 1.0 }
 // Counts the copies of `key` at the start of `sample`.
 fn copies(sample: [u64], key: u64) -> Size {
   sample.find_where(other => other != key) else sample.size
+}
+
+pub spec fn cover_all_keys(pieces: [Piece]) -> Bool {
+  are_end_to_end(pieces) and pieces.size > 0 and pieces[pieces.size - 1].last == u64.max_value()
+}
+
+spec fn are_end_to_end(pieces: [Piece]) -> Bool {
+  every i, piece in pieces {
+    piece.first == if i == 0 { 0 } else { pieces[i - 1].last + 1 }
+  }
 }

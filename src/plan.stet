@@ -25,6 +25,11 @@ pub data Plan {
 // does the scratch, until each reaches what the cache can hold.
 // Returns none if the array is too small to be worth any.
 pub fn Plan.for_array(size: Size, value_bytes: ValueBytes) -> Plan? {
+  claim (result is none) == (size * value_bytes < 256 * 1024)
+  claim if result is some(plan) {
+    plan.scratch_bytes(value_bytes) <= min(size * value_bytes / 4, 2 * 1024 * 1024)
+  }
+
   if size * value_bytes < min_bytes { return none }
 
   root = size.isqrt()

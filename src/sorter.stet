@@ -66,7 +66,10 @@ fn Sorter.split(edit self, edit values: [T]) -> Split {
   }
 }
 
+// allow(deep-input): it goes no deeper than max_rounds.
 fn Sorter.sort_buckets(edit self, edit values: [T], split: Split, rounds_left: Size) {
+  decreases rounds_left
+
   for at in 0..split.shares.size {
     edit bucket = values[split.bounds[at]..split.bounds[at + 1]]
     if bucket.is_empty() { continue }
