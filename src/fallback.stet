@@ -6,6 +6,8 @@ import ./keys { Sortable }
 const short_part = 16
 
 pub fn sort<T: Sortable>(edit values: [T]) {
+  claim is_in_order(values) and is_permutation(values, old values)
+
   quicksort(edit values, 0, 2 * values.size.bit_width())
 }
 
@@ -14,6 +16,8 @@ pub fn sort<T: Sortable>(edit values: [T]) {
 // allow(deep-input): it starts with two levels for each bit of the size.
 fn quicksort<T: Sortable>(edit values: [T], floor: u64, levels_left: Size) {
   decreases levels_left
+  claim is_permutation(values, old values)
+  claim if (old values).all(value => value.key() >= floor) { is_in_order(values) }
 
   if values.size <= short_part { return insertion_sort(edit values) }
   if levels_left == 0 { return heapsort(edit values) }
@@ -54,8 +58,14 @@ fn median(a: u64, b: u64, c: u64) -> u64 { max(min(a, b), min(max(a, b), c)) }
 // Moves the values that pass the test to the front, and returns how many there are. It swaps every
 // value, since a branch on the test would be mispredicted half of the time.
 fn partition<T: Sortable>(edit values: [T], goes_first: fn(u64) -> Bool) -> Size {
+  claim result <= values.size and is_permutation(values, old values)
+  claim every i in 0..values.size { goes_first(values[i].key()) == (i < result) }
+
   var split: Size = 0
   for at in 0..values.size {
+    invariant split <= at and is_permutation(values, old values)
+    invariant every i in 0..at { goes_first(values[i].key()) == (i < split) }
+
     passes = goes_first(values[at].key())
     values.swap(split, at)
     split += Int(passes)
@@ -65,10 +75,21 @@ fn partition<T: Sortable>(edit values: [T], goes_first: fn(u64) -> Bool) -> Size
 }
 
 fn insertion_sort<T: Sortable>(edit values: [T]) {
+  claim is_in_order(values) and is_permutation(values, old values)
+
   for next in 1..values.size {
+    invariant is_in_order(values.first_items(next)) and is_permutation(values, old values)
+
     value = values[next]
     var hole = next
     while hole > 0 and values[hole - 1].key() > value.key() {
+      invariant 0 <= hole <= next and is_permutation(values.with_item_at(hole, value), old values)
+      invariant every j in 0..=next {
+        every i in 0..j { i == hole or j == hole or values[i].key() <= values[j].key() }
+      }
+
+      invariant every j in hole + 1..=next { value.key() < values[j].key() }
+
       values[hole] = values[hole - 1]
       hole -= 1
     }
@@ -78,8 +99,24 @@ fn insertion_sort<T: Sortable>(edit values: [T]) {
 }
 
 fn heapsort<T: Sortable>(edit values: [T]) {
-  for root in reverse 0..values.size / 2 { sift_down(edit values, root, values.size) }
+  claim is_in_order(values) and is_permutation(values, old values)
+
+  for root in reverse 0..values.size / 2 {
+    invariant is_heap(values, root, values.size) and is_permutation(values, old values)
+
+    sift_down(edit values, root, values.size)
+  }
+
   for end in reverse 1..values.size {
+    invariant is_heap(values, 0, end) and is_permutation(values, old values)
+    invariant every j in end..values.size {
+      every i in 0..j { values[i].key() <= values[j].key() }
+    }
+
+    prove every i in 0..=end { values[i].key() <= values[0].key() } by {
+      root_is_greatest(values, end + 1, i)
+    }
+
     values.swap(0, end)
     sift_down(edit values, 0, end)
   }
@@ -88,13 +125,60 @@ fn heapsort<T: Sortable>(edit values: [T]) {
 // Moves the value at `root` down the heap in `values[..end]`, until no child is larger.
 fn sift_down<T: Sortable>(edit values: [T], root: Size, end: Size) {
   require root < end <= values.size
+  claim is_permutation(values, old values)
+  claim every i in end..values.size { identical(values[i], old values[i]) }
+  claim every j in end..values.size {
+    if (every i in 0..end { (old values)[i].key() <= values[j].key() }) {
+      every i in 0..end { values[i].key() <= values[j].key() }
+    }
+  }
+
+  claim if is_heap(old values, root + 1, end) { is_heap(values, root, end) }
 
   var parent = root
   while 2 * parent + 1 < end {
+    invariant root <= parent < end and is_permutation(values, old values)
+    invariant every i in end..values.size { identical(values[i], old values[i]) }
+    invariant every j in end..values.size {
+      if (every i in 0..end { (old values)[i].key() <= values[j].key() }) {
+        every i in 0..end { values[i].key() <= values[j].key() }
+      }
+    }
+
+    invariant if is_heap(old values, root + 1, end) {
+      every i in 2 * root + 1..end {
+        if (i - 1) / 2 != parent {
+          values[i].key() <= values[(i - 1) / 2].key()
+        } else {
+          parent == root or values[i].key() <= values[(parent - 1) / 2].key()
+        }
+      }
+    }
+
     var child = 2 * parent + 1
     if child + 1 < end { child += Int(values[child].key() < values[child + 1].key()) }
     if values[parent].key() >= values[child].key() { return }
     values.swap(parent, child)
     parent = child
   }
+}
+
+pub spec fn is_in_order<T: Sortable>(values: [T]) -> Bool {
+  every j in 0..values.size {
+    every i in 0..j { values[i].key() <= values[j].key() }
+  }
+}
+
+// Whether no value from `root` on has a larger child before `end`.
+spec fn is_heap<T: Sortable>(values: [T], root: Int, end: Int) -> Bool {
+  0 <= root
+    and end <= values.size
+    and every i in 2 * root + 1..end { values[i].key() <= values[(i - 1) / 2].key() }
+}
+
+proof fn root_is_greatest<T: Sortable>(values: [T], end: Int, at: Int) {
+  require is_heap(values, 0, end), 0 <= at < end
+  claim values[at].key() <= values[0].key()
+
+  if at > 0 { root_is_greatest(values, end, (at - 1) / 2) }
 }
