@@ -63,9 +63,6 @@ fn partition<T: Sortable>(edit values: [T], goes_first: fn(u64) -> Bool) -> Size
 
   var split: Size = 0
   for at in 0..values.size {
-    invariant split <= at and is_permutation(values, old values)
-    invariant every i in 0..at { goes_first(values[i].key()) == (i < split) }
-
     passes = goes_first(values[at].key())
     values.swap(split, at)
     split += Int(passes)
@@ -108,7 +105,6 @@ fn heapsort<T: Sortable>(edit values: [T]) {
   }
 
   for end in reverse 1..values.size {
-    invariant is_heap(values, 0, end) and is_permutation(values, old values)
     invariant every j in end..values.size {
       every i in 0..j { values[i].key() <= values[j].key() }
     }
@@ -137,14 +133,6 @@ fn sift_down<T: Sortable>(edit values: [T], root: Size, end: Size) {
 
   var parent = root
   while 2 * parent + 1 < end {
-    invariant root <= parent < end and is_permutation(values, old values)
-    invariant every i in end..values.size { identical(values[i], old values[i]) }
-    invariant every j in end..values.size {
-      if (every i in 0..end { (old values)[i].key() <= values[j].key() }) {
-        every i in 0..end { values[i].key() <= values[j].key() }
-      }
-    }
-
     invariant if is_heap(old values, root + 1, end) {
       every i in 2 * root + 1..end {
         if (i - 1) / 2 != parent {

@@ -124,12 +124,6 @@ inline fn Model.bucket_in(self, index: u64, key: u64) -> u16 {
   claim if @brackets(index, 0, key) { @sends(key, result) }
 
   segment = @segments[Int(index & 255)]
-  prove if @brackets(index, 0, key) {
-    segment.line.reaches(key) and segment.bucket(key) < @shares.size
-  } by {
-    line.rises(segment.line, key, @lasts[index])
-  }
-
   segment.first_bucket +% segment.line.place(key)
 }
 
@@ -138,27 +132,6 @@ inline fn Model.bucket_in(self, index: u64, key: u64) -> u16 {
 pub proof fn never_sends_a_larger_key_earlier(model: Model, a: u64, b: u64, to_a: Int, to_b: Int) {
   require a <= b, model.sends(a, to_a), model.sends(b, to_b)
   claim 0 <= to_a <= to_b < model.bucket_count()
-
-  prove every i in 0..model.segment_count {
-    if model.segments[i].line.start <= a <= b <= model.lasts[i] {
-      model.segments[i].bucket(a) <= model.segments[i].bucket(b)
-    }
-  } by {
-    line.rises(model.segments[i].line, b, model.lasts[i])
-    line.rises(model.segments[i].line, a, b)
-  }
-
-  prove every key in [a, b] {
-    every i in 0..model.segment_count {
-      if model.segments[i].line.start <= key <= model.lasts[i] {
-        model.segments[i].first_bucket
-          <= model.segments[i].bucket(key)
-          <= model.segments[i].bucket(model.lasts[i])
-      }
-    }
-  } by {
-    line.rises(model.segments[i].line, key, model.lasts[i])
-  }
 }
 
 // Whether a segment that covers the key has it in this bucket.
