@@ -7,7 +7,6 @@
 //
 // The scheme is that of IPS4o (Axtmann and others, 2017) and LearnedSort 2.0 (Kristo and others,
 // 2021).
-import hint
 import ./keys { Sortable }
 import ./model { BucketLimit, Model, batch_size }
 
@@ -91,7 +90,6 @@ fn Distributor.collect(edit self, edit values: [T], model: Model) -> Size {
       fragments[cursor] = values[start + at]
       cursor += 1
       if cursor & (size - 1) == 0 {
-        hint.cold_path()
         cursor -= size
         values[written..written + size].copy_from(fragments[cursor..cursor + size])
         written += size

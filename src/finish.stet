@@ -1,6 +1,5 @@
 // Sorts a bucket that fits in the cache. One line from its least key to its greatest predicts a
 // slot for each value, a counting sort puts the slots in order, and insertion sort does the rest.
-import hint
 import cpu/simd512
 import ./fallback
 import ./keys { Sortable }
@@ -129,7 +128,6 @@ fn insertion_sort(edit keys: [u64]) {
     key = keys[next]
     keys[next - 3] = third
     if key < third {
-      hint.cold_path()
       var hole = next - 3
       while hole > 0 and keys[hole - 1] > key {
         keys[hole] = keys[hole - 1]
