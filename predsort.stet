@@ -17,12 +17,15 @@ pub type Tally = tally.Tally
 pub trait Sortable = keys.Sortable
 
 // Sorts F64, F32, Int, i32, u64 or u32 values in place, in rising order. -0.0 comes before 0.0, and
-// NaN comes last.
+// NaN comes last. It takes n log n time at worst, and at most 2 MiB of scratch.
 pub fn sort<T: Sortable>(edit values: [T]) -> Report {
+  tested claim keys.is_sorted(values)
+  tested claim result.size == values.size and result.tally.total() == values.size
+
   size = values.size
   if keys.is_sorted(values) {
     var counts = Tally {}
-    counts.add_sorted(values)
+    tally.count_sorted(edit counts, values)
     Report { size, tally: counts }
   } else if Plan.for_array(size, T.bytes) is some(plan) {
     sorter.sort(edit values, plan)

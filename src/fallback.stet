@@ -7,6 +7,7 @@ const short_part = 16
 
 pub fn sort<T: Sortable>(edit values: [T]) {
   claim is_in_order(values) and is_permutation(values, old values)
+  claim terminates
 
   quicksort(edit values, 0, 2 * values.size.bit_width())
 }

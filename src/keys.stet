@@ -4,6 +4,7 @@
 
 pub type ValueBytes = Int where it == 4 or it == 8
 
+// `from_key` must give back the whole value, since the last pass writes values from their keys.
 pub trait Sortable: Plain {
   const bytes: ValueBytes
   key(self) -> u64 uses nothing

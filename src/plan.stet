@@ -22,8 +22,7 @@ pub data Plan {
 }
 
 // The number of buckets and their size both grow with the square root of the array's size, and so
-// does the scratch, until each reaches what the cache can hold.
-// Returns none if the array is too small to be worth any.
+// does the scratch, until each reaches what the cache can hold. Returns none for a small array.
 pub fn Plan.for_array(size: Size, value_bytes: ValueBytes) -> Plan? {
   claim (result is none) == (size * value_bytes < 256 * 1024)
   claim if result is some(plan) {

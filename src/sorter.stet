@@ -8,7 +8,7 @@ import ./keys { Sortable }
 import ./model { Model }
 import ./plan { Plan, max_rounds, samples_per_bucket }
 import ./report { Prediction, Report }
-import ./tally { Tally }
+import ./tally { Tally, count_sorted }
 
 // A bucket is overfull if it has over this many times what was predicted.
 const overfull_factor = 8.0
@@ -75,7 +75,7 @@ fn Sorter.sort_buckets(edit self, edit values: [T], split: Split, rounds_left: S
     if bucket.is_empty() { continue }
 
     if bucket.size > crowd_limit and keys.is_sorted(bucket) {
-      @tally.add_sorted(bucket)
+      count_sorted(edit @tally, bucket)
     } else if split.is_overfull(at) {
       @fall_back(edit bucket)
     } else if bucket.size <= @plan.capacity {

@@ -14,11 +14,11 @@ pub data Tally {
 
 pub fn Tally.total(self) -> Int { @predicted + @repeated + @presorted + @fallback }
 
-// Counts values that were found to be in order.
-pub fn Tally.add_sorted<T: Sortable>(edit self, values: [T]) {
+// Counts values that were found to be in order. It isn't a method, since callers would see that.
+pub fn count_sorted<T: Sortable>(edit tally: Tally, values: [T]) {
   if values.size > 1 and values[0].key() == values[values.size - 1].key() {
-    @repeated += values.size
+    tally.repeated += values.size
   } else {
-    @presorted += values.size
+    tally.presorted += values.size
   }
 }
