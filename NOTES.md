@@ -13,6 +13,20 @@
 3. The model never sends a larger value to an earlier bucket.
 4. Bad predictions never make my sort slow: a bucket far fuller than predicted goes to a sort that
    takes n log n time at worst.
-5. Scratch is far smaller than my array.
+5. Scratch is far smaller than my array: at most a quarter of it, and at most 2 MiB.
 6. A heavily repeated value gets a place of its own, and isn't sorted again.
 7. The report tells the truth: it counts each value once, by how it reached its place.
+
+## Other rules
+- A bucket is overfull if it has over 8 times its predicted size, and over 8 times the average that
+  its round planned. If it's already in order, it's left alone, and still counts as overfull.
+- In a bucket that fits the cache, a slot with over 32 values goes to the fallback too, unless they're
+  all equal. So `tally.fallback` can be large when `overfull_buckets` is 0, as with tight clusters.
+- A bucket that's still too large for the cache after three rounds goes to the fallback.
+- A value is heavily repeated if the sample has 8 to 25 copies of it, depending on the sample's size,
+  or more if the model would otherwise have too many segments. One that the sample misses still counts
+  as repeated if over 32 copies have a bucket or a slot to themselves.
+- An array that's already in order counts as `presorted`, or as `repeated` if it has several values and
+  they're all equal.
+- All NaNs count as one value, as they do in Stet's `bits()`, so a NaN's sign and payload may change.
+- The sample's seed is fixed, so the same array always gets the same report.
