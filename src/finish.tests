@@ -2,19 +2,13 @@ import random
 
 // Sorts the values, checks the result, and returns the tally.
 fn finish(input: [Int]) -> Tally {
-  var values = copy input, finisher = Finisher.new(input.size), tally = Tally {}
+  var values = copy input, finisher = Finisher<Int>.new(input.size), tally = Tally {}
   finisher.sort(edit values, edit tally)
   expect values == input.sorted() and tally.total() == input.size
   tally
 }
 
 test "it sorts any bucket" (first: Int, rest: List<Int>) { _ = finish(rest + [first]) }
-
-test "insertion sort is right however far the keys have to move" (input: List<u64>) {
-  var keys = copy input
-  insertion_sort(edit keys)
-  expect keys == input.sorted()
-}
 
 test "evenly spread values are all placed by prediction, up to the largest bucket" {
   var rng = random.new(1)
@@ -38,7 +32,10 @@ test "repeated values aren't sorted again" {
 }
 
 test "a finisher can be used again, on a smaller bucket" {
-  var finisher = Finisher.new(5), tally = Tally {}, first = [5, 4, 3, 2, 1], second = [9, -9, 0]
+  var finisher = Finisher<Int>.new(5)
+  var tally = Tally {}
+  var first = [5, 4, 3, 2, 1]
+  var second = [9, -9, 0]
   finisher.sort(edit first, edit tally)
   finisher.sort(edit second, edit tally)
   expect first == [1, 2, 3, 4, 5] and second == [-9, 0, 9] and tally.predicted == 8

@@ -1,6 +1,12 @@
 // The types that can be sorted. Each value has a key, which is an unsigned integer in the same
 // order as the values. Everything else works on keys, so no rounding, overflow or NaN can reach the
 // model.
+import cpu/simd512
+
+pub const vector_bytes = 64
+
+// How many pairs of neighbors are compared at once.
+pub const window = 32
 
 pub type ValueBytes = Int where it == 4 or it == 8
 
@@ -9,18 +15,23 @@ pub trait Sortable: Plain {
   const bytes: ValueBytes
   key(self) -> u64 uses nothing
   from_key(key: u64) -> Self uses nothing
+
+  // A quicker comparison. It may miss that this key is the lesser, but mustn't wrongly say so.
+  is_below(self, other: Self) -> Bool uses nothing { @key() < other.key() }
 }
 
 pub F64 is Sortable {
   bytes = 8
   fn key(self) -> u64 { @ordered_bits() }
   fn from_key(key: u64) -> F64 { F64.from_ordered_bits(key) }
+  fn is_below(self, other: F64) -> Bool { self < other }
 }
 
 pub F32 is Sortable {
   bytes = 4
   fn key(self) -> u64 { @ordered_bits() }
   fn from_key(key: u64) -> F32 { F32.from_ordered_bits(u32.wrap(key)) }
+  fn is_below(self, other: F32) -> Bool { self < other }
 }
 
 // Flipping the sign bit puts the negative numbers first.
@@ -28,24 +39,54 @@ pub Int is Sortable {
   bytes = 8
   fn key(self) -> u64 { u64.wrap(self) ^ (1 << 63) }
   fn from_key(key: u64) -> Int { Int.wrap(key ^ (1 << 63)) }
+  fn is_below(self, other: Int) -> Bool { self < other }
 }
 
 pub i32 is Sortable {
   bytes = 4
   fn key(self) -> u64 { u32.wrap(self) ^ (1 << 31) }
   fn from_key(key: u64) -> i32 { i32.wrap(key ^ (1 << 31)) }
+  fn is_below(self, other: i32) -> Bool { self < other }
 }
 
 pub u64 is Sortable {
   bytes = 8
   fn key(self) -> u64 { self }
   fn from_key(key: u64) -> u64 { key }
+  fn is_below(self, other: u64) -> Bool { self < other }
 }
 
 pub u32 is Sortable {
   bytes = 4
   fn key(self) -> u64 { self }
   fn from_key(key: u64) -> u32 { u32.wrap(key) }
+  fn is_below(self, other: u32) -> Bool { self < other }
 }
 
-pub fn is_sorted<T: Sortable>(values: [T]) -> Bool { values.is_sorted_by(value => value.key()) }
+pub simd fn is_sorted<T: Sortable>(values: [T]) -> Bool {
+  simd512.enable()
+
+  var start: Size = 0
+  while start + window < values.size {
+    if not is_window_sorted(values[start..start + window + 1]) { return false }
+    start += window
+  }
+
+  values[start..].is_sorted_by(value => value.key())
+}
+
+pub inline fn is_window_sorted<T: Sortable>(values: [T]) -> Bool {
+  require values.size == window + 1
+
+  var rises = u32(0), falls = u32(0)
+  for k in 0..window {
+    rises |= if values[k].is_below(values[k + 1]) { u32(1) << k } else { 0 }
+  }
+
+  if rises == u32.max_value() { return true }
+  for k in 0..window {
+    falls |= if values[k].key() > values[k + 1].key() { u32(1) << k } else { 0 }
+  }
+
+  falls == 0
+}

@@ -32,3 +32,10 @@ test "unsigned integers keep their order, and come back" (a: u64, b: u64, c: u32
   expect (a < b) == (a.key() < b.key()) and u64.from_key(a.key()) == a
   expect (c < d) == (c.key() < d.key()) and u32.from_key(c.key()) == c
 }
+
+test "one pair that's out of order is noticed, wherever it is" {
+  (lesser, greater) = each((1.0, 2.0), (-0.0, 0.0), (F64.infinity(), F64.nan()))
+  split = each(1..100)
+  expect is_sorted(List.filled(split, lesser) + List.filled(100 - split, greater))
+  expect not is_sorted(List.filled(split, greater) + List.filled(100 - split, lesser))
+}

@@ -17,7 +17,7 @@ type Sorter<T: Sortable> {
   plan: Plan,
   sample: List<u64>,
   distributor: Distributor<T>,
-  finisher: Finisher,
+  finisher: Finisher<T>,
   tally: Tally = Tally {},
 }
 
