@@ -10,9 +10,12 @@ import ./tally { Tally }
 // Positions in a bucket are kept as u16s.
 pub const max_capacity = 1 << 15
 
-// A slot is predicted to hold one value. One that holds more than this goes to the
-// fallback, so insertion sort never moves a value farther.
+// A slot is predicted to hold one value. One that holds more than this is a crowd, which is sorted
+// by itself, so insertion sort never moves a value farther.
 pub const crowd_limit = 32
+
+// A crowd gets a line of its own, until it has had this many. Then it goes to the fallback.
+const max_lines = 3
 
 // How many slots' counts fill a vector.
 const slot_lanes = 32
@@ -22,38 +25,80 @@ const padding = crowd_limit + insertion.reach + insertion.stride
 
 pub type Capacity = Int where 1 <= it <= max_capacity
 
-pub type Finisher<T: Sortable> { placed: List<T>, slots: List<u16>, cursors: List<u16> }
+data Crowd { start: u16, end: u16 }
+
+pub type Finisher<T: Sortable> {
+  placed: List<T>,
+  slots: List<u16>,
+  cursors: List<u16>,
+  // A stack of the crowds that are yet to be sorted, under each line so far.
+  crowds: List<Crowd>,
+}
 
 pub fn Finisher.new(capacity: Capacity) -> Finisher<T> {
+  var crowds = List<Crowd>()
+  crowds.reserve_exact(max_lines * capacity / crowd_limit)
   Finisher {
     placed: List.filled(capacity + padding, T.from_key(0)),
     slots: List.filled(capacity, 0),
     cursors: List.filled(capacity + slot_lanes, 0),
+    crowds,
   }
 }
 
-pub fn Finisher.sort(edit self, edit values: [T], edit tally: Tally) {
+// allow(deep-input): it goes no deeper than max_lines.
+pub fn Finisher.sort(edit self, edit values: [T], edit tally: Tally, lines_left: Size = max_lines) {
   require 0 < values.size <= @slots.size
+  decreases lines_left
 
+  (low, high) = key_range(values)
+  if low == high and values.size > crowd_limit {
+    tally.repeated += values.size
+    return
+  }
+
+  if lines_left == 0 {
+    fallback.sort(edit values)
+    tally.fallback += values.size
+    return
+  }
+
+  outer_crowds = @crowds.size
+  @spread(edit values, low, high)
+
+  var unsorted = values.size
+  for _ in outer_crowds..@crowds.size {
+    crowd = @crowds.pop() else panic("each call takes only its own crowds")
+    insert(edit values[crowd.end..unsorted], edit tally)
+    @sort(edit values[crowd.start..crowd.end], edit tally, lines_left - 1)
+    unsorted = crowd.start
+  }
+
+  insert(edit values[..unsorted], edit tally)
+}
+
+fn insert<T: Sortable>(edit values: [T], edit tally: Tally) {
+  insertion.sort(edit values)
+  tally.predicted += values.size
+}
+
+// Puts the values in the order of their slots, and nearly in order within each. Notes the crowds.
+fn Finisher.spread(edit self, edit values: [T], low: u64, high: u64) {
   edit slots = @slots[..values.size]
   edit cursors = @cursors[..values.size.round_up(slot_lanes)]
 
-  (low, high) = key_range(values)
   predict(values, Line.across(low, high, values.size), edit slots)
   count_slots(slots, edit cursors)
   sweeps = sweeps_for(cursors)
   fullest = counts_to_starts(edit cursors)
   scatter(values, slots, edit cursors, edit @placed)
+  if fullest > crowd_limit { find_crowds(cursors, edit @crowds) }
 
   shift = sweeps * insertion.reach
   edit swept = @placed[..(values.size + shift).round_up(insertion.stride)]
   swept[values.size..].fill(T.from_key(high))
   for _ in 0..sweeps { insertion.sweep(edit swept, T.from_key(low)) }
   values.copy_from(swept[shift..shift + values.size])
-
-  crowded = if fullest > crowd_limit { sort_crowds(edit values, cursors, edit tally) } else { 0 }
-  insertion.sort(edit values)
-  tally.predicted += values.size - crowded
 }
 
 // Returns the least key and the greatest.
@@ -86,8 +131,8 @@ fn count_slots(slots: [u16], edit counts: [u16]) {
 simd fn sweeps_for(counts: [u16]) -> Size {
   simd512.enable()
 
-  for sweeps in 1..crowd_limit / insertion.reach {
-    reach = u16(sweeps * insertion.reach)
+  for sweeps in 0..crowd_limit / insertion.reach {
+    reach = u16(max(sweeps * insertion.reach, 1))
     var beyond = u16(0)
     for count in counts {
       beyond +%= if (count > reach) & (count <= crowd_limit) { 1 } else { 0 }
@@ -146,26 +191,17 @@ fn scatter<T: Sortable>(values: [T], slots: [u16], edit cursors: [u16], edit pla
   }
 }
 
-// Puts each slot that's too full for insertion sort in order, and returns how many values they
-// hold.
-fn sort_crowds<T: Sortable>(edit values: [T], ends: [u16], edit tally: Tally) -> Int {
-  var start = 0, crowded = 0
-  for end in ends {
-    if end - start > crowd_limit {
-      edit crowd = values[start..end]
-      (low, high) = key_range(crowd)
-      if low == high {
-        tally.repeated += crowd.size
-      } else {
-        fallback.sort(edit crowd)
-        tally.fallback += crowd.size
+fn find_crowds(ends: [u16], edit crowds: List<Crowd>) {
+  var start = u16(0)
+  for group in ends.chunks(crowd_limit / 2) {
+    group_end = group[group.size - 1]
+    if group_end - start > crowd_limit {
+      for end in group {
+        if end - start > crowd_limit { crowds.push(Crowd { start, end }) }
+        start = end
       }
-
-      crowded += crowd.size
     }
 
-    start = end
+    start = group_end
   }
-
-  crowded
 }

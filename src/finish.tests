@@ -16,14 +16,30 @@ test "evenly spread values are all placed by prediction, up to the largest bucke
   expect finish(List.filled_by(size, _ => rng.below(1 << 40))) == Tally { predicted: size }
 }
 
-test "an outlier squeezes the rest into one slot, which goes to the fallback" {
+test "an outlier squeezes the rest into one slot, which gets a line of its own" {
   values = List.filled_by(100, i => -i) + [Int.max_value()]
-  expect finish(values) == Tally { predicted: 1, fallback: 100 }
+  expect finish(values) == Tally { predicted: 101 }
+  expect finish(values + [1 << 40]) == Tally { predicted: 102 }
+}
+
+// Each of these squeezes all that's below it into one slot, so together they use up every line.
+const outliers: List<Int> = [1 << 20, 1 << 40, Int.max_value()]
+
+test "a slot that's still crowded under the last line goes to the fallback" {
+  expect finish(List.filled_by(100, i => -i) + outliers) == Tally { predicted: 3, fallback: 100 }
 }
 
 test "a slot is only crowded above the limit" {
-  expect finish(List.filled_by(32, i => -i) + [Int.max_value()]) == Tally { predicted: 33 }
-  expect finish(List.filled_by(33, i => -i) + [Int.max_value()]).fallback == 33
+  expect finish(List.filled_by(32, i => -i) + outliers) == Tally { predicted: 35 }
+  expect finish(List.filled_by(33, i => -i) + outliers).fallback == 33
+}
+
+test "it sorts clusters of any sizes, and clusters within them" (seed: u32) {
+  var rng = random.new(seed)
+  (outer, inner) = (rng.between(1, 40), rng.between(1, 6))
+  _ = finish(List.filled_by(rng.between(1, 1000), _ => {
+    (rng.below(outer) << 40) + (rng.below(inner) << 20) + rng.below(50)
+  }))
 }
 
 test "repeated values aren't sorted again" {

@@ -49,9 +49,9 @@ pub fn Plan.buckets_for(self, size: Size) -> BucketLimit {
 // The most scratch that a sort has at once, if every round uses all of its buckets. The stack's
 // call frames aren't counted, apart from the model's tables.
 pub fn Plan.scratch_bytes(self, value_bytes: ValueBytes) -> Size {
-  finisher = @capacity * (value_bytes + 2 + 2)                    // A value, a slot and a cursor.
+  finisher = @capacity * (value_bytes + 2 + 2 + 1)  // A value, a slot, a cursor and crowds.
   fragments = (@bucket_limit + 1) * @fragment_size * value_bytes  // One block is being carried.
-  distributor = @bucket_limit * (4 + 24)                          // A cursor and a Bucket.
+  distributor = @bucket_limit * (4 + 24)  // A cursor and a Bucket.
   sample = @bucket_limit * samples_per_bucket * 8
   model = @bucket_limit * (24 + 8) + max_segments * (8 + 24)  // A Piece, a share, and two tables.
   splits = max_rounds * (@bucket_limit + 1) * (8 + 8)         // A bound and a share.
