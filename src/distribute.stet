@@ -7,8 +7,9 @@
 //
 // The scheme is that of IPS4o (Axtmann and others, 2017) and LearnedSort 2.0 (Kristo and others,
 // 2021).
+import ./grid { batch_size }
 import ./keys { Sortable }
-import ./model { BucketLimit, Model, batch_size }
+import ./model { BucketLimit, Model }
 
 const cache_line_bytes = 64
 
@@ -74,18 +75,23 @@ fn Distributor.collect(edit self, edit values: [T], model: Model) -> Size {
   size = @fragment_size
   edit fragments = @fragments[..]
   edit cursors = @cursors[..]
+  guide = model.guide[..]
 
-  var written: Size = 0, batch = [u16(0); batch_size]
+  var written: Size = 0, batch = [u64(0); batch_size]
   for start in 0..values.size by batch_size {
     count = min(batch_size, values.size - start)
     if count == batch_size {
-      model.classify(values[start..start + batch_size], edit batch)
+      model.grid.find_cells(values[start..start + batch_size], edit batch)
     } else {
-      for at in 0..count { batch[at] = model.bucket_of(values[start + at].key()) }
+      for at in 0..count { batch[at] = model.grid.cell_of(values[start + at].key()) }
     }
 
     for at in 0..count {
-      bucket = batch[at]
+      var bucket = Int(guide[batch[at]])
+      if bucket >= cursors.size {
+        bucket = model.bucket_in(Int(batch[at]), values[start + at].key())
+      }
+
       var cursor = Int(cursors[bucket])
       fragments[cursor] = values[start + at]
       cursor += 1

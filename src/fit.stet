@@ -103,6 +103,8 @@ fn piece_before(first: u64, rest: [u64], used: Size) -> Piece {
 
 fn Piece.width(self) -> F64 { F64(@last - @first) + 1.0 }
 
+pub fn Piece.density(self) -> F64 { F64(@samples) / @width() }
+
 // Counts the copies of `key` at the start of `sample`.
 fn copies(sample: [u64], key: u64) -> Size {
   sample.find_where(other => other != key) else sample.size

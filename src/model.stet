@@ -1,168 +1,127 @@
 // A rising chain of straight segments, which sends each key to a bucket. A segment has whole
-// buckets, in proportion to its share of the sample, so that no bucket straddles a bend.
-import cpu/simd
-import cpu/simd512
-import ./fit
-import ./keys { Sortable }
-import ./line { Line }
+// buckets of even widths, in proportion to its share of the sample, so that no bucket straddles a
+// bend. The chain is worked out once, into each bucket's last key and a table of the grid's cells.
+import ./fit { Piece }
+import ./grid { Grid, Ruler }
+import ./line { Shift }
 
 pub const max_buckets = 2048
-
 pub const max_segments = 256
 
-// How many values `classify` takes at once.
-pub const batch_size = 64
+// A bucket needs up to 8 cells. The rest let several segments share one of the grid's rulers.
+pub const cells_per_bucket = 32
 
 pub type BucketLimit = Int where 4 <= it <= max_buckets
 
-data Segment { line: Line, first_bucket: u16 }
+// Its buckets end at multiples of `1 << shift` keys, so that few cells have more than one bucket.
+data Segment { piece: Piece, buckets: Size, shift: Shift, share: F64 }
 
 pub type Model {
-  // The greatest key of each segment. The unused ones are as great as can be, so no search passes
-  // them.
-  lasts: [u64; max_segments],
-  segments: [Segment; max_segments],
-  pub readonly segment_count: Size,
+  // The greatest key of each bucket.
+  pub readonly lasts: List<u64>,
   // For each bucket, the share of all values that it's predicted to get.
   pub readonly shares: List<F64>,
+  pub readonly segment_count: Size,
+  pub readonly grid: Grid,
+  // The first bucket in each cell, plus `max_buckets` if it isn't the only one.
+  pub readonly guide: List<u16>,
 }
-  claim 1 <= @segment_count <= max_segments and @shares.size <= max_buckets
-  claim every i in @segment_count - 1..max_segments { @lasts[i] == u64.max_value() }
-  claim is_rising_chain(@segments[..@segment_count], @lasts[..@segment_count], @shares.size)
 
 // Fits a model with at most `bucket_limit` buckets to a sorted sample.
 pub fn Model.fit(sample: [u64], bucket_limit: BucketLimit) -> Model {
   require sample.size > 0
-  claim result.bucket_count() <= bucket_limit
+  tested claim result.bucket_count() <= bucket_limit
 
   pieces = fit.cut(sample, min(max_segments, bucket_limit * 3 / 4))
-  spare_buckets = bucket_limit - pieces.size
+  segments = pieces.map(piece => Segment.new(piece, bucket_limit - pieces.size, sample.size))
 
-  var lasts = [u64.max_value(); max_segments], shares = List<F64>()
-  var segments = [Segment { line: Line.across(0, 0, 1), first_bucket: 0 }; max_segments]
-  shares.reserve(bucket_limit)
-  for at, piece in pieces {
-    invariant is_rising_chain(segments[..at], lasts[..at], shares.size)
-    invariant every i in 0..max_segments {
-      lasts[i] == if i < at { pieces[i].last } else { u64.max_value() }
+  var lasts = List<u64>(), shares = List<F64>()
+  lasts.reserve_exact(bucket_limit)
+  shares.reserve_exact(bucket_limit)
+  for at, segment in segments {
+    for bucket in 1..segment.buckets { lasts.push(segment.start_of(bucket) - 1) }
+    lasts.push(
+      if segments.get(at + 1) is some(next) { segment.bend(next) - 1 } else { u64.max_value() }
+    )
+    shares.grow_by(segment.buckets, segment.share / F64(segment.buckets))
+  }
+
+  cells = grid_for(segments, cells_per_bucket * bucket_limit)
+  Model { guide: guide_for(lasts, cells), lasts, shares, segment_count: pieces.size, grid: cells }
+}
+
+fn Segment.new(piece: Piece, spare_buckets: Size, sample_size: Size) -> Segment {
+  // There's no use in having more buckets than keys.
+  span = piece.last - piece.first
+  buckets = 1 + min(u64(spare_buckets * piece.samples / sample_size), span)
+  Segment {
+    piece,
+    buckets: Int(buckets),
+    shift: max((span / buckets).bit_width() - 3, 0),
+    share: F64(piece.samples) / F64(sample_size),
+  }
+}
+
+fn Segment.start_of(self, bucket: Size) -> u64 {
+  width = i128(@piece.last - @piece.first) + 1
+  ((@piece.first + u64(width * bucket / @buckets)) >> @shift) << @shift
+}
+
+// Returns the first key after the bend. It's rounded into the sparser segment, where it moves fewer
+// values.
+fn Segment.bend(self, next: Segment) -> u64 {
+  (key, step) = (next.piece.first, u64(1) << min(@shift, next.shift))
+  if next.piece.density() < @piece.density() { key.round_up(step) } else { key.round_down(step) }
+}
+
+// A repeated key gets a ruler of its own, since one that was fine enough for it couldn't be shared.
+// If the grid drops that, the key is measured by the ruler before.
+fn grid_for(segments: [Segment], mark_limit: Size) -> Grid {
+  var stretches = List<Ruler>(), points = List<Ruler>()
+  stretches.reserve_exact(segments.size)
+  for segment in segments {
+    Segment { piece: Piece { first, last, .. }, shift, share, .. } = segment
+    ruler = Ruler {
+      first: first.saturating_sub(1 << shift),
+      last: last.saturating_add(1 << shift),
+      shift,
+      share,
     }
 
-    invariant (shares.size - at) * sample.size
-      <= spare_buckets * pieces[..at].sum(done => done.samples)
-
-    // There's no use in having more buckets than keys.
-    wanted = spare_buckets * piece.samples / sample.size
-    buckets = 1 + Int(min(u64(wanted), piece.last - piece.first))
-    lasts[at] = piece.last
-    segments[at] = Segment {
-      line: Line.across(piece.first, piece.last, buckets),
-      first_bucket: u16(shares.size),
+    if first < last {
+      stretches.push(ruler)
+    } else {
+      points.push(ruler)
+      if edit stretches.last() is some(before) { before.share += share }
     }
-
-    shares.grow_by(buckets, F64(piece.samples) / F64(sample.size) / F64(buckets))
   }
 
-  Model { lasts, segments, segment_count: pieces.size, shares }
+  Grid.new(stretches, points, mark_limit)
 }
 
-pub fn Model.bucket_count(self) -> Size { @shares.size }
-
-pub fn Model.bucket_of(self, key: u64) -> u16 {
-  claim @sends(key, result)
-
-  var index = u64(0), step = @first_step()
-  while step > 0 {
-    invariant is_step(step) and @brackets(index, step, key)
-
-    index = @search_step(index, step, key)
-    step /= 2
+fn guide_for(lasts: [u64], cells: Grid) -> List<u16> {
+  var guide = List<u16>()
+  guide.reserve_exact(Int(cells.cell_of(u64.max_value())) + 2)
+  for bucket, last in lasts {
+    cell = Int(cells.cell_of(last))
+    guide.grow_to(cell + 1, u16(bucket))
+    if last < u64.max_value() and cells.cell_of(last + 1) == cell { guide[cell] |= max_buckets }
   }
 
-  @bucket_in(index, key)
+  // This ends a search in the last cell.
+  guide.push(u16(lasts.size - 1))
+  guide
 }
 
-// Does what `bucket_of` does, for a batch. One search has to wait for each of its loads in turn, so
-// this takes each step for the whole batch at once.
-pub simd fn Model.classify<T: Sortable>(self, values: [T], edit buckets: [u16; batch_size]) {
-  require values.size == batch_size
-  claim every at in 0..batch_size { @sends(values[at].key(), buckets[at]) }
+pub fn Model.bucket_count(self) -> Size { @lasts.size }
 
-  simd512.enable()
-  simd.enable_gathers()
+pub inline fn Model.bucket_of(self, key: u64) -> Size { @bucket_in(Int(@grid.cell_of(key)), key) }
 
-  var keys = [u64(0); batch_size], indexes = [u64(0); batch_size], step = @first_step()
-  for at in 0..batch_size { keys[at] = values[at].key() }
-  while step > 0 {
-    invariant is_step(step)
-    invariant every at in 0..batch_size { @brackets(indexes[at], step, keys[at]) }
+// `cell` must be the key's cell.
+pub inline fn Model.bucket_in(self, cell: Size, key: u64) -> Size {
+  entry = Int(@guide[cell])
+  if entry < max_buckets { return entry }
 
-    for at in 0..batch_size { indexes[at] = @search_step(indexes[at], step, keys[at]) }
-    step /= 2
-  }
-
-  for at in 0..batch_size { buckets[at] = @bucket_in(indexes[at], keys[at]) }
-}
-
-// A binary search for a key's segment starts with half of the next power of two.
-inline fn Model.first_step(self) -> u64 {
-  claim is_step(result) and @segment_count <= max(2 * result, 1)
-
-  u64((1 << (@segment_count - 1).bit_width()) / 2)
-}
-
-// An index is as wide as a key so that both fit the same vector lanes, but it always fits a u8.
-// Here and below, a guard would keep the batch from being vectorized.
-inline fn Model.search_step(self, index: u64, step: u64, key: u64) -> u64 {
-  claim if step > 0 and is_step(step) and @brackets(index, step, key) {
-    @brackets(result, step / 2, key)
-  }
-
-  if key > @lasts[Int((index +% step -% 1) & 255)] { index +% step } else { index }
-}
-
-inline fn Model.bucket_in(self, index: u64, key: u64) -> u16 {
-  claim if @brackets(index, 0, key) { @sends(key, result) }
-
-  segment = @segments[Int(index & 255)]
-  segment.first_bucket +% segment.line.place(key)
-}
-
-// The model never sends a larger key to an earlier bucket, or any key to a bucket that it doesn't
-// have. Two equal keys are each no larger than the other, so they go to the same bucket.
-pub proof fn never_sends_a_larger_key_earlier(model: Model, a: u64, b: u64, to_a: Int, to_b: Int) {
-  require a <= b, model.sends(a, to_a), model.sends(b, to_b)
-  claim 0 <= to_a <= to_b < model.bucket_count()
-}
-
-// Whether a segment that covers the key has it in this bucket.
-pub spec fn Model.sends(self, key: u64, bucket: Int) -> Bool {
-  any i in 0..@segment_count {
-    @segments[i].line.start <= key <= @lasts[i] and bucket == @segments[i].bucket(key)
-  }
-}
-
-spec fn Segment.bucket(self, key: Int) -> Int { @first_bucket + @line.height(key) }
-
-// The segments follow on from key 0, and each one's keys and buckets come before those of all later
-// ones.
-spec fn is_rising_chain(segments: [Segment], lasts: [u64], buckets: Int) -> Bool {
-  segments.size == lasts.size and every i, segment in segments {
-    segment.line.start == (if i == 0 { 0 } else { lasts[i - 1] + 1 })
-      and segment.line.reaches(lasts[i])
-      and segment.bucket(lasts[i]) < buckets
-      and every j in i + 1..segments.size {
-        lasts[i] < segments[j].line.start and segment.bucket(lasts[i]) < segments[j].first_bucket
-      }
-  }
-}
-
-spec fn is_step(step: Int) -> Bool { step is 0 | 1 | 2 | 4 | 8 | 16 | 32 | 64 | 128 }
-
-// Whether the key's segment is among those that a search can still reach from `index`.
-spec fn Model.brackets(self, index: Int, step: Int, key: u64) -> Bool {
-  end = index + max(2 * step, 1)
-  0 <= index
-    and end <= max_segments
-    and key <= @lasts[end - 1]
-    and (index == 0 or @lasts[index - 1] < key)
+  first = entry - max_buckets
+  first + @lasts[first..@guide[cell + 1] % max_buckets].partition_point(last => last < key)
 }

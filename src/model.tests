@@ -1,14 +1,17 @@
 import random
 import ../bench/shapes { Shape }
+import ./keys { Sortable }
 
 fn sorted_keys(shape: Shape, size: Size, seed: Int) -> List<u64> {
   shapes.generate(shape, size, seed).map(value => value.key()).sorted()
 }
 
-// Tries the keys on both sides of every bend, as well as the given ones.
+// Tries the keys on both sides of every bucket's end, as well as the given ones.
 fn expect_rising(model: Model, given: [u64]) {
-  bends = model.lasts[..model.segment_count].flat_map(last => [last -% 1, last, last +% 1].list())
-  buckets = (bends + given).sorted().map(key => model.bucket_of(key))
+  ends = model.lasts.flat_map(last => [last -% 1, last, last +% 1].list())
+  tried = (ends + given).sorted()
+  buckets = tried.map(key => model.bucket_of(key))
+  expect buckets == tried.map(key => Size(model.lasts.partition_point(last => last < key)))
   expect buckets.is_sorted() and buckets[buckets.size - 1] < model.bucket_count()
 }
 
@@ -29,14 +32,15 @@ test "a larger key never goes to an earlier bucket, in any shape" {
   expect_rising(Model.fit(sorted_keys(shape, 1024, 1), 128), sorted_keys(shape, 1024, 2))
 }
 
-test "a batch gets the buckets that its keys would get singly, however deep the search" {
-  var rng = random.new(1), buckets = [u16(0); batch_size]
+test "a batch gets the cells that its keys would get singly, however many the segments" {
+  var rng = random.new(1), cells = [u64(0); grid.batch_size]
   distinct = each(1, 2, 3, 7, 8, 31, 127)
   model = Model.fit(List.filled_by(8 * distinct, i => u64(10 + i / 8 * 2)), 1024)
   expect model.segment_count == 2 * distinct + 1
-  batch = List.filled_by(batch_size - 1, _ => u64(rng.below(2 * distinct + 20))) + [u64.max_value()]
-  model.classify(batch, edit buckets)
-  expect buckets.list() == batch.map(key => model.bucket_of(key))
+  batch =
+    List.filled_by(grid.batch_size - 1, _ => u64(rng.below(2 * distinct + 20))) + [u64.max_value()]
+  model.grid.find_cells(batch, edit cells)
+  expect cells.list() == batch.map(key => model.grid.cell_of(key))
   expect_rising(model, batch)
 }
 

@@ -1,0 +1,97 @@
+// Divides the keys into cells, so that a table can give a key's bucket with no search. Finding a
+// cell takes only shifts and sums, which vectors do for many keys at once.
+import cpu/simd512
+import ./keys { Sortable }
+import ./line { Shift }
+
+// How many values `find_cells` takes at once.
+pub const batch_size = 64
+
+// Every ruler takes time for every value, so a grid only keeps those that measure the most.
+pub const max_rulers = 16
+const least_share = 0.01
+
+const lanes = keys.vector_bytes / 8
+
+// Marks off the keys from `first` to `last` in cells of `1 << shift` keys. It's predicted to
+// measure `share` of the values.
+pub data Ruler { first: u64, last: u64, shift: Shift, share: F64 } where first <= last
+
+// A key's cell is the number of marks that it has passed, on all of the rulers.
+pub type Grid { rulers: List<Ruler> }
+
+// `stretches` are in order, and are joined while they'd have at most `mark_limit` marks in all.
+// `points` are kept as they are.
+pub fn Grid.new(take stretches: List<Ruler>, points: [Ruler], mark_limit: Size) -> Grid {
+  var spare_marks = i128(mark_limit) - stretches.sum(ruler => ruler.marks())
+  while cheapest_join(stretches) is some((at, cost)) and cost <= spare_marks {
+    decreases stretches.size
+
+    stretches[at - 1] = stretches[at - 1].join(stretches[at])
+    stretches.remove(at)
+    spare_marks -= cost
+  }
+
+  var rulers = take stretches
+  rulers.extend(points)
+  rulers.retain(ruler => ruler.share >= least_share)
+  while rulers.size > max_rulers and rulers.find_min_by(ruler => ruler.share) is some(least) {
+    rulers.remove(least)
+  }
+
+  Grid { rulers }
+}
+
+// Returns the ruler that adds the fewest marks if it's joined to the one before, and how many.
+fn cheapest_join(rulers: [Ruler]) -> (Int, i128)? {
+  var best = 0, least_cost = i128.max_value()
+  for at in 1..rulers.size {
+    cost = rulers[at - 1].join(rulers[at]).marks() - rulers[at - 1].marks() - rulers[at].marks()
+    if cost < least_cost { (best, least_cost) = (at, cost) }
+  }
+
+  if best > 0 { (best, least_cost) } else { none }
+}
+
+fn Ruler.join(self, next: Ruler) -> Ruler {
+  Ruler {
+    first: @first,
+    last: next.last,
+    shift: min(@shift, next.shift),
+    share: @share + next.share,
+  }
+}
+
+fn Ruler.marks(self) -> i128 { @marks_passed(@last) }
+
+inline fn Ruler.marks_passed(self, key: u64) -> u64 { @reading(key) - @reading(0) }
+
+inline fn Ruler.reading(self, key: u64) -> u64 { min(max(key, @first), @last) >> @shift }
+
+pub inline fn Grid.cell_of(self, key: u64) -> u64 { @rulers.sum(ruler => ruler.marks_passed(key)) }
+
+// Does what `cell_of` does, for a batch. Readings may wrap as they're added up, but what's left
+// after taking off those for key 0 is exact.
+pub simd fn Grid.find_cells<T: Sortable>(self, values: [T], edit cells: [u64; batch_size]) {
+  require values.size == batch_size
+
+  simd512.enable()
+
+  var origin = u64(0)
+  for ruler in @rulers { origin -%= ruler.reading(0) }
+
+  var rows = [[u64(0); lanes]; batch_size / lanes], sums = [[origin; lanes]; batch_size / lanes]
+  for row in 0..batch_size / lanes {
+    for k in 0..lanes { rows[row][k] = values[row * lanes + k].key() }
+  }
+
+  for ruler in @rulers {
+    for row in 0..batch_size / lanes {
+      for k in 0..lanes { sums[row][k] +%= ruler.reading(rows[row][k]) }
+    }
+  }
+
+  for row in 0..batch_size / lanes {
+    for k in 0..lanes { cells[row * lanes + k] = sums[row][k] }
+  }
+}
