@@ -21,25 +21,23 @@ const max_lines = 3
 const slot_lanes = 32
 
 // The room that sweeps need after a bucket's values.
-const padding = crowd_limit + insertion.reach + insertion.stride
+pub const padding = crowd_limit + insertion.reach + insertion.stride
 
 pub type Capacity = Int where 1 <= it <= max_capacity
 
 data Crowd { start: u16, end: u16 }
 
-pub type Finisher<T: Sortable> {
-  placed: List<T>,
+pub type Finisher {
   slots: List<u16>,
   cursors: List<u16>,
   // A stack of the crowds that are yet to be sorted, under each line so far.
   crowds: List<Crowd>,
 }
 
-pub fn Finisher.new(capacity: Capacity) -> Finisher<T> {
+pub fn Finisher.new(capacity: Capacity) -> Finisher {
   var crowds = List<Crowd>()
   crowds.reserve_exact(max_lines * capacity / crowd_limit)
   Finisher {
-    placed: List.filled(capacity + padding, T.from_key(0)),
     slots: List.filled(capacity, 0),
     cursors: List.filled(capacity + slot_lanes, 0),
     crowds,
@@ -47,8 +45,14 @@ pub fn Finisher.new(capacity: Capacity) -> Finisher<T> {
 }
 
 // allow(deep-input): it goes no deeper than max_lines.
-pub fn Finisher.sort(edit self, edit values: [T], edit tally: Tally, lines_left: Size = max_lines) {
-  require 0 < values.size <= @slots.size
+pub fn Finisher.sort<T: Sortable>(
+  edit self,
+  edit values: [T],
+  edit space: [T],
+  edit tally: Tally,
+  lines_left: Size = max_lines,
+) {
+  require 0 < values.size <= @slots.size, values.size + padding <= space.size
   decreases lines_left
 
   (low, high) = key_range(values)
@@ -64,13 +68,13 @@ pub fn Finisher.sort(edit self, edit values: [T], edit tally: Tally, lines_left:
   }
 
   outer_crowds = @crowds.size
-  @spread(edit values, low, high)
+  @spread(edit values, edit space, low, high)
 
   var unsorted = values.size
   for _ in outer_crowds..@crowds.size {
     crowd = @crowds.pop() else panic("each call takes only its own crowds")
     insert(edit values[crowd.end..unsorted], edit tally)
-    @sort(edit values[crowd.start..crowd.end], edit tally, lines_left - 1)
+    @sort(edit values[crowd.start..crowd.end], edit space, edit tally, lines_left - 1)
     unsorted = crowd.start
   }
 
@@ -83,7 +87,7 @@ fn insert<T: Sortable>(edit values: [T], edit tally: Tally) {
 }
 
 // Puts the values in the order of their slots, and nearly in order within each. Notes the crowds.
-fn Finisher.spread(edit self, edit values: [T], low: u64, high: u64) {
+fn Finisher.spread<T: Sortable>(edit self, edit values: [T], edit space: [T], low: u64, high: u64) {
   edit slots = @slots[..values.size]
   edit cursors = @cursors[..values.size.round_up(slot_lanes)]
 
@@ -91,11 +95,11 @@ fn Finisher.spread(edit self, edit values: [T], low: u64, high: u64) {
   count_slots(slots, edit cursors)
   sweeps = sweeps_for(cursors)
   fullest = counts_to_starts(edit cursors)
-  scatter(values, slots, edit cursors, edit @placed)
+  scatter(values, slots, edit cursors, edit space[..values.size])
   if fullest > crowd_limit { find_crowds(cursors, edit @crowds) }
 
   shift = sweeps * insertion.reach
-  edit swept = @placed[..(values.size + shift).round_up(insertion.stride)]
+  edit swept = space[..(values.size + shift).round_up(insertion.stride)]
   swept[values.size..].fill(T.from_key(high))
   for _ in 0..sweeps { insertion.sweep(edit swept, T.from_key(low)) }
   values.copy_from(swept[shift..shift + values.size])
@@ -179,12 +183,12 @@ inline fn add_earlier_lanes<distance>(edit sums: [u16; slot_lanes]) {
 
 // Leaves each cursor at the end of its slot.
 fn scatter<T: Sortable>(values: [T], slots: [u16], edit cursors: [u16], edit placed: [T]) {
-  require slots.size == values.size
+  require slots.size == values.size, placed.size == values.size, values.size <= max_capacity
 
   for at, slot in slots {
     position = cursors[slot]
     placed[position] = values[at]
-    cursors[slot] = position +% 1
+    cursors[slot] = position + 1
 
     // The next bucket follows this one in memory.
     values.prefetch(values.size + at)

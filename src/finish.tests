@@ -2,8 +2,9 @@ import random
 
 // Sorts the values, checks the result, and returns the tally.
 fn finish(input: [Int]) -> Tally {
-  var values = copy input, finisher = Finisher<Int>.new(input.size), tally = Tally {}
-  finisher.sort(edit values, edit tally)
+  var values = copy input, finisher = Finisher.new(input.size), tally = Tally {}
+  var space = List.filled(input.size + padding, 0)
+  finisher.sort(edit values, edit space, edit tally)
   expect values == input.sorted() and tally.total() == input.size
   tally
 }
@@ -48,11 +49,12 @@ test "repeated values aren't sorted again" {
 }
 
 test "a finisher can be used again, on a smaller bucket" {
-  var finisher = Finisher<Int>.new(5)
+  var finisher = Finisher.new(5)
   var tally = Tally {}
   var first = [5, 4, 3, 2, 1]
   var second = [9, -9, 0]
-  finisher.sort(edit first, edit tally)
-  finisher.sort(edit second, edit tally)
+  var space = List.filled(5 + padding, 0)
+  finisher.sort(edit first, edit space, edit tally)
+  finisher.sort(edit second, edit space, edit tally)
   expect first == [1, 2, 3, 4, 5] and second == [-9, 0, 9] and tally.predicted == 8
 }

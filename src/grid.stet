@@ -17,8 +17,9 @@ const lanes = keys.vector_bytes / 8
 // measure `share` of the values.
 pub data Ruler { first: u64, last: u64, shift: Shift, share: F64 } where first <= last
 
-// A key's cell is the number of marks that it has passed, on all of the rulers.
-pub type Grid { rulers: List<Ruler> }
+// A key's cell is the number of marks that it has passed, on all of the rulers. That's also the sum
+// of its readings and `origin`, modulo 2^64.
+pub type Grid { rulers: List<Ruler>, origin: u64 }
 
 // `stretches` are in order, and are joined while they'd have at most `mark_limit` marks in all.
 // `points` are kept as they are.
@@ -39,7 +40,9 @@ pub fn Grid.new(take stretches: List<Ruler>, points: [Ruler], mark_limit: Size) 
     rulers.remove(least)
   }
 
-  Grid { rulers }
+  var origin = u64(0)
+  for ruler in rulers { origin -%= ruler.reading(0) }
+  Grid { rulers, origin }
 }
 
 // Returns the ruler that adds the fewest marks if it's joined to the one before, and how many.
@@ -70,17 +73,18 @@ inline fn Ruler.reading(self, key: u64) -> u64 { min(max(key, @first), @last) >>
 
 pub inline fn Grid.cell_of(self, key: u64) -> u64 { @rulers.sum(ruler => ruler.marks_passed(key)) }
 
-// Does what `cell_of` does, for a batch. Readings may wrap as they're added up, but what's left
-// after taking off those for key 0 is exact.
-pub simd fn Grid.find_cells<T: Sortable>(self, values: [T], edit cells: [u64; batch_size]) {
-  require values.size == batch_size
+// Does what `cell_of` does for each value, in vectors if they make a whole batch.
+pub simd fn Grid.find_cells<T: Sortable>(self, values: [T], edit cells: [u64]) {
+  require cells.size == values.size
 
   simd512.enable()
 
-  var origin = u64(0)
-  for ruler in @rulers { origin -%= ruler.reading(0) }
+  if values.size != batch_size {
+    for at, value in values { cells[at] = @cell_of(value.key()) }
+    return
+  }
 
-  var rows = [[u64(0); lanes]; batch_size / lanes], sums = [[origin; lanes]; batch_size / lanes]
+  var rows = [[u64(0); lanes]; batch_size / lanes], sums = [[@origin; lanes]; batch_size / lanes]
   for row in 0..batch_size / lanes {
     for k in 0..lanes { rows[row][k] = values[row * lanes + k].key() }
   }

@@ -79,6 +79,7 @@ fn Segment.bend(self, next: Segment) -> u64 {
 fn grid_for(segments: [Segment], mark_limit: Size) -> Grid {
   var stretches = List<Ruler>(), points = List<Ruler>()
   stretches.reserve_exact(segments.size)
+  points.reserve_exact(segments.size)
   for segment in segments {
     Segment { piece: Piece { first, last, .. }, shift, share, .. } = segment
     ruler = Ruler {

@@ -1,8 +1,8 @@
 // Chooses the sizes of the buckets and of the scratch space for one sort.
-import ./distribute { FragmentSize }
+import ./blocks { BlockSize, max_block_size }
 import ./finish { Capacity, max_capacity }
 import ./keys { ValueBytes }
-import ./model { BucketLimit, max_buckets, max_segments }
+import ./model { BucketLimit, cells_per_bucket, max_buckets, max_segments }
 
 pub const samples_per_bucket = 8
 const min_buckets = 16
@@ -18,7 +18,6 @@ pub data Plan {
   // A bucket of at most this many values is finished in the cache. A larger one is split again.
   capacity: Capacity,
   bucket_limit: BucketLimit,
-  fragment_size: FragmentSize,
 }
 
 // The number of buckets and their size both grow with the square root of the array's size, and so
@@ -31,29 +30,40 @@ pub fn Plan.for_array(size: Size, value_bytes: ValueBytes) -> Plan? {
 
   if size * value_bytes < min_bytes { return none }
 
-  root = size.isqrt()
-  bucket_limit = (root / 3).clamp(min_buckets, max_buckets)
-  Plan {
-    capacity: (7 * root).clamp(1, max_capacity),
-    bucket_limit,
-    fragment_size: if bucket_limit < 128 { 16 } else if bucket_limit < 256 { 32 } else { 64 },
-  }
+  bucket_limit = (size.isqrt() / 6).clamp(48, 512)
+  Plan { capacity: (2 * size / bucket_limit).clamp(1, max_capacity), bucket_limit }
 }
 
 // How many buckets to split `size` values into. It aims well below the capacity, since predictions
 // are rough, and a smaller bucket is quicker to finish.
 pub fn Plan.buckets_for(self, size: Size) -> BucketLimit {
-  min(max(size / min(@capacity.ceil_div(3), 2048), min_buckets), @bucket_limit)
+  min(max(size / @capacity.ceil_div(3), min_buckets), @bucket_limit)
+}
+
+// How many values there's room for, in fragments or while a bucket is finished.
+pub fn Plan.space(self) -> Size { max(@capacity + finish.padding, @bucket_limit) }
+
+// Larger blocks are quicker to move, so a round's fragments are as large as there's room for.
+pub fn Plan.block_size(self, buckets: BucketLimit) -> BlockSize {
+  require buckets <= @bucket_limit
+
+  min(1 << ((@space() / buckets).bit_width() - 1), max_block_size)
 }
 
 // The most scratch that a sort has at once, if every round uses all of its buckets. The stack's
-// call frames aren't counted, apart from the model's tables.
+// call frames aren't counted.
 pub fn Plan.scratch_bytes(self, value_bytes: ValueBytes) -> Size {
-  finisher = @capacity * (value_bytes + 2 + 2 + 1)  // A value, a slot, a cursor and crowds.
-  fragments = (@bucket_limit + 1) * @fragment_size * value_bytes  // One block is being carried.
-  distributor = @bucket_limit * (4 + 24)  // A cursor and a Bucket.
-  sample = @bucket_limit * samples_per_bucket * 8
-  model = @bucket_limit * (24 + 8) + max_segments * (8 + 24)  // A Piece, a share, and two tables.
-  splits = max_rounds * (@bucket_limit + 1) * (8 + 8)         // A bound and a share.
-  finisher + fragments + distributor + sample + model + splits
+  // A value, a slot, a cursor and crowds.
+  finisher = @space() * (value_bytes + 2 + 2) + @capacity / 2
+  fragments = @bucket_limit * (4 + 8)                        // A cursor and a count.
+  splits = (max_rounds - 1) * (@bucket_limit + 1) * (8 + 8)  // A bound and a share.
+  finisher + fragments + round_bytes(@bucket_limit) + splits
+}
+
+fn round_bytes(buckets: BucketLimit) -> Size {
+  sample = samples_per_bucket * 8
+  segments = (24 + 48 + 2 * 32) * 3 / 4  // A Piece, a Segment and two Rulers, for 3 buckets in 4.
+  model = 8 + 8 + cells_per_bucket * 2   // A last key, a share and the guide.
+  distribution = 8 + 16                  // A bound and an Area.
+  (buckets + 1) * (sample + segments + model + distribution)
 }

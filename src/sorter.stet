@@ -1,6 +1,7 @@
 // Puts the parts together: fits a model, distributes the values, and decides what each bucket
 // needs.
-import ./distribute { Distributor }
+import ./distribute
+import ./fragments { Fragments }
 import ./fallback
 import ./finish { Finisher, crowd_limit }
 import ./fit
@@ -16,14 +17,14 @@ const overfull_factor = 8.0
 type Sorter<T: Sortable> {
   plan: Plan,
   sample: List<u64>,
-  distributor: Distributor<T>,
-  finisher: Finisher<T>,
+  fragments: Fragments<T>,
+  finisher: Finisher,
   tally: Tally = Tally {},
 }
 
 // One round's buckets: where they ended up, and the share of the values predicted for each.
 data Split {
-  bounds: List<Size>,
+  bounds: List<Int>,
   shares: List<F64>,
   bucket_limit: Size,
   sample_size: Size,
@@ -36,7 +37,7 @@ pub fn sort<T: Sortable>(edit values: [T], plan: Plan) -> Report {
   var sorter = Sorter<T> {
     plan,
     sample: List.filled(samples_per_bucket * plan.bucket_limit, 0),
-    distributor: Distributor.new(plan.bucket_limit, plan.fragment_size),
+    fragments: Fragments.new(plan.bucket_limit, plan.space()),
     finisher: Finisher.new(plan.capacity),
   }
 
@@ -58,7 +59,12 @@ fn Sorter.split(edit self, edit values: [T]) -> Split {
   fit.draw_sample(values, edit sample)
   model = Model.fit(sample, bucket_limit)
   Split {
-    bounds: @distributor.distribute(edit values, model),
+    bounds: distribute.distribute(
+      edit values,
+      model,
+      edit @fragments,
+      @plan.block_size(bucket_limit),
+    ),
     bucket_limit,
     sample_size: sample.size,
     segments: model.segment_count,
@@ -79,7 +85,7 @@ fn Sorter.sort_buckets(edit self, edit values: [T], split: Split, rounds_left: S
     } else if split.is_overfull(at) {
       @fall_back(edit bucket)
     } else if bucket.size <= @plan.capacity {
-      @finisher.sort(edit bucket, edit @tally)
+      @finisher.sort(edit bucket, edit @fragments.space, edit @tally)
     } else if rounds_left > 0 {
       inner = @split(edit bucket)
       @sort_buckets(edit bucket, inner, rounds_left - 1)

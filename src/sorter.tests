@@ -2,8 +2,8 @@ import random
 import ../bench/shapes { Shape }
 
 // A plan this small takes a short list through every round.
-const tiny = Plan { capacity: 40, bucket_limit: 16, fragment_size: 4 }
-const small = Plan { capacity: 500, bucket_limit: 64, fragment_size: 8 }
+const tiny = Plan { capacity: 40, bucket_limit: 16 }
+const small = Plan { capacity: 500, bucket_limit: 64 }
 
 // Sorts the values, checks the result, and returns the report.
 fn checked_sort<T: Sortable>(input: [T], plan: Plan) -> Report {
@@ -38,7 +38,7 @@ test "it sorts any floats, under any plan" (
 
   rng.shuffle(edit values)
   bucket_limit = 4 + rng.below(30)
-  plan = Plan { capacity: 1 + Int(capacity), bucket_limit, fragment_size: 1 << rng.below(5) }
+  plan = Plan { capacity: 1 + Int(capacity), bucket_limit }
   _ = checked_sort(values, plan)
 }
 
@@ -52,7 +52,7 @@ test "buckets that are too large for the cache are predicted again" {
 }
 
 test "what's still too large after the last round goes to the fallback" {
-  plan = Plan { capacity: 10, bucket_limit: 4, fragment_size: 4 }
+  plan = Plan { capacity: 10, bucket_limit: 4 }
   expect checked_sort(shapes.generate(:timestamps, 5000, 1), plan).tally.fallback > 4000
 }
 
