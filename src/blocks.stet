@@ -13,19 +13,56 @@ pub const max_block_size = 256
 
 pub type BlockSize = Int where 1 <= it <= max_block_size and it.is_power_of_two()
 
+pub data Span { start: Size, end: Size }
+
 // Where one bucket's blocks go. Those before `next` are in place, those from there up to
 // `unmoved_end` belong to any bucket, and the positions after that are empty.
-pub data Area { next: Size, unmoved_end: Size }
+data Area { next: Size, unmoved_end: Size }
 
-// Moves each block to its bucket's area. The areas are for the buckets from `first_bucket` on.
+// Moves as few blocks as it can, so that they fill the spans `to` instead of `from`. Each list is
+// in order, and they have equally many positions.
+pub fn relocate<T: Sortable>(edit values: [T], size: BlockSize, from: [Span], to: [Span]) {
+  var source: Size = 0, target: Size = 0
+  while next_only_in(from, to, source) is some(full) {
+    empty = next_only_in(to, from, target) else panic("there are more blocks than positions")
+    values.copy_items(full * size, empty * size, size)
+    (source, target) = (full + 1, empty + 1)
+  }
+}
+
+// Returns the first position from `start` on that's in one of `spans`, and in none of `others`.
+fn next_only_in(spans: [Span], others: [Span], start: Size) -> Size? {
+  for span in spans {
+    var position = max(start, span.start)
+    if position >= span.end { continue }
+    for other in others {
+      if other.start <= position < other.end { position = other.end }
+    }
+
+    if position < span.end { return position }
+  }
+
+  none
+}
+
+// Moves the `count` blocks at the start of the values to their buckets, whose bounds are given from
+// `first_bucket` on. A bucket's blocks go at its start, rounded down to a whole block, as do the
+// values. They then end within the bucket, and before the next bucket's blocks begin.
 pub simd fn arrange<T: Sortable>(
   edit values: [T],
   size: BlockSize,
-  edit areas: [Area],
+  count: Size,
   model: Model,
   first_bucket: Size,
+  bounds: [Int],
 ) {
   simd512.enable()
+
+  origin = bounds[0] / size
+  var areas = List.filled_by(bounds.size - 1, at => Area {
+    next: bounds[at] / size - origin,
+    unmoved_end: min(bounds[at + 1] / size - origin, count),
+  })
 
   for source in 0..areas.size {
     while areas[source].next < areas[source].unmoved_end {

@@ -6,35 +6,44 @@
 //
 // The scheme is that of IPS4o (Axtmann and others, 2017) and LearnedSort 2.0 (Kristo and others,
 // 2021).
-import ./blocks { Area, BlockSize }
+import parallel
+import ./blocks { BlockSize, Span }
 import ./fragments { Fragments }
 import ./keys { Sortable }
 import ./model { Model }
 
-// Returns the buckets' bounds: bucket b is then `values[result[b]..result[b + 1]]`.
+// Returns the buckets' bounds: bucket b is then `values[result[b]..result[b + 1]]`. Each
+// worker collects a stripe of the values.
 pub fn distribute<T: Sortable>(
   edit values: [T],
   model: Model,
-  edit fragments: Fragments<T>,
-  size: BlockSize,
+  edit workers: [Fragments<T>],
 ) -> List<Int> {
-  fragments.collect(edit values, model, size)
+  require workers.size > 0
+
+  size = workers[0].block_size(model)
+  stripe = max(values.size, 1).ceil_div(workers.size).round_up(size)
+  stripes = values.size.ceil_div(stripe)
+  for edit idle in workers[stripes..] { idle.collect(edit values[..0], model, size) }
+  parallel.each_index(
+    stripes,
+    at => workers[at].collect(edit values.chunk_up_to(at, stripe), model, size),
+  )
+
   var bounds = List.filled(model.bucket_count() + 1, 0)
   for bucket in 0..model.bucket_count() {
-    bounds[bucket + 1] =
-      bounds[bucket] + fragments.block_counts[bucket] * size + fragments.leftovers(bucket).size
+    bounds[bucket + 1] = bounds[bucket] + workers.sum(fragments => fragments.count(bucket))
   }
 
-  // A bucket's blocks go at its start, rounded down to a whole block. They then end within the
-  // bucket, and before the next bucket's blocks begin.
-  block_count = fragments.block_counts.sum(count => Int(count))
-  var areas = List.filled_by(model.bucket_count(), bucket => Area {
-    next: bounds[bucket] / size,
-    unmoved_end: min(bounds[bucket + 1] / size, block_count),
+  filled = List.filled_by(workers.size, at => {
+    start = at * stripe / size
+    Span { start, end: start + workers[at].block_counts.sum(count => Int(count)) }
   })
 
-  blocks.arrange(edit values, size, edit areas, model, 0)
-  fill_edges(edit values, bounds, fragments, size)
+  block_count = filled.sum(span => span.end - span.start)
+  blocks.relocate(edit values, size, filled, [Span { start: 0, end: block_count }])
+  blocks.arrange(edit values, size, block_count, model, 0, bounds)
+  fill_edges(edit values, bounds, workers, size)
   bounds
 }
 
@@ -43,17 +52,21 @@ pub fn distribute<T: Sortable>(
 fn fill_edges<T: Sortable>(
   edit values: [T],
   bounds: [Int],
-  fragments: Fragments<T>,
+  workers: [Fragments<T>],
   size: BlockSize,
 ) {
   for bucket in reverse 0..bounds.size - 1 {
-    leftovers = fragments.leftovers(bucket)
-    (start, end) = (bounds[bucket], bounds[bucket + 1] - leftovers.size)
-    if start < end {
-      overhang = start % size
-      values.copy_items(start - overhang, end - overhang, overhang)
+    start = bounds[bucket]
+    var end = bounds[bucket + 1]
+    for fragments in workers {
+      leftovers = fragments.leftovers(bucket)
+      values[end - leftovers.size..end].copy_from(leftovers)
+      end -= leftovers.size
     }
 
-    values[end..end + leftovers.size].copy_from(leftovers)
+    overhang = start % size
+    if start < end {
+      values.copy_items(start - overhang, end - overhang, overhang)
+    }
   }
 }

@@ -1,15 +1,17 @@
 import random
 import ../bench/shapes { Shape }
 import ./fit
+import ./team { team_size }
 
-fn expect_distributes<T: Sortable>(
-  edit fragments: Fragments<T>,
-  size: BlockSize,
-  input: [T],
-  model: Model,
-) {
+fn new_team<T: Sortable>(model: Model, size: BlockSize) -> List<Fragments<T>> {
+  fragments = Fragments<T>.new(model.bucket_count(), model.bucket_count() * size)
+  expect fragments.block_size(model) == size
+  List.filled(each(1, team_size), fragments)
+}
+
+fn expect_distributes<T: Sortable>(edit fragments: [Fragments<T>], input: [T], model: Model) {
   var values = copy input
-  bounds = distribute(edit values, model, edit fragments, size)
+  bounds = distribute(edit values, model, edit fragments)
   expect bounds.size == model.bucket_count() + 1 and bounds.is_sorted()
   expect bounds[0] == 0 and bounds[bounds.size - 1] == input.size
   for bucket in 0..model.bucket_count() {
@@ -26,27 +28,29 @@ fn even_model() -> Model { Model.fit(List.filled_by(800, i => u64(100 + i)), 10)
 // Three buckets' sizes take every remainder of a fragment, including none and less than a fragment.
 test "every way that buckets can meet blocks" {
   model = even_model()
-  var fragments = Fragments<u32>.new(10, 40), rng = random.new(1)
+  var fragments = new_team<u32>(model, 4), rng = random.new(1)
   for sizes in 0..1000 {
     var input = List.filled_by(sizes % 10, i => u32(110 + i))
     input += List.filled_by(sizes / 10 % 10, i => u32(450 + i))
     input += List.filled_by(sizes / 100, i => u32(880 + i))
     rng.shuffle(edit input)
-    expect_distributes(edit fragments, 4, input, model)
+    expect_distributes(edit fragments, input, model)
   }
 }
 
 test "buckets of any sizes, in any order" (runs: List<(u8, u8)>, seed: u8, shuffled: Bool) {
-  var rng = random.new(seed), fragments = Fragments<u32>.new(10, 320)
+  var rng = random.new(seed), fragments = new_team<u32>(even_model(), 1 << rng.below(6))
   var input =
     runs.flat_map(((from, size)) => List.filled_by(size % 50, i => u32(4 * Int(from) + i)))
   if shuffled { rng.shuffle(edit input) }
-  expect_distributes(edit fragments, 1 << rng.below(6), input, even_model())
+  expect_distributes(edit fragments, input, even_model())
 }
 
 test "every shape, with a model of its own" {
   input = shapes.generate(each(Shape.all), 3001, 1)
-  var sample = List.filled(256, u64(0)), fragments = Fragments<F64>.new(32, 512)
+  var sample = List.filled(256, u64(0))
   fit.draw_sample(input, edit sample)
-  expect_distributes(edit fragments, 16, input, Model.fit(sample, 32))
+  model = Model.fit(sample, 32)
+  var fragments = new_team<F64>(model, 16)
+  expect_distributes(edit fragments, input, model)
 }

@@ -29,6 +29,17 @@ pub fn Fragments.new(bucket_limit: BucketLimit, space: Size) -> Fragments<T> {
 // The values that are still in a bucket's fragment.
 pub fn Fragments.leftovers(self, bucket: Size) -> [T] { @space[bucket * @size..@cursors[bucket]] }
 
+pub fn Fragments.count(self, bucket: Size) -> Int {
+  @block_counts[bucket] * @size + @leftovers(bucket).size
+}
+
+// Larger blocks are quicker to move, so fragments are as large as there's room for.
+pub fn Fragments.block_size(self, model: Model) -> BlockSize {
+  require 0 < model.bucket_count() <= @space.size
+
+  min(1 << ((@space.size / model.bucket_count()).bit_width() - 1), blocks.max_block_size)
+}
+
 // Leaves the blocks at the start of `values`.
 pub simd fn Fragments.collect(edit self, edit values: [T], model: Model, size: BlockSize) {
   require model.bucket_count() <= @cursors.size, model.bucket_count() * size <= @space.size

@@ -2,7 +2,8 @@
 import ./blocks { BlockSize, max_block_size }
 import ./finish { Capacity, max_capacity }
 import ./keys { ValueBytes }
-import ./model { BucketLimit, cells_per_bucket, max_buckets, max_segments }
+import ./model { BucketLimit, cells_per_bucket }
+import ./team { Workers, team_size }
 
 pub const samples_per_bucket = 8
 const min_buckets = 16
@@ -15,10 +16,13 @@ pub const max_rounds = 3
 const min_bytes = 256 * 1024
 
 pub data Plan {
+  workers: Workers = 1,
   // A bucket of at most this many values is finished in the cache. A larger one is split again.
   capacity: Capacity,
+  // The most buckets in the first round, and in a later one.
   bucket_limit: BucketLimit,
-}
+  later_bucket_limit: BucketLimit,
+} where later_bucket_limit <= bucket_limit
 
 // The number of buckets and their size both grow with the square root of the array's size, and so
 // does the scratch, until each reaches what the cache can hold. Returns none for a small array.
@@ -30,34 +34,33 @@ pub fn Plan.for_array(size: Size, value_bytes: ValueBytes) -> Plan? {
 
   if size * value_bytes < min_bytes { return none }
 
-  bucket_limit = (size.isqrt() / 6).clamp(48, 512)
-  Plan { capacity: (2 * size / bucket_limit).clamp(1, max_capacity), bucket_limit }
+  bucket_limit = (size.isqrt() / 5).clamp(48, 640)
+  Plan {
+    workers: if size * value_bytes < 2 * min_bytes { 1 } else { team_size },
+    capacity: (3 * size / 2 / bucket_limit).clamp(1, max_capacity),
+    bucket_limit,
+    later_bucket_limit: max(bucket_limit / 8, 8),
+  }
 }
 
 // How many buckets to split `size` values into. It aims well below the capacity, since predictions
 // are rough, and a smaller bucket is quicker to finish.
 pub fn Plan.buckets_for(self, size: Size) -> BucketLimit {
-  min(max(size / @capacity.ceil_div(3), min_buckets), @bucket_limit)
+  min(max(size / @capacity.ceil_div(3), min_buckets), @later_bucket_limit)
 }
 
 // How many values there's room for, in fragments or while a bucket is finished.
 pub fn Plan.space(self) -> Size { max(@capacity + finish.padding, @bucket_limit) }
-
-// Larger blocks are quicker to move, so a round's fragments are as large as there's room for.
-pub fn Plan.block_size(self, buckets: BucketLimit) -> BlockSize {
-  require buckets <= @bucket_limit
-
-  min(1 << ((@space() / buckets).bit_width() - 1), max_block_size)
-}
 
 // The most scratch that a sort has at once, if every round uses all of its buckets. The stack's
 // call frames aren't counted.
 pub fn Plan.scratch_bytes(self, value_bytes: ValueBytes) -> Size {
   // A value, a slot, a cursor and crowds.
   finisher = @space() * (value_bytes + 2 + 2) + @capacity / 2
-  fragments = @bucket_limit * (4 + 8)                        // A cursor and a count.
-  splits = (max_rounds - 1) * (@bucket_limit + 1) * (8 + 8)  // A bound and a share.
-  finisher + fragments + round_bytes(@bucket_limit) + splits
+  fragments = @bucket_limit * (4 + 8)                              // A cursor and a count.
+  splits = (max_rounds - 2) * (@later_bucket_limit + 1) * (8 + 8)  // A bound and a share.
+  worker = finisher + fragments + round_bytes(@later_bucket_limit) + splits
+  round_bytes(@bucket_limit) + @workers * worker
 }
 
 fn round_bytes(buckets: BucketLimit) -> Size {

@@ -6,18 +6,18 @@ import ./fallback
 import ./finish { Finisher, crowd_limit }
 import ./fit
 import ./keys { Sortable }
-import ./model { Model }
+import ./model { BucketLimit, Model }
 import ./plan { Plan, max_rounds, samples_per_bucket }
 import ./report { Prediction, Report }
 import ./tally { Tally, count_sorted }
+import ./team { team_size }
 
 // A bucket is overfull if it has over this many times what was predicted.
 const overfull_factor = 8.0
 
-type Sorter<T: Sortable> {
-  plan: Plan,
-  sample: List<u64>,
-  fragments: Fragments<T>,
+// After the first round, each worker splits its own buckets, as a team of one.
+type Worker<T: Sortable> {
+  fragments: [Fragments<T>; 1],
   finisher: Finisher,
   tally: Tally = Tally {},
 }
@@ -34,37 +34,49 @@ data Split {
 pub fn sort<T: Sortable>(edit values: [T], plan: Plan) -> Report {
   require values.size > 0
 
-  var sorter = Sorter<T> {
-    plan,
-    sample: List.filled(samples_per_bucket * plan.bucket_limit, 0),
-    fragments: Fragments.new(plan.bucket_limit, plan.space()),
-    finisher: Finisher.new(plan.capacity),
+  var fragments =
+    List.filled_by(plan.workers, _ => Fragments<T>.new(plan.bucket_limit, plan.space()))
+  round = split(edit values, edit fragments, plan.bucket_limit)
+
+  var workers = List<Worker<T>>()
+  for one in take fragments {
+    workers.push(Worker { fragments: [one], finisher: Finisher.new(plan.capacity) })
   }
 
-  split = sorter.split(edit values)
-  sorter.sort_buckets(edit values, split, max_rounds - 1)
+  if plan.workers == 1 {
+    workers[0].sort_buckets(edit values, round, 0, round.shares.size, plan, max_rounds - 1)
+  } else {
+    firsts = List.filled_by(team_size + 1, at => team.first_bucket(round.bounds, at, team_size))
+    team.each_part(
+      edit workers,
+      edit values,
+      firsts.map(first => round.bounds[first]),
+      (at, edit worker, edit part) => {
+        worker.sort_buckets(edit part, round, firsts[at], firsts[at + 1], plan, max_rounds - 1)
+      },
+    )
+  }
+
   Report {
     size: values.size,
-    tally: sorter.tally,
-    prediction: split.prediction(),
+    tally: tally.sum(workers.map(worker => worker.tally)),
+    prediction: round.prediction(),
     scratch_bytes: plan.scratch_bytes(T.bytes),
   }
 }
 
-fn Sorter.split(edit self, edit values: [T]) -> Split {
-  require values.size > 0
+fn split<T: Sortable>(
+  edit values: [T],
+  edit fragments: [Fragments<T>],
+  bucket_limit: BucketLimit,
+) -> Split {
+  require values.size > 0, fragments.size > 0
 
-  bucket_limit = @plan.buckets_for(values.size)
-  edit sample = @sample[..min(samples_per_bucket * bucket_limit, values.size)]
+  var sample = List.filled(min(samples_per_bucket * bucket_limit, values.size), u64(0))
   fit.draw_sample(values, edit sample)
   model = Model.fit(sample, bucket_limit)
   Split {
-    bounds: distribute.distribute(
-      edit values,
-      model,
-      edit @fragments,
-      @plan.block_size(bucket_limit),
-    ),
+    bounds: distribute.distribute(edit values, model, edit fragments),
     bucket_limit,
     sample_size: sample.size,
     segments: model.segment_count,
@@ -72,30 +84,40 @@ fn Sorter.split(edit self, edit values: [T]) -> Split {
   }
 }
 
+// `values` are the buckets from `first` up to `end`.
 // allow(deep-input): it goes no deeper than max_rounds.
-fn Sorter.sort_buckets(edit self, edit values: [T], split: Split, rounds_left: Size) {
+fn Worker.sort_buckets(
+  edit self,
+  edit values: [T],
+  round: Split,
+  first: Size,
+  end: Size,
+  plan: Plan,
+  rounds_left: Size,
+) {
   decreases rounds_left
 
-  for at in 0..split.shares.size {
-    edit bucket = values[split.bounds[at]..split.bounds[at + 1]]
+  start = round.bounds[first]
+  for at in first..end {
+    edit bucket = values[round.bounds[at] - start..round.bounds[at + 1] - start]
     if bucket.is_empty() { continue }
 
     if bucket.size > crowd_limit and keys.is_sorted(bucket) {
       count_sorted(edit @tally, bucket)
-    } else if split.is_overfull(at) {
+    } else if round.is_overfull(at) {
       @fall_back(edit bucket)
-    } else if bucket.size <= @plan.capacity {
-      @finisher.sort(edit bucket, edit @fragments.space, edit @tally)
+    } else if bucket.size <= plan.capacity {
+      @finisher.sort(edit bucket, edit @fragments[0].space, edit @tally)
     } else if rounds_left > 0 {
-      inner = @split(edit bucket)
-      @sort_buckets(edit bucket, inner, rounds_left - 1)
+      inner = split(edit bucket, edit @fragments, plan.buckets_for(bucket.size))
+      @sort_buckets(edit bucket, inner, 0, inner.shares.size, plan, rounds_left - 1)
     } else {
       @fall_back(edit bucket)
     }
   }
 }
 
-fn Sorter.fall_back(edit self, edit bucket: [T]) {
+fn Worker.fall_back(edit self, edit bucket: [T]) {
   fallback.sort(edit bucket)
   @tally.fallback += bucket.size
 }

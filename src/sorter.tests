@@ -2,13 +2,13 @@ import random
 import ../bench/shapes { Shape }
 
 // A plan this small takes a short list through every round.
-const tiny = Plan { capacity: 40, bucket_limit: 16 }
-const small = Plan { capacity: 500, bucket_limit: 64 }
+const tiny = Plan { capacity: 40, bucket_limit: 16, later_bucket_limit: 16 }
+const small = Plan { capacity: 500, bucket_limit: 59, later_bucket_limit: 59 }
 
-// Sorts the values, checks the result, and returns the report.
+// Sorts the values, alone and as a team, checks the result, and returns the report.
 fn checked_sort<T: Sortable>(input: [T], plan: Plan) -> Report {
   var values = copy input
-  report = sort(edit values, plan)
+  report = sort(edit values, Plan { ..plan, workers: each(1, team_size) })
   expect values.map(value => value.key()) == input.map(value => value.key()).sorted()
   expect report.size == input.size and report.tally.total() == input.size
   report
@@ -17,7 +17,7 @@ fn checked_sort<T: Sortable>(input: [T], plan: Plan) -> Report {
 // Returns distinct values in which all that the first round samples are small, and the rest are
 // large.
 fn misleading(size: Size, plan: Plan) -> List<u64> {
-  var sampled = List.filled(samples_per_bucket * plan.buckets_for(size), u64(0))
+  var sampled = List.filled(samples_per_bucket * plan.bucket_limit, u64(0))
   fit.draw_sample(List.filled_by(size, at => u64(at)), edit sampled)
   var values = List.filled_by(size, at => u64(10 * size - at))
   for at in sampled { values[at] = at }
@@ -38,7 +38,7 @@ test "it sorts any floats, under any plan" (
 
   rng.shuffle(edit values)
   bucket_limit = 4 + rng.below(30)
-  plan = Plan { capacity: 1 + Int(capacity), bucket_limit }
+  plan = Plan { capacity: 1 + Int(capacity), bucket_limit, later_bucket_limit: bucket_limit }
   _ = checked_sort(values, plan)
 }
 
@@ -52,7 +52,7 @@ test "buckets that are too large for the cache are predicted again" {
 }
 
 test "what's still too large after the last round goes to the fallback" {
-  plan = Plan { capacity: 10, bucket_limit: 4 }
+  plan = Plan { capacity: 10, bucket_limit: 4, later_bucket_limit: 4 }
   expect checked_sort(shapes.generate(:timestamps, 5000, 1), plan).tally.fallback > 4000
 }
 

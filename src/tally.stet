@@ -22,3 +22,12 @@ pub fn count_sorted<T: Sortable>(edit tally: Tally, values: [T]) {
     tally.presorted += values.size
   }
 }
+
+pub fn sum(tallies: [Tally]) -> Tally {
+  Tally {
+    predicted: tallies.sum(tally => tally.predicted),
+    repeated: tallies.sum(tally => tally.repeated),
+    presorted: tallies.sum(tally => tally.presorted),
+    fallback: tallies.sum(tally => tally.fallback),
+  }
+}

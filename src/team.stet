@@ -1,0 +1,55 @@
+// Shares buckets out among workers, who may each run on a thread of their own.
+import parallel
+
+// This is fixed, so that an array's report and scratch are the same on any number of cores.
+pub const team_size = 4
+
+pub type Workers = Int where it == 1 or it == team_size
+
+// Returns the first bucket of a worker's part, so that each part has about as many values. Bucket b
+// runs from `bounds[b]` to `bounds[b + 1]`.
+pub fn first_bucket(bounds: [Int], worker: Size, workers: Size) -> Size {
+  require worker <= workers, bounds.size > 0
+
+  last = bounds.size - 1
+  if worker == workers { return last }
+  target = bounds[last] * worker / workers
+  after = bounds.partition_point(bound => bound < target)
+  if after > 0 and target - bounds[after - 1] < bounds[after] - target { after - 1 } else { after }
+}
+
+// Has each worker work on its own part of the values, which is from its bound to the next. Unlike
+// `parallel.parts`, this lets a worker keep its scratch between loops.
+pub inline fn each_part<W: Owned, T: Plain>(
+  edit workers: [W],
+  edit values: [T],
+  bounds: [Int],
+  work: pure fn(Size, edit W, edit [T]),
+) {
+  require workers.size == team_size, bounds.size == team_size + 1
+
+  both(edit workers, edit values, bounds[2], (half, edit pair, edit shared_part) => {
+    both(
+      edit pair,
+      edit shared_part,
+      bounds[2 * half + 1] - bounds[2 * half],
+      (side, edit one, edit part) => { work(2 * half + side, edit one[0], edit part) },
+    )
+  })
+}
+
+inline fn both<W: Owned, T: Plain>(
+  edit workers: [W],
+  edit values: [T],
+  middle: Int,
+  work: pure fn(Size, edit [W], edit [T]),
+) {
+  workers.edit_split(workers.size / 2, (edit first_workers, edit last_workers) => {
+    values.edit_split(middle, (edit before, edit after) => {
+      _ = parallel.both_complete(
+        () => work(0, edit first_workers, edit before),
+        () => work(1, edit last_workers, edit after),
+      )
+    })
+  })
+}
