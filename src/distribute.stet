@@ -8,9 +8,11 @@
 // 2021).
 import parallel
 import ./blocks { BlockSize, Span }
+import ./exchange { Region }
 import ./fragments { Fragments }
 import ./keys { Sortable }
 import ./model { Model }
+import ./team { team_size }
 
 // Returns the buckets' bounds: bucket b is then `values[result[b]..result[b + 1]]`. Each
 // worker collects a stripe of the values.
@@ -19,7 +21,7 @@ pub fn distribute<T: Sortable>(
   model: Model,
   edit workers: [Fragments<T>],
 ) -> List<Int> {
-  require workers.size > 0
+  require workers.size == 1 or workers.size == team_size
 
   size = workers[0].block_size(model)
   stripe = max(values.size, 1).ceil_div(workers.size).round_up(size)
@@ -35,16 +37,58 @@ pub fn distribute<T: Sortable>(
     bounds[bucket + 1] = bounds[bucket] + workers.sum(fragments => fragments.count(bucket))
   }
 
-  filled = List.filled_by(workers.size, at => {
-    start = at * stripe / size
-    Span { start, end: start + workers[at].block_counts.sum(count => Int(count)) }
-  })
+  if workers.size == 1 {
+    blocks.arrange(
+      edit values,
+      size,
+      count_blocks(workers, 0, model.bucket_count()),
+      model,
+      0,
+      bounds,
+    )
+  } else {
+    filled = List.filled_by(workers.size, at => {
+      start = at * stripe / size
+      Span { start, end: start + count_blocks(workers[at..at + 1], 0, model.bucket_count()) }
+    })
 
-  block_count = filled.sum(span => span.end - span.start)
-  blocks.relocate(edit values, size, filled, [Span { start: 0, end: block_count }])
-  blocks.arrange(edit values, size, block_count, model, 0, bounds)
+    arrange_as_team(edit values, size, filled, model, bounds, workers)
+  }
+
   fill_edges(edit values, bounds, workers, size)
   bounds
+}
+
+// Each worker is given a region of whole buckets, and arranges it once it has their blocks.
+fn arrange_as_team<T: Sortable>(
+  edit values: [T],
+  size: BlockSize,
+  filled: [Span],
+  model: Model,
+  bounds: [Int],
+  workers: [Fragments<T>],
+) {
+  firsts = team.divide(bounds)
+  regions = List.filled_by(team_size, at => {
+    start = bounds[firsts[at]] / size
+    end = start + count_blocks(workers, firsts[at], firsts[at + 1])
+    Region { first_key: model.first_key(firsts[at]), span: Span { start, end } }
+  })
+
+  spans = regions.map(region => region.span)
+  blocks.relocate(edit values, size, filled, spans)
+  exchange.exchange(edit values, size, regions)
+
+  starts = firsts.map(first => bounds[first].round_down(size))
+  parallel.parts(edit values, starts, (at, edit part) => {
+    own_bounds = bounds[firsts[at]..firsts[at + 1] + 1]
+    blocks.arrange(edit part, size, spans[at].end - spans[at].start, model, firsts[at], own_bounds)
+  })
+}
+
+// Counts the blocks of the buckets from `first` up to `end`.
+fn count_blocks<T: Sortable>(workers: [Fragments<T>], first: Size, end: Size) -> Size {
+  workers.sum(worker => worker.block_counts[first..end].sum(count => Int(count)))
 }
 
 // A bucket's first block may hang over its start, into the buckets before it. Going from last to

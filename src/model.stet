@@ -116,6 +116,10 @@ fn guide_for(lasts: [u64], cells: Grid) -> List<u16> {
 
 pub fn Model.bucket_count(self) -> Size { @lasts.size }
 
+pub fn Model.first_key(self, bucket: Size) -> u64 {
+  if bucket == 0 { 0 } else { @lasts[bucket - 1] + 1 }
+}
+
 pub inline fn Model.bucket_of(self, key: u64) -> Size { @bucket_in(Int(@grid.cell_of(key)), key) }
 
 // `cell` must be the key's cell.

@@ -1,5 +1,6 @@
 // Puts the parts together: fits a model, distributes the values, and decides what each bucket
 // needs.
+import parallel
 import ./distribute
 import ./fragments { Fragments }
 import ./fallback
@@ -35,7 +36,7 @@ pub fn sort<T: Sortable>(edit values: [T], plan: Plan) -> Report {
   require values.size > 0
 
   var fragments =
-    List.filled_by(plan.workers, _ => Fragments<T>.new(plan.bucket_limit, plan.space()))
+    parallel.filled_by(plan.workers, _ => Fragments<T>.new(plan.bucket_limit, plan.space()))
   round = split(edit values, edit fragments, plan.bucket_limit)
 
   var workers = List<Worker<T>>()
@@ -46,7 +47,7 @@ pub fn sort<T: Sortable>(edit values: [T], plan: Plan) -> Report {
   if plan.workers == 1 {
     workers[0].sort_buckets(edit values, round, 0, round.shares.size, plan, max_rounds - 1)
   } else {
-    firsts = List.filled_by(team_size + 1, at => team.first_bucket(round.bounds, at, team_size))
+    firsts = team.divide(round.bounds)
     team.each_part(
       edit workers,
       edit values,

@@ -6,14 +6,22 @@ pub const team_size = 4
 
 pub type Workers = Int where it == 1 or it == team_size
 
-// Returns the first bucket of a worker's part, so that each part has about as many values. Bucket b
-// runs from `bounds[b]` to `bounds[b + 1]`.
-pub fn first_bucket(bounds: [Int], worker: Size, workers: Size) -> Size {
-  require worker <= workers, bounds.size > 0
+// Returns the first bucket of each worker's part, and then the end of the last, so that each part
+// has about as many values. Bucket b runs from `bounds[b]` to `bounds[b + 1]`.
+pub fn divide(bounds: [Int]) -> List<Int> {
+  require bounds.size > 1
 
   last = bounds.size - 1
-  if worker == workers { return last }
-  target = bounds[last] * worker / workers
+  List.filled_by(team_size + 1, worker => {
+    if worker == team_size {
+      last
+    } else {
+      min(nearest(bounds, bounds[last] * worker / team_size), last - 1)
+    }
+  })
+}
+
+fn nearest(bounds: [Int], target: Int) -> Int {
   after = bounds.partition_point(bound => bound < target)
   if after > 0 and target - bounds[after - 1] < bounds[after] - target { after - 1 } else { after }
 }

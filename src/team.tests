@@ -1,7 +1,7 @@
 test "each part starts at the bound that's nearest to an even share" {
   bounds = [0, 20, 45, 60, 60, 80, 100, 100]
-  expect List.filled_by(5, worker => first_bucket(bounds, worker, 4)) == [0, 1, 2, 5, 7]
-  expect List.filled_by(5, worker => first_bucket([0, 100], worker, 4)) == [0, 0, 1, 1, 1]
+  expect divide(bounds) == [0, 1, 2, 5, 7]
+  expect divide([0, 100]) == [0, 0, 0, 0, 1]
 }
 
 test "each worker gets its own part, even an empty one" {
