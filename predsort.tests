@@ -2,8 +2,11 @@ import random
 import sim
 import ./bench/shapes { Shape }
 
-// Just large enough to be sorted by prediction, as an array of 8-byte values.
+// As arrays of 8-byte values, these are just large enough to be sorted by prediction, comfortably
+// so, and just large enough for a team.
+const least = 16_384
 const large = 32_768
+const least_for_team = 81_920
 
 // Compares bits, so that -0.0 differs from 0.0 and a NaN equals itself.
 fn is_sorted_form(actual: [F64], input: [F64]) -> Bool {
@@ -26,7 +29,9 @@ fn expect_sorts_like_std<T: Sortable + Ordered + Equal>(input: [T]) {
 }
 
 test "it sorts every shape" {
-  _ = checked_sort(shapes.generate(each(Shape.all), each(0, 1, 100, large, large + 77), 1))
+  _ = checked_sort(
+    shapes.generate(each(Shape.all), each(0, 1, 100, least, large, large + 77, least_for_team), 1)
+  )
 }
 
 test "it sorts any short list of floats" (input: List<F64>) { _ = checked_sort(input) }
@@ -56,8 +61,8 @@ test "smooth data is predicted well, and hardly any of it falls back" {
 }
 
 test "no model is fitted to a short array, or to one that's in order" {
-  short = shapes.generate(:normal, large - 1, 1)
-  expect checked_sort(short) == Report { size: large - 1, tally: Tally { fallback: large - 1 } }
+  short = shapes.generate(:normal, least - 1, 1)
+  expect checked_sort(short) == Report { size: least - 1, tally: Tally { fallback: least - 1 } }
   rising = shapes.generate(:normal, large, 1).sorted()
   expect checked_sort(rising) == Report { size: large, tally: Tally { presorted: large } }
   expect checked_sort([2.5, 2.5, 2.5]) == Report { size: 3, tally: Tally { repeated: 3 } }

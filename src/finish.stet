@@ -92,7 +92,7 @@ fn Finisher.spread<T: Sortable>(edit self, edit values: [T], edit space: [T], lo
   edit cursors = @cursors[..values.size.round_up(slot_lanes)]
 
   predict(values, Line.across(low, high, values.size), edit slots)
-  count_slots(slots, edit cursors)
+  count_slots(values, slots, edit cursors)
   sweeps = sweeps_for(cursors)
   fullest = counts_to_starts(edit cursors)
   scatter(values, slots, edit cursors, edit space[..values.size])
@@ -125,9 +125,17 @@ simd fn predict<T: Sortable>(values: [T], line: Line, edit slots: [u16]) {
   for at, value in values { slots[at] = line.place(value.key()) }
 }
 
-fn count_slots(slots: [u16], edit counts: [u16]) {
+// This loop leaves memory idle, so it also fetches the next bucket, which follows `values`.
+fn count_slots<T: Sortable>(values: [T], slots: [u16], edit counts: [u16]) {
   counts.fill(0)
-  for slot in slots { counts[slot] +%= 1 }
+  var start: Size = 0
+  while start + 8 <= slots.size {
+    values.prefetch(values.size + start)
+    for k in 0..8 { counts[slots[start + k]] +%= 1 }
+    start += 8
+  }
+
+  for slot in slots[start..] { counts[slot] +%= 1 }
 }
 
 // A sweep costs about as much as inserting the values of one slot in 512, so there's another while
@@ -189,9 +197,6 @@ fn scatter<T: Sortable>(values: [T], slots: [u16], edit cursors: [u16], edit pla
     position = cursors[slot]
     placed[position] = values[at]
     cursors[slot] = position + 1
-
-    // The next bucket follows this one in memory.
-    values.prefetch(values.size + at)
   }
 }
 

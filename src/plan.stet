@@ -1,6 +1,5 @@
 // Chooses the sizes of the buckets and of the scratch space for one sort.
-import ./blocks { BlockSize, max_block_size }
-import ./finish { Capacity, max_capacity }
+import ./finish { Capacity }
 import ./keys { ValueBytes }
 import ./model { BucketLimit, cells_per_bucket }
 import ./team { Workers, team_size }
@@ -8,12 +7,19 @@ import ./team { Workers, team_size }
 pub const samples_per_bucket = 8
 const min_buckets = 16
 
-// Three rounds are enough for trillions of values. The limit keeps the time that prediction can
-// waste linear, whatever the input.
+// Three rounds are enough for a hundred billion values. The limit keeps the time that prediction
+// can waste linear, whatever the input.
 pub const max_rounds = 3
 
 // In a smaller array, the scratch would be too large a part of the input.
-const min_bytes = 256 * 1024
+const min_bytes = 128 * 1024
+
+// A smaller array is sorted in about the time that it takes to wake other threads.
+const min_team_bytes = 640 * 1024
+
+// One core's cache holds this many fragments of 64 values, or a bucket of as many values in all.
+const widest_round = 432
+const largest_bucket = 64 * widest_round
 
 pub data Plan {
   workers: Workers = 1,
@@ -25,35 +31,45 @@ pub data Plan {
 } where later_bucket_limit <= bucket_limit
 
 // The number of buckets and their size both grow with the square root of the array's size, and so
-// does the scratch, until each reaches what the cache can hold. Returns none for a small array.
+// does the scratch. Where one round isn't enough, two share the work evenly, which takes less
+// scratch. Returns none for a small array.
 pub fn Plan.for_array(size: Size, value_bytes: ValueBytes) -> Plan? {
-  claim (result is none) == (size * value_bytes < 256 * 1024)
+  claim (result is none) == (size * value_bytes < 128 * 1024)
   claim if result is some(plan) {
     plan.scratch_bytes(value_bytes) <= min(size * value_bytes / 4, 2 * 1024 * 1024)
   }
 
-  if size * value_bytes < min_bytes { return none }
+  bytes = size * value_bytes
+  if bytes < min_bytes { return none }
+  if bytes < min_team_bytes {
+    return Plan { capacity: size / 20, bucket_limit: 32 + size / 4096, later_bucket_limit: 8 }
+  }
 
-  bucket_limit = (size.isqrt() / 5).clamp(48, 640)
+  is_one_round = size <= widest_round * largest_bucket * 7 / 8
+  root = size.isqrt()
+  buckets = min(if is_one_round { max(root / 6, 56) } else { max(root / 80, 128) }, widest_round)
   Plan {
-    workers: if size * value_bytes < 2 * min_bytes { 1 } else { team_size },
-    capacity: (3 * size / 2 / bucket_limit).clamp(1, max_capacity),
-    bucket_limit,
-    later_bucket_limit: max(bucket_limit / 8, 8),
+    workers: team_size,
+    capacity: min(
+      min(128 * buckets, largest_bucket),
+      size / if value_bytes == 8 { 31 } else { 46 },
+    ),
+    bucket_limit: buckets,
+    later_bucket_limit: if is_one_round { min(buckets / 8, 32) } else { 128 },
   }
 }
 
-// How many buckets to split `size` values into. It aims well below the capacity, since predictions
-// are rough, and a smaller bucket is quicker to finish.
+// How many buckets to split a bucket of `size` values into. It aims well below the capacity, since
+// predictions are rough, and a smaller bucket is quicker to finish.
 pub fn Plan.buckets_for(self, size: Size) -> BucketLimit {
   min(max(size / @capacity.ceil_div(3), min_buckets), @later_bucket_limit)
 }
 
-// How many values there's room for, in fragments or while a bucket is finished.
+// How many values a worker has room for, in fragments or while it finishes a bucket.
 pub fn Plan.space(self) -> Size { max(@capacity + finish.padding, @bucket_limit) }
 
-// The most scratch that a sort has at once, if every round uses all of its buckets. The stack's
-// call frames aren't counted.
+// The most scratch that a sort has at once, if every round uses all of its buckets. The threads'
+// stacks aren't counted.
 pub fn Plan.scratch_bytes(self, value_bytes: ValueBytes) -> Size {
   // A value, a slot, a cursor and crowds.
   finisher = @space() * (value_bytes + 2 + 2) + @capacity / 2

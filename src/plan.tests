@@ -1,5 +1,5 @@
 test "scratch is a small part of a large array" {
-  for (size, percent) in [(32_768, 25), (1_000_000, 6), (10_000_000, 2)] {
+  for (size, percent) in [(16_384, 25), (32_768, 25), (1_000_000, 15), (10_000_000, 2)] {
     plan = Plan.for_array(size, 8) else panic("the array is large enough")
     expect 100 * plan.scratch_bytes(8) <= percent * 8 * size
   }
@@ -12,6 +12,6 @@ test "scratch is at most a quarter of any array, and at most 2 MiB" (extra: Size
   expect plan.scratch_bytes(value_bytes) <= min(size * value_bytes / 4, 2 << 20)
 }
 
-test "an array under 256 KiB gets no plan" {
-  expect Plan.for_array(32_767, 8) is none and Plan.for_array(65_535, 4) is none
+test "an array under 128 KiB gets no plan" {
+  expect Plan.for_array(16_383, 8) is none and Plan.for_array(32_767, 4) is none
 }
