@@ -9,6 +9,10 @@ const cache_line_bytes = 64
 // Blocks are moved this many values at a time, in vectors.
 const row_size = 16
 
+// Where blocks are in place already, only the first value of each is fetched, this many blocks
+// ahead.
+pub const skip_lookahead = 12
+
 pub const max_block_size = 256
 
 pub type BlockSize = Int where 1 <= it <= max_block_size and it.is_power_of_two()
@@ -67,17 +71,30 @@ pub simd fn arrange<T: Sortable>(
   for source in 0..areas.size {
     while areas[source].next < areas[source].unmoved_end {
       from = areas[source].unmoved_end - 1
-      bucket = model.bucket_of(values[from * size].key())
-      edit target = areas[bucket - first_bucket]
-      to = target.next
-      target.next += 1
-      prefetch(values, target.next * size, size)
-      if to >= target.unmoved_end {
-        values.copy_items(from * size, to * size, size)
-        areas[source].unmoved_end -= 1
-        prefetch(values, (from - 2) * size, size)
-      } else if from != to {
-        swap_at(edit values, from, to, size)
+      var bucket = model.bucket_of(values[from * size].key())
+
+      // Each block that this one displaces takes its position, and is sent on in turn.
+      loop {
+        edit target = areas[bucket - first_bucket]
+        to = target.next
+        target.next += 1
+        if to == from { break }
+        if to >= target.unmoved_end {
+          prefetch(values, (to + 1) * size, size)
+          prefetch(values, (from - 2) * size, size)
+          values.copy_items(from * size, to * size, size)
+          areas[source].unmoved_end -= 1
+          break
+        }
+
+        displaced = model.bucket_of(values[to * size].key())
+        if displaced == bucket {
+          values.prefetch((to + skip_lookahead) * size)
+        } else {
+          prefetch(values, (to + 1) * size, size)
+          swap_at(edit values, from, to, size)
+          bucket = displaced
+        }
       }
     }
   }

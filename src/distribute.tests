@@ -54,3 +54,11 @@ test "every shape, with a model of its own" {
   var fragments = new_team<F64>(model, 16)
   expect_distributes(edit fragments, input, model)
 }
+
+test "values that are nearly in order, or nearly in reverse, with strays among them" (seed: u8) {
+  var rng = random.new(seed), fragments = new_team<u32>(even_model(), 1 << rng.below(8))
+  var input =
+    List.filled_by(2000, at => u32(if rng.chance(0.03) { rng.below(1000) } else { at / 2 }))
+  if each(false, true) { input.reverse() }
+  expect_distributes(edit fragments, input, even_model())
+}

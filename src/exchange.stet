@@ -129,13 +129,14 @@ simd fn settle<T: Sortable>(
 
   simd512.enable()
 
-  var end = home.size / size
+  var end = home.size / size, unmoved: Size = 0
   while settled[region] < end {
     here = settled[region]
     owner = owner_of(home[here * size], regions)
     if owner == region {
-      blocks.prefetch(home, (here + lookahead) * size, size)
+      fetch_ahead(home, here, size, unmoved)
       settled[region] += 1
+      unmoved += 1
       continue
     }
 
@@ -148,10 +149,21 @@ simd fn settle<T: Sortable>(
       continue
     }
 
-    blocks.prefetch(other, (there + lookahead) * size, size)
+    fetch_ahead(other, there, size, unmoved)
     settled[owner] += 1
+    unmoved += 1
     if owner_of(other[there * size], regions) != owner {
       blocks.swap_blocks(edit home.chunk(here, size), edit other.chunk(there, size))
+      unmoved = 0
     }
+  }
+}
+
+// After many blocks in a row were left `unmoved`, the next ones probably will be too.
+inline fn fetch_ahead<T: Sortable>(values: [T], block: Size, size: BlockSize, unmoved: Size) {
+  if unmoved < blocks.skip_lookahead {
+    blocks.prefetch(values, (block + lookahead) * size, size)
+  } else {
+    values.prefetch((block + blocks.skip_lookahead) * size)
   }
 }

@@ -9,6 +9,9 @@ import ./model { BucketLimit, Model }
 // How far ahead values are fetched. The processor's own guess is too short for a loop this busy.
 const lookahead = 8 * batch_size
 
+// A batch that has more runs than this is finished a value at a time.
+const max_runs = 4
+
 pub type Fragments<T: Sortable> {
   // One fragment for each bucket, end to end. It's free for other uses between distributions.
   pub space: List<T>,
@@ -59,15 +62,16 @@ pub simd fn Fragments.collect(edit self, edit values: [T], model: Model, size: B
     model.grid.find_cells(values[start..start + count], edit cells[..count])
 
     var at: Size = 0
+    var runs_left = if is_likely_run(cells[..count], model.guide) { max_runs } else { 0 }
     while at < count {
-      at += add_plain(
-        values[start + at..start + count],
-        cells[at..count],
-        model.guide,
-        edit cursors,
-        edit space,
-        u32(size - 1),
-      )
+      (rest, rest_cells) = (values[start + at..start + count], cells[at..count])
+      if runs_left > 0 {
+        at += add_run(rest, rest_cells, model.guide, edit cursors, edit space, size)
+        runs_left -= 1
+      } else {
+        at += add_plain(rest, rest_cells, model.guide, edit cursors, edit space, size)
+      }
+
       if at == count { break }
 
       value = values[start + at]
@@ -92,10 +96,11 @@ inline fn add_plain<T: Sortable>(
   guide: [u16],
   edit cursors: [u32],
   edit space: [T],
-  last_place: u32,
+  size: BlockSize,
 ) -> Size {
   require cells.size == values.size, space.size <= u32.max_value()
 
+  last_place = u32(size - 1)
   for at, cell in cells {
     bucket = guide[cell]
     if bucket >= cursors.size { return at }
@@ -106,4 +111,38 @@ inline fn add_plain<T: Sortable>(
   }
 
   values.size
+}
+
+// Values that are nearly in order come in runs for one bucket, where each would wait for the cursor
+// that the last one stored.
+inline fn is_likely_run(cells: [u64], guide: [u16]) -> Bool {
+  require cells.size > 0
+
+  bucket = guide[cells[0]]
+  (guide[cells[cells.size / 2]] == bucket) & (guide[cells[cells.size - 1]] == bucket)
+}
+
+// Like `add_plain`, but also stops at a value for another bucket than the first's.
+inline fn add_run<T: Sortable>(
+  values: [T],
+  cells: [u64],
+  guide: [u16],
+  edit cursors: [u32],
+  edit space: [T],
+  size: BlockSize,
+) -> Size {
+  require cells.size == values.size, cells.size > 0
+
+  bucket = guide[cells[0]]
+  if bucket >= cursors.size { return 0 }
+  edit room = space[cursors[bucket]..(Int(bucket) + 1) * size - 1]
+  limit = min(values.size, room.size)
+  var added: Size = 0
+  while added < limit and guide[cells[added]] == bucket {
+    room[added] = values[added]
+    added += 1
+  }
+
+  cursors[bucket] += u32(added)
+  added
 }
