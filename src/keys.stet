@@ -18,6 +18,9 @@ pub trait Sortable: Plain {
 
   // A quicker comparison. It may miss that this key is the lesser, but mustn't wrongly say so.
   is_below(self, other: Self) -> Bool uses nothing { @key() < other.key() }
+
+  // A greater key mustn't have a lesser float, and only the greatest may have NaN.
+  nearest_float(self) -> F64 uses nothing { F64(@key()) }
 }
 
 pub F64 is Sortable {
@@ -25,6 +28,7 @@ pub F64 is Sortable {
   fn key(self) -> u64 { @ordered_bits() }
   fn from_key(key: u64) -> F64 { F64.from_ordered_bits(key) }
   fn is_below(self, other: F64) -> Bool { self < other }
+  fn nearest_float(self) -> F64 { self }
 }
 
 pub F32 is Sortable {
@@ -32,6 +36,7 @@ pub F32 is Sortable {
   fn key(self) -> u64 { @ordered_bits() }
   fn from_key(key: u64) -> F32 { F32.from_ordered_bits(u32.wrap(key)) }
   fn is_below(self, other: F32) -> Bool { self < other }
+  fn nearest_float(self) -> F64 { F64(self) }
 }
 
 // Flipping the sign bit puts the negative numbers first.
@@ -40,6 +45,7 @@ pub Int is Sortable {
   fn key(self) -> u64 { u64.wrap(self) ^ (1 << 63) }
   fn from_key(key: u64) -> Int { Int.wrap(key ^ (1 << 63)) }
   fn is_below(self, other: Int) -> Bool { self < other }
+  fn nearest_float(self) -> F64 { F64(self) }
 }
 
 pub i32 is Sortable {
@@ -47,6 +53,7 @@ pub i32 is Sortable {
   fn key(self) -> u64 { u32.wrap(self) ^ (1 << 31) }
   fn from_key(key: u64) -> i32 { i32.wrap(key ^ (1 << 31)) }
   fn is_below(self, other: i32) -> Bool { self < other }
+  fn nearest_float(self) -> F64 { F64(self) }
 }
 
 pub u64 is Sortable {
@@ -54,6 +61,7 @@ pub u64 is Sortable {
   fn key(self) -> u64 { self }
   fn from_key(key: u64) -> u64 { key }
   fn is_below(self, other: u64) -> Bool { self < other }
+  fn nearest_float(self) -> F64 { F64(self) }
 }
 
 pub u32 is Sortable {
@@ -61,6 +69,7 @@ pub u32 is Sortable {
   fn key(self) -> u64 { self }
   fn from_key(key: u64) -> u32 { u32.wrap(key) }
   fn is_below(self, other: u32) -> Bool { self < other }
+  fn nearest_float(self) -> F64 { F64(self) }
 }
 
 pub simd fn is_sorted<T: Sortable>(values: [T]) -> Bool {

@@ -2,6 +2,7 @@
 import ./finish { Capacity }
 import ./keys { ValueBytes }
 import ./model { BucketLimit, cells_per_bucket }
+import ./repeats { SlotCount }
 import ./team { Workers, team_size }
 
 pub const samples_per_bucket = 8
@@ -68,9 +69,29 @@ pub fn Plan.buckets_for(self, size: Size) -> BucketLimit {
 // How many values a worker has room for, in fragments or while it finishes a bucket.
 pub fn Plan.space(self) -> Size { max(@capacity + finish.padding, @bucket_limit) }
 
+// When repeated values are counted, their slots take three quarters of the workers' room, and this
+// plan sorts the others in what's left.
+pub fn Plan.for_uncounted(self) -> Plan {
+  Plan {
+    ..self,
+    capacity: @capacity.ceil_div(4),
+    bucket_limit: max(@bucket_limit / 4, @later_bucket_limit),
+  }
+}
+
+pub fn Plan.repeat_slots(self, value_bytes: ValueBytes) -> SlotCount {
+  if value_bytes == 8 { (3 * @capacity).ceil_div(4) } else { @capacity.ceil_div(2) }
+}
+
 // The most scratch that a sort has at once, if every round uses all of its buckets. The threads'
 // stacks aren't counted.
 pub fn Plan.scratch_bytes(self, value_bytes: ValueBytes) -> Size {
+  slots = @workers * @repeat_slots(value_bytes) * (8 + 4)  // A key and a count.
+  sample = @bucket_limit * samples_per_bucket * 8
+  max(@splitting_bytes(value_bytes), slots + sample + @for_uncounted().splitting_bytes(value_bytes))
+}
+
+fn Plan.splitting_bytes(self, value_bytes: ValueBytes) -> Size {
   // A value, a slot, a cursor and crowds.
   finisher = @space() * (value_bytes + 2 + 2) + @capacity / 2
   fragments = @bucket_limit * (4 + 8)                              // A cursor and a count.

@@ -9,6 +9,7 @@ import ./fit
 import ./keys { Sortable }
 import ./model { BucketLimit, Model }
 import ./plan { Plan, max_rounds, samples_per_bucket }
+import ./repeats { Scale }
 import ./report { Prediction, Report }
 import ./tally { Tally, count_sorted }
 import ./team { team_size }
@@ -35,9 +36,53 @@ data Split {
 pub fn sort<T: Sortable>(edit values: [T], plan: Plan) -> Report {
   require values.size > 0
 
+  sample = draw_sample(values, plan.bucket_limit)
+  (round, counts) = if values.size <= u32.max_value()
+      and repeats.fit_scale<T>(sample, plan.repeat_slots(T.bytes)) is some(scale) {
+    sort_by_counting(edit values, sample, scale, plan)
+  } else {
+    sort_by_splitting(edit values, sample, plan)
+  }
+
+  Report {
+    size: values.size,
+    tally: counts,
+    prediction: round.prediction(),
+    scratch_bytes: plan.scratch_bytes(T.bytes),
+  }
+}
+
+// The model's buckets aren't needed here, but they're measured afterward for the report.
+fn sort_by_counting<T: Sortable>(
+  edit values: [T],
+  sample: [u64],
+  scale: Scale,
+  plan: Plan,
+) -> (Split, Tally) {
+  counted = repeats.take_out(edit values, scale, plan.workers)
+  rest = sort_uncounted(edit values[..counted.uncounted], plan.for_uncounted())
+  counts = tally.sum([rest, counted.put_back(edit values)])
+
+  model = Model.fit(sample, plan.bucket_limit)
+  ends = parallel.map(model.lasts, last => values.partition_point(value => value.key() <= last))
+  (Split.new(model, [0] + ends, sample, plan.bucket_limit), counts)
+}
+
+fn sort_uncounted<T: Sortable>(edit values: [T], plan: Plan) -> Tally {
+  var counts = Tally {}
+  if keys.is_sorted(values) {
+    count_sorted(edit counts, values)
+  } else {
+    (_, counts) = sort_by_splitting(edit values, draw_sample(values, plan.bucket_limit), plan)
+  }
+
+  counts
+}
+
+fn sort_by_splitting<T: Sortable>(edit values: [T], sample: [u64], plan: Plan) -> (Split, Tally) {
   var fragments =
     parallel.filled_by(plan.workers, _ => Fragments<T>.new(plan.bucket_limit, plan.space()))
-  round = split(edit values, edit fragments, plan.bucket_limit)
+  round = split(edit values, sample, edit fragments, plan.bucket_limit)
 
   var workers = List<Worker<T>>()
   for one in take fragments {
@@ -58,26 +103,36 @@ pub fn sort<T: Sortable>(edit values: [T], plan: Plan) -> Report {
     )
   }
 
-  Report {
-    size: values.size,
-    tally: tally.sum(workers.map(worker => worker.tally)),
-    prediction: round.prediction(),
-    scratch_bytes: plan.scratch_bytes(T.bytes),
-  }
+  (round, tally.sum(workers.map(worker => worker.tally)))
+}
+
+fn draw_sample<T: Sortable>(values: [T], bucket_limit: BucketLimit) -> List<u64> {
+  require values.size > 0
+
+  var sample = List.filled(min(samples_per_bucket * bucket_limit, values.size), u64(0))
+  fit.draw_sample(values, edit sample)
+  sample
 }
 
 fn split<T: Sortable>(
   edit values: [T],
+  sample: [u64],
   edit fragments: [Fragments<T>],
   bucket_limit: BucketLimit,
 ) -> Split {
-  require values.size > 0, fragments.size > 0
-
-  var sample = List.filled(min(samples_per_bucket * bucket_limit, values.size), u64(0))
-  fit.draw_sample(values, edit sample)
   model = Model.fit(sample, bucket_limit)
+  bounds = distribute.distribute(edit values, model, edit fragments)
+  Split.new(model, bounds, sample, bucket_limit)
+}
+
+fn Split.new(
+  take model: Model,
+  take bounds: List<Int>,
+  sample: [u64],
+  bucket_limit: BucketLimit,
+) -> Split {
   Split {
-    bounds: distribute.distribute(edit values, model, edit fragments),
+    bounds,
     bucket_limit,
     sample_size: sample.size,
     segments: model.segment_count,
@@ -110,7 +165,8 @@ fn Worker.sort_buckets(
     } else if bucket.size <= plan.capacity {
       @finisher.sort(edit bucket, edit @fragments[0].space, edit @tally)
     } else if rounds_left > 0 {
-      inner = split(edit bucket, edit @fragments, plan.buckets_for(bucket.size))
+      limit = plan.buckets_for(bucket.size)
+      inner = split(edit bucket, draw_sample(bucket, limit), edit @fragments, limit)
       @sort_buckets(edit bucket, inner, 0, inner.shares.size, plan, rounds_left - 1)
     } else {
       @fall_back(edit bucket)

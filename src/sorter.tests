@@ -92,3 +92,10 @@ test "heavily repeated values aren't sorted again" {
   values = shapes.generate(:missing_readings, 10_000, 1)
   expect checked_sort(values, small).tally.repeated == values.count(value => value == -9999.0)
 }
+
+test "values that a sample of repeats missed are predicted by themselves" {
+  values = misleading(10_000, small).map(value => if value < 10_000 { value % 3 } else { value })
+  report = checked_sort(values, small)
+  expect report.tally == Tally { predicted: 9528, repeated: 472 }
+  expect report.prediction is some(Prediction { overfull_buckets: 1, .. })
+}

@@ -1,0 +1,192 @@
+// Gives repeated values places of their own when there are too many for the model, as with rounded
+// readings. Their copies are counted instead of moved, and written out once the rest are sorted.
+import parallel
+import cpu/simd512
+import ./blocks
+import ./finish { crowd_limit }
+import ./keys { Sortable }
+import ./tally { Tally }
+import ./team { Workers }
+
+// A value that isn't counted costs several times as much as one that is.
+const least_counted_share = 0.85
+
+const batch_size = 128
+const lookahead = 4 * batch_size
+
+pub type SlotCount = Int where 1 <= it <= 1 << 16
+
+// A straight line that has a slot for each step between repeated values. Its end slots also take
+// everything beyond them.
+pub type Scale { top: F64, slope: F64, slots: SlotCount }
+
+// Returns none unless nearly all of a sorted sample of keys would have slots to themselves.
+pub fn fit_scale<T: Sortable>(sample: [u64], slots: SlotCount) -> Scale? {
+  var step = F64.infinity(), clashes = 0
+  for at in 1..sample.size {
+    gap = number_at<T>(sample, at) - number_at<T>(sample, at - 1)
+    if 0.0 < gap < step { step = gap }
+    if gap == 0.0 and sample[at] != sample[at - 1] { clashes += 1 }
+  }
+
+  width = step * F64(slots - 1)
+  if not width.is_finite() or not (1.0 / step).is_finite() { return none }
+
+  var first: Size = 0, most = 0, top = 0.0
+  for last in 0..sample.size {
+    high = number_at<T>(sample, last)
+    if not high.is_finite() { continue }
+    while high - number_at<T>(sample, first) > width { first += 1 }
+    if last - first < most { continue }
+
+    // The spare slots are shared between the two ends, and each step is in the middle of its slot.
+    spare = width - (high - number_at<T>(sample, first))
+    (most, top) = (last - first + 1, high + step * ((spare / step / 2.0).floor() + 0.5))
+  }
+
+  if F64(most - clashes) < least_counted_share * F64(sample.size) or not top.is_finite() {
+    return none
+  }
+
+  Scale { top, slope: 1.0 / step, slots }
+}
+
+fn number_at<T: Sortable>(sample: [u64], at: Size) -> F64 { T.from_key(sample[at]).nearest_float() }
+
+// It measures down from the top, since that puts NaN in the last slot.
+inline fn Scale.slot_of<T: Sortable>(self, value: T) -> u16 {
+  last = @slots - 1
+  u16(last - ((@top - value.nearest_float()) * @slope).to_int_clamped(0, last))
+}
+
+// What one worker found. A slot belongs to the first key that reached it.
+type Counts { keys: List<u64>, copies: List<u32>, uncounted: Size = 0 }
+
+pub type Repeats { scale: Scale, counts: List<Counts>, pub readonly uncounted: Size }
+
+// Counts the values that it can, and leaves the others at the start.
+pub fn take_out<T: Sortable>(edit values: [T], scale: Scale, workers: Workers) -> Repeats {
+  require values.size <= u32.max_value()
+
+  starts = List.filled_by(workers + 1, worker => values.size * worker / workers)
+  counts = parallel.map_parts(edit values, starts, (_, edit part) => count(edit part, scale))
+
+  var uncounted: Size = 0
+  for worker, found in counts {
+    values.copy_items(starts[worker], uncounted, found.uncounted)
+    uncounted += found.uncounted
+  }
+
+  Repeats { scale, counts, uncounted }
+}
+
+simd fn count<T: Sortable>(edit values: [T], scale: Scale) -> Counts {
+  simd512.enable()
+
+  var owners = List.filled(scale.slots, u64(0)), copies = List.filled(scale.slots, u32(0))
+  var keys = [u64(0); batch_size], slots = [u16(0); batch_size], uncounted: Size = 0
+  for start in 0..values.size by batch_size {
+    size = min(batch_size, values.size - start)
+    blocks.prefetch(values, start + lookahead, batch_size)
+    for at, value in values[start..start + size] {
+      (keys[at], slots[at]) = (value.key(), scale.slot_of(value))
+    }
+
+    for at in 0..size {
+      slot = slots[at]
+      if owners[slot] == keys[at] {
+        copies[slot] += 1
+      } else if copies[slot] == 0 {
+        (owners[slot], copies[slot]) = (keys[at], 1)
+      } else {
+        values[uncounted] = values[start + at]
+        uncounted += 1
+      }
+    }
+  }
+
+  Counts { keys: owners, copies, uncounted }
+}
+
+// Writes the counted values among the others, which must be in order by now, and tallies them.
+pub fn Repeats.put_back<T: Sortable>(self, edit values: [T]) -> Tally {
+  cuts = @cuts(values)
+  for part in reverse 0..@counts.size {
+    (from, to) = (cuts[part], cuts[part + 1])
+    values.copy_items(from.uncounted, from.position(), to.uncounted - from.uncounted)
+  }
+
+  tally.sum(parallel.map_parts(edit values, cuts.map(cut => cut.position()), (at, edit part) => {
+    @merge(edit part, cuts[at], cuts[at + 1])
+  }))
+}
+
+// Where one worker's part of the result begins: a slot, and how many values come before it.
+data Cut { slot: Size, counted: Size, uncounted: Size }
+
+fn Cut.position(self) -> Int { @counted + @uncounted }
+
+fn Repeats.cuts<T: Sortable>(self, values: [T]) -> List<Cut> {
+  total = values.size - @uncounted
+  var cuts = List<Cut>(), slot: Size = 0, counted: Size = 0
+  for worker in 0..@counts.size {
+    while counted < total * worker / @counts.size {
+      counted += @counts.sum(found => Int(found.copies[slot]))
+      slot += 1
+    }
+
+    uncounted = values[..@uncounted].partition_point(value => @scale.slot_of(value) < slot)
+    cuts.push(Cut { slot, counted, uncounted })
+  }
+
+  cuts.push(Cut { slot: @scale.slots, counted: total, uncounted: @uncounted })
+  cuts
+}
+
+// Fills a part from its end, so as not to overwrite the uncounted values at its start.
+fn Repeats.merge<T: Sortable>(self, edit part: [T], from: Cut, to: Cut) -> Tally {
+  var waiting = to.uncounted - from.uncounted, end = part.size, written = Tally {}
+  for slot in reverse from.slot..to.slot {
+    var last_key: u64? = none
+    while @greatest_below(slot, last_key) is some((key, copies)) {
+      if waiting > 0 and part[waiting - 1].key() > key {
+        later = waiting - part[..waiting].partition_point(value => value.key() <= key)
+        (waiting, end) = (waiting - later, end - later)
+        part.copy_items(waiting, end, later)
+      }
+
+      fill(edit part[end - copies..end], T.from_key(key))
+      (end, last_key) = (end - copies, key)
+      if copies > crowd_limit { written.repeated += copies } else { written.predicted += copies }
+    }
+  }
+
+  written
+}
+
+// Workers may have given one slot to different keys. Returns the greatest of them that's below
+// `limit`, and its copies.
+fn Repeats.greatest_below(self, slot: Size, limit: u64?) -> (u64, Size)? {
+  var greatest = u64(0), copies: Size = 0
+  for found in @counts {
+    key = found.keys[slot]
+    if found.copies[slot] == 0 or (limit is some(bound) and key >= bound) { continue }
+    if key > greatest { (greatest, copies) = (key, 0) }
+    if key == greatest { copies += found.copies[slot] }
+  }
+
+  if copies > 0 { (greatest, copies) } else { none }
+}
+
+// The prelude's `fill` writes floats one at a time.
+simd fn fill<T: Sortable>(edit values: [T], value: T) {
+  simd512.enable()
+
+  var start: Size = 0
+  while start + 16 <= values.size {
+    for k in 0..16 { values[start + k] = value }
+    start += 16
+  }
+
+  values[start..].fill(value)
+}
