@@ -7,11 +7,13 @@ import ./keys { Sortable }
 import ./line { Line }
 import ./tally { Tally }
 
-// Positions in a bucket are kept as u16s.
+// Counts and positions in a bucket are kept as u16s, so no sum of counts wraps.
 pub const max_capacity = 1 << 15
 
-// A slot is predicted to hold one value. One that holds more than this is a crowd, which is sorted
-// by itself, so insertion sort never moves a value farther.
+const values_per_slot = 2
+
+// A slot that holds more values than this is a crowd, which is sorted by itself, so insertion sort
+// never moves a value farther.
 pub const crowd_limit = 32
 
 // A crowd gets a line of its own, until it has had this many. Then it goes to the fallback.
@@ -21,7 +23,7 @@ const max_lines = 3
 const slot_lanes = 32
 
 // The room that sweeps need after a bucket's values.
-pub const padding = crowd_limit + insertion.reach + insertion.stride
+pub const padding = crowd_limit + insertion.stride
 
 pub type Capacity = Int where 1 <= it <= max_capacity
 
@@ -39,7 +41,7 @@ pub fn Finisher.new(capacity: Capacity) -> Finisher {
   crowds.reserve_exact(max_lines * capacity / crowd_limit)
   Finisher {
     slots: List.filled(capacity, 0),
-    cursors: List.filled(capacity + slot_lanes, 0),
+    cursors: List.filled(capacity / values_per_slot + slot_lanes, 0),
     crowds,
   }
 }
@@ -88,10 +90,11 @@ fn insert<T: Sortable>(edit values: [T], edit tally: Tally) {
 
 // Puts the values in the order of their slots, and nearly in order within each. Notes the crowds.
 fn Finisher.spread<T: Sortable>(edit self, edit values: [T], edit space: [T], low: u64, high: u64) {
+  slot_count = values.size.ceil_div(values_per_slot)
   edit slots = @slots[..values.size]
-  edit cursors = @cursors[..values.size.round_up(slot_lanes)]
+  edit cursors = @cursors[..slot_count.round_up(slot_lanes)]
 
-  predict(values, Line.across(low, high, values.size), edit slots)
+  predict(values, Line.across(low, high, slot_count), edit slots)
   count_slots(values, slots, edit cursors)
   sweeps = sweeps_for(cursors)
   fullest = counts_to_starts(edit cursors)
@@ -138,7 +141,7 @@ fn count_slots<T: Sortable>(values: [T], slots: [u16], edit counts: [u16]) {
   for slot in slots[start..] { counts[slot] +%= 1 }
 }
 
-// A sweep costs about as much as inserting the values of one slot in 512, so there's another while
+// A sweep costs about as much as inserting the values of one slot in 256, so there's another while
 // more slots than that are beyond the reach of those so far.
 simd fn sweeps_for(counts: [u16]) -> Size {
   simd512.enable()
@@ -150,7 +153,7 @@ simd fn sweeps_for(counts: [u16]) -> Size {
       beyond +%= if (count > reach) & (count <= crowd_limit) { 1 } else { 0 }
     }
 
-    if beyond <= counts.size / 512 { return sweeps }
+    if beyond <= counts.size / 256 { return sweeps }
   }
 
   crowd_limit / insertion.reach

@@ -5,7 +5,7 @@ import cpu/simd512
 import ./keys { Sortable, vector_bytes }
 
 // A sweep sorts any stretch of this many values that belongs between its neighbors.
-pub const reach = 6
+pub const reach = 8
 
 // A sweep takes two vectors at a time, which hold at most this many values.
 pub const stride = 32

@@ -92,8 +92,8 @@ pub fn Plan.scratch_bytes(self, value_bytes: ValueBytes) -> Size {
 }
 
 fn Plan.splitting_bytes(self, value_bytes: ValueBytes) -> Size {
-  // A value, a slot, a cursor and crowds.
-  finisher = @space() * (value_bytes + 2 + 2) + @capacity / 2
+  // A value, its slot, half of a cursor, and crowds.
+  finisher = @space() * (value_bytes + 2 + 1) + @capacity / 2
   fragments = @bucket_limit * (4 + 8)                              // A cursor and a count.
   splits = (max_rounds - 2) * (@later_bucket_limit + 1) * (8 + 8)  // A bound and a share.
   worker = finisher + fragments + round_bytes(@later_bucket_limit) + splits
