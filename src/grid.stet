@@ -13,6 +13,8 @@ const least_share = 0.01
 
 const lanes = keys.vector_bytes / 8
 
+type Rows = [[u64; lanes]; batch_size / lanes]
+
 // Marks off the keys from `first` to `last` in cells of `1 << shift` keys. It's predicted to
 // measure `share` of the values.
 pub data Ruler { first: u64, last: u64, shift: Shift, share: F64 } where first <= last
@@ -20,6 +22,7 @@ pub data Ruler { first: u64, last: u64, shift: Shift, share: F64 } where first <
 // A key's cell is the number of marks that it has passed, on all of the rulers. That's also the sum
 // of its readings and `origin`, modulo 2^64.
 pub type Grid { rulers: List<Ruler>, origin: u64 }
+  claim (@origin + @rulers.sum(ruler => ruler.reading(0))) % (1 << 64) == 0
 
 // `stretches` are in order, and are joined while they'd have at most `mark_limit` marks in all.
 // `points` are kept as they are.
@@ -41,7 +44,12 @@ pub fn Grid.new(take stretches: List<Ruler>, points: [Ruler], mark_limit: Size) 
   }
 
   var origin = u64(0)
-  for ruler in rulers { origin -%= ruler.reading(0) }
+  for at, ruler in rulers {
+    invariant (origin + rulers[..at].sum(done => done.reading(0))) % (1 << 64) == 0
+
+    origin -%= ruler.reading(0)
+  }
+
   Grid { rulers, origin }
 }
 
@@ -71,11 +79,18 @@ inline fn Ruler.marks_passed(self, key: u64) -> u64 { @reading(key) - @reading(0
 
 inline fn Ruler.reading(self, key: u64) -> u64 { min(max(key, @first), @last) >> @shift }
 
-pub inline fn Grid.cell_of(self, key: u64) -> u64 { @rulers.sum(ruler => ruler.marks_passed(key)) }
+pub inline fn Grid.cell_of(self, key: u64) -> u64 {
+  claim result == @cell(key)
+
+  @rulers.sum(ruler => ruler.marks_passed(key))
+}
 
 // Does what `cell_of` does for each value, in vectors if they make a whole batch.
 pub simd fn Grid.find_cells<T: Sortable>(self, values: [T], edit cells: [u64]) {
   require cells.size == values.size
+  claim if @cells_fit() {
+    every at in 0..values.size { cells[at] == @cell(values[at].key()) }
+  }
 
   simd512.enable()
 
@@ -89,13 +104,70 @@ pub simd fn Grid.find_cells<T: Sortable>(self, values: [T], edit cells: [u64]) {
     for k in 0..lanes { rows[row][k] = values[row * lanes + k].key() }
   }
 
-  for ruler in @rulers {
-    for row in 0..batch_size / lanes {
-      for k in 0..lanes { sums[row][k] +%= ruler.reading(rows[row][k]) }
+  for at, ruler in @rulers {
+    invariant every row in 0..batch_size / lanes {
+      every k in 0..lanes { sums[row][k] == @wrapped_sum(at, rows[row][k]) }
     }
+
+    ruler.add_readings(rows, edit sums)
   }
 
   for row in 0..batch_size / lanes {
     for k in 0..lanes { cells[row * lanes + k] = sums[row][k] }
   }
+
+  prove every at in 0..batch_size {
+    cells[at] == sums[at / lanes][at % lanes] and values[at].key() == rows[at / lanes][at % lanes]
+  }
+
+  prove if @cells_fit() {
+    every at in 0..batch_size { cells[at] == @cell(values[at].key()) }
+  } by {
+    prove every key: u64 { @wrapped_sum(@rulers.size, key) == @cell(key) } by {
+      wraps_cancel(self, key)
+    }
+  }
+}
+
+inline fn Ruler.add_readings(self, rows: Rows, edit sums: Rows) {
+  claim every row in 0..batch_size / lanes {
+    every k in 0..lanes { sums[row][k] == (old sums)[row][k] +% @reading(rows[row][k]) }
+  }
+
+  for row in 0..batch_size / lanes {
+    for k in 0..lanes { sums[row][k] +%= @reading(rows[row][k]) }
+  }
+}
+
+// The origin plus a key's readings on the first `count` rulers.
+spec fn Grid.wrapped_sum(self, count: Int, key: u64) -> u64 {
+  require 0 <= count <= @rulers.size
+  claim result == (@origin + @rulers[..count].sum(ruler => ruler.reading(key))) % (1 << 64)
+
+  if count == 0 {
+    @origin
+  } else {
+    @wrapped_sum(count - 1, key) +% @rulers[count - 1].reading(key)
+  }
+}
+
+pub spec fn Grid.cell(self, key: u64) -> Int {
+  @rulers.sum(ruler => ruler.reading(key)) - @rulers.sum(ruler => ruler.reading(0))
+}
+
+pub proof fn rises(grid: Grid, smaller: u64, larger: u64) {
+  require smaller <= larger
+  claim grid.cell(smaller) <= grid.cell(larger)
+
+  sum_le(grid.rulers, ruler => ruler.reading(smaller), ruler => ruler.reading(larger))
+}
+
+pub spec fn Grid.cells_fit(self) -> Bool { @cell(u64.max_value()) <= u64.max_value() }
+
+proof fn wraps_cancel(grid: Grid, key: u64) {
+  require grid.cells_fit()
+  claim grid.wrapped_sum(grid.rulers.size, key) == grid.cell(key)
+
+  rises(grid, 0, key)
+  rises(grid, key, u64.max_value())
 }

@@ -26,11 +26,12 @@ pub type Model {
   // The first bucket in each cell, plus `max_buckets` if it isn't the only one.
   pub readonly guide: List<u16>,
 }
+  claim is_guide(@guide, @lasts, @grid) and @grid.cells_fit()
 
 // Fits a model with at most `bucket_limit` buckets to a sorted sample.
 pub fn Model.fit(sample: [u64], bucket_limit: BucketLimit) -> Model {
   require sample.size > 0
-  tested claim result.bucket_count() <= bucket_limit
+  claim result.bucket_count() <= bucket_limit
 
   pieces = fit.cut(sample, min(max_segments, bucket_limit * 3 / 4))
   segments = pieces.map(piece => Segment.new(piece, bucket_limit - pieces.size, sample.size))
@@ -39,6 +40,9 @@ pub fn Model.fit(sample: [u64], bucket_limit: BucketLimit) -> Model {
   lasts.reserve_exact(bucket_limit)
   shares.reserve_exact(bucket_limit)
   for at, segment in segments {
+    invariant (lasts.size - at) * sample.size
+      <= (bucket_limit - pieces.size) * pieces[..at].sum(done => done.samples)
+
     for bucket in 1..segment.buckets { lasts.push(segment.start_of(bucket) - 1) }
     lasts.push(
       if segments.get(at + 1) is some(next) { segment.bend(next) - 1 } else { u64.max_value() }
@@ -51,6 +55,8 @@ pub fn Model.fit(sample: [u64], bucket_limit: BucketLimit) -> Model {
 }
 
 fn Segment.new(piece: Piece, spare_buckets: Size, sample_size: Size) -> Segment {
+  claim 0 < result.buckets and (result.buckets - 1) * sample_size <= spare_buckets * piece.samples
+
   // There's no use in having more buckets than keys.
   span = piece.last - piece.first
   buckets = 1 + min(u64(spare_buckets * piece.samples / sample_size), span)
@@ -101,12 +107,24 @@ fn grid_for(segments: [Segment], mark_limit: Size) -> Grid {
 }
 
 fn guide_for(lasts: [u64], cells: Grid) -> List<u16> {
+  require 0 < lasts.size <= max_buckets, lasts.is_sorted(), lasts[lasts.size - 1] == u64.max_value()
+  claim is_guide(result, lasts, cells)
+
   var guide = List<u16>()
   guide.reserve_exact(Int(cells.cell_of(u64.max_value())) + 2)
   for bucket, last in lasts {
+    invariant guide.size == if bucket == 0 { 0 } else { cells.cell(lasts[bucket - 1]) + 1 }
+    invariant every c in 0..guide.size { is_entry(guide[c], c, lasts, cells) }
+
+    prove if bucket > 0 { cells.cell(lasts[bucket - 1]) <= cells.cell(last) } by {
+      grid.rises(cells, lasts[bucket - 1], last)
+    }
+
     cell = Int(cells.cell_of(last))
     guide.grow_to(cell + 1, u16(bucket))
-    if last < u64.max_value() and cells.cell_of(last + 1) == cell { guide[cell] |= max_buckets }
+    if last < u64.max_value() and cells.cell_of(last + 1) == cell {
+      guide[cell] = guide[cell] % max_buckets + max_buckets
+    }
   }
 
   // This ends a search in the last cell.
@@ -120,13 +138,62 @@ pub fn Model.first_key(self, bucket: Size) -> u64 {
   if bucket == 0 { 0 } else { @lasts[bucket - 1] + 1 }
 }
 
-pub inline fn Model.bucket_of(self, key: u64) -> Size { @bucket_in(Int(@grid.cell_of(key)), key) }
+pub inline fn Model.bucket_of(self, key: u64) -> Size {
+  claim @sends(key, result)
 
-// `cell` must be the key's cell.
+  @bucket_in(Int(@grid.cell_of(key)), key)
+}
+
 pub inline fn Model.bucket_in(self, cell: Size, key: u64) -> Size {
+  claim if cell == @grid.cell(key) { @sends(key, result) }
+
+  prove every other: u64 {
+    if other <= key {
+      @grid.cell(other) <= @grid.cell(key)
+    } else {
+      @grid.cell(key) <= @grid.cell(other)
+    }
+  } by {
+    grid.rises(@grid, min(other, key), max(other, key))
+  }
+
   entry = Int(@guide[cell])
   if entry < max_buckets { return entry }
 
   first = entry - max_buckets
   first + @lasts[first..@guide[cell + 1] % max_buckets].partition_point(last => last < key)
+}
+
+// The model never sends a larger key to an earlier bucket, or any key to a bucket that it doesn't
+// have. Two equal keys are each no larger than the other, so they go to the same bucket.
+pub proof fn never_sends_a_larger_key_earlier(model: Model, a: u64, b: u64, to_a: Int, to_b: Int) {
+  require a <= b, model.sends(a, to_a), model.sends(b, to_b)
+  claim 0 <= to_a <= to_b < model.bucket_count()
+}
+
+// Whether the key is after the last of the bucket before, and no later than this one's.
+pub spec fn Model.sends(self, key: u64, bucket: Int) -> Bool {
+  0 <= bucket < @lasts.size and key <= @lasts[bucket] and (bucket == 0 or @lasts[bucket - 1] < key)
+}
+
+spec fn is_guide(guide: [u16], lasts: [u64], cells: Grid) -> Bool {
+  0 < lasts.size <= max_buckets
+    and lasts[lasts.size - 1] == u64.max_value()
+    and (every j in 0..lasts.size {
+      every i in 0..j { lasts[i] <= lasts[j] }
+    })
+    and 0 < guide.size == cells.cell(u64.max_value()) + 2
+    and guide[guide.size - 1] == lasts.size - 1
+    and every cell in 0..guide.size - 1 { is_entry(guide[cell], cell, lasts, cells) }
+}
+
+spec fn is_entry(entry: Int, cell: Int, lasts: [u64], cells: Grid) -> Bool {
+  first = entry % max_buckets
+  0 <= entry < 2 * max_buckets
+    and first < lasts.size
+    and cell <= cells.cell(lasts[first])
+    and (first == 0 or cells.cell(lasts[first - 1]) < cell)
+    and (entry >= max_buckets
+      or lasts[first] == u64.max_value()
+      or cells.cell(lasts[first] + 1) != cell)
 }
