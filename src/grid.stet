@@ -158,8 +158,6 @@ pub spec fn Grid.cell(self, key: u64) -> Int {
 pub proof fn rises(grid: Grid, smaller: u64, larger: u64) {
   require smaller <= larger
   claim grid.cell(smaller) <= grid.cell(larger)
-
-  sum_le(grid.rulers, ruler => ruler.reading(smaller), ruler => ruler.reading(larger))
 }
 
 pub spec fn Grid.cells_fit(self) -> Bool { @cell(u64.max_value()) <= u64.max_value() }

@@ -153,8 +153,6 @@ pub inline fn Model.bucket_in(self, cell: Size, key: u64) -> Size {
     } else {
       @grid.cell(key) <= @grid.cell(other)
     }
-  } by {
-    grid.rises(@grid, min(other, key), max(other, key))
   }
 
   entry = Int(@guide[cell])
