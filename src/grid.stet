@@ -7,9 +7,9 @@ import ./line { Shift }
 // How many values `find_cells` takes at once.
 pub const batch_size = 64
 
-// Every ruler takes time for every value, so a grid only keeps those that measure the most.
-pub const max_rulers = 16
-const least_share = 0.01
+// A ruler takes about a hundredth as long as a search, but for every value. So one that measures a
+// smaller share of the values than this is dropped.
+pub const least_share = 0.01
 
 const lanes = keys.vector_bytes / 8
 
@@ -24,10 +24,10 @@ pub data Ruler { first: u64, last: u64, shift: Shift, share: F64 } where first <
 pub type Grid { rulers: List<Ruler>, origin: u64 }
   claim (@origin + @rulers.sum(ruler => ruler.reading(0))) % (1 << 64) == 0
 
-// `stretches` are in order, and are joined while they'd have at most `mark_limit` marks in all.
-// `points` are kept as they are.
+// `stretches` are in order, and are joined while there would be at most `mark_limit` marks in all.
+// `points` are never joined.
 pub fn Grid.new(take stretches: List<Ruler>, points: [Ruler], mark_limit: Size) -> Grid {
-  var spare_marks = i128(mark_limit) - stretches.sum(ruler => ruler.marks())
+  var spare_marks = i128(mark_limit) - stretches.sum(Ruler.marks) - points.sum(Ruler.marks)
   while cheapest_join(stretches) is some((at, cost)) and cost <= spare_marks {
     decreases stretches.size
 
@@ -39,9 +39,6 @@ pub fn Grid.new(take stretches: List<Ruler>, points: [Ruler], mark_limit: Size) 
   var rulers = take stretches
   rulers.extend(points)
   rulers.retain(ruler => ruler.share >= least_share)
-  while rulers.size > max_rulers and rulers.find_min_by(ruler => ruler.share) is some(least) {
-    rulers.remove(least)
-  }
 
   var origin = u64(0)
   for at, ruler in rulers {

@@ -30,8 +30,8 @@ test "the nearest stretches are joined, as far as the limit allows" {
   expect Grid.new(stretches, [], 130).rulers == [ruler(0, 520, 0.75)]
 }
 
-test "only the rulers that measure the most are kept" {
+test "a ruler that measures too few values is dropped" {
   points = List.filled_by(20, i => ruler(u64(i), u64(i), F64(i) / 200.0))
   expect Grid.new([], points[..5], 0).rulers == points[2..5]
-  expect Grid.new([], points, 0).rulers == points.last_items(max_rulers)
+  expect Grid.new([], points, 0).rulers == points[2..]
 }

@@ -81,7 +81,7 @@ fn Segment.bend(self, next: Segment) -> u64 {
 }
 
 // A repeated key gets a ruler of its own, since one that was fine enough for it couldn't be shared.
-// If the grid drops that, the key is measured by the ruler before.
+// A key that's too rare for that counts toward the ruler before.
 fn grid_for(segments: [Segment], mark_limit: Size) -> Grid {
   var stretches = List<Ruler>(), points = List<Ruler>()
   stretches.reserve_exact(segments.size)
@@ -97,9 +97,10 @@ fn grid_for(segments: [Segment], mark_limit: Size) -> Grid {
 
     if first < last {
       stretches.push(ruler)
-    } else {
+    } else if share >= grid.least_share {
       points.push(ruler)
-      if edit stretches.last() is some(before) { before.share += share }
+    } else if edit stretches.last() is some(before) {
+      before.share += share
     }
   }
 
