@@ -86,3 +86,19 @@ test "a report prints on one line" {
     == plain
       + "; 5 segments from a sample of 8, 7 buckets, 1 overfull, error 12.5%; 64 bytes of scratch"
 }
+
+data Cents { amount: u32 }
+
+Cents is Sortable {
+  bytes = 4
+  fn key(self) -> u64 { @amount }
+  fn from_key(key: u64) -> Cents { Cents { amount: u32(key) } }
+}
+
+test "a caller's own type needs only its keys" {
+  var rng = random.new(1)
+  spread = each(100, 1 << 32)
+  var values = List.filled_by(large, _ => Cents { amount: u32(rng.below(spread)) })
+  expected = values.sorted_by(value => value.amount)
+  expect sort(edit values).prediction is not none and values == expected
+}
