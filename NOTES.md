@@ -20,12 +20,16 @@
 ## Other rules
 - A bucket is overfull if it has over 8 times its predicted size, and over 8 times the average that
   its round planned. If it's already in order, it's left alone, and still counts as overfull.
-- In a bucket that fits the cache, a slot with over 32 values goes to the fallback too, unless they're
-  all equal. So `tally.fallback` can be large when `overfull_buckets` is 0, as with tight clusters.
+- In a bucket that fits the cache, a slot with over 32 values is predicted again, unless they're all
+  equal. After three tries it goes to the fallback, so `tally.fallback` can be large when
+  `overfull_buckets` is 0.
 - A bucket that's still too large for the cache after three rounds goes to the fallback.
 - A value is heavily repeated if the sample has 8 to 25 copies of it, depending on the sample's size,
   or more if the model would otherwise have too many segments. One that the sample misses still counts
   as repeated if over 32 copies have a bucket or a slot to themselves.
+- If 85% of the sample falls on few enough steps for the scratch to have a count for each, those values
+  are counted: as repeated if there are over 32 copies, and otherwise as predicted. The others get a model
+  of their own. `prediction` still judges the whole array's model, though no value went through it.
 - An array that's already in order counts as `presorted`, or as `repeated` if it has several values and
   they're all equal.
 - All NaNs count as one value, as they do in Stet's `bits()`, so a NaN's sign and payload may change.

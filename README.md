@@ -1,7 +1,8 @@
 # predsort
 Sorts a large array of numbers in place, by learning its rough distribution from a sample and sending
 each value near its final place. The result is exactly sorted, and comes with a report on how well the
-predictions did. Scratch is under 2% of ten million F64s, and never more than 2 MiB.
+predictions did. Scratch is under 2% of ten million F64s, and never more than 2 MiB. An array of 640 KiB or more is
+sorted on up to four cores, and the report is the same on any number of them.
 
 Add it to a program with `stet add DIR local/predsort`, where DIR is this folder.
 
@@ -21,56 +22,69 @@ last. demo/main.stet is a longer example: `stet build demo/main.stet -o tmp/demo
 
 | In the report | Meaning |
 |-|-|
-| `tally.predicted` | Values that were placed by prediction, and finished by insertion sort |
+| `tally.predicted` | Values that were placed by prediction, and finished by insertion sort if they needed it |
 | `tally.repeated` | Copies of heavily repeated values, which had places of their own |
 | `tally.presorted` | Values that were found in order |
 | `tally.fallback` | Values that the fallback sorted. The four counts add up to `size` |
-| `prediction` | The first round's model: `sample_size`, `segments`, `buckets`, `overfull_buckets` and `error`. None if the array was in order, or under 256 KiB |
+| `prediction` | The first round's model: `sample_size`, `segments`, `buckets`, `overfull_buckets` and `error`. None if the array was in order, or under 128 KiB |
 | `prediction.error` | The share of values surplus to their buckets' predicted sizes, from 0 to 1. Smooth data usually gives under 0.15 |
 | `scratch_bytes` | The most scratch that the sort could have held at once |
 
 ## How it works
 1. Each value has an integer key in the same order, so no rounding or infinity reaches the model.
-2. A rising chain of straight segments is fitted to a sample. A value that's heavily repeated in the
-   sample gets a segment and a bucket of its own, and outliers get a bucket at each end.
-3. Values are distributed into up to 2,048 buckets, in place, through small reusable fragments.
+2. A rising chain of straight segments is fitted to a sample, and worked out into a table. A value that's
+   heavily repeated in the sample gets a bucket of its own, and outliers get a bucket at each end.
+3. Values are distributed into up to 432 buckets, in place, through small reusable fragments.
 4. A bucket that's too large for the cache gets a model of its own, for up to three rounds. One that
-   fits is spread along a single line, and finished by insertion sort.
+   fits is spread along a single line, as is any tight cluster within it, and finished by insertion sort.
+   The short moves of that are made in vectors.
 5. A bucket far fuller than predicted goes to the fallback, an in-place introsort. So does a whole
-   array under 256 KiB.
+   array under 128 KiB.
+
+If nearly all of the sample falls on a few thousand steps, as rounded readings do, each step gets a place
+of its own first. Its copies are counted instead of moved, and only the other values go through 2 to 5.
 
 ## Speed
-Nanoseconds a value, for ten million F64s on one core of a shared Xeon with AVX-512. Each is the best of
-nine runs, which vary by up to half. `sort_floats` is the vector quicksort in Stet's sorted/numbers.
+Milliseconds to sort ten million F64s, unless the row says otherwise, on a shared AMD EPYC with AVX-512.
+Each is the best of five runs, and the machine's speed drifts by about a fifth.
 
-| Input | predsort | `List.sort` | `sort_floats` |
+| Column | Four cores | Four, without AVX-512 | One core |
 |-|-:|-:|-:|
-| Normal | 11 | 36 | 11 |
-| Normal, built without AVX-512 | 13 | 36 | 21 |
-| Normal, a hundred million values | 14 | 48 | 15 |
-| Timestamps | 10 | 32 | 11 |
-| With infinities, NaNs and outliers | 10 | 48 | 24 |
-| Ten distinct values | 7 | 22 | 4 |
-| 5,000 tight clusters, which fall back | 27 | 34 | 10 |
-| In falling order | 10 | 3 | 1 |
+| Uniform, normal or lognormal | 15 | 19 | 49 |
+| Rounded temperatures, with missing ones and outliers | 7 | 7 | 16 |
+| Ten distinct values | 5 | 5 | 13 |
+| Timestamps nearly in order | 10 | 14 | 32 |
+| The same, newest first | 12 | 15 | 37 |
+| Timestamps in 2,000 tight bursts | 21 | 27 | 70 |
+| Normal F32s | 12 | 16 | 41 |
+| Int timestamps | 15 | 18 | 43 |
+| Lognormal u32 latencies | 9 | 8 | 25 |
+| A hundred million normal values | 161 | 200 | 550 |
+| A hundred columns of 20,000 to 500,000, in all | 51 | 61 | 99 |
 
-At 40,000 values `sort_floats` is twice as fast, and at 20,000 both of the others are faster. To time it
-yourself, run `stet build bench/main.stet -o tmp/bench && tmp/bench 10000000`.
+On ten million normal values, `List.sort` takes 193, and the vector quicksort in Stet's sorted/numbers
+takes 60. Under 128 KiB there's no prediction, and a value takes up to 25 ns. The slowest large input that
+was tried has clusters within clusters, five deep: 5 ns a value on four cores, and 19 on one.
+
+To time it yourself, run `stet build bench/columns.stet -o tmp/columns && tmp/columns`. bench/main.stet
+compares it with the other sorts.
 
 ## What's proved
 The proofs are for the six types above, and for calls that return.
 - Whatever the sample, the model never sends a larger value to an earlier bucket, or any value to a
-  bucket that doesn't exist. That covers its vector code too.
+  bucket that doesn't exist. That covers its table and its vector code. It rests on the buckets' ends
+  being in order, which is checked each time that a model is fitted, and would panic if they weren't.
 - The fallback ends, leaves its values in order, and neither loses nor changes one.
 - The scratch that's planned for an array is at most a quarter of the array's bytes, and at most 2 MiB.
   That a sort keeps to its plan is only tested, by counting allocations and measuring peak memory.
 
 ## What's only tested
-- That the whole sort is in order and keeps every value, since moving the fragments and finishing the
-  buckets aren't proved. It's compared with Stet's own sort on generated lists and 15 shapes of data,
-  and checked for order and by a checksum on up to a hundred million values.
+- That the whole sort is in order and keeps every value, since the passes that look values up in the
+  model's table, move them, count repeats and finish the buckets aren't proved. It's compared with Stet's
+  own sort on generated lists and 15 shapes of data, on real threads too, and checked for order and by a
+  checksum on up to a hundred million values.
 - Where NaN and -0.0 go, that repeated values get their own places, that overfull buckets go to the
-  fallback, and the report's numbers.
+  fallback, the report's numbers, and that those don't depend on the cores.
 
 Indexes that aren't proved are checked at run time. The n log n worst case is neither proved nor
 timed on a worst input. It follows from the limits on rounds, on how far insertion sort moves a value,

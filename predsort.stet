@@ -17,7 +17,8 @@ pub type Tally = tally.Tally
 pub trait Sortable = keys.Sortable
 
 // Sorts F64, F32, Int, i32, u64 or u32 values in place, in rising order. -0.0 comes before 0.0, and
-// NaN comes last. It takes n log n time at worst, and at most 2 MiB of scratch.
+// NaN comes last. It takes n log n time at worst, and at most 2 MiB of scratch. A large array
+// is sorted on up to four cores.
 pub fn sort<T: Sortable>(edit values: [T]) -> Report {
   tested claim values.is_sorted_by(value => value.key())
   tested claim result.size == values.size and result.tally.total() == values.size

@@ -1,4 +1,4 @@
-// One straight segment of a model, which spreads a range of keys evenly over some places.
+// One straight line, which spreads a range of keys evenly over some places.
 
 // A key's distance from the start is cut to this many bits, which is far finer than any line's
 // places, and leaves a product that one 32-bit vector multiply can compute.

@@ -42,6 +42,9 @@ pub fn Plan.for_array(size: Size, value_bytes: ValueBytes) -> Plan? {
 
   bytes = size * value_bytes
   if bytes < min_bytes { return none }
+
+  // Each capacity that's a part of the size is about as large as the limit on scratch allows. The
+  // other numbers were found by timing.
   if bytes < min_team_bytes {
     return Plan { capacity: size / 20, bucket_limit: 32 + size / 4096, later_bucket_limit: 8 }
   }

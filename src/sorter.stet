@@ -2,10 +2,10 @@
 // needs.
 import parallel
 import ./distribute
-import ./fragments { Fragments }
 import ./fallback
 import ./finish { Finisher, crowd_limit }
 import ./fit
+import ./fragments { Fragments }
 import ./keys { Sortable }
 import ./model { BucketLimit, Model }
 import ./plan { Plan, max_rounds, samples_per_bucket }
@@ -37,6 +37,8 @@ pub fn sort<T: Sortable>(edit values: [T], plan: Plan) -> Report {
   require values.size > 0
 
   sample = draw_sample(values, plan.bucket_limit)
+
+  // Copies are counted in u32s.
   (round, counts) = if values.size <= u32.max_value()
       and repeats.fit_scale<T>(sample, plan.repeat_slots(T.bytes)) is some(scale) {
     sort_by_counting(edit values, sample, scale, plan)
