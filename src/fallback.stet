@@ -1,6 +1,6 @@
 // The sort for values whose places couldn't be predicted. It's an introsort: quicksort, until too
 // many pivots have been bad, and then heapsort. It works in place, in n log n time at worst.
-import ./keys { Sortable }
+import ./keys { Sortable, is_in_order }
 
 // A part of at most this many values is left to insertion sort.
 const short_part = 16
@@ -149,12 +149,6 @@ fn sift_down<T: Sortable>(edit values: [T], root: Size, end: Size) {
     if values[parent].key() >= values[child].key() { return }
     values.swap(parent, child)
     parent = child
-  }
-}
-
-pub spec fn is_in_order<T: Sortable>(values: [T]) -> Bool {
-  every j in 0..values.size {
-    every i in 0..j { values[i].key() <= values[j].key() }
   }
 }
 

@@ -14,13 +14,27 @@ pub type ValueBytes = Int where it == 4 or it == 8
 pub trait Sortable: Plain {
   const bytes: ValueBytes
   key(self) -> u64 uses nothing
+
   from_key(key: u64) -> Self uses nothing
+    claim every value: Self {
+      if value.key() == key { identical(result, value) }
+    }
 
   // A quicker comparison. It may miss that this key is the lesser, but mustn't wrongly say so.
-  is_below(self, other: Self) -> Bool uses nothing { @key() < other.key() }
+  is_below(self, other: Self) -> Bool uses nothing {
+    claim if result { @key() < other.key() }
+
+    @key() < other.key()
+  }
 
   // A greater key mustn't have a lesser float, and only the greatest may have NaN.
-  nearest_float(self) -> F64 uses nothing { F64(@key()) }
+  nearest_float(self) -> F64 uses nothing {
+    claim every lesser: Self {
+      if lesser.key() <= @key() { lesser.nearest_float() <= result or result.is_nan() }
+    }
+
+    @key().nearest_float()
+  }
 }
 
 pub F64 is Sortable {
@@ -36,7 +50,16 @@ pub F32 is Sortable {
   fn key(self) -> u64 { @ordered_bits() }
   fn from_key(key: u64) -> F32 { F32.from_ordered_bits(u32.wrap(key)) }
   fn is_below(self, other: F32) -> Bool { self < other }
-  fn nearest_float(self) -> F64 { F64(self) }
+
+  fn nearest_float(self) -> F64 {
+    prove every lesser: F32 {
+      if lesser <= self { F64(lesser) <= F64(self) }
+    } by {
+      cases lesser.is_finite(), @is_finite()
+    }
+
+    F64(self)
+  }
 }
 
 // Flipping the sign bit puts the negative numbers first.
@@ -61,7 +84,41 @@ pub u64 is Sortable {
   fn key(self) -> u64 { self }
   fn from_key(key: u64) -> u64 { key }
   fn is_below(self, other: u64) -> Bool { self < other }
-  fn nearest_float(self) -> F64 { F64(self) }
+
+  fn nearest_float(self) -> F64 {
+    prove every lesser: u64 {
+      if lesser <= self { to_float(lesser) <= to_float(self) }
+    } by {
+      to_float_rises(lesser, self)
+    }
+
+    to_float(self)
+  }
+}
+
+// This is `F64(number)`, of which the prover knows nothing from 2^63 on.
+inline fn to_float(number: u64) -> F64 {
+  if number < 1 << 63 { F64(Int(number)) } else { 2.0 * F64(halve(number)) }
+}
+
+// It keeps the last bit, so that it rounds as the whole number would.
+inline fn halve(number: u64) -> Int { Int((number >> 1) | (number & 1)) }
+
+proof fn to_float_rises(a: u64, b: u64) {
+  require a <= b
+  claim to_float(a) <= to_float(b)
+
+  if b < 1 << 63 {
+    prove F64(Int(a)) <= F64(Int(b))
+  } else if a >= 1 << 63 {
+    prove halve(a) <= halve(b)
+    prove F64(halve(a)) <= F64(halve(b))
+  } else {
+    prove F64(Int(a)) <= F64(Int.max_value())
+    prove halve(b) >= 1 << 62
+    prove F64(1 << 62) <= F64(halve(b))
+    prove 2.0 * F64(1 << 62) <= 2.0 * F64(halve(b))
+  }
 }
 
 pub u32 is Sortable {
@@ -73,6 +130,8 @@ pub u32 is Sortable {
 }
 
 pub simd fn is_sorted<T: Sortable>(values: [T]) -> Bool {
+  claim result == is_in_order(values)
+
   simd512.enable()
 
   var start: Size = 0
@@ -86,6 +145,7 @@ pub simd fn is_sorted<T: Sortable>(values: [T]) -> Bool {
 
 pub inline fn is_window_sorted<T: Sortable>(values: [T]) -> Bool {
   require values.size == window + 1
+  claim result == every k in 0..window { values[k].key() <= values[k + 1].key() }
 
   var rises = u32(0), falls = u32(0)
   for k in 0..window {
@@ -98,4 +158,10 @@ pub inline fn is_window_sorted<T: Sortable>(values: [T]) -> Bool {
   }
 
   falls == 0
+}
+
+pub spec fn is_in_order<T: Sortable>(values: [T]) -> Bool {
+  every j in 0..values.size {
+    every i in 0..j { values[i].key() <= values[j].key() }
+  }
 }

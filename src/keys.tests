@@ -39,3 +39,8 @@ test "one pair that's out of order is noticed, wherever it is" {
   expect is_sorted(List.filled(split, lesser) + List.filled(100 - split, greater))
   expect not is_sorted(List.filled(split, greater) + List.filled(100 - split, lesser))
 }
+
+test "a u64's float is the nearest one, even beside a tie" (number: u64) {
+  tie = (number & ~u64(2047)) | (1 << 63) | 1024
+  for tried in [number, tie - 1, tie, tie + 1] { expect tried.nearest_float() == F64(tried) }
+}
