@@ -14,7 +14,10 @@ pub const cells_per_bucket = 32
 pub type BucketLimit = Int where 4 <= it <= max_buckets
 
 // Its buckets end at multiples of `1 << shift` keys, so that few cells have more than one bucket.
-data Segment { piece: Piece, buckets: Size, shift: Shift, share: F64 }
+type Segment { piece: Piece, buckets: Size, shift: Shift, share: F64 }
+  // Each bucket has a key, and is too wide for the rounding of its ends to close it up.
+  claim 0 < @buckets <= @piece.last - @piece.first + 1
+  claim @shift == 0 or 4 * (1 << @shift) * @buckets <= @piece.last - @piece.first
 
 pub type Model {
   // The greatest key of each bucket.
@@ -42,8 +45,22 @@ pub fn Model.fit(sample: [u64], bucket_limit: BucketLimit) -> Model {
   for at, segment in segments {
     invariant (lasts.size - at) * sample.size
       <= (bucket_limit - pieces.size) * pieces[..at].sum(done => done.samples)
+    invariant rise(lasts) and lasts.is_empty() == (at == 0)
+    invariant if lasts.last() is some(last) {
+      if at < segments.size { last < segments[at].inner_first() } else { last == u64.max_value() }
+    }
 
-    for bucket in 1..segment.buckets { lasts.push(segment.start_of(bucket) - 1) }
+    for bucket in 1..segment.buckets {
+      invariant rise(lasts)
+      invariant if lasts.last() is some(last) {
+        last < if bucket == 1 { segment.inner_first() } else { segment.start(bucket - 1) }
+      }
+
+      proof starts_rise(segment, bucket)
+      lasts.push(segment.start_of(bucket) - 1)
+    }
+
+    proof if segment.buckets > 1 { starts_rise(segment, segment.buckets - 1) }
     lasts.push(
       if segments.get(at + 1) is some(next) { segment.bend(next) - 1 } else { u64.max_value() }
     )
@@ -55,20 +72,27 @@ pub fn Model.fit(sample: [u64], bucket_limit: BucketLimit) -> Model {
 }
 
 fn Segment.new(piece: Piece, spare_buckets: Size, sample_size: Size) -> Segment {
-  claim 0 < result.buckets and (result.buckets - 1) * sample_size <= spare_buckets * piece.samples
+  claim result.piece == piece
+  claim (result.buckets - 1) * sample_size <= spare_buckets * piece.samples
 
   // There's no use in having more buckets than keys.
   span = piece.last - piece.first
   buckets = 1 + min(u64(spare_buckets * piece.samples / sample_size), span)
-  Segment {
-    piece,
-    buckets: Int(buckets),
-    shift: max((span / buckets).bit_width() - 3, 0),
-    share: F64(piece.samples) / F64(sample_size),
-  }
+  shift = shift_for(span / buckets)
+  proof scaling_keeps_order(4 * (1 << shift), span / buckets, buckets)
+  Segment { piece, buckets: Int(buckets), shift, share: F64(piece.samples) / F64(sample_size) }
+}
+
+fn shift_for(bucket_width: u64) -> Shift {
+  claim result == 0 or 4 * (1 << result) <= bucket_width
+  claim bucket_width < 8 * (1 << result)
+
+  max(bucket_width.bit_width() - 3, 0)
 }
 
 fn Segment.start_of(self, bucket: Size) -> u64 {
+  claim result == @start(bucket)
+
   width = i128(@piece.last - @piece.first) + 1
   ((@piece.first + u64(width * bucket / @buckets)) >> @shift) << @shift
 }
@@ -76,6 +100,9 @@ fn Segment.start_of(self, bucket: Size) -> u64 {
 // Returns the first key after the bend. It's rounded into the sparser segment, where it moves fewer
 // values.
 fn Segment.bend(self, next: Segment) -> u64 {
+  proved require next.piece.first == @piece.last + 1
+  claim @inner_last() < result <= next.inner_first()
+
   (key, step) = (next.piece.first, u64(1) << min(@shift, next.shift))
   if next.piece.density() < @piece.density() { key.round_up(step) } else { key.round_down(step) }
 }
@@ -108,7 +135,9 @@ fn grid_for(segments: [Segment], mark_limit: Size) -> Grid {
 }
 
 fn guide_for(lasts: [u64], cells: Grid) -> List<u16> {
-  require 0 < lasts.size <= max_buckets, lasts.is_sorted(), lasts[lasts.size - 1] == u64.max_value()
+  proved require 0 < lasts.size <= max_buckets,
+    rise(lasts),
+    lasts[lasts.size - 1] == u64.max_value()
   claim is_guide(result, lasts, cells)
 
   var guide = List<u16>()
@@ -175,12 +204,34 @@ pub spec fn Model.sends(self, key: u64, bucket: Int) -> Bool {
   0 <= bucket < @lasts.size and key <= @lasts[bucket] and (bucket == 0 or @lasts[bucket - 1] < key)
 }
 
+spec fn rise(lasts: [u64]) -> Bool {
+  every j in 0..lasts.size {
+    every i in 0..j { lasts[i] < lasts[j] }
+  }
+}
+
+// The keys from `inner_first` to `inner_last` stay in the segment, however its bends are rounded.
+spec fn Segment.inner_first(self) -> Int { @piece.first + (1 << @shift) - 1 }
+
+spec fn Segment.inner_last(self) -> Int { @piece.last - (1 << @shift) + 1 }
+
+// Where a bucket would start, before that's rounded.
+spec fn Segment.even_start(self, bucket: Int) -> Int {
+  @piece.first + (@piece.last - @piece.first + 1) * bucket / @buckets
+}
+
+spec fn Segment.start(self, bucket: Int) -> Int { (@even_start(bucket) >> @shift) << @shift }
+
+proof fn starts_rise(segment: Segment, bucket: Int) {
+  require 0 < bucket < segment.buckets
+  claim segment.inner_first() < segment.start(bucket) <= segment.inner_last()
+  claim segment.start(bucket - 1) < segment.start(bucket)
+}
+
 spec fn is_guide(guide: [u16], lasts: [u64], cells: Grid) -> Bool {
   0 < lasts.size <= max_buckets
     and lasts[lasts.size - 1] == u64.max_value()
-    and (every j in 0..lasts.size {
-      every i in 0..j { lasts[i] <= lasts[j] }
-    })
+    and rise(lasts)
     and 0 < guide.size == cells.cell(u64.max_value()) + 2
     and guide[guide.size - 1] == lasts.size - 1
     and every cell in 0..guide.size - 1 { is_entry(guide[cell], cell, lasts, cells) }
