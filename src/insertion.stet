@@ -2,7 +2,7 @@
 // each has to move, so `sweep` first makes the short moves for many values at once, and `sort` then
 // looks for the few that are left.
 import cpu/simd512
-import ./keys { Sortable, vector_bytes }
+import ./keys { Sortable, is_in_order, vector_bytes }
 
 // A sweep sorts any stretch of this many values that belongs between its neighbors.
 pub const reach = 8
@@ -65,10 +65,14 @@ inline fn delay<T: Sortable, lanes>(edit row: [T; lanes], edit held: [T; lanes])
 
 // Sorts any values, and passes quickly over the stretches that are in order.
 pub simd fn sort<T: Sortable>(edit values: [T]) {
+  claim is_in_order(values) and is_permutation(values, old values)
+
   simd512.enable()
 
   var next: Size = 1
   while next + keys.window <= values.size {
+    invariant is_in_order(values.first_items(next)) and is_permutation(values, old values)
+
     if not keys.is_window_sorted(values[next - 1..next + keys.window]) {
       insert_each(edit values[..next + keys.window], next)
     }
@@ -79,16 +83,26 @@ pub simd fn sort<T: Sortable>(edit values: [T]) {
   insert_each(edit values, next)
 }
 
-// The values before `from` must be in order.
 fn insert_each<T: Sortable>(edit values: [T], from: Size) {
   require from > 0
+  proved require is_in_order(values.first_items(from))
+  claim is_in_order(values) and is_permutation(values, old values)
 
   for next in from..values.size {
+    invariant is_in_order(values.first_items(next)) and is_permutation(values, old values)
+
     value = values[next]
     if values[next - 1].is_below(value) { continue }
 
     var hole = next
     while hole > 0 and values[hole - 1].key() > value.key() {
+      invariant 0 <= hole <= next and is_permutation(values.with_item_at(hole, value), old values)
+      invariant every j in 0..=next {
+        every i in 0..j { i == hole or j == hole or values[i].key() <= values[j].key() }
+      }
+
+      invariant every j in hole + 1..=next { value.key() < values[j].key() }
+
       values[hole] = values[hole - 1]
       hole -= 1
     }
