@@ -1,7 +1,10 @@
 // Insertion sort, for values that are already near their places. No branch could predict how far
 // each has to move, so `sweep` first makes the short moves for many values at once, and `sort` then
 // looks for the few that are left.
+part proofs/insertion
+
 import cpu/simd512
+import ./cuts { is_no_less_sorted }
 import ./keys { Sortable, is_in_order, vector_bytes }
 
 // A sweep sorts any stretch of this many values that belongs between its neighbors.
@@ -15,6 +18,7 @@ pub const stride = 32
 // first.
 pub fn sweep<T: Sortable>(edit values: [T], least: T) {
   require values.size % stride == 0
+  claim identical(values, swept(old values, least))
 
   if T.bytes == 4 {
     sweep_lanes<T, vector_bytes / 4>(edit values, least)
@@ -23,28 +27,121 @@ pub fn sweep<T: Sortable>(edit values: [T], least: T) {
   }
 }
 
+pub spec fn swept<T: Sortable>(values: [T], least: T) -> [T] {
+  Passes { values, least }.after(reach)
+}
+
+// Whether the keys are from `low` to `high`, and are `low` before `start` and `high` from `end` on.
+pub spec fn is_padded<T: Sortable>(values: [T], start: Int, end: Int, low: u64, high: u64) -> Bool {
+  0 <= start <= end <= values.size and every at in 0..values.size {
+    key = values[at].key()
+    low <= key <= high and (at >= start or key == low) and (at < end or key == high)
+  }
+}
+
+// Only padding drops out of a sweep, and only padding comes in.
+pub proof fn sweep_keeps_values<T: Sortable>(
+  values: [T],
+  least: T,
+  high: u64,
+  start: Int,
+  end: Int,
+) {
+  spec after = swept(values, least)
+
+  require is_padded(values, start, end, least.key(), high), end + reach <= values.size
+
+  claim is_padded(after, start + reach, end + reach, least.key(), high)
+  claim is_no_less_sorted(after[start + reach..end + reach], values[start..end])
+
+  passes_keep_values(Passes { values, least }, reach, high, start, end)
+}
+
 // The values stay in registers as they pass from stage to stage. A stage swaps within pairs and
 // then between them, so it holds back its last pair until it has seen the next.
 simd fn sweep_lanes<T: Sortable, lanes>(edit values: [T], least: T) {
+  spec plain = Passes { values: old values, least }
+
+  proved require lanes > 0 and values.size % (2 * lanes) == 0
+  claim every at in 0..values.size { identical(values[at], plain.value(reach, at)) }
+
   simd512.enable()
 
   var held_odds = [[least; lanes]; reach / 2], held_evens = [[least; lanes]; reach / 2]
   for start in 0..=values.size - 2 * lanes by 2 * lanes {
-    edit pairs = values[start..start + 2 * lanes]
-    var evens = [least; lanes], odds = [least; lanes]
-    for k in 0..lanes { (evens[k], odds[k]) = (pairs[2 * k], pairs[2 * k + 1]) }
-    for stage in 0..reach / 2 {
-      order(edit evens, edit odds)
-      delay(edit odds, edit held_odds[stage])
-      order(edit odds, edit evens)
-      delay(edit evens, edit held_evens[stage])
+    invariant start % (2 * lanes) == 0
+    invariant every at in 0..start { identical(values[at], plain.value(reach, at)) }
+    invariant every at in start..values.size { identical(values[at], old values[at]) }
+    invariant every stage in 0..reach / 2 {
+      plain.holds_back(held_odds[stage], held_evens[stage], stage, start)
     }
 
-    for k in 0..lanes { (pairs[2 * k], pairs[2 * k + 1]) = (evens[k], odds[k]) }
+    edit pairs = values[start..start + 2 * lanes]
+    var evens = [least; lanes], odds = [least; lanes]
+    unzip(pairs, edit evens, edit odds)
+    proof rows_at_first(plain, evens, odds, start)
+    for stage in 0..reach / 2 {
+      invariant plain.has_rows(evens, odds, 2 * stage, start)
+      invariant every other in 0..reach / 2 {
+        next = if other < stage { start + 2 * lanes } else { start }
+        plain.holds_back(held_odds[other], held_evens[other], other, next)
+      }
+
+      proof rows_follow(plain, evens, odds, held_odds[stage], 2 * stage, start)
+      pass(edit evens, edit odds, edit held_odds[stage])
+      proof rows_follow(plain, odds, evens, held_evens[stage], 2 * stage + 1, start)
+      pass(edit odds, edit evens, edit held_evens[stage])
+    }
+
+    zip(evens, odds, edit pairs)
+    prove every at in 0..start + 2 * lanes { identical(values[at], plain.value(reach, at)) } by {
+      rows_at_last(plain, evens, odds, start)
+    }
+
+    prove start + 2 * lanes == values.size or start + 4 * lanes <= values.size
   }
 }
 
+inline fn unzip<T: Sortable, lanes>(pairs: [T], edit evens: [T; lanes], edit odds: [T; lanes]) {
+  claim every k in 0..lanes {
+    2 * k + 1 < pairs.size
+      and identical(evens[k], pairs[2 * k])
+      and identical(odds[k], pairs[2 * k + 1])
+  }
+
+  for k in 0..lanes { (evens[k], odds[k]) = (pairs[2 * k], pairs[2 * k + 1]) }
+}
+
+inline fn zip<T: Sortable, lanes>(evens: [T; lanes], odds: [T; lanes], edit pairs: [T]) {
+  proved require pairs.size == 2 * lanes
+  claim every at in 0..pairs.size { identical(pairs[at], zipped(evens, odds, at)) }
+
+  for k in 0..lanes {
+    invariant every at in 0..2 * k { identical(pairs[at], zipped(evens, odds, at)) }
+
+    (pairs[2 * k], pairs[2 * k + 1]) = (evens[k], odds[k])
+  }
+}
+
+inline fn pass<T: Sortable, lanes>(
+  edit firsts: [T; lanes],
+  edit seconds: [T; lanes],
+  edit held: [T; lanes],
+) {
+  claim identical(firsts[..], lessers(old firsts, old seconds))
+  claim identical(held[..], greaters(old firsts, old seconds))
+  claim identical(seconds[..], delayed(greaters(old firsts, old seconds), old held))
+
+  order(edit firsts, edit seconds)
+  delay(edit seconds, edit held)
+}
+
 inline fn order<T: Sortable, lanes>(edit firsts: [T; lanes], edit seconds: [T; lanes]) {
+  claim every k in 0..lanes {
+    identical(firsts[k], lesser(old firsts[k], old seconds[k]))
+      and identical(seconds[k], greater(old firsts[k], old seconds[k]))
+  }
+
   for k in 0..lanes {
     (first, second) = (firsts[k], seconds[k])
     firsts[k] = if second.is_below(first) { second } else { first }
@@ -54,6 +151,11 @@ inline fn order<T: Sortable, lanes>(edit firsts: [T; lanes], edit seconds: [T; l
 
 // Moves each value to the next lane. The first lane gets the last value of the row before.
 inline fn delay<T: Sortable, lanes>(edit row: [T; lanes], edit held: [T; lanes]) {
+  claim every k in 0..lanes {
+    identical(row[k], if k == 0 { old held[lanes - 1] } else { old row[k - 1] })
+      and identical(held[k], old row[k])
+  }
+
   var moved = copy row
   for k in 0..lanes {
     moved[k] = if k == 0 { held[lanes - 1] } else { row[k - 1] }
