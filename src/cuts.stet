@@ -19,3 +19,54 @@ pub proof fn swapping_neighbors<T: Sortable>(values: [T], at: Int) {
   require 0 <= at < values.size - 1, values[at + 1].key() < values[at].key()
   claim is_no_less_sorted(values.swapped(at, at + 1), values)
 }
+
+// Whether the values from `start` on are in their final places.
+pub spec fn is_sorted_from<T: Sortable>(values: [T], start: Int) -> Bool {
+  0 <= start <= values.size and every at in start..=values.size { is_cut(values, at) }
+}
+
+pub spec fn is_same_outside<T: Exact>(after: [T], before: [T], start: Int, end: Int) -> Bool {
+  after.size == before.size
+    and 0 <= start <= end <= before.size
+    and every at in 0..before.size { start <= at < end or identical(after[at], before[at]) }
+}
+
+pub proof fn reordering_a_part<T: Exact>(after: [T], before: [T], start: Int, end: Int) {
+  require is_same_outside(after, before, start, end)
+  require is_permutation(after[start..end], before[start..end])
+  claim is_permutation(after, before)
+
+  prove identical(after, before[..start] + after[start..end] + before[end..])
+  prove identical(before, before[..start] + before[start..end] + before[end..])
+}
+
+pub proof fn sorting_a_part<T: Sortable>(after: [T], before: [T], start: Int, end: Int) {
+  require is_same_outside(after, before, start, end), is_cut(before, start), is_cut(before, end)
+  require is_permutation(after[start..end], before[start..end]), is_in_order(after[start..end])
+  claim is_no_less_sorted(after, before)
+  claim every at in start..=end { is_cut(after, at) }
+
+  reordering_a_part(after, before, start, end)
+  prove every i in 0..start {
+    every j in start..end { after[i].key() <= after[j].key() }
+  } by {
+    permutation_all(after[start..end], before[start..end], value => before[i].key() <= value.key())
+  }
+
+  prove every j in end..after.size {
+    every i in start..end { after[i].key() <= after[j].key() }
+  } by {
+    permutation_all(after[start..end], before[start..end], value => value.key() <= before[j].key())
+  }
+
+  prove every at in start..=end { is_cut(after, at) }
+}
+
+pub proof fn cut_everywhere<T: Sortable>(values: [T]) {
+  require is_sorted_from(values, 0)
+  claim is_in_order(values)
+
+  prove every j in 0..values.size {
+    is_cut(values, j) and every i in 0..j { values[i].key() <= values[j].key() }
+  }
+}

@@ -1,9 +1,12 @@
 // Sorts a bucket that fits in the cache. One line from its least key to its greatest predicts a
 // slot for each value, a counting sort puts the slots in order, and insertion sort does the rest.
+part proofs/finish
+
 import cpu/simd512
+import ./cuts { is_cut, is_no_less_sorted }
 import ./fallback
 import ./insertion
-import ./keys { Sortable }
+import ./keys { Sortable, is_in_order }
 import ./line { Line }
 import ./tally { Tally }
 
@@ -35,6 +38,7 @@ pub type Finisher {
   // A stack of the crowds that are yet to be sorted, under each line so far.
   crowds: List<Crowd>,
 }
+  claim @slots.size <= max_capacity
 
 pub fn Finisher.new(capacity: Capacity) -> Finisher {
   var crowds = List<Crowd>()
@@ -56,6 +60,9 @@ pub fn Finisher.sort<T: Sortable>(
 ) {
   require 0 < values.size <= @slots.size, values.size + padding <= space.size
   decreases lines_left
+  claim is_in_order(values) and is_permutation(values, old values)
+  claim tally.total() == (old tally).total() + values.size
+  claim @crowds == old @crowds
 
   (low, high) = key_range(values)
   if low == high and values.size > crowd_limit {
@@ -73,47 +80,106 @@ pub fn Finisher.sort<T: Sortable>(
   @spread(edit values, edit space, low, high)
 
   var unsorted = values.size
-  for _ in outer_crowds..@crowds.size {
+  while @crowds.size > outer_crowds {
+    decreases @crowds.size
+    invariant (old @crowds).is_prefix_of(@crowds) and is_permutation(values, old values)
+    invariant cuts.is_sorted_from(values, unsorted)
+    invariant every at in outer_crowds..@crowds.size { @crowds[at].is_cut_off(values, unsorted) }
+    invariant are_in_order(@crowds, outer_crowds)
+    invariant tally.total() == (old tally).total() + values.size - unsorted
+
     crowd = @crowds.pop() else panic("each call takes only its own crowds")
+    spec before = values
     insert(edit values[crowd.end..unsorted], edit tally)
+    proof cuts.sorting_a_part(values, before, crowd.end, unsorted)
+
+    spec inserted = values
     @sort(edit values[crowd.start..crowd.end], edit space, edit tally, lines_left - 1)
+    proof cuts.sorting_a_part(values, inserted, crowd.start, crowd.end)
     unsorted = crowd.start
   }
 
+  spec before = values
   insert(edit values[..unsorted], edit tally)
+  proof cuts.sorting_a_part(values, before, 0, unsorted)
+  proof cuts.cut_everywhere(values)
 }
 
 fn insert<T: Sortable>(edit values: [T], edit tally: Tally) {
+  claim is_in_order(values) and is_permutation(values, old values)
+  claim tally.total() == (old tally).total() + values.size
+
   insertion.sort(edit values)
   tally.predicted += values.size
 }
 
 // Puts the values in the order of their slots, and nearly in order within each. Notes the crowds.
 fn Finisher.spread<T: Sortable>(edit self, edit values: [T], edit space: [T], low: u64, high: u64) {
+  proved require is_range(values, low, high), values.size <= max_capacity
+  claim is_permutation(values, old values)
+  claim (old @crowds).is_prefix_of(@crowds) and are_in_order(@crowds, old @crowds.size)
+  claim every at in old @crowds.size..@crowds.size { @crowds[at].is_cut_off(values, values.size) }
+
   slot_count = values.size.ceil_div(values_per_slot)
   edit slots = @slots[..values.size]
   edit cursors = @cursors[..slot_count.round_up(slot_lanes)]
 
-  predict(values, Line.across(low, high, slot_count), edit slots)
+  across = Line.across(low, high, slot_count)
+  predict(values, across, edit slots)
+  proof places_rise(values, slots, across, high)
   count_slots(values, slots, edit cursors)
+  proof counts_add_up(slots, cursors)
   sweeps = sweeps_for(cursors)
   fullest = counts_to_starts(edit cursors)
   scatter(values, slots, edit cursors, edit space[..values.size])
   if fullest > crowd_limit { find_crowds(cursors, edit @crowds) }
+  sweep_back(edit values, edit space, sweeps, low, high)
+}
+
+// Sweeps the values that are at the start of `space`, and copies them back.
+inline fn sweep_back<T: Sortable>(
+  edit values: [T],
+  edit space: [T],
+  sweeps: Size,
+  low: u64,
+  high: u64,
+) {
+  spec placed = (old space)[..old values.size]
+
+  proved require values.size <= space.size, is_range(placed, low, high)
+  claim is_no_less_sorted(values, placed)
 
   shift = sweeps * insertion.reach
   edit swept = space[..(values.size + shift).round_up(insertion.stride)]
   swept[values.size..].fill(T.from_key(high))
-  for _ in 0..sweeps { insertion.sweep(edit swept, T.from_key(low)) }
+  prove identical(swept[..values.size], placed)
+  for done in 0..sweeps {
+    spec start = done * insertion.reach
+
+    invariant insertion.is_padded(swept, start, start + values.size, low, high)
+    invariant is_no_less_sorted(swept[start..start + values.size], placed)
+
+    proof insertion.sweep_keeps_values(swept, T.from_key(low), high, start, start + values.size)
+    insertion.sweep(edit swept, T.from_key(low))
+  }
+
   values.copy_from(swept[shift..shift + values.size])
 }
 
 // Returns the least key and the greatest.
 simd fn key_range<T: Sortable>(values: [T]) -> (u64, u64) {
+  claim if values.size > 0 { is_range(values, result.0, result.1) }
+
   simd512.enable()
 
   var low = u64.max_value(), high = u64(0)
-  for value in values {
+  for at, value in values {
+    invariant if at == 0 {
+      low == u64.max_value() and high == 0
+    } else {
+      is_range(values[..at], low, high)
+    }
+
     (low, high) = (min(low, value.key()), max(high, value.key()))
   }
 
@@ -122,6 +188,7 @@ simd fn key_range<T: Sortable>(values: [T]) -> (u64, u64) {
 
 simd fn predict<T: Sortable>(values: [T], line: Line, edit slots: [u16]) {
   require slots.size == values.size
+  claim every at in 0..values.size { slots[at] == line.place(values[at].key()) }
 
   simd512.enable()
 
@@ -130,15 +197,29 @@ simd fn predict<T: Sortable>(values: [T], line: Line, edit slots: [u16]) {
 
 // This loop leaves memory idle, so it also fetches the next bucket, which follows `values`.
 fn count_slots<T: Sortable>(values: [T], slots: [u16], edit counts: [u16]) {
+  proved require slots.size <= max_capacity
+  claim are_counts(counts, slots)
+
   counts.fill(0)
   var start: Size = 0
   while start + 8 <= slots.size {
+    invariant start <= slots.size and are_counts(counts, slots[..start])
+
     values.prefetch(values.size + start)
-    for k in 0..8 { counts[slots[start + k]] +%= 1 }
+    for k in 0..8 {
+      invariant are_counts(counts, slots[..start + k])
+
+      counts[slots[start + k]] +%= 1
+    }
+
     start += 8
   }
 
-  for slot in slots[start..] { counts[slot] +%= 1 }
+  for k, slot in slots[start..] {
+    invariant are_counts(counts, slots[..start + k])
+
+    counts[slot] +%= 1
+  }
 }
 
 // A sweep costs about as much as inserting the values of one slot in 256, so there's another while
@@ -161,21 +242,39 @@ simd fn sweeps_for(counts: [u16]) -> Size {
 
 // Replaces each slot's count with where it starts, and returns the greatest count.
 simd fn counts_to_starts(edit slots: [u16]) -> Int {
+  proved require slots.size % slot_lanes == 0, total(slots, slots.size) <= max_capacity
+  claim every at in 0..slots.size { slots[at] == total(old slots, at) }
+
   simd512.enable()
 
   var before = u16(0), fullest = [u16(0); slot_lanes]
   for start in 0..=slots.size - slot_lanes by slot_lanes {
+    invariant start % slot_lanes == 0 and before == total(old slots, start)
+    invariant every at in 0..slots.size {
+      slots[at] == if at < start { total(old slots, at) } else { old slots[at] }
+    }
+
+    proof totals_rise(old slots)
     edit row = slots[start..start + slot_lanes]
     var sums = [u16(0); slot_lanes]
     for k in 0..slot_lanes { sums[k] = row[k] }
     for k in 0..slot_lanes { fullest[k] = max(fullest[k], sums[k]) }
-    add_earlier_lanes<1>(edit sums)
-    add_earlier_lanes<2>(edit sums)
-    add_earlier_lanes<4>(edit sums)
-    add_earlier_lanes<8>(edit sums)
-    add_earlier_lanes<16>(edit sums)
-    for k in 0..slot_lanes { row[k] = before +% sums[k] -% row[k] }
+    prove are_sums(sums, old slots, start, 1)
+    add_earlier_lanes<1>(edit sums, proof_only(old slots), start)
+    add_earlier_lanes<2>(edit sums, proof_only(old slots), start)
+    add_earlier_lanes<4>(edit sums, proof_only(old slots), start)
+    add_earlier_lanes<8>(edit sums, proof_only(old slots), start)
+    add_earlier_lanes<16>(edit sums, proof_only(old slots), start)
+    for k in 0..slot_lanes {
+      invariant every at in 0..slot_lanes {
+        row[at] == if at < k { total(old slots, start + at) } else { old slots[start + at] }
+      }
+
+      row[k] = before +% sums[k] -% row[k]
+    }
+
     before += sums[slot_lanes - 1]
+    prove every at in 0..start + slot_lanes { slots[at] == total(old slots, at) }
   }
 
   var greatest = u16(0)
@@ -183,7 +282,15 @@ simd fn counts_to_starts(edit slots: [u16]) -> Int {
   greatest
 }
 
-inline fn add_earlier_lanes<distance>(edit sums: [u16; slot_lanes]) {
+inline fn add_earlier_lanes<distance>(
+  edit sums: [u16; slot_lanes],
+  counts: ProofOnly<List<u16>>,
+  start: Size,
+) {
+  proved require are_sums(sums, counts, start, distance), total(counts, counts.size) <= max_capacity
+  claim are_sums(sums, counts, start, 2 * distance)
+
+  proof totals_rise(counts)
   var earlier = [u16(0); slot_lanes]
   for k in 0..slot_lanes {
     earlier[k] = if k < distance { 0 } else { sums[k - distance] }
@@ -195,20 +302,62 @@ inline fn add_earlier_lanes<distance>(edit sums: [u16; slot_lanes]) {
 // Leaves each cursor at the end of its slot.
 fn scatter<T: Sortable>(values: [T], slots: [u16], edit cursors: [u16], edit placed: [T]) {
   require slots.size == values.size, placed.size == values.size, values.size <= max_capacity
-
-  for at, slot in slots {
-    position = cursors[slot]
-    placed[position] = values[at]
-    cursors[slot] = position + 1
+  proved require follow_the_keys(slots, values)
+  proved require every slot in 0..cursors.size { cursors[slot] == count_below(slots, slot) }
+  claim is_permutation(placed, values)
+  claim every slot in 0..cursors.size {
+    cursors[slot] == count_below(slots, slot + 1) and is_cut(placed, cursors[slot])
   }
+
+  // Which value is at each position, or -1 if there's none yet.
+  spec var sources = range_list(0, values.size).map(_ => -1)
+  proof counts_below_rise(slots)
+  for at, slot in slots {
+    invariant every other in 0..cursors.size {
+      cursors[other] == count_below(slots, other) + count_in(slots[..at], other)
+    }
+
+    invariant sources.size == values.size
+      and sources.count(source => source < 0) == values.size - at
+    invariant every to, source in sources {
+      source < 0
+        or (source < at
+          and identical(placed[to], values[source])
+          and slots[source] < cursors.size
+          and count_below(slots, slots[source]) <= to < cursors[slots[source]])
+    }
+
+    invariant every value: T {
+      copies_placed(sources, values, value) == values[..at].count_of(value)
+    }
+
+    position = cursors[slot]
+    proof counts_so_far(slots, at)
+    placed[position] = values[at]
+    prove sources[position] < 0
+    cursors[slot] = position + 1
+    spec sources = sources.with_item_at(position, at)
+  }
+
+  proof all_are_placed(placed, sources, values, slots)
 }
 
 fn find_crowds(ends: [u16], edit crowds: List<Crowd>) {
+  claim adds_whole_slots(crowds, old crowds, ends)
+
   var start = u16(0)
   for group in ends.chunks(crowd_limit / 2) {
+    invariant adds_whole_slots(crowds, old crowds, ends) and (start == 0 or ends.has(start))
+    invariant every at in old crowds.size..crowds.size { crowds[at].end <= start }
+
+    prove every end in group { ends.has(end) }
     group_end = group[group.size - 1]
     if group_end - start > crowd_limit {
-      for end in group {
+      for k, end in group {
+        invariant adds_whole_slots(crowds, old crowds, ends) and (start == 0 or ends.has(start))
+        invariant every at in old crowds.size..crowds.size { crowds[at].end <= start }
+        invariant k == 0 or start == group[k - 1]
+
         if end - start > crowd_limit { crowds.push(Crowd { start, end }) }
         start = end
       }

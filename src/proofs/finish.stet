@@ -1,0 +1,159 @@
+part of finish
+
+// Whether every key is from `low` to `high`, and both of those are some value's key.
+spec fn is_range<T: Sortable>(values: [T], low: u64, high: u64) -> Bool {
+  low <= high
+    and T.from_key(low).key() == low
+    and T.from_key(high).key() == high
+    and values.all(value => low <= value.key() <= high)
+}
+
+spec fn Crowd.is_cut_off<T: Sortable>(self, values: [T], limit: Int) -> Bool {
+  @start <= @end <= limit and is_cut(values, @start) and is_cut(values, @end)
+}
+
+spec fn are_in_order(crowds: [Crowd], from: Int) -> Bool {
+  from >= 0 and every j in from..crowds.size {
+    crowds[j].start <= crowds[j].end and every i in from..j { crowds[i].end <= crowds[j].start }
+  }
+}
+
+spec fn adds_whole_slots(crowds: [Crowd], before: [Crowd], ends: [u16]) -> Bool {
+  before.is_prefix_of(crowds)
+    and are_in_order(crowds, before.size)
+    and every at in before.size..crowds.size {
+      (crowds[at].start == 0 or ends.has(crowds[at].start)) and ends.has(crowds[at].end)
+    }
+}
+
+spec fn follow_the_keys<T: Sortable>(slots: [u16], values: [T]) -> Bool {
+  slots.size == values.size and every i in 0..slots.size {
+    every j in 0..slots.size {
+      if slots[i] < slots[j] { values[i].key() < values[j].key() }
+    }
+  }
+}
+
+proof fn places_rise<T: Sortable>(values: [T], slots: [u16], across: Line, high: u64) {
+  require is_range(values, across.start, high), across.reaches(high), slots.size == values.size
+  require every at in 0..values.size { slots[at] == across.place(values[at].key()) }
+  claim follow_the_keys(slots, values)
+
+  prove every at in 0..values.size { across.reaches(values[at].key()) } by {
+    line.rises(across, values[at].key(), high)
+  }
+
+  prove every at in 0..values.size { slots[at] == across.height(values[at].key()) }
+  prove every i in 0..slots.size {
+    every j in 0..slots.size {
+      if values[j].key() <= values[i].key() { slots[j] <= slots[i] }
+    }
+  } by {
+    line.rises(across, values[j].key(), values[i].key())
+  }
+}
+
+spec fn count_in(slots: [u16], slot: Int) -> Int { slots.count(other => other == slot) }
+
+spec fn count_below(slots: [u16], slot: Int) -> Int { slots.count(other => other < slot) }
+
+spec fn are_counts(counts: [u16], slots: [u16]) -> Bool {
+  every slot in 0..counts.size { counts[slot] == count_in(slots, slot) }
+}
+
+// The sum of the counts before `end`.
+spec fn total(counts: [u16], end: Int) -> Int {
+  opaque
+
+  claim result >= 0
+
+  counts[..max(min(end, counts.size), 0)].sum()
+}
+
+proof fn totals_rise(counts: [u16]) {
+  claim total(counts, 0) == 0
+  claim every at in 0..counts.size { total(counts, at + 1) == total(counts, at) + counts[at] }
+  claim every at in 0..=counts.size { total(counts, at) <= total(counts, counts.size) }
+}
+
+// Whether each lane has the sum of up to `width` counts, from `start` on, that end with its own.
+spec fn are_sums(sums: [u16], counts: [u16], start: Int, width: Int) -> Bool {
+  0 <= start <= counts.size - sums.size and every k in 0..sums.size {
+    sums[k] == total(counts, start + k + 1) - total(counts, start + max(k + 1 - width, 0))
+  }
+}
+
+proof fn one_slot_more(slots: [u16], slot: Int) {
+  claim count_below(slots, slot + 1) == count_below(slots, slot) + count_in(slots, slot)
+}
+
+proof fn counts_below_rise(slots: [u16]) {
+  claim every slot: Size {
+    count_below(slots, slot + 1) == count_below(slots, slot) + count_in(slots, slot)
+  } by {
+    one_slot_more(slots, slot)
+  }
+
+  claim every later: Size {
+    every slot in 0..later { count_below(slots, slot) <= count_below(slots, later) }
+  }
+}
+
+proof fn counts_add_up(slots: [u16], counts: [u16]) {
+  require are_counts(counts, slots), counts.size <= 1 << 48
+  claim every slot in 0..=counts.size { total(counts, slot) == count_below(slots, slot) }
+
+  totals_rise(counts)
+  counts_below_rise(slots)
+  prove every slot in 0..counts.size + 1 { total(counts, slot) == count_below(slots, slot) }
+}
+
+proof fn counts_so_far(slots: [u16], at: Int) {
+  require 0 <= at < slots.size
+  claim every slot: Size {
+    count_in(slots[..at], slot) + Int(slots[at] == slot) == count_in(slots[..at + 1], slot)
+      and count_in(slots[..at + 1], slot) <= count_in(slots, slot)
+  }
+}
+
+spec fn copies_placed<T: Sortable>(sources: [Int], values: [T], value: T) -> Int {
+  sources.count(source => 0 <= source < values.size and identical(values[source], value))
+}
+
+proof fn counts_of_placed<T: Sortable>(placed: [T], sources: [Int], values: [T], value: T) {
+  require placed.size == sources.size
+  require every to, source in sources {
+    0 <= source < values.size and identical(placed[to], values[source])
+  }
+
+  claim placed.count_of(value) == copies_placed(sources, values, value)
+
+  if placed.size > 0 {
+    counts_of_placed(placed[..placed.size - 1], sources[..placed.size - 1], values, value)
+  }
+}
+
+proof fn all_are_placed<T: Sortable>(placed: [T], sources: [Int], values: [T], slots: [u16]) {
+  require placed.size == sources.size == values.size, follow_the_keys(slots, values)
+  require every to, source in sources {
+    0 <= source < values.size
+      and identical(placed[to], values[source])
+      and count_below(slots, slots[source]) <= to < count_below(slots, slots[source] + 1)
+  }
+
+  require every value: T {
+    copies_placed(sources, values, value) == values.count_of(value)
+  }
+
+  claim is_permutation(placed, values)
+  claim every slot: Size { is_cut(placed, count_below(slots, slot)) }
+
+  prove every value: T { placed.count_of(value) == values.count_of(value) } by {
+    counts_of_placed(placed, sources, values, value)
+  }
+
+  counts_below_rise(slots)
+  prove every slot: Size {
+    every to, source in sources { (to < count_below(slots, slot)) == (slots[source] < slot) }
+  }
+}
