@@ -127,10 +127,21 @@ pub inline fn swap_blocks<T: Sortable>(edit a: [T], edit b: [T]) {
 
 pub inline fn copy_block<T: Sortable>(from: [T], edit to: [T]) {
   require from.size == to.size, from.size.is_power_of_two()
+  claim identical(to, from)
 
+  prove from.size < row_size or from.size % row_size == 0
   if from.size < row_size { to.copy_from(from) }
   for start in 0..=from.size - row_size by row_size {
-    for k in 0..row_size { to[start + k] = from[start + k] }
+    invariant start % row_size == 0
+    invariant every at in 0..to.size {
+      (at >= start and to.size >= row_size) or identical(to[at], from[at])
+    }
+
+    for k in 0..row_size {
+      invariant every at in 0..start + k { identical(to[at], from[at]) }
+
+      to[start + k] = from[start + k]
+    }
   }
 }
 

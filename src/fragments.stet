@@ -1,10 +1,14 @@
 // The first pass of a distribution. Each value is added to its bucket's fragment. A fragment that
 // fills is written back as a block, over values that have been read already, and is used again.
+part proofs/fragments
+
 import cpu/simd512
+import ./cuts { is_same_outside }
+import ./layout { blocks_for, blocks_of, joined, keys_for }
 import ./blocks { BlockSize }
 import ./grid { batch_size }
-import ./keys { Sortable }
-import ./model { BucketLimit, Model }
+import ./keys { Sortable, keys_of }
+import ./model { BucketLimit, Model, a_plain_entry_is_the_bucket }
 
 // How far ahead values are fetched. The processor's own guess is too short for a loop this busy.
 const lookahead = 8 * batch_size
@@ -15,7 +19,7 @@ const max_runs = 4
 pub type Fragments<T: Sortable> {
   // One fragment for each bucket, end to end. It's free for other uses between distributions.
   pub space: List<T>,
-  size: BlockSize = 1,
+  pub readonly size: BlockSize = 1,
   // For each bucket, where its next value goes, and how many blocks it has written.
   cursors: List<u32>,
   pub readonly block_counts: List<Size>,
@@ -30,7 +34,35 @@ pub fn Fragments.new(bucket_limit: BucketLimit, space: Size) -> Fragments<T> {
 }
 
 // The values that are still in a bucket's fragment.
-pub fn Fragments.leftovers(self, bucket: Size) -> [T] { @space[bucket * @size..@cursors[bucket]] }
+pub fn Fragments.leftovers(self, bucket: Size) -> [T] {
+  claim identical(keys_of(result), @fragment(bucket))
+
+  @space[bucket * @size..@cursors[bucket]]
+}
+
+pub spec fn Fragments.fragment(self, bucket: Int) -> [u64] {
+  opaque
+
+  fragment_in(keys_of(@space), @cursors, @size, bucket)
+}
+
+// Whether each bucket's share of `stripe` is in its `full` blocks and its fragment, and nothing
+// else is.
+pub spec fn Fragments.has_collected(self, full: [List<u64>], stripe: [u64], model: Model) -> Bool {
+  opaque
+
+  model.bucket_count() <= @block_counts.size and every bucket in 0..model.bucket_count() {
+    own = blocks_for(full, model, bucket)
+    own.size == @block_counts[bucket]
+      and identical(joined(own) + @fragment(bucket), keys_for(stripe, model, bucket))
+  }
+}
+
+pub spec fn Fragments.blocks_written(self, model: Model) -> Int {
+  claim result >= 0
+
+  @block_counts.first_items(model.bucket_count()).sum(count => Int(count))
+}
 
 pub fn Fragments.count(self, bucket: Size) -> Int {
   @block_counts[bucket] * @size + @leftovers(bucket).size
@@ -45,7 +77,11 @@ pub fn Fragments.block_size(self, model: Model) -> BlockSize {
 
 // Leaves the blocks at the start of `values`.
 pub simd fn Fragments.collect(edit self, edit values: [T], model: Model, size: BlockSize) {
+  spec stripe = keys_of(old values)
+
   require model.bucket_count() <= @cursors.size, model.bucket_count() * size <= @space.size
+  claim @size == size and @blocks_written(model) <= blocks_of(keys_of(values), size).size
+  claim @has_collected(blocks_of(keys_of(values), size)[..@blocks_written(model)], stripe, model)
 
   simd512.enable()
 
@@ -53,10 +89,26 @@ pub simd fn Fragments.collect(edit self, edit values: [T], model: Model, size: B
   @block_counts.fill(0)
   edit space = @space[..]
   edit cursors = @cursors[..model.bucket_count()]
+  edit block_counts = @block_counts[..model.bucket_count()]
   for bucket, edit cursor in cursors { cursor = u32(bucket * size) }
 
   var written: Size = 0, cells = [u64(0); batch_size]
+  proof at_first(keys_of(space), cursors, size, block_counts, model)
   for start in 0..values.size by batch_size {
+    spec done = min(start, values.size)
+
+    invariant written <= done
+      and identical(values[done..], (old values)[done..])
+      and have_room(space.size, cursors, size)
+    invariant is_collected(
+      keys_of(values)[..written],
+      held(keys_of(space), cursors, size),
+      block_counts,
+      stripe[..done],
+      model,
+      size,
+    )
+
     count = min(batch_size, values.size - start)
     blocks.prefetch(values, start + lookahead, batch_size)
     model.grid.find_cells(values[start..start + count], edit cells[..count])
@@ -64,50 +116,178 @@ pub simd fn Fragments.collect(edit self, edit values: [T], model: Model, size: B
     var at: Size = 0
     var runs_left = if is_likely_run(cells[..count], model.guide) { max_runs } else { 0 }
     while at < count {
+      invariant at <= count and written <= start + at and have_room(space.size, cursors, size)
+      invariant identical(values[start + at..], (old values)[start + at..])
+      invariant is_collected(
+        keys_of(values)[..written],
+        held(keys_of(space), cursors, size),
+        block_counts,
+        stripe[..start + at],
+        model,
+        size,
+      )
+
+      spec (before, from) = (held(keys_of(space), cursors, size), start + at)
       (rest, rest_cells) = (values[start + at..start + count], cells[at..count])
+      prove identical(rest, (old values)[from..start + count])
       if runs_left > 0 {
-        at += add_run(rest, rest_cells, model.guide, edit cursors, edit space, size)
+        at += add_run(rest, rest_cells, model, edit cursors, edit space, size)
         runs_left -= 1
       } else {
-        at += add_plain(rest, rest_cells, model.guide, edit cursors, edit space, size)
+        at += add_plain(rest, rest_cells, model, edit cursors, edit space, size)
       }
 
+      prove identical(keys_of(rest)[..start + at - from], stripe[from..start + at])
+      proof adding(
+        keys_of(values)[..written],
+        held(keys_of(space), cursors, size),
+        before,
+        block_counts,
+        stripe,
+        from,
+        start + at,
+        model,
+        size,
+      )
       if at == count { break }
 
       value = values[start + at]
       bucket = model.bucket_in(Int(cells[at]), value.key())
+      spec (space_before, cursors_before) = (space, cursors)
       space[cursors[bucket]] = value
       cursors[bucket] += 1
       at += 1
+      proof {
+        extending(
+          keys_of(space),
+          cursors,
+          keys_of(space_before),
+          cursors_before,
+          size,
+          [value.key()],
+          model,
+          bucket,
+        )
+        prove identical(stripe[start + at - 1..start + at], [value.key()])
+        adding(
+          keys_of(values)[..written],
+          held(keys_of(space), cursors, size),
+          held(keys_of(space_before), cursors_before, size),
+          block_counts,
+          stripe,
+          start + at - 1,
+          start + at,
+          model,
+          size,
+        )
+        fills_at_a_multiple(cursors[bucket], bucket, size)
+      }
+
       if cursors[bucket] & u32(size - 1) == 0 {
+        spec (earlier, full_cursors, counts_before) =
+          (keys_of(values)[..written], cursors, block_counts)
         cursors[bucket] = u32(bucket * size)
         blocks.copy_block(space.chunk(bucket, size), edit values[written..written + size])
         written += size
-        @block_counts[bucket] += 1
+        block_counts[bucket] += 1
+        proof {
+          emptying(keys_of(space), cursors, full_cursors, size, bucket)
+          prove identical(
+            keys_of(values)[..written],
+            earlier + held(keys_of(space), full_cursors, size)[bucket],
+          )
+          writing_a_block(
+            earlier,
+            held(keys_of(space), full_cursors, size),
+            block_counts,
+            counts_before,
+            stripe[..start + at],
+            model,
+            size,
+            bucket,
+          )
+        }
       }
     }
   }
+
+  prove is_collected(
+    keys_of(values)[..written],
+    held(keys_of(space), cursors, size),
+    block_counts,
+    stripe,
+    model,
+    size,
+  )
+  proof at_last(self, keys_of(values), written, stripe, model)
 }
 
 // Adds values until one needs a search or would fill its fragment, and returns how many it added.
 inline fn add_plain<T: Sortable>(
   values: [T],
   cells: [u64],
-  guide: [u16],
+  model: Model,
   edit cursors: [u32],
   edit space: [T],
   size: BlockSize,
 ) -> Size {
-  require cells.size == values.size, space.size <= u32.max_value()
+  spec before = held(keys_of(old space), old cursors, size)
 
-  last_place = u32(size - 1)
+  require cells.size == values.size, space.size <= u32.max_value()
+  proved require are_cells(cells, values, model),
+    cursors.size == model.bucket_count(),
+    have_room(space.size, cursors, size)
+  claim result <= values.size and have_room(space.size, cursors, size)
+  claim has_added(held(keys_of(space), cursors, size), before, keys_of(values)[..result], model)
+
+  (guide, last_place) = (model.guide[..], u32(size - 1))
+  proof adding_none(before, model)
   for at, cell in cells {
+    invariant have_room(space.size, cursors, size)
+    invariant has_added(held(keys_of(space), cursors, size), before, keys_of(values)[..at], model)
+
     bucket = guide[cell]
     if bucket >= cursors.size { return at }
+    proof a_plain_entry_is_the_bucket(model, values[at].key())
+
+    spec (space_before, cursors_before) = (space, cursors)
     cursor = cursors[bucket]
     space[cursor] = values[at]
+    proof extending(
+      keys_of(space),
+      cursors,
+      keys_of(space_before),
+      cursors,
+      size,
+      [],
+      model,
+      bucket,
+    )
     if (cursor + 1) & last_place == 0 { return at }
+
     cursors[bucket] = cursor + 1
+    proof {
+      fills_at_a_multiple(cursors[bucket], bucket, size)
+      extending(
+        keys_of(space),
+        cursors,
+        keys_of(space_before),
+        cursors_before,
+        size,
+        [values[at].key()],
+        model,
+        bucket,
+      )
+      adding_twice(
+        held(keys_of(space), cursors, size),
+        held(keys_of(space_before), cursors_before, size),
+        before,
+        keys_of(values)[..at],
+        [values[at].key()],
+        model,
+      )
+      prove identical(keys_of(values)[..at + 1], keys_of(values)[..at] + [values[at].key()])
+    }
   }
 
   values.size
@@ -126,23 +306,58 @@ inline fn is_likely_run(cells: [u64], guide: [u16]) -> Bool {
 inline fn add_run<T: Sortable>(
   values: [T],
   cells: [u64],
-  guide: [u16],
+  model: Model,
   edit cursors: [u32],
   edit space: [T],
   size: BlockSize,
 ) -> Size {
-  require cells.size == values.size, cells.size > 0
+  spec before = held(keys_of(old space), old cursors, size)
 
+  require cells.size == values.size, cells.size > 0
+  proved require are_cells(cells, values, model),
+    cursors.size == model.bucket_count(),
+    have_room(space.size, cursors, size)
+  claim result <= values.size and have_room(space.size, cursors, size)
+  claim has_added(held(keys_of(space), cursors, size), before, keys_of(values)[..result], model)
+
+  proof adding_none(before, model)
+  guide = model.guide[..]
   bucket = guide[cells[0]]
   if bucket >= cursors.size { return 0 }
   edit room = space[cursors[bucket]..(Int(bucket) + 1) * size - 1]
   limit = min(values.size, room.size)
   var added: Size = 0
   while added < limit and guide[cells[added]] == bucket {
+    invariant added <= limit and every at in 0..added {
+      identical(room[at], values[at]) and model.bucket(values[at].key()) == bucket
+    }
+
+    proof a_plain_entry_is_the_bucket(model, values[added].key())
     room[added] = values[added]
     added += 1
   }
 
   cursors[bucket] += u32(added)
+  proof extending(
+    keys_of(space),
+    cursors,
+    keys_of(old space),
+    old cursors,
+    size,
+    keys_of(values)[..added],
+    model,
+    bucket,
+  )
   added
+}
+
+// Whether each fragment has gained just those of the values that the model sends to its bucket.
+spec fn has_added(after: [List<u64>], before: [List<u64>], added: [u64], model: Model) -> Bool {
+  opaque
+
+  after.size == before.size
+    and after.sum(one => one.size) == before.sum(one => one.size) + added.size
+    and every bucket in 0..after.size {
+      identical(after[bucket], before[bucket] + keys_for(added, model, bucket))
+    }
 }

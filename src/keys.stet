@@ -165,3 +165,5 @@ pub spec fn is_in_order<T: Sortable>(values: [T]) -> Bool {
     every i in 0..j { values[i].key() <= values[j].key() }
   }
 }
+
+pub spec fn keys_of<T: Sortable>(values: [T]) -> [u64] { values.map(value => value.key()) }

@@ -169,22 +169,15 @@ pub fn Model.first_key(self, bucket: Size) -> u64 {
 }
 
 pub inline fn Model.bucket_of(self, key: u64) -> Size {
-  claim @sends(key, result)
+  claim result == @bucket(key)
 
   @bucket_in(Int(@grid.cell_of(key)), key)
 }
 
 pub inline fn Model.bucket_in(self, cell: Size, key: u64) -> Size {
-  claim if cell == @grid.cell(key) { @sends(key, result) }
+  claim if cell == @grid.cell(key) { result == @bucket(key) }
 
-  prove every other: u64 {
-    if other <= key {
-      @grid.cell(other) <= @grid.cell(key)
-    } else {
-      @grid.cell(key) <= @grid.cell(other)
-    }
-  }
-
+  proof cells_rise(@grid, key)
   entry = Int(@guide[cell])
   if entry < max_buckets { return entry }
 
@@ -194,14 +187,40 @@ pub inline fn Model.bucket_in(self, cell: Size, key: u64) -> Size {
 
 // The model never sends a larger key to an earlier bucket, or any key to a bucket that it doesn't
 // have. Two equal keys are each no larger than the other, so they go to the same bucket.
-pub proof fn never_sends_a_larger_key_earlier(model: Model, a: u64, b: u64, to_a: Int, to_b: Int) {
-  require a <= b, model.sends(a, to_a), model.sends(b, to_b)
-  claim 0 <= to_a <= to_b < model.bucket_count()
+pub proof fn never_sends_a_larger_key_earlier(model: Model, a: u64, b: u64) {
+  require a <= b
+  claim 0 <= model.bucket(a) <= model.bucket(b) < model.bucket_count()
 }
 
-// Whether the key is after the last of the bucket before, and no later than this one's.
-pub spec fn Model.sends(self, key: u64, bucket: Int) -> Bool {
-  0 <= bucket < @lasts.size and key <= @lasts[bucket] and (bucket == 0 or @lasts[bucket - 1] < key)
+// Where the model sends a key, with no table.
+pub spec fn Model.bucket(self, key: u64) -> Int {
+  opaque
+
+  claim 0 <= result < @lasts.size and key <= @lasts[result]
+  claim result == 0 or @lasts[result - 1] < key
+
+  @lasts.find_where(last => key <= last) else 0
+}
+
+// This is for code that reads the guide itself.
+pub proof fn a_plain_entry_is_the_bucket(model: Model, key: u64) {
+  spec cell = model.grid.cell(key)
+
+  claim 0 <= cell < model.guide.size
+  claim model.guide[cell] >= model.bucket_count() or model.guide[cell] == model.bucket(key)
+
+  cells_rise(model.grid, key)
+  prove model.grid.cell(0) == 0
+}
+
+proof fn cells_rise(cells: Grid, key: u64) {
+  claim every other: u64 {
+    if other <= key {
+      cells.cell(other) <= cells.cell(key)
+    } else {
+      cells.cell(key) <= cells.cell(other)
+    }
+  }
 }
 
 spec fn rise(lasts: [u64]) -> Bool {

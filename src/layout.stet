@@ -1,0 +1,70 @@
+// Lets a proof see the values' keys as a list of blocks, so that it needn't multiply positions.
+import ./model { Model }
+
+// Keys after the last whole block are left out.
+pub spec fn blocks_of(keys: [u64], size: Int) -> [List<u64>] {
+  opaque
+
+  require size > 0
+  claim result.size == keys.size / size
+  claim every block in result { block.size == size }
+
+  if keys.size < size { [] } else { [keys[..size]] + blocks_of(keys[size..], size) }
+}
+
+pub spec fn joined(blocks: [List<u64>]) -> [u64] { blocks.flat_map(block => block) }
+
+// A block's bucket is that of its first key. An empty block has none, and gives -1.
+pub spec fn home(block: [u64], model: Model) -> Int {
+  if block.size == 0 { -1 } else { model.bucket(block[0]) }
+}
+
+pub spec fn blocks_for(blocks: [List<u64>], model: Model, bucket: Int) -> [List<u64>] {
+  blocks.filter(block => home(block, model) == bucket)
+}
+
+pub spec fn keys_for(keys: [u64], model: Model, bucket: Int) -> [u64] {
+  keys.filter(key => model.bucket(key) == bucket)
+}
+
+pub proof fn blocks_of_join(front: [u64], back: [u64], size: Int, count: Int) {
+  require size > 0, count >= 0, front.size == count * size
+  decreases count
+  claim identical(blocks_of(front + back, size), blocks_of(front, size) + blocks_of(back, size))
+  claim identical(joined(blocks_of(front, size)), front) and blocks_of(front, size).size == count
+
+  if count > 0 {
+    scaling_keeps_order(0, count, size)
+    blocks_of_join(front[size..], back, size, count - 1)
+    prove identical((front + back)[size..], front[size..] + back)
+    prove identical((front + back)[..size], front[..size])
+    unfold blocks_of(front + back, size)
+    unfold blocks_of(front, size)
+  }
+}
+
+pub proof fn blocks_of_part(keys: [u64], size: Int, start: Int, end: Int) {
+  require size > 0, 0 <= start <= end, end <= blocks_of(keys, size).size or end * size <= keys.size
+  claim 0 <= start * size <= end * size <= keys.size and end <= blocks_of(keys, size).size
+  claim identical(
+    blocks_of(keys[start * size..end * size], size),
+    blocks_of(keys, size)[start..end],
+  )
+  claim identical(keys[start * size..end * size], joined(blocks_of(keys, size)[start..end]))
+
+  scaling_keeps_order(start, end, size)
+  scaling_keeps_order(end, keys.size / size, size)
+  (front, middle, back) = (keys[..start * size], keys[start * size..end * size], keys[end * size..])
+  prove identical(keys, front + (middle + back))
+  blocks_of_join(front, middle + back, size, start)
+  blocks_of_join(middle, back, size, end - start)
+}
+
+pub proof fn block_at(keys: [u64], size: Int, at: Int) {
+  require size > 0, 0 <= at, at < blocks_of(keys, size).size or at * size + size <= keys.size
+  claim 0 <= at * size <= keys.size - size and at < blocks_of(keys, size).size
+  claim identical(blocks_of(keys, size)[at], keys[at * size..at * size + size])
+
+  blocks_of_part(keys, size, at, at + 1)
+  prove identical(blocks_of(keys, size)[at..at + 1], [blocks_of(keys, size)[at]])
+}
