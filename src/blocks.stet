@@ -1,7 +1,10 @@
 // Moves blocks to their buckets, in place. All of a block's values belong to one bucket, and a
 // block's position counts whole blocks from the start of the values.
+part proofs/blocks
+
 import cpu/simd512
-import ./keys { Sortable }
+import ./keys { Sortable, keys_of }
+import ./layout { blocks_for, blocks_in, blocks_of, home }
 import ./model { Model }
 
 const cache_line_bytes = 64
@@ -60,6 +63,13 @@ pub simd fn arrange<T: Sortable>(
   first_bucket: Size,
   bounds: [Int],
 ) {
+  spec starts = area_starts(bounds, size)
+  spec full = blocks_in(old values, size).first_items(count)
+
+  proved require have_room(starts, full, model, first_bucket)
+  proved require starts[0] == 0, count <= starts[starts.size - 1] <= blocks_in(values, size).size
+  claim are_arranged(blocks_in(values, size), starts, full, model, first_bucket)
+
   simd512.enable()
 
   origin = bounds[0] / size
@@ -68,13 +78,32 @@ pub simd fn arrange<T: Sortable>(
     unmoved_end: min(bounds[at + 1] / size - origin, count),
   })
 
+  spec job = Job { model, first_bucket, starts, full }
+  spec var live = padded(full, blocks_in(values, size).size)
+  proof arranging_starts(job, blocks_in(values, size), areas)
   for source in 0..areas.size {
+    invariant job.is_under_way(blocks_in(values, size), live, areas) and are_emptied(areas, source)
+
     while areas[source].next < areas[source].unmoved_end {
+      invariant job.is_under_way(blocks_in(values, size), live, areas)
+        and are_emptied(areas, source)
+
       from = areas[source].unmoved_end - 1
-      var bucket = model.bucket_of(values[from * size].key())
+      var bucket = model.bucket_of(first_key(values, from, size))
 
       // Each block that this one displaces takes its position, and is sent on in turn.
       loop {
+        invariant job.is_under_way(blocks_in(values, size), live, areas)
+          and are_emptied(areas, source)
+        invariant areas[source].next <= from and from + 1 == areas[source].unmoved_end
+        invariant if from < blocks_in(values, size).size {
+          bucket == home(blocks_in(values, size)[from], model)
+        }
+
+        proof if 0 <= bucket - first_bucket < areas.size {
+          sending_a_block(job, blocks_in(values, size), live, areas, source, bucket - first_bucket)
+        }
+
         edit target = areas[bucket - first_bucket]
         to = target.next
         target.next += 1
@@ -82,26 +111,85 @@ pub simd fn arrange<T: Sortable>(
         if to >= target.unmoved_end {
           prefetch(values, (to + 1) * size, size)
           prefetch(values, (from - 2) * size, size)
-          values.copy_items(from * size, to * size, size)
+          move_block(edit values, from, to, size)
+          spec live = live.swapped(from, to)
           areas[source].unmoved_end -= 1
           break
         }
 
-        displaced = model.bucket_of(values[to * size].key())
+        displaced = model.bucket_of(first_key(values, to, size))
         if displaced == bucket {
           values.prefetch((to + skip_lookahead) * size)
         } else {
           prefetch(values, (to + 1) * size, size)
           swap_at(edit values, from, to, size)
+          spec live = live.swapped(from, to)
           bucket = displaced
         }
       }
     }
   }
+
+  proof arranging_ends(job, blocks_in(values, size), live, areas)
+}
+
+// The position of each bucket's first block.
+pub spec fn area_starts(bounds: [Int], size: BlockSize) -> [Int] {
+  bounds.map(bound => bound / size - bounds[0] / size)
+}
+
+// Whether each bucket's share of the `full` blocks fits before the next bucket's start.
+pub spec fn have_room(starts: [Int], full: [List<u64>], model: Model, first_bucket: Int) -> Bool {
+  starts.size > 0 and every at in 0..starts.size - 1 {
+    starts[at] + blocks_for(full, model, first_bucket + at).size <= starts[at + 1]
+  }
+}
+
+// Whether each bucket's share of the `full` blocks is at its start, in any order.
+pub spec fn are_arranged(
+  blocks: [List<u64>],
+  starts: [Int],
+  full: [List<u64>],
+  model: Model,
+  first_bucket: Int,
+) -> Bool {
+  every at in 0..starts.size - 1 {
+    are_at(blocks, starts[at], blocks_for(full, model, first_bucket + at))
+  }
+}
+
+pub spec fn are_at(blocks: [List<u64>], start: Int, own: [List<u64>]) -> Bool {
+  opaque
+
+  0 <= start <= blocks.size - own.size and is_permutation(blocks[start..start + own.size], own)
+}
+
+pub inline fn first_key<T: Sortable>(values: [T], block: Size, size: BlockSize) -> u64 {
+  claim if block < blocks_in(values, size).size { result == blocks_in(values, size)[block][0] }
+
+  proof if block < blocks_in(values, size).size { layout.block_at(keys_of(values), size, block) }
+  values[block * size].key()
+}
+
+inline fn move_block<T: Sortable>(edit values: [T], from: Size, to: Size, size: BlockSize) {
+  spec before = blocks_in(old values, size)
+
+  claim from < before.size and to < before.size
+  claim blocks_in(values, size) == before.with_item_at(to, before[from])
+
+  values.copy_items(from * size, to * size, size)
+  proof {
+    layout.block_at(keys_of(old values), size, from)
+    layout.changing_a_block(keys_of(values), keys_of(old values), size, to)
+    prove keys_of(values)[to * size..to * size + size] == before[from]
+  }
 }
 
 pub inline fn swap_at<T: Sortable>(edit values: [T], a: Size, b: Size, size: BlockSize) {
+  spec blocks = blocks_in(old values, size)
+
   require a != b
+  claim a < blocks.size and b < blocks.size and blocks_in(values, size) == blocks.swapped(a, b)
 
   (earlier, later) = (min(a, b) * size, max(a, b) * size)
   values.edit_split(
@@ -111,17 +199,32 @@ pub inline fn swap_at<T: Sortable>(edit values: [T], a: Size, b: Size, size: Blo
       edit after[..size],
     ),
   )
+
+  proof swapping_blocks(keys_of(values), keys_of(old values), size, min(a, b), max(a, b))
 }
 
 pub inline fn swap_blocks<T: Sortable>(edit a: [T], edit b: [T]) {
   require a.size == b.size, a.size.is_power_of_two()
+  claim identical(a, old b) and identical(b, old a)
 
+  prove a.size < row_size or a.size % row_size == 0
   if a.size < row_size {
-    for at in 0..a.size { (a[at], b[at]) = (b[at], a[at]) }
+    for at in 0..a.size {
+      invariant are_swapped_before(at, a, b, old a, old b)
+
+      (a[at], b[at]) = (b[at], a[at])
+    }
   }
 
   for start in 0..=a.size - row_size by row_size {
-    for k in 0..row_size { (a[start + k], b[start + k]) = (b[start + k], a[start + k]) }
+    invariant start % row_size == 0
+    invariant are_swapped_before(if a.size < row_size { a.size } else { start }, a, b, old a, old b)
+
+    for k in 0..row_size {
+      invariant are_swapped_before(start + k, a, b, old a, old b)
+
+      (a[start + k], b[start + k]) = (b[start + k], a[start + k])
+    }
   }
 }
 

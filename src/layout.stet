@@ -1,4 +1,6 @@
 // Lets a proof see the values' keys as a list of blocks, so that it needn't multiply positions.
+import ./cuts { is_same_outside }
+import ./keys { Sortable, keys_of }
 import ./model { Model }
 
 // Keys after the last whole block are left out.
@@ -67,4 +69,47 @@ pub proof fn block_at(keys: [u64], size: Int, at: Int) {
 
   blocks_of_part(keys, size, at, at + 1)
   prove identical(blocks_of(keys, size)[at..at + 1], [blocks_of(keys, size)[at]])
+}
+
+pub spec fn blocks_in<T: Sortable>(values: [T], size: Int) -> [List<u64>] {
+  require size > 0
+
+  blocks_of(keys_of(values), size)
+}
+
+pub proof fn changing_blocks(after: [u64], before: [u64], size: Int, start: Int, end: Int) {
+  require size > 0, 0 <= start <= end, is_same_outside(after, before, start * size, end * size)
+  claim is_same_outside(blocks_of(after, size), blocks_of(before, size), start, end)
+
+  blocks_of_part(before, size, start, end)
+  prove every at in 0..blocks_of(before, size).size {
+    start <= at < end or blocks_of(after, size)[at] == blocks_of(before, size)[at]
+  } by {
+    block_at(after, size, at)
+    block_at(before, size, at)
+    scaling_keeps_order(at, start, size)
+    scaling_keeps_order(at, end, size)
+  }
+}
+
+pub proof fn changing_a_block(after: [u64], before: [u64], size: Int, at: Int) {
+  require size > 0, at >= 0, is_same_outside(after, before, at * size, at * size + size)
+  claim at < blocks_of(before, size).size
+  claim blocks_of(after, size)
+    == blocks_of(before, size).with_item_at(at, after[at * size..at * size + size])
+
+  changing_blocks(after, before, size, at, at + 1)
+  block_at(after, size, at)
+}
+
+// A bucket's blocks are those from `start` up to `end`, if no other is at home in it.
+pub proof fn only_these(blocks: [List<u64>], model: Model, bucket: Int, start: Int, end: Int) {
+  require 0 <= start <= end <= blocks.size
+  require every at, block in blocks { (home(block, model) == bucket) == (start <= at < end) }
+  claim blocks_for(blocks, model, bucket) == blocks[start..end]
+
+  prove blocks == blocks[..start] + blocks[start..end] + blocks[end..]
+  prove blocks_for(blocks[..start], model, bucket).size == 0
+  prove blocks_for(blocks[end..], model, bucket).size == 0
+  prove blocks_for(blocks[start..end], model, bucket) == blocks[start..end]
 }
