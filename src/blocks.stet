@@ -26,23 +26,78 @@ pub data Span { start: Size, end: Size }
 // `unmoved_end` belong to any bucket, and the positions after that are empty.
 data Area { next: Size, unmoved_end: Size }
 
-// Moves as few blocks as it can, so that they fill the spans `to` instead of `from`. Each list is
-// in order, and they have equally many positions.
+// Whether the spans are in order, don't overlap, and end by `limit`.
+pub spec fn are_apart(spans: [Span], limit: Int) -> Bool {
+  every j, span in spans {
+    span.start <= span.end <= limit and every i in 0..j { spans[i].end <= span.start }
+  }
+}
+
+pub spec fn cover(spans: [Span], at: Int) -> Bool {
+  any span in spans { span.start <= at < span.end }
+}
+
+pub spec fn Span.within(self, blocks: [List<u64>]) -> [List<u64>] {
+  if @start <= @end <= blocks.size { blocks[@start..@end] } else { [] }
+}
+
+pub spec fn in_spans(blocks: [List<u64>], spans: [Span]) -> [List<u64>] {
+  spans.flat_map(span => span.within(blocks))
+}
+
+// Moves as few blocks as it can, so that they fill the spans `to` instead of `from`.
 pub fn relocate<T: Sortable>(edit values: [T], size: BlockSize, from: [Span], to: [Span]) {
+  spec before = blocks_in(old values, size)
+
+  proved require are_apart(from, before.size), are_apart(to, before.size)
+  proved require in_spans(before, from).size == to.sum(span => span.end - span.start)
+  claim is_permutation(in_spans(blocks_in(values, size), to), in_spans(before, from))
+
   var source: Size = 0, target: Size = 0
+  spec var live = masked(before, from)
   while next_only_in(from, to, source) is some(full) {
+    invariant are_live(live, blocks_in(values, size)) and is_permutation(live, masked(before, from))
+    invariant every at, block in live {
+      (block.size > 0)
+        == if cover(from, at) {
+          cover(to, at) or at >= source
+        } else {
+          cover(to, at) and at < target
+        }
+    }
+
     empty = next_only_in(to, from, target) else panic("there are more blocks than positions")
-    values.copy_items(full * size, empty * size, size)
+    move_block(edit values, full, empty, size)
+    spec live = live.swapped(full, empty)
     (source, target) = (full + 1, empty + 1)
   }
+
+  proof relocating_ends(blocks_in(values, size), before, live, from, to)
 }
 
 // Returns the first position from `start` on that's in one of `spans`, and in none of `others`.
 fn next_only_in(spans: [Span], others: [Span], start: Size) -> Size? {
-  for span in spans {
+  proved require are_apart(spans, Int.max_value()), are_apart(others, Int.max_value())
+  claim if result is some(found) {
+    found >= start and cover(spans, found) and not cover(others, found)
+  }
+
+  claim every at in start..(result else Int.max_value()) {
+    if cover(spans, at) { cover(others, at) }
+  }
+
+  for number, span in spans {
+    invariant every earlier in spans[..number] {
+      every at in max(start, earlier.start)..earlier.end { cover(others, at) }
+    }
+
     var position = max(start, span.start)
     if position >= span.end { continue }
-    for other in others {
+    for passed, other in others {
+      invariant position >= max(start, span.start)
+      invariant every at in max(start, span.start)..position { cover(others, at) }
+      invariant every at in 0..passed { not others[at].start <= position < others[at].end }
+
       if other.start <= position < other.end { position = other.end }
     }
 

@@ -232,3 +232,65 @@ proof fn arranging_ends(job: Job, blocks: [List<u64>], live: [List<u64>], areas:
     area_ends(job, blocks, live, areas, at)
   }
 }
+
+spec fn masked(blocks: [List<u64>], spans: [Span]) -> [List<u64>] {
+  opaque
+
+  claim result.size == blocks.size
+  claim every at in 0..blocks.size {
+    result[at] == if cover(spans, at) { blocks[at] } else { [] }
+  }
+
+  range_list(0, blocks.size).map(at => if cover(spans, at) { blocks[at] } else { [] })
+}
+
+spec fn without_gaps(live: [List<u64>]) -> [List<u64>] { live.filter(block => block.size > 0) }
+
+proof fn closing_gaps(live: [List<u64>], blocks: [List<u64>], spans: [Span], end: Int) {
+  require are_live(live, blocks), 0 <= end <= live.size, are_apart(spans, end)
+  require every at in 0..end { (live[at].size > 0) == cover(spans, at) }
+  decreases spans.size
+  claim without_gaps(live[..end]) == in_spans(blocks, spans)
+  claim in_spans(blocks, spans).size == spans.sum(span => span.end - span.start)
+
+  if spans.last() is some(last) {
+    earlier = spans[..spans.size - 1]
+    prove every at in 0..last.start { cover(spans, at) == cover(earlier, at) }
+    closing_gaps(live, blocks, earlier, last.start)
+    prove live[..end] == live[..last.start] + last.within(live) + live[last.end..end]
+    prove every at in last.end..end { live[at].size == 0 }
+    prove without_gaps(live[last.end..end]).size == 0
+    prove every at in last.start..last.end { live[at].size > 0 }
+    prove without_gaps(last.within(live)) == last.within(live) == last.within(blocks)
+  }
+}
+
+proof fn as_many_are_all(some_of: [List<u64>], all: [List<u64>]) {
+  require are_live(some_of, all)
+  claim without_gaps(some_of).size < without_gaps(all).size or some_of == all
+
+  if all.size > 0 {
+    as_many_are_all(some_of[..all.size - 1], all[..all.size - 1])
+  }
+}
+
+// The live blocks are all in `to`, and there are enough of them to fill it.
+proof fn relocating_ends(
+  blocks: [List<u64>],
+  before: [List<u64>],
+  live: [List<u64>],
+  from: [Span],
+  to: [Span],
+) {
+  require blocks.size == before.size, are_apart(from, before.size), are_apart(to, before.size)
+  require every at in 0..blocks.size { blocks[at].size > 0 and before[at].size > 0 }
+  require in_spans(before, from).size == to.sum(span => span.end - span.start)
+  require are_live(live, blocks), is_permutation(live, masked(before, from))
+  require every at, block in live { block.size == 0 or cover(to, at) }
+  claim is_permutation(in_spans(blocks, to), in_spans(before, from))
+
+  closing_gaps(masked(before, from), before, from, before.size)
+  closing_gaps(masked(blocks, to), blocks, to, blocks.size)
+  permutation_filter(live, masked(before, from), block => block.size > 0)
+  as_many_are_all(live, masked(blocks, to))
+}
