@@ -3,6 +3,7 @@
 part proofs/blocks
 
 import cpu/simd512
+import ./cuts { is_same_outside }
 import ./keys { Sortable, keys_of }
 import ./layout { blocks_for, blocks_in, blocks_of, home }
 import ./model { Model }
@@ -233,11 +234,7 @@ inline fn move_block<T: Sortable>(edit values: [T], from: Size, to: Size, size: 
   claim blocks_in(values, size) == before.with_item_at(to, before[from])
 
   values.copy_items(from * size, to * size, size)
-  proof {
-    layout.block_at(keys_of(old values), size, from)
-    layout.changing_a_block(keys_of(values), keys_of(old values), size, to)
-    prove keys_of(values)[to * size..to * size + size] == before[from]
-  }
+  proof copying_a_block(keys_of(values), keys_of(old values), to, keys_of(old values), from, size)
 }
 
 pub inline fn swap_at<T: Sortable>(edit values: [T], a: Size, b: Size, size: BlockSize) {
@@ -258,7 +255,26 @@ pub inline fn swap_at<T: Sortable>(edit values: [T], a: Size, b: Size, size: Blo
   proof swapping_blocks(keys_of(values), keys_of(old values), size, min(a, b), max(a, b))
 }
 
-pub inline fn swap_blocks<T: Sortable>(edit a: [T], edit b: [T]) {
+pub inline fn swap_between<T: Sortable>(
+  edit a: [T],
+  in_a: Size,
+  edit b: [T],
+  in_b: Size,
+  size: BlockSize,
+) {
+  spec old_a = blocks_in(old a, size)
+  spec old_b = blocks_in(old b, size)
+
+  claim in_a < old_a.size and in_b < old_b.size
+  claim blocks_in(a, size) == old_a.with_item_at(in_a, old_b[in_b])
+  claim blocks_in(b, size) == old_b.with_item_at(in_b, old_a[in_a])
+
+  swap_blocks(edit a.chunk(in_a, size), edit b.chunk(in_b, size))
+  proof copying_a_block(keys_of(a), keys_of(old a), in_a, keys_of(old b), in_b, size)
+  proof copying_a_block(keys_of(b), keys_of(old b), in_b, keys_of(old a), in_a, size)
+}
+
+inline fn swap_blocks<T: Sortable>(edit a: [T], edit b: [T]) {
   require a.size == b.size, a.size.is_power_of_two()
   claim identical(a, old b) and identical(b, old a)
 

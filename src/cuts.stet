@@ -31,10 +31,10 @@ pub spec fn is_same_outside<T: Exact>(after: [T], before: [T], start: Int, end: 
     and every at in 0..before.size { start <= at < end or identical(after[at], before[at]) }
 }
 
-pub proof fn reordering_a_part<T: Exact>(after: [T], before: [T], start: Int, end: Int) {
+pub proof fn replacing_a_part<T: Exact>(after: [T], before: [T], start: Int, end: Int) {
   require is_same_outside(after, before, start, end)
-  require is_permutation(after[start..end], before[start..end])
-  claim is_permutation(after, before)
+  claim is_permutation(after + before[start..end], before + after[start..end])
+  claim if is_permutation(after[start..end], before[start..end]) { is_permutation(after, before) }
 
   prove identical(after, before[..start] + after[start..end] + before[end..])
   prove identical(before, before[..start] + before[start..end] + before[end..])
@@ -46,7 +46,7 @@ pub proof fn sorting_a_part<T: Sortable>(after: [T], before: [T], start: Int, en
   claim is_no_less_sorted(after, before)
   claim every at in start..=end { is_cut(after, at) }
 
-  reordering_a_part(after, before, start, end)
+  replacing_a_part(after, before, start, end)
   prove every i in 0..start {
     every j in start..end { after[i].key() <= after[j].key() }
   } by {

@@ -2,10 +2,14 @@
 // Threads can't share a region, so each takes one share of every region, and swaps what it can
 // among those. The few blocks that found no room are then swapped on one thread, as in PARADIS (Cho
 // and others, 2015).
+part proofs/exchange
+
 import parallel
 import cpu/simd512
-import ./blocks { BlockSize, Span }
-import ./keys { Sortable }
+import ./blocks { BlockSize, Span, are_apart, cover, first_key, in_spans }
+import ./cuts { is_same_outside }
+import ./keys { Sortable, keys_of }
+import ./layout { blocks_in, blocks_of }
 import ./team { team_size }
 
 // How many blocks ahead are fetched.
@@ -17,26 +21,65 @@ pub data Region { first_key: u64, span: Span }
 // For one share of each region, how many blocks at its start are known to belong there.
 type Settled = [Size; team_size]
 
-// The regions' spans must hold all of the blocks, in any order, and the first must start at 0.
+pub spec fn spans_of(regions: [Region]) -> [Span] { regions.map(region => region.span) }
+
+pub spec fn belongs(block: [u64], region: Int, regions: [Region]) -> Bool {
+  opaque
+
+  block.size > 0 and regions.size == team_size and region_for(block[0], regions) == region
+}
+
+// Whether each region has room for its own blocks.
+pub spec fn have_room(regions: [Region], all: [List<u64>]) -> Bool {
+  every at, region in regions {
+    all.count(block => belongs(block, at, regions)) <= region.span.end - region.span.start
+  }
+}
+
+pub spec fn are_exchanged(all: [List<u64>], regions: [Region]) -> Bool {
+  every number, region in regions {
+    region.span.end <= all.size
+      and every at in region.span.start..region.span.end { belongs(all[at], number, regions) }
+  }
+}
+
 pub fn exchange<T: Sortable>(edit values: [T], size: BlockSize, regions: [Region]) {
+  spec before = blocks_in(old values, size)
+  spec spans = spans_of(regions)
+
   require regions.size == team_size
+  proved require are_apart(spans, before.size), spans[0].start == 0
+  proved require have_room(regions, in_spans(before, spans))
+  claim are_exchanged(blocks_in(values, size), regions)
+  claim is_permutation(in_spans(blocks_in(values, size), spans), in_spans(before, spans))
 
   settled = swap_in_shares(edit values, size, regions)
   var next = [Size(0); team_size]
   for home, region in regions {
+    invariant is_exchanging(blocks_in(values, size), before, regions, settled, next)
+    invariant every done in 0..home { next[done] == spans[done].end - spans[done].start }
+
     loop {
+      invariant is_exchanging(blocks_in(values, size), before, regions, settled, next)
+      invariant every done in 0..home { next[done] == spans[done].end - spans[done].start }
+
+      proof skipping(blocks_in(values, size), before, regions, settled, next, home)
       next[home] = skip_settled(next[home], home, regions, settled)
       from = region.span.start + next[home]
       if from == region.span.end { break }
 
-      owner = owner_of(values[from * size], regions)
+      owner = owner_of(first_key(values, from, size), regions)
+      proof skipping(blocks_in(values, size), before, regions, settled, next, owner)
       next[owner] = skip_settled(next[owner], owner, regions, settled)
       to = regions[owner].span.start + next[owner]
       blocks.prefetch(values, (to + lookahead) * size, size)
+      proof sending_home(blocks_in(values, size), before, regions, settled, next, home, owner)
       if owner != home { blocks.swap_at(edit values, from, to, size) }
       next[owner] += 1
     }
   }
+
+  proof exchanging_ends(blocks_in(values, size), before, regions, settled, next)
 }
 
 // How many blocks each thread gets.
@@ -49,20 +92,34 @@ fn skip_settled(
   regions: [Region],
   settled: [Settled; team_size],
 ) -> Size {
+  proved require region < regions.size
+  claim result == skipped(block, region, regions, settled, team_size)
+
   var next = block
   for thread in 0..team_size {
+    invariant next == skipped(block, region, regions, settled, thread)
+
     if next == thread * regions[region].share() { next += settled[thread][region] }
   }
 
   next
 }
 
-inline fn owner_of<T: Sortable>(value: T, regions: [Region]) -> Size {
+inline fn owner_of(key: u64, regions: [Region]) -> Size {
   require regions.size == team_size
+  claim result == region_for(key, regions)
 
   var owner: Size = 0
-  for at in 1..team_size { owner += Int(value.key() >= regions[at].first_key) }
+  for at in 1..team_size { owner += Int(key >= regions[at].first_key) }
   owner
+}
+
+pub spec fn region_for(key: u64, regions: [Region]) -> Int {
+  require regions.size == team_size
+
+  Int(key >= regions[1].first_key)
+    + Int(key >= regions[2].first_key)
+    + Int(key >= regions[3].first_key)
 }
 
 fn swap_in_shares<T: Sortable>(
@@ -70,28 +127,83 @@ fn swap_in_shares<T: Sortable>(
   size: BlockSize,
   regions: [Region],
 ) -> [Settled; team_size] {
+  spec before = blocks_in(old values, size)
+
   require regions.size == team_size
+  proved require are_apart(spans_of(regions), before.size), regions[0].span.start == 0
+  claim is_exchanging(blocks_in(values, size), before, regions, result, [Size(0); team_size])
+
+  middle = regions[2].span.start * size
+  settled = values.edit_split(middle, (edit front, edit back) => {
+    front.edit_split(regions[1].span.start * size, (edit a, edit b) => {
+      back.edit_split(regions[3].span.start * size - middle, (edit c, edit d) => {
+        swap_on_threads(edit a, edit b, edit c, edit d, size, regions)
+      })
+    })
+  })
+
+  proof threads_end(values, old values, size, regions, settled)
+  settled
+}
+
+// Each of the four slices starts with one region's blocks.
+inline fn swap_on_threads<T: Sortable>(
+  edit a: [T],
+  edit b: [T],
+  edit c: [T],
+  edit d: [T],
+  size: BlockSize,
+  regions: [Region],
+) -> [Settled; team_size] {
+  spec old_a = blocks_in(old a, size)
+  spec old_b = blocks_in(old b, size)
+  spec old_c = blocks_in(old c, size)
+  spec old_d = blocks_in(old d, size)
+
+  require regions.size == team_size
+  claim is_shared_out(blocks_in(a, size), old_a, 0, regions, result, team_size)
+  claim is_shared_out(blocks_in(b, size), old_b, 1, regions, result, team_size)
+  claim is_shared_out(blocks_in(c, size), old_c, 2, regions, result, team_size)
+  claim is_shared_out(blocks_in(d, size), old_d, 3, regions, result, team_size)
+  claim is_permutation(all_blocks(a, b, c, d, size), old_a + old_b + old_c + old_d)
 
   (share_a, share_b) = (regions[0].share() * size, regions[1].share() * size)
   (share_c, share_d) = (regions[2].share() * size, regions[3].share() * size)
-  middle = regions[2].span.start * size
+  prove share_a == share_of(regions, 0) * size and share_b == share_of(regions, 1) * size
+  prove share_c == share_of(regions, 2) * size and share_d == share_of(regions, 3) * size
 
   var settled = [[Size(0); team_size]; team_size]
-  values.edit_split(middle, (edit front, edit back) => {
-    front.edit_split(regions[1].span.start * size, (edit a, edit b) => {
-      back.edit_split(regions[3].span.start * size - middle, (edit c, edit d) => {
-        parallel.each_index(team_size, thread => {
-          settled[thread] = swap_among(
-            edit a.chunk(thread, share_a),
-            edit b.chunk(thread, share_b),
-            edit c.chunk(thread, share_c),
-            edit d.chunk(thread, share_d),
-            size,
-            regions,
-          )
-        })
-      })
-    })
+  parallel.each_index(team_size, thread => {
+    invariant is_shared_out(blocks_in(a, size), old_a, 0, regions, settled, thread)
+    invariant is_shared_out(blocks_in(b, size), old_b, 1, regions, settled, thread)
+    invariant is_shared_out(blocks_in(c, size), old_c, 2, regions, settled, thread)
+    invariant is_shared_out(blocks_in(d, size), old_d, 3, regions, settled, thread)
+    invariant is_permutation(all_blocks(a, b, c, d, size), old_a + old_b + old_c + old_d)
+
+    spec (was_a, was_b, was_c, was_d, was_settled) = (a, b, c, d, settled)
+    settled[thread] = swap_among(
+      edit a.chunk(thread, share_a),
+      edit b.chunk(thread, share_b),
+      edit c.chunk(thread, share_c),
+      edit d.chunk(thread, share_d),
+      size,
+      regions,
+    )
+
+    proof {
+      turn = Turn { thread, size, regions, settled, was_settled }
+      thread_ends(turn, a, was_a, old_a, 0, share_a)
+      thread_ends(turn, b, was_b, old_b, 1, share_b)
+      thread_ends(turn, c, was_c, old_c, 2, share_c)
+      thread_ends(turn, d, was_d, old_d, 3, share_d)
+      trades_cancel(
+        turn.trade(a, was_a, share_a),
+        turn.trade(b, was_b, share_b),
+        turn.trade(c, was_c, share_c),
+        turn.trade(d, was_d, share_d),
+        old_a + old_b + old_c + old_d,
+      )
+    }
   })
 
   settled
@@ -105,6 +217,13 @@ fn swap_among<T: Sortable>(
   size: BlockSize,
   regions: [Region],
 ) -> Settled {
+  proved require is_whole(a, size), is_whole(b, size), is_whole(c, size), is_whole(d, size)
+  claim starts_settled(a, size, result[0], 0, regions)
+    and starts_settled(b, size, result[1], 1, regions)
+  claim starts_settled(c, size, result[2], 2, regions)
+    and starts_settled(d, size, result[3], 3, regions)
+  claim is_permutation(all_blocks(a, b, c, d, size), all_blocks(old a, old b, old c, old d, size))
+
   var settled = [Size(0); team_size]
   settle(0, edit a, edit b, edit c, edit d, edit settled, size, regions)
   settle(1, edit b, edit c, edit d, edit a, edit settled, size, regions)
@@ -125,14 +244,30 @@ simd fn settle<T: Sortable>(
   size: BlockSize,
   regions: [Region],
 ) {
+  spec before = all_blocks(old home, old first, old second, old third, size)
+
   require regions.size == team_size
+  proved require is_whole(first, size), is_whole(second, size), is_whole(third, size)
+  proved require are_settled(region, home, first, second, third, settled, size, regions)
+  claim are_settled(region, home, first, second, third, settled, size, regions)
+  claim is_permutation(all_blocks(home, first, second, third, size), before)
 
   simd512.enable()
 
   var end = home.size / size, unmoved: Size = 0
   while settled[region] < end {
+    invariant end <= blocks_in(home, size).size
+    invariant are_settled(region, home, first, second, third, settled, size, regions)
+    invariant every block: Block {
+      copies(block, home, size)
+          + copies(block, first, size)
+          + copies(block, second, size)
+          + copies(block, third, size)
+        == before.count_of(block.keys)
+    }
+
     here = settled[region]
-    owner = owner_of(home[here * size], regions)
+    owner = owner_of(first_key(home, here, size), regions)
     if owner == region {
       fetch_ahead(home, here, size, unmoved)
       settled[region] += 1
@@ -152,11 +287,13 @@ simd fn settle<T: Sortable>(
     fetch_ahead(other, there, size, unmoved)
     settled[owner] += 1
     unmoved += 1
-    if owner_of(other[there * size], regions) != owner {
-      blocks.swap_blocks(edit home.chunk(here, size), edit other.chunk(there, size))
+    if owner_of(first_key(other, there, size), regions) != owner {
+      blocks.swap_between(edit home, here, edit other, there, size)
       unmoved = 0
     }
   }
+
+  proof same_copies(home, first, second, third, size, before)
 }
 
 // After many blocks in a row were left `unmoved`, the next ones probably will be too.

@@ -113,3 +113,22 @@ pub proof fn only_these(blocks: [List<u64>], model: Model, bucket: Int, start: I
   prove blocks_for(blocks[end..], model, bucket).size == 0
   prove blocks_for(blocks[start..end], model, bucket) == blocks[start..end]
 }
+
+pub proof fn blocks_in_part<T: Sortable>(values: [T], size: Int, start: Int, end: Int) {
+  require size > 0, 0 <= start <= end, end * size <= values.size
+  claim 0 <= start * size <= end * size and end <= blocks_in(values, size).size
+  claim blocks_in(values[start * size..end * size], size) == blocks_in(values, size)[start..end]
+
+  blocks_of_part(keys_of(values), size, start, end)
+  prove keys_of(values[start * size..end * size]) == keys_of(values)[start * size..end * size]
+}
+
+pub proof fn blocks_in_rest<T: Sortable>(values: [T], size: Int, start: Int) {
+  require size > 0, 0 <= start, start * size <= values.size
+  claim start <= blocks_in(values, size).size
+  claim blocks_in(values[start * size..], size) == blocks_in(values, size)[start..]
+
+  (front, back) = (keys_of(values[..start * size]), keys_of(values[start * size..]))
+  prove keys_of(values) == front + back
+  blocks_of_join(front, back, size, start)
+}

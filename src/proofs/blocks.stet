@@ -12,6 +12,25 @@ spec fn are_swapped_before<T: Sortable>(end: Int, a: [T], b: [T], old_a: [T], ol
   }
 }
 
+proof fn copying_a_block(
+  after: [u64],
+  before: [u64],
+  to: Size,
+  source: [u64],
+  from: Size,
+  size: BlockSize,
+) {
+  require is_same_outside(after, before, to * size, to * size + size),
+    from * size + size <= source.size
+  require after[to * size..to * size + size] == source[from * size..from * size + size]
+  claim from < blocks_of(source, size).size and to < blocks_of(before, size).size
+  claim blocks_of(after, size)
+    == blocks_of(before, size).with_item_at(to, blocks_of(source, size)[from])
+
+  layout.block_at(source, size, from)
+  layout.changing_a_block(after, before, size, to)
+}
+
 proof fn swapping_blocks(after: [u64], before: [u64], size: BlockSize, a: Int, b: Int) {
   spec earlier = a * size
   spec later = b * size
@@ -293,4 +312,12 @@ proof fn relocating_ends(
   closing_gaps(masked(blocks, to), blocks, to, blocks.size)
   permutation_filter(live, masked(before, from), block => block.size > 0)
   as_many_are_all(live, masked(blocks, to))
+}
+
+pub proof fn in_four_spans(all: [List<u64>], spans: [Span]) {
+  require spans.size == 4
+  claim in_spans(all, spans)
+    == spans[0].within(all) + spans[1].within(all) + spans[2].within(all) + spans[3].within(all)
+
+  prove spans == [spans[0]] + [spans[1]] + [spans[2]] + [spans[3]]
 }

@@ -1,0 +1,589 @@
+part of exchange
+
+spec fn is_whole<T: Sortable>(values: [T], size: BlockSize) -> Bool {
+  values.size / size * size == values.size
+}
+
+spec fn all_blocks<T: Sortable>(a: [T], b: [T], c: [T], d: [T], size: BlockSize) -> [List<u64>] {
+  blocks_in(a, size) + blocks_in(b, size) + blocks_in(c, size) + blocks_in(d, size)
+}
+
+// Whether the `count` blocks from `start` on belong to the region.
+spec fn are_own(all: [List<u64>], start: Int, count: Int, region: Int, regions: [Region]) -> Bool {
+  0 <= start <= all.size - count
+    and every at in start..start + count { belongs(all[at], region, regions) }
+}
+
+spec fn are_settled<T: Sortable>(
+  region: Int,
+  home: [T],
+  first: [T],
+  second: [T],
+  third: [T],
+  settled: Settled,
+  size: BlockSize,
+  regions: [Region],
+) -> Bool {
+  (one, two, three) = ((region + 1) % team_size, (region + 2) % team_size, (region + 3) % team_size)
+  0 <= region < team_size
+    and are_own(blocks_in(home, size), 0, settled[region], region, regions)
+    and are_own(blocks_in(first, size), 0, settled[one], one, regions)
+    and are_own(blocks_in(second, size), 0, settled[two], two, regions)
+    and are_own(blocks_in(third, size), 0, settled[three], three, regions)
+}
+
+spec fn share_of(regions: [Region], region: Int) -> Int {
+  if regions.get(region) is some(one) {
+    max(one.span.end - one.span.start, 0) / team_size
+  } else {
+    0
+  }
+}
+
+// Whether the first `threads` threads have settled what they say of the region that's at `start`.
+spec fn have_settled(
+  all: [List<u64>],
+  start: Int,
+  region: Int,
+  regions: [Region],
+  settled: [Settled; team_size],
+  threads: Int,
+) -> Bool {
+  share = share_of(regions, region)
+  0 <= region < team_size and every thread in 0..team_size {
+    if thread < threads {
+      settled[thread][region] <= share
+        and are_own(all, start + thread * share, settled[thread][region], region, regions)
+    }
+  }
+}
+
+spec fn is_shared_out(
+  after: [List<u64>],
+  before: [List<u64>],
+  region: Int,
+  regions: [Region],
+  settled: [Settled; team_size],
+  threads: Int,
+) -> Bool {
+  opaque
+
+  have_settled(after, 0, region, regions, settled, threads)
+    and is_same_outside(after, before, 0, threads * share_of(regions, region))
+}
+
+// Unlike a List, this can be of any size in an `every`.
+spec data Block { keys: List<u64> }
+
+spec fn copies<T: Sortable>(block: Block, values: [T], size: BlockSize) -> Int {
+  blocks_in(values, size).count_of(block.keys)
+}
+
+proof fn same_copies<T: Sortable>(
+  a: [T],
+  b: [T],
+  c: [T],
+  d: [T],
+  size: BlockSize,
+  before: [List<u64>],
+) {
+  require every block: Block {
+    copies(block, a, size)
+        + copies(block, b, size)
+        + copies(block, c, size)
+        + copies(block, d, size)
+      == before.count_of(block.keys)
+  }
+
+  claim is_permutation(all_blocks(a, b, c, d, size), before)
+
+  all = all_blocks(a, b, c, d, size)
+  prove every one in all + before { all.count_of(one) == before.count_of(one) } by {
+    block = Block { keys: one }
+    prove copies(block, a, size)
+        + copies(block, b, size)
+        + copies(block, c, size)
+        + copies(block, d, size)
+      == before.count_of(block.keys)
+  }
+}
+
+spec fn starts_settled<T: Sortable>(
+  share: [T],
+  size: BlockSize,
+  count: Int,
+  region: Int,
+  regions: [Region],
+) -> Bool {
+  opaque
+
+  are_own(blocks_in(share, size), 0, count, region, regions)
+}
+
+// One thread's work on its shares.
+spec data Turn {
+  thread: Int,
+  size: BlockSize,
+  regions: List<Region>,
+  settled: [Settled; team_size],
+  was_settled: [Settled; team_size],
+}
+
+// A region's blocks before and after a turn, and those that its share gave up and got.
+spec data Trade {
+  before: List<List<u64>>,
+  after: List<List<u64>>,
+  gave: List<List<u64>>,
+  got: List<List<u64>>,
+}
+
+spec fn Turn.trade<T: Sortable>(self, after: [T], before: [T], length: Int) -> Trade {
+  require length >= 0, 0 <= @thread * length <= after.size - length, after.size == before.size
+
+  start = @thread * length
+  Trade {
+    before: blocks_in(before, @size),
+    after: blocks_in(after, @size),
+    gave: blocks_in(before[start..start + length], @size),
+    got: blocks_in(after[start..start + length], @size),
+  }
+}
+
+spec fn Trade.adds_up(self) -> Bool { is_permutation(@after + @gave, @before + @got) }
+
+proof fn trades_cancel(a: Trade, b: Trade, c: Trade, d: Trade, at_first: [List<u64>]) {
+  spec after = a.after + b.after + c.after + d.after
+  spec before = a.before + b.before + c.before + d.before
+  spec got = a.got + b.got + c.got + d.got
+  spec gave = a.gave + b.gave + c.gave + d.gave
+
+  require a.adds_up(), b.adds_up(), c.adds_up(), d.adds_up()
+  require is_permutation(got, gave), is_permutation(before, at_first)
+
+  claim is_permutation(after, at_first)
+
+  prove every block in after + at_first { after.count_of(block) == at_first.count_of(block) } by {
+    permutation_count_of(a.after + a.gave, a.before + a.got, block)
+    permutation_count_of(b.after + b.gave, b.before + b.got, block)
+    permutation_count_of(c.after + c.gave, c.before + c.got, block)
+    permutation_count_of(d.after + d.gave, d.before + d.got, block)
+    permutation_count_of(got, gave, block)
+    permutation_count_of(before, at_first, block)
+  }
+}
+
+proof fn thread_ends<T: Sortable>(
+  turn: Turn,
+  after: [T],
+  before: [T],
+  at_first: [List<u64>],
+  region: Int,
+  length: Int,
+) {
+  spec thread = turn.thread
+  spec size = turn.size
+  spec regions = turn.regions
+  spec settled = turn.settled
+  spec was_settled = turn.was_settled
+  spec share = share_of(regions, region)
+  spec start = thread * length
+  spec end = start + length
+
+  require 0 <= thread < team_size, 0 <= region < team_size, length == share * size
+  require is_same_outside(after, before, start, end)
+  require is_shared_out(blocks_in(before, size), at_first, region, regions, was_settled, thread)
+  require every earlier in 0..thread { settled[earlier] == was_settled[earlier] }
+  require starts_settled(after[start..end], size, settled[thread][region], region, regions)
+
+  claim is_shared_out(blocks_in(after, size), at_first, region, regions, settled, thread + 1)
+  claim turn.trade(after, before, length).adds_up()
+
+  unfold starts_settled(after[start..end], size, settled[thread][region], region, regions)
+  (now, was) = (blocks_in(after, size), blocks_in(before, size))
+  (first, last) = (thread * share, thread * share + share)
+  prove start == first * size and end == last * size
+  layout.blocks_in_part(after, size, first, last)
+  layout.blocks_in_part(before, size, first, last)
+  layout.changing_blocks(keys_of(after), keys_of(before), size, first, last)
+  cuts.replacing_a_part(now, was, first, last)
+  prove every at in first..first + settled[thread][region] {
+    belongs(now[first..last][at - first], region, regions)
+  }
+
+  prove are_own(now, first, settled[thread][region], region, regions)
+  prove every earlier in 0..thread { earlier * share + share <= first }
+  unfold is_shared_out(was, at_first, region, regions, was_settled, thread)
+  prove have_settled(now, 0, region, regions, settled, thread + 1)
+}
+
+// Where a region's slice ends, in blocks.
+spec fn slice_end(regions: [Region], region: Int, count: Int) -> Int {
+  if regions.get(region + 1) is some(next) { next.span.start } else { count }
+}
+
+proof fn threads_end<T: Sortable>(
+  after: [T],
+  before: [T],
+  size: BlockSize,
+  regions: [Region],
+  settled: [Settled; team_size],
+) {
+  spec b = regions[1].span.start * size
+  spec c = regions[2].span.start * size
+  spec d = regions[3].span.start * size
+
+  require regions.size == team_size, after.size == before.size, 0 <= b <= c <= d <= after.size
+  require are_apart(spans_of(regions), blocks_in(before, size).size), regions[0].span.start == 0
+  require is_shared_out(
+    blocks_in(after[..b], size),
+    blocks_in(before[..b], size),
+    0,
+    regions,
+    settled,
+    team_size,
+  )
+  require is_shared_out(
+    blocks_in(after[b..c], size),
+    blocks_in(before[b..c], size),
+    1,
+    regions,
+    settled,
+    team_size,
+  )
+  require is_shared_out(
+    blocks_in(after[c..d], size),
+    blocks_in(before[c..d], size),
+    2,
+    regions,
+    settled,
+    team_size,
+  )
+  require is_shared_out(
+    blocks_in(after[d..], size),
+    blocks_in(before[d..], size),
+    3,
+    regions,
+    settled,
+    team_size,
+  )
+  require is_permutation(
+    all_blocks(after[..b], after[b..c], after[c..d], after[d..], size),
+    all_blocks(before[..b], before[b..c], before[c..d], before[d..], size),
+  )
+
+  claim is_exchanging(
+    blocks_in(after, size),
+    blocks_in(before, size),
+    regions,
+    settled,
+    [Size(0); team_size],
+  )
+
+  spans = spans_of(regions)
+  prove spans[1].start <= spans[2].start <= spans[3].start <= blocks_in(before, size).size
+  in_four(after, size, spans[1].start, spans[2].start, spans[3].start)
+  in_four(before, size, spans[1].start, spans[2].start, spans[3].start)
+  slices_end(blocks_in(after, size), blocks_in(before, size), regions, settled)
+}
+
+proof fn in_four<T: Sortable>(values: [T], size: BlockSize, b: Int, c: Int, d: Int) {
+  spec all = blocks_in(values, size)
+
+  require 0 <= b <= c <= d <= all.size, 0 <= b * size <= c * size <= d * size <= values.size
+
+  claim blocks_in(values[..b * size], size) == all[..b]
+  claim blocks_in(values[b * size..c * size], size) == all[b..c]
+  claim blocks_in(values[c * size..d * size], size) == all[c..d]
+  claim blocks_in(values[d * size..], size) == all[d..]
+  claim all[..b] + all[b..c] + all[c..d] + all[d..] == all
+
+  layout.blocks_in_part(values, size, 0, b)
+  layout.blocks_in_part(values, size, b, c)
+  layout.blocks_in_part(values, size, c, d)
+  layout.blocks_in_rest(values, size, d)
+}
+
+proof fn slices_end(
+  after: [List<u64>],
+  before: [List<u64>],
+  regions: [Region],
+  settled: [Settled; team_size],
+) {
+  spec spans = spans_of(regions)
+
+  require regions.size == team_size, after.size == before.size, is_permutation(after, before)
+  require are_apart(spans, before.size), spans[0].start == 0
+  require every region in 0..team_size {
+    (start, end) = (spans[region].start, slice_end(regions, region, after.size))
+    start <= end <= after.size
+      and is_shared_out(after[start..end], before[start..end], region, regions, settled, team_size)
+  }
+
+  claim is_exchanging(after, before, regions, settled, [Size(0); team_size])
+
+  prove every region in 0..team_size {
+    have_settled(after, spans[region].start, region, regions, settled, team_size)
+      and every at in spans[region].end..slice_end(regions, region, after.size) {
+        after[at] == before[at]
+      }
+  } by {
+    slice_ends(
+      after,
+      before,
+      spans[region].start,
+      slice_end(regions, region, after.size),
+      region,
+      regions,
+      settled,
+    )
+  }
+
+  prove every at in 0..after.size { cover(spans, at) or after[at] == before[at] } by {
+    cases at < spans[1].start, at < spans[2].start, at < spans[3].start
+  }
+}
+
+proof fn slice_ends(
+  after: [List<u64>],
+  before: [List<u64>],
+  start: Int,
+  end: Int,
+  region: Int,
+  regions: [Region],
+  settled: [Settled; team_size],
+) {
+  require after.size == before.size, 0 <= start <= end <= after.size
+  require is_shared_out(after[start..end], before[start..end], region, regions, settled, team_size)
+  claim have_settled(after, start, region, regions, settled, team_size)
+  claim every at in start + team_size * share_of(regions, region)..end { after[at] == before[at] }
+
+  unfold is_shared_out(after[start..end], before[start..end], region, regions, settled, team_size)
+  prove every at in start..end {
+    after[at] == after[start..end][at - start] and before[at] == before[start..end][at - start]
+  }
+}
+
+// Whether the blocks have only been swapped within the spans, and each region's are its own up to
+// `next`, and wherever a thread settled them.
+spec fn is_exchanging(
+  all: [List<u64>],
+  before: [List<u64>],
+  regions: [Region],
+  settled: [Settled; team_size],
+  next: [Size; team_size],
+) -> Bool {
+  opaque
+
+  spans = spans_of(regions)
+  regions.size == team_size and is_shuffled(all, before, spans) and every region in 0..team_size {
+    spans[region].start + next[region] <= spans[region].end
+      and are_own(all, spans[region].start, next[region], region, regions)
+      and have_settled(all, spans[region].start, region, regions, settled, team_size)
+  }
+}
+
+spec fn is_shuffled(all: [List<u64>], before: [List<u64>], spans: [Span]) -> Bool {
+  all.size == before.size
+    and are_apart(spans, all.size)
+    and is_permutation(all, before)
+    and every at in 0..all.size { cover(spans, at) or all[at] == before[at] }
+}
+
+proof fn same_gaps(after: [List<u64>], before: [List<u64>], spans: [Span], end: Int) {
+  require after.size == before.size, 0 <= end <= after.size, are_apart(spans, end)
+  require every at in 0..end { cover(spans, at) or after[at] == before[at] }
+  decreases spans.size
+  claim is_permutation(
+    after[..end] + in_spans(before, spans),
+    before[..end] + in_spans(after, spans),
+  )
+
+  if spans.last() is some(last) {
+    earlier = spans[..spans.size - 1]
+    prove every at in 0..last.start { cover(spans, at) == cover(earlier, at) }
+    same_gaps(after, before, earlier, last.start)
+    prove after[last.end..end] == before[last.end..end]
+    prove after[..end] == after[..last.start] + last.within(after) + before[last.end..end]
+    prove before[..end] == before[..last.start] + last.within(before) + before[last.end..end]
+    prove in_spans(after, spans) == in_spans(after, earlier) + last.within(after)
+    prove in_spans(before, spans) == in_spans(before, earlier) + last.within(before)
+  } else {
+    prove after[..end] == before[..end]
+  }
+}
+
+proof fn same_in_spans(all: [List<u64>], before: [List<u64>], spans: [Span]) {
+  require is_shuffled(all, before, spans)
+  claim is_permutation(in_spans(all, spans), in_spans(before, spans))
+
+  same_gaps(all, before, spans, all.size)
+}
+
+// What `skip_settled` has reached after some threads' shares.
+spec fn skipped(
+  block: Int,
+  region: Int,
+  regions: [Region],
+  settled: [Settled; team_size],
+  threads: Int,
+) -> Int {
+  decreases threads
+
+  if not (0 < threads <= team_size and 0 <= region < team_size) { return block }
+  next = skipped(block, region, regions, settled, threads - 1)
+  if next == (threads - 1) * share_of(regions, region) {
+    next + settled[threads - 1][region]
+  } else {
+    next
+  }
+}
+
+proof fn skipping(
+  all: [List<u64>],
+  before: [List<u64>],
+  regions: [Region],
+  settled: [Settled; team_size],
+  next: [Size; team_size],
+  region: Int,
+) {
+  spec reached = skipped(next[region], region, regions, settled, team_size)
+
+  require is_exchanging(all, before, regions, settled, next), 0 <= region < team_size
+
+  claim skipped(reached, region, regions, settled, team_size) == reached
+  claim every after: [Size; team_size] {
+    if (every at in 0..team_size {
+      after[at] == if at == region { reached } else { next[at] }
+    }) {
+      is_exchanging(all, before, regions, settled, after)
+    }
+  }
+
+  unfold is_exchanging(all, before, regions, settled, next)
+  span = spans_of(regions)[region]
+  prove every threads in 0..team_size + 1 {
+    count = skipped(next[region], region, regions, settled, threads)
+    span.start + count <= span.end and are_own(all, span.start, count, region, regions)
+  }
+
+  skipping_twice(next[region], region, regions, settled)
+}
+
+proof fn skipping_twice(block: Int, region: Int, regions: [Region], settled: [Settled; team_size]) {
+  spec reached = skipped(block, region, regions, settled, team_size)
+
+  require 0 <= region < team_size,
+    every thread in 0..team_size { settled[thread][region] <= share_of(regions, region) }
+
+  claim skipped(reached, region, regions, settled, team_size) == reached
+
+  unfold skipped(block, region, regions, settled, team_size) 5
+  unfold skipped(reached, region, regions, settled, team_size) 5
+}
+
+// A stray block's owner can't be full of its own blocks yet.
+proof fn sending_home(
+  all: [List<u64>],
+  before: [List<u64>],
+  regions: [Region],
+  settled: [Settled; team_size],
+  next: [Size; team_size],
+  home: Int,
+  owner: Int,
+) {
+  spec spans = spans_of(regions)
+  spec from = spans[home].start + next[home]
+  spec to = spans[owner].start + next[owner]
+
+  require is_exchanging(all, before, regions, settled, next),
+    have_room(regions, in_spans(before, spans))
+  require regions.size == team_size,
+    0 <= home < team_size,
+    0 <= owner < team_size,
+    from != spans[home].end
+  require if from < all.size { belongs(all[from], owner, regions) }
+
+  claim from < all.size and to < all.size
+  claim every after: [Size; team_size] {
+    if (every at in 0..team_size { after[at] == next[at] + Int(at == owner) }) {
+      is_exchanging(
+        if owner == home { all } else { all.swapped(from, to) },
+        before,
+        regions,
+        settled,
+        after,
+      )
+    }
+  }
+
+  unfold is_exchanging(all, before, regions, settled, next)
+  prove from < spans[home].end <= all.size
+  if owner != home {
+    same_in_spans(all, before, spans)
+    stray_finds_room(all, in_spans(before, spans), regions, home, from, owner, next[owner])
+    prove cover(spans, from) and cover(spans, to)
+    prove is_shuffled(all.swapped(from, to), before, spans)
+    prove not belongs(all[from], home, regions)
+    prove every region in 0..team_size {
+      every at in spans[region].start..spans[region].end {
+        if belongs(all[at], region, regions) { belongs(all.swapped(from, to)[at], region, regions) }
+      }
+    }
+
+    prove every region in 0..team_size {
+      have_settled(all.swapped(from, to), spans[region].start, region, regions, settled, team_size)
+    }
+  }
+}
+
+proof fn stray_finds_room(
+  all: [List<u64>],
+  at_first: [List<u64>],
+  regions: [Region],
+  home: Int,
+  from: Int,
+  owner: Int,
+  count: Int,
+) {
+  spec spans = spans_of(regions)
+
+  require regions.size == team_size, 0 <= home < team_size, 0 <= owner < team_size, home != owner
+  require are_apart(spans, all.size),
+    is_permutation(in_spans(all, spans), at_first),
+    have_room(regions, at_first)
+  require spans[home].start <= from < spans[home].end, belongs(all[from], owner, regions)
+  require are_own(all, spans[owner].start, count, owner, regions)
+
+  claim spans[owner].start + count != spans[owner].end
+
+  if spans[owner].start + count == spans[owner].end {
+    prove spans[owner].within(all).count(block => belongs(block, owner, regions)) == count
+    prove belongs(spans[home].within(all)[from - spans[home].start], owner, regions)
+    prove spans[home].within(all).count(block => belongs(block, owner, regions)) > 0
+    blocks.in_four_spans(all, spans)
+    prove in_spans(all, spans).count(block => belongs(block, owner, regions)) > count by {
+      cases home, owner
+    }
+
+    permutation_filter(in_spans(all, spans), at_first, block => belongs(block, owner, regions))
+  }
+}
+
+proof fn exchanging_ends(
+  all: [List<u64>],
+  before: [List<u64>],
+  regions: [Region],
+  settled: [Settled; team_size],
+  next: [Size; team_size],
+) {
+  spec spans = spans_of(regions)
+
+  require is_exchanging(all, before, regions, settled, next), regions.size == team_size
+  require every at in 0..team_size { next[at] == spans[at].end - spans[at].start }
+
+  claim are_exchanged(all, regions)
+    and is_permutation(in_spans(all, spans), in_spans(before, spans))
+
+  unfold is_exchanging(all, before, regions, settled, next)
+  same_in_spans(all, before, spans)
+}
