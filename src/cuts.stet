@@ -70,3 +70,18 @@ pub proof fn cut_everywhere<T: Sortable>(values: [T]) {
     is_cut(values, j) and every i in 0..j { values[i].key() <= values[j].key() }
   }
 }
+
+pub spec fn never_fall(bounds: [Int]) -> Bool {
+  every j in 0..bounds.size {
+    every i in 0..j { bounds[i] <= bounds[j] }
+  }
+}
+
+// Whether the bounds divide all of the values into parts that can be sorted separately.
+pub spec fn is_divided<T: Sortable>(values: [T], bounds: [Int]) -> Bool {
+  bounds.size > 0
+    and bounds[0] == 0
+    and bounds[bounds.size - 1] == values.size
+    and never_fall(bounds)
+    and every bound in bounds { is_cut(values, bound) }
+}

@@ -58,14 +58,33 @@ pub spec fn Fragments.has_collected(self, full: [List<u64>], stripe: [u64], mode
   }
 }
 
-pub spec fn Fragments.blocks_written(self, model: Model) -> Int {
+pub spec fn Fragments.blocks_for(self, bucket: Int) -> Int { @block_counts.get(bucket) else 0 }
+
+pub spec fn Fragments.blocks_between(self, first: Int, end: Int) -> Int {
   claim result >= 0
 
-  @block_counts.first_items(model.bucket_count()).sum(count => Int(count))
+  if 0 <= first <= end <= @block_counts.size {
+    @block_counts[first..end].sum(count => Int(count))
+  } else {
+    0
+  }
+}
+
+pub spec fn Fragments.blocks_written(self, model: Model) -> Int {
+  @blocks_between(0, model.bucket_count())
 }
 
 pub fn Fragments.count(self, bucket: Size) -> Int {
+  claim result == @blocks_for(bucket) * @size + @fragment(bucket).size
+
   @block_counts[bucket] * @size + @leftovers(bucket).size
+}
+
+// Counts the blocks of the buckets from `first` up to `end`.
+pub fn Fragments.count_blocks(self, first: Size, end: Size) -> Size {
+  claim result == @blocks_between(first, end)
+
+  @block_counts[first..end].sum(count => Int(count))
 }
 
 // Larger blocks are quicker to move, so fragments are as large as there's room for.

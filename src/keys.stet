@@ -167,3 +167,24 @@ pub spec fn is_in_order<T: Sortable>(values: [T]) -> Bool {
 }
 
 pub spec fn keys_of<T: Sortable>(values: [T]) -> [u64] { values.map(value => value.key()) }
+
+pub proof fn same_keys_are_the_same_values<T: Sortable>(after: [T], before: [T]) {
+  require is_permutation(keys_of(after), keys_of(before))
+  claim is_permutation(after, before)
+
+  prove every value in after + before { after.count_of(value) == before.count_of(value) } by {
+    as_many_as_its_key(after, value)
+    as_many_as_its_key(before, value)
+    permutation_count_of(keys_of(after), keys_of(before), value.key())
+  }
+}
+
+proof fn as_many_as_its_key<T: Sortable>(values: [T], value: T) {
+  claim values.count_of(value) == keys_of(values).count_of(value.key())
+
+  if values.last() is some(last) {
+    as_many_as_its_key(values[..values.size - 1], value)
+    prove identical(T.from_key(last.key()), last) and identical(T.from_key(value.key()), value)
+    prove keys_of(values) == keys_of(values[..values.size - 1]) + [last.key()]
+  }
+}

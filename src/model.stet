@@ -165,6 +165,8 @@ fn guide_for(lasts: [u64], cells: Grid) -> List<u16> {
 pub fn Model.bucket_count(self) -> Size { @lasts.size }
 
 pub fn Model.first_key(self, bucket: Size) -> u64 {
+  claim every key: u64 { (key >= result) == (@bucket(key) >= bucket) }
+
   if bucket == 0 { 0 } else { @lasts[bucket - 1] + 1 }
 }
 

@@ -1,5 +1,6 @@
 // Shares buckets out among workers, who may each run on a thread of their own.
 import parallel
+import ./cuts
 
 // This is fixed, so that an array's report and scratch are the same on any number of cores.
 pub const team_size = 4
@@ -10,8 +11,24 @@ pub type Workers = Int where it == 1 or it == team_size
 // has about as many values. Bucket b runs from `bounds[b]` to `bounds[b + 1]`.
 pub fn divide(bounds: [Int]) -> List<Int> {
   require bounds.size > 1
+  proved require bounds[0] == 0, cuts.never_fall(bounds)
+  claim result.size == team_size + 1 and result[0] == 0 and result[team_size] == bounds.size - 1
+  claim every at in 0..team_size {
+    0 <= result[at] <= result[at + 1] and result[at] < bounds.size - 1
+  }
 
   last = bounds.size - 1
+  prove every worker in 0..team_size {
+    nearest_to(bounds, bounds[last] * worker / team_size)
+      <= nearest_to(bounds, bounds[last] * (worker + 1) / team_size)
+  } by {
+    nearest_rises(
+      bounds,
+      bounds[last] * worker / team_size,
+      bounds[last] * (worker + 1) / team_size,
+    )
+  }
+
   List.filled_by(team_size + 1, worker => {
     if worker == team_size {
       last
@@ -22,8 +39,22 @@ pub fn divide(bounds: [Int]) -> List<Int> {
 }
 
 fn nearest(bounds: [Int], target: Int) -> Int {
+  claim if cuts.never_fall(bounds) { result == nearest_to(bounds, target) }
+
   after = bounds.partition_point(bound => bound < target)
   if after > 0 and target - bounds[after - 1] < bounds[after] - target { after - 1 } else { after }
+}
+
+spec fn nearest_to(bounds: [Int], target: Int) -> Int {
+  claim result >= 0
+
+  after = bounds.find_where(bound => bound >= target) else return bounds.size
+  if after > 0 and 2 * target < bounds[after - 1] + bounds[after] { after - 1 } else { after }
+}
+
+proof fn nearest_rises(bounds: [Int], smaller: Int, larger: Int) {
+  require cuts.never_fall(bounds), smaller <= larger
+  claim nearest_to(bounds, smaller) <= nearest_to(bounds, larger)
 }
 
 // Has each worker work on its own part of the values, which is from its bound to the next. Unlike

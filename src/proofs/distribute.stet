@@ -1,0 +1,703 @@
+// Follows each bucket's keys through the three passes.
+part of distribute
+
+spec fn left_over<T: Sortable>(workers: [Fragments<T>], bucket: Int) -> [u64] {
+  workers.flat_map(worker => worker.fragment(bucket))
+}
+
+spec fn bucket_size<T: Sortable>(workers: [Fragments<T>], bucket: Int) -> Int {
+  workers.sum(worker => worker.blocks_for(bucket) * worker.size + worker.fragment(bucket).size)
+}
+
+spec fn blocks_between<T: Sortable>(workers: [Fragments<T>], first: Int, end: Int) -> Int {
+  workers.sum(worker => worker.blocks_between(first, end))
+}
+
+spec fn have_counted<T: Sortable>(
+  workers: [Fragments<T>],
+  full: [List<u64>],
+  model: Model,
+) -> Bool {
+  (every worker in workers { model.bucket_count() <= worker.block_counts.size })
+    and every bucket in 0..model.bucket_count() {
+      blocks_for(full, model, bucket).size == workers.sum(worker => worker.blocks_for(bucket))
+    }
+}
+
+// Whether each bucket's share of `all` is in its `full` blocks and the workers' fragments.
+spec fn have_collected<T: Sortable>(
+  workers: [Fragments<T>],
+  full: [List<u64>],
+  all: [u64],
+  model: Model,
+  size: BlockSize,
+) -> Bool {
+  have_counted(workers, full, model)
+    and (every worker in workers { worker.size == size })
+    and (every block in full { block.size == size })
+    and every bucket in 0..model.bucket_count() {
+      is_collected(bucket, full, left_over(workers, bucket), all, model)
+    }
+}
+
+spec fn is_collected(
+  bucket: Int,
+  full: [List<u64>],
+  leftovers: [u64],
+  all: [u64],
+  model: Model,
+) -> Bool {
+  opaque
+
+  is_permutation(joined(blocks_for(full, model, bucket)) + leftovers, keys_for(all, model, bucket))
+}
+
+// The first pass.
+
+spec data Stripes { keys: List<u64>, stripe: Size, size: BlockSize, model: Model }
+
+spec fn Stripes.start(self, at: Int) -> Int { max(min(at * @stripe, @keys.size), 0) }
+
+spec fn Stripes.part(self, all: [u64], at: Int) -> [u64] {
+  opaque
+
+  if @start(at) <= @start(at + 1) <= all.size { all[@start(at)..@start(at + 1)] } else { [] }
+}
+
+// Whether a worker has collected its stripe, and left it as `part`.
+spec fn Stripes.is_done<T: Sortable>(self, worker: Fragments<T>, part: [u64], at: Int) -> Bool {
+  opaque
+
+  (all, count) = (blocks_of(part, @size), worker.blocks_written(@model))
+  worker.size == @size
+    and count <= all.size
+    and worker.has_collected(all[..count], @part(@keys, at), @model)
+}
+
+proof fn stripes_cover(job: Stripes, stripes: Int, workers: Int) {
+  require job.stripe > 0, workers > 0, job.stripe >= (job.keys.size + workers - 1) / workers
+  require stripes == (job.keys.size + job.stripe - 1) / job.stripe
+  claim 0 <= stripes <= workers and every at in stripes..=workers { job.start(at) == job.keys.size }
+
+  scaling_keeps_order((job.keys.size + workers - 1) / workers, job.stripe, workers)
+  scaling_keeps_order(workers, stripes, job.stripe)
+  prove every at in stripes..=workers { job.start(at) == job.keys.size } by {
+    scaling_keeps_order(stripes, at, job.stripe)
+  }
+}
+
+proof fn idling<T: Sortable>(job: Stripes, worker: Fragments<T>, nothing: [T], at: Int) {
+  spec count = worker.blocks_written(job.model)
+
+  require nothing.size == 0, job.start(at) == job.start(at + 1), worker.size == job.size
+  require count <= blocks_in(nothing, job.size).size
+  require worker.has_collected(blocks_in(nothing, job.size)[..count], keys_of(nothing), job.model)
+
+  claim job.is_done(worker, [], at)
+
+  prove keys_of(nothing) == job.part(job.keys, at) == []
+}
+
+proof fn stripe_ends<T: Sortable>(
+  job: Stripes,
+  worker: Fragments<T>,
+  after: [T],
+  before: [T],
+  at_first: [T],
+  at: Int,
+) {
+  spec start = at * job.stripe
+  spec end = min(start + job.stripe, after.size)
+  spec count = worker.blocks_written(job.model)
+
+  require at >= 0,
+    job.keys == keys_of(at_first),
+    at_first.size == before.size,
+    is_same_outside(after, before, start, end)
+  require identical(before[job.start(at)..], at_first[job.start(at)..])
+  require worker.size == job.size, count <= blocks_in(after[start..end], job.size).size
+  require worker.has_collected(
+    blocks_in(after[start..end], job.size)[..count],
+    keys_of(before[start..end]),
+    job.model,
+  )
+
+  claim identical(after[job.start(at + 1)..], at_first[job.start(at + 1)..])
+  claim job.is_done(worker, job.part(keys_of(after), at), at)
+  claim every other in 0..at {
+    job.part(keys_of(after), other) == job.part(keys_of(before), other)
+  }
+
+  prove job.start(at) == start and job.start(at + 1) == end
+  prove job.part(keys_of(after), at) == keys_of(after[start..end])
+  prove job.part(job.keys, at) == keys_of(before[start..end])
+  prove every other in 0..at { job.start(other + 1) <= start } by {
+    scaling_keeps_order(other, at, job.stripe)
+  }
+}
+
+spec fn Stripes.is_filled<T: Sortable>(self, span: Span, worker: Fragments<T>, at: Int) -> Bool {
+  span.start == @start(at) / @size and span.end == span.start + worker.blocks_written(@model)
+}
+
+proof fn stripe_fills_its_span<T: Sortable>(
+  job: Stripes,
+  worker: Fragments<T>,
+  now: [u64],
+  span: Span,
+  at: Int,
+) {
+  spec all = blocks_of(now, job.size)
+
+  require at >= 0, now.size == job.keys.size, job.stripe % job.size == 0
+  require job.is_done(worker, job.part(now, at), at), job.is_filled(span, worker, at)
+
+  claim job.start(at) <= job.start(at + 1)
+    and span.start <= span.end <= job.start(at + 1) / job.size <= all.size
+  claim worker.size == job.size
+  claim worker.has_collected(
+    span.within(all),
+    job.keys[job.start(at)..job.start(at + 1)],
+    job.model,
+  )
+
+  (start, end, size) = (job.start(at), job.start(at + 1), job.size)
+  scaling_keeps_order(at, at + 1, job.stripe)
+  unfold job.is_done(worker, job.part(now, at), at)
+  prove job.part(now, at) == now[start..end] and job.part(job.keys, at) == job.keys[start..end]
+  prove end / size <= now.size / size
+  count = worker.blocks_written(job.model)
+  if start == end {
+    prove count == 0
+    prove span.within(all) == blocks_of(now[start..end], size)[..count]
+  } else {
+    prove start == at * (job.stripe / size) * size
+    prove span.start == at * (job.stripe / size)
+    layout.blocks_of_part(now[start..end], size, 0, count)
+    prove span.end * size == start + count * size
+    layout.blocks_of_part(now, size, span.start, span.end)
+    prove now[start..end][..count * size] == now[span.start * size..span.end * size]
+    prove span.end <= end / size
+    prove span.within(all) == blocks_of(now[start..end], size)[..count]
+  }
+}
+
+proof fn collecting_more(
+  bucket: Int,
+  full: [List<u64>],
+  leftovers: [u64],
+  all: [u64],
+  more_full: [List<u64>],
+  fragment: [u64],
+  stripe: [u64],
+  model: Model,
+) {
+  require is_collected(bucket, full, leftovers, all, model)
+  require joined(blocks_for(more_full, model, bucket)) + fragment == keys_for(stripe, model, bucket)
+  claim is_collected(bucket, full + more_full, leftovers + fragment, all + stripe, model)
+  claim blocks_for(full + more_full, model, bucket)
+    == blocks_for(full, model, bucket) + blocks_for(more_full, model, bucket)
+
+  (earlier, later) =
+    (joined(blocks_for(full, model, bucket)), joined(blocks_for(more_full, model, bucket)))
+  prove joined(blocks_for(full + more_full, model, bucket)) == earlier + later
+  prove keys_for(all + stripe, model, bucket) == keys_for(all, model, bucket) + later + fragment
+}
+
+proof fn one_worker_more<T: Sortable>(
+  workers: [Fragments<T>],
+  count: Int,
+  full: [List<u64>],
+  all: [u64],
+  more_full: [List<u64>],
+  stripe: [u64],
+  model: Model,
+  size: BlockSize,
+) {
+  require 0 <= count < workers.size, have_collected(workers[..count], full, all, model, size)
+  require workers[count].size == size, workers[count].has_collected(more_full, stripe, model)
+  require every block in more_full { block.size == size }
+  claim have_collected(workers[..count + 1], full + more_full, all + stripe, model, size)
+
+  last = workers[count]
+  unfold last.has_collected(more_full, stripe, model)
+  prove every bucket in 0..model.bucket_count() {
+    is_collected(
+      bucket,
+      full + more_full,
+      left_over(workers[..count + 1], bucket),
+      all + stripe,
+      model,
+    )
+      and blocks_for(full + more_full, model, bucket).size
+        == workers[..count + 1].sum(worker => worker.blocks_for(bucket))
+  } by {
+    collecting_more(
+      bucket,
+      full,
+      left_over(workers[..count], bucket),
+      all,
+      more_full,
+      last.fragment(bucket),
+      stripe,
+      model,
+    )
+    prove left_over(workers[..count + 1], bucket)
+      == left_over(workers[..count], bucket) + last.fragment(bucket)
+  }
+}
+
+proof fn first_stripes_end<T: Sortable>(
+  job: Stripes,
+  workers: [Fragments<T>],
+  now: [u64],
+  filled: [Span],
+  count: Int,
+) {
+  spec all = blocks_of(now, job.size)
+
+  require now.size == job.keys.size,
+    job.stripe % job.size == 0,
+    filled.size == workers.size,
+    0 <= count <= workers.size
+  require every at in 0..workers.size {
+    job.is_done(workers[at], job.part(now, at), at) and job.is_filled(filled[at], workers[at], at)
+  }
+
+  decreases count
+
+  claim are_apart(filled[..count], job.start(count) / job.size)
+  claim have_collected(
+    workers[..count],
+    in_spans(all, filled[..count]),
+    job.keys[..job.start(count)],
+    job.model,
+    job.size,
+  )
+
+  if count > 0 {
+    at = count - 1
+    first_stripes_end(job, workers, now, filled, at)
+    stripe_fills_its_span(job, workers[at], now, filled[at], at)
+    (earlier, stripe) = (job.keys[..job.start(at)], job.keys[job.start(at)..job.start(count)])
+    one_worker_more(
+      workers,
+      at,
+      in_spans(all, filled[..at]),
+      earlier,
+      filled[at].within(all),
+      stripe,
+      job.model,
+      job.size,
+    )
+    prove in_spans(all, filled[..count]) == in_spans(all, filled[..at]) + filled[at].within(all)
+    prove job.keys[..job.start(count)] == earlier + stripe
+  }
+}
+
+proof fn stripes_end<T: Sortable>(
+  job: Stripes,
+  workers: [Fragments<T>],
+  now: [u64],
+  filled: [Span],
+  stripes: Int,
+) {
+  spec all = blocks_of(now, job.size)
+
+  require now.size == job.keys.size,
+    job.stripe % job.size == 0,
+    filled.size == workers.size,
+    0 <= stripes <= workers.size
+  require every at in stripes..=workers.size { job.start(at) == job.keys.size }
+  require every at in 0..stripes { job.is_done(workers[at], job.part(now, at), at) }
+  require every at in stripes..workers.size { job.is_done(workers[at], [], at) }
+  require every at in 0..workers.size { job.is_filled(filled[at], workers[at], at) }
+
+  claim are_apart(filled, all.size)
+    and have_collected(workers, in_spans(all, filled), job.keys, job.model, job.size)
+
+  prove every at in stripes..workers.size { job.part(now, at) == [] }
+  first_stripes_end(job, workers, now, filled, workers.size)
+}
+
+// The buckets' bounds.
+
+spec fn leave_room(
+  bounds: [Int],
+  full: [List<u64>],
+  model: Model,
+  size: BlockSize,
+  total: Int,
+) -> Bool {
+  bounds.size == model.bucket_count() + 1
+    and bounds[0] == 0
+    and bounds[bounds.size - 1] == total
+    and never_fall(bounds)
+    and (every block in full { block.size > 0 })
+    and have_room(area_starts(bounds, size), full, model, 0)
+}
+
+spec fn homes_between(full: [List<u64>], model: Model, first: Int, end: Int) -> Int {
+  full.count(block => first <= home(block, model) < end)
+}
+
+proof fn one_home_more(full: [List<u64>], model: Model, first: Int, last: Int) {
+  require first <= last
+  claim homes_between(full, model, first, last + 1)
+    == homes_between(full, model, first, last) + blocks_for(full, model, last).size
+}
+
+proof fn room_between(starts: [Int], full: [List<u64>], model: Model, first: Int, end: Int) {
+  require have_room(starts, full, model, 0), 0 <= first <= end < starts.size
+  decreases end
+  claim starts[first] + homes_between(full, model, first, end) <= starts[end]
+
+  if first < end {
+    room_between(starts, full, model, first, end - 1)
+    one_home_more(full, model, first, end - 1)
+  }
+}
+
+proof fn size_of_joined(own: [List<u64>], size: Int) {
+  require every block in own { block.size == size }
+  claim joined(own).size == own.size * size
+
+  if own.size > 0 { size_of_joined(own[..own.size - 1], size) }
+}
+
+proof fn size_of_bucket<T: Sortable>(workers: [Fragments<T>], bucket: Int, size: BlockSize) {
+  require every worker in workers { worker.size == size }
+  claim bucket_size(workers, bucket)
+    == workers.sum(worker => worker.blocks_for(bucket)) * size + left_over(workers, bucket).size
+
+  if workers.size > 0 { size_of_bucket(workers[..workers.size - 1], bucket, size) }
+}
+
+spec fn keys_before(all: [u64], model: Model, bucket: Int) -> [u64] {
+  all.filter(key => model.bucket(key) < bucket)
+}
+
+proof fn one_bucket_more(all: [u64], model: Model, bucket: Int) {
+  claim is_permutation(
+    keys_before(all, model, bucket + 1),
+    keys_before(all, model, bucket) + keys_for(all, model, bucket),
+  )
+
+  if all.size > 0 { one_bucket_more(all[..all.size - 1], model, bucket) }
+}
+
+spec fn are_bounds<T: Sortable>(
+  bounds: [Int],
+  workers: [Fragments<T>],
+  full: [List<u64>],
+  model: Model,
+  size: BlockSize,
+) -> Bool {
+  every bucket in 0..bounds.size - 1 {
+    edges_of(bounds, workers, size, bucket).in_blocks()
+      == blocks_for(full, model, bucket).size * size
+  }
+}
+
+proof fn bucket_leaves_room<T: Sortable>(
+  bounds: [Int],
+  workers: [Fragments<T>],
+  full: [List<u64>],
+  all: [u64],
+  model: Model,
+  size: BlockSize,
+  bucket: Int,
+) {
+  spec edges = edges_of(bounds, workers, size, bucket)
+  spec count = blocks_for(full, model, bucket).size
+
+  require have_collected(workers, full, all, model, size),
+    bounds.size == model.bucket_count() + 1,
+    0 <= bucket < model.bucket_count()
+  require bounds[bucket + 1] == bounds[bucket] + bucket_size(workers, bucket)
+
+  claim bounds[bucket + 1] - bounds[bucket]
+    == keys_before(all, model, bucket + 1).size - keys_before(all, model, bucket).size
+    >= 0
+  claim edges.in_blocks() == count * size
+  claim if bounds[bucket] >= 0 {
+    edges.can_be_filled() and bounds[bucket] / size + count <= bounds[bucket + 1] / size
+  }
+
+  unfold is_collected(bucket, full, left_over(workers, bucket), all, model)
+  size_of_bucket(workers, bucket, size)
+  size_of_joined(blocks_for(full, model, bucket), size)
+  one_bucket_more(all, model, bucket)
+  scaling_keeps_order(0, count, size)
+  if bounds[bucket] >= 0 {
+    whole_blocks_fit(bounds[bucket], bounds[bucket + 1], count, size)
+  }
+}
+
+proof fn whole_blocks_fit(start: Int, end: Int, count: Int, size: Int) {
+  require size > 0, start >= 0, count >= 0, start + count * size <= end
+  claim start / size + count <= end / size
+
+  scaling_keeps_order(end / size, start / size + count, size)
+}
+
+proof fn bounds_leave_room<T: Sortable>(
+  bounds: [Int],
+  workers: [Fragments<T>],
+  full: [List<u64>],
+  all: [u64],
+  model: Model,
+  size: BlockSize,
+) {
+  spec buckets = model.bucket_count()
+
+  require have_collected(workers, full, all, model, size),
+    bounds.size == buckets + 1,
+    bounds[0] == 0
+  require every at in 0..buckets { bounds[at + 1] == bounds[at] + bucket_size(workers, at) }
+
+  claim leave_room(bounds, full, model, size, all.size) and full.size <= all.size / size
+  claim are_bounds(bounds, workers, full, model, size)
+  claim every bucket in 0..buckets { edges_of(bounds, workers, size, bucket).can_be_filled() }
+
+  prove every end in 0..buckets + 1 { bounds[end] == keys_before(all, model, end).size } by {
+    if end > 0 {
+      bucket_leaves_room(bounds, workers, full, all, model, size, end - 1)
+    }
+  }
+
+  prove every at in 0..buckets {
+    edges = edges_of(bounds, workers, size, at)
+    count = blocks_for(full, model, at).size
+    bounds[at] <= bounds[at + 1]
+      and edges.can_be_filled()
+      and edges.in_blocks() == count * size
+      and bounds[at] / size + count <= bounds[at + 1] / size
+  } by {
+    bucket_leaves_room(bounds, workers, full, all, model, size, at)
+  }
+
+  prove never_fall(bounds)
+  prove keys_before(all, model, buckets).size == all.size
+  room_between(area_starts(bounds, size), full, model, 0, buckets)
+  prove homes_between(full, model, 0, buckets) == full.size
+}
+
+// The third pass.
+
+spec data Edges { start: Int, end: Int, overhang: Int, leftovers: List<u64> }
+
+spec fn edges_of<T: Sortable>(
+  bounds: [Int],
+  workers: [Fragments<T>],
+  size: BlockSize,
+  bucket: Int,
+) -> Edges {
+  require 0 <= bucket < bounds.size - 1
+
+  Edges {
+    start: bounds[bucket],
+    end: bounds[bucket + 1],
+    overhang: bounds[bucket] % size,
+    leftovers: left_over(workers, bucket),
+  }
+}
+
+// How many of the bucket's values are in its blocks.
+spec fn Edges.in_blocks(self) -> Int { @end - @start - @leftovers.size }
+
+spec fn Edges.can_be_filled(self) -> Bool {
+  0 <= @overhang <= @start and (@in_blocks() == 0 or @in_blocks() > @overhang)
+}
+
+spec fn Edges.are_filled(self, after: [u64], before: [u64]) -> Bool {
+  opaque
+
+  first = @start - @overhang
+  @can_be_filled()
+    and after.size == before.size
+    and @end <= after.size
+    and is_permutation(after[@start..@end], before[first..first + @in_blocks()] + @leftovers)
+}
+
+proof fn moving_an_overhang(edges: Edges, after: [u64], before: [u64], last_ones: [u64]) {
+  spec start = edges.start
+  spec middle = start + edges.in_blocks()
+  spec overhang = edges.overhang
+
+  require edges.can_be_filled(), after.size == before.size, edges.end <= after.size
+  require after[middle..edges.end] == last_ones, is_permutation(last_ones, edges.leftovers)
+  require every at in start..middle {
+    after[at] == before[if at < middle - overhang { at } else { at - edges.in_blocks() }]
+  }
+
+  claim edges.are_filled(after, before)
+
+  if start < middle {
+    (moved, stayed) = (before[start - overhang..start], before[start..middle - overhang])
+    prove after[start..edges.end] == stayed + moved + last_ones
+    prove before[start - overhang..middle - overhang] == moved + stayed
+  }
+}
+
+proof fn still_filled(
+  edges: Edges,
+  after: [u64],
+  before: [u64],
+  known_after: [u64],
+  known_before: [u64],
+) {
+  require edges.are_filled(known_after, known_before),
+    after.size == before.size == known_after.size == known_before.size
+  require 0 <= edges.start <= edges.end <= after.size
+  require every at in edges.start..edges.end { after[at] == known_after[at] }
+  require every at in 0..edges.end { before[at] == known_before[at] }
+  claim edges.are_filled(after, before)
+
+  unfold edges.are_filled(known_after, known_before)
+  first = edges.start - edges.overhang
+  prove after[edges.start..edges.end] == known_after[edges.start..edges.end]
+  prove before[first..first + edges.in_blocks()] == known_before[first..first + edges.in_blocks()]
+}
+
+spec fn holds_its_keys(now: [u64], all: [u64], bounds: [Int], model: Model, bucket: Int) -> Bool {
+  0 <= bucket < bounds.size - 1
+    and 0 <= bounds[bucket] <= bounds[bucket + 1] <= now.size
+    and is_permutation(now[bounds[bucket]..bounds[bucket + 1]], keys_for(all, model, bucket))
+}
+
+proof fn copies_in_blocks(all: [List<u64>], key: u64) {
+  claim joined(all).count_of(key) == all.sum(block => block.count_of(key))
+
+  if all.size > 0 { copies_in_blocks(all[..all.size - 1], key) }
+}
+
+proof fn reordering_blocks(a: [List<u64>], b: [List<u64>]) {
+  require is_permutation(a, b)
+  claim is_permutation(joined(a), joined(b))
+
+  prove every key: u64 { joined(a).count_of(key) == joined(b).count_of(key) } by {
+    copies_in_blocks(a, key)
+    copies_in_blocks(b, key)
+    permutation_sum(a, b, block => block.count_of(key))
+  }
+}
+
+proof fn edges_complete_a_bucket(
+  now: [u64],
+  arranged: [u64],
+  edges: Edges,
+  own: [List<u64>],
+  size: BlockSize,
+) {
+  require edges.are_filled(now, arranged),
+    edges.overhang == edges.start % size,
+    edges.in_blocks() == own.size * size
+  require are_at(blocks_of(arranged, size), edges.start / size, own)
+  claim 0 <= edges.start <= edges.end <= now.size
+  claim is_permutation(now[edges.start..edges.end], joined(own) + edges.leftovers)
+
+  first = edges.start / size
+  unfold edges.are_filled(now, arranged)
+  unfold are_at(blocks_of(arranged, size), first, own)
+  layout.blocks_of_part(arranged, size, first, first + own.size)
+  reordering_blocks(blocks_of(arranged, size)[first..first + own.size], own)
+  prove first * size == edges.start - edges.overhang
+}
+
+proof fn edges_complete_buckets<T: Sortable>(
+  now: [u64],
+  arranged: [u64],
+  all: [u64],
+  bounds: [Int],
+  workers: [Fragments<T>],
+  full: [List<u64>],
+  model: Model,
+  size: BlockSize,
+) {
+  require have_collected(workers, full, all, model, size),
+    bounds.size == model.bucket_count() + 1,
+    bounds[0] == 0
+  require are_bounds(bounds, workers, full, model, size)
+  require are_arranged(blocks_of(arranged, size), area_starts(bounds, size), full, model, 0)
+  require every bucket in 0..bounds.size - 1 {
+    edges_of(bounds, workers, size, bucket).are_filled(now, arranged)
+  }
+
+  claim every bucket in 0..bounds.size - 1 { holds_its_keys(now, all, bounds, model, bucket) } by {
+    prove area_starts(bounds, size)[bucket] == bounds[bucket] / size
+    edges_complete_a_bucket(
+      now,
+      arranged,
+      edges_of(bounds, workers, size, bucket),
+      blocks_for(full, model, bucket),
+      size,
+    )
+    unfold is_collected(bucket, full, left_over(workers, bucket), all, model)
+  }
+}
+
+proof fn first_buckets(now: [u64], all: [u64], bounds: [Int], model: Model, count: Int) {
+  require 0 <= count < bounds.size, bounds[0] == 0
+  require every bucket in 0..bounds.size - 1 { holds_its_keys(now, all, bounds, model, bucket) }
+  decreases count
+  claim 0 <= bounds[count] <= now.size
+    and is_permutation(now[..bounds[count]], keys_before(all, model, count))
+  claim every at in 0..bounds[count] {
+    bucket = model.bucket(now[at])
+    bucket < count and bounds[bucket] <= at < bounds[bucket + 1]
+  }
+
+  if count == 0 {
+    prove keys_before(all, model, 0).size == 0
+  } else {
+    (start, end) = (bounds[count - 1], bounds[count])
+    first_buckets(now, all, bounds, model, count - 1)
+    one_bucket_more(all, model, count - 1)
+    prove holds_its_keys(now, all, bounds, model, count - 1)
+    prove now[..end] == now[..start] + now[start..end]
+    permutation_all(
+      now[start..end],
+      keys_for(all, model, count - 1),
+      key => model.bucket(key) == count - 1,
+    )
+    prove every at in start..end { model.bucket(now[start..end][at - start]) == count - 1 }
+  }
+}
+
+proof fn buckets_are_the_whole<T: Sortable>(after: [T], before: [T], bounds: [Int], model: Model) {
+  spec buckets = model.bucket_count()
+
+  require bounds.size == buckets + 1,
+    bounds[0] == 0,
+    bounds[buckets] == after.size,
+    never_fall(bounds)
+  require every bucket in 0..buckets {
+    holds_its_keys(keys_of(after), keys_of(before), bounds, model, bucket)
+  }
+
+  claim is_permutation(after, before)
+    and cuts.is_divided(after, bounds)
+    and are_in_their_buckets(after, bounds, model)
+
+  first_buckets(keys_of(after), keys_of(before), bounds, model, buckets)
+  prove keys_before(keys_of(before), model, buckets) == keys_of(before)
+  keys.same_keys_are_the_same_values(after, before)
+  prove every at in 0..after.size { keys_of(after)[at] == after[at].key() }
+  prove are_in_their_buckets(after, bounds, model)
+  prove every i in 0..after.size {
+    every j in 0..after.size {
+      if after[j].key() <= after[i].key() {
+        model.bucket(after[j].key()) <= model.bucket(after[i].key())
+      }
+    }
+  } by {
+    never_sends_a_larger_key_earlier(model, after[j].key(), after[i].key())
+  }
+
+  prove every bucket in 0..=buckets {
+    every at in 0..after.size {
+      (at < bounds[bucket]) == (model.bucket(after[at].key()) < bucket)
+    }
+  }
+}
