@@ -19,6 +19,7 @@ pub type SlotCount = Int where 1 <= it <= 1 << 16
 // A straight line that has a slot for each step between repeated values. Its end slots also take
 // everything beyond them.
 pub type Scale { top: F64, slope: F64, slots: SlotCount }
+  claim @top.is_finite() and @slope.is_finite() and @slope > 0.0
 
 // Returns none unless nearly all of a sorted sample of keys would have slots to themselves.
 pub fn fit_scale<T: Sortable>(sample: [u64], slots: SlotCount) -> Scale? {
@@ -29,8 +30,8 @@ pub fn fit_scale<T: Sortable>(sample: [u64], slots: SlotCount) -> Scale? {
     if gap == 0.0 and sample[at] != sample[at - 1] { clashes += 1 }
   }
 
-  width = step * F64(slots - 1)
-  if not width.is_finite() or not (1.0 / step).is_finite() { return none }
+  (width, slope) = (step * F64(slots - 1), 1.0 / step)
+  if not (width.is_finite() and slope.is_finite() and slope > 0.0) { return none }
 
   var first: Size = 0, most = 0, top = 0.0
   for last in 0..sample.size {
@@ -48,15 +49,47 @@ pub fn fit_scale<T: Sortable>(sample: [u64], slots: SlotCount) -> Scale? {
     return none
   }
 
-  Scale { top, slope: 1.0 / step, slots }
+  Scale { top, slope, slots }
 }
 
 fn number_at<T: Sortable>(sample: [u64], at: Size) -> F64 { T.from_key(sample[at]).nearest_float() }
 
 // It measures down from the top, since that puts NaN in the last slot.
 inline fn Scale.slot_of<T: Sortable>(self, value: T) -> u16 {
+  claim result == @slot(value)
+
   last = @slots - 1
   u16(last - ((@top - value.nearest_float()) * @slope).to_int_clamped(0, last))
+}
+
+pub spec fn Scale.slot<T: Sortable>(self, value: T) -> Int {
+  opaque
+
+  claim 0 <= result < @slots
+
+  @slots - 1 - @steps_down(value.nearest_float())
+}
+
+spec fn Scale.steps_down(self, number: F64) -> Int {
+  ((@top - number) * @slope).to_int_clamped(0, @slots - 1)
+}
+
+pub proof fn slots_rise<T: Sortable>(scale: Scale, smaller: T, larger: T) {
+  claim if smaller.key() <= larger.key() { scale.slot(smaller) <= scale.slot(larger) }
+
+  if smaller.key() <= larger.key() {
+    steps_fall(scale, smaller.nearest_float(), larger.nearest_float())
+  }
+}
+
+proof fn steps_fall(scale: Scale, smaller: F64, larger: F64) {
+  require smaller <= larger or larger.is_nan()
+  claim scale.steps_down(larger) <= scale.steps_down(smaller)
+
+  if smaller <= larger {
+    prove scale.top - larger <= scale.top - smaller
+    prove (scale.top - larger) * scale.slope <= (scale.top - smaller) * scale.slope
+  }
 }
 
 // What one worker found. A slot belongs to the first key that reached it.
