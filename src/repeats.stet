@@ -1,8 +1,11 @@
 // Gives repeated values places of their own when there are too many for the model, as with rounded
 // readings. Their copies are counted instead of moved, and written out once the rest are sorted.
+part proofs/repeats
+
 import parallel
 import cpu/simd512
 import ./blocks
+import ./cuts { is_same_outside }
 import ./finish { crowd_limit }
 import ./keys { Sortable }
 import ./tally { Tally }
@@ -95,37 +98,99 @@ proof fn steps_fall(scale: Scale, smaller: F64, larger: F64) {
 // What one worker found. A slot belongs to the first key that reached it.
 type Counts { keys: List<u64>, copies: List<u32>, uncounted: Size = 0 }
 
+spec fn Counts.copies_of<T: Sortable>(self, value: T, scale: Scale) -> Int {
+  copies_in(@keys, @copies, scale.slot(value), value.key())
+}
+
+spec fn copies_in(owners: [u64], copies: [u32], slot: Int, key: u64) -> Int {
+  if owners.get(slot) == key { copies.get(slot) else 0 } else { 0 }
+}
+
 pub type Repeats { scale: Scale, counts: List<Counts>, pub readonly uncounted: Size }
+
+// Whether the values that were counted, and the `others`, are `all` of the values.
+pub spec fn Repeats.make_up<T: Sortable>(self, others: [T], all: [T]) -> Bool {
+  opaque
+
+  @counts.size > 0
+    and others.size == @uncounted
+    and (every found in @counts { found.fits<T>(@scale) })
+    and add_up(@counts, @scale, others, all)
+}
+
+spec fn add_up<T: Sortable>(counts: [Counts], scale: Scale, others: [T], all: [T]) -> Bool {
+  all.size == others.size + counted_before(counts, scale.slots) and every value: T {
+    all.count_of(value) == others.count_of(value) + copies_of(counts, value, scale)
+  }
+}
+
+spec fn copies_of<T: Sortable>(counts: [Counts], value: T, scale: Scale) -> Int {
+  counts.sum(found => found.copies_of(value, scale))
+}
 
 // Counts the values that it can, and leaves the others at the start.
 pub fn take_out<T: Sortable>(edit values: [T], scale: Scale, workers: Workers) -> Repeats {
   require values.size <= u32.max_value()
+  claim result.uncounted <= values.size and result.make_up(values[..result.uncounted], old values)
 
   starts = List.filled_by(workers + 1, worker => values.size * worker / workers)
+  prove starts[0] == 0 and starts[workers] == values.size and cuts.never_fall(starts)
   counts = parallel.map_parts(edit values, starts, (_, edit part) => count(edit part, scale))
+
+  spec counted = values
+  prove every at, found in counts {
+    found.is_count_of(
+      counted[starts[at]..starts[at + 1]],
+      (old values)[starts[at]..starts[at + 1]],
+      scale,
+    )
+  }
 
   var uncounted: Size = 0
   for worker, found in counts {
+    invariant uncounted <= starts[worker] and is_same_outside(values, counted, 0, uncounted)
+    invariant add_up(counts[..worker], scale, values[..uncounted], (old values)[..starts[worker]])
+    invariant every at in 0..worker { counts[at].fits<T>(scale) }
+
+    spec (start, end, earlier) = (starts[worker], starts[worker + 1], values[..uncounted])
+    proof one_part_more(counts, worker, scale, earlier, counted[start..end], old values, start, end)
     values.copy_items(starts[worker], uncounted, found.uncounted)
     uncounted += found.uncounted
+    prove identical(values[..uncounted], earlier + counted[start..end][..found.uncounted])
   }
 
   Repeats { scale, counts, uncounted }
 }
 
 simd fn count<T: Sortable>(edit values: [T], scale: Scale) -> Counts {
+  claim result.is_count_of(values, old values, scale)
+
   simd512.enable()
 
   var owners = List.filled(scale.slots, u64(0)), copies = List.filled(scale.slots, u32(0))
   var keys = [u64(0); batch_size], slots = [u16(0); batch_size], uncounted: Size = 0
   for start in 0..values.size by batch_size {
+    spec done = min(start, values.size)
+
+    invariant uncounted <= done and is_same_outside(values, old values, 0, uncounted)
+    invariant is_counting(owners, copies, scale, values[..uncounted], (old values)[..done])
+
     size = min(batch_size, values.size - start)
     blocks.prefetch(values, start + lookahead, batch_size)
     for at, value in values[start..start + size] {
+      invariant every k in 0..at {
+        keys[k] == values[start + k].key() and slots[k] == scale.slot(values[start + k])
+      }
+
       (keys[at], slots[at]) = (value.key(), scale.slot_of(value))
     }
 
     for at in 0..size {
+      invariant uncounted <= start + at and is_same_outside(values, old values, 0, uncounted)
+      invariant is_counting(owners, copies, scale, values[..uncounted], (old values)[..start + at])
+
+      spec others = values[..uncounted]
+      proof counting_one_more(owners, copies, scale, others, old values, start + at)
       slot = slots[at]
       if owners[slot] == keys[at] {
         copies[slot] += 1
@@ -134,6 +199,7 @@ simd fn count<T: Sortable>(edit values: [T], scale: Scale) -> Counts {
       } else {
         values[uncounted] = values[start + at]
         uncounted += 1
+        prove identical(values[..uncounted], others + [old values[start + at]])
       }
     }
   }
@@ -143,14 +209,14 @@ simd fn count<T: Sortable>(edit values: [T], scale: Scale) -> Counts {
 
 // Writes the counted values among the others, which must be in order by now, and tallies them.
 pub fn Repeats.put_back<T: Sortable>(self, edit values: [T]) -> Tally {
-  cuts = @cuts(values)
-  for part in reverse 0..@counts.size {
-    (from, to) = (cuts[part], cuts[part + 1])
+  parts = @find_cuts(values)
+  for at in reverse 0..@counts.size {
+    (from, to) = (parts[at], parts[at + 1])
     values.copy_items(from.uncounted, from.position(), to.uncounted - from.uncounted)
   }
 
-  tally.sum(parallel.map_parts(edit values, cuts.map(cut => cut.position()), (at, edit part) => {
-    @merge(edit part, cuts[at], cuts[at + 1])
+  tally.sum(parallel.map_parts(edit values, parts.map(cut => cut.position()), (at, edit part) => {
+    @merge(edit part, parts[at], parts[at + 1])
   }))
 }
 
@@ -159,9 +225,9 @@ data Cut { slot: Size, counted: Size, uncounted: Size }
 
 fn Cut.position(self) -> Int { @counted + @uncounted }
 
-fn Repeats.cuts<T: Sortable>(self, values: [T]) -> List<Cut> {
+fn Repeats.find_cuts<T: Sortable>(self, values: [T]) -> List<Cut> {
   total = values.size - @uncounted
-  var cuts = List<Cut>(), slot: Size = 0, counted: Size = 0
+  var parts = List<Cut>(), slot: Size = 0, counted: Size = 0
   for worker in 0..@counts.size {
     while counted < total * worker / @counts.size {
       counted += @counts.sum(found => Int(found.copies[slot]))
@@ -169,11 +235,11 @@ fn Repeats.cuts<T: Sortable>(self, values: [T]) -> List<Cut> {
     }
 
     uncounted = values[..@uncounted].partition_point(value => @scale.slot_of(value) < slot)
-    cuts.push(Cut { slot, counted, uncounted })
+    parts.push(Cut { slot, counted, uncounted })
   }
 
-  cuts.push(Cut { slot: @scale.slots, counted: total, uncounted: @uncounted })
-  cuts
+  parts.push(Cut { slot: @scale.slots, counted: total, uncounted: @uncounted })
+  parts
 }
 
 // Fills a part from its end, so as not to overwrite the uncounted values at its start.
