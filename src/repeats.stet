@@ -1,15 +1,15 @@
 // Gives repeated values places of their own when there are too many for the model, as with rounded
 // readings. Their copies are counted instead of moved, and written out once the rest are sorted.
-part proofs/repeats
+part proofs/repeats, proofs/merge
 
 import parallel
 import cpu/simd512
 import ./blocks
 import ./cuts { is_same_outside }
 import ./finish { crowd_limit }
-import ./keys { Sortable }
+import ./keys { Sortable, is_in_order }
 import ./tally { Tally }
-import ./team { Workers }
+import ./team { Workers, team_size }
 
 // A value that isn't counted costs several times as much as one that is.
 const least_counted_share = 0.85
@@ -110,12 +110,31 @@ pub type Repeats { scale: Scale, counts: List<Counts>, pub readonly uncounted: S
 
 // Whether the values that were counted, and the `others`, are `all` of the values.
 pub spec fn Repeats.make_up<T: Sortable>(self, others: [T], all: [T]) -> Bool {
-  opaque
+  add_up(@counts, @scale, others, all)
+}
 
-  @counts.size > 0
-    and others.size == @uncounted
+// Whether these could have been taken out of an array of this type and size.
+pub spec fn Repeats.fit<T: Sortable>(self, values: [T]) -> Bool {
+  (@counts.size == 1 or @counts.size == team_size)
     and (every found in @counts { found.fits<T>(@scale) })
-    and add_up(@counts, @scale, others, all)
+    and values.size == @uncounted + counted_before(@counts, @scale.slots)
+}
+
+pub proof fn make_up_the_same<T: Sortable>(
+  counted: Repeats,
+  others: [T],
+  all: [T],
+  old_others: [T],
+  old_all: [T],
+) {
+  require counted.make_up(others, all),
+    counted.make_up(old_others, old_all),
+    is_permutation(others, old_others)
+  claim is_permutation(all, old_all)
+
+  prove every value: T { all.count_of(value) == old_all.count_of(value) } by {
+    permutation_count_of(others, old_others, value)
+  }
 }
 
 spec fn add_up<T: Sortable>(counts: [Counts], scale: Scale, others: [T], all: [T]) -> Bool {
@@ -132,6 +151,7 @@ spec fn copies_of<T: Sortable>(counts: [Counts], value: T, scale: Scale) -> Int 
 pub fn take_out<T: Sortable>(edit values: [T], scale: Scale, workers: Workers) -> Repeats {
   require values.size <= u32.max_value()
   claim result.uncounted <= values.size and result.make_up(values[..result.uncounted], old values)
+  claim result.fit(values)
 
   starts = List.filled_by(workers + 1, worker => values.size * worker / workers)
   prove starts[0] == 0 and starts[workers] == values.size and cuts.never_fall(starts)
@@ -207,17 +227,44 @@ simd fn count<T: Sortable>(edit values: [T], scale: Scale) -> Counts {
   Counts { keys: owners, copies, uncounted }
 }
 
-// Writes the counted values among the others, which must be in order by now, and tallies them.
+// Writes the counted values among the others, and tallies them.
 pub fn Repeats.put_back<T: Sortable>(self, edit values: [T]) -> Tally {
+  spec others = (old values)[..@uncounted]
+
+  proved require @uncounted <= values.size, @fit(values), is_in_order(others)
+  claim is_in_order(values) and @make_up(others, values)
+  claim result.total() == values.size - @uncounted
+
   parts = @find_cuts(values)
   for at in reverse 0..@counts.size {
+    invariant every before in 0..parts[at].uncounted { identical(values[before], others[before]) }
+    invariant every later in at..@counts.size {
+      is_waiting(values, others, parts[later], parts[later + 1])
+    }
+
     (from, to) = (parts[at], parts[at + 1])
     values.copy_items(from.uncounted, from.position(), to.uncounted - from.uncounted)
   }
 
-  tally.sum(parallel.map_parts(edit values, parts.map(cut => cut.position()), (at, edit part) => {
-    @merge(edit part, parts[at], parts[at + 1])
-  }))
+  spec moved = values
+  starts = parts.map(cut => cut.position())
+  tallies = parallel.map_parts(
+    edit values,
+    starts,
+    (at, edit part) => @merge(edit part, parts[at], parts[at + 1]),
+  )
+  prove every at, written in tallies {
+    @is_merge(
+      values[starts[at]..starts[at + 1]],
+      moved[starts[at]..starts[at + 1]],
+      parts[at],
+      parts[at + 1],
+      written,
+    )
+  }
+
+  proof merges_end(self, values, moved, others, parts, starts, tallies)
+  tally.sum(tallies)
 }
 
 // Where one worker's part of the result begins: a slot, and how many values come before it.
@@ -226,10 +273,31 @@ data Cut { slot: Size, counted: Size, uncounted: Size }
 fn Cut.position(self) -> Int { @counted + @uncounted }
 
 fn Repeats.find_cuts<T: Sortable>(self, values: [T]) -> List<Cut> {
+  proved require @uncounted <= values.size, @fit(values), is_in_order(values[..@uncounted])
+  claim @are_cuts(result, values[..@uncounted])
+
+  proof slots_are_in_order(@scale, values[..@uncounted])
+  proof counts_rise(@counts, @scale.slots)
   total = values.size - @uncounted
   var parts = List<Cut>(), slot: Size = 0, counted: Size = 0
   for worker in 0..@counts.size {
+    invariant parts.size == worker
+      and slot <= @scale.slots
+      and counted == counted_before(@counts, slot)
+    invariant if worker == 0 { slot == 0 } else { parts[0].slot == 0 }
+    invariant every j, cut in parts {
+      cut.slot <= slot
+        and @is_cut(cut, values[..@uncounted])
+        and every i in 0..j { parts[i].slot <= cut.slot }
+    }
+
+    spec last_slot = slot
     while counted < total * worker / @counts.size {
+      invariant last_slot <= slot <= @scale.slots
+        and counted == counted_before(@counts, slot)
+        and (worker > 0 or slot == 0)
+
+      proof if slot < @scale.slots { one_slot_more(@counts, slot) }
       counted += @counts.sum(found => Int(found.copies[slot]))
       slot += 1
     }
@@ -239,50 +307,113 @@ fn Repeats.find_cuts<T: Sortable>(self, values: [T]) -> List<Cut> {
   }
 
   parts.push(Cut { slot: @scale.slots, counted: total, uncounted: @uncounted })
+  proof cuts_rise(self, parts, values[..@uncounted])
   parts
 }
 
 // Fills a part from its end, so as not to overwrite the uncounted values at its start.
 fn Repeats.merge<T: Sortable>(self, edit part: [T], from: Cut, to: Cut) -> Tally {
-  var waiting = to.uncounted - from.uncounted, end = part.size, written = Tally {}
-  for slot in reverse from.slot..to.slot {
-    var last_key: u64? = none
-    while @greatest_below(slot, last_key) is some((key, copies)) {
-      if waiting > 0 and part[waiting - 1].key() > key {
-        later = waiting - part[..waiting].partition_point(value => value.key() <= key)
-        (waiting, end) = (waiting - later, end - later)
-        part.copy_items(waiting, end, later)
-      }
+  claim @is_merge(part, old part, from, to, result)
 
-      fill(edit part[end - copies..end], T.from_key(key))
-      (end, last_key) = (end - copies, key)
+  spec job = Merge { counts: @counts, scale: @scale, before: part, from, to }
+  var gap = Gap { start: to.uncounted - from.uncounted, end: part.size }, written = Tally {}
+  proof merging_starts(job, gap)
+  for slot in reverse from.slot..to.slot {
+    invariant job.has_reached(slot, 0, part, gap, written.total())
+
+    var last_key: u64? = none
+    proof next_slot(job, slot, part, gap, written.total())
+    while @greatest_below(slot, last_key) is some((key, copies)) {
+      invariant job.has_reached(slot, bound_of(last_key), part, gap, written.total())
+
+      spec (before, old_gap) = (part, gap)
+      write_copies(edit part, edit gap, T.from_key(key), copies)
+      proof next_key(
+        job,
+        slot,
+        key,
+        bound_of(last_key),
+        part,
+        gap,
+        before,
+        old_gap,
+        written.total(),
+      )
+      last_key = key
       if copies > crowd_limit { written.repeated += copies } else { written.predicted += copies }
     }
+
+    proof slot_ends(job, slot, bound_of(last_key), part, gap, written.total())
   }
 
+  proof merging_ends(job, part, gap, written.total())
   written
+}
+
+// The room between the uncounted values that are yet to be merged, and the values that have been.
+data Gap { start: Int, end: Int }
+
+// Writes copies of a value at the gap's end, after moving any larger values across it.
+inline fn write_copies<T: Sortable>(edit part: [T], edit gap: Gap, value: T, copies: Size) {
+  claim gap.end - gap.start == old gap.end - old gap.start - copies
+  claim adds_copies(part, gap, old part, old gap, value)
+
+  if gap.start > 0 and part[gap.start - 1].key() > value.key() {
+    later = gap.start - part[..gap.start].partition_point(other => other.key() <= value.key())
+    gap = Gap { start: gap.start - later, end: gap.end - later }
+    part.copy_items(gap.start, gap.end, later)
+  }
+
+  fill(edit part[gap.end - copies..gap.end], value)
+  gap.end -= copies
+  proof if can_take(old part, old gap, value, copies) {
+    prove is_in_order((old part)[..old gap.start])
+    writing_copies(part, gap, old part, old gap, value, copies)
+  }
 }
 
 // Workers may have given one slot to different keys. Returns the greatest of them that's below
 // `limit`, and its copies.
 fn Repeats.greatest_below(self, slot: Size, limit: u64?) -> (u64, Size)? {
+  spec below = counted_below(@counts, slot, bound_of(limit))
+
+  claim match result {
+    some((key, copies)) =>
+      copies > 0 and key < bound_of(limit) and is_greatest(@counts, slot, key, copies, below)
+    none => below == 0
+  }
+
   var greatest = u64(0), copies: Size = 0
-  for found in @counts {
+  for at, found in @counts {
+    spec seen = counted_below(@counts[..at], slot, bound_of(limit))
+
+    invariant if copies == 0 {
+      greatest == 0 and seen == 0
+    } else {
+      greatest < bound_of(limit) and is_greatest(@counts[..at], slot, greatest, copies, seen)
+    }
+
+    proof counts_below_rise(@counts[..at], slot)
     key = found.keys[slot]
     if found.copies[slot] == 0 or (limit is some(bound) and key >= bound) { continue }
     if key > greatest { (greatest, copies) = (key, 0) }
     if key == greatest { copies += found.copies[slot] }
   }
 
+  proof counts_below_rise(@counts, slot)
   if copies > 0 { (greatest, copies) } else { none }
 }
 
 // The prelude's `fill` writes floats one at a time.
 simd fn fill<T: Sortable>(edit values: [T], value: T) {
+  claim every one in values { identical(one, value) }
+
   simd512.enable()
 
   var start: Size = 0
   while start + 16 <= values.size {
+    invariant start <= values.size and every at in 0..start { identical(values[at], value) }
+
     for k in 0..16 { values[start + k] = value }
     start += 16
   }

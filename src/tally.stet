@@ -16,6 +16,8 @@ pub fn Tally.total(self) -> Int { @predicted + @repeated + @presorted + @fallbac
 
 // Counts values that were found to be in order. It isn't a method, since callers would see that.
 pub fn count_sorted<T: Sortable>(edit tally: Tally, values: [T]) {
+  claim tally.total() == (old tally).total() + values.size
+
   if values.size > 1 and values[0].key() == values[values.size - 1].key() {
     tally.repeated += values.size
   } else {
@@ -24,6 +26,8 @@ pub fn count_sorted<T: Sortable>(edit tally: Tally, values: [T]) {
 }
 
 pub fn sum(tallies: [Tally]) -> Tally {
+  claim result.total() == tallies.sum(tally => tally.total())
+
   Tally {
     predicted: tallies.sum(tally => tally.predicted),
     repeated: tallies.sum(tally => tally.repeated),
