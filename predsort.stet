@@ -20,8 +20,14 @@ pub trait Sortable = keys.Sortable
 // NaN comes last. It takes n log n time at worst, and at most 2 MiB of scratch. A large array
 // is sorted on up to four cores.
 pub fn sort<T: Sortable>(edit values: [T]) -> Report {
-  tested claim values.is_sorted_by(value => value.key())
-  tested claim result.size == values.size and result.tally.total() == values.size
+  // The values come back in order.
+  claim values.is_sorted_by(value => value.key())
+
+  // None is lost, duplicated or changed.
+  claim is_permutation(values, old values)
+
+  // The report counts each of them once.
+  claim result.size == values.size and result.tally.total() == values.size
 
   size = values.size
   if keys.is_sorted(values) {

@@ -85,3 +85,48 @@ pub spec fn is_divided<T: Sortable>(values: [T], bounds: [Int]) -> Bool {
     and never_fall(bounds)
     and every bound in bounds { is_cut(values, bound) }
 }
+
+pub proof fn cuts_in_a_part<T: Sortable>(values: [T], start: Int, end: Int) {
+  require 0 <= start <= end <= values.size
+  claim every at in start..=end {
+    if is_cut(values, at) { is_cut(values[start..end], at - start) }
+  }
+}
+
+pub spec fn are_parts_sorted<T: Sortable>(after: [T], before: [T], bounds: [Int]) -> Bool {
+  after.size == before.size and is_divided(before, bounds) and every at in 0..bounds.size - 1 {
+    (start, end) = (bounds[at], bounds[at + 1])
+    is_in_order(after[start..end]) and is_permutation(after[start..end], before[start..end])
+  }
+}
+
+pub proof fn sorting_every_part<T: Sortable>(after: [T], before: [T], bounds: [Int]) {
+  require are_parts_sorted(after, before, bounds)
+  claim is_in_order(after) and is_permutation(after, before)
+
+  sorting_first_parts(after, before, bounds, bounds.size - 1, after)
+  cut_everywhere(after)
+}
+
+// `partly` has the first `count` parts from `after`, and the rest from `before`.
+proof fn sorting_first_parts<T: Sortable>(
+  after: [T],
+  before: [T],
+  bounds: [Int],
+  count: Int,
+  partly: [T],
+) {
+  require are_parts_sorted(after, before, bounds), 0 <= count < bounds.size
+  require identical(partly, after[..bounds[count]] + before[bounds[count]..])
+  decreases count
+  claim is_no_less_sorted(partly, before) and every at in 0..=bounds[count] { is_cut(partly, at) }
+
+  if count > 0 {
+    (start, end) = (bounds[count - 1], bounds[count])
+    earlier = after[..start] + before[start..]
+    sorting_first_parts(after, before, bounds, count - 1, earlier)
+    prove identical(partly[start..end], after[start..end])
+      and identical(earlier[start..end], before[start..end])
+    sorting_a_part(partly, earlier, start, end)
+  }
+}

@@ -29,7 +29,7 @@ pub type Model {
   // The first bucket in each cell, plus `max_buckets` if it isn't the only one.
   pub readonly guide: List<u16>,
 }
-  claim is_guide(@guide, @lasts, @grid) and @grid.cells_fit()
+  claim is_guide(@guide, @lasts, @grid) and @grid.cells_fit() and @shares.size == @lasts.size
 
 // Fits a model with at most `bucket_limit` buckets to a sorted sample.
 pub fn Model.fit(sample: [u64], bucket_limit: BucketLimit) -> Model {
@@ -45,13 +45,13 @@ pub fn Model.fit(sample: [u64], bucket_limit: BucketLimit) -> Model {
   for at, segment in segments {
     invariant (lasts.size - at) * sample.size
       <= (bucket_limit - pieces.size) * pieces[..at].sum(done => done.samples)
-    invariant rise(lasts) and lasts.is_empty() == (at == 0)
+    invariant rise(lasts) and lasts.is_empty() == (at == 0) and shares.size == lasts.size
     invariant if lasts.last() is some(last) {
       if at < segments.size { last < segments[at].inner_first() } else { last == u64.max_value() }
     }
 
     for bucket in 1..segment.buckets {
-      invariant rise(lasts)
+      invariant rise(lasts) and lasts.size == shares.size + bucket - 1
       invariant if lasts.last() is some(last) {
         last < if bucket == 1 { segment.inner_first() } else { segment.start(bucket - 1) }
       }

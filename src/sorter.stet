@@ -1,12 +1,13 @@
 // Puts the parts together: fits a model, distributes the values, and decides what each bucket
 // needs.
 import parallel
+import ./cuts { is_cut, is_divided }
 import ./distribute
 import ./fallback
 import ./finish { Finisher, crowd_limit }
 import ./fit
 import ./fragments { Fragments }
-import ./keys { Sortable }
+import ./keys { Sortable, is_in_order }
 import ./model { BucketLimit, Model }
 import ./plan { Plan, max_rounds, samples_per_bucket }
 import ./repeats { Scale }
@@ -35,6 +36,7 @@ data Split {
 
 pub fn sort<T: Sortable>(edit values: [T], plan: Plan) -> Report {
   require values.size > 0
+  claim is_sorted_form(values, old values, result.tally) and result.size == values.size
 
   sample = draw_sample(values, plan.bucket_limit)
 
@@ -54,6 +56,10 @@ pub fn sort<T: Sortable>(edit values: [T], plan: Plan) -> Report {
   }
 }
 
+spec fn is_sorted_form<T: Sortable>(after: [T], before: [T], counts: Tally) -> Bool {
+  is_in_order(after) and is_permutation(after, before) and counts.total() == after.size
+}
+
 // The model's buckets aren't needed here, but they're measured afterward for the report.
 fn sort_by_counting<T: Sortable>(
   edit values: [T],
@@ -61,9 +67,14 @@ fn sort_by_counting<T: Sortable>(
   scale: Scale,
   plan: Plan,
 ) -> (Split, Tally) {
+  claim is_sorted_form(values, old values, result.1)
+
   counted = repeats.take_out(edit values, scale, plan.workers)
+  spec unsorted = values[..counted.uncounted]
   rest = sort_uncounted(edit values[..counted.uncounted], plan.for_uncounted())
+  spec sorted = values[..counted.uncounted]
   counts = tally.sum([rest, counted.put_back(edit values)])
+  proof repeats.make_up_the_same(counted, sorted, values, unsorted, old values)
 
   model = Model.fit(sample, plan.bucket_limit)
   ends = parallel.map(model.lasts, last => values.partition_point(value => value.key() <= last))
@@ -71,6 +82,8 @@ fn sort_by_counting<T: Sortable>(
 }
 
 fn sort_uncounted<T: Sortable>(edit values: [T], plan: Plan) -> Tally {
+  claim is_sorted_form(values, old values, result)
+
   var counts = Tally {}
   if keys.is_sorted(values) {
     count_sorted(edit counts, values)
@@ -82,6 +95,8 @@ fn sort_uncounted<T: Sortable>(edit values: [T], plan: Plan) -> Tally {
 }
 
 fn sort_by_splitting<T: Sortable>(edit values: [T], sample: [u64], plan: Plan) -> (Split, Tally) {
+  claim is_sorted_form(values, old values, result.1)
+
   var fragments =
     parallel.filled_by(plan.workers, _ => Fragments<T>.new(plan.bucket_limit, plan.space()))
   round = split(edit values, sample, edit fragments, plan.bucket_limit)
@@ -91,21 +106,42 @@ fn sort_by_splitting<T: Sortable>(edit values: [T], sample: [u64], plan: Plan) -
     workers.push(Worker { fragments: [one], finisher: Finisher.new(plan.capacity) })
   }
 
+  prove workers.size == plan.workers and every worker in workers { worker.tally.total() == 0 }
   if plan.workers == 1 {
     workers[0].sort_buckets(edit values, round, 0, round.shares.size, plan, max_rounds - 1)
   } else {
-    firsts = team.divide(round.bounds)
-    team.each_part(
-      edit workers,
-      edit values,
-      firsts.map(first => round.bounds[first]),
-      (at, edit worker, edit part) => {
-        worker.sort_buckets(edit part, round, firsts[at], firsts[at + 1], plan, max_rounds - 1)
-      },
-    )
+    sort_as_team(edit workers, edit values, round, plan)
   }
 
   (round, tally.sum(workers.map(worker => worker.tally)))
+}
+
+fn sort_as_team<T: Sortable>(
+  edit workers: [Worker<T>],
+  edit values: [T],
+  round: Split,
+  plan: Plan,
+) {
+  proved require is_divided(values, round.bounds),
+    every worker in workers { worker.tally.total() == 0 }
+  claim is_in_order(values) and is_permutation(values, old values)
+  claim workers.sum(worker => worker.tally.total()) == values.size
+
+  firsts = team.divide(round.bounds)
+  starts = firsts.map(first => round.bounds[first])
+  prove is_divided(values, starts)
+  prove every at in 0..team_size {
+    round.has_buckets(values[starts[at]..starts[at + 1]], firsts[at], firsts[at + 1])
+  } by {
+    cuts.cuts_in_a_part(values, starts[at], starts[at + 1])
+  }
+
+  team.each_part(edit workers, edit values, starts, (at, edit worker, edit part) => {
+    worker.sort_buckets(edit part, round, firsts[at], firsts[at + 1], plan, max_rounds - 1)
+  })
+
+  prove every at in 0..team_size { workers[at].tally.total() == starts[at + 1] - starts[at] }
+  proof cuts.sorting_every_part(values, old values, starts)
 }
 
 fn draw_sample<T: Sortable>(values: [T], bucket_limit: BucketLimit) -> List<u64> {
@@ -122,6 +158,9 @@ fn split<T: Sortable>(
   edit fragments: [Fragments<T>],
   bucket_limit: BucketLimit,
 ) -> Split {
+  claim is_permutation(values, old values) and is_divided(values, result.bounds)
+  claim result.bounds.size == result.shares.size + 1
+
   model = Model.fit(sample, bucket_limit)
   bounds = distribute.distribute(edit values, model, edit fragments)
   Split.new(model, bounds, sample, bucket_limit)
@@ -142,7 +181,13 @@ fn Split.new(
   }
 }
 
-// `values` are the buckets from `first` up to `end`.
+// Whether the values are the buckets from `first` up to `end`.
+spec fn Split.has_buckets<T: Sortable>(self, values: [T], first: Int, end: Int) -> Bool {
+  0 <= first <= end < @bounds.size
+    and values.size == @bounds[end] - @bounds[first]
+    and every at in first..=end { is_cut(values, @bounds[at] - @bounds[first]) }
+}
+
 // allow(deep-input): it goes no deeper than max_rounds.
 fn Worker.sort_buckets(
   edit self,
@@ -153,26 +198,57 @@ fn Worker.sort_buckets(
   plan: Plan,
   rounds_left: Size,
 ) {
-  decreases rounds_left
+  proved require round.has_buckets(values, first, end)
+  decreases (rounds_left, 1)
+  claim is_in_order(values) and is_permutation(values, old values)
+  claim @tally.total() == (old @tally).total() + values.size
 
   start = round.bounds[first]
   for at in first..end {
-    edit bucket = values[round.bounds[at] - start..round.bounds[at + 1] - start]
-    if bucket.is_empty() { continue }
+    invariant cuts.is_no_less_sorted(values, old values)
+    invariant every done in 0..=round.bounds[at] - start { is_cut(values, done) }
+    invariant @tally.total() == (old @tally).total() + round.bounds[at] - start
 
-    if bucket.size > crowd_limit and keys.is_sorted(bucket) {
-      count_sorted(edit @tally, bucket)
-    } else if round.is_overfull(at) {
-      @fall_back(edit bucket)
-    } else if bucket.size <= plan.capacity {
-      @finisher.sort(edit bucket, edit @fragments[0].space, edit @tally)
-    } else if rounds_left > 0 {
-      limit = plan.buckets_for(bucket.size)
-      inner = split(edit bucket, draw_sample(bucket, limit), edit @fragments, limit)
-      @sort_buckets(edit bucket, inner, 0, inner.shares.size, plan, rounds_left - 1)
-    } else {
-      @fall_back(edit bucket)
-    }
+    (from, to) = (round.bounds[at] - start, round.bounds[at + 1] - start)
+    if from == to { continue }
+
+    spec before = values
+    @sort_bucket(edit values[from..to], round.is_overfull(at), plan, rounds_left)
+    proof cuts.sorting_a_part(values, before, from, to)
+  }
+
+  proof cuts.cut_everywhere(values)
+}
+
+// allow(deep-input): it goes no deeper than max_rounds.
+fn Worker.sort_bucket(
+  edit self,
+  edit bucket: [T],
+  is_overfull: Bool,
+  plan: Plan,
+  rounds_left: Size,
+) {
+  decreases (rounds_left, 0)
+  claim is_in_order(bucket) and is_permutation(bucket, old bucket)
+  claim @tally.total() == (old @tally).total() + bucket.size
+
+  // An overfull bucket that needs sorting goes to the fallback, and is counted there.
+  claim if is_overfull and not is_in_order(old bucket) {
+    @tally == Tally { ..old @tally, fallback: @tally.fallback }
+  }
+
+  if bucket.size > crowd_limit and keys.is_sorted(bucket) {
+    count_sorted(edit @tally, bucket)
+  } else if is_overfull {
+    @fall_back(edit bucket)
+  } else if bucket.size <= plan.capacity {
+    @finisher.sort(edit bucket, edit @fragments[0].space, edit @tally)
+  } else if rounds_left > 0 {
+    limit = plan.buckets_for(bucket.size)
+    inner = split(edit bucket, draw_sample(bucket, limit), edit @fragments, limit)
+    @sort_buckets(edit bucket, inner, 0, inner.shares.size, plan, rounds_left - 1)
+  } else {
+    @fall_back(edit bucket)
   }
 }
 
