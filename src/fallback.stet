@@ -1,5 +1,6 @@
 // The sort for values whose places couldn't be predicted. It's an introsort: quicksort, until too
 // many pivots have been bad, and then heapsort. It works in place, in n log n time at worst.
+import cost
 import ./keys { Sortable, is_in_order }
 
 // A part of at most this many values is left to insertion sort.
@@ -7,7 +8,8 @@ const short_part = 16
 
 pub fn sort<T: Sortable>(edit values: [T]) {
   claim is_in_order(values) and is_permutation(values, old values)
-  claim terminates
+  claim cost.steps() <= 8 * values.size * values.size.bit_width() + 16 * values.size + 1
+  claim never allocates
 
   quicksort(edit values, 0, 2 * values.size.bit_width())
 }
@@ -19,6 +21,7 @@ fn quicksort<T: Sortable>(edit values: [T], floor: u64, levels_left: Size) {
   decreases levels_left
   claim is_permutation(values, old values)
   claim if (old values).all(value => value.key() >= floor) { is_in_order(values) }
+  claim cost.steps() <= most_steps(values.size, levels_left)
 
   if values.size <= short_part { return insertion_sort(edit values) }
   if levels_left == 0 { return heapsort(edit values) }
@@ -27,9 +30,11 @@ fn quicksort<T: Sortable>(edit values: [T], floor: u64, levels_left: Size) {
   if pivot == floor {
     // The pivot is the least key, so its copies are finished once they're at the front.
     split = partition(edit values, key => key <= pivot)
+    proof parts_take_fewer_steps(values.size, split, levels_left)
     quicksort(edit values[split..], floor, levels_left - 1)
   } else {
     split = partition(edit values, key => key < pivot)
+    proof parts_take_fewer_steps(values.size, split, levels_left)
     quicksort(edit values[..split], floor, levels_left - 1)
     quicksort(edit values[split..], pivot, levels_left - 1)
   }
@@ -74,6 +79,7 @@ fn partition<T: Sortable>(edit values: [T], goes_first: fn(u64) -> Bool) -> Size
 
 fn insertion_sort<T: Sortable>(edit values: [T]) {
   claim is_in_order(values) and is_permutation(values, old values)
+  claim cost.steps() <= values.size * values.size
 
   for next in 1..values.size {
     invariant is_in_order(values.first_items(next)) and is_permutation(values, old values)
@@ -98,6 +104,7 @@ fn insertion_sort<T: Sortable>(edit values: [T]) {
 
 fn heapsort<T: Sortable>(edit values: [T]) {
   claim is_in_order(values) and is_permutation(values, old values)
+  claim cost.steps() <= 2 * values.size * (values.size.bit_width() + 1)
 
   for root in reverse 0..values.size / 2 {
     invariant is_heap(values, root, values.size) and is_permutation(values, old values)
@@ -131,9 +138,11 @@ fn sift_down<T: Sortable>(edit values: [T], root: Size, end: Size) {
   }
 
   claim if is_heap(old values, root + 1, end) { is_heap(values, root, end) }
+  claim cost.steps() <= values.size.bit_width()
 
   var parent = root
   while 2 * parent + 1 < end {
+    invariant parent < end and cost.steps() < (parent + 1).bit_width()
     invariant if is_heap(old values, root + 1, end) {
       every i in 2 * root + 1..end {
         if (i - 1) / 2 != parent {
@@ -150,6 +159,19 @@ fn sift_down<T: Sortable>(edit values: [T], root: Size, end: Size) {
     values.swap(parent, child)
     parent = child
   }
+}
+
+spec fn most_steps(size: Size, levels: Int) -> Int {
+  size * (3 * levels + 2 * size.bit_width() + short_part)
+}
+
+proof fn parts_take_fewer_steps(size: Size, split: Size, levels: Size) {
+  require split <= size
+  claim most_steps(split, levels - 1) + most_steps(size - split, levels - 1) + 3 * size
+    <= most_steps(size, levels)
+
+  scaling_keeps_order(split.bit_width(), size.bit_width(), split)
+  scaling_keeps_order((size - split).bit_width(), size.bit_width(), size - split)
 }
 
 // Whether no value from `root` on has a larger child before `end`.
