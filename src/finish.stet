@@ -2,6 +2,7 @@
 // slot for each value, a counting sort puts the slots in order, and insertion sort does the rest.
 part proofs/finish
 
+import cost
 import cpu/simd512
 import ./cuts { is_cut, is_no_less_sorted }
 import ./fallback
@@ -17,13 +18,16 @@ const values_per_slot = 2
 
 // A slot that holds more values than this is a crowd, which is sorted by itself, so insertion sort
 // never moves a value farther.
-pub const crowd_limit = 32
+pub const crowd_limit = insertion.near
 
 // A crowd gets a line of its own, until it has had this many. Then it goes to the fallback.
 const max_lines = 3
 
 // How many slots' counts fill a vector.
 const slot_lanes = 32
+
+// The search for crowds passes over this many slots at once, if together they're too few for one.
+const group_size = crowd_limit / values_per_slot
 
 // The room that sweeps need after a bucket's values.
 pub const padding = crowd_limit + insertion.stride
@@ -86,10 +90,12 @@ pub fn Finisher.sort<T: Sortable>(
     invariant cuts.is_sorted_from(values, unsorted)
     invariant every at in outer_crowds..@crowds.size { @crowds[at].is_cut_off(values, unsorted) }
     invariant are_in_order(@crowds, outer_crowds)
+      and are_all_crowds(@crowds, outer_crowds, values, unsorted)
     invariant tally.total() == (old tally).total() + values.size - unsorted
 
     crowd = @crowds.pop() else panic("each call takes only its own crowds")
     spec before = values
+    proof between_crowds(values, crowd.end, unsorted)
     insert(edit values[crowd.end..unsorted], edit tally)
     proof cuts.sorting_a_part(values, before, crowd.end, unsorted)
 
@@ -100,12 +106,15 @@ pub fn Finisher.sort<T: Sortable>(
   }
 
   spec before = values
+  proof between_crowds(values, 0, unsorted)
   insert(edit values[..unsorted], edit tally)
   proof cuts.sorting_a_part(values, before, 0, unsorted)
   proof cuts.cut_everywhere(values)
 }
 
 fn insert<T: Sortable>(edit values: [T], edit tally: Tally) {
+  proved require insertion.is_nearly_in_order(values, crowd_limit)
+  claim cost.steps() <= 37 * values.size
   claim is_in_order(values) and is_permutation(values, old values)
   claim tally.total() == (old tally).total() + values.size
 
@@ -119,6 +128,7 @@ fn Finisher.spread<T: Sortable>(edit self, edit values: [T], edit space: [T], lo
   claim is_permutation(values, old values)
   claim (old @crowds).is_prefix_of(@crowds) and are_in_order(@crowds, old @crowds.size)
   claim every at in old @crowds.size..@crowds.size { @crowds[at].is_cut_off(values, values.size) }
+  claim are_all_crowds(@crowds, old @crowds.size, values, values.size)
 
   slot_count = values.size.ceil_div(values_per_slot)
   edit slots = @slots[..values.size]
@@ -134,6 +144,8 @@ fn Finisher.spread<T: Sortable>(edit self, edit values: [T], edit space: [T], lo
   scatter(values, slots, edit cursors, edit space[..values.size])
   if fullest > crowd_limit { find_crowds(cursors, edit @crowds) }
   sweep_back(edit values, edit space, sweeps, low, high)
+  prove every slot in slots { slot < cursors.size }
+  proof crowds_are_found(@crowds, old @crowds.size, values, slots, cursors, fullest)
 }
 
 // Sweeps the values that are at the start of `space`, and copies them back.
@@ -243,13 +255,16 @@ simd fn sweeps_for(counts: [u16]) -> Size {
 // Replaces each slot's count with where it starts, and returns the greatest count.
 simd fn counts_to_starts(edit slots: [u16]) -> Int {
   proved require slots.size % slot_lanes == 0, total(slots, slots.size) <= max_capacity
-  claim every at in 0..slots.size { slots[at] == total(old slots, at) }
+  claim every at in 0..slots.size {
+    slots[at] == total(old slots, at) and old slots[at] <= result
+  }
 
   simd512.enable()
 
   var before = u16(0), fullest = [u16(0); slot_lanes]
   for start in 0..=slots.size - slot_lanes by slot_lanes {
     invariant start % slot_lanes == 0 and before == total(old slots, start)
+    invariant every at in 0..start { old slots[at] <= fullest[at % slot_lanes] }
     invariant every at in 0..slots.size {
       slots[at] == if at < start { total(old slots, at) } else { old slots[at] }
     }
@@ -258,7 +273,8 @@ simd fn counts_to_starts(edit slots: [u16]) -> Int {
     edit row = slots[start..start + slot_lanes]
     var sums = [u16(0); slot_lanes]
     for k in 0..slot_lanes { sums[k] = row[k] }
-    for k in 0..slot_lanes { fullest[k] = max(fullest[k], sums[k]) }
+    keep_greatest(edit fullest, sums)
+    prove every at in 0..start + slot_lanes { old slots[at] <= fullest[at % slot_lanes] }
     prove are_sums(sums, old slots, start, 1)
     add_earlier_lanes<1>(edit sums, proof_only(old slots), start)
     add_earlier_lanes<2>(edit sums, proof_only(old slots), start)
@@ -277,8 +293,20 @@ simd fn counts_to_starts(edit slots: [u16]) -> Int {
     prove every at in 0..start + slot_lanes { slots[at] == total(old slots, at) }
   }
 
+  greatest_lane(fullest)
+}
+
+inline fn keep_greatest(edit fullest: [u16; slot_lanes], counts: [u16; slot_lanes]) {
+  claim every k in 0..slot_lanes { fullest[k] == max(old fullest[k], counts[k]) }
+
+  for k in 0..slot_lanes { fullest[k] = max(fullest[k], counts[k]) }
+}
+
+inline fn greatest_lane(counts: [u16; slot_lanes]) -> Int {
+  claim every count in counts { count <= result }
+
   var greatest = u16(0)
-  for count in fullest { greatest = max(greatest, count) }
+  for count in counts { greatest = max(greatest, count) }
   greatest
 }
 
@@ -343,20 +371,25 @@ fn scatter<T: Sortable>(values: [T], slots: [u16], edit cursors: [u16], edit pla
 }
 
 fn find_crowds(ends: [u16], edit crowds: List<Crowd>) {
+  proved require ends.size % group_size == 0,
+    every j in 0..ends.size {
+      every i in 0..j { ends[i] <= ends[j] }
+    }
+
   claim adds_whole_slots(crowds, old crowds, ends)
+    and has_full_slots(crowds, old crowds.size, ends, ends.size)
 
   var start = u16(0)
-  for group in ends.chunks(crowd_limit / 2) {
-    invariant adds_whole_slots(crowds, old crowds, ends) and (start == 0 or ends.has(start))
-    invariant every at in old crowds.size..crowds.size { crowds[at].end <= start }
+  for number in 0..ends.size / group_size {
+    invariant start == start_of(ends, number * group_size)
+    invariant is_finding(crowds, old crowds, ends, number * group_size)
 
-    prove every end in group { ends.has(end) }
-    group_end = group[group.size - 1]
+    group = ends.chunk(number, group_size)
+    group_end = group[group_size - 1]
     if group_end - start > crowd_limit {
       for k, end in group {
-        invariant adds_whole_slots(crowds, old crowds, ends) and (start == 0 or ends.has(start))
-        invariant every at in old crowds.size..crowds.size { crowds[at].end <= start }
-        invariant k == 0 or start == group[k - 1]
+        invariant start == start_of(ends, number * group_size + k)
+        invariant is_finding(crowds, old crowds, ends, number * group_size + k)
 
         if end - start > crowd_limit { crowds.push(Crowd { start, end }) }
         start = end

@@ -3,12 +3,16 @@
 // looks for the few that are left.
 part proofs/insertion
 
+import cost
 import cpu/simd512
 import ./cuts { is_no_less_sorted }
 import ./keys { Sortable, is_in_order, vector_bytes }
 
 // A sweep sorts any stretch of this many values that belongs between its neighbors.
 pub const reach = 8
+
+// `sort` takes linear time if every value is less than this far from its place.
+pub const near = 32
 
 // A sweep takes two vectors at a time, which hold at most this many values.
 pub const stride = 32
@@ -168,36 +172,86 @@ inline fn delay<T: Sortable, lanes>(edit row: [T; lanes], edit held: [T; lanes])
 // Sorts any values, and passes quickly over the stretches that are in order.
 pub simd fn sort<T: Sortable>(edit values: [T]) {
   claim is_in_order(values) and is_permutation(values, old values)
+  claim cost.steps() <= (longest_move(old values) + 5) * values.size
 
   simd512.enable()
 
   var next: Size = 1
   while next + keys.window <= values.size {
+    invariant is_nearly_in_order(values, longest_move(old values))
+    invariant next <= max(values.size, 1)
+      and cost.steps() <= (longest_move(old values) + 5) * (next - 1)
     invariant is_in_order(values.first_items(next)) and is_permutation(values, old values)
 
     if not keys.is_window_sorted(values[next - 1..next + keys.window]) {
-      insert_each(edit values[..next + keys.window], next)
+      spec before = values
+      insert_each(edit values[..next + keys.window], next, proof_only(longest_move(old values)))
+      proof sorting_a_prefix(values, before, next + keys.window, longest_move(old values))
     }
 
     next += keys.window
   }
 
-  insert_each(edit values, next)
+  insert_each(edit values, next, proof_only(longest_move(old values)))
 }
 
-fn insert_each<T: Sortable>(edit values: [T], from: Size) {
+// Whether any two values that are at least `distance` apart are in order.
+pub spec fn is_nearly_in_order<T: Sortable>(values: [T], distance: Int) -> Bool {
+  distance > 0 and every j in 0..values.size {
+    every i in 0..=j - distance { values[i].key() <= values[j].key() }
+  }
+}
+
+// No value has to move this far.
+pub spec fn longest_move<T: Sortable>(values: [T]) -> Int {
+  opaque
+
+  claim is_nearly_in_order(values, result) and result <= max(values.size, near)
+  claim if is_nearly_in_order(values, near) { result == near }
+
+  if is_nearly_in_order(values, near) { near } else { max(values.size, 1) }
+}
+
+// Whether each value is no larger than some value that was at its position or before it.
+spec fn has_sunk<T: Sortable>(after: [T], before: [T]) -> Bool {
+  after.size == before.size and every j in 0..after.size {
+    any i in 0..=j { after[j].key() <= before[i].key() }
+  }
+}
+
+proof fn sorting_a_prefix<T: Sortable>(after: [T], before: [T], end: Int, distance: Int) {
+  require cuts.is_same_outside(after, before, 0, end), is_nearly_in_order(before, distance)
+  require is_in_order(after[..end]), has_sunk(after[..end], before[..end])
+  claim is_nearly_in_order(after, distance)
+
+  prove every j in 0..end {
+    any i in 0..=j { after[..end][j].key() <= before[i].key() }
+  }
+}
+
+fn insert_each<T: Sortable>(edit values: [T], from: Size, distance: ProofOnly<Int>) {
   require from > 0
-  proved require is_in_order(values.first_items(from))
-  claim is_in_order(values) and is_permutation(values, old values)
+  proved require is_in_order(values.first_items(from)), is_nearly_in_order(values, distance)
+  claim is_in_order(values) and is_permutation(values, old values) and has_sunk(values, old values)
+  claim cost.steps() <= (distance + 1) * max(values.size - from, 0)
 
   for next in from..values.size {
+    invariant has_sunk(values, old values) and is_nearly_in_order(values, distance)
+    invariant cost.steps() <= (distance + 1) * (next - from)
     invariant is_in_order(values.first_items(next)) and is_permutation(values, old values)
 
     value = values[next]
     if values[next - 1].is_below(value) { continue }
 
+    spec before = values
     var hole = next
     while hole > 0 and values[hole - 1].key() > value.key() {
+      invariant next - hole < distance
+        and cost.steps() <= (distance + 1) * (next - from) + 1 + next - hole
+      invariant every at in 0..values.size {
+        identical(values[at], before[if hole < at <= next { at - 1 } else { at }])
+      }
+
       invariant 0 <= hole <= next and is_permutation(values.with_item_at(hole, value), old values)
       invariant every j in 0..=next {
         every i in 0..j { i == hole or j == hole or values[i].key() <= values[j].key() }
@@ -210,5 +264,6 @@ fn insert_each<T: Sortable>(edit values: [T], from: Size) {
     }
 
     values[hole] = value
+    prove every at in 0..next { values[at].key() <= before[at].key() }
   }
 }

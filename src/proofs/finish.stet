@@ -37,9 +37,11 @@ spec fn follow_the_keys<T: Sortable>(slots: [u16], values: [T]) -> Bool {
 proof fn places_rise<T: Sortable>(values: [T], slots: [u16], across: Line, high: u64) {
   require is_range(values, across.start, high), across.reaches(high), slots.size == values.size
   require every at in 0..values.size { slots[at] == across.place(values[at].key()) }
-  claim follow_the_keys(slots, values)
+  claim follow_the_keys(slots, values) and every slot in slots { slot <= across.height(high) }
 
-  prove every at in 0..values.size { across.reaches(values[at].key()) } by {
+  prove every at in 0..values.size {
+    across.reaches(values[at].key()) and across.height(values[at].key()) <= across.height(high)
+  } by {
     line.rises(across, values[at].key(), high)
   }
 
@@ -155,5 +157,75 @@ proof fn all_are_placed<T: Sortable>(placed: [T], sources: [Int], values: [T], s
   counts_below_rise(slots)
   prove every slot: Size {
     every to, source in sources { (to < count_below(slots, slot)) == (slots[source] < slot) }
+  }
+}
+
+spec fn start_of(ends: [u16], slot: Int) -> Int { ends.get(slot - 1) else 0 }
+
+// Whether the crowds from `from` on include each of the first `count` slots that's over the limit.
+spec fn has_full_slots(crowds: [Crowd], from: Size, ends: [u16], count: Int) -> Bool {
+  every slot in 0..min(count, ends.size) {
+    ends[slot] - start_of(ends, slot) <= crowd_limit or any at in from..crowds.size {
+      crowds[at].start == start_of(ends, slot) and crowds[at].end == ends[slot]
+    }
+  }
+}
+
+spec fn is_finding(crowds: [Crowd], before: [Crowd], ends: [u16], count: Int) -> Bool {
+  adds_whole_slots(crowds, before, ends)
+    and has_full_slots(crowds, before.size, ends, count)
+    and every at in before.size..crowds.size { crowds[at].end <= start_of(ends, count) }
+}
+
+spec fn is_near_a_cut<T: Sortable>(values: [T], position: Int) -> Bool {
+  any at in position + 1..=position + crowd_limit { is_cut(values, at) }
+}
+
+// Whether each position before `end` is in one of the crowds from `from` on, or is near a cut.
+spec fn are_all_crowds<T: Sortable>(crowds: [Crowd], from: Size, values: [T], end: Int) -> Bool {
+  every position in 0..end {
+    is_near_a_cut(values, position)
+      or any at in from..crowds.size { crowds[at].start <= position < crowds[at].end }
+  }
+}
+
+proof fn crowds_are_found<T: Sortable>(
+  crowds: [Crowd],
+  from: Size,
+  values: [T],
+  slots: [u16],
+  ends: [u16],
+  fullest: Int,
+) {
+  require slots.size == values.size,
+    0 < ends.size <= 1 << 48,
+    every slot in slots { slot < ends.size }
+  require every slot, end in ends {
+    end == count_below(slots, slot + 1) and is_cut(values, end) and count_in(slots, slot) <= fullest
+  }
+
+  require fullest <= crowd_limit or has_full_slots(crowds, from, ends, ends.size)
+  claim are_all_crowds(crowds, from, values, values.size)
+
+  counts_below_rise(slots)
+  prove every slot, end in ends { end - start_of(ends, slot) == count_in(slots, slot) }
+  prove has_full_slots(crowds, from, ends, ends.size) and ends[ends.size - 1] == values.size
+  prove every position in 0..values.size {
+    is_near_a_cut(values, position)
+      or any at in from..crowds.size { crowds[at].start <= position < crowds[at].end }
+  } by {
+    slot = ends.find_where(end => end > position) else 0
+    prove start_of(ends, slot) <= position < ends[slot] and is_cut(values, ends[slot])
+  }
+}
+
+proof fn between_crowds<T: Sortable>(values: [T], start: Int, end: Int) {
+  require 0 <= start <= end <= values.size,
+    every position in start..end { is_near_a_cut(values, position) }
+  claim insertion.is_nearly_in_order(values[start..end], crowd_limit)
+
+  prove every i in start..end {
+    is_near_a_cut(values, i)
+      and every j in i + crowd_limit..end { values[i].key() <= values[j].key() }
   }
 }
