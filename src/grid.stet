@@ -24,21 +24,32 @@ pub data Ruler { first: u64, last: u64, shift: Shift, share: F64 } where first <
 pub type Grid { rulers: List<Ruler>, origin: u64 }
   claim (@origin + @rulers.sum(ruler => ruler.reading(0))) % (1 << 64) == 0
 
-// `stretches` are in order, and are joined while there would be at most `mark_limit` marks in all.
-// `points` are never joined.
+// `stretches` are joined while there would be at most `mark_limit` marks in all. `points` are never
+// joined.
 pub fn Grid.new(take stretches: List<Ruler>, points: [Ruler], mark_limit: Size) -> Grid {
-  var spare_marks = i128(mark_limit) - stretches.sum(Ruler.marks) - points.sum(Ruler.marks)
+  proved require can_be_joined(stretches)
+  proved require marks_on(stretches) + marks_on(points) <= u64.max_value()
+  claim result.cell(u64.max_value()) <= max(marks_on(stretches) + marks_on(points), mark_limit)
+  claim never panics
+
+  spec most = max(marks_on(stretches) + marks_on(points), mark_limit)
+  prove marks_on(stretches) >= 0 and marks_on(points) >= 0
+  var spare_marks = i128(mark_limit) - count_marks(stretches) - count_marks(points)
   while cheapest_join(stretches) is some((at, cost)) and cost <= spare_marks {
     decreases stretches.size
+    invariant can_be_joined(stretches)
+    invariant mark_limit - spare_marks == marks_on(stretches) + marks_on(points) <= most
 
     stretches[at - 1] = stretches[at - 1].join(stretches[at])
     stretches.remove(at)
+    prove marks_on(stretches) >= 0 and marks_on(points) >= 0
     spare_marks -= cost
   }
 
   var rulers = take stretches
   rulers.extend(points)
   rulers.retain(ruler => ruler.share >= least_share)
+  prove marks_on(rulers) <= most
 
   var origin = u64(0)
   for at, ruler in rulers {
@@ -52,13 +63,34 @@ pub fn Grid.new(take stretches: List<Ruler>, points: [Ruler], mark_limit: Size) 
 
 // Returns the ruler that adds the fewest marks if it's joined to the one before, and how many.
 fn cheapest_join(rulers: [Ruler]) -> (Int, i128)? {
+  proved require can_be_joined(rulers)
+  claim if result is some((at, cost)) { is_cost(cost, rulers, at) }
+  claim never panics
+
   var best = 0, least_cost = i128.max_value()
   for at in 1..rulers.size {
+    invariant best == 0 or is_cost(least_cost, rulers, best)
+
     cost = rulers[at - 1].join(rulers[at]).marks() - rulers[at - 1].marks() - rulers[at].marks()
     if cost < least_cost { (best, least_cost) = (at, cost) }
   }
 
   if best > 0 { (best, least_cost) } else { none }
+}
+
+spec fn is_cost(cost: Int, rulers: [Ruler], at: Int) -> Bool {
+  0 < at < rulers.size
+    and rulers[at - 1].first <= rulers[at].last
+    and cost
+      == rulers[at - 1].join(rulers[at]).mark_count()
+        - rulers[at - 1].mark_count()
+        - rulers[at].mark_count()
+}
+
+pub spec fn can_be_joined(rulers: [Ruler]) -> Bool {
+  every j in 0..rulers.size {
+    every i in 0..j { rulers[i].first <= rulers[j].last }
+  }
 }
 
 fn Ruler.join(self, next: Ruler) -> Ruler {
@@ -72,22 +104,40 @@ fn Ruler.join(self, next: Ruler) -> Ruler {
 
 fn Ruler.marks(self) -> i128 { @marks_passed(@last) }
 
+fn count_marks(rulers: [Ruler]) -> i128 {
+  claim result == marks_on(rulers)
+  claim never panics
+
+  rulers.sum(Ruler.marks)
+}
+
+pub spec fn Ruler.mark_count(self) -> Int {
+  claim result >= 0
+
+  (@last >> @shift) - (@first >> @shift)
+}
+
+pub spec fn marks_on(rulers: [Ruler]) -> Int { rulers.sum(ruler => ruler.mark_count()) }
+
 inline fn Ruler.marks_passed(self, key: u64) -> u64 { @reading(key) - @reading(0) }
 
 inline fn Ruler.reading(self, key: u64) -> u64 { min(max(key, @first), @last) >> @shift }
 
 pub inline fn Grid.cell_of(self, key: u64) -> u64 {
+  proved require @cells_fit()
   claim result == @cell(key)
+  claim never panics
 
+  proof rises(self, key, u64.max_value())
+  prove @rulers.sum(ruler => ruler.marks_passed(key)) == @cell(key)
   @rulers.sum(ruler => ruler.marks_passed(key))
 }
 
 // Does what `cell_of` does for each value, in vectors if they make a whole batch.
 pub simd fn Grid.find_cells<T: Sortable>(self, values: [T], edit cells: [u64]) {
   require cells.size == values.size
-  claim if @cells_fit() {
-    every at in 0..values.size { cells[at] == @cell(values[at].key()) }
-  }
+  proved require @cells_fit()
+  claim every at in 0..values.size { cells[at] == @cell(values[at].key()) }
 
   simd512.enable()
 
@@ -117,9 +167,7 @@ pub simd fn Grid.find_cells<T: Sortable>(self, values: [T], edit cells: [u64]) {
     cells[at] == sums[at / lanes][at % lanes] and values[at].key() == rows[at / lanes][at % lanes]
   }
 
-  prove if @cells_fit() {
-    every at in 0..batch_size { cells[at] == @cell(values[at].key()) }
-  } by {
+  prove every at in 0..batch_size { cells[at] == @cell(values[at].key()) } by {
     prove every key: u64 { @wrapped_sum(@rulers.size, key) == @cell(key) } by {
       wraps_cancel(self, key)
     }

@@ -2,7 +2,7 @@
 // buckets of even widths, in proportion to its share of the sample, so that no bucket straddles a
 // bend. The chain is worked out once, into each bucket's last key and a table of the grid's cells.
 import ./fit { Piece }
-import ./grid { Grid, Ruler }
+import ./grid { Grid, Ruler, marks_on }
 import ./line { Shift }
 
 pub const max_buckets = 2048
@@ -18,6 +18,8 @@ type Segment { piece: Piece, buckets: Size, shift: Shift, share: F64 }
   // Each bucket has a key, and is too wide for the rounding of its ends to close it up.
   claim 0 < @buckets <= @piece.last - @piece.first + 1
   claim @shift == 0 or 4 * (1 << @shift) * @buckets <= @piece.last - @piece.first
+  // Nor is it over eight cells wide.
+  claim (@piece.last - @piece.first) >> @shift < 8 * @buckets
 
 pub type Model {
   // The greatest key of each bucket.
@@ -35,17 +37,33 @@ pub type Model {
 pub fn Model.fit(sample: [u64], bucket_limit: BucketLimit) -> Model {
   require sample.size > 0
   claim result.bucket_count() <= bucket_limit
+  claim result.guide.size <= cells_per_bucket * bucket_limit + 2
 
-  pieces = fit.cut(sample, min(max_segments, bucket_limit * 3 / 4))
-  segments = pieces.map(piece => Segment.new(piece, bucket_limit - pieces.size, sample.size))
+  Model.along(fit.cut(sample, min(max_segments, bucket_limit * 3 / 4)), sample.size, bucket_limit)
+}
+
+// No check that's made as this runs can fail, so the model's claim doesn't rest on one.
+fn Model.along(pieces: [Piece], sample_size: Size, bucket_limit: BucketLimit) -> Model {
+  proved require fit.cover_all_keys(pieces), pieces.size <= bucket_limit
+  proved require 0 < sample_size <= Size.max_items(),
+    pieces.sum(piece => piece.samples) <= sample_size
+  claim result.bucket_count() <= bucket_limit
+  claim result.guide.size <= cells_per_bucket * bucket_limit + 2
+  claim never panics
+
+  segments = pieces.map(piece => Segment.new(piece, bucket_limit - pieces.size, sample_size))
+  prove every j in 0..pieces.size {
+    every i in 0..j { pieces[i].last < pieces[j].first }
+  }
 
   var lasts = List<u64>(), shares = List<F64>()
   lasts.reserve_exact(bucket_limit)
   shares.reserve_exact(bucket_limit)
   for at, segment in segments {
-    invariant (lasts.size - at) * sample.size
+    invariant (lasts.size - at) * sample_size
       <= (bucket_limit - pieces.size) * pieces[..at].sum(done => done.samples)
     invariant rise(lasts) and lasts.is_empty() == (at == 0) and shares.size == lasts.size
+    invariant lasts.size == segments[..at].sum(done => done.buckets)
     invariant if lasts.last() is some(last) {
       if at < segments.size { last < segments[at].inner_first() } else { last == u64.max_value() }
     }
@@ -67,12 +85,21 @@ pub fn Model.fit(sample: [u64], bucket_limit: BucketLimit) -> Model {
     shares.grow_by(segment.buckets, segment.share / F64(segment.buckets))
   }
 
+  prove lasts.size <= bucket_limit by {
+    scaling_keeps_order(pieces.sum(piece => piece.samples), sample_size, bucket_limit - pieces.size)
+    scaling_keeps_order(lasts.size - pieces.size, bucket_limit - pieces.size, sample_size)
+  }
+
   cells = grid_for(segments, cells_per_bucket * bucket_limit)
   Model { guide: guide_for(lasts, cells), lasts, shares, segment_count: pieces.size, grid: cells }
 }
 
 fn Segment.new(piece: Piece, spare_buckets: Size, sample_size: Size) -> Segment {
+  proved require spare_buckets <= max_buckets,
+    piece.samples <= sample_size,
+    0 < sample_size <= Size.max_items()
   claim result.piece == piece
+  claim never panics
   claim (result.buckets - 1) * sample_size <= spare_buckets * piece.samples
 
   // There's no use in having more buckets than keys.
@@ -80,6 +107,8 @@ fn Segment.new(piece: Piece, spare_buckets: Size, sample_size: Size) -> Segment 
   buckets = 1 + min(u64(spare_buckets * piece.samples / sample_size), span)
   shift = shift_for(span / buckets)
   proof scaling_keeps_order(4 * (1 << shift), span / buckets, buckets)
+  proof scaling_keeps_order(span / buckets, 8 * (1 << shift), buckets)
+  prove span < 8 * buckets * (1 << shift)
   Segment { piece, buckets: Int(buckets), shift, share: F64(piece.samples) / F64(sample_size) }
 }
 
@@ -91,7 +120,9 @@ fn shift_for(bucket_width: u64) -> Shift {
 }
 
 fn Segment.start_of(self, bucket: Size) -> u64 {
+  proved require bucket < @buckets <= max_buckets
   claim result == @start(bucket)
+  claim never panics
 
   width = i128(@piece.last - @piece.first) + 1
   ((@piece.first + u64(width * bucket / @buckets)) >> @shift) << @shift
@@ -102,6 +133,7 @@ fn Segment.start_of(self, bucket: Size) -> u64 {
 fn Segment.bend(self, next: Segment) -> u64 {
   proved require next.piece.first == @piece.last + 1
   claim @inner_last() < result <= next.inner_first()
+  claim never panics
 
   (key, step) = (next.piece.first, u64(1) << min(@shift, next.shift))
   if next.piece.density() < @piece.density() { key.round_up(step) } else { key.round_down(step) }
@@ -110,35 +142,56 @@ fn Segment.bend(self, next: Segment) -> u64 {
 // A repeated key gets a ruler of its own, since one that was fine enough for it couldn't be shared.
 // A key that's too rare for that counts toward the ruler before.
 fn grid_for(segments: [Segment], mark_limit: Size) -> Grid {
+  proved require 12 * segments.sum(segment => segment.buckets) <= mark_limit
+  proved require every j in 0..segments.size {
+    every i in 0..j { segments[i].piece.last < segments[j].piece.first }
+  }
+
+  claim result.cell(u64.max_value()) <= mark_limit
+  claim never panics
+
   var stretches = List<Ruler>(), points = List<Ruler>()
   stretches.reserve_exact(segments.size)
   points.reserve_exact(segments.size)
-  for segment in segments {
-    Segment { piece: Piece { first, last, .. }, shift, share, .. } = segment
-    ruler = Ruler {
-      first: first.saturating_sub(1 << shift),
-      last: last.saturating_add(1 << shift),
-      shift,
-      share,
+  for at, segment in segments {
+    invariant marks_on(stretches) + marks_on(points)
+      <= 12 * segments[..at].sum(done => done.buckets)
+    invariant grid.can_be_joined(stretches)
+    invariant every ruler in stretches {
+      every later in at..segments.size { ruler.first <= segments[later].piece.first }
     }
 
-    if first < last {
-      stretches.push(ruler)
-    } else if share >= grid.least_share {
-      points.push(ruler)
+    if segment.piece.first < segment.piece.last {
+      stretches.push(segment.ruler())
+    } else if segment.share >= grid.least_share {
+      points.push(segment.ruler())
     } else if edit stretches.last() is some(before) {
-      before.share += share
+      before.share += segment.share
     }
   }
 
   Grid.new(stretches, points, mark_limit)
 }
 
+fn Segment.ruler(self) -> Ruler {
+  claim result.mark_count() <= 12 * @buckets by { cases @shift }
+  claim result.first <= @piece.first and @piece.last <= result.last
+
+  Ruler {
+    first: @piece.first.saturating_sub(1 << @shift),
+    last: @piece.last.saturating_add(1 << @shift),
+    shift: @shift,
+    share: @share,
+  }
+}
+
 fn guide_for(lasts: [u64], cells: Grid) -> List<u16> {
   proved require 0 < lasts.size <= max_buckets,
     rise(lasts),
     lasts[lasts.size - 1] == u64.max_value()
+  proved require cells.cell(u64.max_value()) <= cells_per_bucket * max_buckets
   claim is_guide(result, lasts, cells)
+  claim never panics
 
   var guide = List<u16>()
   guide.reserve_exact(Int(cells.cell_of(u64.max_value())) + 2)
@@ -150,6 +203,7 @@ fn guide_for(lasts: [u64], cells: Grid) -> List<u16> {
       grid.rises(cells, lasts[bucket - 1], last)
     }
 
+    proof cells_rise(cells, u64.max_value())
     cell = Int(cells.cell_of(last))
     guide.grow_to(cell + 1, u16(bucket))
     if last < u64.max_value() and cells.cell_of(last + 1) == cell {
