@@ -1,6 +1,7 @@
 import random
 import sim
 import ./bench/shapes { Shape }
+import ./src/sorter { Trap }
 
 // As arrays of 8-byte values, these are just large enough to be sorted by prediction, comfortably
 // so, and just large enough for a team.
@@ -101,4 +102,41 @@ test "a caller's own type needs only its keys" {
   var values = List.filled_by(large, _ => Cents { amount: u32(rng.below(spread)) })
   expected = values.sorted_by(value => value.amount)
   expect sort(edit values).prediction is not none and values == expected
+}
+
+// A trap for a short array is built as if it had the smallest plan.
+fn trap_input(trap: Trap, size: Size, value_bytes: keys.ValueBytes = 8) -> List<u64> {
+  planned = max(size, least * 8 / value_bytes)
+  trap.input(size, Plan.for_array(planned, value_bytes) else panic("it's large enough for a plan"))
+}
+
+fn sort_trap(trap: Trap, size: Size) -> Report {
+  var values = trap_input(trap, size)
+  expected = values.sorted()
+  outcome = sort(edit values)
+  expect values == expected
+  outcome
+}
+
+test "it sorts every trap" {
+  _ = sort_trap(each(Trap.all), each(least - 1, least, least_for_team))
+}
+
+test "the traps that are meant to end in the fallback do" {
+  size = each(large, least_for_team)
+  overfull = sort_trap(:overfull_with_bad_pivots, size)
+  expect overfull.prediction is some(Prediction { overfull_buckets: 1, sample_size, .. })
+    and overfull.tally.fallback == size - sample_size
+
+  wasted = sort_trap(:wasted_rounds, size)
+  expect wasted.prediction is some(Prediction { overfull_buckets: 0, .. })
+  expect wasted.tally.fallback > size / 5
+}
+
+// test/costs.py measures the functions from here on. It runs each with and without its sort, so as
+// to leave out the cost of building the input.
+
+fn measure_trap(trap: Trap, size: Size, sorts: Bool) {
+  var values = trap_input(trap, size)
+  if sorts { _ = sort(edit values) }
 }

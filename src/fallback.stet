@@ -11,8 +11,10 @@ pub fn sort<T: Sortable>(edit values: [T]) {
   claim cost.steps() <= 8 * values.size * values.size.bit_width() + 16 * values.size + 1
   claim never allocates
 
-  quicksort(edit values, 0, 2 * values.size.bit_width())
+  quicksort(edit values, 0, levels_for(values.size))
 }
+
+fn levels_for(size: Size) -> Size { 2 * size.bit_width() }
 
 // No key in `values` is less than `floor`. Each level uses up one of `levels_left`, and takes
 // linear time in all, which is what bounds both the time and the stack.

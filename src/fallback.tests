@@ -31,3 +31,16 @@ test "it sorts infinities and NaN" {
   expect values[..30] == [-F64.infinity(), 1.0, F64.infinity()].flat_map(x => List.filled(10, x))
   expect values[30..].all(x => x.is_nan())
 }
+
+test "the worst order leaves nearly every value to heapsort, which sorts them" {
+  size = each(5000, 16_383)
+  var values = worst_order(size), rest = copy values
+  for _ in 0..levels_for(size) {
+    pivot = choose_pivot(rest)
+    rest = rest.split_off(partition(edit rest, key => key < pivot))
+  }
+
+  expect rest.size > size * 9 / 10
+  sort(edit values)
+  expect values == List.filled_by(size, at => u64(at))
+}
