@@ -140,3 +140,29 @@ fn measure_trap(trap: Trap, size: Size, sorts: Bool) {
   var values = trap_input(trap, size)
   if sorts { _ = sort(edit values) }
 }
+
+fn measure_shape_scratch<T: Sortable>(
+  shape: Shape,
+  size: Size,
+  convert: fn(F64) -> T,
+  sorts: Bool,
+) -> (Size, Size) {
+  measure_scratch(shapes.generate(shape, size, 1).map(convert), sorts)
+}
+
+fn measure_trap_scratch<T: Sortable>(trap: Trap, size: Size, sorts: Bool) -> (Size, Size) {
+  input = trap_input(trap, size, T.bytes)
+  spare_bits = max((input.max() else 0).bit_width() - 8 * T.bytes, 0)
+  measure_scratch(input.map(key => T.from_key(key >> spare_bits)), sorts)
+}
+
+// Returns the scratch that's reported, and how much of it is for other workers' later rounds. That
+// has to be left over here, where the workers take turns.
+fn measure_scratch<T: Sortable>(take values: List<T>, sorts: Bool) -> (Size, Size) {
+  // This lifts the heap above what building the input took, so that the sort's peak is the highest.
+  ballast = List.filled(8 * values.size + (1 << 20), 0)
+  reported = if sorts { sort(edit values).scratch_bytes } else { 0 }
+  expect ballast.last() == 0
+  planned = Plan.for_array(values.size, T.bytes) else panic("it's large enough for a plan")
+  (reported, (planned.workers - 1) * planned.later_rounds_bytes())
+}

@@ -97,10 +97,14 @@ pub fn Plan.scratch_bytes(self, value_bytes: ValueBytes) -> Size {
 fn Plan.splitting_bytes(self, value_bytes: ValueBytes) -> Size {
   // A value, its slot, half of a cursor, and crowds.
   finisher = @space() * (value_bytes + 2 + 1) + @capacity / 2
-  fragments = @bucket_limit * (4 + 8)                              // A cursor and a count.
+  fragments = @bucket_limit * (4 + 8)  // A cursor and a count.
+  round_bytes(@bucket_limit) + @workers * (finisher + fragments + @later_rounds_bytes())
+}
+
+// What one worker holds only while it splits a bucket again.
+pub fn Plan.later_rounds_bytes(self) -> Size {
   splits = (max_rounds - 2) * (@later_bucket_limit + 1) * (8 + 8)  // A bound and a share.
-  worker = finisher + fragments + round_bytes(@later_bucket_limit) + splits
-  round_bytes(@bucket_limit) + @workers * worker
+  round_bytes(@later_bucket_limit) + splits
 }
 
 fn round_bytes(buckets: BucketLimit) -> Size {

@@ -1,10 +1,24 @@
 #!/usr/bin/env python3
 """Checks what sorts cost, by the counts of `stet eval --cost`, which are the same on every run."""
+import ast
 import json
 import subprocess
 
 # The interpreter counts each lane of a vector, so the costliest trap takes 75.
 WORK_PER_N_LOG_N = 100
+
+# Each type's size in bytes, and how a shape's floats become that type.
+TYPES = {
+    "F64": (8, "x => x"),
+    "F32": (4, "x => F32(x)"),
+    "Int": (8, "x => (1e6 * x).to_int_clamped()"),
+    "i32": (4, "x => i32.wrap((1e6 * x).to_int_clamped())"),
+    "u64": (8, "x => u64.wrap((100.0 * x).to_int_clamped())"),
+    "u32": (4, "x => u32.wrap((100.0 * x).to_int_clamped())"),
+}
+
+# The largest array that's planned for one round has the most scratch.
+LARGEST_FOR_ONE_ROUND = 10_450_944
 
 
 def measure(function, *arguments):
@@ -29,4 +43,30 @@ def check_work():
         assert 1 < factor <= WORK_PER_N_LOG_N
 
 
+def check_scratch(name, value_bytes, function, *arguments):
+    fullest = 0
+    for (kind, size), [result], _, held in measure(f"{function}<{name}>", *arguments):
+        reported, for_others = ast.literal_eval(result)
+        assert 0 < held <= reported - for_others, (name, kind, size, held, result)
+        assert reported <= min(int(size) * value_bytes // 4, 2 << 20)
+        fullest = max(fullest, held / reported)
+
+    print(f"{function}<{name}>: up to {fullest:.0%} of the reported scratch")
+    assert fullest > 0.75
+
+
 check_work()
+for name, (value_bytes, convert) in TYPES.items():
+    # The least that's predicted, the most for one worker, the least for a team, and a larger one.
+    team = (640 << 10) // value_bytes
+    sizes = f"each({(128 << 10) // value_bytes}, {team - 1}, {team}, 1_000_000)"
+    check_scratch(name, value_bytes, "measure_shape_scratch", "each(Shape.all)", sizes, convert)
+
+    # A trap is made of keys, and the small ones aren't any float's.
+    if not name.startswith("F"):
+        check_scratch(name, value_bytes, "measure_trap_scratch", "each(Trap.all)", sizes)
+
+for name in ["F64", "F32"]:
+    value_bytes, convert = TYPES[name]
+    shapes, sizes = "each(Shape.uniform, :rounded)", f"each({LARGEST_FOR_ONE_ROUND}, {LARGEST_FOR_ONE_ROUND + 1})"
+    check_scratch(name, value_bytes, "measure_shape_scratch", shapes, sizes, convert)

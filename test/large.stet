@@ -4,10 +4,13 @@ import random
 import unix { Process }
 import ../bench/shapes { Shape }
 
-// The 2 MiB of scratch, and as much again for code, the stack and the allocator's rounding.
-const memory_allowance = 4 << 20
+const memory_allowance = 2 << 20
 
 fn main() {
+  // The threads and the code aren't scratch, so a small sort starts and loads them first.
+  var small = shapes.generate(:uniform, 81_920, 1)
+  _ = predsort.sort(edit small)
+
   for shape in Shape.all {
     var values = shapes.generate(shape, 10_000_000, 1)
     sort_and_check(shape.name, edit values, value => value.ordered_bits())
@@ -16,6 +19,9 @@ fn main() {
   // This is too many for one round's buckets to fit in the cache.
   var rng = random.new(1), values = List.filled_by(100_000_000, _ => u32.wrap(rng.next()))
   sort_and_check("two rounds", edit values, value => value)
+
+  // This comes last, so that no scratch could reuse its memory.
+  if not small.is_sorted() { panic("the values are out of order") }
 }
 
 fn sort_and_check<T: predsort.Sortable>(name: Str, edit values: [T], rank: fn(T) -> u64) {
