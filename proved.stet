@@ -1,11 +1,20 @@
 // This file is only here for its proofs. A generic function is proved for the types that it's
-// given, so this gives it each of them.
+// given, so this gives it each of them, and says what comes back without mentioning keys.
 import ./predsort
 import ./src/keys { Sortable }
 
 pub proof fn keys_keep_the_order_of_floats(a: F64, b: F64, c: F32, d: F32) {
   claim if a < b { a.key() < b.key() }
   claim if c < d { c.key() < d.key() }
+}
+
+pub proof fn nan_comes_last(a: F64, b: F64, c: F32, d: F32) {
+  claim if b.is_nan() and not a.is_nan() { a.key() < b.key() }
+  claim if d.is_nan() and not c.is_nan() { c.key() < d.key() }
+}
+
+pub proof fn minus_zero_comes_before_zero() {
+  claim (-0.0).key() < (0.0).key() and (-F32(0)).key() < F32(0).key()
 }
 
 pub proof fn keys_keep_the_order_of_signed_integers(a: Int, b: Int, c: i32, d: i32) {
@@ -19,13 +28,22 @@ pub proof fn keys_keep_the_order_of_unsigned_integers(a: u64, b: u64, c: u32, d:
 }
 
 pub fn sort_floats(edit wide: [F64], edit narrow: [F32]) {
+  claim is_permutation(wide, old wide) and is_permutation(narrow, old narrow)
+  claim every at in 1..wide.size { wide[at - 1] <= wide[at] or wide[at].is_nan() }
+  claim every at in 1..narrow.size { narrow[at - 1] <= narrow[at] or narrow[at].is_nan() }
+
   _ = (predsort.sort(edit wide), predsort.sort(edit narrow))
 }
 
 pub fn sort_signed_integers(edit wide: [Int], edit narrow: [i32]) {
+  claim wide == (old wide).sorted() and narrow == (old narrow).sorted()
+
   _ = (predsort.sort(edit wide), predsort.sort(edit narrow))
+  prove wide.is_sorted() and narrow.is_sorted()
 }
 
 pub fn sort_unsigned_integers(edit wide: [u64], edit narrow: [u32]) {
+  claim wide == (old wide).sorted() and narrow == (old narrow).sorted()
+
   _ = (predsort.sort(edit wide), predsort.sort(edit narrow))
 }
