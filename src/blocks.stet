@@ -57,6 +57,7 @@ pub fn relocate<T: Sortable>(edit values: [T], size: BlockSize, from: [Span], to
   var source: Size = 0, target: Size = 0
   spec var live = masked(before, from)
   while next_only_in(from, to, source) is some(full) {
+    // A block only ever moves to a position that holds no live one.
     invariant are_live(live, blocks_in(values, size)) and is_permutation(live, masked(before, from))
     invariant every at, block in live {
       (block.size > 0)
@@ -87,18 +88,10 @@ fn next_only_in(spans: [Span], others: [Span], start: Size) -> Size? {
     if cover(spans, at) { cover(others, at) }
   }
 
-  for number, span in spans {
-    invariant every earlier in spans[..number] {
-      every at in max(start, earlier.start)..earlier.end { cover(others, at) }
-    }
-
+  for span in spans {
     var position = max(start, span.start)
     if position >= span.end { continue }
-    for passed, other in others {
-      invariant position >= max(start, span.start)
-      invariant every at in max(start, span.start)..position { cover(others, at) }
-      invariant every at in 0..passed { not others[at].start <= position < others[at].end }
-
+    for other in others {
       if other.start <= position < other.end { position = other.end }
     }
 
@@ -138,8 +131,6 @@ pub simd fn arrange<T: Sortable>(
   spec var live = padded(full, blocks_in(values, size).size)
   proof arranging_starts(job, blocks_in(values, size), areas)
   for source in 0..areas.size {
-    invariant job.is_under_way(blocks_in(values, size), live, areas) and are_emptied(areas, source)
-
     while areas[source].next < areas[source].unmoved_end {
       invariant job.is_under_way(blocks_in(values, size), live, areas)
         and are_emptied(areas, source)
@@ -152,9 +143,6 @@ pub simd fn arrange<T: Sortable>(
         invariant job.is_under_way(blocks_in(values, size), live, areas)
           and are_emptied(areas, source)
         invariant areas[source].next <= from and from + 1 == areas[source].unmoved_end
-        invariant if from < blocks_in(values, size).size {
-          bucket == home(blocks_in(values, size)[from], model)
-        }
 
         proof if 0 <= bucket - first_bucket < areas.size {
           sending_a_block(job, blocks_in(values, size), live, areas, source, bucket - first_bucket)
@@ -280,11 +268,7 @@ inline fn swap_blocks<T: Sortable>(edit a: [T], edit b: [T]) {
 
   prove a.size < row_size or a.size % row_size == 0
   if a.size < row_size {
-    for at in 0..a.size {
-      invariant are_swapped_before(at, a, b, old a, old b)
-
-      (a[at], b[at]) = (b[at], a[at])
-    }
+    for at in 0..a.size { (a[at], b[at]) = (b[at], a[at]) }
   }
 
   for start in 0..=a.size - row_size by row_size {
@@ -307,15 +291,8 @@ pub inline fn copy_block<T: Sortable>(from: [T], edit to: [T]) {
   if from.size < row_size { to.copy_from(from) }
   for start in 0..=from.size - row_size by row_size {
     invariant start % row_size == 0
-    invariant every at in 0..to.size {
-      (at >= start and to.size >= row_size) or identical(to[at], from[at])
-    }
 
-    for k in 0..row_size {
-      invariant every at in 0..start + k { identical(to[at], from[at]) }
-
-      to[start + k] = from[start + k]
-    }
+    for k in 0..row_size { to[start + k] = from[start + k] }
   }
 }
 

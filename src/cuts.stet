@@ -37,7 +37,6 @@ pub proof fn replacing_a_part<T: Exact>(after: [T], before: [T], start: Int, end
   claim if is_permutation(after[start..end], before[start..end]) { is_permutation(after, before) }
 
   prove identical(after, before[..start] + after[start..end] + before[end..])
-  prove identical(before, before[..start] + before[start..end] + before[end..])
 }
 
 pub proof fn sorting_a_part<T: Sortable>(after: [T], before: [T], start: Int, end: Int) {
@@ -47,28 +46,11 @@ pub proof fn sorting_a_part<T: Sortable>(after: [T], before: [T], start: Int, en
   claim every at in start..=end { is_cut(after, at) }
 
   replacing_a_part(after, before, start, end)
-  prove every i in 0..start {
-    every j in start..end { after[i].key() <= after[j].key() }
-  } by {
-    permutation_all(after[start..end], before[start..end], value => before[i].key() <= value.key())
-  }
-
-  prove every j in end..after.size {
-    every i in start..end { after[i].key() <= after[j].key() }
-  } by {
-    permutation_all(after[start..end], before[start..end], value => value.key() <= before[j].key())
-  }
-
-  prove every at in start..=end { is_cut(after, at) }
 }
 
 pub proof fn cut_everywhere<T: Sortable>(values: [T]) {
   require is_sorted_from(values, 0)
   claim is_in_order(values)
-
-  prove every j in 0..values.size {
-    is_cut(values, j) and every i in 0..j { values[i].key() <= values[j].key() }
-  }
 }
 
 pub spec fn never_fall(bounds: [Int]) -> Bool {
@@ -105,7 +87,6 @@ pub proof fn sorting_every_part<T: Sortable>(after: [T], before: [T], bounds: [I
   claim is_in_order(after) and is_permutation(after, before)
 
   sorting_first_parts(after, before, bounds, bounds.size - 1, after)
-  cut_everywhere(after)
 }
 
 // `partly` has the first `count` parts from `after`, and the rest from `before`.

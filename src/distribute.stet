@@ -89,7 +89,6 @@ fn collect_stripes<T: Sortable>(
   stripes = values.size.ceil_div(stripe)
 
   spec job = Stripes { keys: keys_of(values), stripe, size, model }
-  proof stripes_cover(job, stripes, workers.size)
   for idle in stripes..workers.size {
     invariant identical(values, old values)
     invariant every at in stripes..idle { job.is_done(workers[at], [], at) }
@@ -99,12 +98,9 @@ fn collect_stripes<T: Sortable>(
   }
 
   parallel.each_index(stripes, at => {
-    invariant identical(values[job.start(at)..], (old values)[job.start(at)..])
     invariant every other in 0..at {
       job.is_done(workers[other], job.part(keys_of(values), other), other)
     }
-
-    invariant every other in stripes..workers.size { job.is_done(workers[other], [], other) }
 
     spec before = values
     workers[at].collect(edit values.chunk_up_to(at, stripe), model, size)
@@ -157,7 +153,6 @@ fn arrange_as_team<T: Sortable>(
   spec job = Regions { regions, firsts, bounds, full, model, size, total: values.size }
   proof regions_have_room(job, workers)
   blocks.relocate(edit values, size, filled, spans)
-  proof room_in_any_order(regions, in_spans(blocks_in(values, size), spans), full)
   exchange.exchange(edit values, size, regions)
 
   spec exchanged = values
@@ -263,15 +258,12 @@ inline fn fill_edges_of<T: Sortable>(
   for at, fragments in workers {
     invariant end == edges.end - left_over(workers[..at], bucket).size
       and is_same_outside(values, old values, end, edges.end)
-    invariant is_permutation(keys_of(values)[end..edges.end], left_over(workers[..at], bucket))
 
     spec later = keys_of(values)[end..edges.end]
     leftovers = fragments.leftovers(bucket)
     values[end - leftovers.size..end].copy_from(leftovers)
     end -= leftovers.size
     prove keys_of(values)[end..edges.end] == keys_of(leftovers) + later
-    prove left_over(workers[..at + 1], bucket)
-      == left_over(workers[..at], bucket) + keys_of(leftovers)
   }
 
   spec last_ones = keys_of(values)[end..edges.end]

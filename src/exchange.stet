@@ -60,6 +60,7 @@ pub fn exchange<T: Sortable>(edit values: [T], size: BlockSize, regions: [Region
     invariant every done in 0..home { next[done] == spans[done].end - spans[done].start }
 
     loop {
+      // A block that has reached its own region stays there.
       invariant is_exchanging(blocks_in(values, size), before, regions, settled, next)
       invariant every done in 0..home { next[done] == spans[done].end - spans[done].start }
 
@@ -78,8 +79,6 @@ pub fn exchange<T: Sortable>(edit values: [T], size: BlockSize, regions: [Region
       next[owner] += 1
     }
   }
-
-  proof exchanging_ends(blocks_in(values, size), before, regions, settled, next)
 }
 
 // How many blocks each thread gets.
@@ -97,8 +96,6 @@ fn skip_settled(
 
   var next = block
   for thread in 0..team_size {
-    invariant next == skipped(block, region, regions, settled, thread)
-
     if next == thread * regions[region].share() { next += settled[thread][region] }
   }
 

@@ -32,11 +32,9 @@ fn quicksort<T: Sortable>(edit values: [T], floor: u64, levels_left: Size) {
   if pivot == floor {
     // The pivot is the least key, so its copies are finished once they're at the front.
     split = partition(edit values, key => key <= pivot)
-    proof parts_take_fewer_steps(values.size, split, levels_left)
     quicksort(edit values[split..], floor, levels_left - 1)
   } else {
     split = partition(edit values, key => key < pivot)
-    proof parts_take_fewer_steps(values.size, split, levels_left)
     quicksort(edit values[..split], floor, levels_left - 1)
     quicksort(edit values[split..], pivot, levels_left - 1)
   }
@@ -165,15 +163,6 @@ fn sift_down<T: Sortable>(edit values: [T], root: Size, end: Size) {
 
 spec fn most_steps(size: Size, levels: Int) -> Int {
   size * (3 * levels + 2 * size.bit_width() + short_part)
-}
-
-proof fn parts_take_fewer_steps(size: Size, split: Size, levels: Size) {
-  require split <= size
-  claim most_steps(split, levels - 1) + most_steps(size - split, levels - 1) + 3 * size
-    <= most_steps(size, levels)
-
-  scaling_keeps_order(split.bit_width(), size.bit_width(), split)
-  scaling_keeps_order((size - split).bit_width(), size.bit_width(), size - split)
 }
 
 // Whether no value from `root` on has a larger child before `end`.

@@ -91,7 +91,6 @@ pub fn Finisher.sort<T: Sortable>(
     invariant every at in outer_crowds..@crowds.size { @crowds[at].is_cut_off(values, unsorted) }
     invariant are_in_order(@crowds, outer_crowds)
       and are_all_crowds(@crowds, outer_crowds, values, unsorted)
-    invariant tally.total() == (old tally).total() + values.size - unsorted
 
     crowd = @crowds.pop() else panic("each call takes only its own crowds")
     spec before = values
@@ -105,11 +104,8 @@ pub fn Finisher.sort<T: Sortable>(
     unsorted = crowd.start
   }
 
-  spec before = values
   proof between_crowds(values, 0, unsorted)
   insert(edit values[..unsorted], edit tally)
-  proof cuts.sorting_a_part(values, before, 0, unsorted)
-  proof cuts.cut_everywhere(values)
 }
 
 fn insert<T: Sortable>(edit values: [T], edit tally: Tally) {
@@ -144,7 +140,6 @@ fn Finisher.spread<T: Sortable>(edit self, edit values: [T], edit space: [T], lo
   scatter(values, slots, edit cursors, edit space[..values.size])
   if fullest > crowd_limit { find_crowds(cursors, edit @crowds) }
   sweep_back(edit values, edit space, sweeps, low, high)
-  prove every slot in slots { slot < cursors.size }
   proof crowds_are_found(@crowds, old @crowds.size, values, slots, cursors, fullest)
 }
 
@@ -168,6 +163,7 @@ inline fn sweep_back<T: Sortable>(
   for done in 0..sweeps {
     spec start = done * insertion.reach
 
+    // Each sweep moves the values up within their padding.
     invariant insertion.is_padded(swept, start, start + values.size, low, high)
     invariant is_no_less_sorted(swept[start..start + values.size], placed)
 
@@ -264,7 +260,6 @@ simd fn counts_to_starts(edit slots: [u16]) -> Int {
   var before = u16(0), fullest = [u16(0); slot_lanes]
   for start in 0..=slots.size - slot_lanes by slot_lanes {
     invariant start % slot_lanes == 0 and before == total(old slots, start)
-    invariant every at in 0..start { old slots[at] <= fullest[at % slot_lanes] }
     invariant every at in 0..slots.size {
       slots[at] == if at < start { total(old slots, at) } else { old slots[at] }
     }
@@ -275,7 +270,6 @@ simd fn counts_to_starts(edit slots: [u16]) -> Int {
     for k in 0..slot_lanes { sums[k] = row[k] }
     keep_greatest(edit fullest, sums)
     prove every at in 0..start + slot_lanes { old slots[at] <= fullest[at % slot_lanes] }
-    prove are_sums(sums, old slots, start, 1)
     add_earlier_lanes<1>(edit sums, proof_only(old slots), start)
     add_earlier_lanes<2>(edit sums, proof_only(old slots), start)
     add_earlier_lanes<4>(edit sums, proof_only(old slots), start)
@@ -290,7 +284,6 @@ simd fn counts_to_starts(edit slots: [u16]) -> Int {
     }
 
     before += sums[slot_lanes - 1]
-    prove every at in 0..start + slot_lanes { slots[at] == total(old slots, at) }
   }
 
   greatest_lane(fullest)
@@ -318,7 +311,6 @@ inline fn add_earlier_lanes<distance>(
   proved require are_sums(sums, counts, start, distance), total(counts, counts.size) <= max_capacity
   claim are_sums(sums, counts, start, 2 * distance)
 
-  proof totals_rise(counts)
   var earlier = [u16(0); slot_lanes]
   for k in 0..slot_lanes {
     earlier[k] = if k < distance { 0 } else { sums[k - distance] }
@@ -382,7 +374,6 @@ fn find_crowds(ends: [u16], edit crowds: List<Crowd>) {
   var start = u16(0)
   for number in 0..ends.size / group_size {
     invariant start == start_of(ends, number * group_size)
-    invariant is_finding(crowds, old crowds, ends, number * group_size)
 
     group = ends.chunk(number, group_size)
     group_end = group[group_size - 1]

@@ -135,7 +135,6 @@ pub simd fn Fragments.collect(edit self, edit values: [T], model: Model, size: B
     var at: Size = 0
     var runs_left = if is_likely_run(cells[..count], model.guide) { max_runs } else { 0 }
     while at < count {
-      invariant at <= count and written <= start + at and have_room(space.size, cursors, size)
       invariant identical(values[start + at..], (old values)[start + at..])
       invariant is_collected(
         keys_of(values)[..written],
@@ -260,10 +259,10 @@ inline fn add_plain<T: Sortable>(
   claim has_added(held(keys_of(space), cursors, size), before, keys_of(values)[..result], model)
 
   (guide, last_place) = (model.guide[..], u32(size - 1))
-  proof adding_none(before, model)
   for at, cell in cells {
+    // Each value so far is in its bucket's fragment, and no fragment is full.
     invariant have_room(space.size, cursors, size)
-    invariant has_added(held(keys_of(space), cursors, size), before, keys_of(values)[..at], model)
+      and has_added(held(keys_of(space), cursors, size), before, keys_of(values)[..at], model)
 
     bucket = guide[cell]
     if bucket >= cursors.size { return at }
@@ -305,7 +304,6 @@ inline fn add_plain<T: Sortable>(
         [values[at].key()],
         model,
       )
-      prove identical(keys_of(values)[..at + 1], keys_of(values)[..at] + [values[at].key()])
     }
   }
 
@@ -339,7 +337,6 @@ inline fn add_run<T: Sortable>(
   claim result <= values.size and have_room(space.size, cursors, size)
   claim has_added(held(keys_of(space), cursors, size), before, keys_of(values)[..result], model)
 
-  proof adding_none(before, model)
   guide = model.guide[..]
   bucket = guide[cells[0]]
   if bucket >= cursors.size { return 0 }
@@ -347,10 +344,6 @@ inline fn add_run<T: Sortable>(
   limit = min(values.size, room.size)
   var added: Size = 0
   while added < limit and guide[cells[added]] == bucket {
-    invariant added <= limit and every at in 0..added {
-      identical(room[at], values[at]) and model.bucket(values[at].key()) == bucket
-    }
-
     proof a_plain_entry_is_the_bucket(model, values[added].key())
     room[added] = values[added]
     added += 1

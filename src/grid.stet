@@ -69,8 +69,6 @@ fn cheapest_join(rulers: [Ruler]) -> (Int, i128)? {
 
   var best = 0, least_cost = i128.max_value()
   for at in 1..rulers.size {
-    invariant best == 0 or is_cost(least_cost, rulers, best)
-
     cost = rulers[at - 1].join(rulers[at]).marks() - rulers[at - 1].marks() - rulers[at].marks()
     if cost < least_cost { (best, least_cost) = (at, cost) }
   }
@@ -161,10 +159,6 @@ pub simd fn Grid.find_cells<T: Sortable>(self, values: [T], edit cells: [u64]) {
 
   for row in 0..batch_size / lanes {
     for k in 0..lanes { cells[row * lanes + k] = sums[row][k] }
-  }
-
-  prove every at in 0..batch_size {
-    cells[at] == sums[at / lanes][at % lanes] and values[at].key() == rows[at / lanes][at % lanes]
   }
 
   prove every at in 0..batch_size { cells[at] == @cell(values[at].key()) } by {

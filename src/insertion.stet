@@ -98,11 +98,7 @@ simd fn sweep_lanes<T: Sortable, lanes>(edit values: [T], least: T) {
     }
 
     zip(evens, odds, edit pairs)
-    prove every at in 0..start + 2 * lanes { identical(values[at], plain.value(reach, at)) } by {
-      rows_at_last(plain, evens, odds, start)
-    }
-
-    prove start + 2 * lanes == values.size or start + 4 * lanes <= values.size
+    prove every at in 0..start + 2 * lanes { identical(values[at], plain.value(reach, at)) }
   }
 }
 
@@ -120,11 +116,7 @@ inline fn zip<T: Sortable, lanes>(evens: [T; lanes], odds: [T; lanes], edit pair
   proved require pairs.size == 2 * lanes
   claim every at in 0..pairs.size { identical(pairs[at], zipped(evens, odds, at)) }
 
-  for k in 0..lanes {
-    invariant every at in 0..2 * k { identical(pairs[at], zipped(evens, odds, at)) }
-
-    (pairs[2 * k], pairs[2 * k + 1]) = (evens[k], odds[k])
-  }
+  for k in 0..lanes { (pairs[2 * k], pairs[2 * k + 1]) = (evens[k], odds[k]) }
 }
 
 inline fn pass<T: Sortable, lanes>(
@@ -223,10 +215,6 @@ proof fn sorting_a_prefix<T: Sortable>(after: [T], before: [T], end: Int, distan
   require cuts.is_same_outside(after, before, 0, end), is_nearly_in_order(before, distance)
   require is_in_order(after[..end]), has_sunk(after[..end], before[..end])
   claim is_nearly_in_order(after, distance)
-
-  prove every j in 0..end {
-    any i in 0..=j { after[..end][j].key() <= before[i].key() }
-  }
 }
 
 fn insert_each<T: Sortable>(edit values: [T], from: Size, distance: ProofOnly<Int>) {

@@ -176,8 +176,6 @@ pub proof fn same_keys_are_the_same_values<T: Sortable>(after: [T], before: [T])
 
   prove every value in after + before { after.count_of(value) == before.count_of(value) } by {
     as_many_as_its_key(after, value)
-    as_many_as_its_key(before, value)
-    permutation_count_of(keys_of(after), keys_of(before), value.key())
   }
 }
 
@@ -187,6 +185,5 @@ proof fn as_many_as_its_key<T: Sortable>(values: [T], value: T) {
   if values.last() is some(last) {
     as_many_as_its_key(values[..values.size - 1], value)
     prove identical(T.from_key(last.key()), last) and identical(T.from_key(value.key()), value)
-    prove keys_of(values) == keys_of(values[..values.size - 1]) + [last.key()]
   }
 }

@@ -36,12 +36,8 @@ pub proof fn blocks_of_join(front: [u64], back: [u64], size: Int, count: Int) {
   claim identical(joined(blocks_of(front, size)), front) and blocks_of(front, size).size == count
 
   if count > 0 {
-    scaling_keeps_order(0, count, size)
     blocks_of_join(front[size..], back, size, count - 1)
     prove identical((front + back)[size..], front[size..] + back)
-    prove identical((front + back)[..size], front[..size])
-    unfold blocks_of(front + back, size)
-    unfold blocks_of(front, size)
   }
 }
 
@@ -54,10 +50,7 @@ pub proof fn blocks_of_part(keys: [u64], size: Int, start: Int, end: Int) {
   )
   claim identical(keys[start * size..end * size], joined(blocks_of(keys, size)[start..end]))
 
-  scaling_keeps_order(start, end, size)
-  scaling_keeps_order(end, keys.size / size, size)
   (front, middle, back) = (keys[..start * size], keys[start * size..end * size], keys[end * size..])
-  prove identical(keys, front + (middle + back))
   blocks_of_join(front, middle + back, size, start)
   blocks_of_join(middle, back, size, end - start)
 }
@@ -66,9 +59,6 @@ pub proof fn block_at(keys: [u64], size: Int, at: Int) {
   require size > 0, 0 <= at, at < blocks_of(keys, size).size or at * size + size <= keys.size
   claim 0 <= at * size <= keys.size - size and at < blocks_of(keys, size).size
   claim identical(blocks_of(keys, size)[at], keys[at * size..at * size + size])
-
-  blocks_of_part(keys, size, at, at + 1)
-  prove identical(blocks_of(keys, size)[at..at + 1], [blocks_of(keys, size)[at]])
 }
 
 pub spec fn blocks_in<T: Sortable>(values: [T], size: Int) -> [List<u64>] {
@@ -81,14 +71,11 @@ pub proof fn changing_blocks(after: [u64], before: [u64], size: Int, start: Int,
   require size > 0, 0 <= start <= end, is_same_outside(after, before, start * size, end * size)
   claim is_same_outside(blocks_of(after, size), blocks_of(before, size), start, end)
 
-  blocks_of_part(before, size, start, end)
   prove every at in 0..blocks_of(before, size).size {
     start <= at < end or blocks_of(after, size)[at] == blocks_of(before, size)[at]
   } by {
     block_at(after, size, at)
     block_at(before, size, at)
-    scaling_keeps_order(at, start, size)
-    scaling_keeps_order(at, end, size)
   }
 }
 
@@ -108,7 +95,6 @@ pub proof fn only_these(blocks: [List<u64>], model: Model, bucket: Int, start: I
   require every at, block in blocks { (home(block, model) == bucket) == (start <= at < end) }
   claim blocks_for(blocks, model, bucket) == blocks[start..end]
 
-  prove blocks == blocks[..start] + blocks[start..end] + blocks[end..]
   prove blocks_for(blocks[..start], model, bucket).size == 0
   prove blocks_for(blocks[end..], model, bucket).size == 0
   prove blocks_for(blocks[start..end], model, bucket) == blocks[start..end]
@@ -120,7 +106,6 @@ pub proof fn blocks_in_part<T: Sortable>(values: [T], size: Int, start: Int, end
   claim blocks_in(values[start * size..end * size], size) == blocks_in(values, size)[start..end]
 
   blocks_of_part(keys_of(values), size, start, end)
-  prove keys_of(values[start * size..end * size]) == keys_of(values)[start * size..end * size]
 }
 
 pub proof fn blocks_in_rest<T: Sortable>(values: [T], size: Int, start: Int) {

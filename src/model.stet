@@ -106,9 +106,6 @@ fn Segment.new(piece: Piece, spare_buckets: Size, sample_size: Size) -> Segment 
   span = piece.last - piece.first
   buckets = 1 + min(u64(spare_buckets * piece.samples / sample_size), span)
   shift = shift_for(span / buckets)
-  proof scaling_keeps_order(4 * (1 << shift), span / buckets, buckets)
-  proof scaling_keeps_order(span / buckets, 8 * (1 << shift), buckets)
-  prove span < 8 * buckets * (1 << shift)
   Segment { piece, buckets: Int(buckets), shift, share: F64(piece.samples) / F64(sample_size) }
 }
 
@@ -156,7 +153,6 @@ fn grid_for(segments: [Segment], mark_limit: Size) -> Grid {
   for at, segment in segments {
     invariant marks_on(stretches) + marks_on(points)
       <= 12 * segments[..at].sum(done => done.buckets)
-    invariant grid.can_be_joined(stretches)
     invariant every ruler in stretches {
       every later in at..segments.size { ruler.first <= segments[later].piece.first }
     }
@@ -174,7 +170,7 @@ fn grid_for(segments: [Segment], mark_limit: Size) -> Grid {
 }
 
 fn Segment.ruler(self) -> Ruler {
-  claim result.mark_count() <= 12 * @buckets by { cases @shift }
+  claim result.mark_count() <= 12 * @buckets
   claim result.first <= @piece.first and @piece.last <= result.last
 
   Ruler {

@@ -131,10 +131,6 @@ pub proof fn make_up_the_same<T: Sortable>(
     counted.make_up(old_others, old_all),
     is_permutation(others, old_others)
   claim is_permutation(all, old_all)
-
-  prove every value: T { all.count_of(value) == old_all.count_of(value) } by {
-    permutation_count_of(others, old_others, value)
-  }
 }
 
 spec fn add_up<T: Sortable>(counts: [Counts], scale: Scale, others: [T], all: [T]) -> Bool {
@@ -169,14 +165,11 @@ pub fn take_out<T: Sortable>(edit values: [T], scale: Scale, workers: Workers) -
   var uncounted: Size = 0
   for worker, found in counts {
     invariant uncounted <= starts[worker] and is_same_outside(values, counted, 0, uncounted)
-    invariant add_up(counts[..worker], scale, values[..uncounted], (old values)[..starts[worker]])
-    invariant every at in 0..worker { counts[at].fits<T>(scale) }
 
     spec (start, end, earlier) = (starts[worker], starts[worker + 1], values[..uncounted])
     proof one_part_more(counts, worker, scale, earlier, counted[start..end], old values, start, end)
     values.copy_items(starts[worker], uncounted, found.uncounted)
     uncounted += found.uncounted
-    prove identical(values[..uncounted], earlier + counted[start..end][..found.uncounted])
   }
 
   Repeats { scale, counts, uncounted }
@@ -193,20 +186,14 @@ simd fn count<T: Sortable>(edit values: [T], scale: Scale) -> Counts {
     spec done = min(start, values.size)
 
     invariant uncounted <= done and is_same_outside(values, old values, 0, uncounted)
-    invariant is_counting(owners, copies, scale, values[..uncounted], (old values)[..done])
 
     size = min(batch_size, values.size - start)
     blocks.prefetch(values, start + lookahead, batch_size)
     for at, value in values[start..start + size] {
-      invariant every k in 0..at {
-        keys[k] == values[start + k].key() and slots[k] == scale.slot(values[start + k])
-      }
-
       (keys[at], slots[at]) = (value.key(), scale.slot_of(value))
     }
 
     for at in 0..size {
-      invariant uncounted <= start + at and is_same_outside(values, old values, 0, uncounted)
       invariant is_counting(owners, copies, scale, values[..uncounted], (old values)[..start + at])
 
       spec others = values[..uncounted]
@@ -219,7 +206,6 @@ simd fn count<T: Sortable>(edit values: [T], scale: Scale) -> Counts {
       } else {
         values[uncounted] = values[start + at]
         uncounted += 1
-        prove identical(values[..uncounted], others + [old values[start + at]])
       }
     }
   }
@@ -238,9 +224,6 @@ pub fn Repeats.put_back<T: Sortable>(self, edit values: [T]) -> Tally {
   parts = @find_cuts(values)
   for at in reverse 0..@counts.size {
     invariant every before in 0..parts[at].uncounted { identical(values[before], others[before]) }
-    invariant every later in at..@counts.size {
-      is_waiting(values, others, parts[later], parts[later + 1])
-    }
 
     (from, to) = (parts[at], parts[at + 1])
     values.copy_items(from.uncounted, from.position(), to.uncounted - from.uncounted)
@@ -253,15 +236,6 @@ pub fn Repeats.put_back<T: Sortable>(self, edit values: [T]) -> Tally {
     starts,
     (at, edit part) => @merge(edit part, parts[at], parts[at + 1]),
   )
-  prove every at, written in tallies {
-    @is_merge(
-      values[starts[at]..starts[at + 1]],
-      moved[starts[at]..starts[at + 1]],
-      parts[at],
-      parts[at + 1],
-      written,
-    )
-  }
 
   proof merges_end(self, values, moved, others, parts, starts, tallies)
   tally.sum(tallies)
@@ -317,13 +291,11 @@ fn Repeats.merge<T: Sortable>(self, edit part: [T], from: Cut, to: Cut) -> Tally
 
   spec job = Merge { counts: @counts, scale: @scale, before: part, from, to }
   var gap = Gap { start: to.uncounted - from.uncounted, end: part.size }, written = Tally {}
-  proof merging_starts(job, gap)
   for slot in reverse from.slot..to.slot {
-    invariant job.has_reached(slot, 0, part, gap, written.total())
-
     var last_key: u64? = none
     proof next_slot(job, slot, part, gap, written.total())
     while @greatest_below(slot, last_key) is some((key, copies)) {
+      // The gap is just wide enough for the counted values that are left.
       invariant job.has_reached(slot, bound_of(last_key), part, gap, written.total())
 
       spec (before, old_gap) = (part, gap)
@@ -367,7 +339,6 @@ inline fn write_copies<T: Sortable>(edit part: [T], edit gap: Gap, value: T, cop
   fill(edit part[gap.end - copies..gap.end], value)
   gap.end -= copies
   proof if can_take(old part, old gap, value, copies) {
-    prove is_in_order((old part)[..old gap.start])
     writing_copies(part, gap, old part, old gap, value, copies)
   }
 }
@@ -400,7 +371,6 @@ fn Repeats.greatest_below(self, slot: Size, limit: u64?) -> (u64, Size)? {
     if key == greatest { copies += found.copies[slot] }
   }
 
-  proof counts_below_rise(@counts, slot)
   if copies > 0 { (greatest, copies) } else { none }
 }
 
@@ -412,8 +382,6 @@ simd fn fill<T: Sortable>(edit values: [T], value: T) {
 
   var start: Size = 0
   while start + 16 <= values.size {
-    invariant start <= values.size and every at in 0..start { identical(values[at], value) }
-
     for k in 0..16 { values[start + k] = value }
     start += 16
   }

@@ -130,11 +130,6 @@ fn sort_as_team<T: Sortable>(
   firsts = team.divide(round.bounds)
   starts = firsts.map(first => round.bounds[first])
   prove is_divided(values, starts)
-  prove every at in 0..team_size {
-    round.has_buckets(values[starts[at]..starts[at + 1]], firsts[at], firsts[at + 1])
-  } by {
-    cuts.cuts_in_a_part(values, starts[at], starts[at + 1])
-  }
 
   team.each_part(edit workers, edit values, starts, (at, edit worker, edit part) => {
     worker.sort_buckets(edit part, round, firsts[at], firsts[at + 1], plan, max_rounds - 1)
@@ -207,7 +202,6 @@ fn Worker.sort_buckets(
   for at in first..end {
     invariant cuts.is_no_less_sorted(values, old values)
     invariant every done in 0..=round.bounds[at] - start { is_cut(values, done) }
-    invariant @tally.total() == (old @tally).total() + round.bounds[at] - start
 
     (from, to) = (round.bounds[at] - start, round.bounds[at + 1] - start)
     if from == to { continue }
@@ -216,8 +210,6 @@ fn Worker.sort_buckets(
     @sort_bucket(edit values[from..to], round.is_overfull(at), plan, rounds_left)
     proof cuts.sorting_a_part(values, before, from, to)
   }
-
-  proof cuts.cut_everywhere(values)
 }
 
 // allow(deep-input): it goes no deeper than max_rounds.

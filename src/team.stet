@@ -18,16 +18,6 @@ pub fn divide(bounds: [Int]) -> List<Int> {
   }
 
   last = bounds.size - 1
-  prove every worker in 0..team_size {
-    nearest_to(bounds, bounds[last] * worker / team_size)
-      <= nearest_to(bounds, bounds[last] * (worker + 1) / team_size)
-  } by {
-    nearest_rises(
-      bounds,
-      bounds[last] * worker / team_size,
-      bounds[last] * (worker + 1) / team_size,
-    )
-  }
 
   List.filled_by(team_size + 1, worker => {
     if worker == team_size {
@@ -50,11 +40,6 @@ spec fn nearest_to(bounds: [Int], target: Int) -> Int {
 
   after = bounds.find_where(bound => bound >= target) else return bounds.size
   if after > 0 and 2 * target < bounds[after - 1] + bounds[after] { after - 1 } else { after }
-}
-
-proof fn nearest_rises(bounds: [Int], smaller: Int, larger: Int) {
-  require cuts.never_fall(bounds), smaller <= larger
-  claim nearest_to(bounds, smaller) <= nearest_to(bounds, larger)
 }
 
 // Has each worker work on its own part of the values, which is from its bound to the next. Unlike

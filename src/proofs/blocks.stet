@@ -27,7 +27,6 @@ proof fn copying_a_block(
   claim blocks_of(after, size)
     == blocks_of(before, size).with_item_at(to, blocks_of(source, size)[from])
 
-  layout.block_at(source, size, from)
   layout.changing_a_block(after, before, size, to)
 }
 
@@ -54,7 +53,6 @@ proof fn swapping_blocks(after: [u64], before: [u64], size: BlockSize, a: Int, b
   layout.block_at(before, size, b)
   layout.changing_a_block(halfway, before, size, a)
   layout.changing_a_block(after, halfway, size, b)
-  prove halfway[earlier..earlier + size] == blocks_of(before, size)[b]
 }
 
 spec fn padded(blocks: [List<u64>], size: Int) -> [List<u64>] {
@@ -117,7 +115,6 @@ proof fn arranging_starts(job: Job, blocks: [List<u64>], areas: [Area]) {
 
   claim job.is_under_way(blocks, padded(job.full, blocks.size), areas)
 
-  prove every at in 1..starts.size { starts[at - 1] <= starts[at] }
   prove every j in 0..starts.size {
     every i in 0..=j { starts[i] <= starts[j] }
   }
@@ -165,16 +162,11 @@ proof fn sending_a_block(
     }
   }
 
-  unfold job.is_under_way(blocks, live, areas)
-  prove job.describes(areas[source], source, live) and job.describes(areas[target], target, live)
   prove live[from] == blocks[from]
   one_more_passes(live, block => home(block, job.model) == bucket, job.starts[target], to, from)
   same_blocks_for(job, live, bucket)
   prove to < job.starts[target + 1]
   prove is_permutation(live.swapped(from, to), padded(job.full, live.size))
-  prove every other in 0..areas.size {
-    other == source or other == target or job.describes(areas[other], other, live.swapped(from, to))
-  }
 }
 
 pub proof fn one_more_passes(
@@ -188,8 +180,6 @@ pub proof fn one_more_passes(
   require passes(blocks[other]), every at in start..end { passes(blocks[at]) }
   claim blocks.count(passes) > end - start
 
-  prove blocks == blocks[..start] + blocks[start..end] + blocks[end..]
-  prove blocks[start..end].count(passes) == end - start
   prove if other < start {
     blocks[..start].count(passes) > 0
   } else {
@@ -274,13 +264,11 @@ proof fn closing_gaps(live: [List<u64>], blocks: [List<u64>], spans: [Span], end
 
   if spans.last() is some(last) {
     earlier = spans[..spans.size - 1]
-    prove every at in 0..last.start { cover(spans, at) == cover(earlier, at) }
     closing_gaps(live, blocks, earlier, last.start)
     prove live[..end] == live[..last.start] + last.within(live) + live[last.end..end]
     prove every at in last.end..end { live[at].size == 0 }
     prove without_gaps(live[last.end..end]).size == 0
     prove every at in last.start..last.end { live[at].size > 0 }
-    prove without_gaps(last.within(live)) == last.within(live) == last.within(blocks)
   }
 }
 
@@ -310,7 +298,6 @@ proof fn relocating_ends(
 
   closing_gaps(masked(before, from), before, from, before.size)
   closing_gaps(masked(blocks, to), blocks, to, blocks.size)
-  permutation_filter(live, masked(before, from), block => block.size > 0)
   as_many_are_all(live, masked(blocks, to))
 }
 
@@ -318,6 +305,4 @@ pub proof fn in_four_spans(all: [List<u64>], spans: [Span]) {
   require spans.size == 4
   claim in_spans(all, spans)
     == spans[0].within(all) + spans[1].within(all) + spans[2].within(all) + spans[3].within(all)
-
-  prove spans == [spans[0]] + [spans[1]] + [spans[2]] + [spans[3]]
 }

@@ -74,18 +74,6 @@ spec fn Stripes.is_done<T: Sortable>(self, worker: Fragments<T>, part: [u64], at
     and worker.has_collected(all[..count], @part(@keys, at), @model)
 }
 
-proof fn stripes_cover(job: Stripes, stripes: Int, workers: Int) {
-  require job.stripe > 0, workers > 0, job.stripe >= (job.keys.size + workers - 1) / workers
-  require stripes == (job.keys.size + job.stripe - 1) / job.stripe
-  claim 0 <= stripes <= workers and every at in stripes..=workers { job.start(at) == job.keys.size }
-
-  scaling_keeps_order((job.keys.size + workers - 1) / workers, job.stripe, workers)
-  scaling_keeps_order(workers, stripes, job.stripe)
-  prove every at in stripes..=workers { job.start(at) == job.keys.size } by {
-    scaling_keeps_order(stripes, at, job.stripe)
-  }
-}
-
 proof fn idling<T: Sortable>(job: Stripes, worker: Fragments<T>, nothing: [T], at: Int) {
   spec count = worker.blocks_written(job.model)
 
@@ -94,8 +82,6 @@ proof fn idling<T: Sortable>(job: Stripes, worker: Fragments<T>, nothing: [T], a
   require worker.has_collected(blocks_in(nothing, job.size)[..count], keys_of(nothing), job.model)
 
   claim job.is_done(worker, [], at)
-
-  prove keys_of(nothing) == job.part(job.keys, at) == []
 }
 
 proof fn stripe_ends<T: Sortable>(
@@ -162,46 +148,13 @@ proof fn stripe_fills_its_span<T: Sortable>(
   )
 
   (start, end, size) = (job.start(at), job.start(at + 1), job.size)
-  scaling_keeps_order(at, at + 1, job.stripe)
   unfold job.is_done(worker, job.part(now, at), at)
-  prove job.part(now, at) == now[start..end] and job.part(job.keys, at) == job.keys[start..end]
-  prove end / size <= now.size / size
   count = worker.blocks_written(job.model)
-  if start == end {
-    prove count == 0
-    prove span.within(all) == blocks_of(now[start..end], size)[..count]
-  } else {
-    prove start == at * (job.stripe / size) * size
+  if start == end {} else {
     prove span.start == at * (job.stripe / size)
     layout.blocks_of_part(now[start..end], size, 0, count)
-    prove span.end * size == start + count * size
     layout.blocks_of_part(now, size, span.start, span.end)
-    prove now[start..end][..count * size] == now[span.start * size..span.end * size]
-    prove span.end <= end / size
-    prove span.within(all) == blocks_of(now[start..end], size)[..count]
   }
-}
-
-proof fn collecting_more(
-  bucket: Int,
-  full: [List<u64>],
-  leftovers: [u64],
-  all: [u64],
-  more_full: [List<u64>],
-  fragment: [u64],
-  stripe: [u64],
-  model: Model,
-) {
-  require is_collected(bucket, full, leftovers, all, model)
-  require joined(blocks_for(more_full, model, bucket)) + fragment == keys_for(stripe, model, bucket)
-  claim is_collected(bucket, full + more_full, leftovers + fragment, all + stripe, model)
-  claim blocks_for(full + more_full, model, bucket)
-    == blocks_for(full, model, bucket) + blocks_for(more_full, model, bucket)
-
-  (earlier, later) =
-    (joined(blocks_for(full, model, bucket)), joined(blocks_for(more_full, model, bucket)))
-  prove joined(blocks_for(full + more_full, model, bucket)) == earlier + later
-  prove keys_for(all + stripe, model, bucket) == keys_for(all, model, bucket) + later + fragment
 }
 
 proof fn one_worker_more<T: Sortable>(
@@ -218,33 +171,6 @@ proof fn one_worker_more<T: Sortable>(
   require workers[count].size == size, workers[count].has_collected(more_full, stripe, model)
   require every block in more_full { block.size == size }
   claim have_collected(workers[..count + 1], full + more_full, all + stripe, model, size)
-
-  last = workers[count]
-  unfold last.has_collected(more_full, stripe, model)
-  prove every bucket in 0..model.bucket_count() {
-    is_collected(
-      bucket,
-      full + more_full,
-      left_over(workers[..count + 1], bucket),
-      all + stripe,
-      model,
-    )
-      and blocks_for(full + more_full, model, bucket).size
-        == workers[..count + 1].sum(worker => worker.blocks_for(bucket))
-  } by {
-    collecting_more(
-      bucket,
-      full,
-      left_over(workers[..count], bucket),
-      all,
-      more_full,
-      last.fragment(bucket),
-      stripe,
-      model,
-    )
-    prove left_over(workers[..count + 1], bucket)
-      == left_over(workers[..count], bucket) + last.fragment(bucket)
-  }
 }
 
 proof fn first_stripes_end<T: Sortable>(
@@ -290,8 +216,6 @@ proof fn first_stripes_end<T: Sortable>(
       job.model,
       job.size,
     )
-    prove in_spans(all, filled[..count]) == in_spans(all, filled[..at]) + filled[at].within(all)
-    prove job.keys[..job.start(count)] == earlier + stripe
   }
 }
 
@@ -316,7 +240,6 @@ proof fn stripes_end<T: Sortable>(
   claim are_apart(filled, all.size)
     and have_collected(workers, in_spans(all, filled), job.keys, job.model, job.size)
 
-  prove every at in stripes..workers.size { job.part(now, at) == [] }
   first_stripes_end(job, workers, now, filled, workers.size)
 }
 
@@ -424,21 +347,8 @@ proof fn bucket_leaves_room<T: Sortable>(
     edges.can_be_filled() and bounds[bucket] / size + count <= bounds[bucket + 1] / size
   }
 
-  unfold is_collected(bucket, full, left_over(workers, bucket), all, model)
   size_of_bucket(workers, bucket, size)
   size_of_joined(blocks_for(full, model, bucket), size)
-  one_bucket_more(all, model, bucket)
-  scaling_keeps_order(0, count, size)
-  if bounds[bucket] >= 0 {
-    whole_blocks_fit(bounds[bucket], bounds[bucket + 1], count, size)
-  }
-}
-
-proof fn whole_blocks_fit(start: Int, end: Int, count: Int, size: Int) {
-  require size > 0, start >= 0, count >= 0, start + count * size <= end
-  claim start / size + count <= end / size
-
-  scaling_keeps_order(end / size, start / size + count, size)
 }
 
 proof fn bounds_leave_room<T: Sortable>(
@@ -477,7 +387,6 @@ proof fn bounds_leave_room<T: Sortable>(
     bucket_leaves_room(bounds, workers, full, all, model, size, at)
   }
 
-  prove never_fall(bounds)
   prove keys_before(all, model, buckets).size == all.size
   room_between(area_starts(bounds, size), full, model, 0, buckets)
   prove homes_between(full, model, 0, buckets) == full.size
@@ -536,7 +445,6 @@ proof fn moving_an_overhang(edges: Edges, after: [u64], before: [u64], last_ones
   if start < middle {
     (moved, stayed) = (before[start - overhang..start], before[start..middle - overhang])
     prove after[start..edges.end] == stayed + moved + last_ones
-    prove before[start - overhang..middle - overhang] == moved + stayed
   }
 }
 
@@ -554,10 +462,7 @@ proof fn still_filled(
   require every at in 0..edges.end { before[at] == known_before[at] }
   claim edges.are_filled(after, before)
 
-  unfold edges.are_filled(known_after, known_before)
-  first = edges.start - edges.overhang
   prove after[edges.start..edges.end] == known_after[edges.start..edges.end]
-  prove before[first..first + edges.in_blocks()] == known_before[first..first + edges.in_blocks()]
 }
 
 spec fn holds_its_keys(now: [u64], all: [u64], bounds: [Int], model: Model, bucket: Int) -> Bool {
@@ -578,8 +483,6 @@ proof fn reordering_blocks(a: [List<u64>], b: [List<u64>]) {
 
   prove every key: u64 { joined(a).count_of(key) == joined(b).count_of(key) } by {
     copies_in_blocks(a, key)
-    copies_in_blocks(b, key)
-    permutation_sum(a, b, block => block.count_of(key))
   }
 }
 
@@ -598,11 +501,8 @@ proof fn edges_complete_a_bucket(
   claim is_permutation(now[edges.start..edges.end], joined(own) + edges.leftovers)
 
   first = edges.start / size
-  unfold edges.are_filled(now, arranged)
-  unfold are_at(blocks_of(arranged, size), first, own)
   layout.blocks_of_part(arranged, size, first, first + own.size)
   reordering_blocks(blocks_of(arranged, size)[first..first + own.size], own)
-  prove first * size == edges.start - edges.overhang
 }
 
 proof fn edges_complete_buckets<T: Sortable>(
@@ -625,7 +525,6 @@ proof fn edges_complete_buckets<T: Sortable>(
   }
 
   claim every bucket in 0..bounds.size - 1 { holds_its_keys(now, all, bounds, model, bucket) } by {
-    prove area_starts(bounds, size)[bucket] == bounds[bucket] / size
     edges_complete_a_bucket(
       now,
       arranged,
@@ -648,20 +547,10 @@ proof fn first_buckets(now: [u64], all: [u64], bounds: [Int], model: Model, coun
     bucket < count and bounds[bucket] <= at < bounds[bucket + 1]
   }
 
-  if count == 0 {
-    prove keys_before(all, model, 0).size == 0
-  } else {
-    (start, end) = (bounds[count - 1], bounds[count])
+  if count == 0 {} else {
     first_buckets(now, all, bounds, model, count - 1)
     one_bucket_more(all, model, count - 1)
     prove holds_its_keys(now, all, bounds, model, count - 1)
-    prove now[..end] == now[..start] + now[start..end]
-    permutation_all(
-      now[start..end],
-      keys_for(all, model, count - 1),
-      key => model.bucket(key) == count - 1,
-    )
-    prove every at in start..end { model.bucket(now[start..end][at - start]) == count - 1 }
   }
 }
 
@@ -681,7 +570,6 @@ proof fn buckets_are_the_whole<T: Sortable>(after: [T], before: [T], bounds: [In
     and are_in_their_buckets(after, bounds, model)
 
   first_buckets(keys_of(after), keys_of(before), bounds, model, buckets)
-  prove keys_before(keys_of(before), model, buckets) == keys_of(before)
   keys.same_keys_are_the_same_values(after, before)
   prove every at in 0..after.size { keys_of(after)[at] == after[at].key() }
   prove are_in_their_buckets(after, bounds, model)
@@ -690,14 +578,6 @@ proof fn buckets_are_the_whole<T: Sortable>(after: [T], before: [T], bounds: [In
       if after[j].key() <= after[i].key() {
         model.bucket(after[j].key()) <= model.bucket(after[i].key())
       }
-    }
-  } by {
-    never_sends_a_larger_key_earlier(model, after[j].key(), after[i].key())
-  }
-
-  prove every bucket in 0..=buckets {
-    every at in 0..after.size {
-      (at < bounds[bucket]) == (model.bucket(after[at].key()) < bucket)
     }
   }
 }

@@ -96,16 +96,6 @@ proof fn same_copies<T: Sortable>(
   }
 
   claim is_permutation(all_blocks(a, b, c, d, size), before)
-
-  all = all_blocks(a, b, c, d, size)
-  prove every one in all + before { all.count_of(one) == before.count_of(one) } by {
-    block = Block { keys: one }
-    prove copies(block, a, size)
-        + copies(block, b, size)
-        + copies(block, c, size)
-        + copies(block, d, size)
-      == before.count_of(block.keys)
-  }
 }
 
 spec fn starts_settled<T: Sortable>(
@@ -161,15 +151,6 @@ proof fn trades_cancel(a: Trade, b: Trade, c: Trade, d: Trade, at_first: [List<u
   require is_permutation(got, gave), is_permutation(before, at_first)
 
   claim is_permutation(after, at_first)
-
-  prove every block in after + at_first { after.count_of(block) == at_first.count_of(block) } by {
-    permutation_count_of(a.after + a.gave, a.before + a.got, block)
-    permutation_count_of(b.after + b.gave, b.before + b.got, block)
-    permutation_count_of(c.after + c.gave, c.before + c.got, block)
-    permutation_count_of(d.after + d.gave, d.before + d.got, block)
-    permutation_count_of(got, gave, block)
-    permutation_count_of(before, at_first, block)
-  }
 }
 
 proof fn thread_ends<T: Sortable>(
@@ -198,7 +179,6 @@ proof fn thread_ends<T: Sortable>(
   claim is_shared_out(blocks_in(after, size), at_first, region, regions, settled, thread + 1)
   claim turn.trade(after, before, length).adds_up()
 
-  unfold starts_settled(after[start..end], size, settled[thread][region], region, regions)
   (now, was) = (blocks_in(after, size), blocks_in(before, size))
   (first, last) = (thread * share, thread * share + share)
   prove start == first * size and end == last * size
@@ -206,13 +186,9 @@ proof fn thread_ends<T: Sortable>(
   layout.blocks_in_part(before, size, first, last)
   layout.changing_blocks(keys_of(after), keys_of(before), size, first, last)
   cuts.replacing_a_part(now, was, first, last)
-  prove every at in first..first + settled[thread][region] {
-    belongs(now[first..last][at - first], region, regions)
-  }
 
   prove are_own(now, first, settled[thread][region], region, regions)
   prove every earlier in 0..thread { earlier * share + share <= first }
-  unfold is_shared_out(was, at_first, region, regions, was_settled, thread)
   prove have_settled(now, 0, region, regions, settled, thread + 1)
 }
 
@@ -280,7 +256,6 @@ proof fn threads_end<T: Sortable>(
   )
 
   spans = spans_of(regions)
-  prove spans[1].start <= spans[2].start <= spans[3].start <= blocks_in(before, size).size
   in_four(after, size, spans[1].start, spans[2].start, spans[3].start)
   in_four(before, size, spans[1].start, spans[2].start, spans[3].start)
   slices_end(blocks_in(after, size), blocks_in(before, size), regions, settled)
@@ -320,47 +295,6 @@ proof fn slices_end(
   }
 
   claim is_exchanging(after, before, regions, settled, [Size(0); team_size])
-
-  prove every region in 0..team_size {
-    have_settled(after, spans[region].start, region, regions, settled, team_size)
-      and every at in spans[region].end..slice_end(regions, region, after.size) {
-        after[at] == before[at]
-      }
-  } by {
-    slice_ends(
-      after,
-      before,
-      spans[region].start,
-      slice_end(regions, region, after.size),
-      region,
-      regions,
-      settled,
-    )
-  }
-
-  prove every at in 0..after.size { cover(spans, at) or after[at] == before[at] } by {
-    cases at < spans[1].start, at < spans[2].start, at < spans[3].start
-  }
-}
-
-proof fn slice_ends(
-  after: [List<u64>],
-  before: [List<u64>],
-  start: Int,
-  end: Int,
-  region: Int,
-  regions: [Region],
-  settled: [Settled; team_size],
-) {
-  require after.size == before.size, 0 <= start <= end <= after.size
-  require is_shared_out(after[start..end], before[start..end], region, regions, settled, team_size)
-  claim have_settled(after, start, region, regions, settled, team_size)
-  claim every at in start + team_size * share_of(regions, region)..end { after[at] == before[at] }
-
-  unfold is_shared_out(after[start..end], before[start..end], region, regions, settled, team_size)
-  prove every at in start..end {
-    after[at] == after[start..end][at - start] and before[at] == before[start..end][at - start]
-  }
 }
 
 // Whether the blocks have only been swapped within the spans, and each region's are its own up to
@@ -400,15 +334,8 @@ proof fn same_gaps(after: [List<u64>], before: [List<u64>], spans: [Span], end: 
 
   if spans.last() is some(last) {
     earlier = spans[..spans.size - 1]
-    prove every at in 0..last.start { cover(spans, at) == cover(earlier, at) }
     same_gaps(after, before, earlier, last.start)
-    prove after[last.end..end] == before[last.end..end]
     prove after[..end] == after[..last.start] + last.within(after) + before[last.end..end]
-    prove before[..end] == before[..last.start] + last.within(before) + before[last.end..end]
-    prove in_spans(after, spans) == in_spans(after, earlier) + last.within(after)
-    prove in_spans(before, spans) == in_spans(before, earlier) + last.within(before)
-  } else {
-    prove after[..end] == before[..end]
   }
 }
 
@@ -458,27 +385,6 @@ proof fn skipping(
       is_exchanging(all, before, regions, settled, after)
     }
   }
-
-  unfold is_exchanging(all, before, regions, settled, next)
-  span = spans_of(regions)[region]
-  prove every threads in 0..team_size + 1 {
-    count = skipped(next[region], region, regions, settled, threads)
-    span.start + count <= span.end and are_own(all, span.start, count, region, regions)
-  }
-
-  skipping_twice(next[region], region, regions, settled)
-}
-
-proof fn skipping_twice(block: Int, region: Int, regions: [Region], settled: [Settled; team_size]) {
-  spec reached = skipped(block, region, regions, settled, team_size)
-
-  require 0 <= region < team_size,
-    every thread in 0..team_size { settled[thread][region] <= share_of(regions, region) }
-
-  claim skipped(reached, region, regions, settled, team_size) == reached
-
-  unfold skipped(block, region, regions, settled, team_size) 5
-  unfold skipped(reached, region, regions, settled, team_size) 5
 }
 
 // A stray block's owner can't be full of its own blocks yet.
@@ -516,23 +422,11 @@ proof fn sending_home(
     }
   }
 
-  unfold is_exchanging(all, before, regions, settled, next)
-  prove from < spans[home].end <= all.size
   if owner != home {
     same_in_spans(all, before, spans)
     stray_finds_room(all, in_spans(before, spans), regions, home, from, owner, next[owner])
-    prove cover(spans, from) and cover(spans, to)
     prove is_shuffled(all.swapped(from, to), before, spans)
     prove not belongs(all[from], home, regions)
-    prove every region in 0..team_size {
-      every at in spans[region].start..spans[region].end {
-        if belongs(all[at], region, regions) { belongs(all.swapped(from, to)[at], region, regions) }
-      }
-    }
-
-    prove every region in 0..team_size {
-      have_settled(all.swapped(from, to), spans[region].start, region, regions, settled, team_size)
-    }
   }
 }
 
@@ -558,32 +452,8 @@ proof fn stray_finds_room(
 
   if spans[owner].start + count == spans[owner].end {
     prove spans[owner].within(all).count(block => belongs(block, owner, regions)) == count
-    prove belongs(spans[home].within(all)[from - spans[home].start], owner, regions)
     prove spans[home].within(all).count(block => belongs(block, owner, regions)) > 0
     blocks.in_four_spans(all, spans)
-    prove in_spans(all, spans).count(block => belongs(block, owner, regions)) > count by {
-      cases home, owner
-    }
-
-    permutation_filter(in_spans(all, spans), at_first, block => belongs(block, owner, regions))
+    prove in_spans(all, spans).count(block => belongs(block, owner, regions)) > count
   }
-}
-
-proof fn exchanging_ends(
-  all: [List<u64>],
-  before: [List<u64>],
-  regions: [Region],
-  settled: [Settled; team_size],
-  next: [Size; team_size],
-) {
-  spec spans = spans_of(regions)
-
-  require is_exchanging(all, before, regions, settled, next), regions.size == team_size
-  require every at in 0..team_size { next[at] == spans[at].end - spans[at].start }
-
-  claim are_exchanged(all, regions)
-    and is_permutation(in_spans(all, spans), in_spans(before, spans))
-
-  unfold is_exchanging(all, before, regions, settled, next)
-  same_in_spans(all, before, spans)
 }

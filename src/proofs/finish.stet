@@ -38,21 +38,6 @@ proof fn places_rise<T: Sortable>(values: [T], slots: [u16], across: Line, high:
   require is_range(values, across.start, high), across.reaches(high), slots.size == values.size
   require every at in 0..values.size { slots[at] == across.place(values[at].key()) }
   claim follow_the_keys(slots, values) and every slot in slots { slot <= across.height(high) }
-
-  prove every at in 0..values.size {
-    across.reaches(values[at].key()) and across.height(values[at].key()) <= across.height(high)
-  } by {
-    line.rises(across, values[at].key(), high)
-  }
-
-  prove every at in 0..values.size { slots[at] == across.height(values[at].key()) }
-  prove every i in 0..slots.size {
-    every j in 0..slots.size {
-      if values[j].key() <= values[i].key() { slots[j] <= slots[i] }
-    }
-  } by {
-    line.rises(across, values[j].key(), values[i].key())
-  }
 }
 
 spec fn count_in(slots: [u16], slot: Int) -> Int { slots.count(other => other == slot) }
@@ -85,15 +70,9 @@ spec fn are_sums(sums: [u16], counts: [u16], start: Int, width: Int) -> Bool {
   }
 }
 
-proof fn one_slot_more(slots: [u16], slot: Int) {
-  claim count_below(slots, slot + 1) == count_below(slots, slot) + count_in(slots, slot)
-}
-
 proof fn counts_below_rise(slots: [u16]) {
   claim every slot: Size {
     count_below(slots, slot + 1) == count_below(slots, slot) + count_in(slots, slot)
-  } by {
-    one_slot_more(slots, slot)
   }
 
   claim every later: Size {
@@ -107,7 +86,6 @@ proof fn counts_add_up(slots: [u16], counts: [u16]) {
 
   totals_rise(counts)
   counts_below_rise(slots)
-  prove every slot in 0..counts.size + 1 { total(counts, slot) == count_below(slots, slot) }
 }
 
 proof fn counts_so_far(slots: [u16], at: Int) {
@@ -155,9 +133,6 @@ proof fn all_are_placed<T: Sortable>(placed: [T], sources: [Int], values: [T], s
   }
 
   counts_below_rise(slots)
-  prove every slot: Size {
-    every to, source in sources { (to < count_below(slots, slot)) == (slots[source] < slot) }
-  }
 }
 
 spec fn start_of(ends: [u16], slot: Int) -> Int { ends.get(slot - 1) else 0 }

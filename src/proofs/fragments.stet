@@ -17,8 +17,6 @@ spec fn held(space: [u64], cursors: [u32], size: Int) -> [List<u64>] {
 proof fn held_at(space: [u64], cursors: [u32], size: Int, bucket: Int) {
   require 0 <= bucket < cursors.size
   claim identical(held(space, cursors, size)[bucket], fragment_in(space, cursors, size, bucket))
-
-  unfold held(space, cursors, size)
 }
 
 spec fn have_room(space: Int, cursors: [u32], size: Int) -> Bool {
@@ -57,8 +55,6 @@ spec fn is_collected(
 proof fn fills_at_a_multiple(cursor: u32, bucket: Size, size: BlockSize) {
   require bucket * size < cursor <= bucket * size + size
   claim (cursor & u32(size - 1) == 0) == (cursor == bucket * size + size)
-
-  cases size == 1, size == 2, size == 4, size == 8, size == 16, size == 32, size == 64, size == 128
 }
 
 proof fn at_first(
@@ -74,13 +70,6 @@ proof fn at_first(
   }
 
   claim is_collected(space[..0], held(space, cursors, size), block_counts, space[..0], model, size)
-
-  prove every bucket in 0..cursors.size { held(space, cursors, size)[bucket].size == 0 } by {
-    held_at(space, cursors, size, bucket)
-  }
-
-  sum_bounds(held(space, cursors, size), one => one.size, 0, 0)
-  sum_bounds(block_counts, count => Int(count), 0, 0)
 }
 
 // Writes a run of values after a fragment's end.
@@ -113,30 +102,21 @@ proof fn extending(
   claim has_added(after, before, run, model)
   claim if run.size == 0 { identical(after, before) }
 
-  scaling_keeps_order(bucket, cursors.size, size)
   prove every other in 0..cursors.size {
     other == bucket or identical(after[other], before[other])
   } by {
     held_at(space, cursors, size, other)
     held_at(old_space, old_cursors, size, other)
-    scaling_keeps_order(other, bucket, size)
   }
 
-  prove identical(after[bucket], before[bucket] + run) by {
-    held_at(space, cursors, size, bucket)
-    held_at(old_space, old_cursors, size, bucket)
-  }
+  prove identical(after[bucket], before[bucket] + run)
 
-  prove identical(after, before.with_item_at(bucket, before[bucket] + run))
   adding_a_run(before, run, model, bucket)
 }
 
 proof fn adding_a_run(before: [List<u64>], run: [u64], model: Model, bucket: Int) {
   require 0 <= bucket < before.size, every key in run { model.bucket(key) == bucket }
   claim has_added(before.with_item_at(bucket, before[bucket] + run), before, run, model)
-
-  prove identical(keys_for(run, model, bucket), run)
-  prove every other in 0..before.size { other == bucket or keys_for(run, model, other).size == 0 }
 }
 
 proof fn emptying(space: [u64], cursors: [u32], old_cursors: [u32], size: BlockSize, bucket: Int) {
@@ -148,18 +128,6 @@ proof fn emptying(space: [u64], cursors: [u32], old_cursors: [u32], size: BlockS
 
   claim identical(before[bucket], space[bucket * size..bucket * size + size])
   claim identical(held(space, cursors, size), before.with_item_at(bucket, []))
-
-  held_at(space, old_cursors, size, bucket)
-  prove every other in 0..cursors.size {
-    identical(held(space, cursors, size)[other], before.with_item_at(bucket, [])[other])
-  } by {
-    held_at(space, cursors, size, other)
-    held_at(space, old_cursors, size, other)
-  }
-}
-
-proof fn adding_none(before: [List<u64>], model: Model) {
-  claim has_added(before, before, [], model)
 }
 
 proof fn adding_twice(
@@ -190,12 +158,6 @@ proof fn adding(
   claim is_collected(written, after, block_counts, stripe[..to], model, size)
 
   prove identical(stripe[..to], stripe[..from] + stripe[from..to])
-  prove every bucket in 0..after.size {
-    identical(
-      keys_for(stripe[..to], model, bucket),
-      keys_for(stripe[..from], model, bucket) + keys_for(stripe[from..to], model, bucket),
-    )
-  }
 }
 
 proof fn writing_a_block(
@@ -227,12 +189,7 @@ proof fn writing_a_block(
   (full, block) = (blocks_of(written, size), fragments[bucket])
   unfold is_collected(written, fragments, old_counts, seen, model, size)
   layout.blocks_of_join(written, block, size, full.size)
-  layout.block_at(block, size, 0)
   prove identical(blocks_of(written + block, size), full + [block])
-  prove identical(
-    keys_for(seen, model, bucket)[joined(blocks_for(full, model, bucket)).size],
-    block[0],
-  )
   prove layout.home(block, model) == bucket
   prove every other in 0..fragments.size {
     identical(
@@ -269,23 +226,11 @@ proof fn at_last<T: Sortable>(
   claim worker.blocks_written(model) <= blocks_of(stripe, size).size
   claim worker.has_collected(blocks_of(stripe, size)[..worker.blocks_written(model)], seen, model)
 
-  unfold is_collected(
-    stripe[..written],
-    held(keys_of(worker.space), worker.cursors[..buckets], size),
-    worker.block_counts[..buckets],
-    seen,
-    model,
-    size,
-  )
-  prove written == worker.blocks_written(model) * size
   layout.blocks_of_part(stripe, size, 0, worker.blocks_written(model))
   prove every bucket in 0..buckets {
     identical(
       held(keys_of(worker.space), worker.cursors[..buckets], size)[bucket],
       worker.fragment(bucket),
     )
-  } by {
-    held_at(keys_of(worker.space), worker.cursors[..buckets], size, bucket)
-    unfold worker.fragment(bucket)
   }
 }

@@ -119,18 +119,6 @@ proof fn rows_follow<T: Sortable>(
     greaters(firsts, seconds)[held.size - 1],
     plain.value(passes + 1, start + 2 * held.size),
   )
-
-  prove every k in 0..held.size {
-    identical(lessers(firsts, seconds)[k], plain.value(passes + 1, start + 2 * k + 1))
-      and identical(greaters(firsts, seconds)[k], plain.value(passes + 1, start + 2 * k + 2))
-  }
-}
-
-proof fn rows_at_last<T: Sortable>(plain: Passes<T>, evens: [T], odds: [T], start: Int) {
-  require evens.size == odds.size, plain.has_rows(evens, odds, reach, start)
-  claim every at in 0..2 * evens.size {
-    identical(zipped(evens, odds, at), plain.value(reach, start + at))
-  }
 }
 
 // Orders the pairs of neighbors that are before `end`, from the pair that ends there on down.
@@ -190,7 +178,6 @@ proof fn pass_keeps_values<T: Sortable>(
   claim is_padded(after, start + 1, end + 1, plain.least.key(), high)
   claim is_no_less_sorted(after[start + 1..end + 1], before[start..end])
 
-  prove identical(after[0], plain.least)
   prove every at in 1..after.size {
     if at % 2 == 1 {
       identical(after[at], lesser(before[at - 1], before[at]))
@@ -201,12 +188,8 @@ proof fn pass_keeps_values<T: Sortable>(
 
   middle = before[start..end]
   last_pair_end = end + end % 2 - start
-  prove every at in 0..middle.size {
-    identical(after[start + 1 + at], pair_ordered_at(middle, last_pair_end, at))
-  }
 
   ordering_pairs(middle, last_pair_end)
-  prove identical(after[start + 1..end + 1], with_pairs_ordered(middle, last_pair_end))
 }
 
 proof fn passes_keep_values<T: Sortable>(

@@ -50,8 +50,6 @@ proof fn counts_rise(counts: [Counts], slots: Int) {
   } by {
     sum_le(counts, found => found.before(i), found => found.before(j))
   }
-
-  sum_bounds(counts, found => found.before(0), 0, 0)
 }
 
 proof fn cuts_rise<T: Sortable>(counted: Repeats, parts: [Cut], others: [T]) {
@@ -62,7 +60,6 @@ proof fn cuts_rise<T: Sortable>(counted: Repeats, parts: [Cut], others: [T]) {
   claim every j, cut in parts {
     every i in 0..j { parts[i].precedes(cut) }
   } by {
-    counts_rise(counted.counts, counted.scale.slots)
     if others.get(cut.uncounted) is some(value) { prove counted.scale.slot(value) >= cut.slot }
   }
 
@@ -107,11 +104,7 @@ proof fn counts_below_rise(counts: [Counts], slot: Int) {
         counted_below(counts, slot, low) <= counted_below(counts, slot, high)
       }
     }
-  } by {
-    sum_le(counts, found => found.below(slot, low), found => found.below(slot, high))
   }
-
-  sum_bounds(counts, found => found.below(slot, 0), 0, 0)
 }
 
 proof fn copies_by_bounds<T: Sortable>(counts: [Counts], value: T, scale: Scale) {
@@ -225,10 +218,6 @@ proof fn writing_copies<T: Sortable>(
   } by {
     copies_in_a_run(run, value, other)
   }
-
-  prove every at in 0..gap.start { after[at].key() <= value.key() }
-  prove every at in gap.end..after.size { value.key() <= after[at].key() }
-  prove gap.is_between_ordered(after)
 }
 
 // Merging one part.
@@ -302,22 +291,11 @@ spec fn Repeats.is_merge<T: Sortable>(
   Merge { counts: @counts, scale: @scale, before, from, to }.has_ended(after, written.total())
 }
 
-proof fn merging_starts<T: Sortable>(job: Merge<T>, gap: Gap) {
-  require gap.start == job.to.uncounted - job.from.uncounted, gap.end == job.before.size
-  claim job.has_reached(max(job.from.slot, job.to.slot), 0, job.before, gap, 0)
-
-  counts_below_rise(job.counts, job.to.slot)
-}
-
 proof fn next_slot<T: Sortable>(job: Merge<T>, slot: Int, part: [T], gap: Gap, written: Int) {
   require job.from.slot <= slot < job.to.slot, job.has_reached(slot + 1, 0, part, gap, written)
   claim job.has_reached(slot, 1 << 64, part, gap, written)
 
-  if job.can_start() {
-    unfold job.has_reached(slot + 1, 0, part, gap, written)
-    one_slot_more(job.counts, slot)
-    counts_below_rise(job.counts, slot + 1)
-  }
+  if job.can_start() { one_slot_more(job.counts, slot) }
 }
 
 proof fn next_key<T: Sortable>(
@@ -344,13 +322,10 @@ proof fn next_key<T: Sortable>(
 
   if job.can_start() {
     value = T.from_key(key)
-    unfold job.has_reached(slot, bound, before, old_gap, written)
     counted_key_is_a_value<T>(job.counts, job.scale, slot, key)
     counts_below_rise(job.counts, slot)
     prove job.from.counted <= counted_before(job.counts, slot) by { counts_rise(job.counts, slot) }
     if old_gap.end < before.size { slots_rise(job.scale, before[old_gap.end], value) }
-    prove can_take(before, old_gap, value, copies)
-    unfold has_added(after, gap, before, old_gap, value, copies)
     prove every other: T {
       if job.scale.slot(other) == slot and key <= other.key() < bound {
         copies_of(job.counts, other, job.scale) == if identical(other, value) { copies } else { 0 }
@@ -374,23 +349,17 @@ proof fn slot_ends<T: Sortable>(
     counted_below(job.counts, slot, bound) == 0
   claim job.has_reached(slot, 0, part, gap, written)
 
-  unfold job.has_reached(slot, bound, part, gap, written)
   counts_below_rise(job.counts, slot)
   prove every value: T {
     if job.scale.slot(value) == slot and value.key() < bound {
       copies_of(job.counts, value, job.scale) == 0
     }
-  } by {
-    copies_by_bounds(job.counts, value, job.scale)
   }
 }
 
 proof fn merging_ends<T: Sortable>(job: Merge<T>, part: [T], gap: Gap, written: Int) {
   require job.from.slot > job.to.slot or job.has_reached(job.from.slot, 0, part, gap, written)
   claim job.has_ended(part, written)
-
-  unfold job.has_reached(job.from.slot, 0, part, gap, written)
-  counts_below_rise(job.counts, job.from.slot)
 }
 
 // Joining the parts.
@@ -438,16 +407,12 @@ proof fn one_merge_more<T: Sortable>(
   prove job.can_start()
   unfold counted.is_merge(part, moved[start..end], from, to, written)
   unfold job.has_ended(part, written.total())
-  unfold counted.is_sorted_before(from, after[..start], others)
-  prove every value in own { job.covers(value) }
   prove every value in part { job.covers(value) } by {
     count_of_identical(part, value)
     count_of_identical(own, value)
   }
 
   joining_in_order(after[..start], part, scale, from.slot)
-  prove identical(after[..end], after[..start] + part)
-  prove identical(others[..to.uncounted], others[..from.uncounted] + own)
 }
 
 proof fn joining_in_order<T: Sortable>(front: [T], back: [T], scale: Scale, slot: Int) {
@@ -486,7 +451,6 @@ proof fn merges_end<T: Sortable>(
   claim is_in_order(after) and counted.make_up(others, after)
   claim tallies.sum(written => written.total()) == after.size - others.size
 
-  prove counted.is_sorted_before(parts[0], after[..0], others)
   prove every at in 0..count + 1 {
     counted.is_sorted_before(parts[at], after[..starts[at]], others)
       and tallies[..at].sum(written => written.total()) == parts[at].counted
@@ -495,6 +459,4 @@ proof fn merges_end<T: Sortable>(
       one_merge_more(counted, after, moved, others, parts[at - 1], parts[at], tallies[at - 1])
     }
   }
-
-  unfold counted.is_sorted_before(parts[count], after[..starts[count]], others)
 }

@@ -103,8 +103,6 @@ spec fn Regions.are_exchanged(self, all: [List<u64>]) -> Bool {
 proof fn rounding_down(rounded: Int, bound: Int, size: Int) {
   require size > 0, bound >= 0, rounded % size == 0, rounded <= bound < rounded + size
   claim rounded == bound / size * size
-
-  scaling_keeps_order(rounded / size, bound / size, size)
 }
 
 proof fn counted_between<T: Sortable>(
@@ -120,10 +118,7 @@ proof fn counted_between<T: Sortable>(
 
   if first < end {
     counted_between(workers, full, model, first, end - 1)
-    one_home_more(full, model, first, end - 1)
     one_count_more(workers, first, end - 1)
-  } else {
-    sum_bounds(workers, worker => worker.blocks_between(first, end), 0, 0)
   }
 }
 
@@ -139,15 +134,6 @@ proof fn owners_follow_homes(job: Regions, block: [u64], at: Int) {
   require job.are_sound(), 0 <= at < team_size
   claim belongs(block, at, job.regions)
     == (job.firsts[at] <= home(block, job.model) < job.firsts[at + 1])
-
-  unfold belongs(block, at, job.regions)
-  if block.size > 0 {
-    prove every other in 0..team_size {
-      (block[0] >= job.regions[other].first_key) == (home(block, job.model) >= job.firsts[other])
-    }
-  }
-
-  cases at
 }
 
 proof fn homes_add_up(full: [List<u64>], model: Model, first: Int, middle: Int, end: Int) {
@@ -166,7 +152,6 @@ proof fn region_fits(job: Regions, at: Int) {
 
   starts = area_starts(job.bounds, job.size)
   room_between(starts, job.full, job.model, job.firsts[at], job.firsts[at + 1])
-  room_between(starts, job.full, job.model, job.firsts[at + 1], job.firsts[team_size])
 }
 
 proof fn regions_have_room<T: Sortable>(job: Regions, workers: [Fragments<T>]) {
@@ -196,7 +181,6 @@ proof fn regions_have_room<T: Sortable>(job: Regions, workers: [Fragments<T>]) {
     counted_between(workers, job.full, job.model, firsts[at], firsts[at + 1])
   }
 
-  prove job.are_sound()
   sound_regions_have_room(job)
 }
 
@@ -216,8 +200,6 @@ proof fn sound_regions_have_room(job: Regions) {
   } by {
     prove every block in job.full {
       belongs(block, at, job.regions) == (firsts[at] <= home(block, job.model) < firsts[at + 1])
-    } by {
-      owners_follow_homes(job, block, at)
     }
   }
 
@@ -235,18 +217,6 @@ proof fn sound_regions_have_room(job: Regions) {
   }
 
   prove homes_between(job.full, job.model, 0, firsts[team_size]) == job.full.size
-}
-
-proof fn room_in_any_order(regions: [Region], after: [List<u64>], before: [List<u64>]) {
-  require exchange.have_room(regions, before), is_permutation(after, before)
-  claim exchange.have_room(regions, after)
-
-  prove every at in 0..regions.size {
-    after.count(block => belongs(block, at, regions))
-      == before.count(block => belongs(block, at, regions))
-  } by {
-    permutation_filter(after, before, block => belongs(block, at, regions))
-  }
 }
 
 proof fn none_elsewhere(job: Regions, all: [List<u64>], at: Int, bucket: Int) {
@@ -294,7 +264,6 @@ proof fn region_as_blocks<T: Sortable>(job: Regions, values: [T], at: Int) {
   claim job.own_blocks(at, part) == job.regions[at].span.within(all)
 
   region_fits(job, at)
-  layout.blocks_of_part(keys_of(values), job.size, job.first_block(at), job.first_block(at + 1))
   layout.blocks_in_part(values, job.size, job.first_block(at), job.first_block(at + 1))
 }
 
@@ -305,7 +274,6 @@ proof fn region_is_ready<T: Sortable>(job: Regions, values: [T], at: Int) {
   claim 0 <= job.start(at) <= job.start(at + 1) <= values.size
   claim job.is_ready(at, values[job.start(at)..job.start(at + 1)])
 
-  region_fits(job, at)
   region_as_blocks(job, values, at)
   (all, first, starts) = (blocks_in(values, job.size), job.firsts[at], job.own_starts(at))
   own = job.regions[at].span.within(all)
@@ -316,8 +284,6 @@ proof fn region_is_ready<T: Sortable>(job: Regions, values: [T], at: Int) {
     whole = area_starts(job.bounds, job.size)
     prove whole[first + k] + blocks_for(job.full, job.model, first + k).size <= whole[first + k + 1]
   }
-
-  prove starts[starts.size - 1] == job.first_block(at + 1) - job.first_block(at)
 }
 
 proof fn regions_are_ready<T: Sortable>(job: Regions, values: [T], starts: [Int]) {
@@ -328,7 +294,6 @@ proof fn regions_are_ready<T: Sortable>(job: Regions, values: [T], starts: [Int]
       and job.is_ready(at, values[starts[at]..starts[at + 1]])
   } by {
     region_is_ready(job, values, at)
-    prove starts[at] == job.start(at) and starts[at + 1] == job.start(at + 1)
   }
 }
 
@@ -349,10 +314,8 @@ proof fn bucket_ends<T: Sortable>(job: Regions, after: [T], before: [T], at: Int
   region_as_blocks(job, after, at)
   region_as_blocks(job, before, at)
   region_has_its_blocks(job, blocks_in(before, job.size), at, bucket)
-  unfold job.is_arranged(at, after[start..end], before[start..end])
   own = blocks_for(job.own_blocks(at, before[start..end]), job.model, bucket)
   place = job.own_starts(at)[bucket - job.firsts[at]]
-  prove are_at(blocks_in(after[start..end], job.size), place, own)
   in_the_whole(
     blocks_in(after, job.size),
     job.first_block(at),
@@ -375,10 +338,6 @@ proof fn in_the_whole(
     are_at(all[start..end], place, own),
     is_permutation(own, reordered)
   claim are_at(all, start + place, reordered)
-
-  unfold are_at(all[start..end], place, own)
-  prove all[start..end][place..place + own.size]
-    == all[start + place..start + place + reordered.size]
 }
 
 proof fn regions_end<T: Sortable>(job: Regions, after: [T], before: [T], starts: [Int]) {

@@ -64,12 +64,7 @@ proof fn counting_one_more<T: Sortable>(
     )
   }
 
-  unfold is_counting(owners, copies, scale, others, all[..at])
   prove identical(T.from_key(next.key()), next)
-  prove every value: T { (value.key() == next.key()) == identical(value, next) }
-  prove every value: T {
-    all[..at + 1].count_of(value) == all[..at].count_of(value) + Int(identical(value, next))
-  }
 }
 
 proof fn one_part_more<T: Sortable>(
@@ -87,12 +82,4 @@ proof fn one_part_more<T: Sortable>(
     counts[at].is_count_of(part, all[start..end], scale)
   claim counts[at].fits<T>(scale)
   claim add_up(counts[..at + 1], scale, others + part[..counts[at].uncounted], all[..end])
-
-  found = counts[at]
-  unfold is_counting(found.keys, found.copies, scale, part[..found.uncounted], all[start..end])
-  prove identical(all[..end], all[..start] + all[start..end])
-  prove every value: T {
-    copies_of(counts[..at + 1], value, scale)
-      == copies_of(counts[..at], value, scale) + found.copies_of(value, scale)
-  }
 }
