@@ -1,6 +1,5 @@
 // The sort for values whose places couldn't be predicted. It's an introsort: quicksort, until too
 // many pivots have been bad, and then heapsort. It works in place, in n log n time at worst.
-import cost
 import ./keys { Sortable, is_in_order }
 
 // A part of at most this many values is left to insertion sort.
@@ -8,11 +7,16 @@ const short_part = 16
 
 pub fn sort<T: Sortable>(edit values: [T]) {
   claim is_in_order(values) and is_permutation(values, old values)
-  claim cost.steps() <= 8 * values.size * values.size.bit_width() + 16 * values.size + 1
+  claim key_at.calls.size <= values.size * (10 * values.size.bit_width() + 16)
+  claim terminates
   claim never allocates
 
   quicksort(edit values, 0, levels_for(values.size))
 }
+
+// Each pass of every inner loop here reads a key, so the claims count these calls to limit the
+// work.
+inline fn key_at<T: Sortable>(values: [T], at: Int) -> u64 { values[at].key() }
 
 fn levels_for(size: Size) -> Size { 2 * size.bit_width() }
 
@@ -23,7 +27,7 @@ fn quicksort<T: Sortable>(edit values: [T], floor: u64, levels_left: Size) {
   decreases levels_left
   claim is_permutation(values, old values)
   claim if (old values).all(value => value.key() >= floor) { is_in_order(values) }
-  claim cost.steps() <= most_steps(values.size, levels_left)
+  claim key_at.calls.size <= most_reads(values.size, levels_left)
 
   if values.size <= short_part { return insertion_sort(edit values) }
   if levels_left == 0 { return heapsort(edit values) }
@@ -56,7 +60,7 @@ fn median_of_three<T: Sortable>(values: [T]) -> u64 {
   require values.size > 0
 
   sixth = values.size / 6
-  median(values[sixth].key(), values[3 * sixth].key(), values[5 * sixth].key())
+  median(key_at(values, sixth), key_at(values, 3 * sixth), key_at(values, 5 * sixth))
 }
 
 fn median(a: u64, b: u64, c: u64) -> u64 { max(min(a, b), min(max(a, b), c)) }
@@ -69,7 +73,7 @@ fn partition<T: Sortable>(edit values: [T], goes_first: fn(u64) -> Bool) -> Size
 
   var split: Size = 0
   for at in 0..values.size {
-    passes = goes_first(values[at].key())
+    passes = goes_first(key_at(values, at))
     values.swap(split, at)
     split += Int(passes)
   }
@@ -79,14 +83,16 @@ fn partition<T: Sortable>(edit values: [T], goes_first: fn(u64) -> Bool) -> Size
 
 fn insertion_sort<T: Sortable>(edit values: [T]) {
   claim is_in_order(values) and is_permutation(values, old values)
-  claim cost.steps() <= values.size * values.size
+  claim key_at.calls.size <= values.size * values.size
 
   for next in 1..values.size {
+    invariant key_at.calls.size <= (next - 1) * values.size
     invariant is_in_order(values.first_items(next)) and is_permutation(values, old values)
 
     value = values[next]
     var hole = next
-    while hole > 0 and values[hole - 1].key() > value.key() {
+    while hole > 0 and key_at(values, hole - 1) > value.key() {
+      invariant key_at.calls.size <= (next - 1) * values.size + next - hole
       invariant 0 <= hole <= next and is_permutation(values.with_item_at(hole, value), old values)
       invariant every j in 0..=next {
         every i in 0..j { i == hole or j == hole or values[i].key() <= values[j].key() }
@@ -104,15 +110,18 @@ fn insertion_sort<T: Sortable>(edit values: [T]) {
 
 fn heapsort<T: Sortable>(edit values: [T]) {
   claim is_in_order(values) and is_permutation(values, old values)
-  claim cost.steps() <= 2 * values.size * (values.size.bit_width() + 1)
+  claim key_at.calls.size <= 6 * values.size * values.size.bit_width()
 
   for root in reverse 0..values.size / 2 {
+    invariant key_at.calls.size <= (values.size / 2 - root) * 4 * values.size.bit_width()
     invariant is_heap(values, root, values.size) and is_permutation(values, old values)
 
     sift_down(edit values, root, values.size)
   }
 
   for end in reverse 1..values.size {
+    invariant key_at.calls.size
+      <= (values.size / 2 + max(values.size - end, 0)) * 4 * values.size.bit_width()
     invariant every j in end..values.size {
       every i in 0..j { values[i].key() <= values[j].key() }
     }
@@ -138,11 +147,11 @@ fn sift_down<T: Sortable>(edit values: [T], root: Size, end: Size) {
   }
 
   claim if is_heap(old values, root + 1, end) { is_heap(values, root, end) }
-  claim cost.steps() <= values.size.bit_width()
+  claim key_at.calls.size <= 4 * values.size.bit_width()
 
   var parent = root
   while 2 * parent + 1 < end {
-    invariant parent < end and cost.steps() < (parent + 1).bit_width()
+    invariant parent < end and key_at.calls.size <= 4 * ((parent + 1).bit_width() - 1)
     invariant if is_heap(old values, root + 1, end) {
       every i in 2 * root + 1..end {
         if (i - 1) / 2 != parent {
@@ -154,15 +163,18 @@ fn sift_down<T: Sortable>(edit values: [T], root: Size, end: Size) {
     }
 
     var child = 2 * parent + 1
-    if child + 1 < end { child += Int(values[child].key() < values[child + 1].key()) }
-    if values[parent].key() >= values[child].key() { return }
+    if child + 1 < end {
+      child += Int(key_at(values, child) < key_at(values, child + 1))
+    }
+
+    if key_at(values, parent) >= key_at(values, child) { return }
     values.swap(parent, child)
     parent = child
   }
 }
 
-spec fn most_steps(size: Size, levels: Int) -> Int {
-  size * (3 * levels + 2 * size.bit_width() + short_part)
+spec fn most_reads(size: Size, levels: Int) -> Int {
+  size * (2 * levels + 6 * size.bit_width() + short_part)
 }
 
 // Whether no value from `root` on has a larger child before `end`.

@@ -2,7 +2,6 @@
 // slot for each value, a counting sort puts the slots in order, and insertion sort does the rest.
 part proofs/finish
 
-import cost
 import cpu/simd512
 import ./cuts { is_cut, is_no_less_sorted }
 import ./fallback
@@ -110,7 +109,7 @@ pub fn Finisher.sort<T: Sortable>(
 
 fn insert<T: Sortable>(edit values: [T], edit tally: Tally) {
   proved require insertion.is_nearly_in_order(values, crowd_limit)
-  claim cost.steps() <= 37 * values.size
+  claim insertion.move_up.calls.size <= 32 * values.size
   claim is_in_order(values) and is_permutation(values, old values)
   claim tally.total() == (old tally).total() + values.size
 

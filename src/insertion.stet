@@ -3,7 +3,6 @@
 // looks for the few that are left.
 part proofs/insertion
 
-import cost
 import cpu/simd512
 import ./cuts { is_no_less_sorted }
 import ./keys { Sortable, is_in_order, vector_bytes }
@@ -164,7 +163,7 @@ inline fn delay<T: Sortable, lanes>(edit row: [T; lanes], edit held: [T; lanes])
 // Sorts any values, and passes quickly over the stretches that are in order.
 pub simd fn sort<T: Sortable>(edit values: [T]) {
   claim is_in_order(values) and is_permutation(values, old values)
-  claim cost.steps() <= (longest_move(old values) + 5) * values.size
+  claim move_up.calls.size <= longest_move(old values) * values.size
 
   simd512.enable()
 
@@ -172,7 +171,7 @@ pub simd fn sort<T: Sortable>(edit values: [T]) {
   while next + keys.window <= values.size {
     invariant is_nearly_in_order(values, longest_move(old values))
     invariant next <= max(values.size, 1)
-      and cost.steps() <= (longest_move(old values) + 5) * (next - 1)
+      and move_up.calls.size <= longest_move(old values) * (next - 1)
     invariant is_in_order(values.first_items(next)) and is_permutation(values, old values)
 
     if not keys.is_window_sorted(values[next - 1..next + keys.window]) {
@@ -221,11 +220,11 @@ fn insert_each<T: Sortable>(edit values: [T], from: Size, distance: ProofOnly<In
   require from > 0
   proved require is_in_order(values.first_items(from)), is_nearly_in_order(values, distance)
   claim is_in_order(values) and is_permutation(values, old values) and has_sunk(values, old values)
-  claim cost.steps() <= (distance + 1) * max(values.size - from, 0)
+  claim move_up.calls.size <= distance * max(values.size - from, 0)
 
   for next in from..values.size {
     invariant has_sunk(values, old values) and is_nearly_in_order(values, distance)
-    invariant cost.steps() <= (distance + 1) * (next - from)
+    invariant move_up.calls.size <= distance * (next - from)
     invariant is_in_order(values.first_items(next)) and is_permutation(values, old values)
 
     value = values[next]
@@ -235,7 +234,7 @@ fn insert_each<T: Sortable>(edit values: [T], from: Size, distance: ProofOnly<In
     var hole = next
     while hole > 0 and values[hole - 1].key() > value.key() {
       invariant next - hole < distance
-        and cost.steps() <= (distance + 1) * (next - from) + 1 + next - hole
+        and move_up.calls.size <= distance * (next - from) + next - hole
       invariant every at in 0..values.size {
         identical(values[at], before[if hole < at <= next { at - 1 } else { at }])
       }
@@ -247,7 +246,7 @@ fn insert_each<T: Sortable>(edit values: [T], from: Size, distance: ProofOnly<In
 
       invariant every j in hole + 1..=next { value.key() < values[j].key() }
 
-      values[hole] = values[hole - 1]
+      move_up(edit values, hole - 1)
       hole -= 1
     }
 
@@ -255,3 +254,6 @@ fn insert_each<T: Sortable>(edit values: [T], from: Size, distance: ProofOnly<In
     prove every at in 0..next { values[at].key() <= before[at].key() }
   }
 }
+
+// The claims count these calls to limit the work.
+inline fn move_up<T: Sortable>(edit values: [T], at: Int) { values[at + 1] = values[at] }

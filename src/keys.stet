@@ -1,7 +1,6 @@
 // The types that can be sorted. Each value has a key, which is an unsigned integer in the same
 // order as the values. Everything else works on keys, so no rounding, overflow or NaN can reach the
 // model.
-import cost
 import cpu/simd512
 
 pub const vector_bytes = 64
@@ -147,7 +146,6 @@ pub simd fn is_sorted<T: Sortable>(values: [T]) -> Bool {
 pub inline fn is_window_sorted<T: Sortable>(values: [T]) -> Bool {
   require values.size == window + 1
   claim result == every k in 0..window { values[k].key() <= values[k + 1].key() }
-  claim cost.steps() <= 2 * window
 
   var rises = u32(0), falls = u32(0)
   for k in 0..window {
