@@ -33,6 +33,10 @@ pub trait Sortable: Plain {
       if lesser.key() <= @key() { lesser.nearest_float() <= result or result.is_nan() }
     }
 
+    claim if result.is_nan() {
+      every other: Self { other.key() <= @key() }
+    }
+
     @key().nearest_float()
   }
 }
