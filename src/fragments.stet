@@ -3,11 +3,11 @@
 part proofs/fragments
 
 import cpu/simd512
-import ./cuts { is_same_outside }
-import ./layout { blocks_for, blocks_of, joined, keys_for }
 import ./blocks { BlockSize }
+import ./cuts { is_same_outside }
 import ./grid { batch_size }
 import ./keys { Sortable, keys_of }
+import ./layout { blocks_for, blocks_of, joined, keys_for }
 import ./model { BucketLimit, Model, a_plain_entry_is_the_bucket }
 
 // How far ahead values are fetched. The processor's own guess is too short for a loop this busy.

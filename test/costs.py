@@ -4,7 +4,7 @@ import ast
 import json
 import subprocess
 
-# The interpreter counts each lane of a vector, so the costliest trap takes 75.
+# Each lane of a vector counts as work, so the costliest trap takes about 75.
 WORK_PER_N_LOG_N = 100
 
 # Each type's size in bytes, and how a shape's floats become that type.
@@ -25,14 +25,15 @@ def measure(function, *arguments):
     """Yields each case's choices and result, and what its sort added to the work and the heap."""
     line = f"{function}({', '.join(arguments)}, each(false, true))"
     command = ["stet", "eval", "predsort.stet", "--json", "--cost", "--for", "10m", line]
-    [report] = json.loads(subprocess.run(command, stdout=subprocess.PIPE, check=True).stdout)["lines"]
+    [report] = json.loads(subprocess.check_output(command))["lines"]
     cases = {tuple(case["choices"]): case for case in report["cases"]}
     assert cases and report["is_complete"], report
     for (*choices, sorts), case in cases.items():
         assert case["ending"] == "finished", case
         if sorts == "true":
             base = cases[(*choices, "false")]
-            yield choices, case["results"], case["work"] - base["work"], case["peak_bytes"] - base["peak_bytes"]
+            work, held = case["work"] - base["work"], case["peak_bytes"] - base["peak_bytes"]
+            yield choices, case["results"], work, held
 
 
 def check_work():
@@ -68,5 +69,6 @@ for name, (value_bytes, convert) in TYPES.items():
 
 for name in ["F64", "F32"]:
     value_bytes, convert = TYPES[name]
-    shapes, sizes = "each(Shape.uniform, :rounded)", f"each({LARGEST_FOR_ONE_ROUND}, {LARGEST_FOR_ONE_ROUND + 1})"
+    shapes = "each(Shape.uniform, :rounded)"
+    sizes = f"each({LARGEST_FOR_ONE_ROUND}, {LARGEST_FOR_ONE_ROUND + 1})"
     check_scratch(name, value_bytes, "measure_shape_scratch", shapes, sizes, convert)

@@ -1,3 +1,4 @@
+// Follows the blocks through each thread's shares, and then through the swaps that are left.
 part of exchange
 
 spec fn is_whole<T: Sortable>(values: [T], size: BlockSize) -> Bool {

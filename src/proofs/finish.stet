@@ -1,3 +1,5 @@
+// Shows that the counting sort keeps the values and cuts them at each slot, and that every crowd is
+// found.
 part of finish
 
 // Whether every key is from `low` to `high`, and both of those are some value's key.

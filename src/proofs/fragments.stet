@@ -1,3 +1,4 @@
+// Shows that each bucket's keys so far are in its blocks and then its fragment, in the order read.
 part of fragments
 
 spec fn fragment_in(space: [u64], cursors: [u32], size: Int, bucket: Int) -> [u64] {

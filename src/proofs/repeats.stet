@@ -1,3 +1,4 @@
+// Shows that each value is either counted in its slot or left with the others.
 part of repeats
 
 // Whether each slot that's in use belongs to the key of a value that the scale sends there.
