@@ -70,22 +70,41 @@ To time it yourself, run `stet build bench/columns.stet -o tmp/columns && tmp/co
 compares it with the other sorts.
 
 ## What's proved
-The proofs are for the six types above, and for calls that return.
+The proofs are of the code that runs, vectors and threads included, for the six types above and arrays of
+any size. They're about calls that return, and take Stet's word that a parallel loop has a plain one's result.
+- `sort` leaves the array in order, with -0.0 before 0.0 and NaN last.
+- No value is lost, duplicated or changed. All NaNs count as one value.
+- The report's `size` is the array's, and its four counts add up to that.
 - Whatever the sample, the model never sends a larger value to an earlier bucket, or any value to a
-  bucket that doesn't exist. That covers its table and its vector code. It rests on the buckets' ends
-  being in order, which is checked each time that a model is fitted, and would panic if they weren't.
-- The fallback ends, leaves its values in order, and neither loses nor changes one.
-- The scratch that's planned for an array is at most a quarter of the array's bytes, and at most 2 MiB.
-  That a sort keeps to its plan is only tested, by counting allocations and measuring peak memory.
+  bucket that doesn't exist. Once the sample is cut into segments, working out the buckets and their table
+  can't panic.
+- A distribution leaves each value in the bucket that the model chose for it.
+- When repeats are counted, a larger value never gets an earlier slot.
+- The fallback ends, allocates nothing, and looks up at most n (10 b + 16) keys for n values, where n has b
+  bits. Each pass of its inner loops looks one up, so that's its n log n worst case.
+- After prediction, insertion sort makes at most 32 moves for each value.
+- The scratch that's planned for an array is at most a quarter of the array's bytes, and at most 2 MiB. A
+  model has no more buckets than were planned, and its table has at most 32 entries for each of those, plus 2.
+
+The main claims are in predsort.stet and proved.stet. The lemmas are in src/proofs/, src/cuts.stet and
+src/layout.stet, and `stet doc FILE --code` prints a file without its proofs.
+
+A program that imports this package proves some of this again in its first `stet prove` or release. On four cores
+that took about a minute and a half for two types, and four minutes for seven. If it makes a type of its own
+`Sortable`, it has to meet the claims in src/keys.stet, such as that `from_key` gives back the whole value.
 
 ## What's only tested
-- That the whole sort is in order and keeps every value, since the passes that look values up in the
-  model's table, move them, count repeats and finish the buckets aren't proved. It's compared with Stet's
-  own sort on generated lists and 15 shapes of data, on real threads too, and checked for order and by a
-  checksum on up to a hundred million values.
-- Where NaN and -0.0 go, that repeated values get their own places, that overfull buckets go to the
-  fallback, the report's numbers, and that those don't depend on the cores.
+- **That a sort returns.** Indexes and sums that aren't proved are checked at run time, and would panic. The
+  sort is run on generated lists, 15 shapes of data and 7 traps that are built to defeat it, and on real threads
+  with up to a hundred million values.
+- **That the whole sort takes n log n time.** test/costs.py counts its work on each trap, at up to four million
+  values. The traps include the fallback's worst order, an overfull bucket that arrives in that order, and an input
+  that misleads the sample in every round.
+- **That a sort keeps to its planned scratch,** since the plan is a formula that's kept by hand. test/costs.py
+  compares the peak heap with the report, to the byte, for every type and shape, alone and as a team, for the traps
+  as integers, and for floats under the plans for over ten million. On real threads, test/large.stet allows
+  each sort to raise the process's peak memory by 2 MiB.
+- That repeated values get their own places, which buckets are overfull and so go to the fallback, which count
+  each value goes under, the report's other numbers, and that none of those depend on the cores.
 
-Indexes that aren't proved are checked at run time. The n log n worst case is neither proved nor
-timed on a worst input. It follows from the limits on rounds, on how far insertion sort moves a value,
-and on quicksort's depth before heapsort takes over.
+test/costs.py needs Python 3.
