@@ -104,6 +104,20 @@ test "a caller's own type needs only its keys" {
   expect sort(edit values).prediction is not none and values == expected
 }
 
+data Altitude { meters: i32 }
+
+Altitude is Sortable {
+  bytes = 4
+  fn key(self) -> u64 { Int(@meters).key() }
+  fn from_key(key: u64) -> Altitude { Altitude { meters: i32(Int.from_key(key)) } }
+}
+
+test "a caller's own type needn't have a value whose key is 0" {
+  var values = List.filled_by(large, at => Altitude { meters: i32(9000 - at) })
+  expected = values.reversed()
+  expect sort(edit values).prediction is not none and values == expected
+}
+
 // A trap for a short array is built as if it had the smallest plan.
 fn trap_input(trap: Trap, size: Size, value_bytes: keys.ValueBytes = 8) -> List<u64> {
   planned = max(size, least * 8 / value_bytes)
