@@ -42,6 +42,31 @@ test "it sorts any floats, under any plan" (
   _ = checked_sort(values, plan)
 }
 
+// Few keys are any value's, so it notices a key that the sort made up.
+data Sparse { number: u32 }
+
+const sparse_tag = 0x5a5a
+
+Sparse is Sortable {
+  bytes = 4
+  fn key(self) -> u64 { (u64(@number) << 16) + sparse_tag }
+
+  fn from_key(key: u64) -> Sparse {
+    if u16.wrap(key) != sparse_tag { panic("no value has this key") }
+    Sparse { number: u32(key >> 16) }
+  }
+}
+
+test "it only asks for the values of real keys" (seed: u32) {
+  var rng = random.new(seed)
+  (spread, stray_share) = (1 << rng.below(16), [0.0, 0.1, 1.0][rng.below(3)])
+  values = List.filled_by(rng.between(1, 1000), _ => {
+    Sparse { number: u32(rng.below(if rng.chance(stray_share) { 1 << 32 } else { spread })) }
+  })
+
+  _ = checked_sort(values, each(tiny, small))
+}
+
 test "it sorts every shape over several rounds" {
   _ = checked_sort(shapes.generate(each(Shape.all), 5000, 1), tiny)
 }
