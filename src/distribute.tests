@@ -4,7 +4,7 @@ import ./fit
 import ./team { team_size }
 
 fn new_team<T: Sortable>(model: Model, size: BlockSize) -> List<Fragments<T>> {
-  fragments = Fragments<T>.new(model.bucket_count(), model.bucket_count() * size)
+  fragments = Fragments<T>.new(model.bucket_count(), model.bucket_count() * size, T.from_key(0))
   expect fragments.block_size(model) == size
   List.filled(each(1, team_size), fragments)
 }

@@ -25,9 +25,10 @@ pub type Fragments<T: Sortable> {
   pub readonly block_counts: List<Size>,
 }
 
-pub fn Fragments.new(bucket_limit: BucketLimit, space: Size) -> Fragments<T> {
+// Any value will do for `filler`, which is what the space holds at first.
+pub fn Fragments.new(bucket_limit: BucketLimit, space: Size, filler: T) -> Fragments<T> {
   Fragments {
-    space: List.filled(space, T.from_key(0)),
+    space: List.filled(space, filler),
     cursors: List.filled(bucket_limit, 0),
     block_counts: List.filled(bucket_limit, 0),
   }

@@ -11,6 +11,7 @@ pub const window = 32
 pub type ValueBytes = Int where it == 4 or it == 8
 
 // `from_key` must give back the whole value, since the last pass writes values from their keys.
+// It's only given the keys of values that are being sorted.
 pub trait Sortable: Plain {
   const bytes: ValueBytes
   key(self) -> u64 uses nothing

@@ -46,7 +46,7 @@ fn overfull_with_bad_pivots(size: Size, plan: Plan) -> List<u64> {
   for at in sampled_positions(size, plan.bucket_limit) { input[at] = (at * at) << 14 }
 
   var moved = copy input
-  var fragments = List.filled(plan.workers, Fragments<u64>.new(plan.bucket_limit, plan.space()))
+  var fragments = List.filled(plan.workers, Fragments<u64>.new(plan.bucket_limit, plan.space(), 0))
   _ = split(edit moved, draw_sample(input, plan.bucket_limit), edit fragments, plan.bucket_limit)
   moved.retain(value => value >= large)
   for at, rank in fallback.worst_order(moved.size) {
@@ -82,7 +82,7 @@ fn squeeze(edit values: [u64], edit was_sampled: [Bool], plan: Plan, rounds: Siz
     }
   }
 
-  var fragments = List.filled(workers, Fragments<u64>.new(plan.bucket_limit, plan.space()))
+  var fragments = List.filled(workers, Fragments<u64>.new(plan.bucket_limit, plan.space(), 0))
   bounds = split(edit values, draw_sample(values, limit), edit fragments, limit).bounds
   for at in 1..bounds.size {
     edit bucket = values[bounds[at - 1]..bounds[at]]
