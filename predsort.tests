@@ -69,6 +69,11 @@ test "no model is fitted to a short array, or to one that's in order" {
   expect checked_sort([2.5, 2.5, 2.5]) == Report { size: 3, tally: Tally { repeated: 3 } }
 }
 
+test "a stray value that comes twice isn't reported as heavily repeated" {
+  outcome = checked_sort(shapes.generate(:few_values, large, 1) + [2.25, 2.25])
+  expect outcome.tally.repeated == large
+}
+
 // This counts what was freed too, which is why it's tried on sorts that take one round.
 test "a sort allocates no more than it reports, and a short one allocates nothing" {
   var values = shapes.generate(each(Shape.uniform, :few_values), each(1000, large, 5 * large), 1)
