@@ -11,7 +11,12 @@ fn checked_sort<T: Sortable>(input: [T], plan: Plan) -> Report {
   report = sort(edit values, Plan { ..plan, workers: each(1, team_size) })
   expect values.map(value => value.key()) == input.map(value => value.key()).sorted()
   expect report.size == input.size and report.tally.total() == input.size
+  expect report.tally.repeated <= count_with_many_copies(values)
   report
+}
+
+fn count_with_many_copies<T: Sortable>(sorted: [T]) -> Int {
+  sorted.chunks_by(value => value.key()).map(run => run.size).filter(copies => copies > 32).sum()
 }
 
 // Returns distinct values in which all that the first round samples are small, and the rest are
@@ -116,6 +121,13 @@ test "heavily repeated values aren't sorted again" {
     == Tally { repeated: 10_000 }
   values = shapes.generate(:missing_readings, 10_000, 1)
   expect checked_sort(values, small).tally.repeated == values.count(value => value == -9999.0)
+}
+
+test "a value only counts as repeated if it has over 32 copies" (seed: u32) {
+  var rng = random.new(seed), values = shapes.generate(:few_values, 1000, seed)
+  for _ in 0..=rng.below(3) { values.grow_by(rng.between(1, 40), 12.0 * rng.float()) }
+  if rng.chance(0.5) { rng.shuffle(edit values) }
+  _ = checked_sort(values, each(tiny, small))
 }
 
 test "values that a sample of repeats missed are predicted by themselves" {
