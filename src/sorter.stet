@@ -85,9 +85,9 @@ fn sort_uncounted<T: Sortable>(edit values: [T], plan: Plan) -> Tally {
   claim is_sorted_form(values, old values, result)
 
   var counts = Tally {}
-  if keys.is_sorted(values) {
+  if values.size > crowd_limit and keys.is_sorted(values) {
     count_sorted(edit counts, values)
-  } else {
+  } else if values.size > 0 {
     (_, counts) = sort_by_splitting(edit values, draw_sample(values, plan.bucket_limit), plan)
   }
 
