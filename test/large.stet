@@ -11,20 +11,26 @@ fn main() {
   var small = shapes.generate(:uniform, 81_920, 1)
   _ = predsort.sort(edit small)
 
+  var growth = 0
   for shape in Shape.all {
     var values = shapes.generate(shape, 10_000_000, 1)
-    sort_and_check(shape.name, edit values, value => value.ordered_bits())
+    growth += sort_and_check(shape.name, edit values, value => value.ordered_bits())
   }
 
   // This is too many for one round's buckets to fit in the cache.
   var rng = random.new(1), values = List.filled_by(100_000_000, _ => u32.wrap(rng.next()))
-  sort_and_check("two rounds", edit values, value => value)
+  growth += sort_and_check("two rounds", edit values, value => value)
+
+  // Each sort should use the memory that the last one freed, so they share one allowance.
+  Console.print("peak memory grew by {growth} in all")
+  if growth > memory_allowance { panic("the sorts took too much memory") }
 
   // This comes last, so that no scratch could reuse its memory.
   if not small.is_sorted() { panic("the values are out of order") }
 }
 
-fn sort_and_check<T: predsort.Sortable>(name: Str, edit values: [T], rank: fn(T) -> u64) {
+// Returns how much the sort raised the process's peak memory.
+fn sort_and_check<T: predsort.Sortable>(name: Str, edit values: [T], rank: fn(T) -> u64) -> Int {
   (checksum_before, memory_before) = (checksum(values, rank), peak_memory())
   report = predsort.sort(edit values)
   growth = peak_memory() - memory_before
@@ -33,7 +39,7 @@ fn sort_and_check<T: predsort.Sortable>(name: Str, edit values: [T], rank: fn(T)
   if not values.is_sorted_by(rank) { panic("the values are out of order") }
   if checksum(values, rank) != checksum_before { panic("the values have changed") }
   if report.tally.total() != values.size { panic("the report's counts don't add up") }
-  if growth > memory_allowance { panic("the sort took too much memory") }
+  growth
 }
 
 // The same for any order of the values. Each is scrambled first, so that errors don't cancel out.
