@@ -220,6 +220,7 @@ fn swap_among<T: Sortable>(
   claim starts_settled(c, size, result[2], 2, regions)
     and starts_settled(d, size, result[3], 3, regions)
   claim is_permutation(all_blocks(a, b, c, d, size), all_blocks(old a, old b, old c, old d, size))
+  claim never allocates
 
   var settled = [Size(0); team_size]
   settle(0, edit a, edit b, edit c, edit d, edit settled, size, regions)

@@ -102,6 +102,7 @@ pub simd fn Fragments.collect(edit self, edit values: [T], model: Model, size: B
   require model.bucket_count() <= @cursors.size, model.bucket_count() * size <= @space.size
   claim @size == size and @blocks_written(model) <= blocks_of(keys_of(values), size).size
   claim @has_collected(blocks_of(keys_of(values), size)[..@blocks_written(model)], stripe, model)
+  claim never allocates
 
   simd512.enable()
 

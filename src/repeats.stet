@@ -177,6 +177,7 @@ pub fn take_out<T: Sortable>(edit values: [T], scale: Scale, workers: Workers) -
 
 simd fn count<T: Sortable>(edit values: [T], scale: Scale) -> Counts {
   claim result.is_count_of(values, old values, scale)
+  claim never allocates
 
   simd512.enable()
 
@@ -288,6 +289,7 @@ fn Repeats.find_cuts<T: Sortable>(self, values: [T]) -> List<Cut> {
 // Fills a part from its end, so as not to overwrite the uncounted values at its start.
 fn Repeats.merge<T: Sortable>(self, edit part: [T], from: Cut, to: Cut) -> Tally {
   claim @is_merge(part, old part, from, to, result)
+  claim never allocates
 
   spec job = Merge { counts: @counts, scale: @scale, before: part, from, to }
   var gap = Gap { start: to.uncounted - from.uncounted, end: part.size }, written = Tally {}
