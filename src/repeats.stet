@@ -151,7 +151,14 @@ pub fn take_out<T: Sortable>(edit values: [T], scale: Scale, workers: Workers) -
 
   starts = List.filled_by(workers + 1, worker => values.size * worker / workers)
   prove starts[0] == 0 and starts[workers] == values.size and cuts.never_fall(starts)
-  counts = parallel.map_parts(edit values, starts, (_, edit part) => count(edit part, scale))
+  var counts = List.filled_by(workers, _ => Counts.new(scale))
+  if workers == 1 {
+    counts[0].count(edit values, scale)
+  } else {
+    team.each_part(edit counts, edit values, starts, (_, edit found, edit part) => {
+      found.count(edit part, scale)
+    })
+  }
 
   spec counted = values
   prove every at, found in counts {
@@ -175,13 +182,19 @@ pub fn take_out<T: Sortable>(edit values: [T], scale: Scale, workers: Workers) -
   Repeats { scale, counts, uncounted }
 }
 
-simd fn count<T: Sortable>(edit values: [T], scale: Scale) -> Counts {
-  claim result.is_count_of(values, old values, scale)
+fn Counts.new(scale: Scale) -> Counts {
+  Counts { keys: List.filled(scale.slots, 0), copies: List.filled(scale.slots, 0) }
+}
+
+simd fn Counts.count<T: Sortable>(edit self, edit values: [T], scale: Scale) {
+  proved require @keys.size == @copies.size == scale.slots, every copies in @copies { copies == 0 }
+  claim @is_count_of(values, old values, scale)
   claim never allocates
 
   simd512.enable()
 
-  var owners = List.filled(scale.slots, u64(0)), copies = List.filled(scale.slots, u32(0))
+  edit owners = @keys[..scale.slots]
+  edit copies = @copies[..scale.slots]
   var keys = [u64(0); batch_size], slots = [u16(0); batch_size], uncounted: Size = 0
   for start in 0..values.size by batch_size {
     spec done = min(start, values.size)
@@ -211,7 +224,7 @@ simd fn count<T: Sortable>(edit values: [T], scale: Scale) -> Counts {
     }
   }
 
-  Counts { keys: owners, copies, uncounted }
+  @uncounted = uncounted
 }
 
 // Writes the counted values among the others, and tallies them.

@@ -98,10 +98,8 @@ fn sort_by_splitting<T: Sortable>(edit values: [T], sample: [u64], plan: Plan) -
   require values.size > 0
   claim is_sorted_form(values, old values, result.1)
 
-  var fragments = parallel.filled_by(
-    plan.workers,
-    _ => Fragments<T>.new(plan.bucket_limit, plan.space(), values[0]),
-  )
+  var fragments =
+    List.filled_by(plan.workers, _ => Fragments<T>.new(plan.bucket_limit, plan.space(), values[0]))
   round = split(edit values, sample, edit fragments, plan.bucket_limit)
 
   var workers = List<Worker<T>>()

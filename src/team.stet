@@ -1,4 +1,5 @@
-// Shares buckets out among workers, who may each run on a thread of their own.
+// Shares buckets out among workers, who may each run on a thread of their own. Make their
+// scratch on the caller's thread, since each thread keeps the memory that it has once allocated.
 import parallel
 import ./cuts
 
