@@ -11,19 +11,18 @@ fn main() {
   var small = shapes.generate(:uniform, 81_920, 1)
   _ = predsort.sort(edit small)
 
+  // These have one plan, so each should use the memory that the last one freed.
   var growth = 0
   for shape in Shape.all {
     var values = shapes.generate(shape, 10_000_000, 1)
     growth += sort_and_check(shape.name, edit values, value => value.ordered_bits())
   }
 
+  check_memory(growth)
+
   // This is too many for one round's buckets to fit in the cache.
   var rng = random.new(1), values = List.filled_by(100_000_000, _ => u32.wrap(rng.next()))
-  growth += sort_and_check("two rounds", edit values, value => value)
-
-  // Each sort should use the memory that the last one freed, so they share one allowance.
-  Console.print("peak memory grew by {growth} in all")
-  if growth > memory_allowance { panic("the sorts took too much memory") }
+  check_memory(sort_and_check("two rounds", edit values, value => value))
 
   // This comes last, so that no scratch could reuse its memory.
   if not small.is_sorted() { panic("the values are out of order") }
@@ -40,6 +39,10 @@ fn sort_and_check<T: predsort.Sortable>(name: Str, edit values: [T], rank: fn(T)
   if checksum(values, rank) != checksum_before { panic("the values have changed") }
   if report.tally.total() != values.size { panic("the report's counts don't add up") }
   growth
+}
+
+fn check_memory(growth: Int) {
+  if growth > memory_allowance { panic("sorting took too much memory") }
 }
 
 // The same for any order of the values. Each is scrambled first, so that errors don't cancel out.
