@@ -93,6 +93,31 @@ test "a bucket far fuller than predicted goes to the fallback" {
     and error.is_near(0.9528, 1e-9)
 }
 
+test "a later round sends an overfull bucket to the fallback too" {
+  var values = misleading(10_000, small)
+  var worker = Worker {
+    fragments: [Fragments<u64>.new(small.bucket_limit, small.space(), 0)],
+    finisher: Finisher.new(small.capacity),
+  }
+
+  worker.sort_bucket(edit values, false, small, each(1..max_rounds))
+  expect values.is_sorted() and worker.tally == Tally { predicted: 472, fallback: 9528 }
+}
+
+test "the report judges the model by where it sends each value, even if they were counted" {
+  (input, plan) =
+    (shapes.generate(each(Shape.all), 5000, 1), Plan { ..small, later_bucket_limit: 8 })
+  model = Model.fit(draw_sample(input, plan.bucket_limit), plan.bucket_limit)
+  var surplus = model.shares.map(share => -share)
+  for value in input {
+    surplus[model.bucket_of(value.key())] += 1.0 / F64(input.size)
+  }
+
+  judged = checked_sort(input, plan).prediction else panic("the sorter always fits a model")
+  expect (judged.segments, judged.buckets) == (model.segment_count, model.bucket_count())
+  expect (judged.error - surplus.filter(share => share > 0.0).sum()).abs() < 1e-9
+}
+
 // A round of a hundred values, whose first bucket was predicted to get `share` of them.
 fn two_buckets(actual: Size, share: F64) -> Split {
   Split {
@@ -132,7 +157,7 @@ test "a value only counts as repeated if it has over 32 copies" (seed: u32) {
 
 test "values that a sample of repeats missed are predicted by themselves" {
   values = misleading(10_000, small).map(value => if value < 10_000 { value % 3 } else { value })
-  report = checked_sort(values, small)
+  report = checked_sort(values, Plan { ..small, later_bucket_limit: each(8, 59) })
   expect report.tally == Tally { predicted: 9528, repeated: 472 }
   expect report.prediction is some(Prediction { overfull_buckets: 1, .. })
 }
