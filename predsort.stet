@@ -29,6 +29,9 @@ pub fn sort<T: Sortable>(edit values: [T]) -> Report {
   // The report counts each of them once.
   claim result.size == values.size and result.tally.total() == values.size
 
+  // The scratch that it reports is far smaller than the array.
+  claim result.scratch_bytes <= min(values.size * T.bytes / 4, 2 * 1024 * 1024)
+
   size = values.size
   if keys.is_sorted(values) {
     var counts = Tally {}

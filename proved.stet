@@ -1,6 +1,7 @@
 // This file is only here for its proofs. A generic function is proved for the types that it's
 // given, so this gives it each of them, and says what comes back without mentioning keys.
 import ./predsort
+import ./src/fallback
 import ./src/keys { Sortable }
 
 pub proof fn keys_keep_the_order_of_floats(a: F64, b: F64, c: F32, d: F32) {
@@ -46,4 +47,23 @@ pub fn sort_unsigned_integers(edit wide: [u64], edit narrow: [u32]) {
   claim wide == (old wide).sorted() and narrow == (old narrow).sorted()
 
   _ = (predsort.sort(edit wide), predsort.sort(edit narrow))
+}
+
+// This isn't claimed of every type, since a caller's own `key` may have checks of its own.
+pub fn the_fallback_never_panics(
+  edit a: [F64],
+  edit b: [F32],
+  edit c: [Int],
+  edit d: [i32],
+  edit e: [u64],
+  edit f: [u32],
+) {
+  claim never panics except ["deep recursion"]
+
+  fallback.sort(edit a)
+  fallback.sort(edit b)
+  fallback.sort(edit c)
+  fallback.sort(edit d)
+  fallback.sort(edit e)
+  fallback.sort(edit f)
 }

@@ -2,7 +2,7 @@
 // here only steer that choice. The pieces cover every key once and in order, however they round.
 import random
 import ./fallback
-import ./keys { Sortable }
+import ./keys { Sortable, is_in_order }
 
 // The keys from `first` to `last`, of which `samples` are in the sample.
 pub data Piece { first: u64, last: u64, samples: Size } where first <= last
@@ -12,6 +12,7 @@ pub data Piece { first: u64, last: u64, samples: Size } where first <= last
 // repeat.
 pub fn draw_sample<T: Sortable>(values: [T], edit sample: [u64]) {
   require 0 < sample.size <= values.size
+  claim is_in_order(sample)
 
   var rng = random.new(values.size)
   stretch = values.size / sample.size
@@ -23,6 +24,9 @@ pub fn draw_sample<T: Sortable>(values: [T], edit sample: [u64]) {
 // evenly.
 pub fn cut(sample: [u64], limit: Int) -> List<Piece> {
   require sample.size > 0, limit >= 3
+  proved require is_in_order(sample), limit <= Size.max_items()
+  claim never panics
+  claim terminates
   claim result.size <= limit
     and cover_all_keys(result)
     and result.sum(piece => piece.samples) <= sample.size
@@ -30,6 +34,8 @@ pub fn cut(sample: [u64], limit: Int) -> List<Piece> {
   // A smaller tolerance would follow the sample's noise, which grows with its square root.
   var tolerance = max(sample.size.isqrt() / 5, 8)
   loop {
+    decreases max(sample.size + 1 - tolerance, 0)
+
     if cut_within(sample, tolerance, limit) is some(pieces) { return pieces }
     tolerance *= 2
   }
@@ -40,6 +46,9 @@ pub fn cut(sample: [u64], limit: Int) -> List<Piece> {
 // outlier from stretching a line. Returns none if that takes more than `limit` pieces.
 fn cut_within(sample: [u64], tolerance: Size, limit: Int) -> List<Piece>? {
   require sample.size > 0, tolerance > 0
+  proved require is_in_order(sample), 3 <= limit <= Size.max_items()
+  claim never panics
+  claim if tolerance > sample.size { result is not none }
   claim if result is some(pieces) {
     pieces.size <= limit
       and cover_all_keys(pieces)
@@ -51,6 +60,14 @@ fn cut_within(sample: [u64], tolerance: Size, limit: Int) -> List<Piece>? {
   while pieces.size < limit {
     invariant are_end_to_end(pieces) and pieces.sum(piece => piece.samples) == used <= sample.size
     invariant first == if pieces.is_empty() { 0 } else { pieces[pieces.size - 1].last + 1 }
+    invariant used == sample.size or first <= sample[used]
+    invariant if tolerance > sample.size {
+      if used == sample.size {
+        pieces.size <= 2
+      } else {
+        used == 0 and (pieces.size == 0 or (pieces.size == 1 and first == sample[0]))
+      }
+    }
 
     piece = if used == sample.size {
       Piece { first, last: u64.max_value(), samples: 0 }
@@ -74,13 +91,19 @@ fn cut_within(sample: [u64], tolerance: Size, limit: Int) -> List<Piece>? {
 // range.
 fn longest_piece(first: u64, rest: [u64], tolerance: Size) -> Piece {
   require rest.size > 0, first <= rest[0]
+  proved require is_in_order(rest), tolerance > 0
   claim result.first == first and result.samples <= rest.size
+  claim result.samples == rest.size or result.last < rest[result.samples]
+  claim if tolerance > rest.size { result.samples == rest.size }
+  claim never panics
 
   var used = copies(rest, first)
   if used >= tolerance { return Piece { first, last: first, samples: used } }
 
   var piece = piece_before(first, rest, used), least_slope = 0.0, greatest_slope = F64.infinity()
   while used < rest.size {
+    decreases rest.size - used
+
     repeats = copies(rest[used..], rest[used])
     if repeats >= tolerance { break }
     least_slope = least_slope.max_ignoring_nan(F64(used - tolerance) / piece.width())
@@ -88,7 +111,10 @@ fn longest_piece(first: u64, rest: [u64], tolerance: Size) -> Piece {
 
     used += repeats
     longer = piece_before(first, rest, used)
-    if not least_slope <= F64(used) / longer.width() <= greatest_slope { break }
+
+    // Fewer samples than the tolerance can't stray that far, however the floats round.
+    is_in_range = least_slope <= F64(used) / longer.width() <= greatest_slope
+    if used >= tolerance and not is_in_range { break }
     piece = longer
   }
 

@@ -3,6 +3,7 @@
 // bend. The chain is worked out once, into each bucket's last key and a table of the grid's cells.
 import ./fit { Piece }
 import ./grid { Grid, Ruler, marks_on }
+import ./keys { is_in_order }
 import ./line { Shift }
 
 pub const max_buckets = 2048
@@ -36,8 +37,11 @@ pub type Model {
 // Fits a model with at most `bucket_limit` buckets to a sorted sample.
 pub fn Model.fit(sample: [u64], bucket_limit: BucketLimit) -> Model {
   require sample.size > 0
+  proved require is_in_order(sample)
   claim result.bucket_count() <= bucket_limit
   claim result.guide.size <= cells_per_bucket * bucket_limit + 2
+  claim never panics
+  claim terminates
 
   Model.along(fit.cut(sample, min(max_segments, bucket_limit * 3 / 4)), sample.size, bucket_limit)
 }

@@ -37,6 +37,7 @@ data Split {
 pub fn sort<T: Sortable>(edit values: [T], plan: Plan) -> Report {
   require values.size > 0
   claim is_sorted_form(values, old values, result.tally) and result.size == values.size
+  claim result.scratch_bytes == plan.scratch_bytes(T.bytes)
 
   sample = draw_sample(values, plan.bucket_limit)
 
@@ -67,6 +68,7 @@ fn sort_by_counting<T: Sortable>(
   scale: Scale,
   plan: Plan,
 ) -> (Split, Tally) {
+  proved require is_in_order(sample)
   claim is_sorted_form(values, old values, result.1)
 
   counted = repeats.take_out(edit values, scale, plan.workers)
@@ -96,6 +98,7 @@ fn sort_uncounted<T: Sortable>(edit values: [T], plan: Plan) -> Tally {
 
 fn sort_by_splitting<T: Sortable>(edit values: [T], sample: [u64], plan: Plan) -> (Split, Tally) {
   require values.size > 0
+  proved require is_in_order(sample)
   claim is_sorted_form(values, old values, result.1)
 
   var fragments =
@@ -154,6 +157,7 @@ fn split<T: Sortable>(
   edit fragments: [Fragments<T>],
   bucket_limit: BucketLimit,
 ) -> Split {
+  proved require is_in_order(sample)
   claim is_permutation(values, old values) and is_divided(values, result.bounds)
   claim result.bounds.size == result.shares.size + 1
 
