@@ -60,7 +60,6 @@ fn cut_within(sample: [u64], tolerance: Size, limit: Int) -> List<Piece>? {
   while pieces.size < limit {
     invariant are_end_to_end(pieces) and pieces.sum(piece => piece.samples) == used <= sample.size
     invariant first == if pieces.is_empty() { 0 } else { pieces[pieces.size - 1].last + 1 }
-    invariant used == sample.size or first <= sample[used]
     invariant if tolerance > sample.size {
       if used == sample.size {
         pieces.size <= 2
