@@ -67,3 +67,18 @@ pub fn the_fallback_never_panics(
   fallback.sort(edit e)
   fallback.sort(edit f)
 }
+
+// A program that sorts a type of its own has to prove the sort again, for that type.
+pub data Altitude { meters: i32 }
+
+pub Altitude is Sortable {
+  bytes = 4
+  fn key(self) -> u64 { Int(@meters).key() }
+  fn from_key(key: u64) -> Altitude { Altitude { meters: i32(Int.from_key(key)) } }
+}
+
+pub fn sort_altitudes(edit values: [Altitude]) {
+  claim is_permutation(values, old values) and values.is_sorted_by(value => value.meters)
+
+  _ = predsort.sort(edit values)
+}
