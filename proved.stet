@@ -82,3 +82,37 @@ pub fn sort_altitudes(edit values: [Altitude]) {
 
   _ = predsort.sort(edit values)
 }
+
+// Its key is made of two fields, and runs against one of them.
+pub data Run { laps: u32, milliseconds: u32 }
+
+pub Run is Sortable {
+  bytes = 8
+  fn key(self) -> u64 { (u64(u32.max_value() - @laps) << 32) + @milliseconds }
+
+  fn from_key(key: u64) -> Run {
+    Run { laps: u32.max_value() - u32(key >> 32), milliseconds: u32.wrap(key) }
+  }
+}
+
+pub fn sort_runs(edit values: [Run]) {
+  claim is_permutation(values, old values)
+  claim every at in 1..values.size { values[at - 1].laps >= values[at].laps }
+
+  _ = predsort.sort(edit values)
+}
+
+// Its `from_key` would panic on a key that's too small or too large.
+pub data Length { letters: Size }
+
+pub Length is Sortable {
+  bytes = 8
+  fn key(self) -> u64 { u64(@letters) + 1 }
+  fn from_key(key: u64) -> Length { Length { letters: Int(key - 1) } }
+}
+
+pub fn sort_lengths(edit values: [Length]) {
+  claim is_permutation(values, old values) and values.is_sorted_by(value => value.letters)
+
+  _ = predsort.sort(edit values)
+}
