@@ -141,10 +141,14 @@ pub simd fn is_sorted<T: Sortable>(values: [T]) -> Bool {
 
   var start: Size = 0
   while start + window < values.size {
+    invariant start <= values.size
+      and every at in 0..start { values[at].key() <= values[at + 1].key() }
+
     if not is_window_sorted(values[start..start + window + 1]) { return false }
     start += window
   }
 
+  proof neighbors_are_enough(values)
   values[start..].is_sorted_by(value => value.key())
 }
 
@@ -169,6 +173,14 @@ pub spec fn is_in_order<T: Sortable>(values: [T]) -> Bool {
   every j in 0..values.size {
     every i in 0..j { values[i].key() <= values[j].key() }
   }
+}
+
+proof fn neighbors_are_enough<T: Sortable>(values: [T]) {
+  claim if (every at in 0..values.size - 1 { values[at].key() <= values[at + 1].key() }) {
+    is_in_order(values)
+  }
+
+  if values.size > 0 { neighbors_are_enough(values[..values.size - 1]) }
 }
 
 pub spec fn keys_of<T: Sortable>(values: [T]) -> [u64] { values.map(value => value.key()) }

@@ -151,24 +151,9 @@ pub fn take_out<T: Sortable>(edit values: [T], scale: Scale, workers: Workers) -
 
   starts = List.filled_by(workers + 1, worker => values.size * worker / workers)
   prove starts[0] == 0 and starts[workers] == values.size and cuts.never_fall(starts)
-  var counts = List.filled_by(workers, _ => Counts.new(scale))
-  if workers == 1 {
-    counts[0].count(edit values, scale)
-  } else {
-    team.each_part(edit counts, edit values, starts, (_, edit found, edit part) => {
-      found.count(edit part, scale)
-    })
-  }
+  counts = count_parts(edit values, starts, scale)
 
   spec counted = values
-  prove every at, found in counts {
-    found.is_count_of(
-      counted[starts[at]..starts[at + 1]],
-      (old values)[starts[at]..starts[at + 1]],
-      scale,
-    )
-  }
-
   var uncounted: Size = 0
   for worker, found in counts {
     invariant uncounted <= starts[worker] and is_same_outside(values, counted, 0, uncounted)
@@ -180,6 +165,27 @@ pub fn take_out<T: Sortable>(edit values: [T], scale: Scale, workers: Workers) -
   }
 
   Repeats { scale, counts, uncounted }
+}
+
+// Each worker counts the values from its start to the next.
+fn count_parts<T: Sortable>(edit values: [T], starts: [Int], scale: Scale) -> List<Counts> {
+  proved require starts.size == 2 or starts.size == team_size + 1
+  proved require starts[0] == 0, starts[starts.size - 1] == values.size, cuts.never_fall(starts)
+  claim result.size == starts.size - 1 and every at, found in result {
+    (start, end) = (starts[at], starts[at + 1])
+    found.is_count_of(values[start..end], (old values)[start..end], scale)
+  }
+
+  var counts = List.filled_by(starts.size - 1, _ => Counts.new(scale))
+  if counts.size == 1 {
+    counts[0].count(edit values, scale)
+  } else {
+    team.each_part(edit counts, edit values, starts, (_, edit found, edit part) => {
+      found.count(edit part, scale)
+    })
+  }
+
+  counts
 }
 
 fn Counts.new(scale: Scale) -> Counts {

@@ -4,7 +4,7 @@ part of repeats
 // Whether each slot that's in use belongs to the key of a value that the scale sends there.
 spec fn are_owners<T: Sortable>(owners: [u64], copies: [u32], scale: Scale) -> Bool {
   owners.size == copies.size == scale.slots and every slot, key in owners {
-    copies[slot] == 0 or (T.from_key(key).key() == key and scale.slot(T.from_key(key)) == slot)
+    copies[slot] == 0 or any value: T { value.key() == key and scale.slot(value) == slot }
   }
 }
 
