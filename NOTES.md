@@ -5,6 +5,13 @@
   measurements often use it for a missing reading.
 - SPEC.md gives no number for "far fuller than predicted" or "far smaller than the input". The rules
   below have the ones that were chosen.
+- By the rule below, a round that plans at most 8 buckets can't have an overfull one, even if a bucket that
+  was predicted to be empty gets 99% of the values. That's every later round in an array of under 186,624
+  values. Such a bucket is predicted again until its tries run out, so the time is still n log n. Should it
+  go straight to the fallback instead?
+- SPEC.md doesn't mention a caller's own types. One that isn't 4 or 8 bytes long is sorted, but rule 5 and
+  the reported scratch don't hold for it. Should other sizes get plans of their own, or should only the six
+  number types be allowed?
 
 ## Rules that must always hold
 1. My array comes back exactly sorted, whatever is in it: infinities, extreme outliers, or values
@@ -24,7 +31,7 @@
   equal. After three tries it goes to the fallback, so `tally.fallback` can be large when
   `overfull_buckets` is 0.
 - A bucket that's still too large for the cache after three rounds goes to the fallback.
-- A value is heavily repeated if the sample has 8 to 25 copies of it, depending on the sample's size,
+- A value is heavily repeated if the sample has 8 to 11 copies of it, depending on the sample's size,
   or more if the model would otherwise have too many segments. One that the sample misses still counts
   as repeated if over 32 copies have a bucket or a slot to themselves.
 - If 85% of the sample falls on few enough steps for the scratch to have a count for each, those values

@@ -30,6 +30,10 @@ last. demo/main.stet is a longer example: `stet build demo/main.stet -o tmp/demo
 | `prediction.error` | The share of values surplus to their buckets' predicted sizes, from 0 to 1. Smooth data usually gives under 0.15 |
 | `scratch_bytes` | The most scratch that the sort could have held at once |
 
+To sort a type of your own, make it `Sortable`, as proved.stet does. It has to meet the claims in
+src/keys.stet, such as that `from_key` gives back the whole value. Its `bytes` can only be 4 or 8, and is
+taken on trust. A type of another size still sorts, but the limits on scratch and `scratch_bytes` don't hold for it.
+
 ## How it works
 1. Each value has an integer key in the same order, so no rounding or infinity reaches the model.
 2. A rising chain of straight segments is fitted to a sample, and worked out into a table. A value that's
@@ -63,8 +67,9 @@ Each is the best of five runs, and the machine's speed drifts by about a fifth.
 | A hundred columns of 20,000 to 500,000, in all | 51 | 61 | 99 |
 
 On ten million normal values, `List.sort` takes 193, and the vector quicksort in Stet's sorted/numbers
-takes 60. Under 128 KiB there's no prediction, and a value takes up to 25 ns. The slowest large input that
-was tried has clusters within clusters, five deep: 5 ns a value on four cores, and 19 on one.
+takes 60. Under 128 KiB there's no prediction, and a value takes up to 25 ns. A large input with clusters
+within clusters, five deep, takes 5 ns a value on four cores, and 19 on one. One that's built to mislead the sample
+goes to the fallback on a single core. If it's otherwise random, it takes about ten times as long as uniform values.
 
 To time it yourself, run `stet build bench/columns.stet -o tmp/columns && tmp/columns`. bench/main.stet
 compares it with the other sorts.
@@ -76,22 +81,22 @@ any size. They're about calls that return, and take Stet's word that a parallel 
 - No value is lost, duplicated or changed. All NaNs count as one value.
 - The report's `size` is the array's, and its four counts add up to that.
 - Whatever the sample, the model never sends a larger value to an earlier bucket, or any value to a
-  bucket that doesn't exist. Once the sample is cut into segments, working out the buckets and their table
-  can't panic.
+  bucket that doesn't exist. Fitting it to the sample always ends, and can't panic.
 - A distribution leaves each value in the bucket that the model chose for it.
 - When repeats are counted, a larger value never gets an earlier slot.
-- The fallback ends, allocates nothing, and looks up at most n (10 b + 16) keys for n values, where n has b
-  bits. Each pass of its inner loops looks one up, so that's its n log n worst case.
-- After prediction, insertion sort makes at most 32 moves for each value.
-- The scratch that's planned for an array is at most a quarter of the array's bytes, and at most 2 MiB. A
+- The fallback ends, allocates nothing, and can't panic unless the stack runs out. It calls its helper for
+  looking up a key at most n (10 b + 16) times for n values, where n has b bits.
+- After prediction, insertion sort calls its helper for moving a value at most 32 n times. Neither of these
+  limits sees work that goes around its helper.
+- The scratch that `sort` reports is at most a quarter of the array's bytes, and at most 2 MiB. A
   model has no more buckets than were planned, and its table has at most 32 entries for each of those, plus 2.
 
 The main claims are in predsort.stet and proved.stet. The lemmas are in src/proofs/, src/cuts.stet and
 src/layout.stet, and `stet doc FILE --code` prints a file without its proofs.
 
 A program that imports this package proves some of this again in its first `stet prove` or release. On four cores
-that took about a minute and a half for two types, and four minutes for seven. If it makes a type of its own
-`Sortable`, it has to meet the claims in src/keys.stet, such as that `from_key` gives back the whole value.
+that took about a minute and a half for two types, and four minutes for seven. The proofs are searched for again
+for each type of its own. proved.stet shows that they're found for three such types, which doesn't promise every other.
 
 ## What's only tested
 - **That a sort returns.** Indexes and sums that aren't proved are checked at run time, and would panic. The
@@ -103,7 +108,8 @@ that took about a minute and a half for two types, and four minutes for seven. I
 - **That a sort keeps to its planned scratch,** since the plan is a formula that's kept by hand. test/costs.py
   compares the peak heap with the report, to the byte, for every type and shape, alone and as a team, for the traps
   as integers, and for floats under the plans for over ten million. On real threads, test/large.stet allows
-  each sort to raise the process's peak memory by 2 MiB.
+  15 sorts of ten million values to raise the process's peak memory by 2 MiB in all. Stet keeps some freed memory,
+  so sorts of many different sizes can raise it a little more.
 - That repeated values get their own places, which buckets are overfull and so go to the fallback, which count
   each value goes under, the report's other numbers, and that none of those depend on the cores.
 

@@ -13,7 +13,7 @@ pub type Report = report.Report
 pub type Prediction = report.Prediction
 pub type Tally = tally.Tally
 
-// The types that `sort` takes, for a caller that is generic itself.
+// The types that `sort` takes, for a caller that is generic itself or has a type of its own.
 pub trait Sortable = keys.Sortable
 
 // Sorts F64, F32, Int, i32, u64 or u32 values in place, in rising order. -0.0 comes before 0.0, and

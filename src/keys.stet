@@ -13,7 +13,9 @@ pub type ValueBytes = Int where it == 4 or it == 8
 // `from_key` must give back the whole value, since the last pass writes values from their keys.
 // It's only given the keys of values that are being sorted.
 pub trait Sortable: Plain {
+  // A value's size in memory. The scratch is planned and reported by it, and nothing checks it.
   const bytes: ValueBytes
+
   key(self) -> u64 uses nothing
 
   from_key(key: u64) -> Self uses nothing
