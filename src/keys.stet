@@ -150,7 +150,6 @@ pub simd fn is_sorted<T: Sortable>(values: [T]) -> Bool {
     start += window
   }
 
-  proof neighbors_are_enough(values)
   values[start..].is_sorted_by(value => value.key())
 }
 
@@ -175,14 +174,6 @@ pub spec fn is_in_order<T: Sortable>(values: [T]) -> Bool {
   every j in 0..values.size {
     every i in 0..j { values[i].key() <= values[j].key() }
   }
-}
-
-proof fn neighbors_are_enough<T: Sortable>(values: [T]) {
-  claim if (every at in 0..values.size - 1 { values[at].key() <= values[at + 1].key() }) {
-    is_in_order(values)
-  }
-
-  if values.size > 0 { neighbors_are_enough(values[..values.size - 1]) }
 }
 
 pub spec fn keys_of<T: Sortable>(values: [T]) -> [u64] { values.map(value => value.key()) }
