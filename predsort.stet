@@ -6,6 +6,7 @@ import ./src/fallback
 import ./src/keys
 import ./src/plan { Plan }
 import ./src/report
+import ./src/rows
 import ./src/sorter
 import ./src/tally
 
@@ -40,7 +41,8 @@ pub fn sort<T: Sortable>(edit values: [T]) -> Report {
   } else if Plan.for_array(size, T.bytes) is some(plan) {
     sorter.sort(edit values, plan)
   } else {
-    fallback.sort(edit values)
+    var companions = rows.no_companions
+    fallback.sort(edit values, edit companions)
     Report { size, tally: Tally { fallback: size } }
   }
 }

@@ -3,6 +3,7 @@
 import ./predsort
 import ./src/fallback
 import ./src/keys { Sortable }
+import ./src/rows
 
 pub proof fn keys_keep_the_order_of_floats(a: F64, b: F64, c: F32, d: F32) {
   claim if a < b { a.key() < b.key() }
@@ -60,12 +61,17 @@ pub fn the_fallback_never_panics(
 ) {
   claim never panics except ["deep recursion"]
 
-  fallback.sort(edit a)
-  fallback.sort(edit b)
-  fallback.sort(edit c)
-  fallback.sort(edit d)
-  fallback.sort(edit e)
-  fallback.sort(edit f)
+  fall_back(edit a)
+  fall_back(edit b)
+  fall_back(edit c)
+  fall_back(edit d)
+  fall_back(edit e)
+  fall_back(edit f)
+}
+
+fn fall_back<T: Sortable>(edit values: [T]) {
+  var companions = rows.no_companions
+  fallback.sort(edit values, edit companions)
 }
 
 // A program that sorts a type of its own has to prove the sort again, for that type.

@@ -1,3 +1,5 @@
+import ./rows
+
 // Returns an order of `0..size` in which every pivot is among the least values left, for as long as
 // quicksort keeps trying. As in McIlroy's "A Killer Adversary for Quicksort", a value only gets its
 // rank once it has been chosen.
@@ -9,7 +11,8 @@ pub fn worst_order(size: Size) -> List<u64> {
     loop {
       pivot = choose_pivot(values[start..])
       if pivot < size {
-        start += partition(edit values[start..], key => key < pivot)
+        var companions = rows.no_companions
+        start += partition(edit values[start..], edit companions, key => key < pivot)
         break
       }
 

@@ -1,17 +1,19 @@
 // The sort for values whose places couldn't be predicted. It's an introsort: quicksort, until too
 // many pivots have been bad, and then heapsort. It works in place, in n log n time at worst.
 import ./keys { Sortable, is_in_order }
+import ./rows { are_paired, carried, is_carried }
 
 // A part of at most this many values is left to insertion sort.
 const short_part = 16
 
-pub fn sort<T: Sortable>(edit values: [T]) {
+pub fn sort<T: Sortable, C: Sortable>(edit values: [T], edit companions: [C]) {
+  require are_paired(values, companions)
   claim is_in_order(values) and is_permutation(values, old values)
   claim key_at.calls.size <= values.size * (10 * values.size.bit_width() + 16)
   claim terminates
   claim never allocates
 
-  quicksort(edit values, 0, levels_for(values.size))
+  quicksort(edit values, edit companions, 0, levels_for(values.size))
 }
 
 // Each pass of every inner loop here reads a key, so the claims count these calls to limit the
@@ -23,24 +25,30 @@ fn levels_for(size: Size) -> Size { 2 * size.bit_width() }
 // No key in `values` is less than `floor`. Each level uses up one of `levels_left`, and takes
 // linear time in all, which is what bounds both the time and the stack.
 // allow(deep-input): it starts with two levels for each bit of the size.
-fn quicksort<T: Sortable>(edit values: [T], floor: u64, levels_left: Size) {
+fn quicksort<T: Sortable, C: Sortable>(
+  edit values: [T],
+  edit companions: [C],
+  floor: u64,
+  levels_left: Size,
+) {
+  require are_paired(values, companions)
   decreases levels_left
   claim is_permutation(values, old values)
   claim if (old values).all(value => value.key() >= floor) { is_in_order(values) }
   claim key_at.calls.size <= most_reads(values.size, levels_left)
 
-  if values.size <= short_part { return insertion_sort(edit values) }
-  if levels_left == 0 { return heapsort(edit values) }
+  if values.size <= short_part { return insertion_sort(edit values, edit companions) }
+  if levels_left == 0 { return heapsort(edit values, edit companions) }
 
   pivot = choose_pivot(values)
   if pivot == floor {
     // The pivot is the least key, so its copies are finished once they're at the front.
-    split = partition(edit values, key => key <= pivot)
-    quicksort(edit values[split..], floor, levels_left - 1)
+    split = partition(edit values, edit companions, key => key <= pivot)
+    quicksort(edit values[split..], edit companions[carried<C>(split)..], floor, levels_left - 1)
   } else {
-    split = partition(edit values, key => key < pivot)
-    quicksort(edit values[..split], floor, levels_left - 1)
-    quicksort(edit values[split..], pivot, levels_left - 1)
+    split = partition(edit values, edit companions, key => key < pivot)
+    quicksort(edit values[..split], edit companions[..carried<C>(split)], floor, levels_left - 1)
+    quicksort(edit values[split..], edit companions[carried<C>(split)..], pivot, levels_left - 1)
   }
 }
 
@@ -67,21 +75,27 @@ fn median(a: u64, b: u64, c: u64) -> u64 { max(min(a, b), min(max(a, b), c)) }
 
 // Moves the values that pass the test to the front, and returns how many there are. It swaps every
 // value, since a branch on the test would be mispredicted half of the time.
-fn partition<T: Sortable>(edit values: [T], goes_first: fn(u64) -> Bool) -> Size {
+fn partition<T: Sortable, C: Sortable>(
+  edit values: [T],
+  edit companions: [C],
+  goes_first: fn(u64) -> Bool,
+) -> Size {
+  require are_paired(values, companions)
   claim result <= values.size and is_permutation(values, old values)
   claim every i in 0..values.size { goes_first(values[i].key()) == (i < result) }
 
   var split: Size = 0
   for at in 0..values.size {
     passes = goes_first(key_at(values, at))
-    values.swap(split, at)
+    rows.swap(edit values, edit companions, split, at)
     split += Int(passes)
   }
 
   split
 }
 
-fn insertion_sort<T: Sortable>(edit values: [T]) {
+fn insertion_sort<T: Sortable, C: Sortable>(edit values: [T], edit companions: [C]) {
+  require are_paired(values, companions)
   claim is_in_order(values) and is_permutation(values, old values)
   claim key_at.calls.size <= values.size * values.size
 
@@ -101,6 +115,7 @@ fn insertion_sort<T: Sortable>(edit values: [T]) {
       invariant every j in hole + 1..=next { value.key() < values[j].key() }
 
       values[hole] = values[hole - 1]
+      if is_carried<C>() { companions.swap(hole - 1, hole) }
       hole -= 1
     }
 
@@ -108,7 +123,8 @@ fn insertion_sort<T: Sortable>(edit values: [T]) {
   }
 }
 
-fn heapsort<T: Sortable>(edit values: [T]) {
+fn heapsort<T: Sortable, C: Sortable>(edit values: [T], edit companions: [C]) {
+  require are_paired(values, companions)
   claim is_in_order(values) and is_permutation(values, old values)
   claim key_at.calls.size <= 6 * values.size * values.size.bit_width()
 
@@ -116,7 +132,7 @@ fn heapsort<T: Sortable>(edit values: [T]) {
     invariant key_at.calls.size <= (values.size / 2 - root) * 4 * values.size.bit_width()
     invariant is_heap(values, root, values.size) and is_permutation(values, old values)
 
-    sift_down(edit values, root, values.size)
+    sift_down(edit values, edit companions, root, values.size)
   }
 
   for end in reverse 1..values.size {
@@ -130,14 +146,19 @@ fn heapsort<T: Sortable>(edit values: [T]) {
       root_is_greatest(values, end + 1, i)
     }
 
-    values.swap(0, end)
-    sift_down(edit values, 0, end)
+    rows.swap(edit values, edit companions, 0, end)
+    sift_down(edit values, edit companions, 0, end)
   }
 }
 
 // Moves the value at `root` down the heap in `values[..end]`, until no child is larger.
-fn sift_down<T: Sortable>(edit values: [T], root: Size, end: Size) {
-  require root < end <= values.size
+fn sift_down<T: Sortable, C: Sortable>(
+  edit values: [T],
+  edit companions: [C],
+  root: Size,
+  end: Size,
+) {
+  require are_paired(values, companions), root < end <= values.size
   claim is_permutation(values, old values)
   claim every i in end..values.size { identical(values[i], old values[i]) }
   claim every j in end..values.size {
@@ -168,7 +189,7 @@ fn sift_down<T: Sortable>(edit values: [T], root: Size, end: Size) {
     }
 
     if key_at(values, parent) >= key_at(values, child) { return }
-    values.swap(parent, child)
+    rows.swap(edit values, edit companions, parent, child)
     parent = child
   }
 }

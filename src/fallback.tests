@@ -1,9 +1,20 @@
 import random
+import ./rows { are_rows_of, no_companions, row_numbers }
+
+// Sorts the values alone, and checks that row numbers would have followed them.
+fn checked_sort<T: Sortable>(edit values: [T]) {
+  input = copy values
+  var carried = copy values
+  var blanks = no_companions, numbers = row_numbers(values.size)
+  sort(edit values, edit blanks)
+  sort(edit carried, edit numbers)
+  expect are_rows_of(input, values, numbers) and are_rows_of(input, carried, numbers)
+}
 
 fn sorts_like_std(values: [Int], levels: Size) -> Bool {
-  var sorted = copy values
-  quicksort(edit sorted, 0, levels)
-  sorted == values.sorted()
+  var sorted = copy values, numbers = row_numbers(values.size)
+  quicksort(edit sorted, edit numbers, 0, levels)
+  sorted == values.sorted() and are_rows_of(values, sorted, numbers)
 }
 
 test "it sorts any list, at whichever level heapsort takes over" (values: List<Int>) {
@@ -21,13 +32,13 @@ test "it sorts rising, falling and sawtooth lists" {
   (step, period) = (each(1, -1), each(2, 7, 100, 1000))
   var values = List.filled_by(1000, i => step * (i % period))
   expected = values.sorted()
-  sort(edit values)
+  checked_sort(edit values)
   expect values == expected
 }
 
 test "it sorts infinities and NaN" {
   var values = [F64.nan(), 1.0, F64.infinity(), -F64.infinity()].repeat(10)
-  sort(edit values)
+  checked_sort(edit values)
   expect values[..30] == [-F64.infinity(), 1.0, F64.infinity()].flat_map(x => List.filled(10, x))
   expect values[30..].all(x => x.is_nan())
 }
@@ -37,10 +48,11 @@ test "the worst order leaves nearly every value to heapsort, which sorts them" {
   var values = worst_order(size), rest = copy values
   for _ in 0..levels_for(size) {
     pivot = choose_pivot(rest)
-    rest = rest.split_off(partition(edit rest, key => key < pivot))
+    var companions = no_companions
+    rest = rest.split_off(partition(edit rest, edit companions, key => key < pivot))
   }
 
   expect rest.size > size * 9 / 10
-  sort(edit values)
+  checked_sort(edit values)
   expect values == List.filled_by(size, at => u64(at))
 }

@@ -8,6 +8,7 @@ import ./fallback
 import ./insertion
 import ./keys { Sortable, is_in_order }
 import ./line { Line }
+import ./rows { are_paired, carried, is_carried }
 import ./tally { Tally }
 
 // Counts and positions in a bucket are kept as u16s, so no sum of counts wraps.
@@ -54,14 +55,17 @@ pub fn Finisher.new(capacity: Capacity) -> Finisher {
 }
 
 // allow(deep-input): it goes no deeper than max_lines.
-pub fn Finisher.sort<T: Sortable>(
+pub fn Finisher.sort<T: Sortable, C: Sortable>(
   edit self,
   edit values: [T],
+  edit companions: [C],
   edit space: [T],
+  edit companion_space: [C],
   edit tally: Tally,
   lines_left: Size = max_lines,
 ) {
   require 0 < values.size <= @slots.size, values.size + padding <= space.size
+  require are_paired(values, companions)
   decreases lines_left
   claim is_in_order(values) and is_permutation(values, old values)
   claim tally.total() == (old tally).total() + values.size
@@ -74,13 +78,13 @@ pub fn Finisher.sort<T: Sortable>(
   }
 
   if lines_left == 0 {
-    fallback.sort(edit values)
+    fallback.sort(edit values, edit companions)
     tally.fallback += values.size
     return
   }
 
   outer_crowds = @crowds.size
-  @spread(edit values, edit space, low, high)
+  @spread(edit values, edit companions, edit space, edit companion_space, low, high)
 
   var unsorted = values.size
   while @crowds.size > outer_crowds {
@@ -94,31 +98,51 @@ pub fn Finisher.sort<T: Sortable>(
     crowd = @crowds.pop() else panic("each call takes only its own crowds")
     spec before = values
     proof between_crowds(values, crowd.end, unsorted)
-    insert(edit values[crowd.end..unsorted], edit tally)
+    insert(
+      edit values[crowd.end..unsorted],
+      edit companions[carried<C>(crowd.end)..carried<C>(unsorted)],
+      edit tally,
+    )
     proof cuts.sorting_a_part(values, before, crowd.end, unsorted)
 
     spec inserted = values
-    @sort(edit values[crowd.start..crowd.end], edit space, edit tally, lines_left - 1)
+    @sort(
+      edit values[crowd.start..crowd.end],
+      edit companions[carried<C>(crowd.start)..carried<C>(crowd.end)],
+      edit space,
+      edit companion_space,
+      edit tally,
+      lines_left - 1,
+    )
     proof cuts.sorting_a_part(values, inserted, crowd.start, crowd.end)
     unsorted = crowd.start
   }
 
   proof between_crowds(values, 0, unsorted)
-  insert(edit values[..unsorted], edit tally)
+  insert(edit values[..unsorted], edit companions[..carried<C>(unsorted)], edit tally)
 }
 
-fn insert<T: Sortable>(edit values: [T], edit tally: Tally) {
+fn insert<T: Sortable, C: Sortable>(edit values: [T], edit companions: [C], edit tally: Tally) {
   proved require insertion.is_nearly_in_order(values, crowd_limit)
   claim insertion.move_up.calls.size <= 32 * values.size
   claim is_in_order(values) and is_permutation(values, old values)
   claim tally.total() == (old tally).total() + values.size
 
-  insertion.sort(edit values)
+  insertion.sort(edit values, edit companions)
   tally.predicted += values.size
 }
 
 // Puts the values in the order of their slots, and nearly in order within each. Notes the crowds.
-fn Finisher.spread<T: Sortable>(edit self, edit values: [T], edit space: [T], low: u64, high: u64) {
+fn Finisher.spread<T: Sortable, C: Sortable>(
+  edit self,
+  edit values: [T],
+  edit companions: [C],
+  edit space: [T],
+  edit companion_space: [C],
+  low: u64,
+  high: u64,
+) {
+  require are_paired(values, companions)
   proved require is_range(values, low, high), values.size <= max_capacity
   claim is_permutation(values, old values)
   claim (old @crowds).is_prefix_of(@crowds) and are_in_order(@crowds, old @crowds.size)
@@ -134,11 +158,22 @@ fn Finisher.spread<T: Sortable>(edit self, edit values: [T], edit space: [T], lo
   proof places_rise(values, slots, across, high)
   count_slots(values, slots, edit cursors)
   proof counts_add_up(slots, cursors)
-  sweeps = sweeps_for(cursors)
+
+  // A sweep moves only values, so rows leave all of the short moves to insertion sort.
+  sweeps = if is_carried<C>() { 0 } else { sweeps_for(cursors) }
   fullest = counts_to_starts(edit cursors)
-  scatter(values, slots, edit cursors, edit space[..values.size])
+  edit placed_companions = companion_space[..carried<C>(values.size)]
+  scatter(
+    values,
+    companions,
+    slots,
+    edit cursors,
+    edit space[..values.size],
+    edit placed_companions,
+  )
   if fullest > crowd_limit { find_crowds(cursors, edit @crowds) }
   sweep_back(edit values, edit space, sweeps, low, high)
+  if is_carried<C>() { companions.copy_from(placed_companions) }
   proof crowds_are_found(@crowds, old @crowds.size, values, slots, cursors, fullest)
 }
 
@@ -319,8 +354,16 @@ inline fn add_earlier_lanes<distance>(
 }
 
 // Leaves each cursor at the end of its slot.
-fn scatter<T: Sortable>(values: [T], slots: [u16], edit cursors: [u16], edit placed: [T]) {
+fn scatter<T: Sortable, C: Sortable>(
+  values: [T],
+  companions: [C],
+  slots: [u16],
+  edit cursors: [u16],
+  edit placed: [T],
+  edit placed_companions: [C],
+) {
   require slots.size == values.size, placed.size == values.size, values.size <= max_capacity
+  require are_paired(values, companions), are_paired(placed, placed_companions)
   proved require follow_the_keys(slots, values)
   proved require every slot in 0..cursors.size { cursors[slot] == count_below(slots, slot) }
   claim is_permutation(placed, values)
@@ -353,6 +396,7 @@ fn scatter<T: Sortable>(values: [T], slots: [u16], edit cursors: [u16], edit pla
     position = cursors[slot]
     proof counts_so_far(slots, at)
     placed[position] = values[at]
+    if is_carried<C>() { placed_companions[position] = companions[at] }
     prove sources[position] < 0
     cursors[slot] = position + 1
     spec sources = sources.with_item_at(position, at)

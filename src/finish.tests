@@ -1,10 +1,18 @@
 import random
+import ./rows { are_rows_of, no_companions, row_numbers }
 
-// Sorts the values, checks the result, and returns the tally.
+// Sorts the values, alone and with row numbers, checks the results, and returns the tally.
 fn finish(input: [Int]) -> Tally {
+  var blanks = no_companions, numbers = row_numbers(input.size)
+  tally = finish_with(input, edit blanks)
+  expect finish_with(input, edit numbers) == tally and are_rows_of(input, input.sorted(), numbers)
+  tally
+}
+
+fn finish_with<C: Sortable>(input: [Int], edit companions: [C]) -> Tally {
   var values = copy input, finisher = Finisher.new(input.size), tally = Tally {}
-  var space = List.filled(input.size + padding, 0)
-  finisher.sort(edit values, edit space, edit tally)
+  var space = List.filled(input.size + padding, 0), companion_space = copy companions
+  finisher.sort(edit values, edit companions, edit space, edit companion_space, edit tally)
   expect values == input.sorted() and tally.total() == input.size
   tally
 }
@@ -54,7 +62,9 @@ test "a finisher can be used again, on a smaller bucket" {
   var first = [5, 4, 3, 2, 1]
   var second = [9, -9, 0]
   var space = List.filled(5 + padding, 0)
-  finisher.sort(edit first, edit space, edit tally)
-  finisher.sort(edit second, edit space, edit tally)
+  var companions = no_companions
+  var companion_space = no_companions
+  finisher.sort(edit first, edit companions, edit space, edit companion_space, edit tally)
+  finisher.sort(edit second, edit companions, edit space, edit companion_space, edit tally)
   expect first == [1, 2, 3, 4, 5] and second == [-9, 0, 9] and tally.predicted == 8
 }

@@ -6,6 +6,7 @@ part proofs/insertion
 import cpu/simd512
 import ./cuts { is_no_less_sorted }
 import ./keys { Sortable, is_in_order, vector_bytes }
+import ./rows { are_paired, carried, is_carried }
 
 // A sweep sorts any stretch of this many values that belongs between its neighbors.
 pub const reach = 8
@@ -161,7 +162,8 @@ inline fn delay<T: Sortable, lanes>(edit row: [T; lanes], edit held: [T; lanes])
 }
 
 // Sorts any values, and passes quickly over the stretches that are in order.
-pub simd fn sort<T: Sortable>(edit values: [T]) {
+pub simd fn sort<T: Sortable, C: Sortable>(edit values: [T], edit companions: [C]) {
+  require are_paired(values, companions)
   claim is_in_order(values) and is_permutation(values, old values)
   claim move_up.calls.size <= longest_move(old values) * values.size
 
@@ -176,14 +178,19 @@ pub simd fn sort<T: Sortable>(edit values: [T]) {
 
     if not keys.is_window_sorted(values[next - 1..next + keys.window]) {
       spec before = values
-      insert_each(edit values[..next + keys.window], next, proof_only(longest_move(old values)))
+      insert_each(
+        edit values[..next + keys.window],
+        edit companions[..carried<C>(next + keys.window)],
+        next,
+        proof_only(longest_move(old values)),
+      )
       proof sorting_a_prefix(values, before, next + keys.window, longest_move(old values))
     }
 
     next += keys.window
   }
 
-  insert_each(edit values, next, proof_only(longest_move(old values)))
+  insert_each(edit values, edit companions, next, proof_only(longest_move(old values)))
 }
 
 // Whether any two values that are at least `distance` apart are in order.
@@ -216,8 +223,13 @@ proof fn sorting_a_prefix<T: Sortable>(after: [T], before: [T], end: Int, distan
   claim is_nearly_in_order(after, distance)
 }
 
-fn insert_each<T: Sortable>(edit values: [T], from: Size, distance: ProofOnly<Int>) {
-  require from > 0
+fn insert_each<T: Sortable, C: Sortable>(
+  edit values: [T],
+  edit companions: [C],
+  from: Size,
+  distance: ProofOnly<Int>,
+) {
+  require are_paired(values, companions), from > 0
   proved require is_in_order(values.first_items(from)), is_nearly_in_order(values, distance)
   claim is_in_order(values) and is_permutation(values, old values) and has_sunk(values, old values)
   claim move_up.calls.size <= distance * max(values.size - from, 0)
@@ -247,6 +259,7 @@ fn insert_each<T: Sortable>(edit values: [T], from: Size, distance: ProofOnly<In
       invariant every j in hole + 1..=next { value.key() < values[j].key() }
 
       move_up(edit values, hole - 1)
+      if is_carried<C>() { companions.swap(hole - 1, hole) }
       hole -= 1
     }
 

@@ -8,7 +8,8 @@ pub const vector_bytes = 64
 // How many pairs of neighbors are compared at once.
 pub const window = 32
 
-pub type ValueBytes = Int where it == 4 or it == 8
+// 0 is for rows.Blank, which is never stored.
+pub type ValueBytes = Int where it == 0 or it == 4 or it == 8
 
 // `from_key` must give back the whole value, since the last pass writes values from their keys.
 // It's only given the keys of values that are being sorted.

@@ -12,6 +12,7 @@ import ./model { BucketLimit, Model }
 import ./plan { Plan, max_rounds, samples_per_bucket }
 import ./repeats { Scale }
 import ./report { Prediction, Report }
+import ./rows { no_companions }
 import ./tally { Tally, count_sorted }
 import ./team { team_size }
 
@@ -239,7 +240,14 @@ fn Worker.sort_bucket(
   } else if is_overfull {
     @fall_back(edit bucket)
   } else if bucket.size <= plan.capacity {
-    @finisher.sort(edit bucket, edit @fragments[0].space, edit @tally)
+    var companions = no_companions, companion_space = no_companions
+    @finisher.sort(
+      edit bucket,
+      edit companions,
+      edit @fragments[0].space,
+      edit companion_space,
+      edit @tally,
+    )
   } else if rounds_left > 0 {
     limit = plan.buckets_for(bucket.size)
     inner = split(edit bucket, draw_sample(bucket, limit), edit @fragments, limit)
@@ -250,7 +258,8 @@ fn Worker.sort_bucket(
 }
 
 fn Worker.fall_back(edit self, edit bucket: [T]) {
-  fallback.sort(edit bucket)
+  var companions = no_companions
+  fallback.sort(edit bucket, edit companions)
   @tally.fallback += bucket.size
 }
 
