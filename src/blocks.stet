@@ -7,6 +7,7 @@ import ./cuts { is_same_outside }
 import ./keys { Sortable, keys_of }
 import ./layout { blocks_for, blocks_in, blocks_of, home }
 import ./model { Model }
+import ./rows { are_paired, is_carried }
 
 const cache_line_bytes = 64
 
@@ -47,9 +48,16 @@ pub spec fn in_spans(blocks: [List<u64>], spans: [Span]) -> [List<u64>] {
 }
 
 // Moves as few blocks as it can, so that they fill the spans `to` instead of `from`.
-pub fn relocate<T: Sortable>(edit values: [T], size: BlockSize, from: [Span], to: [Span]) {
+pub fn relocate<T: Sortable, C: Sortable>(
+  edit values: [T],
+  edit companions: [C],
+  size: BlockSize,
+  from: [Span],
+  to: [Span],
+) {
   spec before = blocks_in(old values, size)
 
+  require are_paired(values, companions)
   proved require are_apart(from, before.size), are_apart(to, before.size)
   proved require in_spans(before, from).size == to.sum(span => span.end - span.start)
   claim is_permutation(in_spans(blocks_in(values, size), to), in_spans(before, from))
@@ -69,7 +77,7 @@ pub fn relocate<T: Sortable>(edit values: [T], size: BlockSize, from: [Span], to
     }
 
     empty = next_only_in(to, from, target) else panic("there are more blocks than positions")
-    move_block(edit values, full, empty, size)
+    move_block(edit values, edit companions, full, empty, size)
     spec live = live.swapped(full, empty)
     (source, target) = (full + 1, empty + 1)
   }
@@ -104,8 +112,9 @@ fn next_only_in(spans: [Span], others: [Span], start: Size) -> Size? {
 // Moves the `count` blocks at the start of the values to their buckets, whose bounds are given from
 // `first_bucket` on. A bucket's blocks go at its start, rounded down to a whole block, as do the
 // values. They then end within the bucket, and before the next bucket's blocks begin.
-pub simd fn arrange<T: Sortable>(
+pub simd fn arrange<T: Sortable, C: Sortable>(
   edit values: [T],
+  edit companions: [C],
   size: BlockSize,
   count: Size,
   model: Model,
@@ -115,6 +124,7 @@ pub simd fn arrange<T: Sortable>(
   spec starts = area_starts(bounds, size)
   spec full = blocks_in(old values, size).first_items(count)
 
+  require are_paired(values, companions)
   proved require have_room(starts, full, model, first_bucket)
   proved require starts[0] == 0, count <= starts[starts.size - 1] <= blocks_in(values, size).size
   claim are_arranged(blocks_in(values, size), starts, full, model, first_bucket)
@@ -153,9 +163,9 @@ pub simd fn arrange<T: Sortable>(
         target.next += 1
         if to == from { break }
         if to >= target.unmoved_end {
-          prefetch(values, (to + 1) * size, size)
-          prefetch(values, (from - 2) * size, size)
-          move_block(edit values, from, to, size)
+          prefetch_rows(values, companions, (to + 1) * size, size)
+          prefetch_rows(values, companions, (from - 2) * size, size)
+          move_block(edit values, edit companions, from, to, size)
           spec live = live.swapped(from, to)
           areas[source].unmoved_end -= 1
           break
@@ -165,8 +175,8 @@ pub simd fn arrange<T: Sortable>(
         if displaced == bucket {
           values.prefetch((to + skip_lookahead) * size)
         } else {
-          prefetch(values, (to + 1) * size, size)
-          swap_at(edit values, from, to, size)
+          prefetch_rows(values, companions, (to + 1) * size, size)
+          swap_at(edit values, edit companions, from, to, size)
           spec live = live.swapped(from, to)
           bucket = displaced
         }
@@ -215,38 +225,54 @@ pub inline fn first_key<T: Sortable>(values: [T], block: Size, size: BlockSize) 
   values[block * size].key()
 }
 
-inline fn move_block<T: Sortable>(edit values: [T], from: Size, to: Size, size: BlockSize) {
+inline fn move_block<T: Sortable, C: Sortable>(
+  edit values: [T],
+  edit companions: [C],
+  from: Size,
+  to: Size,
+  size: BlockSize,
+) {
   spec before = blocks_in(old values, size)
 
   claim from < before.size and to < before.size
   claim blocks_in(values, size) == before.with_item_at(to, before[from])
 
   values.copy_items(from * size, to * size, size)
+  if is_carried<C>() { companions.copy_items(from * size, to * size, size) }
   proof copying_a_block(keys_of(values), keys_of(old values), to, keys_of(old values), from, size)
 }
 
-pub inline fn swap_at<T: Sortable>(edit values: [T], a: Size, b: Size, size: BlockSize) {
+pub inline fn swap_at<T: Sortable, C: Sortable>(
+  edit values: [T],
+  edit companions: [C],
+  a: Size,
+  b: Size,
+  size: BlockSize,
+) {
   spec blocks = blocks_in(old values, size)
 
   require a != b
   claim a < blocks.size and b < blocks.size and blocks_in(values, size) == blocks.swapped(a, b)
 
   (earlier, later) = (min(a, b) * size, max(a, b) * size)
-  values.edit_split(
-    later,
-    (edit before, edit after) => swap_blocks(
-      edit before[earlier..earlier + size],
-      edit after[..size],
-    ),
-  )
-
+  swap_within(edit values, earlier, later, size)
+  if is_carried<C>() { swap_within(edit companions, earlier, later, size) }
   proof swapping_blocks(keys_of(values), keys_of(old values), size, min(a, b), max(a, b))
 }
 
-pub inline fn swap_between<T: Sortable>(
+inline fn swap_within<T: Sortable>(edit column: [T], earlier: Int, later: Int, size: BlockSize) {
+  column.edit_split(later, (edit before, edit after) => {
+    swap_blocks(edit before[earlier..earlier + size], edit after[..size])
+  })
+}
+
+// `with_a` and `with_b` are the companions of `a` and `b`.
+pub inline fn swap_between<T: Sortable, C: Sortable>(
   edit a: [T],
+  edit with_a: [C],
   in_a: Size,
   edit b: [T],
+  edit with_b: [C],
   in_b: Size,
   size: BlockSize,
 ) {
@@ -258,6 +284,10 @@ pub inline fn swap_between<T: Sortable>(
   claim blocks_in(b, size) == old_b.with_item_at(in_b, old_a[in_a])
 
   swap_blocks(edit a.chunk(in_a, size), edit b.chunk(in_b, size))
+  if is_carried<C>() {
+    swap_blocks(edit with_a.chunk(in_a, size), edit with_b.chunk(in_b, size))
+  }
+
   proof copying_a_block(keys_of(a), keys_of(old a), in_a, keys_of(old b), in_b, size)
   proof copying_a_block(keys_of(b), keys_of(old b), in_b, keys_of(old a), in_a, size)
 }
@@ -298,4 +328,14 @@ pub inline fn copy_block<T: Sortable>(from: [T], edit to: [T]) {
 
 pub inline fn prefetch<T: Sortable>(values: [T], start: Int, count: Size) {
   for at in 0..count by cache_line_bytes / T.bytes { values.prefetch(start + at) }
+}
+
+pub inline fn prefetch_rows<T: Sortable, C: Sortable>(
+  values: [T],
+  companions: [C],
+  start: Int,
+  count: Size,
+) {
+  prefetch(values, start, count)
+  if is_carried<C>() { prefetch(companions, start, count) }
 }

@@ -18,33 +18,35 @@ import ./fragments { Fragments }
 import ./keys { Sortable, keys_of }
 import ./layout { blocks_for, blocks_in, blocks_of, home, joined, keys_for }
 import ./model { Model, never_sends_a_larger_key_earlier }
+import ./rows { are_paired, carried, is_carried }
 import ./team { team_size }
 
 // Returns the buckets' bounds: bucket b is then `values[result[b]..result[b + 1]]`.
-pub fn distribute<T: Sortable>(
+pub fn distribute<T: Sortable, C: Sortable>(
   edit values: [T],
+  edit companions: [C],
   model: Model,
-  edit workers: [Fragments<T>],
+  edit workers: [Fragments<T, C>],
 ) -> List<Int> {
-  require workers.size == 1 or workers.size == team_size
+  require workers.size == 1 or workers.size == team_size, are_paired(values, companions)
   claim is_permutation(values, old values)
   claim cuts.is_divided(values, result) and are_in_their_buckets(values, result, model)
 
   size = workers[0].block_size(model)
-  filled = collect_stripes(edit values, model, edit workers, size)
+  filled = collect_stripes(edit values, edit companions, model, edit workers, size)
   bounds = find_bounds(workers, model.bucket_count())
 
   spec full = in_spans(blocks_in(values, size), filled)
   proof bounds_leave_room(bounds, workers, full, keys_of(old values), model, size)
   if workers.size == 1 {
     prove full == blocks_in(values, size).first_items(filled[0].end)
-    blocks.arrange(edit values, size, filled[0].end, model, 0, bounds)
+    blocks.arrange(edit values, edit companions, size, filled[0].end, model, 0, bounds)
   } else {
-    arrange_as_team(edit values, size, filled, model, bounds, workers)
+    arrange_as_team(edit values, edit companions, size, filled, model, bounds, workers)
   }
 
   spec arranged = keys_of(values)
-  fill_edges(edit values, bounds, workers, size)
+  fill_edges(edit values, edit companions, bounds, workers, size)
   proof edges_complete_buckets(
     keys_of(values),
     arranged,
@@ -67,10 +69,11 @@ pub spec fn are_in_their_buckets<T: Sortable>(values: [T], bounds: [Int], model:
 }
 
 // Each worker collects a stripe of the values. Returns the spans that their blocks fill.
-fn collect_stripes<T: Sortable>(
+fn collect_stripes<T: Sortable, C: Sortable>(
   edit values: [T],
+  edit companions: [C],
   model: Model,
-  edit workers: [Fragments<T>],
+  edit workers: [Fragments<T, C>],
   size: BlockSize,
 ) -> List<Span> {
   require workers.size > 0
@@ -93,7 +96,7 @@ fn collect_stripes<T: Sortable>(
     invariant identical(values, old values)
     invariant every at in stripes..idle { job.is_done(workers[at], [], at) }
 
-    workers[idle].collect(edit values[..0], model, size)
+    workers[idle].collect(edit values[..0], edit companions[..0], model, size)
     proof idling(job, workers[idle], values[..0], idle)
   }
 
@@ -103,7 +106,14 @@ fn collect_stripes<T: Sortable>(
     }
 
     spec before = values
-    workers[at].collect(edit values.chunk_up_to(at, stripe), model, size)
+    edit part = values.chunk_up_to(at, stripe)
+    if is_carried<C>() {
+      workers[at].collect(edit part, edit companions.chunk_up_to(at, stripe), model, size)
+    } else {
+      var blanks = List<C>()
+      workers[at].collect(edit part, edit blanks, model, size)
+    }
+
     proof stripe_ends(job, workers[at], values, before, old values, at)
   })
 
@@ -116,7 +126,7 @@ fn collect_stripes<T: Sortable>(
   filled
 }
 
-fn find_bounds<T: Sortable>(workers: [Fragments<T>], buckets: Size) -> List<Int> {
+fn find_bounds<T: Sortable, C: Sortable>(workers: [Fragments<T, C>], buckets: Size) -> List<Int> {
   claim result.size == buckets + 1 and result[0] == 0
   claim every at in 0..buckets { result[at + 1] == result[at] + bucket_size(workers, at) }
 
@@ -129,13 +139,14 @@ fn find_bounds<T: Sortable>(workers: [Fragments<T>], buckets: Size) -> List<Int>
 }
 
 // Each worker is given a region of whole buckets, and arranges it once it has their blocks.
-fn arrange_as_team<T: Sortable>(
+fn arrange_as_team<T: Sortable, C: Sortable>(
   edit values: [T],
+  edit companions: [C],
   size: BlockSize,
   filled: [Span],
   model: Model,
   bounds: [Int],
-  workers: [Fragments<T>],
+  workers: [Fragments<T, C>],
 ) {
   spec full = in_spans(blocks_in(old values, size), filled)
 
@@ -152,8 +163,8 @@ fn arrange_as_team<T: Sortable>(
 
   spec job = Regions { regions, firsts, bounds, full, model, size, total: values.size }
   proof regions_have_room(job, workers)
-  blocks.relocate(edit values, size, filled, spans)
-  exchange.exchange(edit values, size, regions)
+  blocks.relocate(edit values, edit companions, size, filled, spans)
+  exchange.exchange(edit values, edit companions, size, regions)
 
   spec exchanged = values
   starts = firsts.map(first => bounds[first].round_down(size))
@@ -162,32 +173,47 @@ fn arrange_as_team<T: Sortable>(
   }
 
   proof regions_are_ready(job, exchanged, starts)
-  parallel.parts(edit values, starts, (at, edit part) => {
-    invariant identical(values[starts[at]..], exchanged[starts[at]..])
-    invariant every done in 0..at {
-      job.is_arranged(
-        done,
-        values[starts[done]..starts[done + 1]],
-        exchanged[starts[done]..starts[done + 1]],
+  var stateless = [(); team_size]
+  team.each_part(
+    edit stateless,
+    edit values,
+    edit companions,
+    starts,
+    (at, edit _, edit part, edit with_part) => {
+      invariant identical(values[starts[at]..], exchanged[starts[at]..])
+      invariant every done in 0..at {
+        job.is_arranged(
+          done,
+          values[starts[done]..starts[done + 1]],
+          exchanged[starts[done]..starts[done + 1]],
+        )
+      }
+
+      prove identical(part, exchanged[starts[at]..starts[at + 1]])
+      proof unfold job.is_ready(at, part)
+
+      own_bounds = bounds[firsts[at]..firsts[at + 1] + 1]
+      blocks.arrange(
+        edit part,
+        edit with_part,
+        size,
+        spans[at].end - spans[at].start,
+        model,
+        firsts[at],
+        own_bounds,
       )
-    }
-
-    prove identical(part, exchanged[starts[at]..starts[at + 1]])
-    proof unfold job.is_ready(at, part)
-
-    own_bounds = bounds[firsts[at]..firsts[at + 1] + 1]
-    blocks.arrange(edit part, size, spans[at].end - spans[at].start, model, firsts[at], own_bounds)
-    prove job.is_arranged(at, part, exchanged[starts[at]..starts[at + 1]])
-  })
+      prove job.is_arranged(at, part, exchanged[starts[at]..starts[at + 1]])
+    },
+  )
 
   proof regions_end(job, values, exchanged, starts)
 }
 
 // The region for the buckets from `first` up to `end`.
-fn region<T: Sortable>(
+fn region<T: Sortable, C: Sortable>(
   model: Model,
   bounds: [Int],
-  workers: [Fragments<T>],
+  workers: [Fragments<T, C>],
   size: BlockSize,
   first: Size,
   end: Size,
@@ -201,10 +227,11 @@ fn region<T: Sortable>(
 
 // A bucket's first block may hang over its start, into the buckets before it. Going from last to
 // first moves each overhang away before those buckets need the room.
-fn fill_edges<T: Sortable>(
+fn fill_edges<T: Sortable, C: Sortable>(
   edit values: [T],
+  edit companions: [C],
   bounds: [Int],
-  workers: [Fragments<T>],
+  workers: [Fragments<T, C>],
   size: BlockSize,
 ) {
   proved require bounds.size > 0,
@@ -226,7 +253,7 @@ fn fill_edges<T: Sortable>(
     }
 
     spec before = keys_of(values)
-    fill_edges_of(bucket, edit values, bounds, workers, size)
+    fill_edges_of(bucket, edit values, edit companions, bounds, workers, size)
     prove every other in bucket..bounds.size - 1 {
       edges_of(bounds, workers, size, other).are_filled(keys_of(values), keys_of(old values))
     } by {
@@ -240,11 +267,12 @@ fn fill_edges<T: Sortable>(
   }
 }
 
-inline fn fill_edges_of<T: Sortable>(
+inline fn fill_edges_of<T: Sortable, C: Sortable>(
   bucket: Size,
   edit values: [T],
+  edit companions: [C],
   bounds: [Int],
-  workers: [Fragments<T>],
+  workers: [Fragments<T, C>],
   size: BlockSize,
 ) {
   spec edges = edges_of(bounds, workers, size, bucket)
@@ -262,6 +290,10 @@ inline fn fill_edges_of<T: Sortable>(
     spec later = keys_of(values)[end..edges.end]
     leftovers = fragments.leftovers(bucket)
     values[end - leftovers.size..end].copy_from(leftovers)
+    if is_carried<C>() {
+      companions[end - leftovers.size..end].copy_from(fragments.leftover_companions(bucket))
+    }
+
     end -= leftovers.size
     prove keys_of(values)[end..edges.end] == keys_of(leftovers) + later
   }
@@ -270,6 +302,9 @@ inline fn fill_edges_of<T: Sortable>(
   overhang = start % size
   if start < end {
     values.copy_items(start - overhang, end - overhang, overhang)
+    if is_carried<C>() {
+      companions.copy_items(start - overhang, end - overhang, overhang)
+    }
   }
 
   proof moving_an_overhang(edges, keys_of(values), keys_of(old values), last_ones)

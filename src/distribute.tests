@@ -1,17 +1,19 @@
 import random
 import ../bench/shapes { Shape }
 import ./fit
+import ./rows { are_rows_of, row_numbers }
 import ./team { team_size }
 
-fn new_team<T: Sortable>(model: Model, size: BlockSize) -> List<Fragments<T>> {
-  fragments = Fragments<T>.new(model.bucket_count(), model.bucket_count() * size, T.from_key(0))
+fn new_team<T: Sortable>(model: Model, size: BlockSize) -> List<Fragments<T, u32>> {
+  fragments =
+    Fragments<T, u32>.new(model.bucket_count(), model.bucket_count() * size, [T.from_key(0)], [0])
   expect fragments.block_size(model) == size
   List.filled(each(1, team_size), fragments)
 }
 
-fn expect_distributes<T: Sortable>(edit fragments: [Fragments<T>], input: [T], model: Model) {
-  var values = copy input
-  bounds = distribute(edit values, model, edit fragments)
+fn expect_distributes<T: Sortable>(edit fragments: [Fragments<T, u32>], input: [T], model: Model) {
+  var values = copy input, numbers = row_numbers(input.size)
+  bounds = distribute(edit values, edit numbers, model, edit fragments)
   expect bounds.size == model.bucket_count() + 1 and bounds.is_sorted()
   expect bounds[0] == 0 and bounds[bounds.size - 1] == input.size
   for bucket in 0..model.bucket_count() {
@@ -20,6 +22,7 @@ fn expect_distributes<T: Sortable>(edit fragments: [Fragments<T>], input: [T], m
   }
 
   expect values.map(value => value.key()).sorted() == input.map(value => value.key()).sorted()
+  expect are_rows_of(input, values, numbers)
 }
 
 // Its eight middle buckets each take a hundred keys or so, from 100 on.

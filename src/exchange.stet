@@ -10,6 +10,7 @@ import ./blocks { BlockSize, Span, are_apart, cover, first_key, in_spans }
 import ./cuts { is_same_outside }
 import ./keys { Sortable, keys_of }
 import ./layout { blocks_in, blocks_of }
+import ./rows { are_paired, carried }
 import ./team { team_size }
 
 // How many blocks ahead are fetched.
@@ -43,17 +44,22 @@ pub spec fn are_exchanged(all: [List<u64>], regions: [Region]) -> Bool {
   }
 }
 
-pub fn exchange<T: Sortable>(edit values: [T], size: BlockSize, regions: [Region]) {
+pub fn exchange<T: Sortable, C: Sortable>(
+  edit values: [T],
+  edit companions: [C],
+  size: BlockSize,
+  regions: [Region],
+) {
   spec before = blocks_in(old values, size)
   spec spans = spans_of(regions)
 
-  require regions.size == team_size
+  require regions.size == team_size, are_paired(values, companions)
   proved require are_apart(spans, before.size), spans[0].start == 0
   proved require have_room(regions, in_spans(before, spans))
   claim are_exchanged(blocks_in(values, size), regions)
   claim is_permutation(in_spans(blocks_in(values, size), spans), in_spans(before, spans))
 
-  settled = swap_in_shares(edit values, size, regions)
+  settled = swap_in_shares(edit values, edit companions, size, regions)
   var next = [Size(0); team_size]
   for home, region in regions {
     invariant is_exchanging(blocks_in(values, size), before, regions, settled, next)
@@ -73,9 +79,9 @@ pub fn exchange<T: Sortable>(edit values: [T], size: BlockSize, regions: [Region
       proof skipping(blocks_in(values, size), before, regions, settled, next, owner)
       next[owner] = skip_settled(next[owner], owner, regions, settled)
       to = regions[owner].span.start + next[owner]
-      blocks.prefetch(values, (to + lookahead) * size, size)
+      blocks.prefetch_rows(values, companions, (to + lookahead) * size, size)
       proof sending_home(blocks_in(values, size), before, regions, settled, next, home, owner)
-      if owner != home { blocks.swap_at(edit values, from, to, size) }
+      if owner != home { blocks.swap_at(edit values, edit companions, from, to, size) }
       next[owner] += 1
     }
   }
@@ -119,36 +125,69 @@ pub spec fn region_for(key: u64, regions: [Region]) -> Int {
     + Int(key >= regions[3].first_key)
 }
 
-fn swap_in_shares<T: Sortable>(
+fn swap_in_shares<T: Sortable, C: Sortable>(
   edit values: [T],
+  edit companions: [C],
   size: BlockSize,
   regions: [Region],
 ) -> [Settled; team_size] {
   spec before = blocks_in(old values, size)
 
-  require regions.size == team_size
+  require regions.size == team_size, are_paired(values, companions)
   proved require are_apart(spans_of(regions), before.size), regions[0].span.start == 0
   claim is_exchanging(blocks_in(values, size), before, regions, result, [Size(0); team_size])
 
   middle = regions[2].span.start * size
-  settled = values.edit_split(middle, (edit front, edit back) => {
-    front.edit_split(regions[1].span.start * size, (edit a, edit b) => {
-      back.edit_split(regions[3].span.start * size - middle, (edit c, edit d) => {
-        swap_on_threads(edit a, edit b, edit c, edit d, size, regions)
-      })
-    })
-  })
+  (in_front, in_back) = (regions[1].span.start * size, regions[3].span.start * size - middle)
+  settled = rows.split(
+    edit values,
+    edit companions,
+    middle,
+    (edit front, edit with_front, edit back, edit with_back) => {
+      rows.split(
+        edit front,
+        edit with_front,
+        in_front,
+        (edit a, edit with_a, edit b, edit with_b) => {
+          rows.split(
+            edit back,
+            edit with_back,
+            in_back,
+            (edit c, edit with_c, edit d, edit with_d) => {
+              swap_on_threads(
+                edit a,
+                edit with_a,
+                edit b,
+                edit with_b,
+                edit c,
+                edit with_c,
+                edit d,
+                edit with_d,
+                size,
+                regions,
+              )
+            },
+          )
+        },
+      )
+    },
+  )
 
   proof threads_end(values, old values, size, regions, settled)
   settled
 }
 
-// Each of the four slices starts with one region's blocks.
-inline fn swap_on_threads<T: Sortable>(
+// Each of the four slices of values starts with one region's blocks. `with_a` has the companions
+// of `a`, and so on.
+inline fn swap_on_threads<T: Sortable, C: Sortable>(
   edit a: [T],
+  edit with_a: [C],
   edit b: [T],
+  edit with_b: [C],
   edit c: [T],
+  edit with_c: [C],
   edit d: [T],
+  edit with_d: [C],
   size: BlockSize,
   regions: [Region],
 ) -> [Settled; team_size] {
@@ -166,6 +205,8 @@ inline fn swap_on_threads<T: Sortable>(
 
   (share_a, share_b) = (regions[0].share() * size, regions[1].share() * size)
   (share_c, share_d) = (regions[2].share() * size, regions[3].share() * size)
+  (carried_a, carried_b) = (carried<C>(share_a), carried<C>(share_b))
+  (carried_c, carried_d) = (carried<C>(share_c), carried<C>(share_d))
   prove share_a == share_of(regions, 0) * size and share_b == share_of(regions, 1) * size
   prove share_c == share_of(regions, 2) * size and share_d == share_of(regions, 3) * size
 
@@ -180,9 +221,13 @@ inline fn swap_on_threads<T: Sortable>(
     spec (was_a, was_b, was_c, was_d, was_settled) = (a, b, c, d, settled)
     settled[thread] = swap_among(
       edit a.chunk(thread, share_a),
+      edit with_a.chunk(thread, carried_a),
       edit b.chunk(thread, share_b),
+      edit with_b.chunk(thread, carried_b),
       edit c.chunk(thread, share_c),
+      edit with_c.chunk(thread, carried_c),
       edit d.chunk(thread, share_d),
+      edit with_d.chunk(thread, carried_d),
       size,
       regions,
     )
@@ -206,11 +251,15 @@ inline fn swap_on_threads<T: Sortable>(
   settled
 }
 
-fn swap_among<T: Sortable>(
+fn swap_among<T: Sortable, C: Sortable>(
   edit a: [T],
+  edit with_a: [C],
   edit b: [T],
+  edit with_b: [C],
   edit c: [T],
+  edit with_c: [C],
   edit d: [T],
+  edit with_d: [C],
   size: BlockSize,
   regions: [Region],
 ) -> Settled {
@@ -223,21 +272,77 @@ fn swap_among<T: Sortable>(
   claim never allocates
 
   var settled = [Size(0); team_size]
-  settle(0, edit a, edit b, edit c, edit d, edit settled, size, regions)
-  settle(1, edit b, edit c, edit d, edit a, edit settled, size, regions)
-  settle(2, edit c, edit d, edit a, edit b, edit settled, size, regions)
-  settle(3, edit d, edit a, edit b, edit c, edit settled, size, regions)
+  settle(
+    0,
+    edit a,
+    edit with_a,
+    edit b,
+    edit with_b,
+    edit c,
+    edit with_c,
+    edit d,
+    edit with_d,
+    edit settled,
+    size,
+    regions,
+  )
+  settle(
+    1,
+    edit b,
+    edit with_b,
+    edit c,
+    edit with_c,
+    edit d,
+    edit with_d,
+    edit a,
+    edit with_a,
+    edit settled,
+    size,
+    regions,
+  )
+  settle(
+    2,
+    edit c,
+    edit with_c,
+    edit d,
+    edit with_d,
+    edit a,
+    edit with_a,
+    edit b,
+    edit with_b,
+    edit settled,
+    size,
+    regions,
+  )
+  settle(
+    3,
+    edit d,
+    edit with_d,
+    edit a,
+    edit with_a,
+    edit b,
+    edit with_b,
+    edit c,
+    edit with_c,
+    edit settled,
+    size,
+    regions,
+  )
   settled
 }
 
 // Sends each block in `home`, which is a share of `region`, to its owner's share, or else to the
 // end of `home`. The other shares are those of the following regions, in a circle.
-simd fn settle<T: Sortable>(
+simd fn settle<T: Sortable, C: Sortable>(
   region: Size,
   edit home: [T],
+  edit with_home: [C],
   edit first: [T],
+  edit with_first: [C],
   edit second: [T],
+  edit with_second: [C],
   edit third: [T],
+  edit with_third: [C],
   edit settled: Settled,
   size: BlockSize,
   regions: [Region],
@@ -267,7 +372,7 @@ simd fn settle<T: Sortable>(
     here = settled[region]
     owner = owner_of(first_key(home, here, size), regions)
     if owner == region {
-      fetch_ahead(home, here, size, unmoved)
+      fetch_ahead(home, with_home, here, size, unmoved)
       settled[region] += 1
       unmoved += 1
       continue
@@ -275,18 +380,26 @@ simd fn settle<T: Sortable>(
 
     turn = (owner + team_size - region) % team_size
     edit other = if turn == 1 { first } else if turn == 2 { second } else { third }
+    edit with_other = if turn == 1 {
+      with_first
+    } else if turn == 2 {
+      with_second
+    } else {
+      with_third
+    }
+
     there = settled[owner]
     if there * size == other.size {
       end -= 1
-      if here < end { blocks.swap_at(edit home, here, end, size) }
+      if here < end { blocks.swap_at(edit home, edit with_home, here, end, size) }
       continue
     }
 
-    fetch_ahead(other, there, size, unmoved)
+    fetch_ahead(other, with_other, there, size, unmoved)
     settled[owner] += 1
     unmoved += 1
     if owner_of(first_key(other, there, size), regions) != owner {
-      blocks.swap_between(edit home, here, edit other, there, size)
+      blocks.swap_between(edit home, edit with_home, here, edit other, edit with_other, there, size)
       unmoved = 0
     }
   }
@@ -295,9 +408,15 @@ simd fn settle<T: Sortable>(
 }
 
 // After many blocks in a row were left `unmoved`, the next ones probably will be too.
-inline fn fetch_ahead<T: Sortable>(values: [T], block: Size, size: BlockSize, unmoved: Size) {
+inline fn fetch_ahead<T: Sortable, C: Sortable>(
+  values: [T],
+  companions: [C],
+  block: Size,
+  size: BlockSize,
+  unmoved: Size,
+) {
   if unmoved < blocks.skip_lookahead {
-    blocks.prefetch(values, (block + lookahead) * size, size)
+    blocks.prefetch_rows(values, companions, (block + lookahead) * size, size)
   } else {
     values.prefetch((block + blocks.skip_lookahead) * size)
   }

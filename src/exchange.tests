@@ -1,4 +1,5 @@
 import random
+import ./rows { are_rows_of, row_numbers }
 
 test "each region ends up with its own blocks, from any order" (sizes: [u8; 4], seed: u8) {
   size: BlockSize = each(1, 16)
@@ -11,9 +12,11 @@ test "each region ends up with its own blocks, from any order" (sizes: [u8; 4], 
 
   var mixed = labels.reversed()
   if each(true, false) { rng.shuffle(edit mixed) }
-  var values = mixed.flat_map(label => List.filled(size, label))
-  exchange(edit values, size, regions)
+  input = mixed.flat_map(label => List.filled(size, label))
+  var values = copy input, numbers = row_numbers(input.size)
+  exchange(edit values, edit numbers, size, regions)
 
+  expect are_rows_of(input, values, numbers)
   expect values.chunks(size).all(block => block.all(value => value == block[0]))
   for region in regions {
     values[region.span.start * size..region.span.end * size].sort()

@@ -9,6 +9,7 @@ import ./grid { batch_size }
 import ./keys { Sortable, keys_of }
 import ./layout { blocks_for, blocks_of, joined, keys_for }
 import ./model { BucketLimit, Model, a_plain_entry_is_the_bucket }
+import ./rows { are_paired, carried, is_carried }
 
 // How far ahead values are fetched. The processor's own guess is too short for a loop this busy.
 const lookahead = 8 * batch_size
@@ -16,19 +17,26 @@ const lookahead = 8 * batch_size
 // A batch that has more runs than this is finished a value at a time.
 const max_runs = 4
 
-pub type Fragments<T: Sortable> {
+pub type Fragments<T: Sortable, C: Sortable> {
   // One fragment for each bucket, end to end. It's free for other uses between distributions.
   pub space: List<T>,
+  pub companion_space: List<C>,
   pub readonly size: BlockSize = 1,
   // For each bucket, where its next value goes, and how many blocks it has written.
   cursors: List<u32>,
   pub readonly block_counts: List<Size>,
 }
 
-// Any value will do for `filler`, which is what the space holds at first.
-pub fn Fragments.new(bucket_limit: BucketLimit, space: Size, filler: T) -> Fragments<T> {
+// The space starts out with copies of the first of these rows, which can be any row.
+pub fn Fragments.new(
+  bucket_limit: BucketLimit,
+  space: Size,
+  values: [T],
+  companions: [C],
+) -> Fragments<T, C> {
   Fragments {
-    space: List.filled(space, filler),
+    space: List.filled(space, values[0]),
+    companion_space: if is_carried<C>() { List.filled(space, companions[0]) } else { [] },
     cursors: List.filled(bucket_limit, 0),
     block_counts: List.filled(bucket_limit, 0),
   }
@@ -39,6 +47,10 @@ pub fn Fragments.leftovers(self, bucket: Size) -> [T] {
   claim identical(keys_of(result), @fragment(bucket))
 
   @space[bucket * @size..@cursors[bucket]]
+}
+
+pub fn Fragments.leftover_companions(self, bucket: Size) -> [C] {
+  @companion_space[carried<C>(bucket * @size)..carried<C>(@cursors[bucket])]
 }
 
 pub spec fn Fragments.fragment(self, bucket: Int) -> [u64] {
@@ -96,10 +108,17 @@ pub fn Fragments.block_size(self, model: Model) -> BlockSize {
 }
 
 // Leaves the blocks at the start of `values`.
-pub simd fn Fragments.collect(edit self, edit values: [T], model: Model, size: BlockSize) {
+pub simd fn Fragments.collect(
+  edit self,
+  edit values: [T],
+  edit companions: [C],
+  model: Model,
+  size: BlockSize,
+) {
   spec stripe = keys_of(old values)
 
   require model.bucket_count() <= @cursors.size, model.bucket_count() * size <= @space.size
+  require are_paired(values, companions), are_paired(@space, @companion_space)
   claim @size == size and @blocks_written(model) <= blocks_of(keys_of(values), size).size
   claim @has_collected(blocks_of(keys_of(values), size)[..@blocks_written(model)], stripe, model)
   claim never allocates
@@ -109,6 +128,7 @@ pub simd fn Fragments.collect(edit self, edit values: [T], model: Model, size: B
   @size = size
   @block_counts.fill(0)
   edit space = @space[..]
+  edit companion_space = @companion_space[..]
   edit cursors = @cursors[..model.bucket_count()]
   edit block_counts = @block_counts[..model.bucket_count()]
   for bucket, edit cursor in cursors { cursor = u32(bucket * size) }
@@ -149,12 +169,31 @@ pub simd fn Fragments.collect(edit self, edit values: [T], model: Model, size: B
 
       spec (before, from) = (held(keys_of(space), cursors, size), start + at)
       (rest, rest_cells) = (values[start + at..start + count], cells[at..count])
+      with_rest = companions[carried<C>(start + at)..carried<C>(start + count)]
       prove identical(rest, (old values)[from..start + count])
       if runs_left > 0 {
-        at += add_run(rest, rest_cells, model, edit cursors, edit space, size)
+        at += add_run(
+          rest,
+          with_rest,
+          rest_cells,
+          model,
+          edit cursors,
+          edit space,
+          edit companion_space,
+          size,
+        )
         runs_left -= 1
       } else {
-        at += add_plain(rest, rest_cells, model, edit cursors, edit space, size)
+        at += add_plain(
+          rest,
+          with_rest,
+          rest_cells,
+          model,
+          edit cursors,
+          edit space,
+          edit companion_space,
+          size,
+        )
       }
 
       prove identical(keys_of(rest)[..start + at - from], stripe[from..start + at])
@@ -175,6 +214,7 @@ pub simd fn Fragments.collect(edit self, edit values: [T], model: Model, size: B
       bucket = model.bucket_in(Int(cells[at]), value.key())
       spec (space_before, cursors_before) = (space, cursors)
       space[cursors[bucket]] = value
+      if is_carried<C>() { companion_space[cursors[bucket]] = companions[start + at] }
       cursors[bucket] += 1
       at += 1
       proof {
@@ -208,6 +248,13 @@ pub simd fn Fragments.collect(edit self, edit values: [T], model: Model, size: B
           (keys_of(values)[..written], cursors, block_counts)
         cursors[bucket] = u32(bucket * size)
         blocks.copy_block(space.chunk(bucket, size), edit values[written..written + size])
+        if is_carried<C>() {
+          blocks.copy_block(
+            companion_space.chunk(bucket, size),
+            edit companions[written..written + size],
+          )
+        }
+
         written += size
         block_counts[bucket] += 1
         proof {
@@ -243,17 +290,20 @@ pub simd fn Fragments.collect(edit self, edit values: [T], model: Model, size: B
 }
 
 // Adds values until one needs a search or would fill its fragment, and returns how many it added.
-inline fn add_plain<T: Sortable>(
+inline fn add_plain<T: Sortable, C: Sortable>(
   values: [T],
+  companions: [C],
   cells: [u64],
   model: Model,
   edit cursors: [u32],
   edit space: [T],
+  edit companion_space: [C],
   size: BlockSize,
 ) -> Size {
   spec before = held(keys_of(old space), old cursors, size)
 
   require cells.size == values.size, space.size <= u32.max_value()
+  require are_paired(values, companions), are_paired(space, companion_space)
   proved require are_cells(cells, values, model),
     cursors.size == model.bucket_count(),
     have_room(space.size, cursors, size)
@@ -273,6 +323,7 @@ inline fn add_plain<T: Sortable>(
     spec (space_before, cursors_before) = (space, cursors)
     cursor = cursors[bucket]
     space[cursor] = values[at]
+    if is_carried<C>() { companion_space[cursor] = companions[at] }
     proof extending(
       keys_of(space),
       cursors,
@@ -322,17 +373,20 @@ inline fn is_likely_run(cells: [u64], guide: [u16]) -> Bool {
 }
 
 // Like `add_plain`, but also stops at a value for another bucket than the first's.
-inline fn add_run<T: Sortable>(
+inline fn add_run<T: Sortable, C: Sortable>(
   values: [T],
+  companions: [C],
   cells: [u64],
   model: Model,
   edit cursors: [u32],
   edit space: [T],
+  edit companion_space: [C],
   size: BlockSize,
 ) -> Size {
   spec before = held(keys_of(old space), old cursors, size)
 
   require cells.size == values.size, cells.size > 0
+  require are_paired(values, companions), are_paired(space, companion_space)
   proved require are_cells(cells, values, model),
     cursors.size == model.bucket_count(),
     have_room(space.size, cursors, size)
@@ -348,6 +402,7 @@ inline fn add_run<T: Sortable>(
   while added < limit and guide[cells[added]] == bucket {
     proof a_plain_entry_is_the_bucket(model, values[added].key())
     room[added] = values[added]
+    if is_carried<C>() { companion_space[cursors[bucket] + added] = companions[added] }
     added += 1
   }
 

@@ -8,6 +8,7 @@ import ./blocks
 import ./cuts { is_same_outside }
 import ./finish { crowd_limit }
 import ./keys { Sortable, is_in_order }
+import ./rows { no_companions }
 import ./tally { Tally }
 import ./team { Workers, team_size }
 
@@ -180,9 +181,14 @@ fn count_parts<T: Sortable>(edit values: [T], starts: [Int], scale: Scale) -> Li
   if counts.size == 1 {
     counts[0].count(edit values, scale)
   } else {
-    team.each_part(edit counts, edit values, starts, (_, edit found, edit part) => {
-      found.count(edit part, scale)
-    })
+    var blanks = no_companions
+    team.each_part(
+      edit counts,
+      edit values,
+      edit blanks,
+      starts,
+      (_, edit found, edit part, edit _) => { found.count(edit part, scale) },
+    )
   }
 
   counts

@@ -34,3 +34,14 @@ pub inline fn swap<T: Sortable, C: Sortable>(
   values.swap(a, b)
   if is_carried<C>() { companions.swap(a, b) }
 }
+
+// Calls `work` with the values and companions before `middle`, and then those from there on.
+pub inline fn split<T: Sortable, C: Sortable, R: Any>(
+  edit values: [T],
+  edit companions: [C],
+  middle: Int,
+  work: fn(edit [T], edit [C], edit [T], edit [C]) -> R,
+) -> R {
+  at = carried<C>(middle)
+  work(edit values[..middle], edit companions[..at], edit values[middle..], edit companions[at..])
+}

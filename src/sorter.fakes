@@ -37,6 +37,13 @@ fn sampled_positions(size: Size, bucket_limit: BucketLimit) -> List<u64> {
   draw_sample(List.filled_by(size, at => u64(at)), bucket_limit)
 }
 
+fn split_once(edit values: [u64], plan: Plan, workers: Size, limit: BucketLimit) -> Split {
+  var companions = no_companions
+  var fragments =
+    List.filled(workers, Fragments.new(plan.bucket_limit, plan.space(), values, companions))
+  split(edit values, edit companions, draw_sample(values, limit), edit fragments, limit)
+}
+
 fn position_of(value: u64) -> Size { Int(value % (1 << position_bits)) }
 
 // All that the sample misses goes to the last bucket, and arrives in the fallback's worst order.
@@ -46,8 +53,7 @@ fn overfull_with_bad_pivots(size: Size, plan: Plan) -> List<u64> {
   for at in sampled_positions(size, plan.bucket_limit) { input[at] = (at * at) << 14 }
 
   var moved = copy input
-  var fragments = List.filled(plan.workers, Fragments<u64>.new(plan.bucket_limit, plan.space(), 0))
-  _ = split(edit moved, draw_sample(input, plan.bucket_limit), edit fragments, plan.bucket_limit)
+  _ = split_once(edit moved, plan, plan.workers, plan.bucket_limit)
   moved.retain(value => value >= large)
   for at, rank in fallback.worst_order(moved.size) {
     input[position_of(moved[at])] = large + (rank << 32)
@@ -82,8 +88,7 @@ fn squeeze(edit values: [u64], edit was_sampled: [Bool], plan: Plan, rounds: Siz
     }
   }
 
-  var fragments = List.filled(workers, Fragments<u64>.new(plan.bucket_limit, plan.space(), 0))
-  bounds = split(edit values, draw_sample(values, limit), edit fragments, limit).bounds
+  bounds = split_once(edit values, plan, workers, limit).bounds
   for at in 1..bounds.size {
     edit bucket = values[bounds[at - 1]..bounds[at]]
     if rounds > 1 and bucket.size > plan.capacity {

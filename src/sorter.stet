@@ -12,7 +12,7 @@ import ./model { BucketLimit, Model }
 import ./plan { Plan, max_rounds, samples_per_bucket }
 import ./repeats { Scale }
 import ./report { Prediction, Report }
-import ./rows { no_companions }
+import ./rows { are_paired, carried, no_companions }
 import ./tally { Tally, count_sorted }
 import ./team { team_size }
 
@@ -20,8 +20,8 @@ import ./team { team_size }
 const overfull_factor = 8.0
 
 // After the first round, each worker splits its own buckets, as a team of one.
-type Worker<T: Sortable> {
-  fragments: [Fragments<T>; 1],
+type Worker<T: Sortable, C: Sortable> {
+  fragments: [Fragments<T, C>; 1],
   finisher: Finisher,
   tally: Tally = Tally {},
 }
@@ -47,7 +47,8 @@ pub fn sort<T: Sortable>(edit values: [T], plan: Plan) -> Report {
       and repeats.fit_scale<T>(sample, plan.repeat_slots(T.bytes)) is some(scale) {
     sort_by_counting(edit values, sample, scale, plan)
   } else {
-    sort_by_splitting(edit values, sample, plan)
+    var companions = no_companions
+    sort_by_splitting(edit values, edit companions, sample, plan)
   }
 
   Report {
@@ -91,39 +92,57 @@ fn sort_uncounted<T: Sortable>(edit values: [T], plan: Plan) -> Tally {
   if values.size > crowd_limit and keys.is_sorted(values) {
     count_sorted(edit counts, values)
   } else if values.size > 0 {
-    (_, counts) = sort_by_splitting(edit values, draw_sample(values, plan.bucket_limit), plan)
+    var companions = no_companions
+    (_, counts) =
+      sort_by_splitting(edit values, edit companions, draw_sample(values, plan.bucket_limit), plan)
   }
 
   counts
 }
 
-fn sort_by_splitting<T: Sortable>(edit values: [T], sample: [u64], plan: Plan) -> (Split, Tally) {
+fn sort_by_splitting<T: Sortable, C: Sortable>(
+  edit values: [T],
+  edit companions: [C],
+  sample: [u64],
+  plan: Plan,
+) -> (Split, Tally) {
   require values.size > 0
   proved require is_in_order(sample)
   claim is_sorted_form(values, old values, result.1)
 
-  var fragments =
-    List.filled_by(plan.workers, _ => Fragments<T>.new(plan.bucket_limit, plan.space(), values[0]))
-  round = split(edit values, sample, edit fragments, plan.bucket_limit)
+  var fragments = List.filled_by(
+    plan.workers,
+    _ => Fragments<T, C>.new(plan.bucket_limit, plan.space(), values, companions),
+  )
+  round = split(edit values, edit companions, sample, edit fragments, plan.bucket_limit)
 
-  var workers = List<Worker<T>>()
+  var workers = List<Worker<T, C>>()
   for one in take fragments {
     workers.push(Worker { fragments: [one], finisher: Finisher.new(plan.capacity) })
   }
 
   prove workers.size == plan.workers and every worker in workers { worker.tally.total() == 0 }
   if plan.workers == 1 {
-    workers[0].sort_buckets(edit values, round, 0, round.shares.size, plan, max_rounds - 1)
+    workers[0].sort_buckets(
+      edit values,
+      edit companions,
+      round,
+      0,
+      round.shares.size,
+      plan,
+      max_rounds - 1,
+    )
   } else {
-    sort_as_team(edit workers, edit values, round, plan)
+    sort_as_team(edit workers, edit values, edit companions, round, plan)
   }
 
   (round, tally.sum(workers.map(worker => worker.tally)))
 }
 
-fn sort_as_team<T: Sortable>(
-  edit workers: [Worker<T>],
+fn sort_as_team<T: Sortable, C: Sortable>(
+  edit workers: [Worker<T, C>],
   edit values: [T],
+  edit companions: [C],
   round: Split,
   plan: Plan,
 ) {
@@ -136,9 +155,23 @@ fn sort_as_team<T: Sortable>(
   starts = firsts.map(first => round.bounds[first])
   prove is_divided(values, starts)
 
-  team.each_part(edit workers, edit values, starts, (at, edit worker, edit part) => {
-    worker.sort_buckets(edit part, round, firsts[at], firsts[at + 1], plan, max_rounds - 1)
-  })
+  team.each_part(
+    edit workers,
+    edit values,
+    edit companions,
+    starts,
+    (at, edit worker, edit part, edit with_part) => {
+      worker.sort_buckets(
+        edit part,
+        edit with_part,
+        round,
+        firsts[at],
+        firsts[at + 1],
+        plan,
+        max_rounds - 1,
+      )
+    },
+  )
 
   prove every at in 0..team_size { workers[at].tally.total() == starts[at + 1] - starts[at] }
   proof cuts.sorting_every_part(values, old values, starts)
@@ -152,10 +185,11 @@ fn draw_sample<T: Sortable>(values: [T], bucket_limit: BucketLimit) -> List<u64>
   sample
 }
 
-fn split<T: Sortable>(
+fn split<T: Sortable, C: Sortable>(
   edit values: [T],
+  edit companions: [C],
   sample: [u64],
-  edit fragments: [Fragments<T>],
+  edit fragments: [Fragments<T, C>],
   bucket_limit: BucketLimit,
 ) -> Split {
   proved require is_in_order(sample)
@@ -163,7 +197,7 @@ fn split<T: Sortable>(
   claim result.bounds.size == result.shares.size + 1
 
   model = Model.fit(sample, bucket_limit)
-  bounds = distribute.distribute(edit values, model, edit fragments)
+  bounds = distribute.distribute(edit values, edit companions, model, edit fragments)
   Split.new(model, bounds, sample, bucket_limit)
 }
 
@@ -193,6 +227,7 @@ spec fn Split.has_buckets<T: Sortable>(self, values: [T], first: Int, end: Int) 
 fn Worker.sort_buckets(
   edit self,
   edit values: [T],
+  edit companions: [C],
   round: Split,
   first: Size,
   end: Size,
@@ -213,7 +248,13 @@ fn Worker.sort_buckets(
     if from == to { continue }
 
     spec before = values
-    @sort_bucket(edit values[from..to], round.is_overfull(at), plan, rounds_left)
+    @sort_bucket(
+      edit values[from..to],
+      edit companions[carried<C>(from)..carried<C>(to)],
+      round.is_overfull(at),
+      plan,
+      rounds_left,
+    )
     proof cuts.sorting_a_part(values, before, from, to)
   }
 }
@@ -222,6 +263,7 @@ fn Worker.sort_buckets(
 fn Worker.sort_bucket(
   edit self,
   edit bucket: [T],
+  edit companions: [C],
   is_overfull: Bool,
   plan: Plan,
   rounds_left: Size,
@@ -238,27 +280,26 @@ fn Worker.sort_bucket(
   if bucket.size > crowd_limit and keys.is_sorted(bucket) {
     count_sorted(edit @tally, bucket)
   } else if is_overfull {
-    @fall_back(edit bucket)
+    @fall_back(edit bucket, edit companions)
   } else if bucket.size <= plan.capacity {
-    var companions = no_companions, companion_space = no_companions
+    edit own = @fragments[0]
     @finisher.sort(
       edit bucket,
       edit companions,
-      edit @fragments[0].space,
-      edit companion_space,
+      edit own.space,
+      edit own.companion_space,
       edit @tally,
     )
   } else if rounds_left > 0 {
     limit = plan.buckets_for(bucket.size)
-    inner = split(edit bucket, draw_sample(bucket, limit), edit @fragments, limit)
-    @sort_buckets(edit bucket, inner, 0, inner.shares.size, plan, rounds_left - 1)
+    inner = split(edit bucket, edit companions, draw_sample(bucket, limit), edit @fragments, limit)
+    @sort_buckets(edit bucket, edit companions, inner, 0, inner.shares.size, plan, rounds_left - 1)
   } else {
-    @fall_back(edit bucket)
+    @fall_back(edit bucket, edit companions)
   }
 }
 
-fn Worker.fall_back(edit self, edit bucket: [T]) {
-  var companions = no_companions
+fn Worker.fall_back(edit self, edit bucket: [T], edit companions: [C]) {
   fallback.sort(edit bucket, edit companions)
   @tally.fallback += bucket.size
 }

@@ -94,13 +94,13 @@ test "a bucket far fuller than predicted goes to the fallback" {
 }
 
 test "a later round sends an overfull bucket to the fallback too" {
-  var values = misleading(10_000, small)
+  var values = misleading(10_000, small), companions = no_companions
   var worker = Worker {
-    fragments: [Fragments<u64>.new(small.bucket_limit, small.space(), 0)],
+    fragments: [Fragments.new(small.bucket_limit, small.space(), values, companions)],
     finisher: Finisher.new(small.capacity),
   }
 
-  worker.sort_bucket(edit values, false, small, each(1..max_rounds))
+  worker.sort_bucket(edit values, edit companions, false, small, each(1..max_rounds))
   expect values.is_sorted() and worker.tally == Tally { predicted: 472, fallback: 9528 }
 }
 

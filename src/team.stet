@@ -2,6 +2,8 @@
 // scratch on the caller's thread, since each thread keeps the memory that it has once allocated.
 import parallel
 import ./cuts
+import ./keys { Sortable }
+import ./rows
 
 // This is fixed, so that an array's report and scratch are the same on any number of cores.
 pub const team_size = 4
@@ -43,38 +45,54 @@ spec fn nearest_to(bounds: [Int], target: Int) -> Int {
   if after > 0 and 2 * target < bounds[after - 1] + bounds[after] { after - 1 } else { after }
 }
 
-// Has each worker work on its own part of the values, which is from its bound to the next. Unlike
+// Has each worker work on its own part of the rows, which is from its bound to the next. Unlike
 // `parallel.parts`, this lets a worker keep its scratch between loops.
-pub inline fn each_part<W: Owned, T: Plain>(
+pub inline fn each_part<W: Owned, T: Sortable, C: Sortable>(
   edit workers: [W],
   edit values: [T],
+  edit companions: [C],
   bounds: [Int],
-  work: pure fn(Size, edit W, edit [T]),
+  work: pure fn(Int, edit W, edit [T], edit [C]),
 ) {
   require workers.size == team_size, bounds.size == team_size + 1
 
-  both(edit workers, edit values, bounds[2], (half, edit pair, edit shared_part) => {
-    both(
-      edit pair,
-      edit shared_part,
-      bounds[2 * half + 1] - bounds[2 * half],
-      (side, edit one, edit part) => { work(2 * half + side, edit one[0], edit part) },
-    )
-  })
+  both(
+    edit workers,
+    edit values,
+    edit companions,
+    bounds[2],
+    (half, edit pair, edit shared, edit with_shared) => {
+      both(
+        edit pair,
+        edit shared,
+        edit with_shared,
+        bounds[2 * half + 1] - bounds[2 * half],
+        (side, edit one, edit part, edit with_part) => {
+          work(2 * half + side, edit one[0], edit part, edit with_part)
+        },
+      )
+    },
+  )
 }
 
-inline fn both<W: Owned, T: Plain>(
+inline fn both<W: Owned, T: Sortable, C: Sortable>(
   edit workers: [W],
   edit values: [T],
+  edit companions: [C],
   middle: Int,
-  work: pure fn(Size, edit [W], edit [T]),
+  work: pure fn(Size, edit [W], edit [T], edit [C]),
 ) {
   workers.edit_split(workers.size / 2, (edit first_workers, edit last_workers) => {
-    values.edit_split(middle, (edit before, edit after) => {
-      _ = parallel.both_complete(
-        () => work(0, edit first_workers, edit before),
-        () => work(1, edit last_workers, edit after),
-      )
-    })
+    rows.split(
+      edit values,
+      edit companions,
+      middle,
+      (edit before, edit with_before, edit after, edit with_after) => {
+        _ = parallel.both_complete(
+          () => work(0, edit first_workers, edit before, edit with_before),
+          () => work(1, edit last_workers, edit after, edit with_after),
+        )
+      },
+    )
   })
 }

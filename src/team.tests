@@ -5,11 +5,18 @@ test "each part starts at the bound that's nearest to an even share" {
 }
 
 test "each worker gets its own part, even an empty one" {
-  var sizes = [0; team_size], values = [9; 6]
-  each_part(edit sizes, edit values, [0, 1, 3, 3, 6], (at, edit size, edit part) => {
-    size = part.size
-    part.fill(at)
-  })
+  var sizes = [0; team_size], values = [9; 6], companions = [9; 6]
+  each_part(
+    edit sizes,
+    edit values,
+    edit companions,
+    [0, 1, 3, 3, 6],
+    (at, edit size, edit part, edit with_part) => {
+      size = part.size
+      part.fill(at)
+      with_part.fill(at)
+    },
+  )
 
-  expect sizes == [1, 2, 0, 3] and values == [0, 1, 1, 3, 3, 3]
+  expect sizes == [1, 2, 0, 3] and values == [0, 1, 1, 3, 3, 3] and companions == values
 }

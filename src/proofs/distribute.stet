@@ -1,20 +1,24 @@
 // Follows each bucket's keys through the three passes.
 part of distribute
 
-spec fn left_over<T: Sortable>(workers: [Fragments<T>], bucket: Int) -> [u64] {
+spec fn left_over<T: Sortable, C: Sortable>(workers: [Fragments<T, C>], bucket: Int) -> [u64] {
   workers.flat_map(worker => worker.fragment(bucket))
 }
 
-spec fn bucket_size<T: Sortable>(workers: [Fragments<T>], bucket: Int) -> Int {
+spec fn bucket_size<T: Sortable, C: Sortable>(workers: [Fragments<T, C>], bucket: Int) -> Int {
   workers.sum(worker => worker.blocks_for(bucket) * worker.size + worker.fragment(bucket).size)
 }
 
-spec fn blocks_between<T: Sortable>(workers: [Fragments<T>], first: Int, end: Int) -> Int {
+spec fn blocks_between<T: Sortable, C: Sortable>(
+  workers: [Fragments<T, C>],
+  first: Int,
+  end: Int,
+) -> Int {
   workers.sum(worker => worker.blocks_between(first, end))
 }
 
-spec fn have_counted<T: Sortable>(
-  workers: [Fragments<T>],
+spec fn have_counted<T: Sortable, C: Sortable>(
+  workers: [Fragments<T, C>],
   full: [List<u64>],
   model: Model,
 ) -> Bool {
@@ -25,8 +29,8 @@ spec fn have_counted<T: Sortable>(
 }
 
 // Whether each bucket's share of `all` is in its `full` blocks and the workers' fragments.
-spec fn have_collected<T: Sortable>(
-  workers: [Fragments<T>],
+spec fn have_collected<T: Sortable, C: Sortable>(
+  workers: [Fragments<T, C>],
   full: [List<u64>],
   all: [u64],
   model: Model,
@@ -65,7 +69,12 @@ spec fn Stripes.part(self, all: [u64], at: Int) -> [u64] {
 }
 
 // Whether a worker has collected its stripe, and left it as `part`.
-spec fn Stripes.is_done<T: Sortable>(self, worker: Fragments<T>, part: [u64], at: Int) -> Bool {
+spec fn Stripes.is_done<T: Sortable, C: Sortable>(
+  self,
+  worker: Fragments<T, C>,
+  part: [u64],
+  at: Int,
+) -> Bool {
   opaque
 
   (all, count) = (blocks_of(part, @size), worker.blocks_written(@model))
@@ -74,7 +83,12 @@ spec fn Stripes.is_done<T: Sortable>(self, worker: Fragments<T>, part: [u64], at
     and worker.has_collected(all[..count], @part(@keys, at), @model)
 }
 
-proof fn idling<T: Sortable>(job: Stripes, worker: Fragments<T>, nothing: [T], at: Int) {
+proof fn idling<T: Sortable, C: Sortable>(
+  job: Stripes,
+  worker: Fragments<T, C>,
+  nothing: [T],
+  at: Int,
+) {
   spec count = worker.blocks_written(job.model)
 
   require nothing.size == 0, job.start(at) == job.start(at + 1), worker.size == job.size
@@ -84,9 +98,9 @@ proof fn idling<T: Sortable>(job: Stripes, worker: Fragments<T>, nothing: [T], a
   claim job.is_done(worker, [], at)
 }
 
-proof fn stripe_ends<T: Sortable>(
+proof fn stripe_ends<T: Sortable, C: Sortable>(
   job: Stripes,
-  worker: Fragments<T>,
+  worker: Fragments<T, C>,
   after: [T],
   before: [T],
   at_first: [T],
@@ -122,13 +136,18 @@ proof fn stripe_ends<T: Sortable>(
   }
 }
 
-spec fn Stripes.is_filled<T: Sortable>(self, span: Span, worker: Fragments<T>, at: Int) -> Bool {
+spec fn Stripes.is_filled<T: Sortable, C: Sortable>(
+  self,
+  span: Span,
+  worker: Fragments<T, C>,
+  at: Int,
+) -> Bool {
   span.start == @start(at) / @size and span.end == span.start + worker.blocks_written(@model)
 }
 
-proof fn stripe_fills_its_span<T: Sortable>(
+proof fn stripe_fills_its_span<T: Sortable, C: Sortable>(
   job: Stripes,
-  worker: Fragments<T>,
+  worker: Fragments<T, C>,
   now: [u64],
   span: Span,
   at: Int,
@@ -157,8 +176,8 @@ proof fn stripe_fills_its_span<T: Sortable>(
   }
 }
 
-proof fn one_worker_more<T: Sortable>(
-  workers: [Fragments<T>],
+proof fn one_worker_more<T: Sortable, C: Sortable>(
+  workers: [Fragments<T, C>],
   count: Int,
   full: [List<u64>],
   all: [u64],
@@ -173,9 +192,9 @@ proof fn one_worker_more<T: Sortable>(
   claim have_collected(workers[..count + 1], full + more_full, all + stripe, model, size)
 }
 
-proof fn first_stripes_end<T: Sortable>(
+proof fn first_stripes_end<T: Sortable, C: Sortable>(
   job: Stripes,
-  workers: [Fragments<T>],
+  workers: [Fragments<T, C>],
   now: [u64],
   filled: [Span],
   count: Int,
@@ -219,9 +238,9 @@ proof fn first_stripes_end<T: Sortable>(
   }
 }
 
-proof fn stripes_end<T: Sortable>(
+proof fn stripes_end<T: Sortable, C: Sortable>(
   job: Stripes,
-  workers: [Fragments<T>],
+  workers: [Fragments<T, C>],
   now: [u64],
   filled: [Span],
   stripes: Int,
@@ -288,7 +307,11 @@ proof fn size_of_joined(own: [List<u64>], size: Int) {
   if own.size > 0 { size_of_joined(own[..own.size - 1], size) }
 }
 
-proof fn size_of_bucket<T: Sortable>(workers: [Fragments<T>], bucket: Int, size: BlockSize) {
+proof fn size_of_bucket<T: Sortable, C: Sortable>(
+  workers: [Fragments<T, C>],
+  bucket: Int,
+  size: BlockSize,
+) {
   require every worker in workers { worker.size == size }
   claim bucket_size(workers, bucket)
     == workers.sum(worker => worker.blocks_for(bucket)) * size + left_over(workers, bucket).size
@@ -309,9 +332,9 @@ proof fn one_bucket_more(all: [u64], model: Model, bucket: Int) {
   if all.size > 0 { one_bucket_more(all[..all.size - 1], model, bucket) }
 }
 
-spec fn are_bounds<T: Sortable>(
+spec fn are_bounds<T: Sortable, C: Sortable>(
   bounds: [Int],
-  workers: [Fragments<T>],
+  workers: [Fragments<T, C>],
   full: [List<u64>],
   model: Model,
   size: BlockSize,
@@ -322,9 +345,9 @@ spec fn are_bounds<T: Sortable>(
   }
 }
 
-proof fn bucket_leaves_room<T: Sortable>(
+proof fn bucket_leaves_room<T: Sortable, C: Sortable>(
   bounds: [Int],
-  workers: [Fragments<T>],
+  workers: [Fragments<T, C>],
   full: [List<u64>],
   all: [u64],
   model: Model,
@@ -351,9 +374,9 @@ proof fn bucket_leaves_room<T: Sortable>(
   size_of_joined(blocks_for(full, model, bucket), size)
 }
 
-proof fn bounds_leave_room<T: Sortable>(
+proof fn bounds_leave_room<T: Sortable, C: Sortable>(
   bounds: [Int],
-  workers: [Fragments<T>],
+  workers: [Fragments<T, C>],
   full: [List<u64>],
   all: [u64],
   model: Model,
@@ -396,9 +419,9 @@ proof fn bounds_leave_room<T: Sortable>(
 
 spec data Edges { start: Int, end: Int, overhang: Int, leftovers: List<u64> }
 
-spec fn edges_of<T: Sortable>(
+spec fn edges_of<T: Sortable, C: Sortable>(
   bounds: [Int],
-  workers: [Fragments<T>],
+  workers: [Fragments<T, C>],
   size: BlockSize,
   bucket: Int,
 ) -> Edges {
@@ -505,12 +528,12 @@ proof fn edges_complete_a_bucket(
   reordering_blocks(blocks_of(arranged, size)[first..first + own.size], own)
 }
 
-proof fn edges_complete_buckets<T: Sortable>(
+proof fn edges_complete_buckets<T: Sortable, C: Sortable>(
   now: [u64],
   arranged: [u64],
   all: [u64],
   bounds: [Int],
-  workers: [Fragments<T>],
+  workers: [Fragments<T, C>],
   full: [List<u64>],
   model: Model,
   size: BlockSize,

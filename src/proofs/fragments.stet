@@ -202,8 +202,8 @@ proof fn writing_a_block(
   prove identical(counts, old_counts.with_item_at(bucket, counts[bucket]))
 }
 
-proof fn at_last<T: Sortable>(
-  worker: Fragments<T>,
+proof fn at_last<T: Sortable, C: Sortable>(
+  worker: Fragments<T, C>,
   stripe: [u64],
   written: Size,
   seen: [u64],

@@ -105,8 +105,8 @@ proof fn rounding_down(rounded: Int, bound: Int, size: Int) {
   claim rounded == bound / size * size
 }
 
-proof fn counted_between<T: Sortable>(
-  workers: [Fragments<T>],
+proof fn counted_between<T: Sortable, C: Sortable>(
+  workers: [Fragments<T, C>],
   full: [List<u64>],
   model: Model,
   first: Int,
@@ -122,7 +122,11 @@ proof fn counted_between<T: Sortable>(
   }
 }
 
-proof fn one_count_more<T: Sortable>(workers: [Fragments<T>], first: Int, last: Int) {
+proof fn one_count_more<T: Sortable, C: Sortable>(
+  workers: [Fragments<T, C>],
+  first: Int,
+  last: Int,
+) {
   require 0 <= first <= last, every worker in workers { last < worker.block_counts.size }
   claim blocks_between(workers, first, last + 1)
     == blocks_between(workers, first, last) + workers.sum(worker => worker.blocks_for(last))
@@ -154,7 +158,7 @@ proof fn region_fits(job: Regions, at: Int) {
   room_between(starts, job.full, job.model, job.firsts[at], job.firsts[at + 1])
 }
 
-proof fn regions_have_room<T: Sortable>(job: Regions, workers: [Fragments<T>]) {
+proof fn regions_have_room<T: Sortable, C: Sortable>(job: Regions, workers: [Fragments<T, C>]) {
   spec firsts = job.firsts
   spec spans = spans_of(job.regions)
 
