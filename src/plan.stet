@@ -1,8 +1,8 @@
 // Chooses the sizes of the buckets and of the scratch space for one sort.
 import ./finish { Capacity }
-import ./keys { ValueBytes }
 import ./model { BucketLimit, cells_per_bucket }
 import ./repeats { SlotCount }
+import ./rows { RowBytes }
 import ./team { Workers, team_size }
 
 pub const samples_per_bucket = 8
@@ -22,6 +22,9 @@ const min_team_bytes = 640 * 1024
 const widest_round = 432
 const largest_bucket = 64 * widest_round
 
+// The limit on scratch has room for only this many of the widest rows.
+const largest_wide_bucket = 23_000
+
 pub data Plan {
   workers: Workers = 1,
   // A bucket of at most this many values is finished in the cache. A larger one is split again.
@@ -34,13 +37,13 @@ pub data Plan {
 // The number of buckets and their size both grow with the square root of the array's size, and so
 // does the scratch. Where one round isn't enough, two share the work evenly, which takes less
 // scratch. Returns none for a small array.
-pub fn Plan.for_array(size: Size, value_bytes: ValueBytes) -> Plan? {
-  claim (result is none) == (size * value_bytes < 128 * 1024)
+pub fn Plan.for_array(size: Size, row_bytes: RowBytes) -> Plan? {
+  claim (result is none) == (size * row_bytes < 128 * 1024)
   claim if result is some(plan) {
-    plan.scratch_bytes(value_bytes) <= min(size * value_bytes / 4, 2 * 1024 * 1024)
+    plan.scratch_bytes(row_bytes) <= min(size * row_bytes / 4, 2 * 1024 * 1024)
   }
 
-  bytes = size * value_bytes
+  bytes = size * row_bytes
   if bytes < min_bytes { return none }
 
   // Each capacity that's a part of the size is about as large as the limit on scratch allows. The
@@ -49,15 +52,13 @@ pub fn Plan.for_array(size: Size, value_bytes: ValueBytes) -> Plan? {
     return Plan { capacity: size / 20, bucket_limit: 32 + size / 4096, later_bucket_limit: 8 }
   }
 
-  is_one_round = size <= widest_round * largest_bucket * 7 / 8
+  largest = if row_bytes == 16 { largest_wide_bucket } else { largest_bucket }
+  is_one_round = size <= widest_round * largest * 7 / 8
   root = size.isqrt()
   buckets = min(if is_one_round { max(root / 6, 56) } else { max(root / 80, 128) }, widest_round)
   Plan {
     workers: team_size,
-    capacity: min(
-      min(128 * buckets, largest_bucket),
-      size / if value_bytes == 8 { 31 } else { 46 },
-    ),
+    capacity: min(min(128 * buckets, largest), size / if row_bytes >= 8 { 31 } else { 46 }),
     bucket_limit: buckets,
     later_bucket_limit: if is_one_round { min(buckets / 8, 32) } else { 128 },
   }
@@ -82,21 +83,21 @@ pub fn Plan.for_uncounted(self) -> Plan {
   }
 }
 
-pub fn Plan.repeat_slots(self, value_bytes: ValueBytes) -> SlotCount {
-  if value_bytes == 8 { (3 * @capacity).ceil_div(4) } else { @capacity.ceil_div(2) }
+pub fn Plan.repeat_slots(self, row_bytes: RowBytes) -> SlotCount {
+  if row_bytes == 8 { (3 * @capacity).ceil_div(4) } else { @capacity.ceil_div(2) }
 }
 
 // The most scratch that a sort has at once, if every round uses all of its buckets. The threads'
 // stacks aren't counted.
-pub fn Plan.scratch_bytes(self, value_bytes: ValueBytes) -> Size {
-  slots = @workers * @repeat_slots(value_bytes) * (8 + 4)  // A key and a count.
+pub fn Plan.scratch_bytes(self, row_bytes: RowBytes) -> Size {
+  slots = @workers * @repeat_slots(row_bytes) * (8 + 4)  // A key and a count.
   sample = @bucket_limit * samples_per_bucket * 8
-  max(@splitting_bytes(value_bytes), slots + sample + @for_uncounted().splitting_bytes(value_bytes))
+  max(@splitting_bytes(row_bytes), slots + sample + @for_uncounted().splitting_bytes(row_bytes))
 }
 
-fn Plan.splitting_bytes(self, value_bytes: ValueBytes) -> Size {
-  // A value, its slot, half of a cursor, and crowds.
-  finisher = @space() * (value_bytes + 2 + 1) + @capacity / 2
+fn Plan.splitting_bytes(self, row_bytes: RowBytes) -> Size {
+  // A row, its slot, half of a cursor, and crowds.
+  finisher = @space() * (row_bytes + 2 + 1) + @capacity / 2
   fragments = @bucket_limit * (4 + 8)  // A cursor and a count.
   round_bytes(@bucket_limit) + @workers * (finisher + fragments + @later_rounds_bytes())
 }

@@ -6,10 +6,10 @@ test "scratch is a small part of a large array" {
 }
 
 test "scratch is at most a quarter of any array, and at most 2 MiB" (extra: Size, shift: u8) {
-  value_bytes: ValueBytes = each(4, 8)
-  size = min_bytes / value_bytes + (extra >> (1 + shift % 56))
-  plan = Plan.for_array(size, value_bytes) else panic("the array is large enough")
-  expect plan.scratch_bytes(value_bytes) <= min(size * value_bytes / 4, 2 << 20)
+  row_bytes: RowBytes = each(4, 8, 12, 16)
+  size = min_bytes.ceil_div(row_bytes) + (extra >> (1 + shift % 56))
+  plan = Plan.for_array(size, row_bytes) else panic("the array is large enough")
+  expect plan.scratch_bytes(row_bytes) <= min(size * row_bytes / 4, 2 << 20)
 }
 
 test "an array under 128 KiB gets no plan" {

@@ -3,6 +3,9 @@
 // empty array of Blanks, and the code that would carry those is compiled away.
 import ./keys { Sortable }
 
+// The bytes of a value and its companion together.
+pub type RowBytes = Int where it == 0 or it == 4 or it == 8 or it == 12 or it == 16
+
 pub data Blank {}
 
 pub Blank is Sortable {

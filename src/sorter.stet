@@ -12,9 +12,10 @@ import ./model { BucketLimit, Model }
 import ./plan { Plan, max_rounds, samples_per_bucket }
 import ./repeats { Scale }
 import ./report { Prediction, Report }
-import ./rows { are_paired, carried, no_companions }
+import ./rows { Blank, are_paired, carried, no_companions }
 import ./tally { Tally, count_sorted }
 import ./team { team_size }
+import ./ties
 
 // A bucket is overfull if it has over this many times what was predicted.
 const overfull_factor = 8.0
@@ -51,12 +52,65 @@ pub fn sort<T: Sortable>(edit values: [T], plan: Plan) -> Report {
     sort_by_splitting(edit values, edit companions, sample, plan)
   }
 
-  Report {
-    size: values.size,
-    tally: counts,
-    prediction: round.prediction(),
-    scratch_bytes: plan.scratch_bytes(T.bytes),
+  round.report(values.size, counts, plan.scratch_bytes(T.bytes))
+}
+
+// Repeats can't be counted here, since each copy has a companion of its own.
+pub fn sort_rows<T: Sortable, C: Sortable>(
+  edit values: [T],
+  edit companions: [C],
+  plan: Plan,
+) -> Report {
+  require values.size > 0, companions.size == values.size
+
+  (round, counts) =
+    sort_by_splitting(edit values, edit companions, draw_sample(values, plan.bucket_limit), plan)
+  sort_ties(values, edit companions, plan)
+  round.report(values.size, counts, plan.scratch_bytes(T.bytes + C.bytes))
+}
+
+// Sorts the companions of equal values. Under the rows' own plan, it takes less scratch than
+// sorting the values did, and can reuse the memory that they freed.
+pub fn sort_ties<T: Sortable, C: Sortable>(values: [T], edit companions: [C], plan: Plan) {
+  require values.size > 0, companions.size == values.size
+
+  var blanks = no_companions
+  var workers = List.filled_by(plan.workers, _ => Worker {
+    fragments: [Fragments.new(plan.bucket_limit, plan.space(), companions, blanks)],
+    finisher: Finisher.new(plan.capacity),
+  })
+
+  if plan.workers == 1 {
+    return sort_own_ties(edit workers[0], values, edit companions, plan)
   }
+
+  starts = ties.divide(values)
+  team.each_part(
+    edit workers,
+    edit companions,
+    edit blanks,
+    starts,
+    (at, edit worker, edit part, edit _) => {
+      sort_own_ties(edit worker, values[starts[at]..starts[at + 1]], edit part, plan)
+    },
+  )
+}
+
+// Each tie's companions are sorted as a bucket of values would be. The worker's tally is ignored.
+fn sort_own_ties<T: Sortable, C: Sortable>(
+  edit worker: Worker<C, Blank>,
+  values: [T],
+  edit companions: [C],
+  plan: Plan,
+) {
+  var blanks = no_companions
+  ties.sort_each(values, edit companions, (edit tied) => {
+    if tied.size <= crowd_limit {
+      fallback.sort(edit tied, edit blanks)
+    } else {
+      worker.sort_bucket(edit tied, edit blanks, false, plan, max_rounds - 1)
+    }
+  })
 }
 
 spec fn is_sorted_form<T: Sortable>(after: [T], before: [T], counts: Tally) -> Bool {
@@ -313,6 +367,10 @@ fn Split.actual_share(self, bucket: Size) -> F64 {
 fn Split.is_overfull(self, bucket: Size) -> Bool {
   predicted = @shares[bucket].max_ignoring_nan(1.0 / F64(@bucket_limit))
   @actual_share(bucket) > overfull_factor * predicted
+}
+
+fn Split.report(self, size: Size, counts: Tally, scratch_bytes: Size) -> Report {
+  Report { size, tally: counts, prediction: @prediction(), scratch_bytes }
 }
 
 fn Split.prediction(self) -> Prediction {

@@ -1,5 +1,6 @@
 import random
 import ../bench/shapes { Shape }
+import ./rows { key_pairs, row_numbers }
 
 // A plan this small takes a short list through every round.
 const tiny = Plan { capacity: 40, bucket_limit: 16, later_bucket_limit: 16 }
@@ -10,6 +11,16 @@ fn checked_sort<T: Sortable>(input: [T], plan: Plan) -> Report {
   var values = copy input
   report = sort(edit values, Plan { ..plan, workers: each(1, team_size) })
   expect values.map(value => value.key()) == input.map(value => value.key()).sorted()
+  expect report.size == input.size and report.tally.total() == input.size
+  expect report.tally.repeated <= count_with_many_copies(values)
+  report
+}
+
+// The same for rows.
+fn checked_sort_rows<T: Sortable, C: Sortable>(input: [T], with_input: [C], plan: Plan) -> Report {
+  var values = copy input, companions = copy with_input
+  report = sort_rows(edit values, edit companions, Plan { ..plan, workers: each(1, team_size) })
+  expect key_pairs(values, companions) == key_pairs(input, with_input).sorted()
   expect report.size == input.size and report.tally.total() == input.size
   expect report.tally.repeated <= count_with_many_copies(values)
   report
@@ -160,4 +171,39 @@ test "values that a sample of repeats missed are predicted by themselves" {
   report = checked_sort(values, Plan { ..small, later_bucket_limit: each(8, 59) })
   expect report.tally == Tally { predicted: 9528, repeated: 472 }
   expect report.prediction is some(Prediction { overfull_buckets: 1, .. })
+}
+
+test "it sorts rows of any two shapes, under any plan" (shape: Shape, other: Shape, seed: u32) {
+  var rng = random.new(seed)
+  (size, bucket_limit) = (rng.between(1, 2000), 4 + rng.below(30))
+  plan = Plan { capacity: 1 + rng.below(300), bucket_limit, later_bucket_limit: bucket_limit }
+  _ = checked_sort_rows(shapes.generate(shape, size, seed), shapes.generate(other, size, 1), plan)
+}
+
+test "it only asks for the companions of real keys" {
+  companions = row_numbers(3000).reversed().map(number => Sparse { number })
+  _ = checked_sort_rows(shapes.generate(:few_values, 3000, 1), companions, each(tiny, small))
+}
+
+test "rows in a bucket far fuller than predicted go to the fallback" {
+  report = checked_sort_rows(misleading(10_000, small), row_numbers(10_000), small)
+  expect report.tally == Tally { predicted: 472, fallback: 9528 }
+  expect report.prediction is some(Prediction { overfull_buckets: 1, .. })
+}
+
+test "a repeated value's rows count as repeated, however hard their companions are to sort" {
+  companions = shapes.generate(each(Shape.all), 10_000, 2)
+  expect checked_sort_rows(shapes.generate(:few_values, 10_000, 1), companions, small).tally
+    == Tally { repeated: 10_000 }
+}
+
+test "the report of rows doesn't depend on their companions" {
+  input = shapes.generate(each(Shape.all), 5000, 1)
+  plan = Plan { ..small, workers: each(1, team_size) }
+  reports = [Shape.any_bits, :few_values, :falling].map(shape => {
+    var values = copy input, companions = shapes.generate(shape, 5000, 2)
+    sort_rows(edit values, edit companions, plan)
+  })
+
+  expect reports.all(report => report == reports[0])
 }
