@@ -6,15 +6,15 @@ import ./src/fallback
 import ./src/keys
 import ./src/plan { Plan }
 import ./src/report
-import ./src/rows
 import ./src/sorter
 import ./src/tally
+import ./src/ties
 
 pub type Report = report.Report
 pub type Prediction = report.Prediction
 pub type Tally = tally.Tally
 
-// The types that `sort` takes, for a caller that is generic itself or has a type of its own.
+// The types that the sorts take, for a caller that is generic itself or has a type of its own.
 pub trait Sortable = keys.Sortable
 
 // Sorts F64, F32, Int, i32, u64 or u32 values in place, in rising order. -0.0 comes before 0.0, and
@@ -41,8 +41,47 @@ pub fn sort<T: Sortable>(edit values: [T]) -> Report {
   } else if Plan.for_array(size, T.bytes) is some(plan) {
     sorter.sort(edit values, plan)
   } else {
-    var companions = rows.no_companions
-    fallback.sort(edit values, edit companions)
+    fallback.sort_alone(edit values)
     Report { size, tally: Tally { fallback: size } }
+  }
+}
+
+// How many values and companions `sort_rows` was given.
+pub data LengthMismatch { values: Size, companions: Size }
+
+pub LengthMismatch is Shown {
+  fn text(self) -> Text {
+    "the lengths differ: {@values} for the values, and {@companions} for their companions"
+  }
+}
+
+// Sorts two arrays in place, as rows of a value and the companion at the same position. Each array
+// may be of any type that `sort` takes. Values come out in `sort`'s order, and so do the companions
+// of equal values, so row numbers as companions give a stable sort. The limits on time and scratch
+// are those of `sort`.
+pub fn sort_rows<T: Sortable, C: Sortable>(edit values: [T], edit companions: [C]) -> Report
+    fails LengthMismatch {
+  (size, row_bytes) = (values.size, T.bytes + C.bytes)
+  if companions.size != size {
+    fail LengthMismatch { values: size, companions: companions.size }
+  }
+
+  var counts = Tally {}
+  planned = Plan.for_array(size, row_bytes)
+  if keys.is_sorted(values) {
+    tally.count_sorted(edit counts, values)
+  } else if planned is some(plan) {
+    return sorter.sort_rows(edit values, edit companions, plan)
+  } else {
+    fallback.sort(edit values, edit companions)
+    counts.fallback = size
+  }
+
+  if planned is some(plan) {
+    sorter.sort_ties(values, edit companions, plan)
+    Report { size, tally: counts, scratch_bytes: plan.scratch_bytes(row_bytes) }
+  } else {
+    ties.sort_each(values, edit companions, (edit tied) => fallback.sort_alone(edit tied))
+    Report { size, tally: counts }
   }
 }

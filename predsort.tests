@@ -1,6 +1,7 @@
 import random
 import sim
 import ./bench/shapes { Shape }
+import ./src/rows { RowBytes, key_pairs, row_numbers }
 import ./src/sorter { Trap }
 
 // As arrays of 8-byte values, these are just large enough to be sorted by prediction, comfortably
@@ -124,9 +125,9 @@ test "a caller's own type needn't have a value whose key is 0" {
 }
 
 // A trap for a short array is built as if it had the smallest plan.
-fn trap_input(trap: Trap, size: Size, value_bytes: keys.ValueBytes = 8) -> List<u64> {
-  planned = max(size, least * 8 / value_bytes)
-  trap.input(size, Plan.for_array(planned, value_bytes) else panic("it's large enough for a plan"))
+fn trap_input(trap: Trap, size: Size, row_bytes: RowBytes = 8) -> List<u64> {
+  planned = max(size, least * 8 / row_bytes)
+  trap.input(size, Plan.for_array(planned, row_bytes) else panic("it's large enough for a plan"))
 }
 
 fn sort_trap(trap: Trap, size: Size) -> Report {
@@ -150,6 +151,119 @@ test "the traps that are meant to end in the fallback do" {
   wasted = sort_trap(:wasted_rounds, size)
   expect wasted.prediction is some(Prediction { overfull_buckets: 0, .. })
   expect wasted.tally.fallback > size / 5
+}
+
+// Sorts the rows, checks the result against a sort of pairs, and returns the report.
+fn checked_sort_rows<T: Sortable, C: Sortable>(input: [T], with_input: [C]) -> Report {
+  var values = copy input, companions = copy with_input
+  outcome = sort_rows(edit values, edit companions)
+  expect key_pairs(values, companions) == key_pairs(input, with_input).sorted()
+  expect outcome.size == input.size and outcome.tally.total() == input.size
+  expect outcome.scratch_bytes <= min(input.size * (T.bytes + C.bytes) / 4, 2 << 20)
+  outcome
+}
+
+test "row numbers as companions give a stable sort" {
+  var values = [3.5, -1.0, 3.5, 2.0], companions: List<u32> = [0, 1, 2, 3]
+  expect sort_rows(edit values, edit companions) == Report { size: 4, tally: Tally { fallback: 4 } }
+  expect values == [-1.0, 2.0, 3.5, 3.5] and companions == [1, 3, 0, 2]
+}
+
+test "all NaNs are tied, and the two zeros aren't" {
+  (nan, infinity) = (F64.nan(), F64.infinity())
+  other_nan = F64.from_bits(each(0x7ff8 << 48, 0xfff8 << 48, (0x7ff0 << 48) + 1, u64.max_value()))
+  var values = [nan, 0.0, infinity, -0.0, other_nan, -infinity, 0.0]
+  var companions = [5, 4, 3, 9, -2, 7, -8]
+  _ = sort_rows(edit values, edit companions)
+  expect values.map(F64.bits) == [-infinity, -0.0, 0.0, 0.0, infinity, nan, nan].map(F64.bits)
+  expect companions == [7, 9, -8, 4, 3, -2, 5]
+}
+
+test "values in order count as presorted, though their companions move" {
+  var values: List<i32> = [1, 1, 1, 1, 2]
+  var companions: List<F32> = [F32.nan(), 0.0, -0.0, -5.5, -9.0]
+  expected: List<F32> = [-5.5, -0.0, 0.0, F32.nan(), -9.0]
+  expect sort_rows(edit values, edit companions)
+    == Report { size: 5, tally: Tally { presorted: 5 } }
+  expect values == [1, 1, 1, 1, 2] and companions.map(F32.bits) == expected.map(F32.bits)
+}
+
+test "many values in order are counted as they are alone, with no prediction" {
+  (size, tied) = (each(large, least_for_team), each(1, 2, 33, 5000, least_for_team))
+  values = List.filled_by(size, at => F64(at / tied))
+  outcome = checked_sort_rows(values, shapes.generate(:normal, size, 1))
+  expect outcome.tally == checked_sort(values).tally and outcome.prediction is none
+}
+
+test "arrays of different lengths are refused and left alone, and two empty ones are fine" {
+  var values = [2.0, 1.0, 3.0], companions = [1, 0]
+  expect sort_rows(edit values, edit companions) fails LengthMismatch { values: 3, companions: 2 }
+  expect sort_rows(edit values[..0], edit companions[..1]) fails LengthMismatch {
+    values: 0,
+    companions: 1,
+  }
+
+  expect values == [2.0, 1.0, 3.0] and companions == [1, 0]
+  expect sort_rows(edit values[..0], edit companions[..0]) == Report { size: 0, tally: Tally {} }
+  expect "{LengthMismatch { values: 3, companions: 2 }}"
+    == "the lengths differ: 3 for the values, and 2 for their companions"
+}
+
+const million = 1_000_000
+
+test "a million rows of ten values all count as repeated" {
+  set_time_limit(120s)
+  var values = List.filled_by(million, at => F64(at % 10))
+  var companions = row_numbers(million).reversed()
+  expect sort_rows(edit values, edit companions).tally == Tally { repeated: million }
+  for at in 0..million {
+    value = at / 100_000
+    expect values[at] == F64(value) and companions[at] == 9 - value + 10 * (at % 100_000)
+  }
+}
+
+test "a million rows of distinct values are predicted" {
+  set_time_limit(120s)
+  base = u64(1) << 63
+  var values = List.filled_by(million, at => u32(7919 * at % million))
+  var companions = List.filled_by(million, at => base + u64(at))
+  outcome = sort_rows(edit values, edit companions)
+  expect outcome.prediction is not none and outcome.tally.predicted >= 990_000
+  for at in 0..million {
+    expect values[at] == at and companions[at] == base + u64(17_679 * at % million)
+  }
+}
+
+test "it sorts any short list of rows" (input: List<(F64, F32)>) {
+  _ = checked_sort_rows(input.map(row => row.0), input.map(row => row.1))
+}
+
+test "it sorts rows of every shape, and predicts them from 128 KiB in all" {
+  size = each(100, least / 2 - 1, least / 2, least_for_team / 2)
+  outcome = checked_sort_rows(
+    shapes.generate(each(Shape.all), size, 1),
+    shapes.generate(:outliers, size, 2),
+  )
+  expect (outcome.prediction is none) == (size < least / 2)
+}
+
+test "it sorts rows with a trap in either array" {
+  size = each(least / 2, least_for_team / 2)
+  trap = trap_input(each(Trap.all), size, 16)
+  _ = checked_sort_rows(trap, shapes.generate(:falling, size, 1))
+  _ = checked_sort_rows(List.filled(size, 2.5), trap)
+}
+
+test "a caller's own types can be in either array" {
+  var rng = random.new(1)
+  prices = List.filled_by(large, _ => Cents { amount: u32(rng.below(100)) })
+  altitudes = List.filled_by(large, _ => Altitude { meters: i32(rng.below(9000)) })
+  _ = (checked_sort_rows(prices, altitudes), checked_sort_rows(altitudes, prices))
+}
+
+test "a short sort of rows allocates nothing" {
+  var values = shapes.generate(:few_values, 1000, 1), companions = row_numbers(1000)
+  expect sim.bytes_allocated(() => { _ = sort_rows(edit values, edit companions) }) == 0
 }
 
 // test/costs.py measures the functions from here on. It runs each with and without its sort, so as

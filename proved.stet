@@ -3,7 +3,6 @@
 import ./predsort
 import ./src/fallback
 import ./src/keys { Sortable }
-import ./src/rows
 
 pub proof fn keys_keep_the_order_of_floats(a: F64, b: F64, c: F32, d: F32) {
   claim if a < b { a.key() < b.key() }
@@ -61,17 +60,12 @@ pub fn the_fallback_never_panics(
 ) {
   claim never panics except ["deep recursion"]
 
-  fall_back(edit a)
-  fall_back(edit b)
-  fall_back(edit c)
-  fall_back(edit d)
-  fall_back(edit e)
-  fall_back(edit f)
-}
-
-fn fall_back<T: Sortable>(edit values: [T]) {
-  var companions = rows.no_companions
-  fallback.sort(edit values, edit companions)
+  fallback.sort_alone(edit a)
+  fallback.sort_alone(edit b)
+  fallback.sort_alone(edit c)
+  fallback.sort_alone(edit d)
+  fallback.sort_alone(edit e)
+  fallback.sort_alone(edit f)
 }
 
 // A program that sorts a type of its own has to prove the sort again, for that type.

@@ -1,7 +1,7 @@
 // The sort for values whose places couldn't be predicted. It's an introsort: quicksort, until too
 // many pivots have been bad, and then heapsort. It works in place, in n log n time at worst.
 import ./keys { Sortable, is_in_order }
-import ./rows { are_paired, carried, is_carried }
+import ./rows { are_paired, carried, is_carried, no_companions }
 
 // A part of at most this many values is left to insertion sort.
 const short_part = 16
@@ -14,6 +14,13 @@ pub fn sort<T: Sortable, C: Sortable>(edit values: [T], edit companions: [C]) {
   claim never allocates
 
   quicksort(edit values, edit companions, 0, levels_for(values.size))
+}
+
+pub fn sort_alone<T: Sortable>(edit values: [T]) {
+  claim is_in_order(values) and is_permutation(values, old values)
+
+  var blanks = no_companions
+  sort(edit values, edit blanks)
 }
 
 // Each pass of every inner loop here reads a key, so the claims count these calls to limit the

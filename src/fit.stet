@@ -3,7 +3,6 @@
 import random
 import ./fallback
 import ./keys { Sortable, is_in_order }
-import ./rows { no_companions }
 
 // The keys from `first` to `last`, of which `samples` are in the sample.
 pub data Piece { first: u64, last: u64, samples: Size } where first <= last
@@ -18,8 +17,7 @@ pub fn draw_sample<T: Sortable>(values: [T], edit sample: [u64]) {
   var rng = random.new(values.size)
   stretch = values.size / sample.size
   for at, edit key in sample { key = values[at * stretch + rng.below(stretch)].key() }
-  var companions = no_companions
-  fallback.sort(edit sample, edit companions)
+  fallback.sort_alone(edit sample)
 }
 
 // Cuts all of the keys into at most `limit` pieces, in each of which the sample is spread about

@@ -106,7 +106,7 @@ fn sort_own_ties<T: Sortable, C: Sortable>(
   var blanks = no_companions
   ties.sort_each(values, edit companions, (edit tied) => {
     if tied.size <= crowd_limit {
-      fallback.sort(edit tied, edit blanks)
+      fallback.sort_alone(edit tied)
     } else {
       worker.sort_bucket(edit tied, edit blanks, false, plan, max_rounds - 1)
     }
