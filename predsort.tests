@@ -254,6 +254,44 @@ test "it sorts rows with a trap in either array" {
   _ = checked_sort_rows(List.filled(size, 2.5), trap)
 }
 
+// Half of the values are tied, and the rest cover the type's whole range, as the companions do.
+fn expect_sorts_pair<T: Sortable, C: Sortable>(
+  from_bits: fn(u64) -> T,
+  companion_from_bits: fn(u64) -> C,
+) {
+  var rng = random.new(1)
+  for size in [300, least_for_team] {
+    values = List.filled_by(size, at => from_bits(rng.next() >> (at % 2 * 58)))
+    companions = List.filled_by(size, _ => companion_from_bits(rng.next()))
+    expect (checked_sort_rows(values, companions).prediction is none) == (size == 300)
+  }
+}
+
+fn expect_sorts_with_every_type<T: Sortable>(from_bits: fn(u64) -> T) {
+  expect_sorts_pair(from_bits, bits => F64.from_bits(bits))
+  expect_sorts_pair(from_bits, bits => F32.from_bits(u32.wrap(bits)))
+  expect_sorts_pair(from_bits, bits => Int.wrap(bits))
+  expect_sorts_pair(from_bits, bits => i32.wrap(bits))
+  expect_sorts_pair(from_bits, bits => bits)
+  expect_sorts_pair(from_bits, bits => u32.wrap(bits))
+}
+
+test "it sorts rows of all 36 pairs of types" {
+  set_time_limit(120s)
+  expect_sorts_with_every_type(bits => F64.from_bits(bits))
+  expect_sorts_with_every_type(bits => F32.from_bits(u32.wrap(bits)))
+  expect_sorts_with_every_type(bits => Int.wrap(bits))
+  expect_sorts_with_every_type(bits => i32.wrap(bits))
+  expect_sorts_with_every_type(bits => bits)
+  expect_sorts_with_every_type(bits => u32.wrap(bits))
+}
+
+test "rounded readings count as repeated in rows, much as they do alone" {
+  values = shapes.temperatures(each(least, large, least_for_team, 10 * large))
+  (alone, in_rows) = (checked_sort(values), checked_sort_rows(values, row_numbers(values.size)))
+  expect 100 * in_rows.tally.repeated >= 99 * alone.tally.repeated
+}
+
 test "a caller's own types can be in either array" {
   var rng = random.new(1)
   prices = List.filled_by(large, _ => Cents { amount: u32(rng.below(100)) })
@@ -292,10 +330,69 @@ fn measure_trap_scratch<T: Sortable>(trap: Trap, size: Size, sorts: Bool) -> (Si
 // Returns the scratch that's reported, and how much of it is for other workers' later rounds. That
 // has to be left over here, where the workers take turns.
 fn measure_scratch<T: Sortable>(take values: List<T>, sorts: Bool) -> (Size, Size) {
+  with_ballast(values.size, T.bytes, () => if sorts { sort(edit values).scratch_bytes } else { 0 })
+}
+
+fn with_ballast(size: Size, row_bytes: RowBytes, run: fn() -> Size) -> (Size, Size) {
   // This lifts the heap above what building the input took, so that the sort's peak is the highest.
-  ballast = List.filled(8 * values.size + (1 << 20), 0)
-  reported = if sorts { sort(edit values).scratch_bytes } else { 0 }
+  ballast = List.filled(8 * size + (1 << 20), 0)
+  reported = run()
   expect ballast.last() == 0
-  planned = Plan.for_array(values.size, T.bytes) else panic("it's large enough for a plan")
+  planned = Plan.for_array(size, row_bytes) else panic("it's large enough for a plan")
   (reported, (planned.workers - 1) * planned.later_rounds_bytes())
+}
+
+// Where a trap is: in the values, in the companions of one tie or of two, or in both arrays.
+type Placing = in_values | in_one_tie | in_two_ties | in_both
+
+fn trap_rows(trap: Trap, size: Size, placing: Placing) -> (List<u64>, List<u64>) {
+  input = trap_input(trap, size, 16)
+  match placing {
+    :in_values => (input, List.filled_by(size, at => u64(size - at)))
+    :in_one_tie => (List.filled(size, 0), input)
+    :in_two_ties => (List.filled_by(size, at => u64(at % 2)), input)
+    :in_both => (input.map(key => key >> 6), input.reversed())
+  }
+}
+
+fn measure_trap_rows(trap: Trap, size: Size, placing: Placing, sorts: Bool) {
+  var columns = trap_rows(trap, size, placing)
+  if sorts { _ = sort_rows(edit columns.0, edit columns.1) }
+}
+
+fn measure_trap_rows_scratch(
+  trap: Trap,
+  size: Size,
+  placing: Placing,
+  sorts: Bool,
+) -> (Size, Size) {
+  (values, companions) = trap_rows(trap, size, placing)
+  measure_rows_scratch(values, companions, sorts)
+}
+
+fn measure_shape_rows_scratch<T: Sortable, C: Sortable>(
+  shape: Shape,
+  size: Size,
+  convert: fn(F64) -> T,
+  convert_companion: fn(F64) -> C,
+  sorts: Bool,
+) -> (Size, Size) {
+  companions = shapes.generate(:lognormal, size, 2).map(convert_companion)
+  measure_rows_scratch(shapes.generate(shape, size, 1).map(convert), companions, sorts)
+}
+
+fn measure_temperatures_scratch(size: Size, sorts: Bool) -> (Size, Size) {
+  measure_rows_scratch(shapes.temperatures(size), List.filled_by(size, at => at), sorts)
+}
+
+fn measure_rows_scratch<T: Sortable, C: Sortable>(
+  take values: List<T>,
+  take companions: List<C>,
+  sorts: Bool,
+) -> (Size, Size) {
+  with_ballast(values.size, T.bytes + C.bytes, () => {
+    if not sorts { return 0 }
+    outcome = sort_rows(edit values, edit companions) catch _ { panic("the lengths are the same") }
+    outcome.scratch_bytes
+  })
 }

@@ -2,6 +2,7 @@
 """Checks what sorts cost, by the counts of `stet eval --cost`, which are the same on every run."""
 import ast
 import json
+import math
 import subprocess
 
 # Each lane of a vector counts as work, so the costliest trap takes about 75.
@@ -36,39 +37,54 @@ def measure(function, *arguments):
             yield choices, case["results"], work, held
 
 
-def check_work():
-    sizes = "each(16_383, 16_384, 81_920, 1_000_000, 4_000_000)"
-    for (trap, size), _, work, _ in measure("measure_trap", "each(Trap.all)", sizes):
+def check_work(function, sorts, *arguments):
+    for (trap, size, *placing), _, work, _ in measure(function, "each(Trap.all)", *arguments):
         factor = work / (int(size) * int(size).bit_length())
-        print(f"{trap}, {size} values: {factor:.1f} n log n")
-        assert 1 < factor <= WORK_PER_N_LOG_N
+        print(trap, *placing, f"of {size} values: {factor:.1f} n log n")
+        assert 1 < factor <= sorts * WORK_PER_N_LOG_N
 
 
-def check_scratch(name, value_bytes, function, *arguments):
+def check_scratch(function, row_bytes, *arguments):
     fullest = 0
-    for (kind, size), [result], _, held in measure(f"{function}<{name}>", *arguments):
+    for (kind, size, *_), [result], _, held in measure(function, *arguments):
         reported, for_others = ast.literal_eval(result)
-        assert 0 < held <= reported - for_others, (name, kind, size, held, result)
-        assert reported <= min(int(size) * value_bytes // 4, 2 << 20)
+        assert 0 < held <= reported - for_others, (function, kind, size, held, result)
+        assert reported <= min(int(size) * row_bytes // 4, 2 << 20)
         fullest = max(fullest, held / reported)
 
-    print(f"{function}<{name}>: up to {fullest:.0%} of the reported scratch")
+    print(f"{function}: up to {fullest:.0%} of the reported scratch")
     assert fullest > 0.75
 
 
-check_work()
+check_work("measure_trap", 1, "each(16_383, 16_384, 81_920, 1_000_000, 4_000_000)")
 for name, (value_bytes, convert) in TYPES.items():
     # The least that's predicted, the most for one worker, the least for a team, and a larger one.
     team = (640 << 10) // value_bytes
     sizes = f"each({(128 << 10) // value_bytes}, {team - 1}, {team}, 1_000_000)"
-    check_scratch(name, value_bytes, "measure_shape_scratch", "each(Shape.all)", sizes, convert)
+    check_scratch(f"measure_shape_scratch<{name}>", value_bytes, "each(Shape.all)", sizes, convert)
 
     # A trap is made of keys, and the small ones aren't any float's.
     if not name.startswith("F"):
-        check_scratch(name, value_bytes, "measure_trap_scratch", "each(Trap.all)", sizes)
+        check_scratch(f"measure_trap_scratch<{name}>", value_bytes, "each(Trap.all)", sizes)
 
 for name in ["F64", "F32"]:
     value_bytes, convert = TYPES[name]
     shapes = "each(Shape.uniform, :rounded)"
     sizes = f"each({LARGEST_FOR_ONE_ROUND}, {LARGEST_FOR_ONE_ROUND + 1})"
-    check_scratch(name, value_bytes, "measure_shape_scratch", shapes, sizes, convert)
+    check_scratch(f"measure_shape_scratch<{name}>", value_bytes, shapes, sizes, convert)
+
+# Rows take two sorts: one of the values, and one of the tied companions.
+check_work("measure_trap_rows", 2, "each(8191, 8192, 40_960, 1_000_000)", "each(Placing.all)")
+sizes = "each(8192, 40_959, 40_960, 500_000)"
+check_scratch("measure_trap_rows_scratch", 16, "each(Trap.all)", sizes, "each(Placing.all)")
+for pair in [("F64", "Int"), ("F64", "u32"), ("i32", "F64"), ("F32", "u32")]:
+    widths, converts = zip(*(TYPES[name] for name in pair))
+    least, team = (math.ceil((kib << 10) / sum(widths)) for kib in (128, 640))
+    sizes = f"each({least}, {team - 1}, {team}, 1_000_000)"
+    function = f"measure_shape_rows_scratch<{', '.join(pair)}>"
+    check_scratch(function, sum(widths), "each(Shape.all)", sizes, *converts)
+
+[(_, [result], _, held)] = measure("measure_temperatures_scratch", "10_000_000")
+reported, for_others = ast.literal_eval(result)
+print(f"ten million temperatures in rows: {held} bytes of the {reported} reported")
+assert 0 < held <= reported - for_others and reported <= 2 << 20

@@ -25,6 +25,11 @@ fn main() {
     alone = checked_sort(column)
     together = parallel.filled_by(4, _ => checked_sort(column))
     if together.any(report => report != alone) { panic("the reports differ") }
+
+    rows_alone = checked_sort_rows(integers, column.reversed())
+    rows_together = parallel.filled_by(2, _ => checked_sort_rows(integers, column))
+    if rows_together.any(report => report != rows_alone) { panic("the reports of rows differ") }
+    _ = checked_sort_rows(column.map(value => F32(value)), column.map(_ => u32.wrap(rng.next())))
   }
 }
 
@@ -48,6 +53,21 @@ fn checked_sort<T: Sortable>(input: [T]) -> Report {
   report = predsort.sort(edit values)
   expected = input.map(value => value.key()).sorted()
   if values.map(value => value.key()) != expected { panic("the sorts disagree") }
+  if report.tally.total() != input.size { panic("the report's counts don't add up") }
+  report
+}
+
+fn checked_sort_rows<T: Sortable, C: Sortable>(input: [T], with_input: [C]) -> Report {
+  var values = copy input, companions = copy with_input
+  report = predsort.sort_rows(edit values, edit companions) catch _ {
+    panic("the lengths are the same")
+  }
+
+  expected = List.filled_by(input.size, at => (input[at].key(), with_input[at].key())).sorted()
+  for at, row in expected {
+    if (values[at].key(), companions[at].key()) != row { panic("the sorts of rows disagree") }
+  }
+
   if report.tally.total() != input.size { panic("the report's counts don't add up") }
   report
 }
