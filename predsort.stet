@@ -6,6 +6,7 @@ import ./src/fallback
 import ./src/keys
 import ./src/plan { Plan }
 import ./src/report
+import ./src/rows { rows_of }
 import ./src/sorter
 import ./src/tally
 import ./src/ties
@@ -61,6 +62,37 @@ pub LengthMismatch is Shown {
 // are those of `sort`.
 pub fn sort_rows<T: Sortable, C: Sortable>(edit values: [T], edit companions: [C]) -> Report
     fails LengthMismatch {
+  require rows.is_carried<C>()
+
+  // Just those arrays whose lengths differ are refused, and they're left as they were.
+  claim fails == (companions.size != values.size)
+  claim if fails LengthMismatch(lengths) {
+    lengths.values == values.size and lengths.companions == companions.size
+  }
+
+  claim if fails {
+    identical(values, old values) and identical(companions, old companions)
+  }
+
+  // The rows come back in order, by value and then by companion.
+  claim if succeeds {
+    every at in 1..values.size {
+      values[at - 1].key() < values[at].key()
+        or (values[at - 1].key() == values[at].key()
+          and companions[at - 1].key() <= companions[at].key())
+    }
+  }
+
+  // No row is lost, duplicated or changed.
+  claim is_permutation(rows_of(values, companions), rows_of(old values, old companions))
+
+  // The report counts each row once, and its scratch is far smaller than the arrays.
+  claim if succeeds {
+    result.size == values.size
+      and result.tally.total() == values.size
+      and result.scratch_bytes <= min(values.size * (T.bytes + C.bytes) / 4, 2 * 1024 * 1024)
+  }
+
   (size, row_bytes) = (values.size, T.bytes + C.bytes)
   if companions.size != size {
     fail LengthMismatch { values: size, companions: companions.size }

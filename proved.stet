@@ -3,6 +3,7 @@
 import ./predsort
 import ./src/fallback
 import ./src/keys { Sortable }
+import ./src/rows { Row, rows_of }
 
 pub proof fn keys_keep_the_order_of_floats(a: F64, b: F64, c: F32, d: F32) {
   claim if a < b { a.key() < b.key() }
@@ -49,6 +50,79 @@ pub fn sort_unsigned_integers(edit wide: [u64], edit narrow: [u32]) {
   _ = (predsort.sort(edit wide), predsort.sort(edit narrow))
 }
 
+// How many rows have this very value and companion.
+spec fn copies<T: Sortable, C: Sortable>(
+  values: [T],
+  companions: [C],
+  value: T,
+  companion: C,
+) -> Int {
+  range_list(0, min(values.size, companions.size)).count(at => {
+    identical(values[at], value) and identical(companions[at], companion)
+  })
+}
+
+proof fn keys_tell_rows_apart<T: Sortable, C: Sortable>(
+  values: [T],
+  companions: [C],
+  value: T,
+  companion: C,
+) {
+  require companions.size == values.size
+  decreases values.size
+  claim copies(values, companions, value, companion)
+    == rows_of(values, companions).count_of(Row { key: value.key(), companion: companion.key() })
+
+  if values.size > 0 {
+    last = values.size - 1
+    keys_tell_rows_apart(values[..last], companions[..last], value, companion)
+    rows.slicing(values, companions, 0, last)
+    prove identical(T.from_key(values[last].key()), values[last])
+      and identical(T.from_key(value.key()), value)
+    prove identical(C.from_key(companions[last].key()), companions[last])
+      and identical(C.from_key(companion.key()), companion)
+  }
+}
+
+fn sort_rows<T: Sortable, C: Sortable>(edit values: [T], edit companions: [C]) {
+  claim if succeeds {
+    every value: T {
+      every companion: C {
+        copies(values, companions, value, companion)
+          == copies(old values, old companions, value, companion)
+      }
+    }
+  }
+
+  _ = predsort.sort_rows(edit values, edit companions)
+  prove every value: T {
+    every companion: C {
+      copies(values, companions, value, companion)
+        == copies(old values, old companions, value, companion)
+    }
+  } by {
+    keys_tell_rows_apart(values, companions, value, companion)
+    keys_tell_rows_apart(old values, old companions, value, companion)
+  }
+}
+
+// Each pair of types has a proof of its own, so of the 36, this has each type once in each array.
+pub fn sort_rows_of_each_type(
+  edit a: [F64],
+  edit b: [F32],
+  edit c: [Int],
+  edit d: [i32],
+  edit e: [u64],
+  edit f: [u32],
+) {
+  sort_rows(edit a, edit c)
+  sort_rows(edit b, edit f)
+  sort_rows(edit c, edit a)
+  sort_rows(edit d, edit b)
+  sort_rows(edit e, edit d)
+  sort_rows(edit f, edit e)
+}
+
 // This isn't claimed of every type, since a caller's own `key` may have checks of its own.
 pub fn the_fallback_never_panics(
   edit a: [F64],
@@ -66,6 +140,12 @@ pub fn the_fallback_never_panics(
   fallback.sort_alone(edit d)
   fallback.sort_alone(edit e)
   fallback.sort_alone(edit f)
+  if a.size == c.size { fallback.sort(edit a, edit c) }
+  if b.size == f.size { fallback.sort(edit b, edit f) }
+  if c.size == a.size { fallback.sort(edit c, edit a) }
+  if d.size == b.size { fallback.sort(edit d, edit b) }
+  if e.size == d.size { fallback.sort(edit e, edit d) }
+  if f.size == e.size { fallback.sort(edit f, edit e) }
 }
 
 // A program that sorts a type of its own has to prove the sort again, for that type.

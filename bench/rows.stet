@@ -8,11 +8,11 @@ const runs = 5
 type Column = normal | rounded | hundredths | ten_values | two_values | nearly_in_order
 
 fn main() {
-  Console.print("milliseconds     sort_rows     pairs  by value")
+  Console.print("milliseconds     sort_rows     pairs  by value     alone")
   var rng = random.new(1)
   for column in Column.all {
     input = List.filled_by(size, at => draw(column, at, edit rng))
-    var times = [F64.infinity(); 3]
+    var times = [F64.infinity(); 4]
     for _ in 0..runs {
       for at, elapsed in time_each_way(input) { times[at] = times[at].min_ignoring_nan(elapsed) }
     }
@@ -37,8 +37,9 @@ fn draw(column: Column, at: Int, edit rng: Rng) -> F64 {
   }
 }
 
-// The companions are row numbers, so a stable sort by value alone gives the same answer.
-fn time_each_way(input: [F64]) -> [F64; 3] {
+// The companions are row numbers, so a stable sort by value alone gives the same answer. The
+// last time is that of sorting the values with no companions.
+fn time_each_way(input: [F64]) -> [F64; 4] {
   var values = copy input, numbers = List.filled_by(size, at => at)
   var pairs = List<(F64, Int)>(), by_value = List<(F64, Int)>()
   as_pairs = time(() => {
@@ -55,11 +56,15 @@ fn time_each_way(input: [F64]) -> [F64; 3] {
     _ = predsort.sort_rows(edit values, edit numbers) catch _ { panic("the lengths are the same") }
   })
 
+  var bare = copy input
+  alone = time(() => { _ = predsort.sort(edit bare) })
+
   for at, number in numbers {
     if number != pairs[at].1 or number != by_value[at].1 { panic("the sorts disagree") }
+    if values[at].bits() != bare[at].bits() { panic("the values disagree") }
   }
 
-  [in_place, as_pairs, stably]
+  [in_place, as_pairs, stably, alone]
 }
 
 fn time(work: fn()) -> F64 {

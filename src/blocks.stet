@@ -4,10 +4,10 @@ part proofs/blocks
 
 import cpu/simd512
 import ./cuts { is_same_outside }
-import ./keys { Sortable, keys_of }
+import ./keys { Sortable }
 import ./layout { blocks_for, blocks_in, blocks_of, home }
 import ./model { Model }
-import ./rows { are_paired, is_carried }
+import ./rows { Row, are_paired, is_carried, rows_of }
 
 const cache_line_bytes = 64
 
@@ -39,11 +39,11 @@ pub spec fn cover(spans: [Span], at: Int) -> Bool {
   any span in spans { span.start <= at < span.end }
 }
 
-pub spec fn Span.within(self, blocks: [List<u64>]) -> [List<u64>] {
+pub spec fn Span.within(self, blocks: [List<Row>]) -> [List<Row>] {
   if @start <= @end <= blocks.size { blocks[@start..@end] } else { [] }
 }
 
-pub spec fn in_spans(blocks: [List<u64>], spans: [Span]) -> [List<u64>] {
+pub spec fn in_spans(blocks: [List<Row>], spans: [Span]) -> [List<Row>] {
   spans.flat_map(span => span.within(blocks))
 }
 
@@ -55,18 +55,19 @@ pub fn relocate<T: Sortable, C: Sortable>(
   from: [Span],
   to: [Span],
 ) {
-  spec before = blocks_in(old values, size)
+  spec before = blocks_in(old values, old companions, size)
 
   require are_paired(values, companions)
   proved require are_apart(from, before.size), are_apart(to, before.size)
   proved require in_spans(before, from).size == to.sum(span => span.end - span.start)
-  claim is_permutation(in_spans(blocks_in(values, size), to), in_spans(before, from))
+  claim is_permutation(in_spans(blocks_in(values, companions, size), to), in_spans(before, from))
 
   var source: Size = 0, target: Size = 0
   spec var live = masked(before, from)
   while next_only_in(from, to, source) is some(full) {
     // A block only ever moves to a position that holds no live one.
-    invariant are_live(live, blocks_in(values, size)) and is_permutation(live, masked(before, from))
+    invariant are_live(live, blocks_in(values, companions, size))
+      and is_permutation(live, masked(before, from))
     invariant every at, block in live {
       (block.size > 0)
         == if cover(from, at) {
@@ -82,7 +83,7 @@ pub fn relocate<T: Sortable, C: Sortable>(
     (source, target) = (full + 1, empty + 1)
   }
 
-  proof relocating_ends(blocks_in(values, size), before, live, from, to)
+  proof relocating_ends(blocks_in(values, companions, size), before, live, from, to)
 }
 
 // Returns the first position from `start` on that's in one of `spans`, and in none of `others`.
@@ -122,12 +123,13 @@ pub simd fn arrange<T: Sortable, C: Sortable>(
   bounds: [Int],
 ) {
   spec starts = area_starts(bounds, size)
-  spec full = blocks_in(old values, size).first_items(count)
+  spec full = blocks_in(old values, old companions, size).first_items(count)
 
   require are_paired(values, companions)
   proved require have_room(starts, full, model, first_bucket)
-  proved require starts[0] == 0, count <= starts[starts.size - 1] <= blocks_in(values, size).size
-  claim are_arranged(blocks_in(values, size), starts, full, model, first_bucket)
+  proved require starts[0] == 0,
+    count <= starts[starts.size - 1] <= blocks_in(values, companions, size).size
+  claim are_arranged(blocks_in(values, companions, size), starts, full, model, first_bucket)
 
   simd512.enable()
 
@@ -138,24 +140,31 @@ pub simd fn arrange<T: Sortable, C: Sortable>(
   })
 
   spec job = Job { model, first_bucket, starts, full }
-  spec var live = padded(full, blocks_in(values, size).size)
-  proof arranging_starts(job, blocks_in(values, size), areas)
+  spec var live = padded(full, blocks_in(values, companions, size).size)
+  proof arranging_starts(job, blocks_in(values, companions, size), areas)
   for source in 0..areas.size {
     while areas[source].next < areas[source].unmoved_end {
-      invariant job.is_under_way(blocks_in(values, size), live, areas)
+      invariant job.is_under_way(blocks_in(values, companions, size), live, areas)
         and are_emptied(areas, source)
 
       from = areas[source].unmoved_end - 1
-      var bucket = model.bucket_of(first_key(values, from, size))
+      var bucket = model.bucket_of(first_key(values, companions, from, size))
 
       // Each block that this one displaces takes its position, and is sent on in turn.
       loop {
-        invariant job.is_under_way(blocks_in(values, size), live, areas)
+        invariant job.is_under_way(blocks_in(values, companions, size), live, areas)
           and are_emptied(areas, source)
         invariant areas[source].next <= from and from + 1 == areas[source].unmoved_end
 
         proof if 0 <= bucket - first_bucket < areas.size {
-          sending_a_block(job, blocks_in(values, size), live, areas, source, bucket - first_bucket)
+          sending_a_block(
+            job,
+            blocks_in(values, companions, size),
+            live,
+            areas,
+            source,
+            bucket - first_bucket,
+          )
         }
 
         edit target = areas[bucket - first_bucket]
@@ -171,7 +180,7 @@ pub simd fn arrange<T: Sortable, C: Sortable>(
           break
         }
 
-        displaced = model.bucket_of(first_key(values, to, size))
+        displaced = model.bucket_of(first_key(values, companions, to, size))
         if displaced == bucket {
           values.prefetch((to + skip_lookahead) * size)
         } else {
@@ -184,7 +193,7 @@ pub simd fn arrange<T: Sortable, C: Sortable>(
     }
   }
 
-  proof arranging_ends(job, blocks_in(values, size), live, areas)
+  proof arranging_ends(job, blocks_in(values, companions, size), live, areas)
 }
 
 // The position of each bucket's first block.
@@ -193,7 +202,7 @@ pub spec fn area_starts(bounds: [Int], size: BlockSize) -> [Int] {
 }
 
 // Whether each bucket's share of the `full` blocks fits before the next bucket's start.
-pub spec fn have_room(starts: [Int], full: [List<u64>], model: Model, first_bucket: Int) -> Bool {
+pub spec fn have_room(starts: [Int], full: [List<Row>], model: Model, first_bucket: Int) -> Bool {
   starts.size > 0 and every at in 0..starts.size - 1 {
     starts[at] + blocks_for(full, model, first_bucket + at).size <= starts[at + 1]
   }
@@ -201,9 +210,9 @@ pub spec fn have_room(starts: [Int], full: [List<u64>], model: Model, first_buck
 
 // Whether each bucket's share of the `full` blocks is at its start, in any order.
 pub spec fn are_arranged(
-  blocks: [List<u64>],
+  blocks: [List<Row>],
   starts: [Int],
-  full: [List<u64>],
+  full: [List<Row>],
   model: Model,
   first_bucket: Int,
 ) -> Bool {
@@ -212,16 +221,24 @@ pub spec fn are_arranged(
   }
 }
 
-pub spec fn are_at(blocks: [List<u64>], start: Int, own: [List<u64>]) -> Bool {
+pub spec fn are_at(blocks: [List<Row>], start: Int, own: [List<Row>]) -> Bool {
   opaque
 
   0 <= start <= blocks.size - own.size and is_permutation(blocks[start..start + own.size], own)
 }
 
-pub inline fn first_key<T: Sortable>(values: [T], block: Size, size: BlockSize) -> u64 {
-  claim if block < blocks_in(values, size).size { result == blocks_in(values, size)[block][0] }
+// Only its claim needs the companions.
+pub inline fn first_key<T: Sortable, C: Sortable>(
+  values: [T],
+  companions: [C],
+  block: Size,
+  size: BlockSize,
+) -> u64 {
+  spec blocks = blocks_in(values, companions, size)
 
-  proof if block < blocks_in(values, size).size { layout.block_at(keys_of(values), size, block) }
+  claim if block < blocks.size { result == blocks[block][0].key }
+
+  proof if block < blocks.size { layout.block_at(rows_of(values, companions), size, block) }
   values[block * size].key()
 }
 
@@ -232,14 +249,22 @@ inline fn move_block<T: Sortable, C: Sortable>(
   to: Size,
   size: BlockSize,
 ) {
-  spec before = blocks_in(old values, size)
+  spec before = blocks_in(old values, old companions, size)
 
+  require are_paired(values, companions)
   claim from < before.size and to < before.size
-  claim blocks_in(values, size) == before.with_item_at(to, before[from])
+  claim blocks_in(values, companions, size) == before.with_item_at(to, before[from])
 
   values.copy_items(from * size, to * size, size)
   if is_carried<C>() { companions.copy_items(from * size, to * size, size) }
-  proof copying_a_block(keys_of(values), keys_of(old values), to, keys_of(old values), from, size)
+  proof copying_a_block(
+    rows_of(values, companions),
+    rows_of(old values, old companions),
+    to,
+    rows_of(old values, old companions),
+    from,
+    size,
+  )
 }
 
 pub inline fn swap_at<T: Sortable, C: Sortable>(
@@ -249,15 +274,23 @@ pub inline fn swap_at<T: Sortable, C: Sortable>(
   b: Size,
   size: BlockSize,
 ) {
-  spec blocks = blocks_in(old values, size)
+  spec blocks = blocks_in(old values, old companions, size)
 
-  require a != b
-  claim a < blocks.size and b < blocks.size and blocks_in(values, size) == blocks.swapped(a, b)
+  require a != b, are_paired(values, companions)
+  claim a < blocks.size
+    and b < blocks.size
+    and blocks_in(values, companions, size) == blocks.swapped(a, b)
 
   (earlier, later) = (min(a, b) * size, max(a, b) * size)
   swap_within(edit values, earlier, later, size)
   if is_carried<C>() { swap_within(edit companions, earlier, later, size) }
-  proof swapping_blocks(keys_of(values), keys_of(old values), size, min(a, b), max(a, b))
+  proof swapping_blocks(
+    rows_of(values, companions),
+    rows_of(old values, old companions),
+    size,
+    min(a, b),
+    max(a, b),
+  )
 }
 
 inline fn swap_within<T: Sortable>(edit column: [T], earlier: Int, later: Int, size: BlockSize) {
@@ -276,20 +309,35 @@ pub inline fn swap_between<T: Sortable, C: Sortable>(
   in_b: Size,
   size: BlockSize,
 ) {
-  spec old_a = blocks_in(old a, size)
-  spec old_b = blocks_in(old b, size)
+  spec old_a = blocks_in(old a, old with_a, size)
+  spec old_b = blocks_in(old b, old with_b, size)
 
+  require are_paired(a, with_a), are_paired(b, with_b)
   claim in_a < old_a.size and in_b < old_b.size
-  claim blocks_in(a, size) == old_a.with_item_at(in_a, old_b[in_b])
-  claim blocks_in(b, size) == old_b.with_item_at(in_b, old_a[in_a])
+  claim blocks_in(a, with_a, size) == old_a.with_item_at(in_a, old_b[in_b])
+  claim blocks_in(b, with_b, size) == old_b.with_item_at(in_b, old_a[in_a])
 
   swap_blocks(edit a.chunk(in_a, size), edit b.chunk(in_b, size))
   if is_carried<C>() {
     swap_blocks(edit with_a.chunk(in_a, size), edit with_b.chunk(in_b, size))
   }
 
-  proof copying_a_block(keys_of(a), keys_of(old a), in_a, keys_of(old b), in_b, size)
-  proof copying_a_block(keys_of(b), keys_of(old b), in_b, keys_of(old a), in_a, size)
+  proof copying_a_block(
+    rows_of(a, with_a),
+    rows_of(old a, old with_a),
+    in_a,
+    rows_of(old b, old with_b),
+    in_b,
+    size,
+  )
+  proof copying_a_block(
+    rows_of(b, with_b),
+    rows_of(old b, old with_b),
+    in_b,
+    rows_of(old a, old with_a),
+    in_a,
+    size,
+  )
 }
 
 inline fn swap_blocks<T: Sortable>(edit a: [T], edit b: [T]) {

@@ -15,10 +15,10 @@ import ./blocks {
 import ./cuts { is_cut, is_same_outside, never_fall }
 import ./exchange { Region, belongs, spans_of }
 import ./fragments { Fragments }
-import ./keys { Sortable, keys_of }
-import ./layout { blocks_for, blocks_in, blocks_of, home, joined, keys_for }
+import ./keys { Sortable }
+import ./layout { blocks_for, blocks_in, blocks_of, home, joined, rows_for }
 import ./model { Model, never_sends_a_larger_key_earlier }
-import ./rows { are_paired, carried, is_carried }
+import ./rows { Row, are_paired, carried, is_carried, rows_in, rows_of }
 import ./team { team_size }
 
 // Returns the buckets' bounds: bucket b is then `values[result[b]..result[b + 1]]`.
@@ -30,34 +30,35 @@ pub fn distribute<T: Sortable, C: Sortable>(
 ) -> List<Int> {
   require workers.size == 1 or workers.size == team_size, are_paired(values, companions)
   claim is_permutation(values, old values)
+  claim is_permutation(rows_of(values, companions), rows_of(old values, old companions))
   claim cuts.is_divided(values, result) and are_in_their_buckets(values, result, model)
 
   size = workers[0].block_size(model)
   filled = collect_stripes(edit values, edit companions, model, edit workers, size)
   bounds = find_bounds(workers, model.bucket_count())
 
-  spec full = in_spans(blocks_in(values, size), filled)
-  proof bounds_leave_room(bounds, workers, full, keys_of(old values), model, size)
+  spec full = in_spans(blocks_in(values, companions, size), filled)
+  proof bounds_leave_room(bounds, workers, full, rows_of(old values, old companions), model, size)
   if workers.size == 1 {
-    prove full == blocks_in(values, size).first_items(filled[0].end)
+    prove full == blocks_in(values, companions, size).first_items(filled[0].end)
     blocks.arrange(edit values, edit companions, size, filled[0].end, model, 0, bounds)
   } else {
     arrange_as_team(edit values, edit companions, size, filled, model, bounds, workers)
   }
 
-  spec arranged = keys_of(values)
+  spec arranged = rows_of(values, companions)
   fill_edges(edit values, edit companions, bounds, workers, size)
   proof edges_complete_buckets(
-    keys_of(values),
+    rows_of(values, companions),
     arranged,
-    keys_of(old values),
+    rows_of(old values, old companions),
     bounds,
     workers,
     full,
     model,
     size,
   )
-  proof buckets_are_the_whole(values, old values, bounds, model)
+  proof buckets_are_the_whole(values, companions, old values, old companions, bounds, model)
   bounds
 }
 
@@ -76,14 +77,14 @@ fn collect_stripes<T: Sortable, C: Sortable>(
   edit workers: [Fragments<T, C>],
   size: BlockSize,
 ) -> List<Span> {
-  require workers.size > 0
+  require workers.size > 0, are_paired(values, companions)
   claim result.size == workers.size
     and result[0].start == 0
-    and are_apart(result, blocks_in(values, size).size)
+    and are_apart(result, blocks_in(values, companions, size).size)
   claim have_collected(
     workers,
-    in_spans(blocks_in(values, size), result),
-    keys_of(old values),
+    in_spans(blocks_in(values, companions, size), result),
+    rows_of(old values, old companions),
     model,
     size,
   )
@@ -91,21 +92,21 @@ fn collect_stripes<T: Sortable, C: Sortable>(
   stripe = max(values.size, 1).ceil_div(workers.size).round_up(size)
   stripes = values.size.ceil_div(stripe)
 
-  spec job = Stripes { keys: keys_of(values), stripe, size, model }
+  spec job = Stripes { rows: rows_of(values, companions), stripe, size, model }
   for idle in stripes..workers.size {
-    invariant identical(values, old values)
+    invariant identical(values, old values) and identical(companions, old companions)
     invariant every at in stripes..idle { job.is_done(workers[at], [], at) }
 
     workers[idle].collect(edit values[..0], edit companions[..0], model, size)
-    proof idling(job, workers[idle], values[..0], idle)
+    proof idling(job, workers[idle], rows_in(values, companions, 0, 0), idle)
   }
 
   parallel.each_index(stripes, at => {
     invariant every other in 0..at {
-      job.is_done(workers[other], job.part(keys_of(values), other), other)
+      job.is_done(workers[other], job.part(rows_of(values, companions), other), other)
     }
 
-    spec before = values
+    spec (before, with_before) = (values, companions)
     edit part = values.chunk_up_to(at, stripe)
     if is_carried<C>() {
       workers[at].collect(edit part, edit companions.chunk_up_to(at, stripe), model, size)
@@ -114,7 +115,22 @@ fn collect_stripes<T: Sortable, C: Sortable>(
       workers[at].collect(edit part, edit blanks, model, size)
     }
 
-    proof stripe_ends(job, workers[at], values, before, old values, at)
+    proof rows.changing_a_part(
+      values,
+      companions,
+      before,
+      with_before,
+      at * stripe,
+      min(at * stripe + stripe, values.size),
+    )
+    proof stripe_ends(
+      job,
+      workers[at],
+      rows_of(values, companions),
+      rows_of(before, with_before),
+      rows_of(old values, old companions),
+      at,
+    )
   })
 
   filled = List.filled_by(workers.size, at => {
@@ -122,7 +138,7 @@ fn collect_stripes<T: Sortable, C: Sortable>(
     Span { start, end: start + workers[at].count_blocks(0, model.bucket_count()) }
   })
 
-  proof stripes_end(job, workers, keys_of(values), filled, stripes)
+  proof stripes_end(job, workers, rows_of(values, companions), filled, stripes)
   filled
 }
 
@@ -148,11 +164,13 @@ fn arrange_as_team<T: Sortable, C: Sortable>(
   bounds: [Int],
   workers: [Fragments<T, C>],
 ) {
-  spec full = in_spans(blocks_in(old values, size), filled)
+  spec full = in_spans(blocks_in(old values, old companions, size), filled)
 
-  proved require are_apart(filled, blocks_in(values, size).size), have_counted(workers, full, model)
+  require are_paired(values, companions)
+  proved require are_apart(filled, blocks_in(values, companions, size).size),
+    have_counted(workers, full, model)
   proved require leave_room(bounds, full, model, size, values.size)
-  claim are_arranged(blocks_in(values, size), area_starts(bounds, size), full, model, 0)
+  claim are_arranged(blocks_in(values, companions, size), area_starts(bounds, size), full, model, 0)
 
   firsts = team.divide(bounds)
   regions = List.filled_by(
@@ -166,13 +184,58 @@ fn arrange_as_team<T: Sortable, C: Sortable>(
   blocks.relocate(edit values, edit companions, size, filled, spans)
   exchange.exchange(edit values, edit companions, size, regions)
 
-  spec exchanged = values
+  spec (exchanged, with_exchanged) = (values, companions)
   starts = firsts.map(first => bounds[first].round_down(size))
   prove every at in 0..=team_size { starts[at] == job.start(at) } by {
     rounding_down(starts[at], bounds[firsts[at]], size)
   }
 
-  proof regions_are_ready(job, exchanged, starts)
+  prove starts[0] == 0
+  proof regions_are_ready(job, values, companions, starts)
+  end = starts[team_size]
+  arrange_regions(
+    edit values[..end],
+    edit companions[..carried<C>(end)],
+    size,
+    model,
+    bounds,
+    firsts,
+    starts,
+    spans,
+    proof_only(job),
+  )
+  proof regions_end(job, values, companions, exchanged, with_exchanged, starts)
+}
+
+fn arrange_regions<T: Sortable, C: Sortable>(
+  edit values: [T],
+  edit companions: [C],
+  size: BlockSize,
+  model: Model,
+  bounds: [Int],
+  firsts: [Int],
+  starts: [Int],
+  spans: [Span],
+  job: ProofOnly<Regions>,
+) {
+  require are_paired(values, companions), starts.size == team_size + 1
+  proved require starts[0] == 0, starts[team_size] == values.size
+  proved require job.size == size, identical(job.model, model), job.bounds == bounds
+  proved require job.firsts == firsts, spans_of(job.regions) == spans
+  proved require every at in 0..team_size {
+    0 <= starts[at] <= starts[at + 1] <= values.size
+      and job.is_ready(at, rows_in(values, companions, starts[at], starts[at + 1]))
+  }
+
+  claim every at in 0..team_size {
+    (start, end) = (starts[at], starts[at + 1])
+    job.is_arranged(
+      at,
+      rows_in(values, companions, start, end),
+      rows_in(old values, old companions, start, end),
+    )
+  }
+
   var stateless = [(); team_size]
   team.each_part(
     edit stateless,
@@ -180,33 +243,16 @@ fn arrange_as_team<T: Sortable, C: Sortable>(
     edit companions,
     starts,
     (at, edit _, edit part, edit with_part) => {
-      invariant identical(values[starts[at]..], exchanged[starts[at]..])
-      invariant every done in 0..at {
-        job.is_arranged(
-          done,
-          values[starts[done]..starts[done + 1]],
-          exchanged[starts[done]..starts[done + 1]],
-        )
-      }
+      spec before = rows_of(part, with_part)
+      prove job.is_ready(at, before)
+      proof unfold job.is_ready(at, before)
 
-      prove identical(part, exchanged[starts[at]..starts[at + 1]])
-      proof unfold job.is_ready(at, part)
-
-      own_bounds = bounds[firsts[at]..firsts[at + 1] + 1]
-      blocks.arrange(
-        edit part,
-        edit with_part,
-        size,
-        spans[at].end - spans[at].start,
-        model,
-        firsts[at],
-        own_bounds,
-      )
-      prove job.is_arranged(at, part, exchanged[starts[at]..starts[at + 1]])
+      (count, own_bounds) =
+        (spans[at].end - spans[at].start, bounds[firsts[at]..firsts[at + 1] + 1])
+      blocks.arrange(edit part, edit with_part, size, count, model, firsts[at], own_bounds)
+      prove job.is_arranged(at, rows_of(part, with_part), before)
     },
   )
-
-  proof regions_end(job, values, exchanged, starts)
 }
 
 // The region for the buckets from `first` up to `end`.
@@ -234,6 +280,7 @@ fn fill_edges<T: Sortable, C: Sortable>(
   workers: [Fragments<T, C>],
   size: BlockSize,
 ) {
+  require are_paired(values, companions)
   proved require bounds.size > 0,
     bounds[0] == 0,
     bounds[bounds.size - 1] == values.size,
@@ -243,25 +290,43 @@ fn fill_edges<T: Sortable, C: Sortable>(
   }
 
   claim every bucket in 0..bounds.size - 1 {
-    edges_of(bounds, workers, size, bucket).are_filled(keys_of(values), keys_of(old values))
+    edges_of(bounds, workers, size, bucket)
+      .are_filled(rows_of(values, companions), rows_of(old values, old companions))
   }
 
   for bucket in reverse 0..bounds.size - 1 {
-    invariant every at in 0..bounds[bucket] { identical(values[at], old values[at]) }
-    invariant every later in bucket..bounds.size - 1 {
-      edges_of(bounds, workers, size, later).are_filled(keys_of(values), keys_of(old values))
+    invariant every at in 0..bounds[bucket] {
+      rows_of(values, companions)[at] == rows_of(old values, old companions)[at]
     }
 
-    spec before = keys_of(values)
+    invariant every later in bucket..bounds.size - 1 {
+      edges_of(bounds, workers, size, later)
+        .are_filled(rows_of(values, companions), rows_of(old values, old companions))
+    }
+
+    spec before = rows_of(values, companions)
     fill_edges_of(bucket, edit values, edit companions, bounds, workers, size)
     prove every other in bucket..bounds.size - 1 {
-      edges_of(bounds, workers, size, other).are_filled(keys_of(values), keys_of(old values))
+      edges_of(bounds, workers, size, other)
+        .are_filled(rows_of(values, companions), rows_of(old values, old companions))
     } by {
       edges = edges_of(bounds, workers, size, other)
       if other == bucket {
-        still_filled(edges, keys_of(values), keys_of(old values), keys_of(values), before)
+        still_filled(
+          edges,
+          rows_of(values, companions),
+          rows_of(old values, old companions),
+          rows_of(values, companions),
+          before,
+        )
       } else {
-        still_filled(edges, keys_of(values), keys_of(old values), before, keys_of(old values))
+        still_filled(
+          edges,
+          rows_of(values, companions),
+          rows_of(old values, old companions),
+          before,
+          rows_of(old values, old companions),
+        )
       }
     }
   }
@@ -277,17 +342,28 @@ inline fn fill_edges_of<T: Sortable, C: Sortable>(
 ) {
   spec edges = edges_of(bounds, workers, size, bucket)
 
+  require are_paired(values, companions)
   proved require bucket + 1 < bounds.size, edges.can_be_filled(), edges.end <= values.size
-  claim is_same_outside(values, old values, edges.start, edges.end)
-  claim edges.are_filled(keys_of(values), keys_of(old values))
+  claim is_same_outside(
+    rows_of(values, companions),
+    rows_of(old values, old companions),
+    edges.start,
+    edges.end,
+  )
+  claim edges.are_filled(rows_of(values, companions), rows_of(old values, old companions))
 
   start = bounds[bucket]
   var end = bounds[bucket + 1]
   for at, fragments in workers {
     invariant end == edges.end - left_over(workers[..at], bucket).size
-      and is_same_outside(values, old values, end, edges.end)
+      and is_same_outside(
+        rows_of(values, companions),
+        rows_of(old values, old companions),
+        end,
+        edges.end,
+      )
 
-    spec later = keys_of(values)[end..edges.end]
+    spec later = rows_of(values, companions)[end..edges.end]
     leftovers = fragments.leftovers(bucket)
     values[end - leftovers.size..end].copy_from(leftovers)
     if is_carried<C>() {
@@ -295,10 +371,10 @@ inline fn fill_edges_of<T: Sortable, C: Sortable>(
     }
 
     end -= leftovers.size
-    prove keys_of(values)[end..edges.end] == keys_of(leftovers) + later
+    prove rows_of(values, companions)[end..edges.end] == fragments.fragment(bucket) + later
   }
 
-  spec last_ones = keys_of(values)[end..edges.end]
+  spec last_ones = rows_of(values, companions)[end..edges.end]
   overhang = start % size
   if start < end {
     values.copy_items(start - overhang, end - overhang, overhang)
@@ -307,5 +383,10 @@ inline fn fill_edges_of<T: Sortable, C: Sortable>(
     }
   }
 
-  proof moving_an_overhang(edges, keys_of(values), keys_of(old values), last_ones)
+  proof moving_an_overhang(
+    edges,
+    rows_of(values, companions),
+    rows_of(old values, old companions),
+    last_ones,
+  )
 }

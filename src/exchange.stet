@@ -8,9 +8,9 @@ import parallel
 import cpu/simd512
 import ./blocks { BlockSize, Span, are_apart, cover, first_key, in_spans }
 import ./cuts { is_same_outside }
-import ./keys { Sortable, keys_of }
+import ./keys { Sortable }
 import ./layout { blocks_in, blocks_of }
-import ./rows { are_paired, carried }
+import ./rows { Row, are_paired, carried, match_up, rows_in, rows_of }
 import ./team { team_size }
 
 // How many blocks ahead are fetched.
@@ -24,20 +24,20 @@ type Settled = [Size; team_size]
 
 pub spec fn spans_of(regions: [Region]) -> [Span] { regions.map(region => region.span) }
 
-pub spec fn belongs(block: [u64], region: Int, regions: [Region]) -> Bool {
+pub spec fn belongs(block: [Row], region: Int, regions: [Region]) -> Bool {
   opaque
 
-  block.size > 0 and regions.size == team_size and region_for(block[0], regions) == region
+  block.size > 0 and regions.size == team_size and region_for(block[0].key, regions) == region
 }
 
 // Whether each region has room for its own blocks.
-pub spec fn have_room(regions: [Region], all: [List<u64>]) -> Bool {
+pub spec fn have_room(regions: [Region], all: [List<Row>]) -> Bool {
   every at, region in regions {
     all.count(block => belongs(block, at, regions)) <= region.span.end - region.span.start
   }
 }
 
-pub spec fn are_exchanged(all: [List<u64>], regions: [Region]) -> Bool {
+pub spec fn are_exchanged(all: [List<Row>], regions: [Region]) -> Bool {
   every number, region in regions {
     region.span.end <= all.size
       and every at in region.span.start..region.span.end { belongs(all[at], number, regions) }
@@ -50,37 +50,48 @@ pub fn exchange<T: Sortable, C: Sortable>(
   size: BlockSize,
   regions: [Region],
 ) {
-  spec before = blocks_in(old values, size)
+  spec before = blocks_in(old values, old companions, size)
   spec spans = spans_of(regions)
 
   require regions.size == team_size, are_paired(values, companions)
   proved require are_apart(spans, before.size), spans[0].start == 0
   proved require have_room(regions, in_spans(before, spans))
-  claim are_exchanged(blocks_in(values, size), regions)
-  claim is_permutation(in_spans(blocks_in(values, size), spans), in_spans(before, spans))
+  claim are_exchanged(blocks_in(values, companions, size), regions)
+  claim is_permutation(
+    in_spans(blocks_in(values, companions, size), spans),
+    in_spans(before, spans),
+  )
 
   settled = swap_in_shares(edit values, edit companions, size, regions)
   var next = [Size(0); team_size]
   for home, region in regions {
-    invariant is_exchanging(blocks_in(values, size), before, regions, settled, next)
+    invariant is_exchanging(blocks_in(values, companions, size), before, regions, settled, next)
     invariant every done in 0..home { next[done] == spans[done].end - spans[done].start }
 
     loop {
       // A block that has reached its own region stays there.
-      invariant is_exchanging(blocks_in(values, size), before, regions, settled, next)
+      invariant is_exchanging(blocks_in(values, companions, size), before, regions, settled, next)
       invariant every done in 0..home { next[done] == spans[done].end - spans[done].start }
 
-      proof skipping(blocks_in(values, size), before, regions, settled, next, home)
+      proof skipping(blocks_in(values, companions, size), before, regions, settled, next, home)
       next[home] = skip_settled(next[home], home, regions, settled)
       from = region.span.start + next[home]
       if from == region.span.end { break }
 
-      owner = owner_of(first_key(values, from, size), regions)
-      proof skipping(blocks_in(values, size), before, regions, settled, next, owner)
+      owner = owner_of(first_key(values, companions, from, size), regions)
+      proof skipping(blocks_in(values, companions, size), before, regions, settled, next, owner)
       next[owner] = skip_settled(next[owner], owner, regions, settled)
       to = regions[owner].span.start + next[owner]
       blocks.prefetch_rows(values, companions, (to + lookahead) * size, size)
-      proof sending_home(blocks_in(values, size), before, regions, settled, next, home, owner)
+      proof sending_home(
+        blocks_in(values, companions, size),
+        before,
+        regions,
+        settled,
+        next,
+        home,
+        owner,
+      )
       if owner != home { blocks.swap_at(edit values, edit companions, from, to, size) }
       next[owner] += 1
     }
@@ -131,49 +142,36 @@ fn swap_in_shares<T: Sortable, C: Sortable>(
   size: BlockSize,
   regions: [Region],
 ) -> [Settled; team_size] {
-  spec before = blocks_in(old values, size)
+  spec before = blocks_in(old values, old companions, size)
 
   require regions.size == team_size, are_paired(values, companions)
   proved require are_apart(spans_of(regions), before.size), regions[0].span.start == 0
-  claim is_exchanging(blocks_in(values, size), before, regions, result, [Size(0); team_size])
-
-  middle = regions[2].span.start * size
-  (in_front, in_back) = (regions[1].span.start * size, regions[3].span.start * size - middle)
-  settled = rows.split(
-    edit values,
-    edit companions,
-    middle,
-    (edit front, edit with_front, edit back, edit with_back) => {
-      rows.split(
-        edit front,
-        edit with_front,
-        in_front,
-        (edit a, edit with_a, edit b, edit with_b) => {
-          rows.split(
-            edit back,
-            edit with_back,
-            in_back,
-            (edit c, edit with_c, edit d, edit with_d) => {
-              swap_on_threads(
-                edit a,
-                edit with_a,
-                edit b,
-                edit with_b,
-                edit c,
-                edit with_c,
-                edit d,
-                edit with_d,
-                size,
-                regions,
-              )
-            },
-          )
-        },
-      )
-    },
+  claim is_exchanging(
+    blocks_in(values, companions, size),
+    before,
+    regions,
+    result,
+    [Size(0); team_size],
   )
 
-  proof threads_end(values, old values, size, regions, settled)
+  b = regions[1].span.start * size
+  c = regions[2].span.start * size
+  d = regions[3].span.start * size
+  (carried_b, carried_c, carried_d) = (carried<C>(b), carried<C>(c), carried<C>(d))
+  settled = swap_on_threads(
+    edit values[..b],
+    edit companions[..carried_b],
+    edit values[b..c],
+    edit companions[carried_b..carried_c],
+    edit values[c..d],
+    edit companions[carried_c..carried_d],
+    edit values[d..],
+    edit companions[carried_d..],
+    size,
+    regions,
+  )
+
+  proof threads_end(values, companions, old values, old companions, size, regions, settled)
   settled
 }
 
@@ -191,17 +189,21 @@ inline fn swap_on_threads<T: Sortable, C: Sortable>(
   size: BlockSize,
   regions: [Region],
 ) -> [Settled; team_size] {
-  spec old_a = blocks_in(old a, size)
-  spec old_b = blocks_in(old b, size)
-  spec old_c = blocks_in(old c, size)
-  spec old_d = blocks_in(old d, size)
+  spec old_a = blocks_in(old a, old with_a, size)
+  spec old_b = blocks_in(old b, old with_b, size)
+  spec old_c = blocks_in(old c, old with_c, size)
+  spec old_d = blocks_in(old d, old with_d, size)
 
   require regions.size == team_size
-  claim is_shared_out(blocks_in(a, size), old_a, 0, regions, result, team_size)
-  claim is_shared_out(blocks_in(b, size), old_b, 1, regions, result, team_size)
-  claim is_shared_out(blocks_in(c, size), old_c, 2, regions, result, team_size)
-  claim is_shared_out(blocks_in(d, size), old_d, 3, regions, result, team_size)
-  claim is_permutation(all_blocks(a, b, c, d, size), old_a + old_b + old_c + old_d)
+  require are_paired(a, with_a), are_paired(b, with_b), are_paired(c, with_c), are_paired(d, with_d)
+  claim is_shared_out(blocks_in(a, with_a, size), old_a, 0, regions, result, team_size)
+  claim is_shared_out(blocks_in(b, with_b, size), old_b, 1, regions, result, team_size)
+  claim is_shared_out(blocks_in(c, with_c, size), old_c, 2, regions, result, team_size)
+  claim is_shared_out(blocks_in(d, with_d, size), old_d, 3, regions, result, team_size)
+  claim is_permutation(
+    in_shares(a, with_a, b, with_b, c, with_c, d, with_d, size),
+    old_a + old_b + old_c + old_d,
+  )
 
   (share_a, share_b) = (regions[0].share() * size, regions[1].share() * size)
   (share_c, share_d) = (regions[2].share() * size, regions[3].share() * size)
@@ -212,13 +214,17 @@ inline fn swap_on_threads<T: Sortable, C: Sortable>(
 
   var settled = [[Size(0); team_size]; team_size]
   parallel.each_index(team_size, thread => {
-    invariant is_shared_out(blocks_in(a, size), old_a, 0, regions, settled, thread)
-    invariant is_shared_out(blocks_in(b, size), old_b, 1, regions, settled, thread)
-    invariant is_shared_out(blocks_in(c, size), old_c, 2, regions, settled, thread)
-    invariant is_shared_out(blocks_in(d, size), old_d, 3, regions, settled, thread)
-    invariant is_permutation(all_blocks(a, b, c, d, size), old_a + old_b + old_c + old_d)
+    invariant is_shared_out(blocks_in(a, with_a, size), old_a, 0, regions, settled, thread)
+    invariant is_shared_out(blocks_in(b, with_b, size), old_b, 1, regions, settled, thread)
+    invariant is_shared_out(blocks_in(c, with_c, size), old_c, 2, regions, settled, thread)
+    invariant is_shared_out(blocks_in(d, with_d, size), old_d, 3, regions, settled, thread)
+    invariant is_permutation(
+      in_shares(a, with_a, b, with_b, c, with_c, d, with_d, size),
+      old_a + old_b + old_c + old_d,
+    )
 
     spec (was_a, was_b, was_c, was_d, was_settled) = (a, b, c, d, settled)
+    spec (was_with_a, was_with_b, was_with_c, was_with_d) = (with_a, with_b, with_c, with_d)
     settled[thread] = swap_among(
       edit a.chunk(thread, share_a),
       edit with_a.chunk(thread, carried_a),
@@ -234,15 +240,15 @@ inline fn swap_on_threads<T: Sortable, C: Sortable>(
 
     proof {
       turn = Turn { thread, size, regions, settled, was_settled }
-      thread_ends(turn, a, was_a, old_a, 0, share_a)
-      thread_ends(turn, b, was_b, old_b, 1, share_b)
-      thread_ends(turn, c, was_c, old_c, 2, share_c)
-      thread_ends(turn, d, was_d, old_d, 3, share_d)
+      thread_ends(turn, a, with_a, was_a, was_with_a, old_a, 0, share_a)
+      thread_ends(turn, b, with_b, was_b, was_with_b, old_b, 1, share_b)
+      thread_ends(turn, c, with_c, was_c, was_with_c, old_c, 2, share_c)
+      thread_ends(turn, d, with_d, was_d, was_with_d, old_d, 3, share_d)
       trades_cancel(
-        turn.trade(a, was_a, share_a),
-        turn.trade(b, was_b, share_b),
-        turn.trade(c, was_c, share_c),
-        turn.trade(d, was_d, share_d),
+        turn.trade(a, with_a, was_a, was_with_a, share_a),
+        turn.trade(b, with_b, was_b, was_with_b, share_b),
+        turn.trade(c, with_c, was_c, was_with_c, share_c),
+        turn.trade(d, with_d, was_d, was_with_d, share_d),
         old_a + old_b + old_c + old_d,
       )
     }
@@ -264,11 +270,14 @@ fn swap_among<T: Sortable, C: Sortable>(
   regions: [Region],
 ) -> Settled {
   proved require is_whole(a, size), is_whole(b, size), is_whole(c, size), is_whole(d, size)
-  claim starts_settled(a, size, result[0], 0, regions)
-    and starts_settled(b, size, result[1], 1, regions)
-  claim starts_settled(c, size, result[2], 2, regions)
-    and starts_settled(d, size, result[3], 3, regions)
-  claim is_permutation(all_blocks(a, b, c, d, size), all_blocks(old a, old b, old c, old d, size))
+  claim starts_settled(rows_of(a, with_a), size, result[0], 0, regions)
+    and starts_settled(rows_of(b, with_b), size, result[1], 1, regions)
+  claim starts_settled(rows_of(c, with_c), size, result[2], 2, regions)
+    and starts_settled(rows_of(d, with_d), size, result[3], 3, regions)
+  claim is_permutation(
+    in_shares(a, with_a, b, with_b, c, with_c, d, with_d, size),
+    in_shares(old a, old with_a, old b, old with_b, old c, old with_c, old d, old with_d, size),
+  )
   claim never allocates
 
   var settled = [Size(0); team_size]
@@ -347,30 +356,72 @@ simd fn settle<T: Sortable, C: Sortable>(
   size: BlockSize,
   regions: [Region],
 ) {
-  spec before = all_blocks(old home, old first, old second, old third, size)
+  spec before = in_shares(
+    old home,
+    old with_home,
+    old first,
+    old with_first,
+    old second,
+    old with_second,
+    old third,
+    old with_third,
+    size,
+  )
 
   require regions.size == team_size
+  require are_paired(home, with_home), are_paired(first, with_first)
+  require are_paired(second, with_second), are_paired(third, with_third)
   proved require is_whole(first, size), is_whole(second, size), is_whole(third, size)
-  proved require are_settled(region, home, first, second, third, settled, size, regions)
-  claim are_settled(region, home, first, second, third, settled, size, regions)
-  claim is_permutation(all_blocks(home, first, second, third, size), before)
+  proved require are_settled(
+    region,
+    rows_of(home, with_home),
+    rows_of(first, with_first),
+    rows_of(second, with_second),
+    rows_of(third, with_third),
+    settled,
+    size,
+    regions,
+  )
+  claim are_settled(
+    region,
+    rows_of(home, with_home),
+    rows_of(first, with_first),
+    rows_of(second, with_second),
+    rows_of(third, with_third),
+    settled,
+    size,
+    regions,
+  )
+  claim is_permutation(
+    in_shares(first, with_first, second, with_second, third, with_third, home, with_home, size),
+    before,
+  )
 
   simd512.enable()
 
   var end = home.size / size, unmoved: Size = 0
   while settled[region] < end {
-    invariant end <= blocks_in(home, size).size
-    invariant are_settled(region, home, first, second, third, settled, size, regions)
+    invariant end <= blocks_in(home, with_home, size).size
+    invariant are_settled(
+      region,
+      rows_of(home, with_home),
+      rows_of(first, with_first),
+      rows_of(second, with_second),
+      rows_of(third, with_third),
+      settled,
+      size,
+      regions,
+    )
     invariant every block: Block {
-      copies(block, home, size)
-          + copies(block, first, size)
-          + copies(block, second, size)
-          + copies(block, third, size)
-        == before.count_of(block.keys)
+      copies(block, rows_of(home, with_home), size)
+          + copies(block, rows_of(first, with_first), size)
+          + copies(block, rows_of(second, with_second), size)
+          + copies(block, rows_of(third, with_third), size)
+        == before.count_of(block.rows)
     }
 
     here = settled[region]
-    owner = owner_of(first_key(home, here, size), regions)
+    owner = owner_of(first_key(home, with_home, here, size), regions)
     if owner == region {
       fetch_ahead(home, with_home, here, size, unmoved)
       settled[region] += 1
@@ -398,13 +449,20 @@ simd fn settle<T: Sortable, C: Sortable>(
     fetch_ahead(other, with_other, there, size, unmoved)
     settled[owner] += 1
     unmoved += 1
-    if owner_of(first_key(other, there, size), regions) != owner {
+    if owner_of(first_key(other, with_other, there, size), regions) != owner {
       blocks.swap_between(edit home, edit with_home, here, edit other, edit with_other, there, size)
       unmoved = 0
     }
   }
 
-  proof same_copies(home, first, second, third, size, before)
+  proof same_copies(
+    rows_of(home, with_home),
+    rows_of(first, with_first),
+    rows_of(second, with_second),
+    rows_of(third, with_third),
+    size,
+    before,
+  )
 }
 
 // After many blocks in a row were left `unmoved`, the next ones probably will be too.

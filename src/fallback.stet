@@ -1,7 +1,7 @@
 // The sort for values whose places couldn't be predicted. It's an introsort: quicksort, until too
 // many pivots have been bad, and then heapsort. It works in place, in n log n time at worst.
 import ./keys { Sortable, is_in_order }
-import ./rows { are_paired, carried, is_carried, no_companions }
+import ./rows { are_paired, carried, is_carried, no_companions, rows_of }
 
 // A part of at most this many values is left to insertion sort.
 const short_part = 16
@@ -9,6 +9,7 @@ const short_part = 16
 pub fn sort<T: Sortable, C: Sortable>(edit values: [T], edit companions: [C]) {
   require are_paired(values, companions)
   claim is_in_order(values) and is_permutation(values, old values)
+  claim is_permutation(rows_of(values, companions), rows_of(old values, old companions))
   claim key_at.calls.size <= values.size * (10 * values.size.bit_width() + 16)
   claim terminates
   claim never allocates
@@ -41,6 +42,7 @@ fn quicksort<T: Sortable, C: Sortable>(
   require are_paired(values, companions)
   decreases levels_left
   claim is_permutation(values, old values)
+  claim is_permutation(rows_of(values, companions), rows_of(old values, old companions))
   claim if (old values).all(value => value.key() >= floor) { is_in_order(values) }
   claim key_at.calls.size <= most_reads(values.size, levels_left)
 
@@ -51,11 +53,19 @@ fn quicksort<T: Sortable, C: Sortable>(
   if pivot == floor {
     // The pivot is the least key, so its copies are finished once they're at the front.
     split = partition(edit values, edit companions, key => key <= pivot)
+    proof reads_add_up(values.size, split, levels_left)
+    spec (upper, with_upper) = (values, companions)
     quicksort(edit values[split..], edit companions[carried<C>(split)..], floor, levels_left - 1)
+    proof rows.reordering_a_part(values, companions, upper, with_upper, split, values.size)
   } else {
     split = partition(edit values, edit companions, key => key < pivot)
+    proof reads_add_up(values.size, split, levels_left)
+    spec (lower, with_lower) = (values, companions)
     quicksort(edit values[..split], edit companions[..carried<C>(split)], floor, levels_left - 1)
+    proof rows.reordering_a_part(values, companions, lower, with_lower, 0, split)
+    spec (upper, with_upper) = (values, companions)
     quicksort(edit values[split..], edit companions[carried<C>(split)..], pivot, levels_left - 1)
+    proof rows.reordering_a_part(values, companions, upper, with_upper, split, values.size)
   }
 }
 
@@ -89,6 +99,7 @@ fn partition<T: Sortable, C: Sortable>(
 ) -> Size {
   require are_paired(values, companions)
   claim result <= values.size and is_permutation(values, old values)
+  claim is_permutation(rows_of(values, companions), rows_of(old values, old companions))
   claim every i in 0..values.size { goes_first(values[i].key()) == (i < result) }
 
   var split: Size = 0
@@ -104,26 +115,34 @@ fn partition<T: Sortable, C: Sortable>(
 fn insertion_sort<T: Sortable, C: Sortable>(edit values: [T], edit companions: [C]) {
   require are_paired(values, companions)
   claim is_in_order(values) and is_permutation(values, old values)
+  claim is_permutation(rows_of(values, companions), rows_of(old values, old companions))
   claim key_at.calls.size <= values.size * values.size
 
   for next in 1..values.size {
     invariant key_at.calls.size <= (next - 1) * values.size
     invariant is_in_order(values.first_items(next)) and is_permutation(values, old values)
+    invariant is_permutation(rows_of(values, companions), rows_of(old values, old companions))
 
     value = values[next]
     var hole = next
     while hole > 0 and key_at(values, hole - 1) > value.key() {
       invariant key_at.calls.size <= (next - 1) * values.size + next - hole
       invariant 0 <= hole <= next and is_permutation(values.with_item_at(hole, value), old values)
+      invariant is_permutation(
+        rows_of(values.with_item_at(hole, value), companions),
+        rows_of(old values, old companions),
+      )
       invariant every j in 0..=next {
         every i in 0..j { i == hole or j == hole or values[i].key() <= values[j].key() }
       }
 
       invariant every j in hole + 1..=next { value.key() < values[j].key() }
 
+      spec before = rows_of(values.with_item_at(hole, value), companions)
       values[hole] = values[hole - 1]
       if is_carried<C>() { companions.swap(hole - 1, hole) }
       hole -= 1
+      prove rows_of(values.with_item_at(hole, value), companions) == before.swapped(hole, hole + 1)
     }
 
     values[hole] = value
@@ -133,6 +152,7 @@ fn insertion_sort<T: Sortable, C: Sortable>(edit values: [T], edit companions: [
 fn heapsort<T: Sortable, C: Sortable>(edit values: [T], edit companions: [C]) {
   require are_paired(values, companions)
   claim is_in_order(values) and is_permutation(values, old values)
+  claim is_permutation(rows_of(values, companions), rows_of(old values, old companions))
   claim key_at.calls.size <= 6 * values.size * values.size.bit_width()
 
   for root in reverse 0..values.size / 2 {
@@ -167,6 +187,7 @@ fn sift_down<T: Sortable, C: Sortable>(
 ) {
   require are_paired(values, companions), root < end <= values.size
   claim is_permutation(values, old values)
+  claim is_permutation(rows_of(values, companions), rows_of(old values, old companions))
   claim every i in end..values.size { identical(values[i], old values[i]) }
   claim every j in end..values.size {
     if (every i in 0..end { (old values)[i].key() <= values[j].key() }) {
@@ -203,6 +224,15 @@ fn sift_down<T: Sortable, C: Sortable>(
 
 spec fn most_reads(size: Size, levels: Int) -> Int {
   size * (2 * levels + 6 * size.bit_width() + short_part)
+}
+
+proof fn reads_add_up(size: Size, split: Size, levels: Size) {
+  spec lower = most_reads(split, levels - 1)
+
+  require split <= size, levels > 0
+
+  claim lower >= 0
+  claim lower + most_reads(size - split, levels - 1) + 2 * size <= most_reads(size, levels)
 }
 
 // Whether no value from `root` on has a larger child before `end`.

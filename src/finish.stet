@@ -8,7 +8,7 @@ import ./fallback
 import ./insertion
 import ./keys { Sortable, is_in_order }
 import ./line { Line }
-import ./rows { are_paired, carried, is_carried }
+import ./rows { Row, are_paired, carried, is_carried, rows_of }
 import ./tally { Tally }
 
 // Counts and positions in a bucket are kept as u16s, so no sum of counts wraps.
@@ -68,6 +68,7 @@ pub fn Finisher.sort<T: Sortable, C: Sortable>(
   require are_paired(values, companions)
   decreases lines_left
   claim is_in_order(values) and is_permutation(values, old values)
+  claim is_permutation(rows_of(values, companions), rows_of(old values, old companions))
   claim tally.total() == (old tally).total() + values.size
   claim @crowds == old @crowds
 
@@ -90,13 +91,14 @@ pub fn Finisher.sort<T: Sortable, C: Sortable>(
   while @crowds.size > outer_crowds {
     decreases @crowds.size
     invariant (old @crowds).is_prefix_of(@crowds) and is_permutation(values, old values)
+    invariant is_permutation(rows_of(values, companions), rows_of(old values, old companions))
     invariant cuts.is_sorted_from(values, unsorted)
     invariant every at in outer_crowds..@crowds.size { @crowds[at].is_cut_off(values, unsorted) }
     invariant are_in_order(@crowds, outer_crowds)
       and are_all_crowds(@crowds, outer_crowds, values, unsorted)
 
     crowd = @crowds.pop() else panic("each call takes only its own crowds")
-    spec before = values
+    spec (before, with_before) = (values, companions)
     proof between_crowds(values, crowd.end, unsorted)
     insert(
       edit values[crowd.end..unsorted],
@@ -104,8 +106,9 @@ pub fn Finisher.sort<T: Sortable, C: Sortable>(
       edit tally,
     )
     proof cuts.sorting_a_part(values, before, crowd.end, unsorted)
+    proof rows.reordering_a_part(values, companions, before, with_before, crowd.end, unsorted)
 
-    spec inserted = values
+    spec (inserted, with_inserted) = (values, companions)
     @sort(
       edit values[crowd.start..crowd.end],
       edit companions[carried<C>(crowd.start)..carried<C>(crowd.end)],
@@ -115,17 +118,23 @@ pub fn Finisher.sort<T: Sortable, C: Sortable>(
       lines_left - 1,
     )
     proof cuts.sorting_a_part(values, inserted, crowd.start, crowd.end)
+    proof rows.reordering_a_part(
+      values, companions, inserted, with_inserted, crowd.start, crowd.end,
+    )
     unsorted = crowd.start
   }
 
+  spec (before, with_before) = (values, companions)
   proof between_crowds(values, 0, unsorted)
   insert(edit values[..unsorted], edit companions[..carried<C>(unsorted)], edit tally)
+  proof rows.reordering_a_part(values, companions, before, with_before, 0, unsorted)
 }
 
 fn insert<T: Sortable, C: Sortable>(edit values: [T], edit companions: [C], edit tally: Tally) {
   proved require insertion.is_nearly_in_order(values, crowd_limit)
   claim insertion.move_up.calls.size <= 32 * values.size
   claim is_in_order(values) and is_permutation(values, old values)
+  claim is_permutation(rows_of(values, companions), rows_of(old values, old companions))
   claim tally.total() == (old tally).total() + values.size
 
   insertion.sort(edit values, edit companions)
@@ -145,6 +154,7 @@ fn Finisher.spread<T: Sortable, C: Sortable>(
   require are_paired(values, companions)
   proved require is_range(values, low, high), values.size <= max_capacity
   claim is_permutation(values, old values)
+  claim is_permutation(rows_of(values, companions), rows_of(old values, old companions))
   claim (old @crowds).is_prefix_of(@crowds) and are_in_order(@crowds, old @crowds.size)
   claim every at in old @crowds.size..@crowds.size { @crowds[at].is_cut_off(values, values.size) }
   claim are_all_crowds(@crowds, old @crowds.size, values, values.size)
@@ -174,6 +184,7 @@ fn Finisher.spread<T: Sortable, C: Sortable>(
   if fullest > crowd_limit { find_crowds(cursors, edit @crowds) }
   sweep_back(edit values, edit space, sweeps, low, high)
   if is_carried<C>() { companions.copy_from(placed_companions) }
+  proof rows.lone_values_are_their_rows(values, companions, old values)
   proof crowds_are_found(@crowds, old @crowds.size, values, slots, cursors, fullest)
 }
 
@@ -189,6 +200,7 @@ inline fn sweep_back<T: Sortable>(
 
   proved require values.size <= space.size, is_range(placed, low, high)
   claim is_no_less_sorted(values, placed)
+  claim if sweeps == 0 { identical(values, placed) }
 
   shift = sweeps * insertion.reach
   edit swept = space[..(values.size + shift).round_up(insertion.stride)]
@@ -200,6 +212,7 @@ inline fn sweep_back<T: Sortable>(
     // Each sweep moves the values up within their padding.
     invariant insertion.is_padded(swept, start, start + values.size, low, high)
     invariant is_no_less_sorted(swept[start..start + values.size], placed)
+    invariant if done == 0 { identical(swept[..values.size], placed) }
 
     proof insertion.sweep_keeps_values(swept, T.from_key(low), high, start, start + values.size)
     insertion.sweep(edit swept, T.from_key(low))
@@ -362,11 +375,13 @@ fn scatter<T: Sortable, C: Sortable>(
   edit placed: [T],
   edit placed_companions: [C],
 ) {
+  spec all = rows_of(values, companions)
+
   require slots.size == values.size, placed.size == values.size, values.size <= max_capacity
   require are_paired(values, companions), are_paired(placed, placed_companions)
   proved require follow_the_keys(slots, values)
   proved require every slot in 0..cursors.size { cursors[slot] == count_below(slots, slot) }
-  claim is_permutation(placed, values)
+  claim is_permutation(placed, values) and is_permutation(rows_of(placed, placed_companions), all)
   claim every slot in 0..cursors.size {
     cursors[slot] == count_below(slots, slot + 1) and is_cut(placed, cursors[slot])
   }
@@ -385,13 +400,12 @@ fn scatter<T: Sortable, C: Sortable>(
       source < 0
         or (source < at
           and identical(placed[to], values[source])
+          and (C.bytes == 0 or identical(placed_companions[to], companions[source]))
           and slots[source] < cursors.size
           and count_below(slots, slots[source]) <= to < cursors[slots[source]])
     }
 
-    invariant every value: T {
-      copies_placed(sources, values, value) == values[..at].count_of(value)
-    }
+    invariant every row: Row { copies_placed(sources, all, row) == all[..at].count_of(row) }
 
     position = cursors[slot]
     proof counts_so_far(slots, at)
@@ -402,7 +416,9 @@ fn scatter<T: Sortable, C: Sortable>(
     spec sources = sources.with_item_at(position, at)
   }
 
-  proof all_are_placed(placed, sources, values, slots)
+  proof all_are_placed(rows_of(placed, placed_companions), sources, all)
+  proof rows.same_rows_have_the_same_values(placed, placed_companions, values, companions)
+  proof slots_are_cuts(placed, sources, values, slots)
 }
 
 fn find_crowds(ends: [u16], edit crowds: List<Crowd>) {

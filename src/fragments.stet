@@ -6,10 +6,10 @@ import cpu/simd512
 import ./blocks { BlockSize }
 import ./cuts { is_same_outside }
 import ./grid { batch_size }
-import ./keys { Sortable, keys_of }
-import ./layout { blocks_for, blocks_of, joined, keys_for }
+import ./keys { Sortable }
+import ./layout { blocks_for, blocks_of, joined, rows_for }
 import ./model { BucketLimit, Model, a_plain_entry_is_the_bucket }
-import ./rows { are_paired, carried, is_carried }
+import ./rows { Row, are_paired, carried, is_carried, row_at, rows_of }
 
 // How far ahead values are fetched. The processor's own guess is too short for a loop this busy.
 const lookahead = 8 * batch_size
@@ -44,30 +44,32 @@ pub fn Fragments.new(
 
 // The values that are still in a bucket's fragment.
 pub fn Fragments.leftovers(self, bucket: Size) -> [T] {
-  claim identical(keys_of(result), @fragment(bucket))
+  claim result.size == @fragment(bucket).size
 
   @space[bucket * @size..@cursors[bucket]]
 }
 
 pub fn Fragments.leftover_companions(self, bucket: Size) -> [C] {
+  claim identical(rows_of(@leftovers(bucket), result), @fragment(bucket))
+
   @companion_space[carried<C>(bucket * @size)..carried<C>(@cursors[bucket])]
 }
 
-pub spec fn Fragments.fragment(self, bucket: Int) -> [u64] {
+pub spec fn Fragments.fragment(self, bucket: Int) -> [Row] {
   opaque
 
-  fragment_in(keys_of(@space), @cursors, @size, bucket)
+  fragment_in(rows_of(@space, @companion_space), @cursors, @size, bucket)
 }
 
 // Whether each bucket's share of `stripe` is in its `full` blocks and its fragment, and nothing
 // else is.
-pub spec fn Fragments.has_collected(self, full: [List<u64>], stripe: [u64], model: Model) -> Bool {
+pub spec fn Fragments.has_collected(self, full: [List<Row>], stripe: [Row], model: Model) -> Bool {
   opaque
 
   model.bucket_count() <= @block_counts.size and every bucket in 0..model.bucket_count() {
     own = blocks_for(full, model, bucket)
     own.size == @block_counts[bucket]
-      and identical(joined(own) + @fragment(bucket), keys_for(stripe, model, bucket))
+      and identical(joined(own) + @fragment(bucket), rows_for(stripe, model, bucket))
   }
 }
 
@@ -115,12 +117,17 @@ pub simd fn Fragments.collect(
   model: Model,
   size: BlockSize,
 ) {
-  spec stripe = keys_of(old values)
+  spec stripe = rows_of(old values, old companions)
 
   require model.bucket_count() <= @cursors.size, model.bucket_count() * size <= @space.size
   require are_paired(values, companions), are_paired(@space, @companion_space)
-  claim @size == size and @blocks_written(model) <= blocks_of(keys_of(values), size).size
-  claim @has_collected(blocks_of(keys_of(values), size)[..@blocks_written(model)], stripe, model)
+  claim @size == size
+    and @blocks_written(model) <= blocks_of(rows_of(values, companions), size).size
+  claim @has_collected(
+    blocks_of(rows_of(values, companions), size)[..@blocks_written(model)],
+    stripe,
+    model,
+  )
   claim never allocates
 
   simd512.enable()
@@ -134,16 +141,16 @@ pub simd fn Fragments.collect(
   for bucket, edit cursor in cursors { cursor = u32(bucket * size) }
 
   var written: Size = 0, cells = [u64(0); batch_size]
-  proof at_first(keys_of(space), cursors, size, block_counts, model)
+  proof at_first(rows_of(space, companion_space), cursors, size, block_counts, model)
   for start in 0..values.size by batch_size {
     spec done = min(start, values.size)
 
     invariant written <= done
-      and identical(values[done..], (old values)[done..])
+      and identical(rows_of(values, companions)[done..], stripe[done..])
       and have_room(space.size, cursors, size)
     invariant is_collected(
-      keys_of(values)[..written],
-      held(keys_of(space), cursors, size),
+      rows_of(values, companions)[..written],
+      held(rows_of(space, companion_space), cursors, size),
       block_counts,
       stripe[..done],
       model,
@@ -153,24 +160,26 @@ pub simd fn Fragments.collect(
     count = min(batch_size, values.size - start)
     blocks.prefetch(values, start + lookahead, batch_size)
     model.grid.find_cells(values[start..start + count], edit cells[..count])
+    prove every k in 0..count { cells[k] == model.grid.cell(stripe[start + k].key) }
 
     var at: Size = 0
     var runs_left = if is_likely_run(cells[..count], model.guide) { max_runs } else { 0 }
     while at < count {
-      invariant identical(values[start + at..], (old values)[start + at..])
+      invariant identical(rows_of(values, companions)[start + at..], stripe[start + at..])
       invariant is_collected(
-        keys_of(values)[..written],
-        held(keys_of(space), cursors, size),
+        rows_of(values, companions)[..written],
+        held(rows_of(space, companion_space), cursors, size),
         block_counts,
         stripe[..start + at],
         model,
         size,
       )
 
-      spec (before, from) = (held(keys_of(space), cursors, size), start + at)
+      spec (before, from) = (held(rows_of(space, companion_space), cursors, size), start + at)
       (rest, rest_cells) = (values[start + at..start + count], cells[at..count])
       with_rest = companions[carried<C>(start + at)..carried<C>(start + count)]
-      prove identical(rest, (old values)[from..start + count])
+      proof rows.slicing(values, companions, from, start + count)
+      prove identical(rows_of(rest, with_rest), stripe[from..start + count])
       if runs_left > 0 {
         at += add_run(
           rest,
@@ -196,10 +205,10 @@ pub simd fn Fragments.collect(
         )
       }
 
-      prove identical(keys_of(rest)[..start + at - from], stripe[from..start + at])
+      prove identical(rows_of(rest, with_rest)[..start + at - from], stripe[from..start + at])
       proof adding(
-        keys_of(values)[..written],
-        held(keys_of(space), cursors, size),
+        rows_of(values, companions)[..written],
+        held(rows_of(space, companion_space), cursors, size),
         before,
         block_counts,
         stripe,
@@ -210,29 +219,31 @@ pub simd fn Fragments.collect(
       )
       if at == count { break }
 
+      spec row = stripe[start + at]
+      prove row == row_at(values, companions, start + at)
       value = values[start + at]
       bucket = model.bucket_in(Int(cells[at]), value.key())
-      spec (space_before, cursors_before) = (space, cursors)
+      spec (space_before, cursors_before) = (rows_of(space, companion_space), cursors)
       space[cursors[bucket]] = value
       if is_carried<C>() { companion_space[cursors[bucket]] = companions[start + at] }
       cursors[bucket] += 1
       at += 1
       proof {
         extending(
-          keys_of(space),
+          rows_of(space, companion_space),
           cursors,
-          keys_of(space_before),
+          space_before,
           cursors_before,
           size,
-          [value.key()],
+          [row],
           model,
           bucket,
         )
-        prove identical(stripe[start + at - 1..start + at], [value.key()])
+        prove identical(stripe[start + at - 1..start + at], [row])
         adding(
-          keys_of(values)[..written],
-          held(keys_of(space), cursors, size),
-          held(keys_of(space_before), cursors_before, size),
+          rows_of(values, companions)[..written],
+          held(rows_of(space, companion_space), cursors, size),
+          held(space_before, cursors_before, size),
           block_counts,
           stripe,
           start + at - 1,
@@ -245,7 +256,7 @@ pub simd fn Fragments.collect(
 
       if cursors[bucket] & u32(size - 1) == 0 {
         spec (earlier, full_cursors, counts_before) =
-          (keys_of(values)[..written], cursors, block_counts)
+          (rows_of(values, companions)[..written], cursors, block_counts)
         cursors[bucket] = u32(bucket * size)
         blocks.copy_block(space.chunk(bucket, size), edit values[written..written + size])
         if is_carried<C>() {
@@ -258,14 +269,14 @@ pub simd fn Fragments.collect(
         written += size
         block_counts[bucket] += 1
         proof {
-          emptying(keys_of(space), cursors, full_cursors, size, bucket)
+          emptying(rows_of(space, companion_space), cursors, full_cursors, size, bucket)
           prove identical(
-            keys_of(values)[..written],
-            earlier + held(keys_of(space), full_cursors, size)[bucket],
+            rows_of(values, companions)[..written],
+            earlier + held(rows_of(space, companion_space), full_cursors, size)[bucket],
           )
           writing_a_block(
             earlier,
-            held(keys_of(space), full_cursors, size),
+            held(rows_of(space, companion_space), full_cursors, size),
             block_counts,
             counts_before,
             stripe[..start + at],
@@ -279,14 +290,14 @@ pub simd fn Fragments.collect(
   }
 
   prove is_collected(
-    keys_of(values)[..written],
-    held(keys_of(space), cursors, size),
+    rows_of(values, companions)[..written],
+    held(rows_of(space, companion_space), cursors, size),
     block_counts,
     stripe,
     model,
     size,
   )
-  proof at_last(self, keys_of(values), written, stripe, model)
+  proof at_last(self, rows_of(values, companions), written, stripe, model)
 }
 
 // Adds values until one needs a search or would fill its fragment, and returns how many it added.
@@ -300,7 +311,7 @@ inline fn add_plain<T: Sortable, C: Sortable>(
   edit companion_space: [C],
   size: BlockSize,
 ) -> Size {
-  spec before = held(keys_of(old space), old cursors, size)
+  spec before = held(rows_of(old space, old companion_space), old cursors, size)
 
   require cells.size == values.size, space.size <= u32.max_value()
   require are_paired(values, companions), are_paired(space, companion_space)
@@ -308,26 +319,36 @@ inline fn add_plain<T: Sortable, C: Sortable>(
     cursors.size == model.bucket_count(),
     have_room(space.size, cursors, size)
   claim result <= values.size and have_room(space.size, cursors, size)
-  claim has_added(held(keys_of(space), cursors, size), before, keys_of(values)[..result], model)
+  claim has_added(
+    held(rows_of(space, companion_space), cursors, size),
+    before,
+    rows_of(values, companions)[..result],
+    model,
+  )
 
   (guide, last_place) = (model.guide[..], u32(size - 1))
   for at, cell in cells {
     // Each value so far is in its bucket's fragment, and no fragment is full.
     invariant have_room(space.size, cursors, size)
-      and has_added(held(keys_of(space), cursors, size), before, keys_of(values)[..at], model)
+      and has_added(
+        held(rows_of(space, companion_space), cursors, size),
+        before,
+        rows_of(values, companions)[..at],
+        model,
+      )
 
     bucket = guide[cell]
     if bucket >= cursors.size { return at }
     proof a_plain_entry_is_the_bucket(model, values[at].key())
 
-    spec (space_before, cursors_before) = (space, cursors)
+    spec (space_before, cursors_before) = (rows_of(space, companion_space), cursors)
     cursor = cursors[bucket]
     space[cursor] = values[at]
     if is_carried<C>() { companion_space[cursor] = companions[at] }
     proof extending(
-      keys_of(space),
+      rows_of(space, companion_space),
       cursors,
-      keys_of(space_before),
+      space_before,
       cursors,
       size,
       [],
@@ -340,21 +361,21 @@ inline fn add_plain<T: Sortable, C: Sortable>(
     proof {
       fills_at_a_multiple(cursors[bucket], bucket, size)
       extending(
-        keys_of(space),
+        rows_of(space, companion_space),
         cursors,
-        keys_of(space_before),
+        space_before,
         cursors_before,
         size,
-        [values[at].key()],
+        [rows_of(values, companions)[at]],
         model,
         bucket,
       )
       adding_twice(
-        held(keys_of(space), cursors, size),
-        held(keys_of(space_before), cursors_before, size),
+        held(rows_of(space, companion_space), cursors, size),
+        held(space_before, cursors_before, size),
         before,
-        keys_of(values)[..at],
-        [values[at].key()],
+        rows_of(values, companions)[..at],
+        [rows_of(values, companions)[at]],
         model,
       )
     }
@@ -383,7 +404,7 @@ inline fn add_run<T: Sortable, C: Sortable>(
   edit companion_space: [C],
   size: BlockSize,
 ) -> Size {
-  spec before = held(keys_of(old space), old cursors, size)
+  spec before = held(rows_of(old space, old companion_space), old cursors, size)
 
   require cells.size == values.size, cells.size > 0
   require are_paired(values, companions), are_paired(space, companion_space)
@@ -391,7 +412,12 @@ inline fn add_run<T: Sortable, C: Sortable>(
     cursors.size == model.bucket_count(),
     have_room(space.size, cursors, size)
   claim result <= values.size and have_room(space.size, cursors, size)
-  claim has_added(held(keys_of(space), cursors, size), before, keys_of(values)[..result], model)
+  claim has_added(
+    held(rows_of(space, companion_space), cursors, size),
+    before,
+    rows_of(values, companions)[..result],
+    model,
+  )
 
   guide = model.guide[..]
   bucket = guide[cells[0]]
@@ -408,12 +434,12 @@ inline fn add_run<T: Sortable, C: Sortable>(
 
   cursors[bucket] += u32(added)
   proof extending(
-    keys_of(space),
+    rows_of(space, companion_space),
     cursors,
-    keys_of(old space),
+    rows_of(old space, old companion_space),
     old cursors,
     size,
-    keys_of(values)[..added],
+    rows_of(values, companions)[..added],
     model,
     bucket,
   )
@@ -421,12 +447,12 @@ inline fn add_run<T: Sortable, C: Sortable>(
 }
 
 // Whether each fragment has gained just those of the values that the model sends to its bucket.
-spec fn has_added(after: [List<u64>], before: [List<u64>], added: [u64], model: Model) -> Bool {
+spec fn has_added(after: [List<Row>], before: [List<Row>], added: [Row], model: Model) -> Bool {
   opaque
 
   after.size == before.size
     and after.sum(one => one.size) == before.sum(one => one.size) + added.size
     and every bucket in 0..after.size {
-      identical(after[bucket], before[bucket] + keys_for(added, model, bucket))
+      identical(after[bucket], before[bucket] + rows_for(added, model, bucket))
     }
 }

@@ -6,7 +6,7 @@ part proofs/insertion
 import cpu/simd512
 import ./cuts { is_no_less_sorted }
 import ./keys { Sortable, is_in_order, vector_bytes }
-import ./rows { are_paired, carried, is_carried }
+import ./rows { are_paired, carried, is_carried, rows_of }
 
 // A sweep sorts any stretch of this many values that belongs between its neighbors.
 pub const reach = 8
@@ -165,6 +165,7 @@ inline fn delay<T: Sortable, lanes>(edit row: [T; lanes], edit held: [T; lanes])
 pub simd fn sort<T: Sortable, C: Sortable>(edit values: [T], edit companions: [C]) {
   require are_paired(values, companions)
   claim is_in_order(values) and is_permutation(values, old values)
+  claim is_permutation(rows_of(values, companions), rows_of(old values, old companions))
   claim move_up.calls.size <= longest_move(old values) * values.size
 
   simd512.enable()
@@ -175,15 +176,17 @@ pub simd fn sort<T: Sortable, C: Sortable>(edit values: [T], edit companions: [C
     invariant next <= max(values.size, 1)
       and move_up.calls.size <= longest_move(old values) * (next - 1)
     invariant is_in_order(values.first_items(next)) and is_permutation(values, old values)
+    invariant is_permutation(rows_of(values, companions), rows_of(old values, old companions))
 
     if not keys.is_window_sorted(values[next - 1..next + keys.window]) {
-      spec before = values
+      spec (before, with_before) = (values, companions)
       insert_each(
         edit values[..next + keys.window],
         edit companions[..carried<C>(next + keys.window)],
         next,
         proof_only(longest_move(old values)),
       )
+      proof rows.reordering_a_part(values, companions, before, with_before, 0, next + keys.window)
       proof sorting_a_prefix(values, before, next + keys.window, longest_move(old values))
     }
 
@@ -232,12 +235,14 @@ fn insert_each<T: Sortable, C: Sortable>(
   require are_paired(values, companions), from > 0
   proved require is_in_order(values.first_items(from)), is_nearly_in_order(values, distance)
   claim is_in_order(values) and is_permutation(values, old values) and has_sunk(values, old values)
+  claim is_permutation(rows_of(values, companions), rows_of(old values, old companions))
   claim move_up.calls.size <= distance * max(values.size - from, 0)
 
   for next in from..values.size {
     invariant has_sunk(values, old values) and is_nearly_in_order(values, distance)
     invariant move_up.calls.size <= distance * (next - from)
     invariant is_in_order(values.first_items(next)) and is_permutation(values, old values)
+    invariant is_permutation(rows_of(values, companions), rows_of(old values, old companions))
 
     value = values[next]
     if values[next - 1].is_below(value) { continue }
@@ -252,15 +257,21 @@ fn insert_each<T: Sortable, C: Sortable>(
       }
 
       invariant 0 <= hole <= next and is_permutation(values.with_item_at(hole, value), old values)
+      invariant is_permutation(
+        rows_of(values.with_item_at(hole, value), companions),
+        rows_of(old values, old companions),
+      )
       invariant every j in 0..=next {
         every i in 0..j { i == hole or j == hole or values[i].key() <= values[j].key() }
       }
 
       invariant every j in hole + 1..=next { value.key() < values[j].key() }
 
+      spec unmoved = rows_of(values.with_item_at(hole, value), companions)
       move_up(edit values, hole - 1)
       if is_carried<C>() { companions.swap(hole - 1, hole) }
       hole -= 1
+      prove rows_of(values.with_item_at(hole, value), companions) == unmoved.swapped(hole, hole + 1)
     }
 
     values[hole] = value

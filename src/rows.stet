@@ -1,7 +1,10 @@
 // A row is a value and the companion at the same position in a second array. Each part of the sort
 // orders the values, and carries their companions along. Values that are sorted alone come with an
 // empty array of Blanks, and the code that would carry those is compiled away.
-import ./keys { Sortable }
+part proofs/rows
+
+import ./cuts { is_same_outside }
+import ./keys { Sortable, keys_of }
 
 // The bytes of a value and its companion together.
 pub type RowBytes = Int where it == 0 or it == 4 or it == 8 or it == 12 or it == 16
@@ -34,17 +37,61 @@ pub inline fn swap<T: Sortable, C: Sortable>(
   a: Int,
   b: Int,
 ) {
+  require are_paired(values, companions)
+  claim identical(values, (old values).swapped(a, b))
+  claim rows_of(values, companions) == rows_of(old values, old companions).swapped(a, b)
+
   values.swap(a, b)
   if is_carried<C>() { companions.swap(a, b) }
 }
 
-// Calls `work` with the values and companions before `middle`, and then those from there on.
-pub inline fn split<T: Sortable, C: Sortable, R: Any>(
-  edit values: [T],
-  edit companions: [C],
-  middle: Int,
-  work: fn(edit [T], edit [C], edit [T], edit [C]) -> R,
-) -> R {
-  at = carried<C>(middle)
-  work(edit values[..middle], edit companions[..at], edit values[middle..], edit companions[at..])
+// A row as the proofs see it: the keys of its value and of its companion.
+pub spec data Row { key: u64, companion: u64 }
+
+pub spec fn row_at<T: Sortable, C: Sortable>(values: [T], companions: [C], at: Int) -> Row {
+  require 0 <= at < values.size
+
+  Row {
+    key: values[at].key(),
+    companion: if at < companions.size { companions[at].key() } else { 0 },
+  }
+}
+
+pub spec fn rows_of<T: Sortable, C: Sortable>(values: [T], companions: [C]) -> [Row] {
+  if C.bytes > 0 { zipped(values, companions) } else { zipped<T, C>(values, []) }
+}
+
+pub spec fn zipped<T: Sortable, C: Sortable>(values: [T], companions: [C]) -> [Row] {
+  opaque
+
+  claim result.size == values.size
+  claim every at in 0..values.size { result[at] == row_at(values, companions, at) }
+
+  range_list(0, values.size).map(at => row_at(values, companions, at))
+}
+
+// The rows of one part, as code that's given only that part sees them.
+pub spec fn rows_in<T: Sortable, C: Sortable>(
+  values: [T],
+  companions: [C],
+  start: Int,
+  end: Int,
+) -> [Row] {
+  require is_part(values, companions, start, end)
+
+  rows_of(values[start..end], if C.bytes > 0 { companions[start..end] } else { companions })
+}
+
+pub spec fn is_part<T: Sortable, C: Sortable>(
+  values: [T],
+  companions: [C],
+  start: Int,
+  end: Int,
+) -> Bool {
+  0 <= start <= end <= values.size and match_up(values, companions)
+}
+
+// This is `are_paired`, for a proof's lists, which can be of any size.
+pub spec fn match_up<T: Sortable, C: Sortable>(values: [T], companions: [C]) -> Bool {
+  C.bytes == 0 or companions.size == values.size
 }

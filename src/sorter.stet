@@ -12,7 +12,7 @@ import ./model { BucketLimit, Model }
 import ./plan { Plan, max_rounds, samples_per_bucket }
 import ./repeats { Scale }
 import ./report { Prediction, Report }
-import ./rows { Blank, are_paired, carried, no_companions }
+import ./rows { Blank, Row, are_paired, carried, no_companions, rows_in, rows_of }
 import ./tally { Tally, count_sorted }
 import ./team { team_size }
 import ./ties
@@ -62,6 +62,10 @@ pub fn sort_rows<T: Sortable, C: Sortable>(
   plan: Plan,
 ) -> Report {
   require values.size > 0, companions.size == values.size
+  claim is_sorted_form(values, old values, result.tally) and result.size == values.size
+  claim ties.are_sorted(values, companions)
+  claim is_permutation(rows_of(values, companions), rows_of(old values, old companions))
+  claim result.scratch_bytes == plan.scratch_bytes(T.bytes + C.bytes)
 
   (round, counts) =
     sort_by_splitting(edit values, edit companions, draw_sample(values, plan.bucket_limit), plan)
@@ -73,6 +77,9 @@ pub fn sort_rows<T: Sortable, C: Sortable>(
 // sorting the values did, and can reuse the memory that they freed.
 pub fn sort_ties<T: Sortable, C: Sortable>(values: [T], edit companions: [C], plan: Plan) {
   require values.size > 0, companions.size == values.size
+  proved require is_in_order(values)
+  claim ties.are_sorted(values, companions)
+  claim is_permutation(rows_of(values, companions), rows_of(values, old companions))
 
   var blanks = no_companions
   var workers = List.filled_by(plan.workers, _ => Worker {
@@ -94,6 +101,9 @@ pub fn sort_ties<T: Sortable, C: Sortable>(values: [T], edit companions: [C], pl
       sort_own_ties(edit worker, values[starts[at]..starts[at + 1]], edit part, plan)
     },
   )
+
+  proof ties.sorting_every_part(values, companions, starts)
+  proof rows.reordering_every_part(values, companions, values, old companions, starts)
 }
 
 // Each tie's companions are sorted as a bucket of values would be. The worker's tally is ignored.
@@ -103,6 +113,9 @@ fn sort_own_ties<T: Sortable, C: Sortable>(
   edit companions: [C],
   plan: Plan,
 ) {
+  claim ties.are_sorted(values, companions)
+  claim is_permutation(rows_of(values, companions), rows_of(values, old companions))
+
   var blanks = no_companions
   ties.sort_each(values, edit companions, (edit tied) => {
     if tied.size <= crowd_limit {
@@ -163,6 +176,7 @@ fn sort_by_splitting<T: Sortable, C: Sortable>(
   require values.size > 0
   proved require is_in_order(sample)
   claim is_sorted_form(values, old values, result.1)
+  claim is_permutation(rows_of(values, companions), rows_of(old values, old companions))
 
   var fragments = List.filled_by(
     plan.workers,
@@ -200,9 +214,11 @@ fn sort_as_team<T: Sortable, C: Sortable>(
   round: Split,
   plan: Plan,
 ) {
+  require are_paired(values, companions)
   proved require is_divided(values, round.bounds),
     every worker in workers { worker.tally.total() == 0 }
   claim is_in_order(values) and is_permutation(values, old values)
+  claim is_permutation(rows_of(values, companions), rows_of(old values, old companions))
   claim workers.sum(worker => worker.tally.total()) == values.size
 
   firsts = team.divide(round.bounds)
@@ -228,7 +244,35 @@ fn sort_as_team<T: Sortable, C: Sortable>(
   )
 
   prove every at in 0..team_size { workers[at].tally.total() == starts[at + 1] - starts[at] }
-  proof cuts.sorting_every_part(values, old values, starts)
+  proof sorting_every_part(values, companions, old values, old companions, starts)
+}
+
+// It's opaque so that the prover carries it whole out of the workers' closures.
+spec fn is_sorted_part<T: Sortable>(after: [T], before: [T], now: [Row], was: [Row]) -> Bool {
+  opaque
+
+  is_in_order(after) and is_permutation(after, before) and is_permutation(now, was)
+}
+
+proof fn sorting_every_part<T: Sortable, C: Sortable>(
+  after: [T],
+  with_after: [C],
+  before: [T],
+  with_before: [C],
+  bounds: [Int],
+) {
+  require after.size == before.size, is_divided(before, bounds)
+  require rows.match_up(after, with_after), rows.match_up(before, with_before)
+  require every at in 0..bounds.size - 1 {
+    (start, end) = (bounds[at], bounds[at + 1])
+    (now, was) = (rows_in(after, with_after, start, end), rows_in(before, with_before, start, end))
+    is_sorted_part(after[start..end], before[start..end], now, was)
+  }
+
+  claim is_sorted_part(after, before, rows_of(after, with_after), rows_of(before, with_before))
+
+  cuts.sorting_every_part(after, before, bounds)
+  rows.reordering_every_part(after, with_after, before, with_before, bounds)
 }
 
 fn draw_sample<T: Sortable>(values: [T], bucket_limit: BucketLimit) -> List<u64> {
@@ -248,6 +292,7 @@ fn split<T: Sortable, C: Sortable>(
 ) -> Split {
   proved require is_in_order(sample)
   claim is_permutation(values, old values) and is_divided(values, result.bounds)
+  claim is_permutation(rows_of(values, companions), rows_of(old values, old companions))
   claim result.bounds.size == result.shares.size + 1
 
   model = Model.fit(sample, bucket_limit)
@@ -288,9 +333,15 @@ fn Worker.sort_buckets(
   plan: Plan,
   rounds_left: Size,
 ) {
+  require are_paired(values, companions)
   proved require round.has_buckets(values, first, end)
   decreases (rounds_left, 1)
-  claim is_in_order(values) and is_permutation(values, old values)
+  claim is_sorted_part(
+    values,
+    old values,
+    rows_of(values, companions),
+    rows_of(old values, old companions),
+  )
   claim @tally.total() == (old @tally).total() + values.size
 
   start = round.bounds[first]
@@ -301,7 +352,7 @@ fn Worker.sort_buckets(
     (from, to) = (round.bounds[at] - start, round.bounds[at + 1] - start)
     if from == to { continue }
 
-    spec before = values
+    spec (before, with_before) = (values, companions)
     @sort_bucket(
       edit values[from..to],
       edit companions[carried<C>(from)..carried<C>(to)],
@@ -310,6 +361,7 @@ fn Worker.sort_buckets(
       rounds_left,
     )
     proof cuts.sorting_a_part(values, before, from, to)
+    proof rows.reordering_a_part(values, companions, before, with_before, from, to)
   }
 }
 
@@ -324,6 +376,7 @@ fn Worker.sort_bucket(
 ) {
   decreases (rounds_left, 0)
   claim is_in_order(bucket) and is_permutation(bucket, old bucket)
+  claim is_permutation(rows_of(bucket, companions), rows_of(old bucket, old companions))
   claim @tally.total() == (old @tally).total() + bucket.size
 
   // An overfull bucket that needs sorting goes to the fallback, and is counted there.

@@ -3,7 +3,7 @@
 import parallel
 import ./cuts
 import ./keys { Sortable }
-import ./rows
+import ./rows { carried }
 
 // This is fixed, so that an array's report and scratch are the same on any number of cores.
 pub const team_size = 4
@@ -52,7 +52,7 @@ pub inline fn each_part<W: Owned, T: Sortable, C: Sortable>(
   edit values: [T],
   edit companions: [C],
   bounds: [Int],
-  work: pure fn(Int, edit W, edit [T], edit [C]),
+  work: pure fn(Size, edit W, edit [T], edit [C]),
 ) {
   require workers.size == team_size, bounds.size == team_size + 1
 
@@ -83,16 +83,13 @@ inline fn both<W: Owned, T: Sortable, C: Sortable>(
   work: pure fn(Size, edit [W], edit [T], edit [C]),
 ) {
   workers.edit_split(workers.size / 2, (edit first_workers, edit last_workers) => {
-    rows.split(
-      edit values,
-      edit companions,
-      middle,
-      (edit before, edit with_before, edit after, edit with_after) => {
+    values.edit_split(middle, (edit before, edit after) => {
+      companions.edit_split(carried<C>(middle), (edit with_before, edit with_after) => {
         _ = parallel.both_complete(
           () => work(0, edit first_workers, edit before, edit with_before),
           () => work(1, edit last_workers, edit after, edit with_after),
         )
-      },
-    )
+      })
+    })
   })
 }

@@ -22,7 +22,10 @@ fn main() {
   if max(total_growth, report.scratch_bytes) > 2 << 20 { panic("sorting took too much memory") }
 
   // This comes last, so that no scratch could reuse their memory.
-  if not small.is_sorted() or small_numbers.max() != 0 { panic("the small sort went wrong") }
+  _ = predsort.sort(edit small_numbers)
+  if not small.is_sorted() or small_numbers != List.filled_by(40_960, at => at - 40_959) {
+    panic("the small sort went wrong")
+  }
 }
 
 // Sorts the readings with their row numbers. Returns the report, and how much the sort raised the

@@ -13,10 +13,10 @@ spec fn are_swapped_before<T: Sortable>(end: Int, a: [T], b: [T], old_a: [T], ol
 }
 
 proof fn copying_a_block(
-  after: [u64],
-  before: [u64],
+  after: [Row],
+  before: [Row],
   to: Size,
-  source: [u64],
+  source: [Row],
   from: Size,
   size: BlockSize,
 ) {
@@ -30,7 +30,7 @@ proof fn copying_a_block(
   layout.changing_a_block(after, before, size, to)
 }
 
-proof fn swapping_blocks(after: [u64], before: [u64], size: BlockSize, a: Int, b: Int) {
+proof fn swapping_blocks(after: [Row], before: [Row], size: BlockSize, a: Int, b: Int) {
   spec earlier = a * size
   spec later = b * size
 
@@ -55,19 +55,19 @@ proof fn swapping_blocks(after: [u64], before: [u64], size: BlockSize, a: Int, b
   layout.changing_a_block(after, halfway, size, b)
 }
 
-spec fn padded(blocks: [List<u64>], size: Int) -> [List<u64>] {
+spec fn padded(blocks: [List<Row>], size: Int) -> [List<Row>] {
   range_list(0, size).map(at => blocks.get(at) else [])
 }
 
-spec fn are_live(live: [List<u64>], blocks: [List<u64>]) -> Bool {
+spec fn are_live(live: [List<Row>], blocks: [List<Row>]) -> Bool {
   live.size == blocks.size
     and every at in 0..live.size { live[at].size == 0 or live[at] == blocks[at] }
 }
 
 // What stays the same during a call of `arrange`.
-spec data Job { model: Model, first_bucket: Size, starts: List<Int>, full: List<List<u64>> }
+spec data Job { model: Model, first_bucket: Size, starts: List<Int>, full: List<List<Row>> }
 
-spec fn Job.is_under_way(self, blocks: [List<u64>], live: [List<u64>], areas: [Area]) -> Bool {
+spec fn Job.is_under_way(self, blocks: [List<Row>], live: [List<Row>], areas: [Area]) -> Bool {
   opaque
 
   @starts.size == areas.size + 1
@@ -83,7 +83,7 @@ spec fn Job.is_under_way(self, blocks: [List<u64>], live: [List<u64>], areas: [A
     and every number, area in areas { @describes(area, number, live) }
 }
 
-spec fn Job.describes(self, area: Area, number: Int, live: [List<u64>]) -> Bool {
+spec fn Job.describes(self, area: Area, number: Int, live: [List<Row>]) -> Bool {
   require 0 <= number < @starts.size - 1
 
   (start, end) = (@starts[number], @starts[number + 1])
@@ -103,7 +103,7 @@ spec fn are_emptied(areas: [Area], count: Int) -> Bool {
   every at in 0..min(count, areas.size) { areas[at].next >= areas[at].unmoved_end }
 }
 
-proof fn arranging_starts(job: Job, blocks: [List<u64>], areas: [Area]) {
+proof fn arranging_starts(job: Job, blocks: [List<Row>], areas: [Area]) {
   spec starts = job.starts
 
   require starts.size == areas.size + 1, have_room(starts, job.full, job.model, job.first_bucket)
@@ -131,8 +131,8 @@ spec fn is_step(after: [Area], areas: [Area], source: Int, target: Int, taken: I
 // The last unmoved block of one area finds room in its own, whatever is at the next position there.
 proof fn sending_a_block(
   job: Job,
-  blocks: [List<u64>],
-  live: [List<u64>],
+  blocks: [List<Row>],
+  live: [List<Row>],
   areas: [Area],
   source: Int,
   target: Int,
@@ -170,8 +170,8 @@ proof fn sending_a_block(
 }
 
 pub proof fn one_more_passes(
-  blocks: [List<u64>],
-  passes: fn(List<u64>) -> Bool,
+  blocks: [List<Row>],
+  passes: fn(List<Row>) -> Bool,
   start: Int,
   end: Int,
   other: Int,
@@ -187,7 +187,7 @@ pub proof fn one_more_passes(
   }
 }
 
-proof fn same_blocks_for(job: Job, live: [List<u64>], bucket: Int) {
+proof fn same_blocks_for(job: Job, live: [List<Row>], bucket: Int) {
   require bucket >= 0, job.full.size <= live.size, is_permutation(live, padded(job.full, live.size))
   claim is_permutation(blocks_for(live, job.model, bucket), blocks_for(job.full, job.model, bucket))
 
@@ -207,7 +207,7 @@ spec fn area_of(starts: [Int], at: Int) -> Int {
   (starts.find_where(start => start > at) else 0) - 1
 }
 
-proof fn area_ends(job: Job, blocks: [List<u64>], live: [List<u64>], areas: [Area], number: Int) {
+proof fn area_ends(job: Job, blocks: [List<Row>], live: [List<Row>], areas: [Area], number: Int) {
   spec bucket = job.first_bucket + number
 
   require job.is_under_way(blocks, live, areas),
@@ -231,7 +231,7 @@ proof fn area_ends(job: Job, blocks: [List<u64>], live: [List<u64>], areas: [Are
   prove live[start..end] == blocks[start..end]
 }
 
-proof fn arranging_ends(job: Job, blocks: [List<u64>], live: [List<u64>], areas: [Area]) {
+proof fn arranging_ends(job: Job, blocks: [List<Row>], live: [List<Row>], areas: [Area]) {
   require job.is_under_way(blocks, live, areas), are_emptied(areas, areas.size)
   claim are_arranged(blocks, job.starts, job.full, job.model, job.first_bucket)
 
@@ -242,7 +242,7 @@ proof fn arranging_ends(job: Job, blocks: [List<u64>], live: [List<u64>], areas:
   }
 }
 
-spec fn masked(blocks: [List<u64>], spans: [Span]) -> [List<u64>] {
+spec fn masked(blocks: [List<Row>], spans: [Span]) -> [List<Row>] {
   opaque
 
   claim result.size == blocks.size
@@ -253,9 +253,9 @@ spec fn masked(blocks: [List<u64>], spans: [Span]) -> [List<u64>] {
   range_list(0, blocks.size).map(at => if cover(spans, at) { blocks[at] } else { [] })
 }
 
-spec fn without_gaps(live: [List<u64>]) -> [List<u64>] { live.filter(block => block.size > 0) }
+spec fn without_gaps(live: [List<Row>]) -> [List<Row>] { live.filter(block => block.size > 0) }
 
-proof fn closing_gaps(live: [List<u64>], blocks: [List<u64>], spans: [Span], end: Int) {
+proof fn closing_gaps(live: [List<Row>], blocks: [List<Row>], spans: [Span], end: Int) {
   require are_live(live, blocks), 0 <= end <= live.size, are_apart(spans, end)
   require every at in 0..end { (live[at].size > 0) == cover(spans, at) }
   decreases spans.size
@@ -272,7 +272,7 @@ proof fn closing_gaps(live: [List<u64>], blocks: [List<u64>], spans: [Span], end
   }
 }
 
-proof fn as_many_are_all(some_of: [List<u64>], all: [List<u64>]) {
+proof fn as_many_are_all(some_of: [List<Row>], all: [List<Row>]) {
   require are_live(some_of, all)
   claim without_gaps(some_of).size < without_gaps(all).size or some_of == all
 
@@ -283,9 +283,9 @@ proof fn as_many_are_all(some_of: [List<u64>], all: [List<u64>]) {
 
 // The live blocks are all in `to`, and there are enough of them to fill it.
 proof fn relocating_ends(
-  blocks: [List<u64>],
-  before: [List<u64>],
-  live: [List<u64>],
+  blocks: [List<Row>],
+  before: [List<Row>],
+  live: [List<Row>],
   from: [Span],
   to: [Span],
 ) {
@@ -301,7 +301,7 @@ proof fn relocating_ends(
   as_many_are_all(live, masked(blocks, to))
 }
 
-pub proof fn in_four_spans(all: [List<u64>], spans: [Span]) {
+pub proof fn in_four_spans(all: [List<Row>], spans: [Span]) {
   require spans.size == 4
   claim in_spans(all, spans)
     == spans[0].within(all) + spans[1].within(all) + spans[2].within(all) + spans[3].within(all)

@@ -1,7 +1,7 @@
-// Follows each bucket's keys through the three passes.
+// Follows each bucket's rows through the three passes.
 part of distribute
 
-spec fn left_over<T: Sortable, C: Sortable>(workers: [Fragments<T, C>], bucket: Int) -> [u64] {
+spec fn left_over<T: Sortable, C: Sortable>(workers: [Fragments<T, C>], bucket: Int) -> [Row] {
   workers.flat_map(worker => worker.fragment(bucket))
 }
 
@@ -19,7 +19,7 @@ spec fn blocks_between<T: Sortable, C: Sortable>(
 
 spec fn have_counted<T: Sortable, C: Sortable>(
   workers: [Fragments<T, C>],
-  full: [List<u64>],
+  full: [List<Row>],
   model: Model,
 ) -> Bool {
   (every worker in workers { model.bucket_count() <= worker.block_counts.size })
@@ -31,8 +31,8 @@ spec fn have_counted<T: Sortable, C: Sortable>(
 // Whether each bucket's share of `all` is in its `full` blocks and the workers' fragments.
 spec fn have_collected<T: Sortable, C: Sortable>(
   workers: [Fragments<T, C>],
-  full: [List<u64>],
-  all: [u64],
+  full: [List<Row>],
+  all: [Row],
   model: Model,
   size: BlockSize,
 ) -> Bool {
@@ -46,23 +46,23 @@ spec fn have_collected<T: Sortable, C: Sortable>(
 
 spec fn is_collected(
   bucket: Int,
-  full: [List<u64>],
-  leftovers: [u64],
-  all: [u64],
+  full: [List<Row>],
+  leftovers: [Row],
+  all: [Row],
   model: Model,
 ) -> Bool {
   opaque
 
-  is_permutation(joined(blocks_for(full, model, bucket)) + leftovers, keys_for(all, model, bucket))
+  is_permutation(joined(blocks_for(full, model, bucket)) + leftovers, rows_for(all, model, bucket))
 }
 
 // The first pass.
 
-spec data Stripes { keys: List<u64>, stripe: Size, size: BlockSize, model: Model }
+spec data Stripes { rows: List<Row>, stripe: Size, size: BlockSize, model: Model }
 
-spec fn Stripes.start(self, at: Int) -> Int { max(min(at * @stripe, @keys.size), 0) }
+spec fn Stripes.start(self, at: Int) -> Int { max(min(at * @stripe, @rows.size), 0) }
 
-spec fn Stripes.part(self, all: [u64], at: Int) -> [u64] {
+spec fn Stripes.part(self, all: [Row], at: Int) -> [Row] {
   opaque
 
   if @start(at) <= @start(at + 1) <= all.size { all[@start(at)..@start(at + 1)] } else { [] }
@@ -72,7 +72,7 @@ spec fn Stripes.part(self, all: [u64], at: Int) -> [u64] {
 spec fn Stripes.is_done<T: Sortable, C: Sortable>(
   self,
   worker: Fragments<T, C>,
-  part: [u64],
+  part: [Row],
   at: Int,
 ) -> Bool {
   opaque
@@ -80,20 +80,20 @@ spec fn Stripes.is_done<T: Sortable, C: Sortable>(
   (all, count) = (blocks_of(part, @size), worker.blocks_written(@model))
   worker.size == @size
     and count <= all.size
-    and worker.has_collected(all[..count], @part(@keys, at), @model)
+    and worker.has_collected(all[..count], @part(@rows, at), @model)
 }
 
 proof fn idling<T: Sortable, C: Sortable>(
   job: Stripes,
   worker: Fragments<T, C>,
-  nothing: [T],
+  nothing: [Row],
   at: Int,
 ) {
   spec count = worker.blocks_written(job.model)
 
   require nothing.size == 0, job.start(at) == job.start(at + 1), worker.size == job.size
-  require count <= blocks_in(nothing, job.size).size
-  require worker.has_collected(blocks_in(nothing, job.size)[..count], keys_of(nothing), job.model)
+  require count <= blocks_of(nothing, job.size).size
+  require worker.has_collected(blocks_of(nothing, job.size)[..count], nothing, job.model)
 
   claim job.is_done(worker, [], at)
 }
@@ -101,9 +101,9 @@ proof fn idling<T: Sortable, C: Sortable>(
 proof fn stripe_ends<T: Sortable, C: Sortable>(
   job: Stripes,
   worker: Fragments<T, C>,
-  after: [T],
-  before: [T],
-  at_first: [T],
+  after: [Row],
+  before: [Row],
+  at_first: [Row],
   at: Int,
 ) {
   spec start = at * job.stripe
@@ -111,26 +111,24 @@ proof fn stripe_ends<T: Sortable, C: Sortable>(
   spec count = worker.blocks_written(job.model)
 
   require at >= 0,
-    job.keys == keys_of(at_first),
+    job.rows == at_first,
     at_first.size == before.size,
     is_same_outside(after, before, start, end)
   require identical(before[job.start(at)..], at_first[job.start(at)..])
-  require worker.size == job.size, count <= blocks_in(after[start..end], job.size).size
+  require worker.size == job.size, count <= blocks_of(after[start..end], job.size).size
   require worker.has_collected(
-    blocks_in(after[start..end], job.size)[..count],
-    keys_of(before[start..end]),
+    blocks_of(after[start..end], job.size)[..count],
+    before[start..end],
     job.model,
   )
 
   claim identical(after[job.start(at + 1)..], at_first[job.start(at + 1)..])
-  claim job.is_done(worker, job.part(keys_of(after), at), at)
-  claim every other in 0..at {
-    job.part(keys_of(after), other) == job.part(keys_of(before), other)
-  }
+  claim job.is_done(worker, job.part(after, at), at)
+  claim every other in 0..at { job.part(after, other) == job.part(before, other) }
 
   prove job.start(at) == start and job.start(at + 1) == end
-  prove job.part(keys_of(after), at) == keys_of(after[start..end])
-  prove job.part(job.keys, at) == keys_of(before[start..end])
+  prove job.part(after, at) == after[start..end]
+  prove job.part(job.rows, at) == before[start..end]
   prove every other in 0..at { job.start(other + 1) <= start } by {
     scaling_keeps_order(other, at, job.stripe)
   }
@@ -148,13 +146,13 @@ spec fn Stripes.is_filled<T: Sortable, C: Sortable>(
 proof fn stripe_fills_its_span<T: Sortable, C: Sortable>(
   job: Stripes,
   worker: Fragments<T, C>,
-  now: [u64],
+  now: [Row],
   span: Span,
   at: Int,
 ) {
   spec all = blocks_of(now, job.size)
 
-  require at >= 0, now.size == job.keys.size, job.stripe % job.size == 0
+  require at >= 0, now.size == job.rows.size, job.stripe % job.size == 0
   require job.is_done(worker, job.part(now, at), at), job.is_filled(span, worker, at)
 
   claim job.start(at) <= job.start(at + 1)
@@ -162,7 +160,7 @@ proof fn stripe_fills_its_span<T: Sortable, C: Sortable>(
   claim worker.size == job.size
   claim worker.has_collected(
     span.within(all),
-    job.keys[job.start(at)..job.start(at + 1)],
+    job.rows[job.start(at)..job.start(at + 1)],
     job.model,
   )
 
@@ -179,10 +177,10 @@ proof fn stripe_fills_its_span<T: Sortable, C: Sortable>(
 proof fn one_worker_more<T: Sortable, C: Sortable>(
   workers: [Fragments<T, C>],
   count: Int,
-  full: [List<u64>],
-  all: [u64],
-  more_full: [List<u64>],
-  stripe: [u64],
+  full: [List<Row>],
+  all: [Row],
+  more_full: [List<Row>],
+  stripe: [Row],
   model: Model,
   size: BlockSize,
 ) {
@@ -195,13 +193,13 @@ proof fn one_worker_more<T: Sortable, C: Sortable>(
 proof fn first_stripes_end<T: Sortable, C: Sortable>(
   job: Stripes,
   workers: [Fragments<T, C>],
-  now: [u64],
+  now: [Row],
   filled: [Span],
   count: Int,
 ) {
   spec all = blocks_of(now, job.size)
 
-  require now.size == job.keys.size,
+  require now.size == job.rows.size,
     job.stripe % job.size == 0,
     filled.size == workers.size,
     0 <= count <= workers.size
@@ -215,7 +213,7 @@ proof fn first_stripes_end<T: Sortable, C: Sortable>(
   claim have_collected(
     workers[..count],
     in_spans(all, filled[..count]),
-    job.keys[..job.start(count)],
+    job.rows[..job.start(count)],
     job.model,
     job.size,
   )
@@ -224,7 +222,7 @@ proof fn first_stripes_end<T: Sortable, C: Sortable>(
     at = count - 1
     first_stripes_end(job, workers, now, filled, at)
     stripe_fills_its_span(job, workers[at], now, filled[at], at)
-    (earlier, stripe) = (job.keys[..job.start(at)], job.keys[job.start(at)..job.start(count)])
+    (earlier, stripe) = (job.rows[..job.start(at)], job.rows[job.start(at)..job.start(count)])
     one_worker_more(
       workers,
       at,
@@ -241,23 +239,23 @@ proof fn first_stripes_end<T: Sortable, C: Sortable>(
 proof fn stripes_end<T: Sortable, C: Sortable>(
   job: Stripes,
   workers: [Fragments<T, C>],
-  now: [u64],
+  now: [Row],
   filled: [Span],
   stripes: Int,
 ) {
   spec all = blocks_of(now, job.size)
 
-  require now.size == job.keys.size,
+  require now.size == job.rows.size,
     job.stripe % job.size == 0,
     filled.size == workers.size,
     0 <= stripes <= workers.size
-  require every at in stripes..=workers.size { job.start(at) == job.keys.size }
+  require every at in stripes..=workers.size { job.start(at) == job.rows.size }
   require every at in 0..stripes { job.is_done(workers[at], job.part(now, at), at) }
   require every at in stripes..workers.size { job.is_done(workers[at], [], at) }
   require every at in 0..workers.size { job.is_filled(filled[at], workers[at], at) }
 
   claim are_apart(filled, all.size)
-    and have_collected(workers, in_spans(all, filled), job.keys, job.model, job.size)
+    and have_collected(workers, in_spans(all, filled), job.rows, job.model, job.size)
 
   first_stripes_end(job, workers, now, filled, workers.size)
 }
@@ -266,7 +264,7 @@ proof fn stripes_end<T: Sortable, C: Sortable>(
 
 spec fn leave_room(
   bounds: [Int],
-  full: [List<u64>],
+  full: [List<Row>],
   model: Model,
   size: BlockSize,
   total: Int,
@@ -279,17 +277,17 @@ spec fn leave_room(
     and have_room(area_starts(bounds, size), full, model, 0)
 }
 
-spec fn homes_between(full: [List<u64>], model: Model, first: Int, end: Int) -> Int {
+spec fn homes_between(full: [List<Row>], model: Model, first: Int, end: Int) -> Int {
   full.count(block => first <= home(block, model) < end)
 }
 
-proof fn one_home_more(full: [List<u64>], model: Model, first: Int, last: Int) {
+proof fn one_home_more(full: [List<Row>], model: Model, first: Int, last: Int) {
   require first <= last
   claim homes_between(full, model, first, last + 1)
     == homes_between(full, model, first, last) + blocks_for(full, model, last).size
 }
 
-proof fn room_between(starts: [Int], full: [List<u64>], model: Model, first: Int, end: Int) {
+proof fn room_between(starts: [Int], full: [List<Row>], model: Model, first: Int, end: Int) {
   require have_room(starts, full, model, 0), 0 <= first <= end < starts.size
   decreases end
   claim starts[first] + homes_between(full, model, first, end) <= starts[end]
@@ -300,7 +298,7 @@ proof fn room_between(starts: [Int], full: [List<u64>], model: Model, first: Int
   }
 }
 
-proof fn size_of_joined(own: [List<u64>], size: Int) {
+proof fn size_of_joined(own: [List<Row>], size: Int) {
   require every block in own { block.size == size }
   claim joined(own).size == own.size * size
 
@@ -319,14 +317,14 @@ proof fn size_of_bucket<T: Sortable, C: Sortable>(
   if workers.size > 0 { size_of_bucket(workers[..workers.size - 1], bucket, size) }
 }
 
-spec fn keys_before(all: [u64], model: Model, bucket: Int) -> [u64] {
-  all.filter(key => model.bucket(key) < bucket)
+spec fn rows_before(all: [Row], model: Model, bucket: Int) -> [Row] {
+  all.filter(row => model.bucket(row.key) < bucket)
 }
 
-proof fn one_bucket_more(all: [u64], model: Model, bucket: Int) {
+proof fn one_bucket_more(all: [Row], model: Model, bucket: Int) {
   claim is_permutation(
-    keys_before(all, model, bucket + 1),
-    keys_before(all, model, bucket) + keys_for(all, model, bucket),
+    rows_before(all, model, bucket + 1),
+    rows_before(all, model, bucket) + rows_for(all, model, bucket),
   )
 
   if all.size > 0 { one_bucket_more(all[..all.size - 1], model, bucket) }
@@ -335,7 +333,7 @@ proof fn one_bucket_more(all: [u64], model: Model, bucket: Int) {
 spec fn are_bounds<T: Sortable, C: Sortable>(
   bounds: [Int],
   workers: [Fragments<T, C>],
-  full: [List<u64>],
+  full: [List<Row>],
   model: Model,
   size: BlockSize,
 ) -> Bool {
@@ -348,8 +346,8 @@ spec fn are_bounds<T: Sortable, C: Sortable>(
 proof fn bucket_leaves_room<T: Sortable, C: Sortable>(
   bounds: [Int],
   workers: [Fragments<T, C>],
-  full: [List<u64>],
-  all: [u64],
+  full: [List<Row>],
+  all: [Row],
   model: Model,
   size: BlockSize,
   bucket: Int,
@@ -363,7 +361,7 @@ proof fn bucket_leaves_room<T: Sortable, C: Sortable>(
   require bounds[bucket + 1] == bounds[bucket] + bucket_size(workers, bucket)
 
   claim bounds[bucket + 1] - bounds[bucket]
-    == keys_before(all, model, bucket + 1).size - keys_before(all, model, bucket).size
+    == rows_before(all, model, bucket + 1).size - rows_before(all, model, bucket).size
     >= 0
   claim edges.in_blocks() == count * size
   claim if bounds[bucket] >= 0 {
@@ -377,8 +375,8 @@ proof fn bucket_leaves_room<T: Sortable, C: Sortable>(
 proof fn bounds_leave_room<T: Sortable, C: Sortable>(
   bounds: [Int],
   workers: [Fragments<T, C>],
-  full: [List<u64>],
-  all: [u64],
+  full: [List<Row>],
+  all: [Row],
   model: Model,
   size: BlockSize,
 ) {
@@ -393,7 +391,7 @@ proof fn bounds_leave_room<T: Sortable, C: Sortable>(
   claim are_bounds(bounds, workers, full, model, size)
   claim every bucket in 0..buckets { edges_of(bounds, workers, size, bucket).can_be_filled() }
 
-  prove every end in 0..buckets + 1 { bounds[end] == keys_before(all, model, end).size } by {
+  prove every end in 0..buckets + 1 { bounds[end] == rows_before(all, model, end).size } by {
     if end > 0 {
       bucket_leaves_room(bounds, workers, full, all, model, size, end - 1)
     }
@@ -410,14 +408,14 @@ proof fn bounds_leave_room<T: Sortable, C: Sortable>(
     bucket_leaves_room(bounds, workers, full, all, model, size, at)
   }
 
-  prove keys_before(all, model, buckets).size == all.size
+  prove rows_before(all, model, buckets).size == all.size
   room_between(area_starts(bounds, size), full, model, 0, buckets)
   prove homes_between(full, model, 0, buckets) == full.size
 }
 
 // The third pass.
 
-spec data Edges { start: Int, end: Int, overhang: Int, leftovers: List<u64> }
+spec data Edges { start: Int, end: Int, overhang: Int, leftovers: List<Row> }
 
 spec fn edges_of<T: Sortable, C: Sortable>(
   bounds: [Int],
@@ -442,7 +440,7 @@ spec fn Edges.can_be_filled(self) -> Bool {
   0 <= @overhang <= @start and (@in_blocks() == 0 or @in_blocks() > @overhang)
 }
 
-spec fn Edges.are_filled(self, after: [u64], before: [u64]) -> Bool {
+spec fn Edges.are_filled(self, after: [Row], before: [Row]) -> Bool {
   opaque
 
   first = @start - @overhang
@@ -452,7 +450,7 @@ spec fn Edges.are_filled(self, after: [u64], before: [u64]) -> Bool {
     and is_permutation(after[@start..@end], before[first..first + @in_blocks()] + @leftovers)
 }
 
-proof fn moving_an_overhang(edges: Edges, after: [u64], before: [u64], last_ones: [u64]) {
+proof fn moving_an_overhang(edges: Edges, after: [Row], before: [Row], last_ones: [Row]) {
   spec start = edges.start
   spec middle = start + edges.in_blocks()
   spec overhang = edges.overhang
@@ -473,10 +471,10 @@ proof fn moving_an_overhang(edges: Edges, after: [u64], before: [u64], last_ones
 
 proof fn still_filled(
   edges: Edges,
-  after: [u64],
-  before: [u64],
-  known_after: [u64],
-  known_before: [u64],
+  after: [Row],
+  before: [Row],
+  known_after: [Row],
+  known_before: [Row],
 ) {
   require edges.are_filled(known_after, known_before),
     after.size == before.size == known_after.size == known_before.size
@@ -488,32 +486,32 @@ proof fn still_filled(
   prove after[edges.start..edges.end] == known_after[edges.start..edges.end]
 }
 
-spec fn holds_its_keys(now: [u64], all: [u64], bounds: [Int], model: Model, bucket: Int) -> Bool {
+spec fn holds_its_rows(now: [Row], all: [Row], bounds: [Int], model: Model, bucket: Int) -> Bool {
   0 <= bucket < bounds.size - 1
     and 0 <= bounds[bucket] <= bounds[bucket + 1] <= now.size
-    and is_permutation(now[bounds[bucket]..bounds[bucket + 1]], keys_for(all, model, bucket))
+    and is_permutation(now[bounds[bucket]..bounds[bucket + 1]], rows_for(all, model, bucket))
 }
 
-proof fn copies_in_blocks(all: [List<u64>], key: u64) {
-  claim joined(all).count_of(key) == all.sum(block => block.count_of(key))
+proof fn copies_in_blocks(all: [List<Row>], row: Row) {
+  claim joined(all).count_of(row) == all.sum(block => block.count_of(row))
 
-  if all.size > 0 { copies_in_blocks(all[..all.size - 1], key) }
+  if all.size > 0 { copies_in_blocks(all[..all.size - 1], row) }
 }
 
-proof fn reordering_blocks(a: [List<u64>], b: [List<u64>]) {
+proof fn reordering_blocks(a: [List<Row>], b: [List<Row>]) {
   require is_permutation(a, b)
   claim is_permutation(joined(a), joined(b))
 
-  prove every key: u64 { joined(a).count_of(key) == joined(b).count_of(key) } by {
-    copies_in_blocks(a, key)
+  prove every row: Row { joined(a).count_of(row) == joined(b).count_of(row) } by {
+    copies_in_blocks(a, row)
   }
 }
 
 proof fn edges_complete_a_bucket(
-  now: [u64],
-  arranged: [u64],
+  now: [Row],
+  arranged: [Row],
   edges: Edges,
-  own: [List<u64>],
+  own: [List<Row>],
   size: BlockSize,
 ) {
   require edges.are_filled(now, arranged),
@@ -529,12 +527,12 @@ proof fn edges_complete_a_bucket(
 }
 
 proof fn edges_complete_buckets<T: Sortable, C: Sortable>(
-  now: [u64],
-  arranged: [u64],
-  all: [u64],
+  now: [Row],
+  arranged: [Row],
+  all: [Row],
   bounds: [Int],
   workers: [Fragments<T, C>],
-  full: [List<u64>],
+  full: [List<Row>],
   model: Model,
   size: BlockSize,
 ) {
@@ -547,7 +545,7 @@ proof fn edges_complete_buckets<T: Sortable, C: Sortable>(
     edges_of(bounds, workers, size, bucket).are_filled(now, arranged)
   }
 
-  claim every bucket in 0..bounds.size - 1 { holds_its_keys(now, all, bounds, model, bucket) } by {
+  claim every bucket in 0..bounds.size - 1 { holds_its_rows(now, all, bounds, model, bucket) } by {
     edges_complete_a_bucket(
       now,
       arranged,
@@ -559,25 +557,32 @@ proof fn edges_complete_buckets<T: Sortable, C: Sortable>(
   }
 }
 
-proof fn first_buckets(now: [u64], all: [u64], bounds: [Int], model: Model, count: Int) {
+proof fn first_buckets(now: [Row], all: [Row], bounds: [Int], model: Model, count: Int) {
   require 0 <= count < bounds.size, bounds[0] == 0
-  require every bucket in 0..bounds.size - 1 { holds_its_keys(now, all, bounds, model, bucket) }
+  require every bucket in 0..bounds.size - 1 { holds_its_rows(now, all, bounds, model, bucket) }
   decreases count
   claim 0 <= bounds[count] <= now.size
-    and is_permutation(now[..bounds[count]], keys_before(all, model, count))
+    and is_permutation(now[..bounds[count]], rows_before(all, model, count))
   claim every at in 0..bounds[count] {
-    bucket = model.bucket(now[at])
+    bucket = model.bucket(now[at].key)
     bucket < count and bounds[bucket] <= at < bounds[bucket + 1]
   }
 
   if count == 0 {} else {
     first_buckets(now, all, bounds, model, count - 1)
     one_bucket_more(all, model, count - 1)
-    prove holds_its_keys(now, all, bounds, model, count - 1)
+    prove holds_its_rows(now, all, bounds, model, count - 1)
   }
 }
 
-proof fn buckets_are_the_whole<T: Sortable>(after: [T], before: [T], bounds: [Int], model: Model) {
+proof fn buckets_are_the_whole<T: Sortable, C: Sortable>(
+  after: [T],
+  with_after: [C],
+  before: [T],
+  with_before: [C],
+  bounds: [Int],
+  model: Model,
+) {
   spec buckets = model.bucket_count()
 
   require bounds.size == buckets + 1,
@@ -585,16 +590,17 @@ proof fn buckets_are_the_whole<T: Sortable>(after: [T], before: [T], bounds: [In
     bounds[buckets] == after.size,
     never_fall(bounds)
   require every bucket in 0..buckets {
-    holds_its_keys(keys_of(after), keys_of(before), bounds, model, bucket)
+    holds_its_rows(rows_of(after, with_after), rows_of(before, with_before), bounds, model, bucket)
   }
 
+  claim is_permutation(rows_of(after, with_after), rows_of(before, with_before))
   claim is_permutation(after, before)
     and cuts.is_divided(after, bounds)
     and are_in_their_buckets(after, bounds, model)
 
-  first_buckets(keys_of(after), keys_of(before), bounds, model, buckets)
-  keys.same_keys_are_the_same_values(after, before)
-  prove every at in 0..after.size { keys_of(after)[at] == after[at].key() }
+  first_buckets(rows_of(after, with_after), rows_of(before, with_before), bounds, model, buckets)
+  rows.same_rows_have_the_same_values(after, with_after, before, with_before)
+  prove every at in 0..after.size { rows_of(after, with_after)[at].key == after[at].key() }
   prove are_in_their_buckets(after, bounds, model)
   prove every i in 0..after.size {
     every j in 0..after.size {

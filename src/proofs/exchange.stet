@@ -5,32 +5,46 @@ spec fn is_whole<T: Sortable>(values: [T], size: BlockSize) -> Bool {
   values.size / size * size == values.size
 }
 
-spec fn all_blocks<T: Sortable>(a: [T], b: [T], c: [T], d: [T], size: BlockSize) -> [List<u64>] {
-  blocks_in(a, size) + blocks_in(b, size) + blocks_in(c, size) + blocks_in(d, size)
+spec fn all_blocks(a: [Row], b: [Row], c: [Row], d: [Row], size: BlockSize) -> [List<Row>] {
+  blocks_of(a, size) + blocks_of(b, size) + blocks_of(c, size) + blocks_of(d, size)
+}
+
+spec fn in_shares<T: Sortable, C: Sortable>(
+  a: [T],
+  with_a: [C],
+  b: [T],
+  with_b: [C],
+  c: [T],
+  with_c: [C],
+  d: [T],
+  with_d: [C],
+  size: BlockSize,
+) -> [List<Row>] {
+  all_blocks(rows_of(a, with_a), rows_of(b, with_b), rows_of(c, with_c), rows_of(d, with_d), size)
 }
 
 // Whether the `count` blocks from `start` on belong to the region.
-spec fn are_own(all: [List<u64>], start: Int, count: Int, region: Int, regions: [Region]) -> Bool {
+spec fn are_own(all: [List<Row>], start: Int, count: Int, region: Int, regions: [Region]) -> Bool {
   0 <= start <= all.size - count
     and every at in start..start + count { belongs(all[at], region, regions) }
 }
 
-spec fn are_settled<T: Sortable>(
+spec fn are_settled(
   region: Int,
-  home: [T],
-  first: [T],
-  second: [T],
-  third: [T],
+  home: [Row],
+  first: [Row],
+  second: [Row],
+  third: [Row],
   settled: Settled,
   size: BlockSize,
   regions: [Region],
 ) -> Bool {
   (one, two, three) = ((region + 1) % team_size, (region + 2) % team_size, (region + 3) % team_size)
   0 <= region < team_size
-    and are_own(blocks_in(home, size), 0, settled[region], region, regions)
-    and are_own(blocks_in(first, size), 0, settled[one], one, regions)
-    and are_own(blocks_in(second, size), 0, settled[two], two, regions)
-    and are_own(blocks_in(third, size), 0, settled[three], three, regions)
+    and are_own(blocks_of(home, size), 0, settled[region], region, regions)
+    and are_own(blocks_of(first, size), 0, settled[one], one, regions)
+    and are_own(blocks_of(second, size), 0, settled[two], two, regions)
+    and are_own(blocks_of(third, size), 0, settled[three], three, regions)
 }
 
 spec fn share_of(regions: [Region], region: Int) -> Int {
@@ -43,7 +57,7 @@ spec fn share_of(regions: [Region], region: Int) -> Int {
 
 // Whether the first `threads` threads have settled what they say of the region that's at `start`.
 spec fn have_settled(
-  all: [List<u64>],
+  all: [List<Row>],
   start: Int,
   region: Int,
   regions: [Region],
@@ -60,8 +74,8 @@ spec fn have_settled(
 }
 
 spec fn is_shared_out(
-  after: [List<u64>],
-  before: [List<u64>],
+  after: [List<Row>],
+  before: [List<Row>],
   region: Int,
   regions: [Region],
   settled: [Settled; team_size],
@@ -74,33 +88,26 @@ spec fn is_shared_out(
 }
 
 // Unlike a List, this can be of any size in an `every`.
-spec data Block { keys: List<u64> }
+spec data Block { rows: List<Row> }
 
-spec fn copies<T: Sortable>(block: Block, values: [T], size: BlockSize) -> Int {
-  blocks_in(values, size).count_of(block.keys)
+spec fn copies(block: Block, rows: [Row], size: BlockSize) -> Int {
+  blocks_of(rows, size).count_of(block.rows)
 }
 
-proof fn same_copies<T: Sortable>(
-  a: [T],
-  b: [T],
-  c: [T],
-  d: [T],
-  size: BlockSize,
-  before: [List<u64>],
-) {
+proof fn same_copies(a: [Row], b: [Row], c: [Row], d: [Row], size: BlockSize, before: [List<Row>]) {
   require every block: Block {
     copies(block, a, size)
         + copies(block, b, size)
         + copies(block, c, size)
         + copies(block, d, size)
-      == before.count_of(block.keys)
+      == before.count_of(block.rows)
   }
 
-  claim is_permutation(all_blocks(a, b, c, d, size), before)
+  claim is_permutation(all_blocks(b, c, d, a, size), before)
 }
 
-spec fn starts_settled<T: Sortable>(
-  share: [T],
+spec fn starts_settled(
+  share: [Row],
   size: BlockSize,
   count: Int,
   region: Int,
@@ -108,7 +115,7 @@ spec fn starts_settled<T: Sortable>(
 ) -> Bool {
   opaque
 
-  are_own(blocks_in(share, size), 0, count, region, regions)
+  are_own(blocks_of(share, size), 0, count, region, regions)
 }
 
 // One thread's work on its shares.
@@ -122,27 +129,35 @@ spec data Turn {
 
 // A region's blocks before and after a turn, and those that its share gave up and got.
 spec data Trade {
-  before: List<List<u64>>,
-  after: List<List<u64>>,
-  gave: List<List<u64>>,
-  got: List<List<u64>>,
+  before: List<List<Row>>,
+  after: List<List<Row>>,
+  gave: List<List<Row>>,
+  got: List<List<Row>>,
 }
 
-spec fn Turn.trade<T: Sortable>(self, after: [T], before: [T], length: Int) -> Trade {
+spec fn Turn.trade<T: Sortable, C: Sortable>(
+  self,
+  after: [T],
+  with_after: [C],
+  before: [T],
+  with_before: [C],
+  length: Int,
+) -> Trade {
   require length >= 0, 0 <= @thread * length <= after.size - length, after.size == before.size
+  require match_up(after, with_after), match_up(before, with_before)
 
   start = @thread * length
   Trade {
-    before: blocks_in(before, @size),
-    after: blocks_in(after, @size),
-    gave: blocks_in(before[start..start + length], @size),
-    got: blocks_in(after[start..start + length], @size),
+    before: blocks_in(before, with_before, @size),
+    after: blocks_in(after, with_after, @size),
+    gave: blocks_of(rows_in(before, with_before, start, start + length), @size),
+    got: blocks_of(rows_in(after, with_after, start, start + length), @size),
   }
 }
 
 spec fn Trade.adds_up(self) -> Bool { is_permutation(@after + @gave, @before + @got) }
 
-proof fn trades_cancel(a: Trade, b: Trade, c: Trade, d: Trade, at_first: [List<u64>]) {
+proof fn trades_cancel(a: Trade, b: Trade, c: Trade, d: Trade, at_first: [List<Row>]) {
   spec after = a.after + b.after + c.after + d.after
   spec before = a.before + b.before + c.before + d.before
   spec got = a.got + b.got + c.got + d.got
@@ -154,11 +169,13 @@ proof fn trades_cancel(a: Trade, b: Trade, c: Trade, d: Trade, at_first: [List<u
   claim is_permutation(after, at_first)
 }
 
-proof fn thread_ends<T: Sortable>(
+proof fn thread_ends<T: Sortable, C: Sortable>(
   turn: Turn,
   after: [T],
+  with_after: [C],
   before: [T],
-  at_first: [List<u64>],
+  with_before: [C],
+  at_first: [List<Row>],
   region: Int,
   length: Int,
 ) {
@@ -172,20 +189,48 @@ proof fn thread_ends<T: Sortable>(
   spec end = start + length
 
   require 0 <= thread < team_size, 0 <= region < team_size, length == share * size
-  require is_same_outside(after, before, start, end)
-  require is_shared_out(blocks_in(before, size), at_first, region, regions, was_settled, thread)
+  require is_same_outside(after, before, start, end), match_up(after, with_after)
+  require C.bytes == 0 or is_same_outside(with_after, with_before, start, end)
+  require is_shared_out(
+    blocks_in(before, with_before, size),
+    at_first,
+    region,
+    regions,
+    was_settled,
+    thread,
+  )
   require every earlier in 0..thread { settled[earlier] == was_settled[earlier] }
-  require starts_settled(after[start..end], size, settled[thread][region], region, regions)
+  require starts_settled(
+    rows_in(after, with_after, start, end),
+    size,
+    settled[thread][region],
+    region,
+    regions,
+  )
 
-  claim is_shared_out(blocks_in(after, size), at_first, region, regions, settled, thread + 1)
-  claim turn.trade(after, before, length).adds_up()
+  claim is_shared_out(
+    blocks_in(after, with_after, size),
+    at_first,
+    region,
+    regions,
+    settled,
+    thread + 1,
+  )
+  claim turn.trade(after, with_after, before, with_before, length).adds_up()
 
-  (now, was) = (blocks_in(after, size), blocks_in(before, size))
+  (now, was) = (blocks_in(after, with_after, size), blocks_in(before, with_before, size))
   (first, last) = (thread * share, thread * share + share)
   prove start == first * size and end == last * size
-  layout.blocks_in_part(after, size, first, last)
-  layout.blocks_in_part(before, size, first, last)
-  layout.changing_blocks(keys_of(after), keys_of(before), size, first, last)
+  rows.changing_a_part(after, with_after, before, with_before, start, end)
+  layout.blocks_of_part(rows_of(after, with_after), size, first, last)
+  layout.blocks_of_part(rows_of(before, with_before), size, first, last)
+  layout.changing_blocks(
+    rows_of(after, with_after),
+    rows_of(before, with_before),
+    size,
+    first,
+    last,
+  )
   cuts.replacing_a_part(now, was, first, last)
 
   prove are_own(now, first, settled[thread][region], region, regions)
@@ -198,9 +243,11 @@ spec fn slice_end(regions: [Region], region: Int, count: Int) -> Int {
   if regions.get(region + 1) is some(next) { next.span.start } else { count }
 }
 
-proof fn threads_end<T: Sortable>(
+proof fn threads_end<T: Sortable, C: Sortable>(
   after: [T],
+  with_after: [C],
   before: [T],
+  with_before: [C],
   size: BlockSize,
   regions: [Region],
   settled: [Settled; team_size],
@@ -210,78 +257,109 @@ proof fn threads_end<T: Sortable>(
   spec d = regions[3].span.start * size
 
   require regions.size == team_size, after.size == before.size, 0 <= b <= c <= d <= after.size
-  require are_apart(spans_of(regions), blocks_in(before, size).size), regions[0].span.start == 0
+  require match_up(after, with_after), match_up(before, with_before)
+  require are_apart(spans_of(regions), blocks_in(before, with_before, size).size),
+    regions[0].span.start == 0
   require is_shared_out(
-    blocks_in(after[..b], size),
-    blocks_in(before[..b], size),
+    blocks_of(rows_in(after, with_after, 0, b), size),
+    blocks_of(rows_in(before, with_before, 0, b), size),
     0,
     regions,
     settled,
     team_size,
   )
   require is_shared_out(
-    blocks_in(after[b..c], size),
-    blocks_in(before[b..c], size),
+    blocks_of(rows_in(after, with_after, b, c), size),
+    blocks_of(rows_in(before, with_before, b, c), size),
     1,
     regions,
     settled,
     team_size,
   )
   require is_shared_out(
-    blocks_in(after[c..d], size),
-    blocks_in(before[c..d], size),
+    blocks_of(rows_in(after, with_after, c, d), size),
+    blocks_of(rows_in(before, with_before, c, d), size),
     2,
     regions,
     settled,
     team_size,
   )
   require is_shared_out(
-    blocks_in(after[d..], size),
-    blocks_in(before[d..], size),
+    blocks_of(rows_in(after, with_after, d, after.size), size),
+    blocks_of(rows_in(before, with_before, d, before.size), size),
     3,
     regions,
     settled,
     team_size,
   )
   require is_permutation(
-    all_blocks(after[..b], after[b..c], after[c..d], after[d..], size),
-    all_blocks(before[..b], before[b..c], before[c..d], before[d..], size),
+    all_blocks(
+      rows_in(after, with_after, 0, b),
+      rows_in(after, with_after, b, c),
+      rows_in(after, with_after, c, d),
+      rows_in(after, with_after, d, after.size),
+      size,
+    ),
+    all_blocks(
+      rows_in(before, with_before, 0, b),
+      rows_in(before, with_before, b, c),
+      rows_in(before, with_before, c, d),
+      rows_in(before, with_before, d, before.size),
+      size,
+    ),
   )
 
   claim is_exchanging(
-    blocks_in(after, size),
-    blocks_in(before, size),
+    blocks_in(after, with_after, size),
+    blocks_in(before, with_before, size),
     regions,
     settled,
     [Size(0); team_size],
   )
 
   spans = spans_of(regions)
-  in_four(after, size, spans[1].start, spans[2].start, spans[3].start)
-  in_four(before, size, spans[1].start, spans[2].start, spans[3].start)
-  slices_end(blocks_in(after, size), blocks_in(before, size), regions, settled)
+  in_four(after, with_after, size, spans[1].start, spans[2].start, spans[3].start)
+  in_four(before, with_before, size, spans[1].start, spans[2].start, spans[3].start)
+  slices_end(
+    blocks_in(after, with_after, size),
+    blocks_in(before, with_before, size),
+    regions,
+    settled,
+  )
 }
 
-proof fn in_four<T: Sortable>(values: [T], size: BlockSize, b: Int, c: Int, d: Int) {
-  spec all = blocks_in(values, size)
+proof fn in_four<T: Sortable, C: Sortable>(
+  values: [T],
+  companions: [C],
+  size: BlockSize,
+  b: Int,
+  c: Int,
+  d: Int,
+) {
+  spec all = blocks_in(values, companions, size)
 
   require 0 <= b <= c <= d <= all.size, 0 <= b * size <= c * size <= d * size <= values.size
+  require match_up(values, companions)
 
-  claim blocks_in(values[..b * size], size) == all[..b]
-  claim blocks_in(values[b * size..c * size], size) == all[b..c]
-  claim blocks_in(values[c * size..d * size], size) == all[c..d]
-  claim blocks_in(values[d * size..], size) == all[d..]
+  claim blocks_of(rows_in(values, companions, 0, b * size), size) == all[..b]
+  claim blocks_of(rows_in(values, companions, b * size, c * size), size) == all[b..c]
+  claim blocks_of(rows_in(values, companions, c * size, d * size), size) == all[c..d]
+  claim blocks_of(rows_in(values, companions, d * size, values.size), size) == all[d..]
   claim all[..b] + all[b..c] + all[c..d] + all[d..] == all
 
-  layout.blocks_in_part(values, size, 0, b)
-  layout.blocks_in_part(values, size, b, c)
-  layout.blocks_in_part(values, size, c, d)
-  layout.blocks_in_rest(values, size, d)
+  rows.slicing(values, companions, 0, b * size)
+  rows.slicing(values, companions, b * size, c * size)
+  rows.slicing(values, companions, c * size, d * size)
+  rows.slicing(values, companions, d * size, values.size)
+  layout.blocks_of_part(rows_of(values, companions), size, 0, b)
+  layout.blocks_of_part(rows_of(values, companions), size, b, c)
+  layout.blocks_of_part(rows_of(values, companions), size, c, d)
+  layout.blocks_of_rest(rows_of(values, companions), size, d)
 }
 
 proof fn slices_end(
-  after: [List<u64>],
-  before: [List<u64>],
+  after: [List<Row>],
+  before: [List<Row>],
   regions: [Region],
   settled: [Settled; team_size],
 ) {
@@ -301,8 +379,8 @@ proof fn slices_end(
 // Whether the blocks have only been swapped within the spans, and each region's are its own up to
 // `next`, and wherever a thread settled them.
 spec fn is_exchanging(
-  all: [List<u64>],
-  before: [List<u64>],
+  all: [List<Row>],
+  before: [List<Row>],
   regions: [Region],
   settled: [Settled; team_size],
   next: [Size; team_size],
@@ -317,14 +395,14 @@ spec fn is_exchanging(
   }
 }
 
-spec fn is_shuffled(all: [List<u64>], before: [List<u64>], spans: [Span]) -> Bool {
+spec fn is_shuffled(all: [List<Row>], before: [List<Row>], spans: [Span]) -> Bool {
   all.size == before.size
     and are_apart(spans, all.size)
     and is_permutation(all, before)
     and every at in 0..all.size { cover(spans, at) or all[at] == before[at] }
 }
 
-proof fn same_gaps(after: [List<u64>], before: [List<u64>], spans: [Span], end: Int) {
+proof fn same_gaps(after: [List<Row>], before: [List<Row>], spans: [Span], end: Int) {
   require after.size == before.size, 0 <= end <= after.size, are_apart(spans, end)
   require every at in 0..end { cover(spans, at) or after[at] == before[at] }
   decreases spans.size
@@ -340,7 +418,7 @@ proof fn same_gaps(after: [List<u64>], before: [List<u64>], spans: [Span], end: 
   }
 }
 
-proof fn same_in_spans(all: [List<u64>], before: [List<u64>], spans: [Span]) {
+proof fn same_in_spans(all: [List<Row>], before: [List<Row>], spans: [Span]) {
   require is_shuffled(all, before, spans)
   claim is_permutation(in_spans(all, spans), in_spans(before, spans))
 
@@ -367,8 +445,8 @@ spec fn skipped(
 }
 
 proof fn skipping(
-  all: [List<u64>],
-  before: [List<u64>],
+  all: [List<Row>],
+  before: [List<Row>],
   regions: [Region],
   settled: [Settled; team_size],
   next: [Size; team_size],
@@ -390,8 +468,8 @@ proof fn skipping(
 
 // A stray block's owner can't be full of its own blocks yet.
 proof fn sending_home(
-  all: [List<u64>],
-  before: [List<u64>],
+  all: [List<Row>],
+  before: [List<Row>],
   regions: [Region],
   settled: [Settled; team_size],
   next: [Size; team_size],
@@ -432,8 +510,8 @@ proof fn sending_home(
 }
 
 proof fn stray_finds_room(
-  all: [List<u64>],
-  at_first: [List<u64>],
+  all: [List<Row>],
+  at_first: [List<Row>],
   regions: [Region],
   home: Int,
   from: Int,

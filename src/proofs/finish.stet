@@ -98,24 +98,35 @@ proof fn counts_so_far(slots: [u16], at: Int) {
   }
 }
 
-spec fn copies_placed<T: Sortable>(sources: [Int], values: [T], value: T) -> Int {
-  sources.count(source => 0 <= source < values.size and identical(values[source], value))
+spec fn copies_placed(sources: [Int], all: [Row], row: Row) -> Int {
+  sources.count(source => 0 <= source < all.size and identical(all[source], row))
 }
 
-proof fn counts_of_placed<T: Sortable>(placed: [T], sources: [Int], values: [T], value: T) {
+proof fn counts_of_placed(placed: [Row], sources: [Int], all: [Row], row: Row) {
   require placed.size == sources.size
   require every to, source in sources {
-    0 <= source < values.size and identical(placed[to], values[source])
+    0 <= source < all.size and identical(placed[to], all[source])
   }
 
-  claim placed.count_of(value) == copies_placed(sources, values, value)
+  claim placed.count_of(row) == copies_placed(sources, all, row)
 
   if placed.size > 0 {
-    counts_of_placed(placed[..placed.size - 1], sources[..placed.size - 1], values, value)
+    counts_of_placed(placed[..placed.size - 1], sources[..placed.size - 1], all, row)
   }
 }
 
-proof fn all_are_placed<T: Sortable>(placed: [T], sources: [Int], values: [T], slots: [u16]) {
+proof fn all_are_placed(placed: [Row], sources: [Int], all: [Row]) {
+  require placed.size == sources.size
+  require every to, source in sources { 0 <= source < all.size and placed[to] == all[source] }
+  require every row: Row { copies_placed(sources, all, row) == all.count_of(row) }
+  claim is_permutation(placed, all)
+
+  prove every row: Row { placed.count_of(row) == all.count_of(row) } by {
+    counts_of_placed(placed, sources, all, row)
+  }
+}
+
+proof fn slots_are_cuts<T: Sortable>(placed: [T], sources: [Int], values: [T], slots: [u16]) {
   require placed.size == sources.size == values.size, follow_the_keys(slots, values)
   require every to, source in sources {
     0 <= source < values.size
@@ -123,16 +134,7 @@ proof fn all_are_placed<T: Sortable>(placed: [T], sources: [Int], values: [T], s
       and count_below(slots, slots[source]) <= to < count_below(slots, slots[source] + 1)
   }
 
-  require every value: T {
-    copies_placed(sources, values, value) == values.count_of(value)
-  }
-
-  claim is_permutation(placed, values)
   claim every slot: Size { is_cut(placed, count_below(slots, slot)) }
-
-  prove every value: T { placed.count_of(value) == values.count_of(value) } by {
-    counts_of_placed(placed, sources, values, value)
-  }
 
   counts_below_rise(slots)
 }

@@ -1,13 +1,13 @@
-// Shows that each bucket's keys so far are in its blocks and then its fragment, in the order read.
+// Shows that each bucket's rows so far are in its blocks and then its fragment, in the order read.
 part of fragments
 
-spec fn fragment_in(space: [u64], cursors: [u32], size: Int, bucket: Int) -> [u64] {
+spec fn fragment_in(space: [Row], cursors: [u32], size: Int, bucket: Int) -> [Row] {
   end = cursors.get(bucket) else return []
   if 0 <= bucket * size <= end <= space.size { space[bucket * size..end] } else { [] }
 }
 
 // What each fragment holds.
-spec fn held(space: [u64], cursors: [u32], size: Int) -> [List<u64>] {
+spec fn held(space: [Row], cursors: [u32], size: Int) -> [List<Row>] {
   opaque
 
   claim result.size == cursors.size
@@ -15,7 +15,7 @@ spec fn held(space: [u64], cursors: [u32], size: Int) -> [List<u64>] {
   range_list(0, cursors.size).map(bucket => copy fragment_in(space, cursors, size, bucket))
 }
 
-proof fn held_at(space: [u64], cursors: [u32], size: Int, bucket: Int) {
+proof fn held_at(space: [Row], cursors: [u32], size: Int, bucket: Int) {
   require 0 <= bucket < cursors.size
   claim identical(held(space, cursors, size)[bucket], fragment_in(space, cursors, size, bucket))
 }
@@ -32,10 +32,10 @@ spec fn are_cells<T: Sortable>(cells: [u64], values: [T], model: Model) -> Bool 
 
 // Whether the values that have been read are all in the written blocks or in the fragments.
 spec fn is_collected(
-  written: [u64],
-  fragments: [List<u64>],
+  written: [Row],
+  fragments: [List<Row>],
   block_counts: [Size],
-  seen: [u64],
+  seen: [Row],
   model: Model,
   size: BlockSize,
 ) -> Bool {
@@ -49,7 +49,7 @@ spec fn is_collected(
     and every bucket in 0..fragments.size {
       own = blocks_for(full, model, bucket)
       own.size == block_counts[bucket]
-        and identical(joined(own) + fragments[bucket], keys_for(seen, model, bucket))
+        and identical(joined(own) + fragments[bucket], rows_for(seen, model, bucket))
     }
 }
 
@@ -59,7 +59,7 @@ proof fn fills_at_a_multiple(cursor: u32, bucket: Size, size: BlockSize) {
 }
 
 proof fn at_first(
-  space: [u64],
+  space: [Row],
   cursors: [u32],
   size: BlockSize,
   block_counts: [Size],
@@ -75,12 +75,12 @@ proof fn at_first(
 
 // Writes a run of values after a fragment's end.
 proof fn extending(
-  space: [u64],
+  space: [Row],
   cursors: [u32],
-  old_space: [u64],
+  old_space: [Row],
   old_cursors: [u32],
   size: BlockSize,
-  run: [u64],
+  run: [Row],
   model: Model,
   bucket: Int,
 ) {
@@ -96,8 +96,8 @@ proof fn extending(
     old_cursors[bucket],
     min(bucket * size + size, space.size),
   )
-  require every at, key in run {
-    identical(space.get(old_cursors[bucket] + at) else key, key) and model.bucket(key) == bucket
+  require every at, row in run {
+    identical(space.get(old_cursors[bucket] + at) else row, row) and model.bucket(row.key) == bucket
   }
 
   claim has_added(after, before, run, model)
@@ -115,12 +115,12 @@ proof fn extending(
   adding_a_run(before, run, model, bucket)
 }
 
-proof fn adding_a_run(before: [List<u64>], run: [u64], model: Model, bucket: Int) {
-  require 0 <= bucket < before.size, every key in run { model.bucket(key) == bucket }
+proof fn adding_a_run(before: [List<Row>], run: [Row], model: Model, bucket: Int) {
+  require 0 <= bucket < before.size, every row in run { model.bucket(row.key) == bucket }
   claim has_added(before.with_item_at(bucket, before[bucket] + run), before, run, model)
 }
 
-proof fn emptying(space: [u64], cursors: [u32], old_cursors: [u32], size: BlockSize, bucket: Int) {
+proof fn emptying(space: [Row], cursors: [u32], old_cursors: [u32], size: BlockSize, bucket: Int) {
   spec before = held(space, old_cursors, size)
 
   require is_same_outside(cursors, old_cursors, bucket, bucket + 1)
@@ -132,11 +132,11 @@ proof fn emptying(space: [u64], cursors: [u32], old_cursors: [u32], size: BlockS
 }
 
 proof fn adding_twice(
-  after: [List<u64>],
-  between: [List<u64>],
-  before: [List<u64>],
-  first: [u64],
-  second: [u64],
+  after: [List<Row>],
+  between: [List<Row>],
+  before: [List<Row>],
+  first: [Row],
+  second: [Row],
   model: Model,
 ) {
   require has_added(between, before, first, model), has_added(after, between, second, model)
@@ -144,11 +144,11 @@ proof fn adding_twice(
 }
 
 proof fn adding(
-  written: [u64],
-  after: [List<u64>],
-  before: [List<u64>],
+  written: [Row],
+  after: [List<Row>],
+  before: [List<Row>],
   block_counts: [Size],
-  stripe: [u64],
+  stripe: [Row],
   from: Int,
   to: Int,
   model: Model,
@@ -162,11 +162,11 @@ proof fn adding(
 }
 
 proof fn writing_a_block(
-  written: [u64],
-  fragments: [List<u64>],
+  written: [Row],
+  fragments: [List<Row>],
   counts: [Size],
   old_counts: [Size],
-  seen: [u64],
+  seen: [Row],
   model: Model,
   size: BlockSize,
   bucket: Int,
@@ -204,9 +204,9 @@ proof fn writing_a_block(
 
 proof fn at_last<T: Sortable, C: Sortable>(
   worker: Fragments<T, C>,
-  stripe: [u64],
+  stripe: [Row],
   written: Size,
-  seen: [u64],
+  seen: [Row],
   model: Model,
 ) {
   spec size = worker.size
@@ -217,7 +217,7 @@ proof fn at_last<T: Sortable, C: Sortable>(
     buckets <= worker.block_counts.size
   require is_collected(
     stripe[..written],
-    held(keys_of(worker.space), worker.cursors[..buckets], size),
+    held(rows_of(worker.space, worker.companion_space), worker.cursors[..buckets], size),
     worker.block_counts[..buckets],
     seen,
     model,
@@ -230,7 +230,7 @@ proof fn at_last<T: Sortable, C: Sortable>(
   layout.blocks_of_part(stripe, size, 0, worker.blocks_written(model))
   prove every bucket in 0..buckets {
     identical(
-      held(keys_of(worker.space), worker.cursors[..buckets], size)[bucket],
+      held(rows_of(worker.space, worker.companion_space), worker.cursors[..buckets], size)[bucket],
       worker.fragment(bucket),
     )
   }

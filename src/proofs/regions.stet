@@ -5,7 +5,7 @@ spec data Regions {
   regions: List<Region>,
   firsts: List<Int>,
   bounds: List<Int>,
-  full: List<List<u64>>,
+  full: List<List<Row>>,
   model: Model,
   size: BlockSize,
   total: Int,
@@ -61,15 +61,15 @@ spec fn Regions.own_starts(self, at: Int) -> [Int] {
 }
 
 // The blocks that the exchange left in a region's part of the values.
-spec fn Regions.own_blocks<T: Sortable>(self, at: Int, part: [T]) -> [List<u64>] {
+spec fn Regions.own_blocks(self, at: Int, part: [Row]) -> [List<Row>] {
   require 0 <= at < @regions.size
 
   span = @regions[at].span
-  blocks_in(part, @size).first_items(max(span.end - span.start, 0))
+  blocks_of(part, @size).first_items(max(span.end - span.start, 0))
 }
 
 // Whether a region's part has what `arrange` asks for.
-spec fn Regions.is_ready<T: Sortable>(self, at: Int, part: [T]) -> Bool {
+spec fn Regions.is_ready(self, at: Int, part: [Row]) -> Bool {
   opaque
 
   if not (@are_divided() and 0 <= at < team_size) { return false }
@@ -77,16 +77,16 @@ spec fn Regions.is_ready<T: Sortable>(self, at: Int, part: [T]) -> Bool {
   have_room(starts, own, @model, @firsts[at])
     and starts[0] == 0
     and own.size == @regions[at].span.end - @regions[at].span.start
-    and own.size <= starts[starts.size - 1] <= blocks_in(part, @size).size
+    and own.size <= starts[starts.size - 1] <= blocks_of(part, @size).size
 }
 
-spec fn Regions.is_arranged<T: Sortable>(self, at: Int, after: [T], before: [T]) -> Bool {
+spec fn Regions.is_arranged(self, at: Int, after: [Row], before: [Row]) -> Bool {
   opaque
 
   @are_divided()
     and 0 <= at < team_size
     and are_arranged(
-      blocks_in(after, @size),
+      blocks_of(after, @size),
       @own_starts(at),
       @own_blocks(at, before),
       @model,
@@ -94,7 +94,7 @@ spec fn Regions.is_arranged<T: Sortable>(self, at: Int, after: [T], before: [T])
     )
 }
 
-spec fn Regions.are_exchanged(self, all: [List<u64>]) -> Bool {
+spec fn Regions.are_exchanged(self, all: [List<Row>]) -> Bool {
   @are_sound()
     and exchange.are_exchanged(all, @regions)
     and is_permutation(in_spans(all, spans_of(@regions)), @full)
@@ -107,7 +107,7 @@ proof fn rounding_down(rounded: Int, bound: Int, size: Int) {
 
 proof fn counted_between<T: Sortable, C: Sortable>(
   workers: [Fragments<T, C>],
-  full: [List<u64>],
+  full: [List<Row>],
   model: Model,
   first: Int,
   end: Int,
@@ -134,13 +134,13 @@ proof fn one_count_more<T: Sortable, C: Sortable>(
   if workers.size > 0 { one_count_more(workers[..workers.size - 1], first, last) }
 }
 
-proof fn owners_follow_homes(job: Regions, block: [u64], at: Int) {
+proof fn owners_follow_homes(job: Regions, block: [Row], at: Int) {
   require job.are_sound(), 0 <= at < team_size
   claim belongs(block, at, job.regions)
     == (job.firsts[at] <= home(block, job.model) < job.firsts[at + 1])
 }
 
-proof fn homes_add_up(full: [List<u64>], model: Model, first: Int, middle: Int, end: Int) {
+proof fn homes_add_up(full: [List<Row>], model: Model, first: Int, middle: Int, end: Int) {
   require first <= middle <= end
   claim homes_between(full, model, first, end)
     == homes_between(full, model, first, middle) + homes_between(full, model, middle, end)
@@ -223,7 +223,7 @@ proof fn sound_regions_have_room(job: Regions) {
   prove homes_between(job.full, job.model, 0, firsts[team_size]) == job.full.size
 }
 
-proof fn none_elsewhere(job: Regions, all: [List<u64>], at: Int, bucket: Int) {
+proof fn none_elsewhere(job: Regions, all: [List<Row>], at: Int, bucket: Int) {
   require job.are_exchanged(all), 0 <= at < team_size
   claim job.firsts[at] <= bucket < job.firsts[at + 1]
     or blocks_for(job.regions[at].span.within(all), job.model, bucket).size == 0
@@ -235,7 +235,7 @@ proof fn none_elsewhere(job: Regions, all: [List<u64>], at: Int, bucket: Int) {
   }
 }
 
-proof fn region_has_its_blocks(job: Regions, all: [List<u64>], at: Int, bucket: Int) {
+proof fn region_has_its_blocks(job: Regions, all: [List<Row>], at: Int, bucket: Int) {
   require job.are_exchanged(all), 0 <= at < team_size, job.firsts[at] <= bucket < job.firsts[at + 1]
   claim is_permutation(
     blocks_for(job.regions[at].span.within(all), job.model, bucket),
@@ -256,30 +256,28 @@ proof fn region_has_its_blocks(job: Regions, all: [List<u64>], at: Int, bucket: 
   permutation_filter(in_spans(all, spans), job.full, block => home(block, job.model) == bucket)
 }
 
-proof fn region_as_blocks<T: Sortable>(job: Regions, values: [T], at: Int) {
-  spec all = blocks_in(values, job.size)
-  spec part = values[job.start(at)..job.start(at + 1)]
+proof fn region_as_blocks(job: Regions, rows: [Row], at: Int) {
+  spec all = blocks_of(rows, job.size)
+  spec part = rows[job.start(at)..job.start(at + 1)]
 
-  require job.are_sound(), values.size == job.total, 0 <= at < team_size
+  require job.are_sound(), rows.size == job.total, 0 <= at < team_size
 
-  claim 0 <= job.start(at) <= job.start(at + 1) <= values.size
+  claim 0 <= job.start(at) <= job.start(at + 1) <= rows.size
     and 0 <= job.first_block(at) <= job.first_block(at + 1) <= all.size
-  claim blocks_in(part, job.size) == all[job.first_block(at)..job.first_block(at + 1)]
+  claim blocks_of(part, job.size) == all[job.first_block(at)..job.first_block(at + 1)]
   claim job.own_blocks(at, part) == job.regions[at].span.within(all)
 
   region_fits(job, at)
-  layout.blocks_in_part(values, job.size, job.first_block(at), job.first_block(at + 1))
+  layout.blocks_of_part(rows, job.size, job.first_block(at), job.first_block(at + 1))
 }
 
-proof fn region_is_ready<T: Sortable>(job: Regions, values: [T], at: Int) {
-  require job.are_exchanged(blocks_in(values, job.size)),
-    values.size == job.total,
-    0 <= at < team_size
-  claim 0 <= job.start(at) <= job.start(at + 1) <= values.size
-  claim job.is_ready(at, values[job.start(at)..job.start(at + 1)])
+proof fn region_is_ready(job: Regions, rows: [Row], at: Int) {
+  require job.are_exchanged(blocks_of(rows, job.size)), rows.size == job.total, 0 <= at < team_size
+  claim 0 <= job.start(at) <= job.start(at + 1) <= rows.size
+  claim job.is_ready(at, rows[job.start(at)..job.start(at + 1)])
 
-  region_as_blocks(job, values, at)
-  (all, first, starts) = (blocks_in(values, job.size), job.firsts[at], job.own_starts(at))
+  region_as_blocks(job, rows, at)
+  (all, first, starts) = (blocks_of(rows, job.size), job.firsts[at], job.own_starts(at))
   own = job.regions[at].span.within(all)
   prove every k in 0..starts.size - 1 {
     starts[k] + blocks_for(own, job.model, first + k).size <= starts[k + 1]
@@ -290,38 +288,45 @@ proof fn region_is_ready<T: Sortable>(job: Regions, values: [T], at: Int) {
   }
 }
 
-proof fn regions_are_ready<T: Sortable>(job: Regions, values: [T], starts: [Int]) {
-  require job.are_exchanged(blocks_in(values, job.size)), values.size == job.total
+proof fn regions_are_ready<T: Sortable, C: Sortable>(
+  job: Regions,
+  values: [T],
+  companions: [C],
+  starts: [Int],
+) {
+  require job.are_exchanged(blocks_in(values, companions, job.size)), values.size == job.total
   require starts.size == team_size + 1, every at in 0..=team_size { starts[at] == job.start(at) }
+  require rows.match_up(values, companions)
   claim every at in 0..team_size {
     0 <= starts[at] <= starts[at + 1] <= values.size
-      and job.is_ready(at, values[starts[at]..starts[at + 1]])
+      and job.is_ready(at, rows_in(values, companions, starts[at], starts[at + 1]))
   } by {
-    region_is_ready(job, values, at)
+    region_is_ready(job, rows_of(values, companions), at)
+    rows.slicing(values, companions, starts[at], starts[at + 1])
   }
 }
 
-proof fn bucket_ends<T: Sortable>(job: Regions, after: [T], before: [T], at: Int, bucket: Int) {
+proof fn bucket_ends(job: Regions, after: [Row], before: [Row], at: Int, bucket: Int) {
   spec start = job.start(at)
   spec end = job.start(at + 1)
 
-  require job.are_exchanged(blocks_in(before, job.size)), after.size == before.size == job.total
+  require job.are_exchanged(blocks_of(before, job.size)), after.size == before.size == job.total
   require 0 <= at < team_size, job.firsts[at] <= bucket < job.firsts[at + 1]
   require 0 <= start <= end <= job.total, job.is_arranged(at, after[start..end], before[start..end])
 
   claim are_at(
-    blocks_in(after, job.size),
+    blocks_of(after, job.size),
     job.bounds[bucket] / job.size,
     blocks_for(job.full, job.model, bucket),
   )
 
   region_as_blocks(job, after, at)
   region_as_blocks(job, before, at)
-  region_has_its_blocks(job, blocks_in(before, job.size), at, bucket)
+  region_has_its_blocks(job, blocks_of(before, job.size), at, bucket)
   own = blocks_for(job.own_blocks(at, before[start..end]), job.model, bucket)
   place = job.own_starts(at)[bucket - job.firsts[at]]
   in_the_whole(
-    blocks_in(after, job.size),
+    blocks_of(after, job.size),
     job.first_block(at),
     job.first_block(at + 1),
     place,
@@ -331,12 +336,12 @@ proof fn bucket_ends<T: Sortable>(job: Regions, after: [T], before: [T], at: Int
 }
 
 proof fn in_the_whole(
-  all: [List<u64>],
+  all: [List<Row>],
   start: Int,
   end: Int,
   place: Int,
-  own: [List<u64>],
-  reordered: [List<u64>],
+  own: [List<Row>],
+  reordered: [List<Row>],
 ) {
   require 0 <= start <= end <= all.size,
     are_at(all[start..end], place, own),
@@ -344,8 +349,50 @@ proof fn in_the_whole(
   claim are_at(all, start + place, reordered)
 }
 
-proof fn regions_end<T: Sortable>(job: Regions, after: [T], before: [T], starts: [Int]) {
-  require job.are_exchanged(blocks_in(before, job.size)), after.size == before.size == job.total
+proof fn regions_end<T: Sortable, C: Sortable>(
+  job: Regions,
+  after: [T],
+  with_after: [C],
+  before: [T],
+  with_before: [C],
+  starts: [Int],
+) {
+  spec now = rows_of(after, with_after)
+  spec was = rows_of(before, with_before)
+
+  require job.are_exchanged(blocks_of(was, job.size)), after.size == before.size == job.total
+  require rows.match_up(after, with_after), rows.match_up(before, with_before)
+  require starts.size == team_size + 1, every at in 0..=team_size { starts[at] == job.start(at) }
+  require every at in 0..team_size {
+    (start, end) = (starts[at], starts[at + 1])
+    0 <= start <= end <= job.total
+      and job.is_arranged(
+        at,
+        rows_in(after, with_after, start, end),
+        rows_in(before, with_before, start, end),
+      )
+  }
+
+  claim are_arranged(
+    blocks_of(now, job.size),
+    area_starts(job.bounds, job.size),
+    job.full,
+    job.model,
+    0,
+  )
+
+  prove every at in 0..team_size {
+    job.is_arranged(at, now[starts[at]..starts[at + 1]], was[starts[at]..starts[at + 1]])
+  } by {
+    rows.slicing(after, with_after, starts[at], starts[at + 1])
+    rows.slicing(before, with_before, starts[at], starts[at + 1])
+  }
+
+  buckets_end(job, now, was, starts)
+}
+
+proof fn buckets_end(job: Regions, after: [Row], before: [Row], starts: [Int]) {
+  require job.are_exchanged(blocks_of(before, job.size)), after.size == before.size == job.total
   require starts.size == team_size + 1, every at in 0..=team_size { starts[at] == job.start(at) }
   require every at in 0..team_size {
     0 <= starts[at] <= starts[at + 1] <= job.total
@@ -353,7 +400,7 @@ proof fn regions_end<T: Sortable>(job: Regions, after: [T], before: [T], starts:
   }
 
   claim are_arranged(
-    blocks_in(after, job.size),
+    blocks_of(after, job.size),
     area_starts(job.bounds, job.size),
     job.full,
     job.model,
@@ -362,7 +409,7 @@ proof fn regions_end<T: Sortable>(job: Regions, after: [T], before: [T], starts:
 
   prove every bucket in 0..job.bounds.size - 1 {
     are_at(
-      blocks_in(after, job.size),
+      blocks_of(after, job.size),
       job.bounds[bucket] / job.size,
       blocks_for(job.full, job.model, bucket),
     )

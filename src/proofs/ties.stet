@@ -1,0 +1,45 @@
+// Shows that ties can be sorted a part at a time, and that sorting one keeps the rows.
+part of ties
+
+pub proof fn sorting_every_part<T: Sortable, C: Sortable>(
+  values: [T],
+  companions: [C],
+  bounds: [Int],
+) {
+  require companions.size == values.size, are_bounds(values, bounds)
+  require every at in 0..team_size {
+    are_sorted(values[bounds[at]..bounds[at + 1]], companions[bounds[at]..bounds[at + 1]])
+  }
+
+  claim are_sorted(values, companions)
+
+  prove every at in 1..values.size {
+    is_between(values, at) or companions[at - 1].key() <= companions[at].key()
+  } by {
+    part = Int(at >= bounds[1]) + Int(at >= bounds[2]) + Int(at >= bounds[3])
+    (start, end) = (bounds[part], bounds[part + 1])
+    prove start <= at < end and is_between(values, start)
+    prove are_sorted(values[start..end], companions[start..end])
+  }
+}
+
+proof fn reordering_a_tie<T: Sortable, C: Sortable>(
+  values: [T],
+  after: [C],
+  before: [C],
+  start: Int,
+  end: Int,
+) {
+  require after.size == values.size, start < end, is_same_outside(after, before, start, end)
+  require is_permutation(after[start..end], before[start..end])
+  require every at in start..end { values[at].key() == values[start].key() }
+  claim is_permutation(rows_of(values, after), rows_of(values, before))
+
+  if C.bytes > 0 {
+    (key, now, was) = (values[start].key(), after[start..end], before[start..end])
+    permutation_map(now, was, one => Row { key, companion: one.key() })
+    prove rows_in(values, after, start, end) == now.map(one => Row { key, companion: one.key() })
+    prove rows_in(values, before, start, end) == was.map(one => Row { key, companion: one.key() })
+    rows.reordering_a_part(values, after, values, before, start, end)
+  }
+}
