@@ -188,6 +188,8 @@ pub simd fn sort<T: Sortable, C: Sortable>(edit values: [T], edit companions: [C
       )
       proof rows.reordering_a_part(values, companions, before, with_before, 0, next + keys.window)
       proof sorting_a_prefix(values, before, next + keys.window, longest_move(old values))
+    } else {
+      proof passing_a_window(values, next)
     }
 
     next += keys.window
@@ -218,6 +220,17 @@ spec fn has_sunk<T: Sortable>(after: [T], before: [T]) -> Bool {
   after.size == before.size and every j in 0..after.size {
     any i in 0..=j { after[j].key() <= before[i].key() }
   }
+}
+
+proof fn passing_a_window<T: Sortable>(values: [T], next: Int) {
+  spec window = values[next - 1..next + keys.window]
+
+  require 0 < next <= values.size - keys.window, is_in_order(values.first_items(next))
+  require every k in 0..keys.window { window[k].key() <= window[k + 1].key() }
+
+  claim is_in_order(values.first_items(next + keys.window))
+
+  prove every at in 1..next + keys.window { values[at - 1].key() <= values[at].key() }
 }
 
 proof fn sorting_a_prefix<T: Sortable>(after: [T], before: [T], end: Int, distance: Int) {
