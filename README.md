@@ -2,7 +2,8 @@
 Sorts a large array of numbers in place, by learning its rough distribution from a sample and sending
 each value near its final place. The result is exactly sorted, and comes with a report on how well the
 predictions did. Scratch is under 2% of ten million F64s, and never more than 2 MiB. An array of 640 KiB or more is
-sorted on up to four cores, and the report is the same on any number of them.
+sorted on up to four cores, and the report is the same on any number of them. `sort_rows` does the same
+while it carries a second column along.
 
 Add it to a program with `stet add DIR local/predsort`, where DIR is this folder.
 
@@ -31,8 +32,34 @@ last. demo/main.stet is a longer example: `stet build demo/main.stet -o tmp/demo
 | `scratch_bytes` | The most scratch that the sort could have held at once |
 
 To sort a type of your own, make it `Sortable`, as proved.stet does. It has to meet the claims in
-src/keys.stet, such as that `from_key` gives back the whole value. Its `bytes` can only be 4 or 8, and is
+src/keys.stet, such as that `from_key` gives back the whole value. Its `bytes` has to be 4 or 8, and is
 taken on trust. A type of another size still sorts, but the limits on scratch and `scratch_bytes` don't hold for it.
+
+## Carrying a second column
+`sort_rows` sorts two arrays in place, the values and their companions. Each may have any of the types above.
+Rows with equal values come out in rising order of companion, so with row numbers as companions the sort is
+stable, and they say how to read any other column in sorted order:
+
+```stet
+import local/predsort
+
+fn main() {
+  var latencies = [120.0, 15.0, 980.0, 15.0].list()
+  paths = ["/search", "/health", "/export", "/"]
+
+  var row_numbers = List.filled_by(latencies.size, row => row)
+  _ = predsort.sort_rows(edit latencies, edit row_numbers)
+
+  // This prints /health, /, /search and /export, in that order.
+  for at, row in row_numbers { Console.print("{paths[row]} took {latencies[at]} ms") }
+}
+```
+
+If the lengths differ, it fails with `LengthMismatch { values, companions }`, and changes neither array.
+
+The report counts each row by how its value reached its place, and ordering tied companions changes no count.
+Scratch is at most a quarter of the two arrays together, and at most 2 MiB, ties included. The 128 KiB and
+640 KiB above also count both arrays.
 
 ## How it works
 1. Each value has an integer key in the same order, so no rounding or infinity reaches the model.
@@ -47,6 +74,10 @@ taken on trust. A type of another size still sorts, but the limits on scratch an
 
 If nearly all of the sample falls on a few thousand steps, as rounded readings do, each step gets a place
 of its own first. Its copies are counted instead of moved, and only the other values go through 2 to 5.
+
+Rows go through 1 to 5 in the same code, which moves each companion with its value. They're never counted
+instead of moved, and their short moves aren't made in vectors. Then the companions of each run of equal
+values are sorted as a bucket would be, on one core for each run.
 
 ## Speed
 Milliseconds to sort ten million F64s, unless the row says otherwise, on a shared AMD EPYC with AVX-512.
@@ -74,11 +105,29 @@ goes to the fallback on a single core. If it's otherwise random, it takes about 
 To time it yourself, run `stet build bench/columns.stet -o tmp/columns && tmp/columns`. bench/main.stet
 compares it with the other sorts.
 
+These are milliseconds for ten million F64s with Int row numbers, from bench/rows.stet. They're from a slower
+machine, a shared Intel Xeon with AVX-512, where `sort` takes about 22 on the normal values alone. The last two
+columns copy the rows into pairs and use `List.sort_by`, on one core, with both parts as the key or just the value.
+
+| Values | `sort_rows`, four cores | One core | Pairs | Pairs, by value alone |
+|-|-:|-:|-:|-:|
+| Normal | 72 | 214 | 848 | 737 |
+| Rounded to tenths, with 1% NaN | 65 | 169 | 1,010 | 493 |
+| Rounded to hundredths | 58 | 163 | 1,059 | 925 |
+| Ten distinct values | 52 | 143 | 1,042 | 271 |
+| Two distinct values | 63 | 132 | 933 | 225 |
+| Nearly in order | 56 | 151 | 668 | 620 |
+
 ## What's proved
 The proofs are of the code that runs, vectors and threads included, for the six types above and arrays of
 any size. They're about calls that return, and take Stet's word that a parallel loop has a plain one's result.
+Each pair of types needs its own proof, so `sort_rows` is proved here for six of the 36, with each type once in each array:
+F64 with Int, F32 with u32, Int with F64, i32 with F32, u64 with i32, and u32 with u64.
 - `sort` leaves the array in order, with -0.0 before 0.0 and NaN last.
 - No value is lost, duplicated or changed. All NaNs count as one value.
+- `sort_rows` leaves the rows in that order, by value and then by companion. No row is lost, duplicated or
+  changed, so every value keeps its companion.
+- It fails just when the lengths differ, and then gives both and changes neither array.
 - The report's `size` is the array's, and its four counts add up to that.
 - Whatever the sample, the model never sends a larger value to an earlier bucket, or any value to a
   bucket that doesn't exist. Fitting it to the sample always ends, and can't panic.
@@ -88,7 +137,7 @@ any size. They're about calls that return, and take Stet's word that a parallel 
   looking up a key at most n (10 b + 16) times for n values, where n has b bits.
 - After prediction, insertion sort calls its helper for moving a value at most 32 n times. Neither of these
   limits sees work that goes around its helper.
-- The scratch that `sort` reports is at most a quarter of the array's bytes, and at most 2 MiB. A
+- The scratch that either sort reports is at most a quarter of its arrays' bytes, and at most 2 MiB. A
   model has no more buckets than were planned, and its table has at most 32 entries for each of those, plus 2.
 
 The main claims are in predsort.stet and proved.stet. The lemmas are in src/proofs/, src/cuts.stet and
@@ -97,19 +146,24 @@ src/layout.stet, and `stet doc FILE --code` prints a file without its proofs.
 A program that imports this package proves some of this again in its first `stet prove` or release. On four cores
 that took about a minute and a half for two types, and four minutes for seven. The proofs are searched for again
 for each type of its own. proved.stet shows that they're found for three such types, which doesn't promise every other.
+The same goes for each pair of types that it gives `sort_rows`. Three other pairs passed in a real importer, in under four minutes.
 
 ## What's only tested
 - **That a sort returns.** Indexes and sums that aren't proved are checked at run time, and would panic. The
   sort is run on generated lists, 15 shapes of data and 7 traps that are built to defeat it, and on real threads
-  with up to a hundred million values.
+  with up to a hundred million values, or ten million rows.
+- **The other 30 pairs of types,** and a caller's own types in rows. All 36 are compared with a sort of pairs.
 - **That the whole sort takes n log n time.** test/costs.py counts its work on each trap, at up to four million
   values. The traps include the fallback's worst order, an overfull bucket that arrives in that order, and an input
-  that misleads the sample in every round.
+  that misleads the sample in every round. For up to a million rows, each trap is put in the values, in tied
+  companions, and in both.
 - **That a sort keeps to its planned scratch,** since the plan is a formula that's kept by hand. test/costs.py
   compares the peak heap with the report, to the byte, for every type and shape, alone and as a team, for the traps
   as integers, and for floats under the plans for over ten million. On real threads, test/large.stet allows
   15 sorts of ten million values to raise the process's peak memory by 2 MiB in all. Stet keeps some freed memory,
-  so sorts of many different sizes can raise it a little more.
+  so sorts of many different sizes can raise it a little more. Rows are checked in both ways too: to the byte for
+  each width of row, with every shape and trap and with all rows tied, and on real threads by test/large_rows.stet.
+  Its 16 sorts each report 1.47 MB, and with what Stet keeps, together raise the peak by 1.5 to 1.9 MB.
 - That repeated values get their own places, which buckets are overfull and so go to the fallback, which count
   each value goes under, the report's other numbers, and that none of those depend on the cores.
 
