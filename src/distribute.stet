@@ -186,11 +186,7 @@ fn arrange_as_team<T: Sortable, C: Sortable>(
 
   spec (exchanged, with_exchanged) = (values, companions)
   starts = firsts.map(first => bounds[first].round_down(size))
-  prove every at in 0..=team_size { starts[at] == job.start(at) } by {
-    rounding_down(starts[at], bounds[firsts[at]], size)
-  }
 
-  prove starts[0] == 0
   proof regions_are_ready(job, values, companions, starts)
   end = starts[team_size]
   arrange_regions(
@@ -245,7 +241,6 @@ fn arrange_regions<T: Sortable, C: Sortable>(
     (at, edit _, edit part, edit with_part) => {
       spec before = rows_of(part, with_part)
       prove job.is_ready(at, before)
-      proof unfold job.is_ready(at, before)
 
       (count, own_bounds) =
         (spans[at].end - spans[at].start, bounds[firsts[at]..firsts[at + 1] + 1])
@@ -318,14 +313,6 @@ fn fill_edges<T: Sortable, C: Sortable>(
           rows_of(old values, old companions),
           rows_of(values, companions),
           before,
-        )
-      } else {
-        still_filled(
-          edges,
-          rows_of(values, companions),
-          rows_of(old values, old companions),
-          before,
-          rows_of(old values, old companions),
         )
       }
     }

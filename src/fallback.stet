@@ -165,6 +165,8 @@ fn heapsort<T: Sortable, C: Sortable>(edit values: [T], edit companions: [C]) {
   for end in reverse 1..values.size {
     invariant key_at.calls.size
       <= (values.size / 2 + max(values.size - end, 0)) * 4 * values.size.bit_width()
+
+    // The values from `end` on are in their final places.
     invariant every j in end..values.size {
       every i in 0..j { values[i].key() <= values[j].key() }
     }

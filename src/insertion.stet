@@ -74,6 +74,8 @@ simd fn sweep_lanes<T: Sortable, lanes>(edit values: [T], least: T) {
   var held_odds = [[least; lanes]; reach / 2], held_evens = [[least; lanes]; reach / 2]
   for start in 0..=values.size - 2 * lanes by 2 * lanes {
     invariant start % (2 * lanes) == 0
+
+    // The values before `start` are swept, the rest are untouched, and each stage holds one pair.
     invariant every at in 0..start { identical(values[at], plain.value(reach, at)) }
     invariant every at in start..values.size { identical(values[at], old values[at]) }
     invariant every stage in 0..reach / 2 {
@@ -85,6 +87,7 @@ simd fn sweep_lanes<T: Sortable, lanes>(edit values: [T], least: T) {
     unzip(pairs, edit evens, edit odds)
     proof rows_at_first(plain, evens, odds, start)
     for stage in 0..reach / 2 {
+      // Each stage has made two plain passes.
       invariant plain.has_rows(evens, odds, 2 * stage, start)
       invariant every other in 0..reach / 2 {
         next = if other < stage { start + 2 * lanes } else { start }
@@ -229,8 +232,6 @@ proof fn passing_a_window<T: Sortable>(values: [T], next: Int) {
   require every k in 0..keys.window { window[k].key() <= window[k + 1].key() }
 
   claim is_in_order(values.first_items(next + keys.window))
-
-  prove every at in 1..next + keys.window { values[at - 1].key() <= values[at].key() }
 }
 
 proof fn sorting_a_prefix<T: Sortable>(after: [T], before: [T], end: Int, distance: Int) {

@@ -36,10 +36,7 @@ pub proof fn blocks_of_join(front: [Row], back: [Row], size: Int, count: Int) {
   claim identical(blocks_of(front + back, size), blocks_of(front, size) + blocks_of(back, size))
   claim identical(joined(blocks_of(front, size)), front) and blocks_of(front, size).size == count
 
-  if count > 0 {
-    blocks_of_join(front[size..], back, size, count - 1)
-    prove identical((front + back)[size..], front[size..] + back)
-  }
+  if count > 0 { blocks_of_join(front[size..], back, size, count - 1) }
 }
 
 pub proof fn blocks_of_part(rows: [Row], size: Int, start: Int, end: Int) {
@@ -102,15 +99,10 @@ pub proof fn only_these(blocks: [List<Row>], model: Model, bucket: Int, start: I
 
   prove blocks_for(blocks[..start], model, bucket).size == 0
   prove blocks_for(blocks[end..], model, bucket).size == 0
-  prove blocks_for(blocks[start..end], model, bucket) == blocks[start..end]
 }
 
 pub proof fn blocks_of_rest(rows: [Row], size: Int, start: Int) {
   require size > 0, 0 <= start, start * size <= rows.size
   claim start <= blocks_of(rows, size).size
   claim blocks_of(rows[start * size..], size) == blocks_of(rows, size)[start..]
-
-  (front, back) = (rows[..start * size], rows[start * size..])
-  prove rows == front + back
-  blocks_of_join(front, back, size, start)
 }

@@ -179,12 +179,6 @@ pub proof fn one_more_passes(
   require 0 <= start <= end <= blocks.size, 0 <= other < blocks.size, not start <= other < end
   require passes(blocks[other]), every at in start..end { passes(blocks[at]) }
   claim blocks.count(passes) > end - start
-
-  prove if other < start {
-    blocks[..start].count(passes) > 0
-  } else {
-    passes(blocks[end..][other - end]) and blocks[end..].count(passes) > 0
-  }
 }
 
 proof fn same_blocks_for(job: Job, live: [List<Row>], bucket: Int) {

@@ -125,13 +125,6 @@ proof fn stripe_ends<T: Sortable, C: Sortable>(
   claim identical(after[job.start(at + 1)..], at_first[job.start(at + 1)..])
   claim job.is_done(worker, job.part(after, at), at)
   claim every other in 0..at { job.part(after, other) == job.part(before, other) }
-
-  prove job.start(at) == start and job.start(at + 1) == end
-  prove job.part(after, at) == after[start..end]
-  prove job.part(job.rows, at) == before[start..end]
-  prove every other in 0..at { job.start(other + 1) <= start } by {
-    scaling_keeps_order(other, at, job.stripe)
-  }
 }
 
 spec fn Stripes.is_filled<T: Sortable, C: Sortable>(
@@ -602,11 +595,4 @@ proof fn buckets_are_the_whole<T: Sortable, C: Sortable>(
   rows.same_rows_have_the_same_values(after, with_after, before, with_before)
   prove every at in 0..after.size { rows_of(after, with_after)[at].key == after[at].key() }
   prove are_in_their_buckets(after, bounds, model)
-  prove every i in 0..after.size {
-    every j in 0..after.size {
-      if after[j].key() <= after[i].key() {
-        model.bucket(after[j].key()) <= model.bucket(after[i].key())
-      }
-    }
-  }
 }

@@ -347,6 +347,7 @@ proof fn in_four<T: Sortable, C: Sortable>(
   claim blocks_of(rows_in(values, companions, d * size, values.size), size) == all[d..]
   claim all[..b] + all[b..c] + all[c..d] + all[d..] == all
 
+  // Each slice's rows are a part of all the rows, and so its blocks are a part of all the blocks.
   rows.slicing(values, companions, 0, b * size)
   rows.slicing(values, companions, b * size, c * size)
   rows.slicing(values, companions, c * size, d * size)

@@ -102,28 +102,11 @@ spec fn copies_placed(sources: [Int], all: [Row], row: Row) -> Int {
   sources.count(source => 0 <= source < all.size and identical(all[source], row))
 }
 
-proof fn counts_of_placed(placed: [Row], sources: [Int], all: [Row], row: Row) {
-  require placed.size == sources.size
-  require every to, source in sources {
-    0 <= source < all.size and identical(placed[to], all[source])
-  }
-
-  claim placed.count_of(row) == copies_placed(sources, all, row)
-
-  if placed.size > 0 {
-    counts_of_placed(placed[..placed.size - 1], sources[..placed.size - 1], all, row)
-  }
-}
-
 proof fn all_are_placed(placed: [Row], sources: [Int], all: [Row]) {
   require placed.size == sources.size
   require every to, source in sources { 0 <= source < all.size and placed[to] == all[source] }
   require every row: Row { copies_placed(sources, all, row) == all.count_of(row) }
   claim is_permutation(placed, all)
-
-  prove every row: Row { placed.count_of(row) == all.count_of(row) } by {
-    counts_of_placed(placed, sources, all, row)
-  }
 }
 
 proof fn slots_are_cuts<T: Sortable>(placed: [T], sources: [Int], values: [T], slots: [u16]) {
@@ -135,8 +118,6 @@ proof fn slots_are_cuts<T: Sortable>(placed: [T], sources: [Int], values: [T], s
   }
 
   claim every slot: Size { is_cut(placed, count_below(slots, slot)) }
-
-  counts_below_rise(slots)
 }
 
 spec fn start_of(ends: [u16], slot: Int) -> Int { ends.get(slot - 1) else 0 }

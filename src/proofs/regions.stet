@@ -100,11 +100,6 @@ spec fn Regions.are_exchanged(self, all: [List<Row>]) -> Bool {
     and is_permutation(in_spans(all, spans_of(@regions)), @full)
 }
 
-proof fn rounding_down(rounded: Int, bound: Int, size: Int) {
-  require size > 0, bound >= 0, rounded % size == 0, rounded <= bound < rounded + size
-  claim rounded == bound / size * size
-}
-
 proof fn counted_between<T: Sortable, C: Sortable>(
   workers: [Fragments<T, C>],
   full: [List<Row>],
@@ -385,7 +380,6 @@ proof fn regions_end<T: Sortable, C: Sortable>(
     job.is_arranged(at, now[starts[at]..starts[at + 1]], was[starts[at]..starts[at + 1]])
   } by {
     rows.slicing(after, with_after, starts[at], starts[at + 1])
-    rows.slicing(before, with_before, starts[at], starts[at + 1])
   }
 
   buckets_end(job, now, was, starts)

@@ -70,7 +70,6 @@ pub proof fn reordering_every_part<T: Sortable, C: Sortable>(
 
   prove every at in 0..bounds.size - 1 { is_reordered(now, was, bounds[at], bounds[at + 1]) } by {
     slicing(values, companions, bounds[at], bounds[at + 1])
-    slicing(before, with_before, bounds[at], bounds[at + 1])
   }
 
   reordering_first_parts(now, was, bounds, bounds.size - 1)
@@ -86,13 +85,7 @@ proof fn reordering_first_parts(now: [Row], was: [Row], bounds: [Int], count: In
   decreases count
   claim is_reordered(now, was, 0, bounds[count])
 
-  if count > 0 {
-    (start, end) = (bounds[count - 1], bounds[count])
-    reordering_first_parts(now, was, bounds, count - 1)
-    prove is_reordered(now, was, start, end)
-    prove now[..end] == now[..start] + now[start..end]
-      and was[..end] == was[..start] + was[start..end]
-  }
+  if count > 0 { reordering_first_parts(now, was, bounds, count - 1) }
 }
 
 pub proof fn same_rows_have_the_same_values<T: Sortable, C: Sortable>(
@@ -108,7 +101,6 @@ pub proof fn same_rows_have_the_same_values<T: Sortable, C: Sortable>(
 
   claim is_permutation(values, before)
 
-  permutation_map(now, was, row => row.key)
   prove keys_of(values) == now.map(row => row.key) and keys_of(before) == was.map(row => row.key)
   keys.same_keys_are_the_same_values(values, before)
 }
@@ -123,7 +115,6 @@ pub proof fn lone_values_are_their_rows<T: Sortable, C: Sortable>(
   }
 
   if C.bytes == 0 {
-    permutation_map(values, before, value => Row { key: value.key(), companion: 0 })
     prove rows_of(values, blanks) == values.map(value => Row { key: value.key(), companion: 0 })
     prove rows_of(before, blanks) == before.map(value => Row { key: value.key(), companion: 0 })
   }

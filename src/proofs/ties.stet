@@ -12,15 +12,6 @@ pub proof fn sorting_every_part<T: Sortable, C: Sortable>(
   }
 
   claim are_sorted(values, companions)
-
-  prove every at in 1..values.size {
-    is_between(values, at) or companions[at - 1].key() <= companions[at].key()
-  } by {
-    part = Int(at >= bounds[1]) + Int(at >= bounds[2]) + Int(at >= bounds[3])
-    (start, end) = (bounds[part], bounds[part + 1])
-    prove start <= at < end and is_between(values, start)
-    prove are_sorted(values[start..end], companions[start..end])
-  }
 }
 
 proof fn reordering_a_tie<T: Sortable, C: Sortable>(
@@ -37,7 +28,6 @@ proof fn reordering_a_tie<T: Sortable, C: Sortable>(
 
   if C.bytes > 0 {
     (key, now, was) = (values[start].key(), after[start..end], before[start..end])
-    permutation_map(now, was, one => Row { key, companion: one.key() })
     prove rows_in(values, after, start, end) == now.map(one => Row { key, companion: one.key() })
     prove rows_in(values, before, start, end) == was.map(one => Row { key, companion: one.key() })
     rows.reordering_a_part(values, after, values, before, start, end)
