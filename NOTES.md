@@ -1,7 +1,8 @@
 # Notes
 
 ## Open questions
-None.
+1. Is it all right that a large sample is cut short? The sample is scratch, and the ticket doesn't lift
+   rule 5, so I kept the rule. 20,000 F64s get a sample of at most 2,182, and a million get 118,997.
 
 ## Rules that must always hold
 1. My array comes back exactly sorted, whatever is in it: infinities, extreme outliers, or values
@@ -12,12 +13,14 @@ None.
 4. Bad predictions never make my sort slow: a bucket far fuller than predicted goes to a sort that
    takes n log n time at worst. A whole sort of rows does too, whatever is in either array.
 5. Scratch is far smaller than my array: at most a quarter of it, or of both arrays together, and at
-   most 2 MiB, however many rows are tied. A type of my own is allowed, but these limits and the
-   reported scratch are promised only for types of 4 or 8 bytes.
+   most 2 MiB, however many rows are tied, and whatever sample size I ask for. A type of my own is
+   allowed, but these limits and the reported scratch are promised only for types of 4 or 8 bytes.
 6. A heavily repeated value gets a place of its own, and isn't sorted again. Only its companions are.
 7. The report tells the truth: it counts each value or row once, by how the value reached its place.
    Ordering tied companions changes no count, and the reported scratch covers it.
 8. Arrays of different lengths are refused, with both lengths, and neither is changed.
+9. The arrays come back the same, whatever sample size I ask for.
+10. The report gives the size of the sample that the model was really fitted to.
 
 ## Other rules
 - A bucket is overfull if it has over 8 times its predicted size, and over 8 times the average that
@@ -27,9 +30,9 @@ None.
   equal. After three tries it goes to the fallback, so `tally.fallback` can be large when
   `overfull_buckets` is 0.
 - A bucket that's still too large for the cache after three rounds goes to the fallback.
-- A value is heavily repeated if the sample has 8 to 11 copies of it, depending on the sample's size,
-  or more if the model would otherwise have too many segments. One that the sample misses still counts
-  as repeated if over 32 copies have a bucket or a slot to themselves.
+- A value is heavily repeated if the sample has 8 copies of it, or a fifth of the square root of the
+  sample's size if that's more. It takes more still if the model would otherwise have too many segments.
+  One that the sample misses still counts as repeated if over 32 copies have a bucket or a slot to themselves.
 - If 85% of the sample falls on few enough steps for the scratch to have a count for each, those values
   are counted: as repeated if there are over 32 copies, and otherwise as predicted. The others get a model
   of their own. `prediction` still judges the whole array's model, though no value went through it.
@@ -41,4 +44,10 @@ None.
   their ties.
 - All NaNs count as one value, as they do in Stet's `bits()`, so a NaN's sign and payload may change, in
   either array.
-- The sample's seed is fixed, so the same array always gets the same report.
+- The sample's seed is fixed, so the same array and sample size always get the same report.
+- A sample size is only for the first round. Later rounds, the values left over after counting, and tied
+  companions choose their own samples.
+- A sample that I enlarge comes from the whole array, with no position drawn twice. Each extra value adds
+  8 bytes to the reported scratch, and it stops growing when one more would break rule 5. A sort that fits no
+  model reports no more scratch for it.
+- A type of my own that declares a size other than 4 or 8 bytes is refused at that declaration.
