@@ -8,14 +8,16 @@ pub const vector_bytes = 64
 // How many pairs of neighbors are compared at once.
 pub const window = 32
 
-// 0 is for rows.Blank, which is never stored.
-pub type ValueBytes = Int where it == 0 or it == 4 or it == 8
+pub type ValueBytes = Int where it == 4 or it == 8
 
 // `from_key` must give back the whole value, since the last pass writes values from their keys.
 // It's only given the keys of values that are being sorted.
 pub trait Sortable: Plain {
   // A value's size in memory. The scratch is planned and reported by it, and nothing checks it.
   const bytes: ValueBytes
+
+  // Only rows.Blank sets this. It stands for no companion, and is never stored.
+  const is_blank: Bool = false
 
   key(self) -> u64 uses nothing
 
