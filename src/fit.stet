@@ -20,6 +20,24 @@ pub fn draw_sample<T: Sortable>(values: [T], edit sample: [u64]) {
   fallback.sort_alone(edit sample)
 }
 
+// The same, for a sample so large that equal stretches would leave out much of the array's end.
+// These stretches cover it all. Their lengths are rounded up or down at random, since a pattern of
+// long and short ones could also fall in step with the data.
+pub fn draw_large_sample<T: Sortable>(values: [T], edit sample: [u64]) {
+  require 0 < sample.size <= values.size
+  claim is_in_order(sample)
+
+  var rng = random.new(values.size), start = 0
+  for at in 0..sample.size {
+    stretches_left = sample.size - at
+    stretch = (values.size - start + rng.below(stretches_left)) / stretches_left
+    sample[at] = values[start + rng.below(stretch)].key()
+    start += stretch
+  }
+
+  fallback.sort_alone(edit sample)
+}
+
 // Cuts all of the keys into at most `limit` pieces, in each of which the sample is spread about
 // evenly.
 pub fn cut(sample: [u64], limit: Int) -> List<Piece> {
