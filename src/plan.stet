@@ -25,6 +25,9 @@ const largest_bucket = 64 * widest_round
 // The limit on scratch has room for only this many of the widest rows.
 const largest_wide_bucket = 23_000
 
+// The size that a caller asks for. Unlike a Size, it has no upper limit.
+pub type SampleSize = Int where it >= 0
+
 pub data Plan {
   workers: Workers = 1,
   // A bucket of at most this many values is finished in the cache. A larger one is split again.
@@ -32,6 +35,8 @@ pub data Plan {
   // The most buckets in the first round, and in a later one.
   bucket_limit: BucketLimit,
   later_bucket_limit: BucketLimit,
+  // What the first round draws beyond its `samples_per_bucket`, because the caller asked for more.
+  extra_samples: Size = 0,
 } where later_bucket_limit <= bucket_limit
 
 // The number of buckets and their size both grow with the square root of the array's size, and so
@@ -64,6 +69,16 @@ pub fn Plan.for_array(size: Size, row_bytes: RowBytes) -> Plan? {
   }
 }
 
+// Enlarges the first round's sample toward `wanted`, as far as the limit on an array's scratch
+// allows. Freeing the sample early would make no more room, since Stet keeps that memory.
+pub fn Plan.with_sample_size(self, wanted: SampleSize, size: Size, row_bytes: RowBytes) -> Plan {
+  spare_bytes = min(size * row_bytes / 4, 2 * 1024 * 1024) - @scratch_bytes(row_bytes)
+  added = min(max(wanted - @sample_size(), 0), spare_bytes / 8)
+  Plan { ..self, extra_samples: @extra_samples + added }
+}
+
+pub fn Plan.sample_size(self) -> Size { samples_per_bucket * @bucket_limit + @extra_samples }
+
 // How many buckets to split a bucket of `size` values into. It aims well below the capacity, since
 // predictions are rough, and a smaller bucket is quicker to finish.
 pub fn Plan.buckets_for(self, size: Size) -> BucketLimit {
@@ -80,6 +95,7 @@ pub fn Plan.for_uncounted(self) -> Plan {
     ..self,
     capacity: @capacity.ceil_div(4),
     bucket_limit: max(@bucket_limit / 4, @later_bucket_limit),
+    extra_samples: 0,
   }
 }
 
@@ -93,6 +109,7 @@ pub fn Plan.scratch_bytes(self, row_bytes: RowBytes) -> Size {
   slots = @workers * @repeat_slots(row_bytes) * (8 + 4)  // A key and a count.
   sample = @bucket_limit * samples_per_bucket * 8
   max(@splitting_bytes(row_bytes), slots + sample + @for_uncounted().splitting_bytes(row_bytes))
+    + @extra_samples * 8
 }
 
 fn Plan.splitting_bytes(self, row_bytes: RowBytes) -> Size {

@@ -41,7 +41,7 @@ pub fn sort<T: Sortable>(edit values: [T], plan: Plan) -> Report {
   claim is_sorted_form(values, old values, result.tally) and result.size == values.size
   claim result.scratch_bytes == plan.scratch_bytes(T.bytes)
 
-  sample = draw_sample(values, plan.bucket_limit)
+  sample = draw_first_sample(values, plan)
 
   // Copies are counted in u32s.
   (round, counts) = if values.size <= u32.max_value()
@@ -68,7 +68,7 @@ pub fn sort_rows<T: Sortable, C: Sortable>(
   claim result.scratch_bytes == plan.scratch_bytes(T.bytes + C.bytes)
 
   (round, counts) =
-    sort_by_splitting(edit values, edit companions, draw_sample(values, plan.bucket_limit), plan)
+    sort_by_splitting(edit values, edit companions, draw_first_sample(values, plan), plan)
   sort_ties(values, edit companions, plan)
   round.report(values.size, counts, plan.scratch_bytes(T.bytes + C.bytes))
 }
@@ -273,6 +273,16 @@ proof fn sorting_every_part<T: Sortable, C: Sortable>(
 
   cuts.sorting_every_part(after, before, bounds)
   rows.reordering_every_part(after, with_after, before, with_before, bounds)
+}
+
+fn draw_first_sample<T: Sortable>(values: [T], plan: Plan) -> List<u64> {
+  require values.size > 0
+
+  if plan.extra_samples == 0 { return draw_sample(values, plan.bucket_limit) }
+
+  var sample = List.filled(min(plan.sample_size(), values.size), u64(0))
+  fit.draw_large_sample(values, edit sample)
+  sample
 }
 
 fn draw_sample<T: Sortable>(values: [T], bucket_limit: BucketLimit) -> List<u64> {

@@ -116,15 +116,17 @@ test "a later round sends an overfull bucket to the fallback too" {
 }
 
 test "the report judges the model by where it sends each value, even if they were counted" {
-  (input, plan) =
-    (shapes.generate(each(Shape.all), 5000, 1), Plan { ..small, later_bucket_limit: 8 })
-  model = Model.fit(draw_sample(input, plan.bucket_limit), plan.bucket_limit)
+  input = shapes.generate(each(Shape.all), 5000, 1)
+  plan = Plan { ..small, later_bucket_limit: 8, extra_samples: each(0, 2500) }
+  sample = draw_first_sample(input, plan)
+  model = Model.fit(sample, plan.bucket_limit)
   var surplus = model.shares.map(share => -share)
   for value in input {
     surplus[model.bucket_of(value.key())] += 1.0 / F64(input.size)
   }
 
   judged = checked_sort(input, plan).prediction else panic("the sorter always fits a model")
+  expect judged.sample_size == sample.size == 472 + plan.extra_samples
   expect (judged.segments, judged.buckets) == (model.segment_count, model.bucket_count())
   expect (judged.error - surplus.filter(share => share > 0.0).sum()).abs() < 1e-9
 }
@@ -206,4 +208,14 @@ test "the report of rows doesn't depend on their companions" {
   })
 
   expect reports.all(report => report == reports[0])
+}
+
+test "it sorts values and rows with a sample of any size" (shape: Shape, seed: u32) {
+  var rng = random.new(seed)
+  size = rng.between(1, 2000)
+  (input, plan) =
+    (shapes.generate(shape, size, seed), Plan { ..tiny, extra_samples: rng.below(2000) })
+  for report in [checked_sort(input, plan), checked_sort_rows(input, row_numbers(size), plan)] {
+    expect report.prediction?.sample_size == min(128 + plan.extra_samples, size)
+  }
 }
