@@ -2,7 +2,7 @@
 
 ## Open questions
 1. Is it all right that a large sample is cut short? The sample is scratch, and the ticket doesn't lift
-   rule 5, so I kept the rule. 20,000 F64s get a sample of at most 2,182, and a million get 118,997.
+   rule 5, so I kept the rule. 20,000 F64s get a sample of at most 2,138, and a million get 118,821.
 
 ## Rules that must always hold
 1. My array comes back exactly sorted, whatever is in it: infinities, extreme outliers, or values

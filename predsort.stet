@@ -14,6 +14,7 @@ import ./src/ties
 pub type Report = report.Report
 pub type Prediction = report.Prediction
 pub type Tally = tally.Tally
+pub type SampleSize = plan.SampleSize
 
 // The types that the sorts take, for a caller that is generic itself or has a type of its own.
 pub trait Sortable = keys.Sortable
@@ -21,7 +22,10 @@ pub trait Sortable = keys.Sortable
 // Sorts F64, F32, Int, i32, u64 or u32 values in place, in rising order. -0.0 comes before 0.0, and
 // NaN comes last. It takes n log n time at worst, and at most 2 MiB of scratch. A large array
 // is sorted on up to four cores.
-pub fn sort<T: Sortable>(edit values: [T]) -> Report {
+//
+// `sample_size` asks for a larger sample in the first round than the sort would choose. It's cut
+// short where it would break the limit on scratch, and the report says how many values were drawn.
+pub fn sort<T: Sortable>(edit values: [T], sample_size: SampleSize = 0) -> Report {
   // The values come back in order.
   claim values.is_sorted_by(value => value.key())
 
@@ -40,7 +44,7 @@ pub fn sort<T: Sortable>(edit values: [T]) -> Report {
     tally.count_sorted(edit counts, values)
     Report { size, tally: counts }
   } else if Plan.for_array(size, T.bytes) is some(plan) {
-    sorter.sort(edit values, plan)
+    sorter.sort(edit values, plan.with_sample_size(sample_size, size, T.bytes))
   } else {
     fallback.sort_alone(edit values)
     Report { size, tally: Tally { fallback: size } }
@@ -59,9 +63,12 @@ pub LengthMismatch is Shown {
 // Sorts two arrays in place, as rows of a value and the companion at the same position. Each array
 // may be of any type that `sort` takes. Values come out in `sort`'s order, and so do the companions
 // of equal values, so row numbers as companions give a stable sort. The limits on time and scratch
-// are those of `sort`.
-pub fn sort_rows<T: Sortable, C: Sortable>(edit values: [T], edit companions: [C]) -> Report
-    fails LengthMismatch {
+// are those of `sort`, and so is `sample_size`.
+pub fn sort_rows<T: Sortable, C: Sortable>(
+  edit values: [T],
+  edit companions: [C],
+  sample_size: SampleSize = 0,
+) -> Report fails LengthMismatch {
   require rows.is_carried<C>()
 
   // Just those arrays whose lengths differ are refused, and they're left as they were.
@@ -103,7 +110,8 @@ pub fn sort_rows<T: Sortable, C: Sortable>(edit values: [T], edit companions: [C
   if keys.is_sorted(values) {
     tally.count_sorted(edit counts, values)
   } else if planned is some(plan) {
-    return sorter.sort_rows(edit values, edit companions, plan)
+    enlarged = plan.with_sample_size(sample_size, size, row_bytes)
+    return sorter.sort_rows(edit values, edit companions, enlarged)
   } else {
     fallback.sort(edit values, edit companions)
     counts.fallback = size

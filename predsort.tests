@@ -16,9 +16,9 @@ fn is_sorted_form(actual: [F64], input: [F64]) -> Bool {
 }
 
 // Sorts the values, checks the result, and returns the report.
-fn checked_sort(input: [F64]) -> Report {
+fn checked_sort(input: [F64], sample_size: SampleSize = 0) -> Report {
   var values = copy input
-  outcome = sort(edit values)
+  outcome = sort(edit values, sample_size)
   expect is_sorted_form(values, input)
   expect outcome.size == input.size and outcome.tally.total() == input.size
   outcome
@@ -154,9 +154,13 @@ test "the traps that are meant to end in the fallback do" {
 }
 
 // Sorts the rows, checks the result against a sort of pairs, and returns the report.
-fn checked_sort_rows<T: Sortable, C: Sortable>(input: [T], with_input: [C]) -> Report {
+fn checked_sort_rows<T: Sortable, C: Sortable>(
+  input: [T],
+  with_input: [C],
+  sample_size: SampleSize = 0,
+) -> Report {
   var values = copy input, companions = copy with_input
-  outcome = sort_rows(edit values, edit companions)
+  outcome = sort_rows(edit values, edit companions, sample_size)
   expect key_pairs(values, companions) == key_pairs(input, with_input).sorted()
   expect outcome.size == input.size and outcome.tally.total() == input.size
   expect outcome.scratch_bytes <= min(input.size * (T.bytes + C.bytes) / 4, 2 << 20)
@@ -302,6 +306,112 @@ test "a caller's own types can be in either array" {
 test "a short sort of rows allocates nothing" {
   var values = shapes.generate(:few_values, 1000, 1), companions = row_numbers(1000)
   expect sim.bytes_allocated(() => { _ = sort_rows(edit values, edit companions) }) == 0
+}
+
+fn scrambled_million() -> List<F64> { List.filled_by(million, at => F64(7919 * at % million)) }
+
+test "a sample size that's no larger than the sort's own changes nothing" {
+  set_time_limit(120s)
+  var values = scrambled_million()
+  usual = sort(edit values)
+  expect "{usual}"
+    == "1000000 values: 1000000 predicted, 0 repeated, 0 presorted, 0 by the fallback; "
+      + "19 segments from a sample of 1328, 158 buckets, 0 overfull, error 6.2%; "
+      + "1060052 bytes of scratch"
+
+  for sample_size in [0, 500, 1328] {
+    values = scrambled_million()
+    expect sort(edit values, sample_size) == usual
+  }
+}
+
+test "a larger sample of a million distinct values has a lower error" {
+  set_time_limit(120s)
+  var values = scrambled_million()
+  outcome = sort(edit values, sample_size: 20_000)
+  expect values == List.filled_by(million, at => F64(at))
+  expect outcome.prediction
+      is some(Prediction { sample_size: 20_000, overfull_buckets: 0, error, .. })
+    and error < 0.06
+}
+
+test "a larger sample of ten values predicts their shares closely" {
+  set_time_limit(120s)
+  var values = List.filled_by(million, at => F64(at % 10))
+  outcome = sort(edit values, sample_size: 20_000)
+  expect values == List.filled_by(million, at => F64(at / 100_000))
+  expect outcome.tally == Tally { repeated: million }
+  expect outcome.prediction is some(Prediction { sample_size: 20_000, error, .. }) and error < 0.02
+}
+
+test "rows take a sample size too" {
+  set_time_limit(120s)
+  var values = List.filled_by(million, at => F64(at % 10))
+  var companions = row_numbers(million).reversed()
+  outcome = sort_rows(edit values, edit companions, sample_size: 10_001)
+  expect outcome.tally == Tally { repeated: million } and outcome.prediction?.sample_size == 10_001
+  for at in 0..million {
+    value = at / 100_000
+    expect values[at] == F64(value) and companions[at] == 9 - value + 10 * (at % 100_000)
+  }
+}
+
+test "a sample size brings no prediction to a short array, or to one that's in order" {
+  var short = [3.5, -1.0, 2.0], rising = List.filled_by(million, at => at)
+  expect sort(edit short, sample_size: 2) == Report { size: 3, tally: Tally { fallback: 3 } }
+  expect short == [-1.0, 2.0, 3.5]
+  expect sort(edit rising, sample_size: 20_000)
+    == Report { size: million, tally: Tally { presorted: million } }
+}
+
+test "a sample size changes nothing for short rows, or for ties among values that are in order" {
+  size = each(100, large)
+  values = List.filled_by(size, at => if size == large { at / 5000 } else { -at })
+  companions = shapes.generate(:normal, size, 1)
+  expect checked_sort_rows(values, companions, 2000) == checked_sort_rows(values, companions)
+}
+
+test "arrays of different lengths are refused with a sample size too" {
+  var values = [2.0, 1.0, 3.0], companions = [1, 0]
+  expect sort_rows(edit values, edit companions, sample_size: 2) fails LengthMismatch {
+    values: 3,
+    companions: 2,
+  }
+
+  expect values == [2.0, 1.0, 3.0] and companions == [1, 0]
+}
+
+test "every shape sorts with the largest sample, which fills the scratch and no more" {
+  set_time_limit(120s)
+  size = each(least, least_for_team)
+  input = shapes.generate(each(Shape.all), size, 1)
+  alone = checked_sort(input, Int.max_value())
+  expect 2 * size - 8 < alone.scratch_bytes <= 2 * size
+  expect alone.prediction is some(model) and 1000 < model.sample_size < alone.scratch_bytes / 8
+
+  in_rows = checked_sort_rows(input, row_numbers(size), Int.max_value())
+  expect 3 * size - 8 < in_rows.scratch_bytes
+}
+
+// Equal stretches of 12 values would miss the last 76,000, for an error of at least 0.076.
+test "a large sample reaches the end of the array" {
+  set_time_limit(120s)
+  var values = List.filled_by(million, at => F64(-at))
+  expect sort(edit values, sample_size: 77_000).prediction is some(model)
+    and (model.sample_size, model.overfull_buckets) == (77_000, 0)
+    and model.error < 0.05
+}
+
+// The errors of eight columns from one normal curve, least first.
+fn normal_errors(sample_size: SampleSize) -> List<F64> {
+  outcomes =
+    List.filled_by(8, seed => checked_sort(shapes.generate(:normal, 20_000, seed), sample_size))
+  outcomes.filter_map(outcome => outcome.prediction?.error).sorted_by(error => error)
+}
+
+test "a larger sample's errors are lower, and luck sways them less" {
+  (usual, larger) = (normal_errors(0), normal_errors(2000))
+  expect larger[7] < usual[0] and larger[7] - larger[0] < usual[7] - usual[0]
 }
 
 // test/costs.py measures the functions from here on. It runs each with and without its sort, so as
