@@ -422,6 +422,11 @@ fn measure_trap(trap: Trap, size: Size, sorts: Bool) {
   if sorts { _ = sort(edit values) }
 }
 
+fn measure_trap_with_largest_sample(trap: Trap, size: Size, sorts: Bool) {
+  var values = trap_input(trap, size)
+  if sorts { _ = sort(edit values, Int.max_value()) }
+}
+
 fn measure_shape_scratch<T: Sortable>(
   shape: Shape,
   size: Size,
@@ -441,6 +446,24 @@ fn measure_trap_scratch<T: Sortable>(trap: Trap, size: Size, sorts: Bool) -> (Si
 // has to be left over here, where the workers take turns.
 fn measure_scratch<T: Sortable>(take values: List<T>, sorts: Bool) -> (Size, Size) {
   with_ballast(values.size, T.bytes, () => if sorts { sort(edit values).scratch_bytes } else { 0 })
+}
+
+// These two ask for the largest sample.
+fn measure_sample_scratch<T: Sortable>(
+  shape: Shape,
+  size: Size,
+  convert: fn(F64) -> T,
+  sorts: Bool,
+) -> (Size, Size) {
+  var values = shapes.generate(shape, size, 1).map(convert)
+  with_ballast(size, T.bytes, () => {
+    if sorts { sort(edit values, Int.max_value()).scratch_bytes } else { 0 }
+  })
+}
+
+fn measure_sample_rows_scratch(shape: Shape, size: Size, sorts: Bool) -> (Size, Size) {
+  (values, companions) = (shapes.generate(shape, size, 1), shapes.generate(:lognormal, size, 2))
+  measure_rows_scratch(values, companions, sorts, Int.max_value())
 }
 
 fn with_ballast(size: Size, row_bytes: RowBytes, run: fn() -> Size) -> (Size, Size) {
@@ -499,10 +522,14 @@ fn measure_rows_scratch<T: Sortable, C: Sortable>(
   take values: List<T>,
   take companions: List<C>,
   sorts: Bool,
+  sample_size: SampleSize = 0,
 ) -> (Size, Size) {
   with_ballast(values.size, T.bytes + C.bytes, () => {
     if not sorts { return 0 }
-    outcome = sort_rows(edit values, edit companions) catch _ { panic("the lengths are the same") }
+    outcome = sort_rows(edit values, edit companions, sample_size) catch _ {
+      panic("the lengths are the same")
+    }
+
     outcome.scratch_bytes
   })
 }

@@ -88,3 +88,14 @@ for pair in [("F64", "Int"), ("F64", "u32"), ("i32", "F64"), ("F32", "u32")]:
 reported, for_others = ast.literal_eval(result)
 print(f"ten million temperatures in rows: {held} bytes of the {reported} reported")
 assert 0 < held <= reported - for_others and reported <= 2 << 20
+
+# The largest sample takes all of the scratch that's left.
+check_work("measure_trap_with_largest_sample", 1, "each(16_384, 81_920, 1_000_000)")
+for name in ["F64", "u32"]:
+    value_bytes, convert = TYPES[name]
+    team = (640 << 10) // value_bytes
+    sizes = f"each({(128 << 10) // value_bytes}, {team - 1}, {team}, 1_100_000)"
+    check_scratch(f"measure_sample_scratch<{name}>", value_bytes, "each(Shape.all)", sizes, convert)
+
+sizes = "each(8192, 40_959, 40_960, 600_000)"
+check_scratch("measure_sample_rows_scratch", 16, "each(Shape.all)", sizes)

@@ -1,7 +1,7 @@
 // Compares the built package with Stet's own sort, on generated columns of every type. Unlike the
 // other tests, this runs on real threads and vector instructions.
 import parallel
-import predsort { Report, Sortable }
+import predsort { Report, SampleSize, Sortable }
 import random { Rng }
 import ../bench/shapes { Shape }
 
@@ -30,6 +30,12 @@ fn main() {
     rows_together = parallel.filled_by(2, _ => checked_sort_rows(integers, column))
     if rows_together.any(report => report != rows_alone) { panic("the reports of rows differ") }
     _ = checked_sort_rows(column.map(value => F32(value)), column.map(_ => u32.wrap(rng.next())))
+
+    sample_size = rng.below(1 << rng.between(10, 20))
+    sampled = parallel.filled_by(2, _ => checked_sort(column, sample_size))
+    sampled_alone = checked_sort(column, sample_size)
+    if sampled.any(report => report != sampled_alone) { panic("the reports of a sample differ") }
+    _ = checked_sort_rows(integers, column, sample_size)
   }
 }
 
@@ -48,18 +54,22 @@ fn generate(edit rng: Rng) -> List<F64> {
   column
 }
 
-fn checked_sort<T: Sortable>(input: [T]) -> Report {
+fn checked_sort<T: Sortable>(input: [T], sample_size: SampleSize = 0) -> Report {
   var values = copy input
-  report = predsort.sort(edit values)
+  report = predsort.sort(edit values, sample_size)
   expected = input.map(value => value.key()).sorted()
   if values.map(value => value.key()) != expected { panic("the sorts disagree") }
   if report.tally.total() != input.size { panic("the report's counts don't add up") }
   report
 }
 
-fn checked_sort_rows<T: Sortable, C: Sortable>(input: [T], with_input: [C]) -> Report {
+fn checked_sort_rows<T: Sortable, C: Sortable>(
+  input: [T],
+  with_input: [C],
+  sample_size: SampleSize = 0,
+) -> Report {
   var values = copy input, companions = copy with_input
-  report = predsort.sort_rows(edit values, edit companions) catch _ {
+  report = predsort.sort_rows(edit values, edit companions, sample_size) catch _ {
     panic("the lengths are the same")
   }
 
