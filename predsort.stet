@@ -38,6 +38,12 @@ pub fn sort<T: Sortable>(edit values: [T], sample_size: SampleSize = 0) -> Repor
   // The scratch that it reports is far smaller than the array.
   claim result.scratch_bytes <= min(values.size * T.bytes / 4, 2 * 1024 * 1024)
 
+  // It fits a model unless the array is short or in order, and gives it the sample that was asked
+  // for.
+  claim (result.prediction is none)
+    == (values.size * T.bytes < 128 * 1024 or keys.is_in_order(old values))
+  claim has_sample(result, sample_size, values.size * T.bytes)
+
   size = values.size
   if keys.is_sorted(values) {
     var counts = Tally {}
@@ -48,6 +54,18 @@ pub fn sort<T: Sortable>(edit values: [T], sample_size: SampleSize = 0) -> Repor
   } else {
     fallback.sort_alone(edit values)
     Report { size, tally: Tally { fallback: size } }
+  }
+}
+
+// Whether a model's sample is counted in the scratch, and is at least as large as was wanted,
+// unless one more 8-byte key would break the limit for arrays of this many bytes.
+spec fn has_sample(outcome: Report, wanted: Int, bytes: Int) -> Bool {
+  if outcome.prediction is some(model) {
+    8 * model.sample_size <= outcome.scratch_bytes
+      and (model.sample_size >= wanted
+        or outcome.scratch_bytes + 8 > min(bytes / 4, 2 * 1024 * 1024))
+  } else {
+    true
   }
 }
 
@@ -98,6 +116,13 @@ pub fn sort_rows<T: Sortable, C: Sortable>(
     result.size == values.size
       and result.tally.total() == values.size
       and result.scratch_bytes <= min(values.size * (T.bytes + C.bytes) / 4, 2 * 1024 * 1024)
+  }
+
+  // It fits a model unless the arrays are short or the values are in order, as `sort` does.
+  claim if succeeds {
+    bytes = values.size * (T.bytes + C.bytes)
+    (result.prediction is none) == (bytes < 128 * 1024 or keys.is_in_order(old values))
+      and has_sample(result, sample_size, bytes)
   }
 
   (size, row_bytes) = (values.size, T.bytes + C.bytes)

@@ -1,6 +1,6 @@
 // This file is only here for its proofs. A generic function is proved for the types that it's
 // given, so this gives it each of them, and says what comes back without mentioning keys.
-import ./predsort
+import ./predsort { SampleSize }
 import ./src/fallback
 import ./src/keys { Sortable }
 import ./src/rows { Row, rows_of }
@@ -29,25 +29,25 @@ pub proof fn keys_keep_the_order_of_unsigned_integers(a: u64, b: u64, c: u32, d:
   claim (c < d) == (c.key() < d.key())
 }
 
-pub fn sort_floats(edit wide: [F64], edit narrow: [F32]) {
+pub fn sort_floats(edit wide: [F64], edit narrow: [F32], sample_size: SampleSize) {
   claim is_permutation(wide, old wide) and is_permutation(narrow, old narrow)
   claim every at in 1..wide.size { wide[at - 1] <= wide[at] or wide[at].is_nan() }
   claim every at in 1..narrow.size { narrow[at - 1] <= narrow[at] or narrow[at].is_nan() }
 
-  _ = (predsort.sort(edit wide), predsort.sort(edit narrow))
+  _ = (predsort.sort(edit wide, sample_size), predsort.sort(edit narrow, sample_size))
 }
 
-pub fn sort_signed_integers(edit wide: [Int], edit narrow: [i32]) {
+pub fn sort_signed_integers(edit wide: [Int], edit narrow: [i32], sample_size: SampleSize) {
   claim wide == (old wide).sorted() and narrow == (old narrow).sorted()
 
-  _ = (predsort.sort(edit wide), predsort.sort(edit narrow))
+  _ = (predsort.sort(edit wide, sample_size), predsort.sort(edit narrow, sample_size))
   prove wide.is_sorted() and narrow.is_sorted()
 }
 
-pub fn sort_unsigned_integers(edit wide: [u64], edit narrow: [u32]) {
+pub fn sort_unsigned_integers(edit wide: [u64], edit narrow: [u32], sample_size: SampleSize) {
   claim wide == (old wide).sorted() and narrow == (old narrow).sorted()
 
-  _ = (predsort.sort(edit wide), predsort.sort(edit narrow))
+  _ = (predsort.sort(edit wide, sample_size), predsort.sort(edit narrow, sample_size))
 }
 
 // How many rows have this very value and companion.
@@ -84,7 +84,11 @@ proof fn keys_tell_rows_apart<T: Sortable, C: Sortable>(
   }
 }
 
-fn sort_rows<T: Sortable, C: Sortable>(edit values: [T], edit companions: [C]) {
+fn sort_rows<T: Sortable, C: Sortable>(
+  edit values: [T],
+  edit companions: [C],
+  sample_size: SampleSize,
+) {
   claim if succeeds {
     every value: T {
       every companion: C {
@@ -94,7 +98,7 @@ fn sort_rows<T: Sortable, C: Sortable>(edit values: [T], edit companions: [C]) {
     }
   }
 
-  _ = predsort.sort_rows(edit values, edit companions)
+  _ = predsort.sort_rows(edit values, edit companions, sample_size)
   prove every value: T {
     every companion: C {
       copies(values, companions, value, companion)
@@ -114,13 +118,14 @@ pub fn sort_rows_of_each_type(
   edit d: [i32],
   edit e: [u64],
   edit f: [u32],
+  sample_size: SampleSize,
 ) {
-  sort_rows(edit a, edit c)
-  sort_rows(edit b, edit f)
-  sort_rows(edit c, edit a)
-  sort_rows(edit d, edit b)
-  sort_rows(edit e, edit d)
-  sort_rows(edit f, edit e)
+  sort_rows(edit a, edit c, sample_size)
+  sort_rows(edit b, edit f, sample_size)
+  sort_rows(edit c, edit a, sample_size)
+  sort_rows(edit d, edit b, sample_size)
+  sort_rows(edit e, edit d, sample_size)
+  sort_rows(edit f, edit e, sample_size)
 }
 
 // This isn't claimed of every type, since a caller's own `key` may have checks of its own.

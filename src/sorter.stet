@@ -40,6 +40,7 @@ pub fn sort<T: Sortable>(edit values: [T], plan: Plan) -> Report {
   require values.size > 0
   claim is_sorted_form(values, old values, result.tally) and result.size == values.size
   claim result.scratch_bytes == plan.scratch_bytes(T.bytes)
+  claim result.prediction?.sample_size == min(plan.sample_size(), values.size)
 
   sample = draw_first_sample(values, plan)
 
@@ -66,6 +67,7 @@ pub fn sort_rows<T: Sortable, C: Sortable>(
   claim ties.are_sorted(values, companions)
   claim is_permutation(rows_of(values, companions), rows_of(old values, old companions))
   claim result.scratch_bytes == plan.scratch_bytes(T.bytes + C.bytes)
+  claim result.prediction?.sample_size == min(plan.sample_size(), values.size)
 
   (round, counts) =
     sort_by_splitting(edit values, edit companions, draw_first_sample(values, plan), plan)
@@ -138,7 +140,7 @@ fn sort_by_counting<T: Sortable>(
   plan: Plan,
 ) -> (Split, Tally) {
   proved require is_in_order(sample)
-  claim is_sorted_form(values, old values, result.1)
+  claim is_sorted_form(values, old values, result.1) and result.0.sample_size == sample.size
 
   counted = repeats.take_out(edit values, scale, plan.workers)
   spec unsorted = values[..counted.uncounted]
@@ -175,7 +177,7 @@ fn sort_by_splitting<T: Sortable, C: Sortable>(
 ) -> (Split, Tally) {
   require values.size > 0
   proved require is_in_order(sample)
-  claim is_sorted_form(values, old values, result.1)
+  claim is_sorted_form(values, old values, result.1) and result.0.sample_size == sample.size
   claim is_permutation(rows_of(values, companions), rows_of(old values, old companions))
 
   var fragments = List.filled_by(
@@ -303,7 +305,7 @@ fn split<T: Sortable, C: Sortable>(
   proved require is_in_order(sample)
   claim is_permutation(values, old values) and is_divided(values, result.bounds)
   claim is_permutation(rows_of(values, companions), rows_of(old values, old companions))
-  claim result.bounds.size == result.shares.size + 1
+  claim result.bounds.size == result.shares.size + 1 and result.sample_size == sample.size
 
   model = Model.fit(sample, bucket_limit)
   bounds = distribute.distribute(edit values, edit companions, model, edit fragments)
