@@ -1,7 +1,7 @@
 # predsort
 Sorts a large array of numbers in place, by learning its rough distribution from a sample and sending
 each value near its final place. The result is exactly sorted, and comes with a report on how well the
-predictions did. Scratch is under 2% of ten million F64s, and never more than 2 MiB. An array of 640 KiB or more is
+predictions did. By default, scratch is under 2% of ten million F64s, and it's never more than 2 MiB. An array of 640 KiB or more is
 sorted on up to four cores, and the report is the same on any number of them. `sort_rows` does the same
 while it carries a second column along.
 
@@ -32,8 +32,38 @@ last. demo/main.stet is a longer example: `stet build demo/main.stet -o tmp/demo
 | `scratch_bytes` | The most scratch that the sort could have held at once |
 
 To sort a type of your own, make it `Sortable`, as proved.stet does. It has to meet the claims in
-src/keys.stet, such as that `from_key` gives back the whole value. Its `bytes` has to be 4 or 8, and is
-taken on trust. A type of another size still sorts, but the limits on scratch and `scratch_bytes` don't hold for it.
+src/keys.stet, such as that `from_key` gives back the whole value. Its `bytes` has to be 4 or 8, or the program
+doesn't build, but is taken on trust. A type that really has another size still sorts, but the limits on scratch and
+`scratch_bytes` don't hold for it. Leave `is_blank` alone, since that's for the package's own use.
+
+## Choosing the sample's size
+The sort's own sample is small, so luck sways the report's error. Either sort takes a `sample_size`, which is the
+size that the first round aims for:
+
+```stet
+import local/predsort
+
+fn main() {
+  var readings = List.filled_by(1_000_000, i => F64(i).sin())
+  report = predsort.sort(edit readings, sample_size: 20_000)
+  if report.prediction is some(model) {
+    Console.print("error {model.error.to_fixed(3)}, from a sample of {model.sample_size}")
+  }
+}
+```
+
+Any Int from 0 up is accepted, and the arrays come back the same. One that's no larger than the sort's own choice
+changes nothing. A larger sample usually lowers the error too, so compare columns at the same sample size.
+
+**A sample is cut short where it would break the limits on scratch,** since each of its values takes 8 bytes.
+`prediction.sample_size` says how many were really drawn. The largest sample adds about 10 ms to a sort of ten million.
+
+| F64s | The sort's own sample | The largest |
+|-:|-:|-:|
+| 20,000 | 288 | 2,138 |
+| 100,000 | 448 | 3,148 |
+| 1,000,000 | 1,328 | 118,821 |
+| 10,000,000 | 3,456 | 84,347 |
 
 ## Carrying a second column
 `sort_rows` sorts two arrays in place, the values and their companions. Each may have any of the types above.
@@ -119,8 +149,8 @@ columns copy the rows into pairs and use `List.sort_by`, on one core, with both 
 | Nearly in order | 56 | 151 | 668 | 620 |
 
 ## What's proved
-The proofs are of the code that runs, vectors and threads included, for the six types above and arrays of
-any size. They're about calls that return, and take Stet's word that a parallel loop has a plain one's result.
+The proofs are of the code that runs, vectors and threads included, for the six types above, arrays of
+any size and any `sample_size`. They're about calls that return, and take Stet's word that a parallel loop has a plain one's result.
 Each pair of types needs its own proof, so `sort_rows` is proved here for six of the 36, with each type once in each array:
 F64 with Int, F32 with u32, Int with F64, i32 with F32, u64 with i32, and u32 with u64.
 - `sort` leaves the array in order, with -0.0 before 0.0 and NaN last.
@@ -129,6 +159,9 @@ F64 with Int, F32 with u32, Int with F64, i32 with F32, u64 with i32, and u32 wi
   changed, so every value keeps its companion.
 - It fails just when the lengths differ, and then gives both and changes neither array.
 - The report's `size` is the array's, and its four counts add up to that.
+- The report has a prediction just when the arrays take 128 KiB or more, and the values aren't in order.
+- Its `sample_size` is at least what was asked for, unless 8 more bytes of reported scratch would break the limits below.
+  The reported scratch has at least 8 bytes for each sampled value.
 - Whatever the sample, the model never sends a larger value to an earlier bucket, or any value to a
   bucket that doesn't exist. Fitting it to the sample always ends, and can't panic.
 - A distribution leaves each value in the bucket that the model chose for it.
@@ -164,7 +197,12 @@ The same goes for each pair of types that it gives `sort_rows`. Three other pair
   so sorts of many different sizes can raise it a little more. Rows are checked in both ways too: to the byte for
   each width of row, with every shape and trap and with all rows tied, and on real threads by test/large_rows.stet.
   Its 16 sorts each report 1.47 MB, and with what Stet keeps, together raise the peak by 1.5 to 1.9 MB.
+  The largest sample is checked to the byte for F64s, u32s and rows of two F64s, with every shape. It takes the reported
+  scratch right up to the limit, so with what Stet keeps, a process can grow by a little more: up to 2.2 MB, measured by hand.
+- That the model is fitted to the sample that's reported, and that an enlarged sample is no larger than was asked for,
+  comes from the whole array, and has no position twice. That a small `sample_size` changes nothing.
+- That a type that declares 0 bytes is refused at its declaration, by test/declared_sizes.py.
 - That repeated values get their own places, which buckets are overfull and so go to the fallback, which count
   each value goes under, the report's other numbers, and that none of those depend on the cores.
 
-test/costs.py needs Python 3.
+The two .py scripts need Python 3.
