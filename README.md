@@ -188,7 +188,7 @@ The same goes for each pair of types that it gives `sort_rows`. Three other pair
 - **The other 30 pairs of types,** and a caller's own types in rows. All 36 are compared with a sort of pairs.
 - **That the whole sort takes n log n time.** test/costs.py counts its work on each trap, at up to four million
   values. The traps include the fallback's worst order, an overfull bucket that arrives in that order, and an input
-  that misleads the sample in every round. For up to a million rows, each trap is put in the values, in tied
+  that misleads the sample in every round. For up to a million rows, test/row_costs.py puts each trap in the values, in tied
   companions, and in both.
 - **That a sort keeps to its planned scratch,** since the plan is a formula that's kept by hand. test/costs.py
   compares the peak heap with the report, to the byte, for every type and shape, alone and as a team, for the traps
@@ -205,4 +205,4 @@ The same goes for each pair of types that it gives `sort_rows`. Three other pair
 - That repeated values get their own places, which buckets are overfull and so go to the fallback, which count
   each value goes under, the report's other numbers, and that none of those depend on the cores.
 
-The two .py scripts need Python 3.
+The .py scripts need Python 3.

@@ -414,7 +414,7 @@ test "a larger sample's errors are lower, and luck sways them less" {
   expect larger[7] < usual[0] and larger[7] - larger[0] < usual[7] - usual[0]
 }
 
-// test/costs.py measures the functions from here on. It runs each with and without its sort, so as
+// test/measuring.py runs each of the functions from here on with and without its sort, so as
 // to leave out the cost of building the input.
 
 fn measure_trap(trap: Trap, size: Size, sorts: Bool) {
