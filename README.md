@@ -149,37 +149,46 @@ columns copy the rows into pairs and use `List.sort_by`, on one core, with both 
 | Nearly in order | 56 | 151 | 668 | 620 |
 
 ## What's proved
-The proofs are of the code that runs, vectors and threads included, for the six types above, arrays of
-any size and any `sample_size`. They're about calls that return, and take Stet's word that a parallel loop has a plain one's result.
-Each pair of types needs its own proof, so `sort_rows` is proved here for six of the 36, with each type once in each array:
-F64 with Int, F32 with u32, Int with F64, i32 with F32, u64 with i32, and u32 with u64.
+The proofs are of the code that runs, vectors and threads included, for arrays of any size and any `sample_size`.
+They're about calls that return, and take Stet's word that a parallel loop has a plain one's result.
+`sort` is proved for the six types above, and for the three examples of a caller's own type in proved.stet. `sort_rows` is
+proved for six of the 36 pairs: F64 with Int, F32 with u32, Int with F64, i32 with F32, u64 with i32, and u32 with u64.
+
+Your arrays:
 - `sort` leaves the array in order, with -0.0 before 0.0 and NaN last.
 - No value is lost, duplicated or changed. All NaNs count as one value.
 - `sort_rows` leaves the rows in that order, by value and then by companion. No row is lost, duplicated or
   changed, so every value keeps its companion.
-- It fails just when the lengths differ, and then gives both and changes neither array.
-- The report's `size` is the array's, and its four counts add up to that.
-- The report has a prediction just when the arrays take 128 KiB or more, and the values aren't in order.
-- Its `sample_size` is at least what was asked for, unless 8 more bytes of reported scratch would break the limits below.
-  The reported scratch has at least 8 bytes for each sampled value.
+- `sort_rows` fails just when the lengths differ, and then gives both lengths and changes neither array.
+
+The numbers in the report:
+- Its `size` is the array's, and its four counts add up to that.
+- It has a prediction just when the arrays take 128 KiB or more, and the values aren't in order.
+- Its `scratch_bytes` is at most a quarter of the arrays' bytes, and at most 2 MiB. It's at least 8 for each sampled value.
+- Its `sample_size` is at least what you asked for, unless one more value would take `scratch_bytes` over that limit.
+
+That the sort really draws that sample and keeps to that scratch is only tested. Nothing is proved about the
+`error`, or about how well the model fits.
+
+The steps of a sort:
 - Whatever the sample, the model never sends a larger value to an earlier bucket, or any value to a
   bucket that doesn't exist. Fitting it to the sample always ends, and can't panic.
-- A distribution leaves each value in the bucket that the model chose for it.
-- When repeats are counted, a larger value never gets an earlier slot.
-- The fallback ends, allocates nothing, and can't panic unless the stack runs out. It calls its helper for
-  looking up a key at most n (10 b + 16) times for n values, where n has b bits.
-- After prediction, insertion sort calls its helper for moving a value at most 32 n times. Neither of these
-  limits sees work that goes around its helper.
-- The scratch that either sort reports is at most a quarter of its arrays' bytes, and at most 2 MiB. A
-  model has no more buckets than were planned, and its table has at most 32 entries for each of those, plus 2.
+- A model has no more buckets than were planned, and its table has at most 32 entries for each of those, plus 2.
+- Each value ends up in the bucket that the model chose for it.
+- When repeats are counted instead of moved, a larger value never gets an earlier place.
+- The fallback ends, allocates nothing, and can't panic unless the stack runs out. For a type of your own, that it
+  can't panic isn't proved.
+- The fallback looks up at most n (10 b + 16) keys for n values, where n has b bits. After prediction, insertion sort
+  makes at most 32 n moves for the n values that it's given. Each limit counts the calls of one helper, so neither
+  proves a limit on time.
 
 The main claims are in predsort.stet and proved.stet. The lemmas are in src/proofs/, src/cuts.stet and
 src/layout.stet, and `stet doc FILE --code` prints a file without its proofs.
 
-A program that imports this package proves some of this again in its first `stet prove` or release. On four cores
-that took about a minute and a half for two types, and four minutes for seven. The proofs are searched for again
-for each type of its own. proved.stet shows that they're found for three such types, which doesn't promise every other.
-The same goes for each pair of types that it gives `sort_rows`. Three other pairs passed in a real importer, in under four minutes.
+A program that imports this package proves some of the inner steps again in its first `stet prove` or release, for each
+type or pair of types that it sorts. **A pass there doesn't prove the rules above for a type or pair that isn't listed.**
+On four cores it took about a minute and a half for two types, and four minutes for seven. Those proofs have been found for
+a few other types and pairs, which doesn't promise that they will be for yours.
 
 ## What's only tested
 - **That a sort returns.** Indexes and sums that aren't proved are checked at run time, and would panic. The
