@@ -71,3 +71,47 @@ report's error and one in what builds.
   ties in short arrays, and which gave wrong answers.
 - **Is it all right that a type's `bytes` is taken on trust?** Ten million of a 16-byte type that declares 8 sorted
   correctly, but reported 1.45 MB of scratch while the process grew by 2.1 MB.
+
+## 2027-01-08, at e511344
+A second look at the same code. No array of a valid type came back wrong, and no sort panicked. There's one more
+bug, in the report's counts. The two above are still open.
+
+### What I tried
+- 24,000 generated cases against `List.sort`, with the sorts nested in a parallel loop, and `sort` given slices at odd
+  offsets. Most were of a caller's own types: a falling F64, a u8, a padded record, an optional and a variant. The floats
+  included subnormals, both zeros, and NaNs of either sign with any payload.
+- Other builds. The first 1,200 cases gave the same reports in a development build, a plain one and one without AVX-512,
+  and the first 120 as JavaScript and as Wasm. A sort in a `const` matched one at run time. The JavaScript build warns
+  that its code for three functions "failed its own check", and calls that a bug in Stet. I couldn't build for ARM or Windows.
+- 4,800 cases with no sample size gave the same reports as at 5e5538e, before the ticket.
+- Columns with a known number of repeats, alone and as rows, with 2 to 1,000 repeated values and several sample sizes.
+  And 44 kinds of ordinary column, from 17,000 to ten million values. At most 2% of one went to the fallback.
+- An importer's `stet release`. It passed in under three minutes for the ticket's case 4, F64 with u32.
+
+### Bugs
+1. **A shuffled column of rounded readings can be reported as 45% presorted.**
+   - Input: a million readings near zero, rounded to whole numbers. Rounding leaves 51,000 of -1, 449,000 of -0.0,
+     450,000 of 0.0 and 50,000 of 1.
+     ```stet
+     var xs = List.filled_by(1_000_000, i => (F64(i % 1000 - 500) / 900.0).round())
+     var rng = random.new(0)
+     rng.shuffle(edit xs)
+     Console.print("{predsort.sort(edit xs)}")
+     ```
+   - Right answer: 1,000,000 repeated, and none presorted. All four values are heavily repeated, and the column is in
+     no order. See rules 6 and 7 in NOTES.md, and README.md's table of the report. That's the answer with the seed 1,
+     with `sort_rows`, and with 0.0 in place of -0.0.
+   - What it did: **551,064 repeated and 448,936 presorted.** The array itself was right. Twelve of the seeds 0 to 99
+     report presorted values. So do ten million of `(3.0 * rng.normal()).round()`, with the seed 12, where it's 6%.
+   - The last review asked whether repeats should ever count as presorted, from a column with planted outliers. I count
+     it as a bug because plain `round()` is enough, and the report then says that nearly half of a random column was in order.
+
+### For the owner to decide
+- **Should a type whose key leaves out a field be harder to get wrong?** Take `Reading { value: i32, sensor: u32 }`, keyed
+  by `value` alone, whose `from_key` sets `sensor` to 0. README.md rules that out, but `stet build` accepts it. With the
+  values (7,919 × i) mod 1,000, a thousand readings all kept their sensors, and **a million all lost them,** with no
+  warning. So a small test wouldn't show it. `stet release` does refuse it, after four minutes. It names `sensor`, but
+  points at the package's keys.stet, and not at the caller's type.
+- **Is the cost of an importer's release acceptable?** I stopped one that sorts all 36 pairs of types after 50 minutes, on
+  four cores that other work shared for about half of that. It had reported no failure, so whether every pair can be
+  released is still unknown.
