@@ -1,8 +1,8 @@
 # Notes
 
 ## Open questions
-1. Is it all right that a large sample is cut short? The sample is scratch, and the ticket doesn't lift
-   rule 5, so I kept the rule. 20,000 F64s get a sample of at most 2,138, and a million get 118,821.
+1. Should `is_below` and `nearest_float` be hidden too? A trait of mine with either name clashes with
+   `Sortable`'s. They stay, since a type of my own may give them, and would stop building without them.
 
 ## Rules that must always hold
 1. My array comes back exactly sorted, whatever is in it: infinities, extreme outliers, or values

@@ -34,7 +34,8 @@ last. demo/main.stet is a longer example: `stet build demo/main.stet -o tmp/demo
 To sort a type of your own, make it `Sortable`, as proved.stet does. It has to meet the claims in
 src/keys.stet, such as that `from_key` gives back the whole value. Its `bytes` has to be 4 or 8, or the program
 doesn't build, but is taken on trust. A type that really has another size still sorts, but the limits on scratch and
-`scratch_bytes` don't hold for it. Leave `is_blank` alone, since that's for the package's own use.
+`scratch_bytes` don't hold for it. `Sortable` gives your type five names: `bytes`, `key` and `from_key`, which you
+write, and `is_below` and `nearest_float`, which you may. The names that the package keeps for its own use begin with `predsort_`.
 
 ## Choosing the sample's size
 The sort's own sample is small, so luck sways the report's error. Either sort takes a `sample_size`, which is the
@@ -210,7 +211,8 @@ a few other types and pairs, which doesn't promise that they will be for yours.
   scratch right up to the limit, so with what Stet keeps, a process can grow by a little more: up to 2.2 MB, measured by hand.
 - That the model is fitted to the sample that's reported, and that an enlarged sample is no larger than was asked for,
   comes from the whole array, and has no position twice. That a small `sample_size` changes nothing.
-- That a type that declares 0 bytes is refused at its declaration, by test/declared_sizes.py.
+- That a type that declares 0 bytes is refused at its declaration, by test/declared_sizes.py. That your traits can use
+  any ordinary name in the package but `Sortable`'s five, by test/own_names.py.
 - That repeated values get their own places, which buckets are overfull and so go to the fallback, which count
   each value goes under, the report's other numbers, and that none of those depend on the cores.
 

@@ -400,7 +400,7 @@ fn scatter<T: Sortable, C: Sortable>(
       source < 0
         or (source < at
           and identical(placed[to], values[source])
-          and (C.is_blank or identical(placed_companions[to], companions[source]))
+          and (C.predsort_blank or identical(placed_companions[to], companions[source]))
           and slots[source] < cursors.size
           and count_below(slots, slots[source]) <= to < cursors[slots[source]])
     }

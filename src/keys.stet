@@ -16,9 +16,6 @@ pub trait Sortable: Plain {
   // A value's size in memory. The scratch is planned and reported by it, and nothing checks it.
   const bytes: ValueBytes
 
-  // Only rows.Blank sets this. It stands for no companion, and is never stored.
-  const is_blank: Bool = false
-
   key(self) -> u64 uses nothing
 
   from_key(key: u64) -> Self uses nothing
@@ -45,6 +42,12 @@ pub trait Sortable: Plain {
 
     @key().nearest_float()
   }
+
+  // The rest is for the package's own use. Being internal doesn't keep a name out of a caller's
+  // line that lists several traits, so each also has a prefix.
+
+  // Only rows.Blank sets this. It stands for no companion, and is never stored.
+  internal const predsort_blank: Bool = false
 }
 
 pub F64 is Sortable {

@@ -13,7 +13,7 @@ pub data Blank {}
 
 pub Blank is Sortable {
   bytes = 4  // Every type has to give a size, but no plan uses this one.
-  is_blank = true
+  predsort_blank = true
   fn key(self) -> u64 { 0 }
   fn from_key(_key: u64) -> Blank { Blank {} }
 }
@@ -21,7 +21,7 @@ pub Blank is Sortable {
 // It has no Blank for each value, since even those would take a byte each.
 pub const no_companions: [Blank; 0] = []
 
-pub inline fn is_carried<C: Sortable>() -> Bool { not C.is_blank }
+pub inline fn is_carried<C: Sortable>() -> Bool { not C.predsort_blank }
 
 pub inline fn are_paired<T: Sortable, C: Sortable>(values: [T], companions: [C]) -> Bool {
   not is_carried<C>() or companions.size == values.size
@@ -59,7 +59,7 @@ pub spec fn row_at<T: Sortable, C: Sortable>(values: [T], companions: [C], at: I
 }
 
 pub spec fn rows_of<T: Sortable, C: Sortable>(values: [T], companions: [C]) -> [Row] {
-  if C.is_blank { zipped<T, C>(values, []) } else { zipped(values, companions) }
+  if C.predsort_blank { zipped<T, C>(values, []) } else { zipped(values, companions) }
 }
 
 pub spec fn zipped<T: Sortable, C: Sortable>(values: [T], companions: [C]) -> [Row] {
@@ -80,7 +80,7 @@ pub spec fn rows_in<T: Sortable, C: Sortable>(
 ) -> [Row] {
   require is_part(values, companions, start, end)
 
-  rows_of(values[start..end], if C.is_blank { companions } else { companions[start..end] })
+  rows_of(values[start..end], if C.predsort_blank { companions } else { companions[start..end] })
 }
 
 pub spec fn is_part<T: Sortable, C: Sortable>(
@@ -94,5 +94,5 @@ pub spec fn is_part<T: Sortable, C: Sortable>(
 
 // This is `are_paired`, for a proof's lists, which can be of any size.
 pub spec fn match_up<T: Sortable, C: Sortable>(values: [T], companions: [C]) -> Bool {
-  C.is_blank or companions.size == values.size
+  C.predsort_blank or companions.size == values.size
 }

@@ -75,5 +75,6 @@ def package_names():
 
 
 check(PROGRAM, ["is_blank"])
-for program in [PROGRAM, IN_ONE_LINE]:
-    check(program, sorted(package_names() - FOR_CALLERS))
+names = sorted(package_names() - FOR_CALLERS)
+check(PROGRAM, names)
+check(IN_ONE_LINE, [name for name in names if not name.startswith("predsort_")])

@@ -18,7 +18,7 @@ pub proof fn changing_a_part<T: Sortable, C: Sortable>(
   spec was = rows_of(before, with_before)
 
   require is_part(values, companions, start, end), is_same_outside(values, before, start, end)
-  require C.is_blank or is_same_outside(companions, with_before, start, end)
+  require C.predsort_blank or is_same_outside(companions, with_before, start, end)
 
   claim is_same_outside(now, was, start, end)
   claim identical(rows_in(values, companions, start, end), now[start..end])
@@ -34,7 +34,7 @@ pub proof fn reordering_a_part<T: Sortable, C: Sortable>(
   end: Int,
 ) {
   require is_part(values, companions, start, end), is_same_outside(values, before, start, end)
-  require C.is_blank or is_same_outside(companions, with_before, start, end)
+  require C.predsort_blank or is_same_outside(companions, with_before, start, end)
   require is_permutation(
     rows_in(values, companions, start, end),
     rows_in(before, with_before, start, end),
@@ -110,11 +110,11 @@ pub proof fn lone_values_are_their_rows<T: Sortable, C: Sortable>(
   blanks: [C],
   before: [T],
 ) {
-  claim if C.is_blank and is_permutation(values, before) {
+  claim if C.predsort_blank and is_permutation(values, before) {
     is_permutation(rows_of(values, blanks), rows_of(before, blanks))
   }
 
-  if C.is_blank {
+  if C.predsort_blank {
     prove rows_of(values, blanks) == values.map(value => Row { key: value.key(), companion: 0 })
     prove rows_of(before, blanks) == before.map(value => Row { key: value.key(), companion: 0 })
   }
