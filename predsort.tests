@@ -414,6 +414,27 @@ test "a larger sample's errors are lower, and luck sways them less" {
   expect larger[7] < usual[0] and larger[7] - larger[0] < usual[7] - usual[0]
 }
 
+// Its key leaves out the sensor, which is against Sortable's claim.
+data Measurement { reading: i32, sensor: u32 }
+
+Measurement is Sortable {
+  bytes = 8
+  fn key(self) -> u64 { @reading.key() }
+  fn from_key(key: u64) -> Measurement { Measurement { reading: i32.from_key(key), sensor: 0 } }
+}
+
+test "a field that the key leaves out is kept, at every size" {
+  set_time_limit(120s)
+  var values = List.filled_by(each(1000, 100_000, million), at => Measurement {
+    reading: i32(7919 * at % 1000),
+    sensor: 7,
+  })
+
+  _ = sort(edit values)
+  expect values.is_sorted_by(value => value.reading)
+  expect values.count(value => value.sensor != 7) == 0
+}
+
 // test/measuring.py runs each of the functions from here on with and without its sort, so as
 // to leave out the cost of building the input.
 
