@@ -435,6 +435,23 @@ test "a field that the key leaves out is kept, at every size" {
   expect values.count(value => value.sensor != 7) == 0
 }
 
+test "a field that the key leaves out stays in its row, in either array" {
+  (size, is_rising) = (each(100, least, least_for_team), each(false, true))
+  readings = each(1, 7, 5000)
+  input = List.filled_by(size, at => Measurement {
+    reading: i32(if is_rising { at * readings / size } else { 7919 * at % readings }),
+    sensor: u32(size - 1 - at),
+  })
+
+  var values = copy input, sensors = input.map(value => value.sensor)
+  _ = sort_rows(edit values, edit sensors)
+  expect values == input.sorted_by(value => (value.reading, value.sensor))
+  expect sensors == values.map(value => value.sensor)
+
+  _ = sort_rows(edit sensors, edit values)
+  expect values == input.reversed() and sensors == row_numbers(size)
+}
+
 // test/measuring.py runs each of the functions from here on with and without its sort, so as
 // to leave out the cost of building the input.
 

@@ -219,3 +219,55 @@ test "it sorts values and rows with a sample of any size" (shape: Shape, seed: u
     expect report.prediction?.sample_size == min(128 + plan.extra_samples, size)
   }
 }
+
+// It breaks each of Sortable's claims, as a caller's type can in a build that proves nothing. Its
+// key leaves out the serial number, which `is_below` looks at, and no key gives back a real value.
+data Careless { number: u32, serial: u32 }
+
+Careless is Sortable {
+  bytes = 8
+  fn key(self) -> u64 { @number }
+  fn from_key(key: u64) -> Careless { Careless { number: u32(key ^ 1), serial: 0 } }
+  fn is_below(self, other: Careless) -> Bool { (@number, @serial) < (other.number, other.serial) }
+  fn nearest_float(self) -> F64 { F64(@number) + F64(@serial % 3) }
+}
+
+// Each value's serial number is its position.
+fn careless(shape: Shape, size: Size, seed: Int) -> List<Careless> {
+  numbers = shapes.generate(shape, size, seed).map(x => u32.wrap((10.0 * x).to_int_clamped()))
+  List.filled_by(size, at => Careless { number: numbers[at], serial: u32(at) })
+}
+
+fn any_plan(edit rng: random.Rng) -> Plan {
+  bucket_limit = 4 + rng.below(30)
+  Plan {
+    workers: if rng.chance(0.5) { 1 } else { team_size },
+    capacity: 1 + rng.below(300),
+    bucket_limit,
+    later_bucket_limit: bucket_limit,
+  }
+}
+
+test "a caller's values come back whole, whatever their keys leave out" (shape: Shape, seed: u32) {
+  var rng = random.new(seed)
+  input = careless(shape, rng.between(1, 2000), seed)
+  var values = copy input
+  _ = sort(edit values, any_plan(edit rng))
+  expect values.sorted_by(value => value.serial) == input
+  expect values.is_sorted_by(value => value.number)
+}
+
+test "a caller's rows come back whole, whatever their keys leave out" (
+  shape: Shape,
+  other: Shape,
+  seed: u32,
+) {
+  var rng = random.new(seed)
+  size = rng.between(1, 2000)
+  (input, with_input) = (careless(shape, size, seed), careless(other, size, 1))
+  var values = copy input, companions = copy with_input
+  _ = sort_rows(edit values, edit companions, any_plan(edit rng))
+  expect values.sorted_by(value => value.serial) == input
+  expect companions == values.map(value => with_input[value.serial])
+  expect key_pairs(values, companions).is_sorted()
+}
