@@ -8,7 +8,8 @@
 1. My array comes back exactly sorted, whatever is in it: infinities, extreme outliers, or values
    that the sample missed. Rows come back exactly in order, by value and then by companion.
 2. No value or row is lost, duplicated or changed. Every value comes back with the companion that it
-   went in with.
+   went in with. A sort never loses part of a value without telling me, even if my type's key leaves
+   that part out.
 3. The model never sends a larger value to an earlier bucket.
 4. Bad predictions never make my sort slow: a bucket far fuller than predicted goes to a sort that
    takes n log n time at worst. A whole sort of rows does too, whatever is in either array.
@@ -36,8 +37,8 @@
 - If 85% of the sample falls on few enough steps for the scratch to have a count for each, those values
   are counted: as repeated if there are over 32 copies, and otherwise as predicted. The others get a model
   of their own. `prediction` still judges the whole array's model, though no value went through it.
-- Rows are never counted in that way, since their companions have to move. Their repeats get buckets or
-  slots of their own, so their report can differ from that of the values alone.
+- Rows and types of my own are never counted in that way, since each copy has to move. Their repeats get
+  buckets or slots of their own, so their report can differ from that of the plain numbers alone.
 - Rows are predicted from 128 KiB on, and sorted by a team from 640 KiB on, counting both arrays' bytes.
 - An array that's already in order counts as `presorted`, or as `repeated` if it has several values and
   they're all equal. So do rows whose values are in order, but from 128 KiB on they report scratch, for

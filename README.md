@@ -37,6 +37,10 @@ doesn't build, but is taken on trust. A type that really has another size still 
 `scratch_bytes` don't hold for it. `Sortable` gives your type five names: `bytes`, `key` and `from_key`, which you
 write, and `is_below` and `nearest_float`, which you may. The names that the package keeps for its own use begin with `predsort_`.
 
+**If your key leaves something out by mistake, your values still come back whole,** at every size and in both sorts,
+since values of your own types are only ever moved. Each keeps its companion. Equal keys come out in any order, except
+that rows put them in the order of their companions' keys. `stet prove` and `stet release` still refuse such a type.
+
 ## Choosing the sample's size
 The sort's own sample is small, so luck sways the report's error. Either sort takes a `sample_size`, which is the
 size that the first round aims for:
@@ -105,10 +109,11 @@ Scratch is at most a quarter of the two arrays together, and at most 2 MiB, ties
 
 If nearly all of the sample falls on a few thousand steps, as rounded readings do, each step gets a place
 of its own first. Its copies are counted instead of moved, and only the other values go through 2 to 5.
+A type of your own is never counted, and its short moves aren't made in vectors.
 
 Rows go through 1 to 5 in the same code, which moves each companion with its value. They're never counted
 instead of moved, and their short moves aren't made in vectors. Then the companions of each run of equal
-values are sorted as a bucket would be, on one core for each run.
+values are sorted as a bucket would be, on one core for each run. Values of your own type move with them.
 
 ## Speed
 Milliseconds to sort ten million F64s, unless the row says otherwise, on a shared AMD EPYC with AVX-512.
@@ -196,6 +201,7 @@ a few other types and pairs, which doesn't promise that they will be for yours.
   sort is run on generated lists, 15 shapes of data and 7 traps that are built to defeat it, and on real threads
   with up to a hundred million values, or ten million rows.
 - **The other 30 pairs of types,** and a caller's own types in rows. All 36 are compared with a sort of pairs.
+- **That a type whose key leaves something out comes back whole,** alone and in either array of rows.
 - **That the whole sort takes n log n time.** test/costs.py counts its work on each trap, at up to four million
   values. The traps include the fallback's worst order, an overfull bucket that arrives in that order, and an input
   that misleads the sample in every round. For up to a million rows, test/row_costs.py puts each trap in the values, in tied

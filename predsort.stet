@@ -9,7 +9,6 @@ import ./src/report
 import ./src/rows { rows_of }
 import ./src/sorter
 import ./src/tally
-import ./src/ties
 
 pub type Report = report.Report
 pub type Prediction = report.Prediction
@@ -143,10 +142,10 @@ pub fn sort_rows<T: Sortable, C: Sortable>(
   }
 
   if planned is some(plan) {
-    sorter.sort_ties(values, edit companions, plan)
+    sorter.sort_ties(edit values, edit companions, plan)
     Report { size, tally: counts, scratch_bytes: plan.scratch_bytes(row_bytes) }
   } else {
-    ties.sort_each(values, edit companions, (edit tied) => fallback.sort_alone(edit tied))
+    sorter.sort_few_ties(edit values, edit companions)
     Report { size, tally: counts }
   }
 }

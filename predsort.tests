@@ -556,6 +556,10 @@ fn measure_temperatures_scratch(size: Size, sorts: Bool) -> (Size, Size) {
   measure_rows_scratch(shapes.temperatures(size), List.filled_by(size, at => at), sorts)
 }
 
+fn measurement(x: F64) -> Measurement {
+  Measurement { reading: i32.wrap((100.0 * x).to_int_clamped()), sensor: 7 }
+}
+
 fn measure_rows_scratch<T: Sortable, C: Sortable>(
   take values: List<T>,
   take companions: List<C>,

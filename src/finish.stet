@@ -169,8 +169,9 @@ fn Finisher.spread<T: Sortable, C: Sortable>(
   count_slots(values, slots, edit cursors)
   proof counts_add_up(slots, cursors)
 
-  // A sweep moves only values, so rows leave all of the short moves to insertion sort.
-  sweeps = if is_carried<C>() { 0 } else { sweeps_for(cursors) }
+  // A sweep moves only values, among padding that's made from keys. So rows and a caller's own
+  // types leave all of the short moves to insertion sort.
+  sweeps = if is_carried<C>() or not T.predsort_built_in { 0 } else { sweeps_for(cursors) }
   fullest = counts_to_starts(edit cursors)
   edit placed_companions = companion_space[..carried<C>(values.size)]
   scatter(

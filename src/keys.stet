@@ -10,8 +10,8 @@ pub const window = 32
 
 pub type ValueBytes = Int where it == 4 or it == 8
 
-// `from_key` must give back the whole value, since the last pass writes values from their keys.
-// It's only given the keys of values that are being sorted.
+// `from_key` must give back the whole value, since the proofs know a value by its key. It's only
+// given the keys of values that are being sorted.
 pub trait Sortable: Plain {
   // A value's size in memory. The scratch is planned and reported by it, and nothing checks it.
   const bytes: ValueBytes
@@ -48,10 +48,16 @@ pub trait Sortable: Plain {
 
   // Only rows.Blank sets this. It stands for no companion, and is never stored.
   internal const predsort_blank: Bool = false
+
+  // Only the six types below set this. Their values may be written from their keys, or stand in for
+  // others with the same key. A caller's are only ever moved, since a build doesn't prove the
+  // claims above, and so a key may leave something out.
+  internal const predsort_built_in: Bool = false
 }
 
 pub F64 is Sortable {
   bytes = 8
+  predsort_built_in = true
   fn key(self) -> u64 { @ordered_bits() }
   fn from_key(key: u64) -> F64 { F64.from_ordered_bits(key) }
   fn is_below(self, other: F64) -> Bool { self < other }
@@ -60,6 +66,7 @@ pub F64 is Sortable {
 
 pub F32 is Sortable {
   bytes = 4
+  predsort_built_in = true
   fn key(self) -> u64 { @ordered_bits() }
   fn from_key(key: u64) -> F32 { F32.from_ordered_bits(u32.wrap(key)) }
   fn is_below(self, other: F32) -> Bool { self < other }
@@ -78,6 +85,7 @@ pub F32 is Sortable {
 // Flipping the sign bit puts the negative numbers first.
 pub Int is Sortable {
   bytes = 8
+  predsort_built_in = true
   fn key(self) -> u64 { u64.wrap(self) ^ (1 << 63) }
   fn from_key(key: u64) -> Int { Int.wrap(key ^ (1 << 63)) }
   fn is_below(self, other: Int) -> Bool { self < other }
@@ -86,6 +94,7 @@ pub Int is Sortable {
 
 pub i32 is Sortable {
   bytes = 4
+  predsort_built_in = true
   fn key(self) -> u64 { u32.wrap(self) ^ (1 << 31) }
   fn from_key(key: u64) -> i32 { i32.wrap(key ^ (1 << 31)) }
   fn is_below(self, other: i32) -> Bool { self < other }
@@ -94,6 +103,7 @@ pub i32 is Sortable {
 
 pub u64 is Sortable {
   bytes = 8
+  predsort_built_in = true
   fn key(self) -> u64 { self }
   fn from_key(key: u64) -> u64 { key }
   fn is_below(self, other: u64) -> Bool { self < other }
@@ -136,6 +146,7 @@ proof fn to_float_rises(a: u64, b: u64) {
 
 pub u32 is Sortable {
   bytes = 4
+  predsort_built_in = true
   fn key(self) -> u64 { self }
   fn from_key(key: u64) -> u32 { u32.wrap(key) }
   fn is_below(self, other: u32) -> Bool { self < other }

@@ -12,7 +12,7 @@ import ./model { BucketLimit, Model }
 import ./plan { Plan, max_rounds, samples_per_bucket }
 import ./repeats { Scale }
 import ./report { Prediction, Report }
-import ./rows { Blank, Row, are_paired, carried, no_companions, rows_in, rows_of }
+import ./rows { Row, are_paired, carried, no_companions, rows_in, rows_of }
 import ./tally { Tally, count_sorted }
 import ./team { team_size }
 import ./ties
@@ -45,7 +45,8 @@ pub fn sort<T: Sortable>(edit values: [T], plan: Plan) -> Report {
   sample = draw_first_sample(values, plan)
 
   // Copies are counted in u32s.
-  (round, counts) = if values.size <= u32.max_value()
+  (round, counts) = if T.predsort_built_in
+      and values.size <= u32.max_value()
       and repeats.fit_scale<T>(sample, plan.repeat_slots(T.bytes)) is some(scale) {
     sort_by_counting(edit values, sample, scale, plan)
   } else {
@@ -71,61 +72,102 @@ pub fn sort_rows<T: Sortable, C: Sortable>(
 
   (round, counts) =
     sort_by_splitting(edit values, edit companions, draw_first_sample(values, plan), plan)
-  sort_ties(values, edit companions, plan)
+  sort_ties(edit values, edit companions, plan)
   round.report(values.size, counts, plan.scratch_bytes(T.bytes + C.bytes))
 }
 
 // Sorts the companions of equal values. Under the rows' own plan, it takes less scratch than
 // sorting the values did, and can reuse the memory that they freed.
-pub fn sort_ties<T: Sortable, C: Sortable>(values: [T], edit companions: [C], plan: Plan) {
+pub fn sort_ties<T: Sortable, C: Sortable>(edit values: [T], edit companions: [C], plan: Plan) {
   require values.size > 0, companions.size == values.size
   proved require is_in_order(values)
-  claim ties.are_sorted(values, companions)
+  claim identical(values, old values) and ties.are_sorted(values, companions)
   claim is_permutation(rows_of(values, companions), rows_of(values, old companions))
 
-  var blanks = no_companions
-  var workers = List.filled_by(plan.workers, _ => Worker {
-    fragments: [Fragments.new(plan.bucket_limit, plan.space(), companions, blanks)],
-    finisher: Finisher.new(plan.capacity),
-  })
+  if T.predsort_built_in {
+    var workers = List.filled_by(plan.workers, _ => Worker.new(plan, companions, no_companions))
+    share_ties(edit workers, edit values, edit companions, (edit worker, edit tied, edit _) => {
+      var blanks = no_companions
+      worker.sort_tie(edit tied, edit blanks, plan)
+    })
+  } else {
+    var workers = List.filled_by(plan.workers, _ => Worker.new(plan, companions, values))
+    share_ties(
+      edit workers,
+      edit values,
+      edit companions,
+      (edit worker, edit tied, edit equals) => { worker.sort_tie(edit tied, edit equals, plan) },
+    )
+  }
+}
 
-  if plan.workers == 1 {
-    return sort_own_ties(edit workers[0], values, edit companions, plan)
+// The same for rows that are too few for a plan. It takes no scratch.
+pub fn sort_few_ties<T: Sortable, C: Sortable>(edit values: [T], edit companions: [C]) {
+  claim identical(values, old values) and ties.are_sorted(values, companions)
+  claim is_permutation(rows_of(values, companions), rows_of(values, old companions))
+
+  ties.sort_each(edit values, edit companions, (edit tied, edit equals) => {
+    if T.predsort_built_in {
+      fallback.sort_alone(edit tied)
+    } else {
+      fallback.sort(edit tied, edit equals)
+    }
+  })
+}
+
+// Has one of the workers call `sort_tie` with each tie's companions and values.
+fn share_ties<W: Owned, T: Sortable, C: Sortable>(
+  edit workers: [W],
+  edit values: [T],
+  edit companions: [C],
+  sort_tie: pure fn(edit W, edit [C], edit [T]),
+) {
+  require values.size > 0, companions.size == values.size
+  proved require is_in_order(values)
+  claim identical(values, old values) and ties.are_sorted(values, companions)
+  claim is_permutation(rows_of(values, companions), rows_of(values, old companions))
+
+  if workers.size == 1 {
+    return ties.sort_each(edit values, edit companions, (edit tied, edit equals) => {
+      sort_tie(edit workers[0], edit tied, edit equals)
+    })
   }
 
   starts = ties.divide(values)
   team.each_part(
     edit workers,
+    edit values,
     edit companions,
-    edit blanks,
     starts,
-    (at, edit worker, edit part, edit _) => {
-      sort_own_ties(edit worker, values[starts[at]..starts[at + 1]], edit part, plan)
+    (_, edit worker, edit part, edit with_part) => {
+      ties.sort_each(edit part, edit with_part, (edit tied, edit equals) => {
+        sort_tie(edit worker, edit tied, edit equals)
+      })
     },
   )
 
+  prove identical(values, old values)
   proof ties.sorting_every_part(values, companions, starts)
   proof rows.reordering_every_part(values, companions, values, old companions, starts)
 }
 
-// Each tie's companions are sorted as a bucket of values would be. The worker's tally is ignored.
-fn sort_own_ties<T: Sortable, C: Sortable>(
-  edit worker: Worker<C, Blank>,
-  values: [T],
-  edit companions: [C],
-  plan: Plan,
-) {
-  claim ties.are_sorted(values, companions)
-  claim is_permutation(rows_of(values, companions), rows_of(values, old companions))
+fn Worker.new(plan: Plan, values: [T], companions: [C]) -> Worker<T, C> {
+  Worker {
+    fragments: [Fragments.new(plan.bucket_limit, plan.space(), values, companions)],
+    finisher: Finisher.new(plan.capacity),
+  }
+}
 
-  var blanks = no_companions
-  ties.sort_each(values, edit companions, (edit tied) => {
-    if tied.size <= crowd_limit {
-      fallback.sort_alone(edit tied)
-    } else {
-      worker.sort_bucket(edit tied, edit blanks, false, plan, max_rounds - 1)
-    }
-  })
+// A tie's companions are sorted as a bucket of values would be. The worker's tally is ignored.
+fn Worker.sort_tie(edit self, edit tied: [T], edit with_tied: [C], plan: Plan) {
+  claim is_in_order(tied) and is_permutation(tied, old tied)
+  claim is_permutation(rows_of(tied, with_tied), rows_of(old tied, old with_tied))
+
+  if tied.size <= crowd_limit {
+    fallback.sort(edit tied, edit with_tied)
+  } else {
+    @sort_bucket(edit tied, edit with_tied, false, plan, max_rounds - 1)
+  }
 }
 
 spec fn is_sorted_form<T: Sortable>(after: [T], before: [T], counts: Tally) -> Bool {

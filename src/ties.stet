@@ -1,5 +1,5 @@
 // Finds the rows that have equal values, once the values are in order, so that their companions can
-// be sorted. That parts no value from its companion, since equal values are all alike.
+// be sorted. Equal values of a built-in type are all alike, so they needn't move too.
 part proofs/ties
 
 import ./cuts { is_same_outside }
@@ -19,15 +19,20 @@ pub spec fn is_between<T: Sortable>(values: [T], at: Int) -> Bool {
   at <= 0 or at >= values.size or values[at - 1].key() != values[at].key()
 }
 
-// Calls `sort` with the companions of each run of equal values.
-pub fn sort_each<T: Sortable, C: Sortable>(values: [T], edit companions: [C], sort: fn(edit [C])) {
+// Calls `sort` with the companions of each run of equal values, and those values. Reordering them
+// changes nothing in a proof, which takes a key to stand for the whole value.
+pub fn sort_each<T: Sortable, C: Sortable>(
+  edit values: [T],
+  edit companions: [C],
+  sort: fn(edit [C], edit [T]),
+) {
   require companions.size == values.size
-  claim are_sorted(values, companions)
+  claim identical(values, old values) and are_sorted(values, companions)
   claim is_permutation(rows_of(values, companions), rows_of(values, old companions))
 
   var start: Size = 0
   while start + 1 < values.size {
-    invariant start <= values.size and is_between(values, start)
+    invariant identical(values, old values) and start <= values.size and is_between(values, start)
     invariant every at in 1..start {
       is_between(values, at) or companions[at - 1].key() <= companions[at].key()
     }
@@ -37,7 +42,7 @@ pub fn sort_each<T: Sortable, C: Sortable>(values: [T], edit companions: [C], so
     end = run_end(values, start)
     if end > start + 1 {
       spec before = companions
-      sort(edit companions[start..end])
+      sort(edit companions[start..end], edit values[start..end])
       proof reordering_a_tie(values, companions, before, start, end)
     }
 

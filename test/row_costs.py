@@ -16,6 +16,10 @@ for pair in [("F64", "Int"), ("F64", "u32"), ("i32", "F64"), ("F32", "u32")]:
     function = f"measure_shape_rows_scratch<{', '.join(pair)}>"
     check_scratch(function, sum(widths), "each(Shape.all)", sizes, *converts)
 
+# A caller's own values move with their tied companions.
+function, sizes = "measure_shape_rows_scratch<Measurement, F64>", "each(8192, 40_959, 40_960, 500_000)"
+check_scratch(function, 16, "each(Shape.all)", sizes, "measurement", "x => x")
+
 [(_, [result], _, held)] = measure("measure_temperatures_scratch", "10_000_000")
 reported, for_others = ast.literal_eval(result)
 print(f"ten million temperatures in rows: {held} bytes of the {reported} reported")
