@@ -452,6 +452,37 @@ test "a field that the key leaves out stays in its row, in either array" {
   expect values == input.reversed() and sensors == row_numbers(size)
 }
 
+fn error_of(outcome: Report) -> F64 { outcome.prediction?.error else panic("no model was fitted") }
+
+test "a larger sample of 64 repeated floats has a lower error, alone and in rows" {
+  set_time_limit(120s)
+  input = List.filled_by(million, at => F64(at % 64))
+  usual_error = error_of(checked_sort(input))
+  for outcome in [
+    checked_sort(input, 20_000),
+    checked_sort_rows(input, row_numbers(million), 20_000),
+  ] {
+    expect outcome.tally == Tally { repeated: million }
+      and outcome.prediction?.sample_size == 20_000
+    expect error_of(outcome) < 0.1 and error_of(outcome) < usual_error
+  }
+}
+
+test "repeated integers that are far apart have a low error" {
+  set_time_limit(120s)
+  var values = List.filled_by(million, at => 1000 * (at % 64))
+  outcome = sort(edit values, sample_size: 20_000)
+  expect values == List.filled_by(million, at => 1000 * (at / 15_625))
+  expect outcome.tally == Tally { repeated: million } and error_of(outcome) < 0.1
+}
+
+test "14 repeated floats have a low error, however they're shuffled" {
+  var input = List.filled_by(20_000, at => F64(at % 14)), rng = random.new(each(0..8))
+  if each(false, true) { rng.shuffle(edit input) }
+  outcome = checked_sort(input, 2000)
+  expect outcome.tally == Tally { repeated: 20_000 } and error_of(outcome) < 0.1
+}
+
 // test/measuring.py runs each of the functions from here on with and without its sort, so as
 // to leave out the cost of building the input.
 
