@@ -58,3 +58,20 @@ test "smooth data that wasn't sampled is spread about as predicted" {
   for value in shapes.generate(shape, 6400, 2) { sizes[model.bucket_of(value.key())] += 1 }
   expect sizes.all(size => size < 300)
 }
+
+// The column is its own sample, so a wrong share is the model's fault, and not luck's. Luck alone
+// would give an error of about 0.4 times the square root here.
+test "any column of repeats is predicted about as well as its sample's size allows" (
+  shape: Shape,
+  seed: u32,
+) {
+  var rng = random.new(seed)
+  distinct = sorted_keys(shape, rng.between(2, 300), seed)
+  most_copies = 2 + 10_000 / distinct.size
+  column = distinct.flat_map(key => List.filled(rng.between(2, most_copies), key))
+  model = Model.fit(column, rng.between(4, 200))
+  var surplus = model.shares.map(share => -share)
+  for key in column { surplus[model.bucket_of(key)] += 1.0 / F64(column.size) }
+  error = surplus.filter(share => share > 0.0).sum()
+  expect error < 0.75 * (F64(model.bucket_count()) / F64(column.size)).sqrt()
+}
