@@ -34,6 +34,8 @@
 - A value is heavily repeated if the sample has 8 copies of it, or a fifth of the square root of the
   sample's size if that's more. It takes more still if the model would otherwise have too many segments.
   One that the sample misses still counts as repeated if over 32 copies have a bucket or a slot to themselves.
+- A segment's share is spread evenly over its buckets. But if the values that the sample repeats fill the
+  buckets more unevenly than luck explains, each of those is predicted in the bucket that it goes to.
 - If 85% of the sample falls on few enough steps for the scratch to have a count for each, those values
   are counted: as repeated if there are over 32 copies, and otherwise as predicted. The others get a model
   of their own. `prediction` still judges the whole array's model, though no value went through it.

@@ -70,6 +70,12 @@ changes nothing. A larger sample usually lowers the error too, so compare column
 | 1,000,000 | 1,328 | 118,821 |
 | 10,000,000 | 3,456 | 84,347 |
 
+Repeats are predicted well once the sample has a few copies of each. A column that cycles through 2 to 200 values has an
+error under 0.05 for a million values with a sample of 20,000, and under 0.1 for 20,000 with a sample of 2,000.
+**The error can still leap where values come in tight clusters, and each is too rare to be sampled twice,** since a larger
+sample can put several clusters on one segment. A million values in 64 such clusters, with 3,000 different ones in each,
+give 0.17 with the sort's own sample, and 0.48 with 20,000.
+
 ## Carrying a second column
 `sort_rows` sorts two arrays in place, the values and their companions. Each may have any of the types above.
 Rows with equal values come out in rising order of companion, so with row numbers as companions the sort is
@@ -100,6 +106,7 @@ Scratch is at most a quarter of the two arrays together, and at most 2 MiB, ties
 1. Each value has an integer key in the same order, so no rounding or infinity reaches the model.
 2. A rising chain of straight segments is fitted to a sample, and worked out into a table. A value that's
    heavily repeated in the sample gets a bucket of its own, and outliers get a bucket at each end.
+   A segment's buckets are predicted to fill evenly, unless the sample's repeats show that they won't.
 3. Values are distributed into up to 432 buckets, in place, through small reusable fragments.
 4. A bucket that's too large for the cache gets a model of its own, for up to three rounds. One that
    fits is spread along a single line, as is any tight cluster within it, and finished by insertion sort.
@@ -217,6 +224,7 @@ a few other types and pairs, which doesn't promise that they will be for yours.
   scratch right up to the limit, so with what Stet keeps, a process can grow by a little more: up to 2.2 MB, measured by hand.
 - That the model is fitted to the sample that's reported, and that an enlarged sample is no larger than was asked for,
   comes from the whole array, and has no position twice. That a small `sample_size` changes nothing.
+- That columns of repeats have a low error. test/cycles.stet holds each cycle of 2 to 200 F64s or Ints to under 0.25.
 - That a type that declares 0 bytes is refused at its declaration, by test/declared_sizes.py. That your traits can use
   any ordinary name in the package but `Sortable`'s five, by test/own_names.py.
 - That repeated values get their own places, which buckets are overfull and so go to the fallback, which count

@@ -43,19 +43,18 @@ pub fn Model.fit(sample: [u64], bucket_limit: BucketLimit) -> Model {
   claim never panics
   claim terminates
 
-  Model.along(fit.cut(sample, min(max_segments, bucket_limit * 3 / 4)), sample.size, bucket_limit)
+  Model.along(fit.cut(sample, min(max_segments, bucket_limit * 3 / 4)), sample, bucket_limit)
 }
 
 // No check that's made as this runs can fail, so the model's claim doesn't rest on one.
-fn Model.along(pieces: [Piece], sample_size: Size, bucket_limit: BucketLimit) -> Model {
+fn Model.along(pieces: [Piece], sample: [u64], bucket_limit: BucketLimit) -> Model {
   proved require fit.cover_all_keys(pieces), pieces.size <= bucket_limit
-  proved require 0 < sample_size <= Size.max_items(),
-    pieces.sum(piece => piece.samples) <= sample_size
+  proved require sample.size > 0, pieces.sum(piece => piece.samples) <= sample.size
   claim result.bucket_count() <= bucket_limit
   claim result.guide.size <= cells_per_bucket * bucket_limit + 2
   claim never panics
 
-  segments = pieces.map(piece => Segment.new(piece, bucket_limit - pieces.size, sample_size))
+  segments = pieces.map(piece => Segment.new(piece, bucket_limit - pieces.size, sample.size))
   prove every j in 0..pieces.size {
     every i in 0..j { pieces[i].last < pieces[j].first }
   }
@@ -64,7 +63,7 @@ fn Model.along(pieces: [Piece], sample_size: Size, bucket_limit: BucketLimit) ->
   lasts.reserve_exact(bucket_limit)
   shares.reserve_exact(bucket_limit)
   for at, segment in segments {
-    invariant (lasts.size - at) * sample_size
+    invariant (lasts.size - at) * sample.size
       <= (bucket_limit - pieces.size) * pieces[..at].sum(done => done.samples)
     invariant rise(lasts) and lasts.is_empty() == (at == 0) and shares.size == lasts.size
     invariant lasts.size == segments[..at].sum(done => done.buckets)
@@ -90,12 +89,61 @@ fn Model.along(pieces: [Piece], sample_size: Size, bucket_limit: BucketLimit) ->
   }
 
   prove lasts.size <= bucket_limit by {
-    scaling_keeps_order(pieces.sum(piece => piece.samples), sample_size, bucket_limit - pieces.size)
-    scaling_keeps_order(lasts.size - pieces.size, bucket_limit - pieces.size, sample_size)
+    scaling_keeps_order(pieces.sum(piece => piece.samples), sample.size, bucket_limit - pieces.size)
+    scaling_keeps_order(lasts.size - pieces.size, bucket_limit - pieces.size, sample.size)
   }
+
+  placed = shares_with_repeats_placed(segments, lasts, sample)
+  if differ_beyond_luck(placed, shares, sample.size) { shares = placed }
 
   cells = grid_for(segments, cells_per_bucket * bucket_limit)
   Model { guide: guide_for(lasts, cells), lasts, shares, segment_count: pieces.size, grid: cells }
+}
+
+// All copies of a key go to one bucket, so a segment with few distinct keys fills its buckets
+// unevenly. These shares put each key that the sample repeats in its bucket, and spread only the
+// others over their segments.
+fn shares_with_repeats_placed(segments: [Segment], lasts: [u64], sample: [u64]) -> List<F64> {
+  proved require 0 < lasts.size == segments.sum(segment => segment.buckets)
+  proved require rise(lasts), lasts[lasts.size - 1] == u64.max_value()
+  proved require segments.sum(segment => segment.piece.samples) <= sample.size
+  claim result.size == lasts.size
+  claim never panics
+
+  var shares = List<F64>(), start: Size = 0
+  shares.reserve_exact(lasts.size)
+  for at, segment in segments {
+    invariant shares.size == segments[..at].sum(done => done.buckets)
+    invariant start == segments[..at].sum(done => done.piece.samples)
+
+    var singles = 0.0
+    for rank in start..start + segment.piece.samples {
+      if not is_repeated(sample, rank) { singles += 1.0 }
+    }
+
+    shares.grow_by(segment.buckets, singles / F64(sample.size) / F64(segment.buckets))
+    start += segment.piece.samples
+  }
+
+  for rank, key in sample {
+    if is_repeated(sample, rank) {
+      shares[lasts.partition_point(last => last < key)] += 1.0 / F64(sample.size)
+    }
+  }
+
+  shares
+}
+
+inline fn is_repeated(sample: [u64], rank: Size) -> Bool {
+  sample.get(rank - 1) == sample[rank] or sample.get(rank + 1) == sample[rank]
+}
+
+// Luck alone makes the squared differences of a sample's shares add up to about one over its size.
+// At twice that, even shares are as wrong as the sample is.
+fn differ_beyond_luck(sampled: [F64], even: [F64], sample_size: Size) -> Bool {
+  var squares = 0.0
+  for bucket, share in sampled { squares += (share - even[bucket]) * (share - even[bucket]) }
+  squares > 2.0 / F64(sample_size)
 }
 
 fn Segment.new(piece: Piece, spare_buckets: Size, sample_size: Size) -> Segment {
