@@ -483,6 +483,30 @@ test "14 repeated floats have a low error, however they're shuffled" {
   expect outcome.tally == Tally { repeated: 20_000 } and error_of(outcome) < 0.1
 }
 
+test "jumbled copies of both zeros count as repeated" {
+  set_time_limit(120s)
+  input = List.filled_by(million, at => match 7919 * at % 997 {
+    0..=50 => -1.0
+    51..=499 => -0.0
+    500..=949 => 0.0
+    else => 1.0
+  })
+
+  expect checked_sort(input).tally == Tally { repeated: million }
+}
+
+test "scattered NaNs count as repeated, though two outliers come first" {
+  var input = List.filled_by(20_000, at => if at % 10 == 9 { F64.nan() } else { F64(at % 10) })
+  (input[0], input[1]) = (1e9, 2e9)
+  expect checked_sort(input).tally.repeated == 19_998
+}
+
+test "an array of repeats that's wholly in order counts as presorted" {
+  set_time_limit(120s)
+  expect checked_sort(List.filled_by(million, at => F64(at / 1000)))
+    == Report { size: million, tally: Tally { presorted: million } }
+}
+
 // test/measuring.py runs each of the functions from here on with and without its sort, so as
 // to leave out the cost of building the input.
 
