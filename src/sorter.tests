@@ -12,7 +12,7 @@ fn checked_sort<T: Sortable>(input: [T], plan: Plan) -> Report {
   report = sort(edit values, Plan { ..plan, workers: each(1, team_size) })
   expect values.map(value => value.key()) == input.map(value => value.key()).sorted()
   expect report.size == input.size and report.tally.total() == input.size
-  expect report.tally.repeated <= count_with_many_copies(values)
+  expect_repeats_counted(report.tally, values)
   report
 }
 
@@ -22,8 +22,13 @@ fn checked_sort_rows<T: Sortable, C: Sortable>(input: [T], with_input: [C], plan
   report = sort_rows(edit values, edit companions, Plan { ..plan, workers: each(1, team_size) })
   expect key_pairs(values, companions) == key_pairs(input, with_input).sorted()
   expect report.size == input.size and report.tally.total() == input.size
-  expect report.tally.repeated <= count_with_many_copies(values)
+  expect_repeats_counted(report.tally, values)
   report
+}
+
+// Just the values with over 32 copies count as repeated, unless the fallback had to sort them.
+fn expect_repeats_counted<T: Sortable>(counts: Tally, sorted: [T]) {
+  expect counts.repeated <= count_with_many_copies(sorted) <= counts.repeated + counts.fallback
 }
 
 fn count_with_many_copies<T: Sortable>(sorted: [T]) -> Int {
@@ -270,4 +275,23 @@ test "a caller's rows come back whole, whatever their keys leave out" (
   expect values.sorted_by(value => value.serial) == input
   expect companions == values.map(value => with_input[value.serial])
   expect key_pairs(values, companions).is_sorted()
+}
+
+// Each of these competes with another value for a slot or a bucket.
+const rivals = [-0.0, 5e-324, 3.000001, -9999.0, -1e9, 1e9, 2e9, F64.infinity(), F64.nan()]
+
+test "scattered repeats count as repeated, whatever else is in the array" (
+  shape: Shape,
+  seed: u32,
+) {
+  var rng = random.new(seed)
+  var values = shapes.generate(each(:few_values, shape), 2000, seed)
+  if rng.chance(0.3) { values.sort_by(value => value.key()) }
+  for _ in 0..=rng.below(6) {
+    (rival, reach) = (rivals[rng.below(rivals.size)], rng.between(1, values.size))
+    for _ in 0..=rng.below(1 << rng.below(10)) { values[rng.below(reach)] = rival }
+  }
+
+  plan = any_plan(edit rng)
+  _ = (checked_sort(values, plan), checked_sort_rows(values, row_numbers(values.size), plan))
 }
