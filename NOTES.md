@@ -22,6 +22,7 @@
 8. Arrays of different lengths are refused, with both lengths, and neither is changed.
 9. The arrays come back the same, whatever sample size I ask for.
 10. The report gives the size of the sample that the model was really fitted to.
+11. Scattered copies of a heavily repeated value never count as presorted.
 
 ## Other rules
 - A bucket is overfull if it has over 8 times its predicted size, and over 8 times the average that
@@ -33,11 +34,12 @@
 - A bucket that's still too large for the cache after three rounds goes to the fallback.
 - A value is heavily repeated if the sample has 8 copies of it, or a fifth of the square root of the
   sample's size if that's more. It takes more still if the model would otherwise have too many segments.
-  One that the sample misses still counts as repeated if over 32 copies have a bucket or a slot to themselves.
+- In a sort that fits a model, a value counts as repeated if the array has over 32 copies of it, whether or
+  not the sample has them, unless the fallback sorted them.
 - A segment's share is spread evenly over its buckets. But if the values that the sample repeats fill the
   buckets more unevenly than luck explains, each of those is predicted in the bucket that it goes to.
 - If 85% of the sample falls on few enough steps for the scratch to have a count for each, those values
-  are counted: as repeated if there are over 32 copies, and otherwise as predicted. The others get a model
+  are counted: as repeated if there are over 32 copies in all, and otherwise as predicted. The others get a model
   of their own. `prediction` still judges the whole array's model, though no value went through it.
 - Rows and types of my own are never counted in that way, since each copy has to move. Their repeats get
   buckets or slots of their own, so their report can differ from that of the plain numbers alone.

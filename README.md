@@ -25,7 +25,7 @@ last. demo/main.stet is a longer example: `stet build demo/main.stet -o tmp/demo
 |-|-|
 | `tally.predicted` | Values that were placed by prediction, and finished by insertion sort if they needed it |
 | `tally.repeated` | Copies of heavily repeated values, which had places of their own |
-| `tally.presorted` | Values that were found in order |
+| `tally.presorted` | Values that were found in order. One with over 32 copies is only here if the whole array was in order |
 | `tally.fallback` | Values that the fallback sorted. The four counts add up to `size` |
 | `prediction` | The first round's model: `sample_size`, `segments`, `buckets`, `overfull_buckets` and `error`. None if the array was in order, or under 128 KiB |
 | `prediction.error` | The share of values surplus to their buckets' predicted sizes, from 0 to 1. Smooth data usually gives under 0.15 |

@@ -239,13 +239,21 @@ simd fn Counts.count<T: Sortable>(edit self, edit values: [T], scale: Scale) {
   @uncounted = uncounted
 }
 
+pub data Merged {
+  // The values that were counted.
+  written: Tally,
+  // A worker can't count a repeated value if it gave the slot to another. These are the copies that
+  // were left among the others, where they were too few to be seen as repeated.
+  strays: Size,
+}
+
 // Writes the counted values among the others, and tallies them.
-pub fn Repeats.put_back<T: Sortable>(self, edit values: [T]) -> Tally {
+pub fn Repeats.put_back<T: Sortable>(self, edit values: [T]) -> Merged {
   spec others = (old values)[..@uncounted]
 
   proved require @uncounted <= values.size, @fit(values), is_in_order(others)
   claim is_in_order(values) and @make_up(others, values)
-  claim result.total() == values.size - @uncounted
+  claim result.written.total() == values.size - @uncounted
 
   parts = @find_cuts(values)
   for at in reverse 0..@counts.size {
@@ -257,14 +265,15 @@ pub fn Repeats.put_back<T: Sortable>(self, edit values: [T]) -> Tally {
 
   spec moved = values
   starts = parts.map(cut => cut.position())
-  tallies = parallel.map_parts(
+  merges = parallel.map_parts(
     edit values,
     starts,
     (at, edit part) => @merge(edit part, parts[at], parts[at + 1]),
   )
 
+  tallies = merges.map(merge => merge.written)
   proof merges_end(self, values, moved, others, parts, starts, tallies)
-  tally.sum(tallies)
+  Merged { written: tally.sum(tallies), strays: merges.sum(merge => merge.strays) }
 }
 
 // Where one worker's part of the result begins: a slot, and how many values come before it.
@@ -312,12 +321,13 @@ fn Repeats.find_cuts<T: Sortable>(self, values: [T]) -> List<Cut> {
 }
 
 // Fills a part from its end, so as not to overwrite the uncounted values at its start.
-fn Repeats.merge<T: Sortable>(self, edit part: [T], from: Cut, to: Cut) -> Tally {
-  claim @is_merge(part, old part, from, to, result)
+fn Repeats.merge<T: Sortable>(self, edit part: [T], from: Cut, to: Cut) -> Merged {
+  claim @is_merge(part, old part, from, to, result.written)
   claim never allocates
 
   spec job = Merge { counts: @counts, scale: @scale, before: part, from, to }
   var gap = Gap { start: to.uncounted - from.uncounted, end: part.size }, written = Tally {}
+  var strays: Size = 0
   for slot in reverse from.slot..to.slot {
     var last_key: u64? = none
     proof next_slot(job, slot, part, gap, written.total())
@@ -339,14 +349,25 @@ fn Repeats.merge<T: Sortable>(self, edit part: [T], from: Cut, to: Cut) -> Tally
         written.total(),
       )
       last_key = key
-      if copies > crowd_limit { written.repeated += copies } else { written.predicted += copies }
+      missed = copies_at_end(part[..gap.start].last_items(crowd_limit + 1), key)
+      if copies + missed > crowd_limit {
+        written.repeated += copies
+        if missed <= crowd_limit { strays += missed }
+      } else {
+        written.predicted += copies
+      }
     }
 
     proof slot_ends(job, slot, bound_of(last_key), part, gap, written.total())
   }
 
   proof merging_ends(job, part, gap, written.total())
-  written
+  Merged { written, strays }
+}
+
+fn copies_at_end<T: Sortable>(values: [T], key: u64) -> Size {
+  last_other = values.find_last_where(value => value.key() != key) else return values.size
+  values.size - 1 - last_other
 }
 
 // The room between the uncounted values that are yet to be merged, and the values that have been.

@@ -7,7 +7,7 @@ fn checked_sort<T: Sortable>(input: [T], scale: Scale) -> Tally {
   var values = copy input
   repeats = take_out(edit values, scale, each(1, team_size))
   values[..repeats.uncounted].sort_by(value => value.key())
-  counted = repeats.put_back(edit values)
+  counted = repeats.put_back(edit values).written
   expect values.map(value => value.key()) == input.map(value => value.key()).sorted()
   expect counted.total() + repeats.uncounted == input.size
   counted
@@ -55,4 +55,16 @@ test "there's no scale without a step that floats can measure" {
 
 test "there's no scale for integers that are too large for floats to tell apart" {
   expect scale_for(List.filled_by(100, i => (1 << 60) + 50 * i), 1000) is none
+}
+
+test "a value's copies are added up, though only some workers could count them" {
+  missed = each(2, 3, 32, 33)
+  var values = [9.0].list()
+    + List.filled(missed, 8.0)
+    + List.filled(39 - missed, 1.0)
+    + (List.filled(10, 8.0) + List.filled(30, 1.0)).repeat(3)
+  counted = take_out(edit values, Scale { top: 4.5, slope: 1.0, slots: 8 }, team_size)
+  merged = counted.put_back(edit values)
+  expect merged.written.predicted == if missed == 2 { 31 } else { 1 }
+  expect merged.strays == if missed is 3..=32 { missed } else { 0 }
 }

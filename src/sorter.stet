@@ -13,7 +13,7 @@ import ./plan { Plan, max_rounds, samples_per_bucket }
 import ./repeats { Scale }
 import ./report { Prediction, Report }
 import ./rows { Row, are_paired, carried, no_companions, rows_in, rows_of }
-import ./tally { Tally, count_sorted }
+import ./tally { Tally, count_sorted_part }
 import ./team { team_size }
 import ./ties
 
@@ -186,9 +186,11 @@ fn sort_by_counting<T: Sortable>(
 
   counted = repeats.take_out(edit values, scale, plan.workers)
   spec unsorted = values[..counted.uncounted]
-  rest = sort_uncounted(edit values[..counted.uncounted], plan.for_uncounted())
+  var rest = sort_uncounted(edit values[..counted.uncounted], plan.for_uncounted())
   spec sorted = values[..counted.uncounted]
-  counts = tally.sum([rest, counted.put_back(edit values)])
+  merged = counted.put_back(edit values)
+  tally.recount_as_repeated(edit rest, merged.strays)
+  counts = tally.sum([rest, merged.written])
   proof repeats.make_up_the_same(counted, sorted, values, unsorted, old values)
 
   model = Model.fit(sample, plan.bucket_limit)
@@ -201,7 +203,7 @@ fn sort_uncounted<T: Sortable>(edit values: [T], plan: Plan) -> Tally {
 
   var counts = Tally {}
   if values.size > crowd_limit and keys.is_sorted(values) {
-    count_sorted(edit counts, values)
+    count_sorted_part(edit counts, values)
   } else if values.size > 0 {
     var companions = no_companions
     (_, counts) =
@@ -439,7 +441,7 @@ fn Worker.sort_bucket(
   }
 
   if bucket.size > crowd_limit and keys.is_sorted(bucket) {
-    count_sorted(edit @tally, bucket)
+    count_sorted_part(edit @tally, bucket)
   } else if is_overfull {
     @fall_back(edit bucket, edit companions)
   } else if bucket.size <= plan.capacity {

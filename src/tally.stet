@@ -1,3 +1,4 @@
+import ./finish { crowd_limit }
 import ./keys { Sortable }
 
 // Counts values by how they reached their final places. Each value is counted once.
@@ -6,7 +7,7 @@ pub data Tally {
   predicted: Size = 0,
   // Copies of a heavily repeated value, which had a place of their own and needed no sorting.
   repeated: Size = 0,
-  // Found to be in order already.
+  // Found to be in order already. Heavily repeated values are only here if the whole array was.
   presorted: Size = 0,
   // Sorted by the fallback, because they were in an overfull bucket or the array was short.
   fallback: Size = 0,
@@ -14,7 +15,7 @@ pub data Tally {
 
 pub fn Tally.total(self) -> Int { @predicted + @repeated + @presorted + @fallback }
 
-// Counts values that were found to be in order. It isn't a method, since callers would see that.
+// Counts a whole array that came in order. These aren't methods, since callers would see them.
 pub fn count_sorted<T: Sortable>(edit tally: Tally, values: [T]) {
   claim tally.total() == (old tally).total() + values.size
 
@@ -23,6 +24,42 @@ pub fn count_sorted<T: Sortable>(edit tally: Tally, values: [T]) {
   } else {
     tally.presorted += values.size
   }
+}
+
+// Counts a part that was found to be in order. Copies of one value are in order however they were
+// scattered, so they count as repeated.
+pub fn count_sorted_part<T: Sortable>(edit tally: Tally, values: [T]) {
+  claim tally.total() == (old tally).total() + values.size
+
+  var start: Size = 0, repeated: Size = 0
+  while start + crowd_limit < values.size {
+    key = values[start + crowd_limit].key()
+    if values[start].key() == key {
+      copies = values[start..].partition_point(value => value.key() == key)
+      repeated += copies
+      start += copies
+    } else {
+      // No run that ends before this key's is long enough.
+      start += crowd_limit
+      while values[start - 1].key() == key { start -= 1 }
+    }
+  }
+
+  tally.repeated += repeated
+  tally.presorted += values.size - repeated
+}
+
+// Moves values that have turned out to be copies of repeated ones. Nothing records which count each
+// went under, so they come off `presorted` first, where none may stay.
+pub fn recount_as_repeated(edit tally: Tally, copies: Size) {
+  claim tally.total() == (old tally).total()
+
+  presorted = min(copies, tally.presorted)
+  predicted = min(copies - presorted, tally.predicted)
+  tally.presorted -= presorted
+  tally.predicted -= predicted
+  tally.fallback -= copies - presorted - predicted
+  tally.repeated += copies
 }
 
 pub fn sum(tallies: [Tally]) -> Tally {
