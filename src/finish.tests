@@ -56,6 +56,11 @@ test "repeated values aren't sorted again" {
   expect finish(List.filled(max_capacity, 7)) == Tally { repeated: max_capacity }
 }
 
+test "repeats count as repeated, even if their neighbors use up every line" {
+  expect finish([1, 0].repeat(50) + [2] + outliers)
+    == Tally { predicted: 3, repeated: 100, fallback: 1 }
+}
+
 test "a finisher can be used again, on a smaller bucket" {
   var finisher = Finisher.new(5)
   var tally = Tally {}

@@ -12,7 +12,7 @@ fn checked_sort<T: Sortable>(input: [T], plan: Plan) -> Report {
   report = sort(edit values, Plan { ..plan, workers: each(1, team_size) })
   expect values.map(value => value.key()) == input.map(value => value.key()).sorted()
   expect report.size == input.size and report.tally.total() == input.size
-  expect_repeats_counted(report.tally, values)
+  expect_repeats_counted(report.tally, values, plan)
   report
 }
 
@@ -22,13 +22,15 @@ fn checked_sort_rows<T: Sortable, C: Sortable>(input: [T], with_input: [C], plan
   report = sort_rows(edit values, edit companions, Plan { ..plan, workers: each(1, team_size) })
   expect key_pairs(values, companions) == key_pairs(input, with_input).sorted()
   expect report.size == input.size and report.tally.total() == input.size
-  expect_repeats_counted(report.tally, values)
+  expect_repeats_counted(report.tally, values, plan)
   report
 }
 
-// Just the values with over 32 copies count as repeated, unless the fallback had to sort them.
-fn expect_repeats_counted<T: Sortable>(counts: Tally, sorted: [T]) {
-  expect counts.repeated <= count_with_many_copies(sorted) <= counts.repeated + counts.fallback
+// Just the values with over 32 copies count as repeated, unless they were in an overfull bucket. A
+// round of at most 8 buckets has none of those.
+fn expect_repeats_counted<T: Sortable>(counts: Tally, sorted: [T], plan: Plan) {
+  overfull = if plan.bucket_limit > 8 { counts.fallback } else { 0 }
+  expect counts.repeated <= count_with_many_copies(sorted) <= counts.repeated + overfull
 }
 
 fn count_with_many_copies<T: Sortable>(sorted: [T]) -> Int {
