@@ -35,7 +35,7 @@
 - A value is heavily repeated if the sample has 8 copies of it, or a fifth of the square root of the
   sample's size if that's more. It takes more still if the model would otherwise have too many segments.
 - In a sort that fits a model, a value counts as repeated if the array has over 32 copies of it, whether or
-  not the sample has them, unless the fallback sorted them.
+  not the sample has them, unless they're in an overfull bucket that needs sorting.
 - A segment's share is spread evenly over its buckets. But if the values that the sample repeats fill the
   buckets more unevenly than luck explains, each of those is predicted in the bucket that it goes to.
 - If 85% of the sample falls on few enough steps for the scratch to have a count for each, those values

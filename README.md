@@ -24,9 +24,9 @@ last. demo/main.stet is a longer example: `stet build demo/main.stet -o tmp/demo
 | In the report | Meaning |
 |-|-|
 | `tally.predicted` | Values that were placed by prediction, and finished by insertion sort if they needed it |
-| `tally.repeated` | Copies of heavily repeated values, which had places of their own |
+| `tally.repeated` | Copies of heavily repeated values, which had places of their own. If there's a `prediction`, that's every value with over 32 copies, except in an overfull bucket that needed sorting |
 | `tally.presorted` | Values that were found in order. One with over 32 copies is only here if the whole array was in order |
-| `tally.fallback` | Values that the fallback sorted. The four counts add up to `size` |
+| `tally.fallback` | The other values that the fallback sorted. The four counts add up to `size` |
 | `prediction` | The first round's model: `sample_size`, `segments`, `buckets`, `overfull_buckets` and `error`. None if the array was in order, or under 128 KiB |
 | `prediction.error` | The share of values surplus to their buckets' predicted sizes, from 0 to 1. Smooth data usually gives under 0.15 |
 | `scratch_bytes` | The most scratch that the sort could have held at once |

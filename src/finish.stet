@@ -9,7 +9,7 @@ import ./insertion
 import ./keys { Sortable, is_in_order }
 import ./line { Line }
 import ./rows { Row, are_paired, carried, is_carried, rows_of }
-import ./tally { Tally }
+import ./tally { Tally, count_abandoned_part }
 
 // Counts and positions in a bucket are kept as u16s, so no sum of counts wraps.
 pub const max_capacity = 1 << 15
@@ -80,7 +80,7 @@ pub fn Finisher.sort<T: Sortable, C: Sortable>(
 
   if lines_left == 0 {
     fallback.sort(edit values, edit companions)
-    tally.fallback += values.size
+    count_abandoned_part(edit tally, values)
     return
   }
 

@@ -13,7 +13,7 @@ import ./plan { Plan, max_rounds, samples_per_bucket }
 import ./repeats { Scale }
 import ./report { Prediction, Report }
 import ./rows { Row, are_paired, carried, no_companions, rows_in, rows_of }
-import ./tally { Tally, count_sorted_part }
+import ./tally { Tally, count_abandoned_part, count_sorted_part }
 import ./team { team_size }
 import ./ties
 
@@ -443,7 +443,8 @@ fn Worker.sort_bucket(
   if bucket.size > crowd_limit and keys.is_sorted(bucket) {
     count_sorted_part(edit @tally, bucket)
   } else if is_overfull {
-    @fall_back(edit bucket, edit companions)
+    fallback.sort(edit bucket, edit companions)
+    @tally.fallback += bucket.size
   } else if bucket.size <= plan.capacity {
     edit own = @fragments[0]
     @finisher.sort(
@@ -458,13 +459,9 @@ fn Worker.sort_bucket(
     inner = split(edit bucket, edit companions, draw_sample(bucket, limit), edit @fragments, limit)
     @sort_buckets(edit bucket, edit companions, inner, 0, inner.shares.size, plan, rounds_left - 1)
   } else {
-    @fall_back(edit bucket, edit companions)
+    fallback.sort(edit bucket, edit companions)
+    count_abandoned_part(edit @tally, bucket)
   }
-}
-
-fn Worker.fall_back(edit self, edit bucket: [T], edit companions: [C]) {
-  fallback.sort(edit bucket, edit companions)
-  @tally.fallback += bucket.size
 }
 
 fn Split.actual_share(self, bucket: Size) -> F64 {

@@ -31,11 +31,28 @@ pub fn count_sorted<T: Sortable>(edit tally: Tally, values: [T]) {
 pub fn count_sorted_part<T: Sortable>(edit tally: Tally, values: [T]) {
   claim tally.total() == (old tally).total() + values.size
 
+  repeated = count_repeats(values)
+  tally.repeated += repeated
+  tally.presorted += values.size - repeated
+}
+
+// Counts a part that the fallback has sorted, because prediction ran out of tries. It too sets a
+// repeated value's copies aside, so they count as repeated.
+pub fn count_abandoned_part<T: Sortable>(edit tally: Tally, values: [T]) {
+  claim tally.total() == (old tally).total() + values.size
+
+  repeated = count_repeats(values)
+  tally.repeated += repeated
+  tally.fallback += values.size - repeated
+}
+
+// How many of these sorted values have over `crowd_limit` copies. It skips over most of them.
+fn count_repeats<T: Sortable>(values: [T]) -> Size {
   var start: Size = 0, repeated: Size = 0
   while start + crowd_limit < values.size {
     key = values[start + crowd_limit].key()
     if values[start].key() == key {
-      copies = values[start..].partition_point(value => value.key() == key)
+      copies = values[start..].partition_point(value => value.key() <= key)
       repeated += copies
       start += copies
     } else {
@@ -45,8 +62,7 @@ pub fn count_sorted_part<T: Sortable>(edit tally: Tally, values: [T]) {
     }
   }
 
-  tally.repeated += repeated
-  tally.presorted += values.size - repeated
+  repeated
 }
 
 // Moves values that have turned out to be copies of repeated ones. Nothing records which count each
