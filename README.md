@@ -41,6 +41,10 @@ write, and `is_below` and `nearest_float`, which you may. The names that the pac
 since values of your own types are only ever moved. Each keeps its companion. Equal keys come out in any order, except
 that rows put them in the order of their companions' keys. `stet prove` and `stet release` still refuse such a type.
 
+That costs every type of your own some speed. On ten million rounded or few distinct values, which could otherwise be counted,
+`sort` takes up to four times as long: 19 to 31 ms in place of 7 to 12, on a shared machine with four cores. Columns of
+distinct values lost nothing that could be measured, and `sort_rows` takes up to a third longer where values are tied.
+
 ## Choosing the sample's size
 The sort's own sample is small, so luck sways the report's error. Either sort takes a `sample_size`, which is the
 size that the first round aims for:
