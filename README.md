@@ -193,6 +193,8 @@ The steps of a sort:
 - A model has no more buckets than were planned, and its table has at most 32 entries for each of those, plus 2.
 - Each value ends up in the bucket that the model chose for it.
 - When repeats are counted instead of moved, a larger value never gets an earlier place.
+- In a part of the array that's found to be in order, or where prediction runs out of tries, just the values that have over 32
+  copies in that part count as repeated. Adding up a value's copies over the whole array is only tested.
 - The fallback ends, allocates nothing, and can't panic unless the stack runs out. For a type of your own, that it
   can't panic isn't proved.
 - The fallback looks up at most n (10 b + 16) keys for n values, where n has b bits. After prediction, insertion sort

@@ -1,5 +1,8 @@
+part proofs/tally
+
 import ./finish { crowd_limit }
-import ./keys { Sortable }
+import ./keys { Sortable, is_in_order }
+import ./ties
 
 // Counts values by how they reached their final places. Each value is counted once.
 pub data Tally {
@@ -29,7 +32,9 @@ pub fn count_sorted<T: Sortable>(edit tally: Tally, values: [T]) {
 // Counts a part that was found to be in order. Copies of one value are in order however they were
 // scattered, so they count as repeated.
 pub fn count_sorted_part<T: Sortable>(edit tally: Tally, values: [T]) {
+  proved require is_in_order(values)
   claim tally.total() == (old tally).total() + values.size
+  claim tally.repeated == old tally.repeated + repeats_before(values, values.size)
 
   repeated = count_repeats(values)
   tally.repeated += repeated
@@ -39,7 +44,9 @@ pub fn count_sorted_part<T: Sortable>(edit tally: Tally, values: [T]) {
 // Counts a part that the fallback has sorted, because prediction ran out of tries. It too sets a
 // repeated value's copies aside, so they count as repeated.
 pub fn count_abandoned_part<T: Sortable>(edit tally: Tally, values: [T]) {
+  proved require is_in_order(values)
   claim tally.total() == (old tally).total() + values.size
+  claim tally.repeated == old tally.repeated + repeats_before(values, values.size)
 
   repeated = count_repeats(values)
   tally.repeated += repeated
@@ -48,20 +55,35 @@ pub fn count_abandoned_part<T: Sortable>(edit tally: Tally, values: [T]) {
 
 // How many of these sorted values have over `crowd_limit` copies. It skips over most of them.
 fn count_repeats<T: Sortable>(values: [T]) -> Size {
+  proved require is_in_order(values)
+  claim result == repeats_before(values, values.size)
+
   var start: Size = 0, repeated: Size = 0
   while start + crowd_limit < values.size {
+    invariant start <= values.size and ties.is_between(values, start)
+    invariant repeated == repeats_before(values, start)
+
+    spec from = start
     key = values[start + crowd_limit].key()
     if values[start].key() == key {
       copies = values[start..].partition_point(value => value.key() <= key)
       repeated += copies
       start += copies
+      proof a_long_run_is_repeated(values, from, start)
     } else {
       // No run that ends before this key's is long enough.
       start += crowd_limit
-      while values[start - 1].key() == key { start -= 1 }
+      while values[start - 1].key() == key {
+        invariant from < start <= from + crowd_limit and values[start].key() == key
+
+        start -= 1
+      }
+
+      proof short_runs_are_not(values, from, start)
     }
   }
 
+  proof short_runs_are_not(values, start, values.size)
   repeated
 }
 
