@@ -170,6 +170,7 @@ The proofs are of the code that runs, vectors and threads included, for arrays o
 They're about calls that return, and take Stet's word that a parallel loop has a plain one's result.
 `sort` is proved for the six types above, and for the three examples of a caller's own type in proved.stet. `sort_rows` is
 proved for six of the 36 pairs: F64 with Int, F32 with u32, Int with F64, i32 with F32, u64 with i32, and u32 with u64.
+It's also proved for one of those examples, Altitude, in both arrays.
 
 Your arrays:
 - `sort` leaves the array in order, with -0.0 before 0.0 and NaN last.
@@ -213,7 +214,7 @@ a few other types and pairs, which doesn't promise that they will be for yours.
 - **That a sort returns.** Indexes and sums that aren't proved are checked at run time, and would panic. The
   sort is run on generated lists, 15 shapes of data and 7 traps that are built to defeat it, and on real threads
   with up to a hundred million values, or ten million rows.
-- **The other 30 pairs of types,** and a caller's own types in rows. All 36 are compared with a sort of pairs.
+- **The other 30 pairs of types,** and a caller's other types in rows. All 36 are compared with a sort of pairs.
 - **That a type whose key leaves something out comes back whole,** alone and in either array of rows.
 - **That the whole sort takes n log n time.** test/costs.py counts its work on each trap, at up to four million
   values. The traps include the fallback's worst order, an overfull bucket that arrives in that order, and an input

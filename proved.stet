@@ -168,6 +168,15 @@ pub fn sort_altitudes(edit values: [Altitude]) {
   _ = predsort.sort(edit values)
 }
 
+// Unlike the built-in types, a caller's own move with their tied companions.
+pub fn sort_rows_of_altitudes(
+  edit values: [Altitude],
+  edit companions: [Altitude],
+  sample_size: SampleSize,
+) {
+  sort_rows(edit values, edit companions, sample_size)
+}
+
 // Its key is made of two fields, and runs against one of them.
 pub data Run { laps: u32, milliseconds: u32 }
 

@@ -110,7 +110,9 @@ pub fn sort_few_ties<T: Sortable, C: Sortable>(edit values: [T], edit companions
     if T.predsort_built_in {
       fallback.sort_alone(edit tied)
     } else {
+      spec (before, with_before) = (tied, equals)
       fallback.sort(edit tied, edit equals)
+      proof rows.same_rows_have_the_same_companions(tied, equals, before, with_before)
     }
   })
 }
@@ -160,7 +162,9 @@ fn Worker.new(plan: Plan, values: [T], companions: [C]) -> Worker<T, C> {
 
 // A tie's companions are sorted as a bucket of values would be. The worker's tally is ignored.
 fn Worker.sort_tie(edit self, edit tied: [T], edit with_tied: [C], plan: Plan) {
+  require are_paired(tied, with_tied)
   claim is_in_order(tied) and is_permutation(tied, old tied)
+  claim C.predsort_blank or is_permutation(with_tied, old with_tied)
   claim is_permutation(rows_of(tied, with_tied), rows_of(old tied, old with_tied))
 
   if tied.size <= crowd_limit {
@@ -168,6 +172,8 @@ fn Worker.sort_tie(edit self, edit tied: [T], edit with_tied: [C], plan: Plan) {
   } else {
     @sort_bucket(edit tied, edit with_tied, false, plan, max_rounds - 1)
   }
+
+  proof rows.same_rows_have_the_same_companions(tied, with_tied, old tied, old with_tied)
 }
 
 spec fn is_sorted_form<T: Sortable>(after: [T], before: [T], counts: Tally) -> Bool {

@@ -43,6 +43,7 @@ pub fn sort_each<T: Sortable, C: Sortable>(
     if end > start + 1 {
       spec before = companions
       sort(edit companions[start..end], edit values[start..end])
+      proof a_reordered_tie_is_the_same(values, old values, start, end)
       proof reordering_a_tie(values, companions, before, start, end)
     }
 

@@ -105,6 +105,26 @@ pub proof fn same_rows_have_the_same_values<T: Sortable, C: Sortable>(
   keys.same_keys_are_the_same_values(values, before)
 }
 
+pub proof fn same_rows_have_the_same_companions<T: Sortable, C: Sortable>(
+  values: [T],
+  companions: [C],
+  before: [T],
+  with_before: [C],
+) {
+  spec now = rows_of(values, companions)
+  spec was = rows_of(before, with_before)
+
+  require is_permutation(now, was), match_up(values, companions), match_up(before, with_before)
+
+  claim C.predsort_blank or is_permutation(companions, with_before)
+
+  if not C.predsort_blank {
+    prove keys_of(companions) == now.map(row => row.companion)
+    prove keys_of(with_before) == was.map(row => row.companion)
+    keys.same_keys_are_the_same_values(companions, with_before)
+  }
+}
+
 pub proof fn lone_values_are_their_rows<T: Sortable, C: Sortable>(
   values: [T],
   blanks: [C],

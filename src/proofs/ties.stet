@@ -14,6 +14,22 @@ pub proof fn sorting_every_part<T: Sortable, C: Sortable>(
   claim are_sorted(values, companions)
 }
 
+proof fn a_reordered_tie_is_the_same<T: Sortable>(after: [T], before: [T], start: Int, end: Int) {
+  require start < end, is_same_outside(after, before, start, end)
+  require is_permutation(after[start..end], before[start..end])
+  require every at in start..end { before[at].key() == before[start].key() }
+  claim identical(after, before)
+
+  (value, now, was) = (T.from_key(before[start].key()), after[start..end], before[start..end])
+  prove every one in was { identical(one, value) }
+  prove every one in now { identical(one, value) } by {
+    count_of_identical(now, one)
+    count_of_identical(was, one)
+  }
+
+  prove identical(now, was)
+}
+
 proof fn reordering_a_tie<T: Sortable, C: Sortable>(
   values: [T],
   after: [C],
