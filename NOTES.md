@@ -1,7 +1,11 @@
 # Notes
 
 ## Open questions
-1. Should `is_below` and `nearest_float` be hidden too? A trait of mine with either name clashes with
+1. May a column of my own type, with no repeats, have other counts than the plain numbers would? A few
+   columns of evenly spaced values that are nearly in order get counted, which my own types can't be under
+   rule 2. Those differ in how many are `predicted` and how many `presorted`, though the ticket asks that
+   columns with no repeats keep their reports. I kept rule 7, so the counts say what really happened.
+2. Should `is_below` and `nearest_float` be hidden too? A trait of mine with either name clashes with
    `Sortable`'s. They stay, since a type of my own may give them, and would stop building without them.
 
 ## Rules that must always hold
