@@ -151,7 +151,6 @@ pub fn take_out<T: Sortable>(edit values: [T], scale: Scale, workers: Workers) -
   claim result.fit(values)
 
   starts = List.filled_by(workers + 1, worker => values.size * worker / workers)
-  prove starts[0] == 0 and starts[workers] == values.size and cuts.never_fall(starts)
   counts = count_parts(edit values, starts, scale)
 
   spec counted = values
@@ -361,7 +360,6 @@ fn Repeats.merge<T: Sortable>(self, edit part: [T], from: Cut, to: Cut) -> Merge
     proof slot_ends(job, slot, bound_of(last_key), part, gap, written.total())
   }
 
-  proof merging_ends(job, part, gap, written.total())
   Merged { written, strays }
 }
 

@@ -60,6 +60,7 @@ fn count_repeats<T: Sortable>(values: [T]) -> Size {
 
   var start: Size = 0, repeated: Size = 0
   while start + crowd_limit < values.size {
+    // It only stops between runs.
     invariant start <= values.size and ties.is_between(values, start)
     invariant repeated == repeats_before(values, start)
 

@@ -357,11 +357,6 @@ proof fn slot_ends<T: Sortable>(
   }
 }
 
-proof fn merging_ends<T: Sortable>(job: Merge<T>, part: [T], gap: Gap, written: Int) {
-  require job.from.slot > job.to.slot or job.has_reached(job.from.slot, 0, part, gap, written)
-  claim job.has_ended(part, written)
-}
-
 // Joining the parts.
 
 // Whether `done` is in order, and has just the values, counted or not, of the slots before a cut.

@@ -28,7 +28,6 @@ proof fn copies_are_within<T: Sortable>(values: [T], from: Int, to: Int, at: Int
   key = values[at].key()
   prove copies_of(values[..from], key) == 0
   prove copies_of(values[to..], key) == 0
-  prove identical(values, values[..from] + values[from..to] + values[to..])
 }
 
 proof fn a_long_run_is_repeated<T: Sortable>(values: [T], from: Int, to: Int) {
@@ -42,7 +41,7 @@ proof fn a_long_run_is_repeated<T: Sortable>(values: [T], from: Int, to: Int) {
     copies_are_within(values, from, to, at)
   }
 
-  adding_up(values, from, to, true)
+  adding_up(values, from, to)
 }
 
 proof fn short_runs_are_not<T: Sortable>(values: [T], from: Int, to: Int) {
@@ -52,16 +51,13 @@ proof fn short_runs_are_not<T: Sortable>(values: [T], from: Int, to: Int) {
   prove every at in from..to { copies_of(values, values[at].key()) <= 32 } by {
     copies_are_within(values, from, to, at)
   }
-
-  adding_up(values, from, to, false)
 }
 
-proof fn adding_up<T: Sortable>(values: [T], from: Int, to: Int, are_repeated: Bool) {
+proof fn adding_up<T: Sortable>(values: [T], from: Int, to: Int) {
   require 0 <= from <= to <= values.size
-  require every at in from..to { (copies_of(values, values[at].key()) > 32) == are_repeated }
+  require every at in from..to { copies_of(values, values[at].key()) > 32 }
   decreases to
-  claim repeats_before(values, to)
-    == repeats_before(values, from) + if are_repeated { to - from } else { 0 }
+  claim repeats_before(values, to) == repeats_before(values, from) + to - from
 
-  if from < to { adding_up(values, from, to - 1, are_repeated) }
+  if from < to { adding_up(values, from, to - 1) }
 }

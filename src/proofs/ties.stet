@@ -22,12 +22,12 @@ proof fn a_reordered_tie_is_the_same<T: Sortable>(after: [T], before: [T], start
 
   (value, now, was) = (T.from_key(before[start].key()), after[start..end], before[start..end])
   prove every one in was { identical(one, value) }
+
+  // Each value that's there now was there before.
   prove every one in now { identical(one, value) } by {
     count_of_identical(now, one)
     count_of_identical(was, one)
   }
-
-  prove identical(now, was)
 }
 
 proof fn reordering_a_tie<T: Sortable, C: Sortable>(
