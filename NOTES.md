@@ -45,6 +45,8 @@
 - If 85% of the sample falls on few enough steps for the scratch to have a count for each, those values
   are counted: as repeated if there are over 32 copies in all, and otherwise as predicted. The others get a model
   of their own. `prediction` still judges the whole array's model, though no value went through it.
+- A few copies of a counted value can be sorted with those others. They still count as repeated, and come off
+  the others' `presorted` first, then `predicted`, and then `fallback`.
 - Rows and types of my own are never counted in that way, since each copy has to move. Their repeats get
   buckets or slots of their own, so their report can differ from that of the plain numbers alone.
 - Rows are predicted from 128 KiB on, and sorted by a team from 640 KiB on, counting both arrays' bytes.

@@ -35,13 +35,15 @@ To sort a type of your own, make it `Sortable`, as proved.stet does. It has to m
 src/keys.stet, such as that `from_key` gives back the whole value. Its `bytes` has to be 4 or 8, or the program
 doesn't build, but is taken on trust. A type that really has another size still sorts, but the limits on scratch and
 `scratch_bytes` don't hold for it. `Sortable` gives your type five names: `bytes`, `key` and `from_key`, which you
-write, and `is_below` and `nearest_float`, which you may. The names that the package keeps for its own use begin with `predsort_`.
+write, and `is_below` and `nearest_float`, which you may. A trait of yours that has one of those five has to be named in
+the call. The names that the package keeps for its own use begin with `predsort_`.
 
 **If your key leaves something out by mistake, your values still come back whole,** at every size and in both sorts,
 since values of your own types are only ever moved. Each keeps its companion. Equal keys come out in any order, except
-that rows put them in the order of their companions' keys. `stet prove` and `stet release` still refuse such a type.
+that rows put them in the order of their companions' keys. The limit is that such a type can't be shipped: `stet prove` and
+`stet release` still refuse it, whatever the array's size.
 
-That costs every type of your own some speed. On ten million rounded or few distinct values, which could otherwise be counted,
+That can cost any type of your own some speed. On ten million rounded or few distinct values, which could otherwise be counted,
 `sort` takes up to four times as long: 19 to 31 ms in place of 7 to 12, on a shared machine with four cores. Columns of
 distinct values lost nothing that could be measured, and `sort_rows` takes up to a third longer where values are tied.
 

@@ -44,7 +44,7 @@ pub fn sort<T: Sortable>(edit values: [T], plan: Plan) -> Report {
 
   sample = draw_first_sample(values, plan)
 
-  // Copies are counted in u32s.
+  // Copies are counted in u32s, and written again from their keys.
   (round, counts) = if T.predsort_built_in
       and values.size <= u32.max_value()
       and repeats.fit_scale<T>(sample, plan.repeat_slots(T.bytes)) is some(scale) {
