@@ -24,7 +24,8 @@
 7. The report tells the truth: it counts each value or row once, by how the value reached its place.
    Ordering tied companions changes no count, and the reported scratch covers it.
 8. Arrays of different lengths are refused, with both lengths, and neither is changed.
-9. The arrays come back the same, whatever sample size I ask for.
+9. The arrays come back the same, whatever sample size I ask for, except that equal keys may be in any
+   order if my type's key leaves something out.
 10. The report gives the size of the sample that the model was really fitted to.
 11. Scattered copies of a heavily repeated value never count as presorted.
 

@@ -39,8 +39,9 @@ write, and `is_below` and `nearest_float`, which you may. A trait of yours that 
 the call. The names that the package keeps for its own use begin with `predsort_`.
 
 **If your key leaves something out by mistake, your values still come back whole,** at every size and in both sorts,
-since values of your own types are only ever moved. Each keeps its companion. Equal keys come out in any order, except
-that rows put them in the order of their companions' keys. The limit is that such a type can't be shipped: `stet prove` and
+since values of your own types are only ever moved. Each keeps its companion. Equal keys come out in any order, which can
+change with `sample_size`, except that rows put them in the order of their companions' keys.
+The limit is that such a type can't be shipped: `stet prove` and
 `stet release` still refuse it, whatever the array's size.
 
 That can cost any type of your own some speed. On ten million rounded or few distinct values, which could otherwise be counted,
