@@ -507,6 +507,77 @@ test "an array of repeats that's wholly in order counts as presorted" {
     == Report { size: million, tally: Tally { presorted: million } }
 }
 
+test "an array is predicted from 128 KiB on" {
+  var short = row_numbers(32_767).reversed(), values = row_numbers(32_768).reversed()
+  expect sort(edit short) == Report { size: 32_767, tally: Tally { fallback: 32_767 } }
+  outcome = sort(edit values)
+  expect short == row_numbers(32_767) and values == row_numbers(32_768)
+  expect outcome.tally == Tally { predicted: 32_768 }
+  expect outcome.prediction?.sample_size == 320 and outcome.scratch_bytes == 26_857
+}
+
+test "rows are predicted from 128 KiB on, counting both arrays" {
+  size = each(10_922, 10_923)
+  var values = falling(size), companions = row_numbers(size)
+  outcome = sort_rows(edit values, edit companions)
+  expect values == falling(size).reversed() and companions == row_numbers(size).reversed()
+  if size == 10_922 {
+    expect outcome == Report { size, tally: Tally { fallback: size } }
+  } else {
+    expect outcome.tally == Tally { predicted: size }
+    expect outcome.prediction?.sample_size == 272 and outcome.scratch_bytes == 21_855
+  }
+}
+
+// The F64s from `size - 1` down to 0.
+fn falling(size: Size) -> List<F64> { List.filled_by(size, at => F64(size - 1 - at)) }
+
+test "32 copies count as predicted and 33 as repeated, alone and in rows" {
+  (copies, counts) = each((32, Tally { predicted: 32_000 }), (33, Tally { repeated: 33_000 }))
+  size = 1000 * copies
+  var values = List.filled_by(size, at => F64(7919 * at % 1000))
+  expect checked_sort_rows(values, row_numbers(size)).tally == counts
+  expect sort(edit values).tally == counts
+  expect values == List.filled_by(size, at => F64(at / copies))
+}
+
+test "an array of repeats that's in order but for one swap counts as repeated" {
+  set_time_limit(120s)
+  rising = List.filled_by(million, at => F64(at / 1000))
+  var values = copy rising
+  values.swap(0, million - 1)
+  outcome = sort(edit values)
+  expect values == rising
+  expect outcome.prediction is not none and outcome.tally == Tally { repeated: million }
+}
+
+test "two NaNs count as repeated, and the two zeros don't" {
+  nan = F64.nan()
+  expect checked_sort([nan]) == Report { size: 1, tally: Tally { presorted: 1 } }
+  expect checked_sort([nan, nan]) == Report { size: 2, tally: Tally { repeated: 2 } }
+  expect checked_sort([-0.0, 0.0]) == Report { size: 2, tally: Tally { presorted: 2 } }
+
+  var zeros = [0.0, -0.0]
+  expect sort(edit zeros) == Report { size: 2, tally: Tally { fallback: 2 } }
+  expect zeros.map(F64.bits) == [-0.0, 0.0].map(F64.bits)
+}
+
+test "rows that are all tied report scratch, but no prediction" {
+  size = 100_000
+  var values = List.filled(size, 2.5), companions = List.filled_by(size, at => size - 1 - at)
+  expect sort_rows(edit values, edit companions, sample_size: each(0, 20_000))
+    == Report { size, tally: Tally { repeated: size }, scratch_bytes: 283_642 }
+  expect values == List.filled(size, 2.5) and companions == List.filled_by(size, at => at)
+}
+
+test "the largest sample shrinks where a team starts to need scratch" {
+  (size, sample_size, scratch_bytes) = each((81_919, 12_760, 163_838), (81_920, 1980, 163_834))
+  var values = falling(size)
+  outcome = sort(edit values, Int.max_value())
+  expect values == falling(size).reversed() and outcome.tally == Tally { predicted: size }
+  expect outcome.prediction?.sample_size == sample_size and outcome.scratch_bytes == scratch_bytes
+}
+
 // test/measuring.py runs each of the functions from here on with and without its sort, so as
 // to leave out the cost of building the input.
 
