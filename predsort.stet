@@ -45,9 +45,7 @@ pub fn sort<T: Sortable>(edit values: [T], sample_size: SampleSize = 0) -> Repor
 
   size = values.size
   if keys.is_sorted(values) {
-    var counts = Tally {}
-    tally.count_sorted(edit counts, values)
-    Report { size, tally: counts }
+    Report { size, tally: tally.of_presorted_array(values) }
   } else if Plan.for_array(size, T.bytes) is some(plan) {
     sorter.sort(edit values, plan.with_sample_size(sample_size, size, T.bytes))
   } else {
@@ -132,7 +130,7 @@ pub fn sort_rows<T: Sortable, C: Sortable>(
   var counts = Tally {}
   planned = Plan.for_array(size, row_bytes)
   if keys.is_sorted(values) {
-    tally.count_sorted(edit counts, values)
+    counts = tally.of_presorted_array(values)
   } else if planned is some(plan) {
     enlarged = plan.with_sample_size(sample_size, size, row_bytes)
     return sorter.sort_rows(edit values, edit companions, enlarged)

@@ -8,6 +8,11 @@ pub spec fn is_cut<T: Sortable>(values: [T], at: Int) -> Bool {
   }
 }
 
+// Whether no run of equal values reaches across this position.
+pub spec fn is_between<T: Sortable>(values: [T], at: Int) -> Bool {
+  at <= 0 or at >= values.size or values[at - 1].key() != values[at].key()
+}
+
 // Whether `after` has the same values, and every cut that `before` had.
 pub spec fn is_no_less_sorted<T: Sortable>(after: [T], before: [T]) -> Bool {
   after.size == before.size and is_permutation(after, before) and every at in 0..=before.size {

@@ -9,7 +9,7 @@ import ./insertion
 import ./keys { Sortable, is_in_order }
 import ./line { Line }
 import ./rows { Row, are_paired, carried, is_carried, rows_of }
-import ./tally { Tally, count_abandoned_part }
+import ./tally { Tally, count_part, is_repeated }
 
 // Counts and positions in a bucket are kept as u16s, so no sum of counts wraps.
 pub const max_capacity = 1 << 15
@@ -19,6 +19,9 @@ const values_per_slot = 2
 // A slot that holds more values than this is a crowd, which is sorted by itself, so insertion sort
 // never moves a value farther.
 pub const crowd_limit = insertion.near
+
+// Repeats are only looked for in crowds, so each repeated value has to make one.
+expect crowd_limit <= tally.repeat_limit
 
 // A crowd gets a line of its own, until it has had this many. Then it goes to the fallback.
 const max_lines = 3
@@ -73,14 +76,14 @@ pub fn Finisher.sort<T: Sortable, C: Sortable>(
   claim @crowds == old @crowds
 
   (low, high) = key_range(values)
-  if low == high and values.size > crowd_limit {
+  if low == high and is_repeated(values.size) {
     tally.repeated += values.size
     return
   }
 
   if lines_left == 0 {
     fallback.sort(edit values, edit companions)
-    count_abandoned_part(edit tally, values)
+    count_part(edit tally, values, :fallback)
     return
   }
 

@@ -60,8 +60,9 @@ pub fn cut(sample: [u64], limit: Int) -> List<Piece> {
 }
 
 // No sampled key is more than `tolerance` ranks from its piece's line, and a key that has that many
-// copies is a piece by itself. So are the keys below the sample and those above it, which keeps an
-// outlier from stretching a line. Returns none if that takes more than `limit` pieces.
+// copies is frequent, and is a piece by itself. So are the keys below the sample and those above
+// it, which keeps an outlier from stretching a line. Returns none if that takes more than `limit`
+// pieces.
 fn cut_within(sample: [u64], tolerance: Size, limit: Int) -> List<Piece>? {
   require sample.size > 0, tolerance > 0
   proved require is_in_order(sample), 3 <= limit <= Size.max_items()

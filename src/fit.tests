@@ -25,7 +25,7 @@ test "an even sample is one piece, with one on each side for outliers" {
   ]
 }
 
-test "a heavily repeated key is a piece by itself, even the least or the greatest" {
+test "a key that's frequent in the sample is a piece by itself, even the least or the greatest" {
   key = each(u64(0), 1000, 1505, u64.max_value())
   sample = (ramp(1001, 10, 100) + List.filled(8, key)).sorted()
   expect cut(sample, 50).has(Piece { first: key, last: key, samples: 8 })

@@ -118,7 +118,7 @@ fn shares_with_repeats_placed(segments: [Segment], lasts: [u64], sample: [u64]) 
 
     var singles = 0.0
     for rank in start..start + segment.piece.samples {
-      if not is_repeated(sample, rank) { singles += 1.0 }
+      if not has_a_copy(sample, rank) { singles += 1.0 }
     }
 
     shares.grow_by(segment.buckets, singles / F64(sample.size) / F64(segment.buckets))
@@ -126,7 +126,7 @@ fn shares_with_repeats_placed(segments: [Segment], lasts: [u64], sample: [u64]) 
   }
 
   for rank, key in sample {
-    if is_repeated(sample, rank) {
+    if has_a_copy(sample, rank) {
       shares[lasts.partition_point(last => last < key)] += 1.0 / F64(sample.size)
     }
   }
@@ -134,7 +134,7 @@ fn shares_with_repeats_placed(segments: [Segment], lasts: [u64], sample: [u64]) 
   shares
 }
 
-inline fn is_repeated(sample: [u64], rank: Size) -> Bool {
+inline fn has_a_copy(sample: [u64], rank: Size) -> Bool {
   sample.get(rank - 1) == sample[rank] or sample.get(rank + 1) == sample[rank]
 }
 
@@ -188,7 +188,7 @@ fn Segment.bend(self, next: Segment) -> u64 {
   if next.piece.density() < @piece.density() { key.round_up(step) } else { key.round_down(step) }
 }
 
-// A repeated key gets a ruler of its own, since one that was fine enough for it couldn't be shared.
+// A frequent key gets a ruler of its own, since one that was fine enough for it couldn't be shared.
 // A key that's too rare for that counts toward the ruler before.
 fn grid_for(segments: [Segment], mark_limit: Size) -> Grid {
   proved require 12 * segments.sum(segment => segment.buckets) <= mark_limit

@@ -44,7 +44,7 @@ test "a batch gets the cells that its keys would get singly, however many the se
   expect_rising(model, batch)
 }
 
-test "a heavily repeated key has a bucket of its own" {
+test "a key that's frequent in the sample has a bucket of its own" {
   sample = (List.filled_by(300, i => u64(1000 * i)) + List.filled(100, u64(123_456))).sorted()
   model = Model.fit(sample, 64)
   expect model.bucket_of(123_455) < model.bucket_of(123_456) < model.bucket_of(123_457)

@@ -6,10 +6,9 @@ import parallel
 import cpu/simd512
 import ./blocks
 import ./cuts { is_same_outside }
-import ./finish { crowd_limit }
 import ./keys { Sortable, is_in_order }
 import ./rows { no_companions }
-import ./tally { Tally }
+import ./tally { Tally, is_repeated, repeat_limit }
 import ./team { Workers, team_size }
 
 // A value that isn't counted costs several times as much as one that is.
@@ -348,10 +347,10 @@ fn Repeats.merge<T: Sortable>(self, edit part: [T], from: Cut, to: Cut) -> Merge
         written.total(),
       )
       last_key = key
-      missed = copies_at_end(part[..gap.start].last_items(crowd_limit + 1), key)
-      if copies + missed > crowd_limit {
+      missed = copies_at_end(part[..gap.start].last_items(repeat_limit + 1), key)
+      if is_repeated(copies + missed) {
         written.repeated += copies
-        if missed <= crowd_limit { strays += missed }
+        if not is_repeated(missed) { strays += missed }
       } else {
         written.predicted += copies
       }

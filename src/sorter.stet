@@ -13,7 +13,7 @@ import ./plan { Plan, max_rounds, samples_per_bucket }
 import ./repeats { Scale }
 import ./report { Prediction, Report }
 import ./rows { Row, are_paired, carried, no_companions, rows_in, rows_of }
-import ./tally { Tally, count_abandoned_part, count_sorted_part }
+import ./tally { Tally }
 import ./team { team_size }
 import ./ties
 
@@ -208,8 +208,8 @@ fn sort_uncounted<T: Sortable>(edit values: [T], plan: Plan) -> Tally {
   claim is_sorted_form(values, old values, result)
 
   var counts = Tally {}
-  if values.size > crowd_limit and keys.is_sorted(values) {
-    count_sorted_part(edit counts, values)
+  if tally.is_presorted_part(values) {
+    tally.count_part(edit counts, values, :presorted)
   } else if values.size > 0 {
     var companions = no_companions
     (_, counts) =
@@ -446,8 +446,8 @@ fn Worker.sort_bucket(
     @tally == Tally { ..old @tally, fallback: @tally.fallback }
   }
 
-  if bucket.size > crowd_limit and keys.is_sorted(bucket) {
-    count_sorted_part(edit @tally, bucket)
+  if tally.is_presorted_part(bucket) {
+    tally.count_part(edit @tally, bucket, :presorted)
   } else if is_overfull {
     fallback.sort(edit bucket, edit companions)
     @tally.fallback += bucket.size
@@ -466,7 +466,7 @@ fn Worker.sort_bucket(
     @sort_buckets(edit bucket, edit companions, inner, 0, inner.shares.size, plan, rounds_left - 1)
   } else {
     fallback.sort(edit bucket, edit companions)
-    count_abandoned_part(edit @tally, bucket)
+    tally.count_part(edit @tally, bucket, :fallback)
   }
 }
 

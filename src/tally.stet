@@ -1,8 +1,13 @@
+// The report's counts, and the rule for which values are repeated.
 part proofs/tally
 
-import ./finish { crowd_limit }
+import ./cuts { is_between }
 import ./keys { Sortable, is_in_order }
-import ./ties
+
+// A value is heavily repeated if the array has more copies of it than this.
+pub const repeat_limit = 32
+
+pub inline fn is_repeated(copies: Int) -> Bool { copies > repeat_limit }
 
 // Counts values by how they reached their final places. Each value is counted once.
 pub data Tally {
@@ -12,60 +17,64 @@ pub data Tally {
   repeated: Size = 0,
   // Found to be in order already. Heavily repeated values are only here if the whole array was.
   presorted: Size = 0,
-  // Sorted by the fallback, because they were in an overfull bucket or the array was short.
+  // Sorted by the fallback, because the array was short, they were in an overfull bucket, or
+  // prediction ran out of tries.
   fallback: Size = 0,
 }
 
 pub fn Tally.total(self) -> Int { @predicted + @repeated + @presorted + @fallback }
 
-// Counts a whole array that came in order. These aren't methods, since callers would see them.
-pub fn count_sorted<T: Sortable>(edit tally: Tally, values: [T]) {
-  claim tally.total() == (old tally).total() + values.size
+// The functions from here on aren't methods, since callers would see them.
+
+// An array that came in order is counted as a whole, without looking for repeats in it.
+pub fn of_presorted_array<T: Sortable>(values: [T]) -> Tally {
+  claim result.total() == values.size
 
   if values.size > 1 and values[0].key() == values[values.size - 1].key() {
-    tally.repeated += values.size
+    Tally { repeated: values.size }
   } else {
-    tally.presorted += values.size
+    Tally { presorted: values.size }
   }
 }
 
-// Counts a part that was found to be in order. Copies of one value are in order however they were
-// scattered, so they count as repeated.
-pub fn count_sorted_part<T: Sortable>(edit tally: Tally, values: [T]) {
+// Whether a part of the array can be left alone. One that's too short to hold a repeated value is
+// sorted without looking, and so never counts as presorted.
+pub inline fn is_presorted_part<T: Sortable>(values: [T]) -> Bool {
+  values.size > repeat_limit and keys.is_sorted(values)
+}
+
+// How a part came to be in order without prediction: it was found so, or prediction ran out of
+// tries and the fallback sorted it.
+pub type Route = presorted | fallback
+
+// Counts a part's heavily repeated values as repeated, and the others under their route. Copies of
+// one value are in order however they were scattered, and the fallback too sets them aside.
+pub fn count_part<T: Sortable>(edit tally: Tally, values: [T], route: Route) {
   proved require is_in_order(values)
   claim tally.total() == (old tally).total() + values.size
   claim tally.repeated == old tally.repeated + repeats_before(values, values.size)
 
   repeated = count_repeats(values)
   tally.repeated += repeated
-  tally.presorted += values.size - repeated
+  match route {
+    :presorted => tally.presorted += values.size - repeated
+    :fallback => tally.fallback += values.size - repeated
+  }
 }
 
-// Counts a part that the fallback has sorted, because prediction ran out of tries. It too sets a
-// repeated value's copies aside, so they count as repeated.
-pub fn count_abandoned_part<T: Sortable>(edit tally: Tally, values: [T]) {
-  proved require is_in_order(values)
-  claim tally.total() == (old tally).total() + values.size
-  claim tally.repeated == old tally.repeated + repeats_before(values, values.size)
-
-  repeated = count_repeats(values)
-  tally.repeated += repeated
-  tally.fallback += values.size - repeated
-}
-
-// How many of these sorted values have over `crowd_limit` copies. It skips over most of them.
+// How many of these sorted values are heavily repeated. It skips over most of them.
 fn count_repeats<T: Sortable>(values: [T]) -> Size {
   proved require is_in_order(values)
   claim result == repeats_before(values, values.size)
 
   var start: Size = 0, repeated: Size = 0
-  while start + crowd_limit < values.size {
+  while start + repeat_limit < values.size {
     // It only stops between runs.
-    invariant start <= values.size and ties.is_between(values, start)
+    invariant start <= values.size and is_between(values, start)
     invariant repeated == repeats_before(values, start)
 
     spec from = start
-    key = values[start + crowd_limit].key()
+    key = values[start + repeat_limit].key()
     if values[start].key() == key {
       copies = values[start..].partition_point(value => value.key() <= key)
       repeated += copies
@@ -73,9 +82,9 @@ fn count_repeats<T: Sortable>(values: [T]) -> Size {
       proof a_long_run_is_repeated(values, from, start)
     } else {
       // No run that ends before this key's is long enough.
-      start += crowd_limit
+      start += repeat_limit
       while values[start - 1].key() == key {
-        invariant from < start <= from + crowd_limit and values[start].key() == key
+        invariant from < start <= from + repeat_limit and values[start].key() == key
 
         start -= 1
       }

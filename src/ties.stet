@@ -2,7 +2,7 @@
 // be sorted. Equal values of a built-in type are all alike, so they needn't move too.
 part proofs/ties
 
-import ./cuts { is_same_outside }
+import ./cuts { is_between, is_same_outside }
 import ./keys { Sortable, is_in_order }
 import ./rows { Row, rows_in, rows_of }
 import ./team { team_size }
@@ -12,11 +12,6 @@ pub spec fn are_sorted<T: Sortable, C: Sortable>(values: [T], companions: [C]) -
   companions.size == values.size and every at in 1..values.size {
     is_between(values, at) or companions[at - 1].key() <= companions[at].key()
   }
-}
-
-// Whether no tie reaches across this position.
-pub spec fn is_between<T: Sortable>(values: [T], at: Int) -> Bool {
-  at <= 0 or at >= values.size or values[at - 1].key() != values[at].key()
 }
 
 // Calls `sort` with the companions of each run of equal values, and those values. Reordering them

@@ -17,8 +17,8 @@ spec fn repeats_before<T: Sortable>(values: [T], end: Int) -> Int {
 spec fn has_whole_runs<T: Sortable>(values: [T], from: Int, to: Int) -> Bool {
   0 <= from <= to <= values.size
     and is_in_order(values)
-    and ties.is_between(values, from)
-    and ties.is_between(values, to)
+    and is_between(values, from)
+    and is_between(values, to)
 }
 
 proof fn copies_are_within<T: Sortable>(values: [T], from: Int, to: Int, at: Int) {
