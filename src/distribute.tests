@@ -1,7 +1,7 @@
 import random
 import ../bench/shapes { Shape }
-import ./fit
 import ./rows { are_rows_of, row_numbers }
+import ./sampling
 import ./team { team_size }
 
 fn new_team<T: Sortable>(model: Model, size: BlockSize) -> List<Fragments<T, u32>> {
@@ -51,9 +51,7 @@ test "buckets of any sizes, in any order" (runs: List<(u8, u8)>, seed: u8, shuff
 
 test "every shape, with a model of its own" {
   input = shapes.generate(each(Shape.all), 3001, 1)
-  var sample = List.filled(256, u64(0))
-  fit.draw_sample(input, edit sample)
-  model = Model.fit(sample, 32)
+  model = Model.fit(sampling.draw(input, 32), 32)
   var fragments = new_team<F64>(model, 16)
   expect_distributes(edit fragments, input, model)
 }

@@ -1,42 +1,9 @@
 // Chooses where a chain of straight segments bends, so that it follows a sorted sample. The floats
 // here only steer that choice. The pieces cover every key once and in order, however they round.
-import random
-import ./fallback
-import ./keys { Sortable, is_in_order }
+import ./keys { is_in_order }
 
 // The keys from `first` to `last`, of which `samples` are in the sample.
 pub data Piece { first: u64, last: u64, samples: Size } where first <= last
-
-// Fills `sample` with sorted keys, one from a random place in each equal stretch of the values.
-// Evenly spaced picks could fall in step with periodic data. The seed is fixed, so that reports
-// repeat.
-pub fn draw_sample<T: Sortable>(values: [T], edit sample: [u64]) {
-  require 0 < sample.size <= values.size
-  claim is_in_order(sample)
-
-  var rng = random.new(values.size)
-  stretch = values.size / sample.size
-  for at, edit key in sample { key = values[at * stretch + rng.below(stretch)].key() }
-  fallback.sort_alone(edit sample)
-}
-
-// The same, for a sample so large that equal stretches would leave out much of the array's end.
-// These stretches cover it all. Their lengths are rounded up or down at random, since a pattern of
-// long and short ones could also fall in step with the data.
-pub fn draw_large_sample<T: Sortable>(values: [T], edit sample: [u64]) {
-  require 0 < sample.size <= values.size
-  claim is_in_order(sample)
-
-  var rng = random.new(values.size), start = 0
-  for at in 0..sample.size {
-    stretches_left = sample.size - at
-    stretch = (values.size - start + rng.below(stretches_left)) / stretches_left
-    sample[at] = values[start + rng.below(stretch)].key()
-    start += stretch
-  }
-
-  fallback.sort_alone(edit sample)
-}
 
 // Cuts all of the keys into at most `limit` pieces, in each of which the sample is spread about
 // evenly.

@@ -34,14 +34,14 @@ pub fn Trap.input(self, size: Size, plan: Plan) -> List<u64> {
 }
 
 fn sampled_positions(size: Size, bucket_limit: BucketLimit) -> List<u64> {
-  draw_sample(List.filled_by(size, at => u64(at)), bucket_limit)
+  sampling.draw(List.filled_by(size, at => u64(at)), bucket_limit)
 }
 
 fn split_once(edit values: [u64], plan: Plan, workers: Size, limit: BucketLimit) -> Split {
   var companions = no_companions
   var fragments =
     List.filled(workers, Fragments.new(plan.bucket_limit, plan.space(), values, companions))
-  split(edit values, edit companions, draw_sample(values, limit), edit fragments, limit)
+  split(edit values, edit companions, sampling.draw(values, limit), edit fragments, limit)
 }
 
 fn position_of(value: u64) -> Size { Int(value % (1 << position_bits)) }

@@ -2,23 +2,20 @@
 // needs.
 import parallel
 import ./cuts { is_cut, is_divided }
-import ./distribute
 import ./fallback
 import ./finish { Finisher, crowd_limit }
-import ./fit
 import ./fragments { Fragments }
 import ./keys { Sortable, is_in_order }
 import ./model { BucketLimit, Model }
-import ./plan { Plan, max_rounds, samples_per_bucket }
+import ./plan { Plan, max_rounds }
 import ./repeats { Scale }
 import ./report { Prediction, Report }
 import ./rows { Row, are_paired, carried, no_companions, rows_in, rows_of }
+import ./sampling
+import ./split { Split, split }
 import ./tally { Tally }
 import ./team { team_size }
 import ./ties
-
-// A bucket is overfull if it has over this many times what was predicted.
-const overfull_factor = 8.0
 
 // After the first round, each worker splits its own buckets, as a team of one.
 type Worker<T: Sortable, C: Sortable> {
@@ -27,22 +24,13 @@ type Worker<T: Sortable, C: Sortable> {
   tally: Tally = Tally {},
 }
 
-// One round's buckets: where they ended up, and the share of the values predicted for each.
-data Split {
-  bounds: List<Int>,
-  shares: List<F64>,
-  bucket_limit: Size,
-  sample_size: Size,
-  segments: Size,
-}
-
 pub fn sort<T: Sortable>(edit values: [T], plan: Plan) -> Report {
   require values.size > 0
   claim is_sorted_form(values, old values, result.tally) and result.size == values.size
   claim result.scratch_bytes == plan.scratch_bytes(T.bytes)
   claim result.prediction?.sample_size == min(plan.sample_size(), values.size)
 
-  sample = draw_first_sample(values, plan)
+  sample = sampling.draw_first(values, plan)
 
   // Copies are counted in u32s, and written again from their keys.
   (round, counts) = if T.predsort_built_in
@@ -71,7 +59,7 @@ pub fn sort_rows<T: Sortable, C: Sortable>(
   claim result.prediction?.sample_size == min(plan.sample_size(), values.size)
 
   (round, counts) =
-    sort_by_splitting(edit values, edit companions, draw_first_sample(values, plan), plan)
+    sort_by_splitting(edit values, edit companions, sampling.draw_first(values, plan), plan)
   sort_ties(edit values, edit companions, plan)
   round.report(values.size, counts, plan.scratch_bytes(T.bytes + C.bytes))
 }
@@ -212,8 +200,12 @@ fn sort_uncounted<T: Sortable>(edit values: [T], plan: Plan) -> Tally {
     tally.count_part(edit counts, values, :presorted)
   } else if values.size > 0 {
     var companions = no_companions
-    (_, counts) =
-      sort_by_splitting(edit values, edit companions, draw_sample(values, plan.bucket_limit), plan)
+    (_, counts) = sort_by_splitting(
+      edit values,
+      edit companions,
+      sampling.draw(values, plan.bucket_limit),
+      plan,
+    )
   }
 
   counts
@@ -327,63 +319,6 @@ proof fn sorting_every_part<T: Sortable, C: Sortable>(
   rows.reordering_every_part(after, with_after, before, with_before, bounds)
 }
 
-fn draw_first_sample<T: Sortable>(values: [T], plan: Plan) -> List<u64> {
-  require values.size > 0
-
-  if plan.extra_samples == 0 { return draw_sample(values, plan.bucket_limit) }
-
-  var sample = List.filled(min(plan.sample_size(), values.size), u64(0))
-  fit.draw_large_sample(values, edit sample)
-  sample
-}
-
-fn draw_sample<T: Sortable>(values: [T], bucket_limit: BucketLimit) -> List<u64> {
-  require values.size > 0
-
-  var sample = List.filled(min(samples_per_bucket * bucket_limit, values.size), u64(0))
-  fit.draw_sample(values, edit sample)
-  sample
-}
-
-fn split<T: Sortable, C: Sortable>(
-  edit values: [T],
-  edit companions: [C],
-  sample: [u64],
-  edit fragments: [Fragments<T, C>],
-  bucket_limit: BucketLimit,
-) -> Split {
-  proved require is_in_order(sample)
-  claim is_permutation(values, old values) and is_divided(values, result.bounds)
-  claim is_permutation(rows_of(values, companions), rows_of(old values, old companions))
-  claim result.bounds.size == result.shares.size + 1 and result.sample_size == sample.size
-
-  model = Model.fit(sample, bucket_limit)
-  bounds = distribute.distribute(edit values, edit companions, model, edit fragments)
-  Split.new(model, bounds, sample, bucket_limit)
-}
-
-fn Split.new(
-  take model: Model,
-  take bounds: List<Int>,
-  sample: [u64],
-  bucket_limit: BucketLimit,
-) -> Split {
-  Split {
-    bounds,
-    bucket_limit,
-    sample_size: sample.size,
-    segments: model.segment_count,
-    shares: model.shares,
-  }
-}
-
-// Whether the values are the buckets from `first` up to `end`.
-spec fn Split.has_buckets<T: Sortable>(self, values: [T], first: Int, end: Int) -> Bool {
-  0 <= first <= end < @bounds.size
-    and values.size == @bounds[end] - @bounds[first]
-    and every at in first..=end { is_cut(values, @bounds[at] - @bounds[first]) }
-}
-
 // allow(deep-input): it goes no deeper than max_rounds.
 fn Worker.sort_buckets(
   edit self,
@@ -462,41 +397,11 @@ fn Worker.sort_bucket(
     )
   } else if rounds_left > 0 {
     limit = plan.buckets_for(bucket.size)
-    inner = split(edit bucket, edit companions, draw_sample(bucket, limit), edit @fragments, limit)
+    inner =
+      split(edit bucket, edit companions, sampling.draw(bucket, limit), edit @fragments, limit)
     @sort_buckets(edit bucket, edit companions, inner, 0, inner.shares.size, plan, rounds_left - 1)
   } else {
     fallback.sort(edit bucket, edit companions)
     tally.count_part(edit @tally, bucket, :fallback)
-  }
-}
-
-fn Split.actual_share(self, bucket: Size) -> F64 {
-  F64(@bounds[bucket + 1] - @bounds[bucket]) / F64(@bounds[@bounds.size - 1])
-}
-
-// A bucket that was predicted to be nearly empty, as those for outliers are, is judged as an
-// average one, since a few strays cost nothing.
-fn Split.is_overfull(self, bucket: Size) -> Bool {
-  predicted = @shares[bucket].max_ignoring_nan(1.0 / F64(@bucket_limit))
-  @actual_share(bucket) > overfull_factor * predicted
-}
-
-fn Split.report(self, size: Size, counts: Tally, scratch_bytes: Size) -> Report {
-  Report { size, tally: counts, prediction: @prediction(), scratch_bytes }
-}
-
-fn Split.prediction(self) -> Prediction {
-  var error = 0.0, overfull_buckets: Size = 0
-  for bucket, predicted in @shares {
-    error += (@actual_share(bucket) - predicted).max_ignoring_nan(0.0)
-    if @is_overfull(bucket) { overfull_buckets += 1 }
-  }
-
-  Prediction {
-    sample_size: @sample_size,
-    segments: @segments,
-    buckets: @shares.size,
-    error,
-    overfull_buckets,
   }
 }

@@ -40,10 +40,8 @@ fn count_with_many_copies<T: Sortable>(sorted: [T]) -> Int {
 // Returns distinct values in which all that the first round samples are small, and the rest are
 // large.
 fn misleading(size: Size, plan: Plan) -> List<u64> {
-  var sampled = List.filled(samples_per_bucket * plan.bucket_limit, u64(0))
-  fit.draw_sample(List.filled_by(size, at => u64(at)), edit sampled)
   var values = List.filled_by(size, at => u64(10 * size - at))
-  for at in sampled { values[at] = at }
+  for at in sampled_positions(size, plan.bucket_limit) { values[at] = at }
   values
 }
 
@@ -125,7 +123,7 @@ test "a later round sends an overfull bucket to the fallback too" {
 test "the report judges the model by where it sends each value, even if they were counted" {
   input = shapes.generate(each(Shape.all), 5000, 1)
   plan = Plan { ..small, later_bucket_limit: 8, extra_samples: each(0, 2500) }
-  sample = draw_first_sample(input, plan)
+  sample = sampling.draw_first(input, plan)
   model = Model.fit(sample, plan.bucket_limit)
   var surplus = model.shares.map(share => -share)
   for value in input {
@@ -136,29 +134,6 @@ test "the report judges the model by where it sends each value, even if they wer
   expect judged.sample_size == sample.size == 472 + plan.extra_samples
   expect (judged.segments, judged.buckets) == (model.segment_count, model.bucket_count())
   expect (judged.error - surplus.filter(share => share > 0.0).sum()).abs() < 1e-9
-}
-
-// A round of a hundred values, whose first bucket was predicted to get `share` of them.
-fn two_buckets(actual: Size, share: F64) -> Split {
-  Split {
-    bounds: [0, actual, 100],
-    shares: [share, 1.0 - share],
-    bucket_limit: 64,
-    sample_size: 16,
-    segments: 2,
-  }
-}
-
-test "overfull means over eight times the prediction, or the average if that's more" {
-  expect not two_buckets(50, 0.0625).is_overfull(0) and two_buckets(51, 0.0625).is_overfull(0)
-  expect not two_buckets(12, 0.0).is_overfull(0) and two_buckets(13, 0.0).is_overfull(0)
-}
-
-test "the error is the share of the values that are surplus to their buckets" {
-  expect two_buckets(25, 0.25).prediction().error == 0.0
-  expect two_buckets(50, 0.25).prediction().error == 0.25
-  expect two_buckets(100, 0.0).prediction()
-    == Prediction { sample_size: 16, segments: 2, buckets: 2, error: 1.0, overfull_buckets: 1 }
 }
 
 test "heavily repeated values aren't sorted again" {
