@@ -1,5 +1,8 @@
 // Inputs that are built to make a sort as slow as possible.
 import random
+import ./model { BucketLimit }
+import ./plan { max_rounds }
+import ./split { Split, split }
 
 pub type Trap =
   | bad_pivots
@@ -39,8 +42,7 @@ fn sampled_positions(size: Size, bucket_limit: BucketLimit) -> List<u64> {
 
 fn split_once(edit values: [u64], plan: Plan, workers: Size, limit: BucketLimit) -> Split {
   var companions = no_companions
-  var fragments =
-    List.filled(workers, Fragments.new(plan.bucket_limit, plan.space(), values, companions))
+  var fragments = List.filled(workers, new_fragments(values, companions, plan))
   split(edit values, edit companions, sampling.draw(values, limit), edit fragments, limit)
 }
 

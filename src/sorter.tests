@@ -1,6 +1,11 @@
 import random
 import ../bench/shapes { Shape }
+import ./model { Model }
+import ./plan { max_rounds }
+import ./report { Prediction }
 import ./rows { key_pairs, row_numbers }
+import ./tally { Tally }
+import ./team { team_size }
 
 // A plan this small takes a short list through every round.
 const tiny = Plan { capacity: 40, bucket_limit: 16, later_bucket_limit: 16 }
@@ -111,12 +116,8 @@ test "a bucket far fuller than predicted goes to the fallback" {
 
 test "a later round sends an overfull bucket to the fallback too" {
   var values = misleading(10_000, small), companions = no_companions
-  var worker = Worker {
-    fragments: [Fragments.new(small.bucket_limit, small.space(), values, companions)],
-    finisher: Finisher.new(small.capacity),
-  }
-
-  worker.sort_bucket(edit values, edit companions, false, small, each(1..max_rounds))
+  var worker = Worker.new(new_fragments(values, companions, small), small)
+  worker.sort_bucket(edit values, edit companions, false, each(1..max_rounds))
   expect values.is_sorted() and worker.tally == Tally { predicted: 472, fallback: 9528 }
 }
 
