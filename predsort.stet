@@ -9,6 +9,7 @@ import ./src/report
 import ./src/rows { rows_of }
 import ./src/sorter
 import ./src/tally
+import ./src/ties
 
 pub type Report = report.Report
 pub type Prediction = report.Prediction
@@ -127,23 +128,24 @@ pub fn sort_rows<T: Sortable, C: Sortable>(
     fail LengthMismatch { values: size, companions: companions.size }
   }
 
-  var counts = Tally {}
   planned = Plan.for_array(size, row_bytes)
-  if keys.is_sorted(values) {
-    counts = tally.of_presorted_array(values)
-  } else if planned is some(plan) {
-    enlarged = plan.with_sample_size(sample_size, size, row_bytes)
-    return sorter.sort_rows(edit values, edit companions, enlarged)
-  } else {
-    fallback.sort(edit values, edit companions)
-    counts.fallback = size
+  outcome = match (keys.is_sorted(values), planned) {
+    (true, none) => Report { size, tally: tally.of_presorted_array(values) }
+    (true, some(plan)) => Report {
+      size,
+      tally: tally.of_presorted_array(values),
+      scratch_bytes: plan.scratch_bytes(row_bytes),  // This is for the ties.
+    }
+    (false, some(plan)) => {
+      enlarged = plan.with_sample_size(sample_size, size, row_bytes)
+      sorter.sort_rows(edit values, edit companions, enlarged)
+    }
+    (false, none) => {
+      fallback.sort(edit values, edit companions)
+      Report { size, tally: Tally { fallback: size } }
+    }
   }
 
-  if planned is some(plan) {
-    sorter.sort_ties(edit values, edit companions, plan)
-    Report { size, tally: counts, scratch_bytes: plan.scratch_bytes(row_bytes) }
-  } else {
-    sorter.sort_few_ties(edit values, edit companions)
-    Report { size, tally: counts }
-  }
+  ties.sort(edit values, edit companions, planned)
+  outcome
 }

@@ -1,7 +1,10 @@
 // Inputs that are built to make a sort as slow as possible.
 import random
+import ./fallback
+import ./finish { crowd_limit }
 import ./model { BucketLimit }
 import ./plan { max_rounds }
+import ./rounds { new_fragments }
 import ./split { Split, split }
 
 pub type Trap =

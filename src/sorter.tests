@@ -3,13 +3,26 @@ import ../bench/shapes { Shape }
 import ./model { Model }
 import ./plan { max_rounds }
 import ./report { Prediction }
+import ./rounds { Worker, new_fragments }
 import ./rows { key_pairs, row_numbers }
 import ./tally { Tally }
 import ./team { team_size }
+import ./ties
 
 // A plan this small takes a short list through every round.
 const tiny = Plan { capacity: 40, bucket_limit: 16, later_bucket_limit: 16 }
 const small = Plan { capacity: 500, bucket_limit: 59, later_bucket_limit: 59 }
+
+// Sorts rows as the package's `sort_rows` does, but under any plan.
+fn sort_with_ties<T: Sortable, C: Sortable>(
+  edit values: [T],
+  edit companions: [C],
+  plan: Plan,
+) -> Report {
+  report = sort_rows(edit values, edit companions, plan)
+  ties.sort(edit values, edit companions, plan)
+  report
+}
 
 // Sorts the values, alone and as a team, checks the result, and returns the report.
 fn checked_sort<T: Sortable>(input: [T], plan: Plan) -> Report {
@@ -24,7 +37,8 @@ fn checked_sort<T: Sortable>(input: [T], plan: Plan) -> Report {
 // The same for rows.
 fn checked_sort_rows<T: Sortable, C: Sortable>(input: [T], with_input: [C], plan: Plan) -> Report {
   var values = copy input, companions = copy with_input
-  report = sort_rows(edit values, edit companions, Plan { ..plan, workers: each(1, team_size) })
+  report =
+    sort_with_ties(edit values, edit companions, Plan { ..plan, workers: each(1, team_size) })
   expect key_pairs(values, companions) == key_pairs(input, with_input).sorted()
   expect report.size == input.size and report.tally.total() == input.size
   expect_repeats_counted(report.tally, values, plan)
@@ -187,7 +201,7 @@ test "the report of rows doesn't depend on their companions" {
   plan = Plan { ..small, workers: each(1, team_size) }
   reports = [Shape.any_bits, :few_values, :falling].map(shape => {
     var values = copy input, companions = shapes.generate(shape, 5000, 2)
-    sort_rows(edit values, edit companions, plan)
+    sort_with_ties(edit values, edit companions, plan)
   })
 
   expect reports.all(report => report == reports[0])
@@ -249,7 +263,7 @@ test "a caller's rows come back whole, whatever their keys leave out" (
   size = rng.between(1, 2000)
   (input, with_input) = (careless(shape, size, seed), careless(other, size, 1))
   var values = copy input, companions = copy with_input
-  _ = sort_rows(edit values, edit companions, any_plan(edit rng))
+  _ = sort_with_ties(edit values, edit companions, any_plan(edit rng))
   expect values.sorted_by(value => value.serial) == input
   expect companions == values.map(value => with_input[value.serial])
   expect key_pairs(values, companions).is_sorted()

@@ -1,11 +1,17 @@
-// Finds the rows that have equal values, once the values are in order, so that their companions can
-// be sorted. Equal values of a built-in type are all alike, so they needn't move too.
+// Sorts the companions of equal values, once the values are in order. A run of rows with equal
+// values is a tie.
 part proofs/ties
 
 import ./cuts { is_between, is_same_outside }
+import ./fallback
 import ./keys { Sortable, is_in_order }
-import ./rows { Row, rows_in, rows_of }
+import ./plan { Plan }
+import ./rounds { Worker, new_fragments }
+import ./rows { Row, are_paired, no_companions, rows_in, rows_of }
 import ./team { team_size }
+
+// A tie of at most this many rows is too short to be worth predicting.
+const short_tie = 32
 
 // Whether the companions of equal neighbors are in order.
 pub spec fn are_sorted<T: Sortable, C: Sortable>(values: [T], companions: [C]) -> Bool {
@@ -14,12 +20,104 @@ pub spec fn are_sorted<T: Sortable, C: Sortable>(values: [T], companions: [C]) -
   }
 }
 
-// Calls `sort` with the companions of each run of equal values, and those values. Reordering them
-// changes nothing in a proof, which takes a key to stand for the whole value.
-pub fn sort_each<T: Sortable, C: Sortable>(
+// Under the rows' own plan, this takes less scratch than sorting the values did, and can reuse the
+// memory that they freed. With no plan, it takes none.
+pub fn sort<T: Sortable, C: Sortable>(edit values: [T], edit companions: [C], plan: Plan?) {
+  require companions.size == values.size
+  proved require is_in_order(values)
+  claim identical(values, old values) and are_sorted(values, companions)
+  claim is_permutation(rows_of(values, companions), rows_of(values, old companions))
+
+  if T.predsort_built_in {
+    workers = new_workers(no_companions, companions, plan)
+    share_out(workers, edit values, edit companions, (edit worker, edit _, edit tied) => {
+      var blanks = no_companions
+      worker.sort(edit blanks, edit tied)
+    })
+  } else {
+    workers = new_workers(values, companions, plan)
+    share_out(workers, edit values, edit companions, (edit worker, edit equals, edit tied) => {
+      worker.sort(edit equals, edit tied)
+    })
+  }
+}
+
+// Within a tie the roles are swapped: the companions are what's sorted, and the values are carried
+// along, unless they're Blanks. Only this type sees the arrays that way round. It has no Worker if
+// there's no plan.
+type TieWorker<T: Sortable, C: Sortable> { worker: Worker<C, T>? = none }
+
+// With no plan the list is empty, since even that would be scratch.
+fn new_workers<T: Sortable, C: Sortable>(
+  values: [T],
+  companions: [C],
+  planned: Plan?,
+) -> List<TieWorker<T, C>> {
+  plan = planned else return []
+  List.filled_by(plan.workers, _ => TieWorker {
+    worker: Worker.new(new_fragments(companions, values, plan), plan),
+  })
+}
+
+// The companions are sorted as a bucket of values would be. The worker's tally is ignored.
+fn TieWorker.sort(edit self, edit values: [T], edit companions: [C]) {
+  require are_paired(companions, values)
+  claim is_in_order(companions) and is_permutation(companions, old companions)
+  claim T.predsort_blank or is_permutation(values, old values)
+  claim is_permutation(rows_of(companions, values), rows_of(old companions, old values))
+
+  if companions.size > short_tie and edit @worker is some(worker) {
+    worker.sort_bucket(edit companions, edit values, false)
+  } else {
+    fallback.sort(edit companions, edit values)
+  }
+
+  proof rows.same_rows_have_the_same_companions(companions, values, old companions, old values)
+}
+
+// Has one of the workers call `sort_tie` with each tie's values and companions.
+fn share_out<T: Sortable, C: Sortable, Carried: Sortable>(
+  take workers: List<TieWorker<Carried, C>>,
   edit values: [T],
   edit companions: [C],
-  sort: fn(edit [C], edit [T]),
+  sort_tie: pure fn(edit TieWorker<Carried, C>, edit [T], edit [C]),
+) {
+  require companions.size == values.size
+  proved require is_in_order(values)
+  claim identical(values, old values) and are_sorted(values, companions)
+  claim is_permutation(rows_of(values, companions), rows_of(values, old companions))
+
+  if workers.size < team_size {
+    var worker = workers.pop() else TieWorker {}
+    return sort_each(edit values, edit companions, (edit equals, edit tied) => {
+      sort_tie(edit worker, edit equals, edit tied)
+    })
+  }
+
+  starts = divide(values)
+  team.each_part(
+    edit workers,
+    edit values,
+    edit companions,
+    starts,
+    (_, edit worker, edit part, edit with_part) => {
+      sort_each(edit part, edit with_part, (edit equals, edit tied) => {
+        sort_tie(edit worker, edit equals, edit tied)
+      })
+    },
+  )
+
+  prove identical(values, old values)
+  proof sorting_every_part(values, companions, starts)
+  proof rows.reordering_every_part(values, companions, values, old companions, starts)
+}
+
+// Calls `sort_tie` with each tie's values and companions. Reordering those values changes nothing
+// in a proof, which takes a key to stand for the whole value.
+fn sort_each<T: Sortable, C: Sortable>(
+  edit values: [T],
+  edit companions: [C],
+  sort_tie: fn(edit [T], edit [C]),
 ) {
   require companions.size == values.size
   claim identical(values, old values) and are_sorted(values, companions)
@@ -37,7 +135,7 @@ pub fn sort_each<T: Sortable, C: Sortable>(
     end = run_end(values, start)
     if end > start + 1 {
       spec before = companions
-      sort(edit companions[start..end], edit values[start..end])
+      sort_tie(edit values[start..end], edit companions[start..end])
       proof a_reordered_tie_is_the_same(values, old values, start, end)
       proof reordering_a_tie(values, companions, before, start, end)
     }
@@ -57,7 +155,7 @@ inline fn run_end<T: Sortable>(values: [T], start: Size) -> Size {
 }
 
 // Returns where each worker's part starts, and then the end of the last. No tie is divided.
-pub fn divide<T: Sortable>(values: [T]) -> List<Int> {
+fn divide<T: Sortable>(values: [T]) -> List<Int> {
   require values.size > 0
   proved require is_in_order(values)
   claim are_bounds(values, result)
@@ -80,7 +178,7 @@ fn run_start<T: Sortable>(values: [T], within: Size) -> Size {
   values.partition_point(value => value.key() < values[within].key())
 }
 
-pub spec fn are_bounds<T: Sortable>(values: [T], bounds: [Int]) -> Bool {
+spec fn are_bounds<T: Sortable>(values: [T], bounds: [Int]) -> Bool {
   bounds.size == team_size + 1
     and bounds[0] == 0
     and bounds[team_size] == values.size

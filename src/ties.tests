@@ -1,7 +1,7 @@
 test "only the companions of equal values are sorted" {
   var companions = [9, 8, 7, 6, 5, 4, 3]
   var values = [-0.0, 0.0, 0.0, 1.0, F64.nan(), F64.nan(), F64.nan()]
-  sort_each(edit values, edit companions, (edit tied, edit _) => tied.sort())
+  sort_each(edit values, edit companions, (edit _, edit tied) => tied.sort())
   expect companions == [9, 7, 8, 6, 3, 4, 5]
 }
 

@@ -1,11 +1,7 @@
 // Shows that ties can be sorted a part at a time, and that sorting one keeps the rows.
 part of ties
 
-pub proof fn sorting_every_part<T: Sortable, C: Sortable>(
-  values: [T],
-  companions: [C],
-  bounds: [Int],
-) {
+proof fn sorting_every_part<T: Sortable, C: Sortable>(values: [T], companions: [C], bounds: [Int]) {
   require companions.size == values.size, are_bounds(values, bounds)
   require every at in 0..team_size {
     are_sorted(values[bounds[at]..bounds[at + 1]], companions[bounds[at]..bounds[at + 1]])
