@@ -11,8 +11,8 @@ pub fn worst_order(size: Size) -> List<u64> {
     loop {
       pivot = choose_pivot(values[start..])
       if pivot < size {
-        var companions = rows.no_companions
-        start += partition(edit values[start..], edit companions, key => key < pivot)
+        var blanks = rows.no_companions
+        start += partition(edit values[start..], edit blanks, key => key < pivot)
         break
       }
 

@@ -48,8 +48,8 @@ test "the worst order leaves nearly every value to heapsort, which sorts them" {
   var values = worst_order(size), rest = copy values
   for _ in 0..levels_for(size) {
     pivot = choose_pivot(rest)
-    var companions = no_companions
-    rest = rest.split_off(partition(edit rest, edit companions, key => key < pivot))
+    var blanks = no_companions
+    rest = rest.split_off(partition(edit rest, edit blanks, key => key < pivot))
   }
 
   expect rest.size > size * 9 / 10

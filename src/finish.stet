@@ -9,6 +9,7 @@ import ./insertion
 import ./keys { Sortable, is_in_order }
 import ./line { Line }
 import ./rows { Row, are_paired, carried, is_carried, rows_of }
+import ./shortcuts
 import ./tally { Tally, count_part, is_repeated }
 
 // Counts and positions in a bucket are kept as u16s, so no sum of counts wraps.
@@ -172,9 +173,8 @@ fn Finisher.spread<T: Sortable, C: Sortable>(
   count_slots(values, slots, edit cursors)
   proof counts_add_up(slots, cursors)
 
-  // A sweep moves only values, among padding that's made from keys. So rows and a caller's own
-  // types leave all of the short moves to insertion sort.
-  sweeps = if is_carried<C>() or not T.predsort_built_in { 0 } else { sweeps_for(cursors) }
+  // A sweep moves only values, so rows too leave all of the short moves to insertion sort.
+  sweeps = if shortcuts.may_sweep<T>() and not is_carried<C>() { sweeps_for(cursors) } else { 0 }
   fullest = counts_to_starts(edit cursors)
   edit placed_companions = companion_space[..carried<C>(values.size)]
   scatter(
@@ -206,6 +206,8 @@ inline fn sweep_back<T: Sortable>(
   claim is_no_less_sorted(values, placed)
   claim if sweeps == 0 { identical(values, placed) }
 
+  if sweeps == 0 { return values.copy_from(space[..values.size]) }
+
   shift = sweeps * insertion.reach
   edit swept = space[..(values.size + shift).round_up(insertion.stride)]
   swept[values.size..].fill(T.from_key(high))
@@ -216,7 +218,6 @@ inline fn sweep_back<T: Sortable>(
     // Each sweep moves the values up within their padding.
     invariant insertion.is_padded(swept, start, start + values.size, low, high)
     invariant is_no_less_sorted(swept[start..start + values.size], placed)
-    invariant if done == 0 { identical(swept[..values.size], placed) }
 
     proof insertion.sweep_keeps_values(swept, T.from_key(low), high, start, start + values.size)
     insertion.sweep(edit swept, T.from_key(low))
@@ -404,7 +405,7 @@ fn scatter<T: Sortable, C: Sortable>(
       source < 0
         or (source < at
           and identical(placed[to], values[source])
-          and (C.predsort_blank or identical(placed_companions[to], companions[source]))
+          and (not is_carried<C>() or identical(placed_companions[to], companions[source]))
           and slots[source] < cursors.size
           and count_below(slots, slots[source]) <= to < cursors[slots[source]])
     }

@@ -67,9 +67,9 @@ test "a finisher can be used again, on a smaller bucket" {
   var first = [5, 4, 3, 2, 1]
   var second = [9, -9, 0]
   var space = List.filled(5 + padding, 0)
-  var companions = no_companions
-  var companion_space = no_companions
-  finisher.sort(edit first, edit companions, edit space, edit companion_space, edit tally)
-  finisher.sort(edit second, edit companions, edit space, edit companion_space, edit tally)
+  var blanks = no_companions
+  var blank_space = no_companions
+  finisher.sort(edit first, edit blanks, edit space, edit blank_space, edit tally)
+  finisher.sort(edit second, edit blanks, edit space, edit blank_space, edit tally)
   expect first == [1, 2, 3, 4, 5] and second == [-9, 0, 9] and tally.predicted == 8
 }

@@ -46,12 +46,10 @@ pub trait Sortable: Plain {
   // The rest is for the package's own use. Being internal doesn't keep a name out of a caller's
   // line that lists several traits, so each also has a prefix.
 
-  // Only rows.Blank sets this. It stands for no companion, and is never stored.
+  // Only rows.Blank sets this, and only rows.is_carried reads it.
   internal const predsort_blank: Bool = false
 
-  // Only the six types below set this. Their values may be written from their keys, or stand in for
-  // others with the same key. A caller's are only ever moved, since a build doesn't prove the
-  // claims above, and so a key may leave something out.
+  // Only the six types below set this, and only shortcuts.stet reads it.
   internal const predsort_built_in: Bool = false
 }
 

@@ -9,6 +9,7 @@ import ./keys { Sortable, keys_of }
 // The bytes of a value and its companion together.
 pub type RowBytes = Int where it == 4 or it == 8 or it == 12 or it == 16
 
+// It stands for no companion, and is never stored.
 pub data Blank {}
 
 pub Blank is Sortable {
@@ -18,7 +19,8 @@ pub Blank is Sortable {
   fn from_key(_key: u64) -> Blank { Blank {} }
 }
 
-// It has no Blank for each value, since even those would take a byte each.
+// It has no Blank for each value, since even those would take a byte each. Code that has to pass it
+// with `edit` keeps it in a variable called `blanks`.
 pub const no_companions: [Blank; 0] = []
 
 pub inline fn is_carried<C: Sortable>() -> Bool { not C.predsort_blank }
@@ -59,7 +61,7 @@ pub spec fn row_at<T: Sortable, C: Sortable>(values: [T], companions: [C], at: I
 }
 
 pub spec fn rows_of<T: Sortable, C: Sortable>(values: [T], companions: [C]) -> [Row] {
-  if C.predsort_blank { zipped<T, C>(values, []) } else { zipped(values, companions) }
+  if is_carried<C>() { zipped(values, companions) } else { zipped<T, C>(values, []) }
 }
 
 pub spec fn zipped<T: Sortable, C: Sortable>(values: [T], companions: [C]) -> [Row] {
@@ -80,7 +82,7 @@ pub spec fn rows_in<T: Sortable, C: Sortable>(
 ) -> [Row] {
   require is_part(values, companions, start, end)
 
-  rows_of(values[start..end], if C.predsort_blank { companions } else { companions[start..end] })
+  rows_of(values[start..end], if is_carried<C>() { companions[start..end] } else { companions })
 }
 
 pub spec fn is_part<T: Sortable, C: Sortable>(
@@ -94,5 +96,5 @@ pub spec fn is_part<T: Sortable, C: Sortable>(
 
 // This is `are_paired`, for a proof's lists, which can be of any size.
 pub spec fn match_up<T: Sortable, C: Sortable>(values: [T], companions: [C]) -> Bool {
-  C.predsort_blank or companions.size == values.size
+  not is_carried<C>() or companions.size == values.size
 }

@@ -44,9 +44,9 @@ fn sampled_positions(size: Size, bucket_limit: BucketLimit) -> List<u64> {
 }
 
 fn split_once(edit values: [u64], plan: Plan, workers: Size, limit: BucketLimit) -> Split {
-  var companions = no_companions
-  var fragments = List.filled(workers, new_fragments(values, companions, plan))
-  split(edit values, edit companions, sampling.draw(values, limit), edit fragments, limit)
+  var blanks = no_companions
+  var fragments = List.filled(workers, new_fragments(values, blanks, plan))
+  split(edit values, edit blanks, sampling.draw(values, limit), edit fragments, limit)
 }
 
 fn position_of(value: u64) -> Size { Int(value % (1 << position_bits)) }

@@ -7,6 +7,7 @@ import ./report { Report }
 import ./rounds { is_sorted_form }
 import ./rows { no_companions, rows_of }
 import ./sampling
+import ./shortcuts
 
 pub fn sort<T: Sortable>(edit values: [T], plan: Plan) -> Report {
   require values.size > 0
@@ -16,14 +17,14 @@ pub fn sort<T: Sortable>(edit values: [T], plan: Plan) -> Report {
 
   sample = sampling.draw_first(values, plan)
 
-  // Copies are counted in u32s, and written again from their keys.
-  (round, counts) = if T.predsort_built_in
+  // Copies are counted in u32s.
+  (round, counts) = if shortcuts.may_count<T>()
       and values.size <= u32.max_value()
       and repeats.fit_scale<T>(sample, plan.repeat_slots(T.bytes)) is some(scale) {
     counting.sort(edit values, sample, scale, plan)
   } else {
-    var companions = no_companions
-    rounds.sort(edit values, edit companions, sample, plan)
+    var blanks = no_companions
+    rounds.sort(edit values, edit blanks, sample, plan)
   }
 
   round.report(values.size, counts, plan.scratch_bytes(T.bytes))

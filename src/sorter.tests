@@ -129,9 +129,9 @@ test "a bucket far fuller than predicted goes to the fallback" {
 }
 
 test "a later round sends an overfull bucket to the fallback too" {
-  var values = misleading(10_000, small), companions = no_companions
-  var worker = Worker.new(new_fragments(values, companions, small), small)
-  worker.sort_bucket(edit values, edit companions, false, each(1..max_rounds))
+  var values = misleading(10_000, small), blanks = no_companions
+  var worker = Worker.new(new_fragments(values, blanks, small), small)
+  worker.sort_bucket(edit values, edit blanks, false, each(1..max_rounds))
   expect values.is_sorted() and worker.tally == Tally { predicted: 472, fallback: 9528 }
 }
 

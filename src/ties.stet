@@ -7,7 +7,8 @@ import ./fallback
 import ./keys { Sortable, is_in_order }
 import ./plan { Plan }
 import ./rounds { Worker, new_fragments }
-import ./rows { Row, are_paired, no_companions, rows_in, rows_of }
+import ./rows { Row, are_paired, is_carried, no_companions, rows_in, rows_of }
+import ./shortcuts
 import ./team { team_size }
 
 // A tie of at most this many rows is too short to be worth predicting.
@@ -28,7 +29,7 @@ pub fn sort<T: Sortable, C: Sortable>(edit values: [T], edit companions: [C], pl
   claim identical(values, old values) and are_sorted(values, companions)
   claim is_permutation(rows_of(values, companions), rows_of(values, old companions))
 
-  if T.predsort_built_in {
+  if shortcuts.may_stay_in_ties<T>() {
     workers = new_workers(no_companions, companions, plan)
     share_out(workers, edit values, edit companions, (edit worker, edit _, edit tied) => {
       var blanks = no_companions
@@ -63,7 +64,7 @@ fn new_workers<T: Sortable, C: Sortable>(
 fn TieWorker.sort(edit self, edit values: [T], edit companions: [C]) {
   require are_paired(companions, values)
   claim is_in_order(companions) and is_permutation(companions, old companions)
-  claim T.predsort_blank or is_permutation(values, old values)
+  claim not is_carried<T>() or is_permutation(values, old values)
   claim is_permutation(rows_of(companions, values), rows_of(old companions, old values))
 
   if companions.size > short_tie and edit @worker is some(worker) {

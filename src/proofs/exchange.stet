@@ -190,7 +190,7 @@ proof fn thread_ends<T: Sortable, C: Sortable>(
 
   require 0 <= thread < team_size, 0 <= region < team_size, length == share * size
   require is_same_outside(after, before, start, end), match_up(after, with_after)
-  require C.predsort_blank or is_same_outside(with_after, with_before, start, end)
+  require not rows.is_carried<C>() or is_same_outside(with_after, with_before, start, end)
   require is_shared_out(
     blocks_in(before, with_before, size),
     at_first,

@@ -18,7 +18,7 @@ pub proof fn changing_a_part<T: Sortable, C: Sortable>(
   spec was = rows_of(before, with_before)
 
   require is_part(values, companions, start, end), is_same_outside(values, before, start, end)
-  require C.predsort_blank or is_same_outside(companions, with_before, start, end)
+  require not is_carried<C>() or is_same_outside(companions, with_before, start, end)
 
   claim is_same_outside(now, was, start, end)
   claim identical(rows_in(values, companions, start, end), now[start..end])
@@ -34,7 +34,7 @@ pub proof fn reordering_a_part<T: Sortable, C: Sortable>(
   end: Int,
 ) {
   require is_part(values, companions, start, end), is_same_outside(values, before, start, end)
-  require C.predsort_blank or is_same_outside(companions, with_before, start, end)
+  require not is_carried<C>() or is_same_outside(companions, with_before, start, end)
   require is_permutation(
     rows_in(values, companions, start, end),
     rows_in(before, with_before, start, end),
@@ -116,9 +116,9 @@ pub proof fn same_rows_have_the_same_companions<T: Sortable, C: Sortable>(
 
   require is_permutation(now, was), match_up(values, companions), match_up(before, with_before)
 
-  claim C.predsort_blank or is_permutation(companions, with_before)
+  claim not is_carried<C>() or is_permutation(companions, with_before)
 
-  if not C.predsort_blank {
+  if is_carried<C>() {
     prove keys_of(companions) == now.map(row => row.companion)
     prove keys_of(with_before) == was.map(row => row.companion)
     keys.same_keys_are_the_same_values(companions, with_before)
@@ -130,11 +130,11 @@ pub proof fn lone_values_are_their_rows<T: Sortable, C: Sortable>(
   blanks: [C],
   before: [T],
 ) {
-  claim if C.predsort_blank and is_permutation(values, before) {
+  claim if not is_carried<C>() and is_permutation(values, before) {
     is_permutation(rows_of(values, blanks), rows_of(before, blanks))
   }
 
-  if C.predsort_blank {
+  if not is_carried<C>() {
     prove rows_of(values, blanks) == values.map(value => Row { key: value.key(), companion: 0 })
     prove rows_of(before, blanks) == before.map(value => Row { key: value.key(), companion: 0 })
   }

@@ -38,7 +38,7 @@ proof fn reordering_a_tie<T: Sortable, C: Sortable>(
   require every at in start..end { values[at].key() == values[start].key() }
   claim is_permutation(rows_of(values, after), rows_of(values, before))
 
-  if not C.predsort_blank {
+  if is_carried<C>() {
     (key, now, was) = (values[start].key(), after[start..end], before[start..end])
     prove rows_in(values, after, start, end) == now.map(one => Row { key, companion: one.key() })
     prove rows_in(values, before, start, end) == was.map(one => Row { key, companion: one.key() })
