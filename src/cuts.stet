@@ -53,11 +53,6 @@ pub proof fn sorting_a_part<T: Sortable>(after: [T], before: [T], start: Int, en
   replacing_a_part(after, before, start, end)
 }
 
-pub proof fn cut_everywhere<T: Sortable>(values: [T]) {
-  require is_sorted_from(values, 0)
-  claim is_in_order(values)
-}
-
 pub spec fn never_fall(bounds: [Int]) -> Bool {
   every j in 0..bounds.size {
     every i in 0..j { bounds[i] <= bounds[j] }
@@ -71,13 +66,6 @@ pub spec fn is_divided<T: Sortable>(values: [T], bounds: [Int]) -> Bool {
     and bounds[bounds.size - 1] == values.size
     and never_fall(bounds)
     and every bound in bounds { is_cut(values, bound) }
-}
-
-pub proof fn cuts_in_a_part<T: Sortable>(values: [T], start: Int, end: Int) {
-  require 0 <= start <= end <= values.size
-  claim every at in start..=end {
-    if is_cut(values, at) { is_cut(values[start..end], at - start) }
-  }
 }
 
 pub spec fn are_parts_sorted<T: Sortable>(after: [T], before: [T], bounds: [Int]) -> Bool {

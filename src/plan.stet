@@ -12,6 +12,12 @@ const min_buckets = 16
 // can waste linear, whatever the input.
 pub const max_rounds = 3
 
+// Scratch is at most this much, and at most the arrays' bytes over this divisor.
+const max_scratch_bytes = 2 * 1024 * 1024
+const scratch_divisor = 4
+
+const key_bytes = 8
+
 // In a smaller array, the scratch would be too large a part of the input.
 const min_bytes = 128 * 1024
 
@@ -72,8 +78,9 @@ pub fn Plan.for_array(size: Size, row_bytes: RowBytes) -> Plan? {
 // Enlarges the first round's sample toward `wanted`, as far as the limit on an array's scratch
 // allows. Freeing the sample early would make no more room, since Stet keeps that memory.
 pub fn Plan.with_sample_size(self, wanted: SampleSize, size: Size, row_bytes: RowBytes) -> Plan {
-  spare_bytes = min(size * row_bytes / 4, 2 * 1024 * 1024) - @scratch_bytes(row_bytes)
-  added = min(max(wanted - @sample_size(), 0), spare_bytes / 8)
+  limit = min(size * row_bytes / scratch_divisor, max_scratch_bytes)
+  spare_bytes = limit - @scratch_bytes(row_bytes)
+  added = min(max(wanted - @sample_size(), 0), spare_bytes / key_bytes)
   Plan { ..self, extra_samples: @extra_samples + added }
 }
 
@@ -104,12 +111,14 @@ pub fn Plan.repeat_slots(self, row_bytes: RowBytes) -> SlotCount {
 }
 
 // The most scratch that a sort has at once, if every round uses all of its buckets. The threads'
-// stacks aren't counted.
+// stacks aren't counted. It allows for counting repeats even in rows and a caller's own types,
+// which are never counted, because a plan knows only a row's width. Two 4-byte columns get the same
+// figure as one of F64s, so theirs can be a little higher than it needs to be.
 pub fn Plan.scratch_bytes(self, row_bytes: RowBytes) -> Size {
-  slots = @workers * @repeat_slots(row_bytes) * (8 + 4)  // A key and a count.
-  sample = @bucket_limit * samples_per_bucket * 8
+  slots = @workers * @repeat_slots(row_bytes) * (key_bytes + 4)  // A key and a count.
+  sample = @bucket_limit * samples_per_bucket * key_bytes
   max(@splitting_bytes(row_bytes), slots + sample + @for_uncounted().splitting_bytes(row_bytes))
-    + @extra_samples * 8
+    + @extra_samples * key_bytes
 }
 
 fn Plan.splitting_bytes(self, row_bytes: RowBytes) -> Size {
@@ -126,7 +135,7 @@ pub fn Plan.later_rounds_bytes(self) -> Size {
 }
 
 fn round_bytes(buckets: BucketLimit) -> Size {
-  sample = samples_per_bucket * 8
+  sample = samples_per_bucket * key_bytes
   segments = (24 + 48 + 2 * 32) * 3 / 4  // A Piece, a Segment and two Rulers, for 3 buckets in 4.
   model = 8 + 8 + cells_per_bucket * 2   // A last key, a share and the guide.
   distribution = 8 + 16                  // A bound and an Area.
