@@ -1,28 +1,15 @@
 import random
 import sim
 import ./bench/shapes { Shape }
-import ./src/rows { RowBytes, key_pairs, row_numbers }
+import ./src/rows { RowBytes, row_numbers }
 import ./src/sorter { Trap }
+import ./test/support/checks { checked_sort, checked_sort_rows }
 
 // As arrays of 8-byte values, these are just large enough to be sorted by prediction, comfortably
 // so, and just large enough for a team.
 const least = 16_384
 const large = 32_768
 const least_for_team = 81_920
-
-// Compares bits, so that -0.0 differs from 0.0 and a NaN equals itself.
-fn is_sorted_form(actual: [F64], input: [F64]) -> Bool {
-  actual.map(x => x.ordered_bits()) == input.map(x => x.ordered_bits()).sorted()
-}
-
-// Sorts the values, checks the result, and returns the report.
-fn checked_sort(input: [F64], sample_size: SampleSize = 0) -> Report {
-  var values = copy input
-  outcome = sort(edit values, sample_size)
-  expect is_sorted_form(values, input)
-  expect outcome.size == input.size and outcome.tally.total() == input.size
-  outcome
-}
 
 fn expect_sorts_like_std<T: Sortable + Ordered + Equal>(input: [T]) {
   var values = copy input
@@ -31,17 +18,20 @@ fn expect_sorts_like_std<T: Sortable + Ordered + Equal>(input: [T]) {
 }
 
 test "it sorts every shape" {
-  _ = checked_sort(
-    shapes.generate(each(Shape.all), each(0, 1, 100, least, large, large + 77, least_for_team), 1)
-  )
+  size = each(0, 1, 100, least, large, large + 77, least_for_team)
+  outcome = checked_sort(shapes.generate(each(Shape.all), size, 1))
+  expect (outcome.prediction is none) == (size < least)
 }
 
-test "it sorts any short list of floats" (input: List<F64>) { _ = checked_sort(input) }
+test "it sorts any short list of floats" (input: List<F64>) {
+  expect checked_sort(input).prediction is none
+}
 
 test "it sorts infinities and extreme outliers, whether the sample misses them or is full of them" {
   (infinity, most) = (F64.infinity(), F64.max_value())
   extremes = [F64.nan(), infinity, most, 5e-324, 0.0, -0.0, -5e-324, -most, -infinity]
-  _ = checked_sort(extremes.repeat(each(1, 40, 4000)) + shapes.generate(:timestamps, large, 1))
+  input = extremes.repeat(each(1, 40, 4000)) + shapes.generate(:timestamps, large, 1)
+  expect checked_sort(input).prediction is not none
 }
 
 test "it sorts every type, over its whole range or a narrow one" {
@@ -153,20 +143,6 @@ test "the traps that are meant to end in the fallback do" {
   expect wasted.tally.fallback > size / 5
 }
 
-// Sorts the rows, checks the result against a sort of pairs, and returns the report.
-fn checked_sort_rows<T: Sortable, C: Sortable>(
-  input: [T],
-  with_input: [C],
-  sample_size: SampleSize = 0,
-) -> Report {
-  var values = copy input, companions = copy with_input
-  outcome = sort_rows(edit values, edit companions, sample_size)
-  expect key_pairs(values, companions) == key_pairs(input, with_input).sorted()
-  expect outcome.size == input.size and outcome.tally.total() == input.size
-  expect outcome.scratch_bytes <= min(input.size * (T.bytes + C.bytes) / 4, 2 << 20)
-  outcome
-}
-
 test "row numbers as companions give a stable sort" {
   var values = [3.5, -1.0, 3.5, 2.0], companions: List<u32> = [0, 1, 2, 3]
   expect sort_rows(edit values, edit companions) == Report { size: 4, tally: Tally { fallback: 4 } }
@@ -239,7 +215,7 @@ test "a million rows of distinct values are predicted" {
 }
 
 test "it sorts any short list of rows" (input: List<(F64, F32)>) {
-  _ = checked_sort_rows(input.map(row => row.0), input.map(row => row.1))
+  expect checked_sort_rows(input.map(row => row.0), input.map(row => row.1)).prediction is none
 }
 
 test "it sorts rows of every shape, and predicts them from 128 KiB in all" {
@@ -254,8 +230,8 @@ test "it sorts rows of every shape, and predicts them from 128 KiB in all" {
 test "it sorts rows with a trap in either array" {
   size = each(least / 2, least_for_team / 2)
   trap = trap_input(each(Trap.all), size, 16)
-  _ = checked_sort_rows(trap, shapes.generate(:falling, size, 1))
-  _ = checked_sort_rows(List.filled(size, 2.5), trap)
+  expect checked_sort_rows(trap, shapes.generate(:falling, size, 1)).prediction is not none
+  expect checked_sort_rows(List.filled(size, 2.5), trap).tally == Tally { repeated: size }
 }
 
 // Half of the values are tied, and the rest cover the type's whole range, as the companions do.
@@ -300,7 +276,8 @@ test "a caller's own types can be in either array" {
   var rng = random.new(1)
   prices = List.filled_by(large, _ => Cents { amount: u32(rng.below(100)) })
   altitudes = List.filled_by(large, _ => Altitude { meters: i32(rng.below(9000)) })
-  _ = (checked_sort_rows(prices, altitudes), checked_sort_rows(altitudes, prices))
+  expect checked_sort_rows(prices, altitudes).prediction is not none
+  expect checked_sort_rows(altitudes, prices).prediction is not none
 }
 
 test "a short sort of rows allocates nothing" {

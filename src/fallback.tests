@@ -1,15 +1,5 @@
 import random
-import ./rows { are_rows_of, no_companions, row_numbers }
-
-// Sorts the values alone, and checks that row numbers would have followed them.
-fn checked_sort<T: Sortable>(edit values: [T]) {
-  input = copy values
-  var carried = copy values
-  var blanks = no_companions, numbers = row_numbers(values.size)
-  sort(edit values, edit blanks)
-  sort(edit carried, edit numbers)
-  expect are_rows_of(input, values, numbers) and are_rows_of(input, carried, numbers)
-}
+import ./rows { are_rows_of, no_companions, row_numbers, sort_both_ways }
 
 fn sorts_like_std(values: [Int], levels: Size) -> Bool {
   var sorted = copy values, numbers = row_numbers(values.size)
@@ -32,13 +22,13 @@ test "it sorts rising, falling and sawtooth lists" {
   (step, period) = (each(1, -1), each(2, 7, 100, 1000))
   var values = List.filled_by(1000, i => step * (i % period))
   expected = values.sorted()
-  checked_sort(edit values)
+  sort_both_ways(edit values, sort, sort)
   expect values == expected
 }
 
 test "it sorts infinities and NaN" {
   var values = [F64.nan(), 1.0, F64.infinity(), -F64.infinity()].repeat(10)
-  checked_sort(edit values)
+  sort_both_ways(edit values, sort, sort)
   expect values[..30] == [-F64.infinity(), 1.0, F64.infinity()].flat_map(x => List.filled(10, x))
   expect values[30..].all(x => x.is_nan())
 }
@@ -53,6 +43,6 @@ test "the worst order leaves nearly every value to heapsort, which sorts them" {
   }
 
   expect rest.size > size * 9 / 10
-  checked_sort(edit values)
+  sort_both_ways(edit values, sort, sort)
   expect values == List.filled_by(size, at => u64(at))
 }

@@ -1,20 +1,10 @@
 import random
-import ./rows { are_rows_of, no_companions, row_numbers }
-
-// Sorts the values alone, and checks that row numbers would have followed them.
-fn checked_sort<T: Sortable>(edit values: [T]) {
-  input = copy values
-  var carried = copy values
-  var blanks = no_companions, numbers = row_numbers(values.size)
-  sort(edit values, edit blanks)
-  sort(edit carried, edit numbers)
-  expect are_rows_of(input, values, numbers) and are_rows_of(input, carried, numbers)
-}
+import ./rows { sort_both_ways }
 
 test "insertion sort is right however far the values have to move" (input: List<u64>) {
   var values = input.repeat(each(1, 9))
   expected = values.sorted()
-  checked_sort(edit values)
+  sort_both_ways(edit values, sort, sort)
   expect values == expected
 }
 
@@ -22,14 +12,14 @@ test "it finds one value that's out of place, wherever that is" {
   var values = List.filled_by(100, i => i)
   values[each(0..100)] = -1
   expected = values.sorted()
-  checked_sort(edit values)
+  sort_both_ways(edit values, sort, sort)
   expect values == expected
 }
 
 test "it orders the zeros and NaNs that a sweep leaves alone" {
   var values = [F64.nan(), 0.0, -0.0].repeat(30)
   expected = values.map(value => value.key()).sorted()
-  checked_sort(edit values)
+  sort_both_ways(edit values, sort, sort)
   expect values.map(value => value.key()) == expected
 }
 

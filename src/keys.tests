@@ -44,3 +44,11 @@ test "a u64's float is the nearest one, even beside a tie" (number: u64) {
   tie = (number & ~u64(2047)) | (1 << 63) | 1024
   for tried in [number, tie - 1, tie, tie + 1] { expect tried.nearest_float() == F64(tried) }
 }
+
+// The other tests compare keys, so this ties those to the bits.
+test "a float's key is its ordered bits" (any_float: F64) {
+  (infinity, most) = (F64.infinity(), F64.max_value())
+  for x in [any_float, F64.nan(), infinity, most, 5e-324, 0.0] {
+    expect x.key() == x.ordered_bits() and (-x).key() == (-x).ordered_bits()
+  }
+}

@@ -6,6 +6,17 @@ pub fn are_rows_of<T: Sortable>(input: [T], values: [T], numbers: [u32]) -> Bool
     and numbers.map(number => input[number].key()) == values.map(value => value.key())
 }
 
-pub fn key_pairs<T: Sortable, C: Sortable>(values: [T], companions: [C]) -> List<(u64, u64)> {
-  List.filled_by(values.size, at => (values[at].key(), companions[at].key()))
+// Sorts the values alone, and checks that row numbers would have followed them. A function that's
+// passed can't stay generic, so it takes the sort twice.
+pub fn sort_both_ways<T: Sortable>(
+  edit values: [T],
+  sort_alone: fn(edit [T], edit [Blank]),
+  sort_rows: fn(edit [T], edit [u32]),
+) {
+  input = copy values
+  var moved = copy values
+  var blanks = no_companions, numbers = row_numbers(values.size)
+  sort_alone(edit values, edit blanks)
+  sort_rows(edit moved, edit numbers)
+  expect are_rows_of(input, values, numbers) and are_rows_of(input, moved, numbers)
 }

@@ -1,10 +1,11 @@
 import random
 import ../bench/shapes { Shape }
+import ../test/support/checks { check_rows, check_values, key_pairs }
 import ./model { Model }
 import ./plan { max_rounds }
 import ./report { Prediction }
 import ./rounds { Worker, new_fragments }
-import ./rows { key_pairs, row_numbers }
+import ./rows { row_numbers }
 import ./tally { Tally }
 import ./team { team_size }
 import ./ties
@@ -12,6 +13,16 @@ import ./ties
 // A plan this small takes a short list through every round.
 const tiny = Plan { capacity: 40, bucket_limit: 16, later_bucket_limit: 16 }
 const small = Plan { capacity: 500, bucket_limit: 59, later_bucket_limit: 59 }
+
+fn any_plan(edit rng: random.Rng) -> Plan {
+  bucket_limit = 4 + rng.below(30)
+  Plan {
+    workers: if rng.chance(0.5) { 1 } else { team_size },
+    capacity: 1 + rng.below(300),
+    bucket_limit,
+    later_bucket_limit: bucket_limit,
+  }
+}
 
 // Sorts rows as the package's `sort_rows` does, but under any plan.
 fn sort_with_ties<T: Sortable, C: Sortable>(
@@ -24,23 +35,23 @@ fn sort_with_ties<T: Sortable, C: Sortable>(
   report
 }
 
-// Sorts the values, alone and as a team, checks the result, and returns the report.
-fn checked_sort<T: Sortable>(input: [T], plan: Plan) -> Report {
+// Sorts the values under a plan, alone and as a team, checks the result, and returns the report.
+// Unlike the shared `checked_sort`, it can't hold these made-up plans to the limit on scratch, but
+// it knows the plan, and so can check the count of repeats.
+fn sort_under<T: Sortable>(input: [T], plan: Plan) -> Report {
   var values = copy input
   report = sort(edit values, Plan { ..plan, workers: each(1, team_size) })
-  expect values.map(value => value.key()) == input.map(value => value.key()).sorted()
-  expect report.size == input.size and report.tally.total() == input.size
+  check_values(input, values, report)
   expect_repeats_counted(report.tally, values, plan)
   report
 }
 
 // The same for rows.
-fn checked_sort_rows<T: Sortable, C: Sortable>(input: [T], with_input: [C], plan: Plan) -> Report {
+fn sort_rows_under<T: Sortable, C: Sortable>(input: [T], with_input: [C], plan: Plan) -> Report {
   var values = copy input, companions = copy with_input
   report =
     sort_with_ties(edit values, edit companions, Plan { ..plan, workers: each(1, team_size) })
-  expect key_pairs(values, companions) == key_pairs(input, with_input).sorted()
-  expect report.size == input.size and report.tally.total() == input.size
+  check_rows(key_pairs(input, with_input), key_pairs(values, companions), report)
   expect_repeats_counted(report.tally, values, plan)
   report
 }
@@ -77,9 +88,7 @@ test "it sorts any floats, under any plan" (
   }
 
   rng.shuffle(edit values)
-  bucket_limit = 4 + rng.below(30)
-  plan = Plan { capacity: 1 + Int(capacity), bucket_limit, later_bucket_limit: bucket_limit }
-  _ = checked_sort(values, plan)
+  _ = sort_under(values, Plan { ..any_plan(edit rng), capacity: 1 + Int(capacity) })
 }
 
 // Few keys are any value's, so it notices a key that the sort made up.
@@ -104,25 +113,24 @@ test "it only asks for the values of real keys" (seed: u32) {
     Sparse { number: u32(rng.below(if rng.chance(stray_share) { 1 << 32 } else { spread })) }
   })
 
-  _ = checked_sort(values, each(tiny, small))
+  _ = sort_under(values, each(tiny, small))
 }
 
 test "it sorts every shape over several rounds" {
-  _ = checked_sort(shapes.generate(each(Shape.all), 5000, 1), tiny)
+  _ = sort_under(shapes.generate(each(Shape.all), 5000, 1), tiny)
 }
 
 test "buckets that are too large for the cache are predicted again" {
-  expect checked_sort(shapes.generate(:timestamps, 5000, 1), tiny).tally
-    == Tally { predicted: 5000 }
+  expect sort_under(shapes.generate(:timestamps, 5000, 1), tiny).tally == Tally { predicted: 5000 }
 }
 
 test "what's still too large after the last round goes to the fallback" {
   plan = Plan { capacity: 10, bucket_limit: 4, later_bucket_limit: 4 }
-  expect checked_sort(shapes.generate(:timestamps, 5000, 1), plan).tally.fallback > 4000
+  expect sort_under(shapes.generate(:timestamps, 5000, 1), plan).tally.fallback > 4000
 }
 
 test "a bucket far fuller than predicted goes to the fallback" {
-  report = checked_sort(misleading(10_000, small), small)
+  report = sort_under(misleading(10_000, small), small)
   expect report.tally == Tally { predicted: 472, fallback: 9528 }
   expect report.prediction is some(Prediction { sample_size: 472, overfull_buckets: 1, error, .. })
     and error.is_near(0.9528, 1e-9)
@@ -145,54 +153,53 @@ test "the report judges the model by where it sends each value, even if they wer
     surplus[model.bucket_of(value.key())] += 1.0 / F64(input.size)
   }
 
-  judged = checked_sort(input, plan).prediction else panic("the sorter always fits a model")
+  judged = sort_under(input, plan).prediction else panic("the sorter always fits a model")
   expect judged.sample_size == sample.size == 472 + plan.extra_samples
   expect (judged.segments, judged.buckets) == (model.segment_count, model.bucket_count())
   expect (judged.error - surplus.filter(share => share > 0.0).sum()).abs() < 1e-9
 }
 
 test "heavily repeated values aren't sorted again" {
-  expect checked_sort(shapes.generate(:few_values, 10_000, 1), small).tally
+  expect sort_under(shapes.generate(:few_values, 10_000, 1), small).tally
     == Tally { repeated: 10_000 }
   values = shapes.generate(:missing_readings, 10_000, 1)
-  expect checked_sort(values, small).tally.repeated == values.count(value => value == -9999.0)
+  expect sort_under(values, small).tally.repeated == values.count(value => value == -9999.0)
 }
 
 test "a value only counts as repeated if it has over 32 copies" (seed: u32) {
   var rng = random.new(seed), values = shapes.generate(:few_values, 1000, seed)
   for _ in 0..=rng.below(3) { values.grow_by(rng.between(1, 40), 12.0 * rng.float()) }
   if rng.chance(0.5) { rng.shuffle(edit values) }
-  _ = checked_sort(values, each(tiny, small))
+  _ = sort_under(values, each(tiny, small))
 }
 
 test "values that a sample of repeats missed are predicted by themselves" {
   values = misleading(10_000, small).map(value => if value < 10_000 { value % 3 } else { value })
-  report = checked_sort(values, Plan { ..small, later_bucket_limit: each(8, 59) })
+  report = sort_under(values, Plan { ..small, later_bucket_limit: each(8, 59) })
   expect report.tally == Tally { predicted: 9528, repeated: 472 }
   expect report.prediction is some(Prediction { overfull_buckets: 1, .. })
 }
 
 test "it sorts rows of any two shapes, under any plan" (shape: Shape, other: Shape, seed: u32) {
   var rng = random.new(seed)
-  (size, bucket_limit) = (rng.between(1, 2000), 4 + rng.below(30))
-  plan = Plan { capacity: 1 + rng.below(300), bucket_limit, later_bucket_limit: bucket_limit }
-  _ = checked_sort_rows(shapes.generate(shape, size, seed), shapes.generate(other, size, 1), plan)
+  (size, plan) = (rng.between(1, 2000), any_plan(edit rng))
+  _ = sort_rows_under(shapes.generate(shape, size, seed), shapes.generate(other, size, 1), plan)
 }
 
 test "it only asks for the companions of real keys" {
   companions = row_numbers(3000).reversed().map(number => Sparse { number })
-  _ = checked_sort_rows(shapes.generate(:few_values, 3000, 1), companions, each(tiny, small))
+  _ = sort_rows_under(shapes.generate(:few_values, 3000, 1), companions, each(tiny, small))
 }
 
 test "rows in a bucket far fuller than predicted go to the fallback" {
-  report = checked_sort_rows(misleading(10_000, small), row_numbers(10_000), small)
+  report = sort_rows_under(misleading(10_000, small), row_numbers(10_000), small)
   expect report.tally == Tally { predicted: 472, fallback: 9528 }
   expect report.prediction is some(Prediction { overfull_buckets: 1, .. })
 }
 
 test "a repeated value's rows count as repeated, however hard their companions are to sort" {
   companions = shapes.generate(each(Shape.all), 10_000, 2)
-  expect checked_sort_rows(shapes.generate(:few_values, 10_000, 1), companions, small).tally
+  expect sort_rows_under(shapes.generate(:few_values, 10_000, 1), companions, small).tally
     == Tally { repeated: 10_000 }
 }
 
@@ -212,7 +219,7 @@ test "it sorts values and rows with a sample of any size" (shape: Shape, seed: u
   size = rng.between(1, 2000)
   (input, plan) =
     (shapes.generate(shape, size, seed), Plan { ..tiny, extra_samples: rng.below(2000) })
-  for report in [checked_sort(input, plan), checked_sort_rows(input, row_numbers(size), plan)] {
+  for report in [sort_under(input, plan), sort_rows_under(input, row_numbers(size), plan)] {
     expect report.prediction?.sample_size == min(128 + plan.extra_samples, size)
   }
 }
@@ -233,16 +240,6 @@ Careless is Sortable {
 fn careless(shape: Shape, size: Size, seed: Int) -> List<Careless> {
   numbers = shapes.generate(shape, size, seed).map(x => u32.wrap((10.0 * x).to_int_clamped()))
   List.filled_by(size, at => Careless { number: numbers[at], serial: u32(at) })
-}
-
-fn any_plan(edit rng: random.Rng) -> Plan {
-  bucket_limit = 4 + rng.below(30)
-  Plan {
-    workers: if rng.chance(0.5) { 1 } else { team_size },
-    capacity: 1 + rng.below(300),
-    bucket_limit,
-    later_bucket_limit: bucket_limit,
-  }
 }
 
 test "a caller's values come back whole, whatever their keys leave out" (shape: Shape, seed: u32) {
@@ -285,5 +282,5 @@ test "scattered repeats count as repeated, whatever else is in the array" (
   }
 
   plan = any_plan(edit rng)
-  _ = (checked_sort(values, plan), checked_sort_rows(values, row_numbers(values.size), plan))
+  _ = (sort_under(values, plan), sort_rows_under(values, row_numbers(values.size), plan))
 }

@@ -1,8 +1,9 @@
 // Sorts arrays of a real size with the built package, and measures the memory that it takes.
 import predsort
 import random
-import unix { Process }
 import ../bench/shapes { Shape }
+import ./support/checks { check_counts }
+import ./support/memory { peak_memory }
 
 const memory_allowance = 2 << 20
 
@@ -37,7 +38,7 @@ fn sort_and_check<T: predsort.Sortable>(name: Str, edit values: [T], rank: fn(T)
 
   if not values.is_sorted_by(rank) { panic("the values are out of order") }
   if checksum(values, rank) != checksum_before { panic("the values have changed") }
-  if report.tally.total() != values.size { panic("the report's counts don't add up") }
+  check_counts(report, values.size)
   growth
 }
 
@@ -54,9 +55,4 @@ fn checksum<T: Plain>(values: [T], rank: fn(T) -> u64) -> u64 {
   }
 
   sum
-}
-
-fn peak_memory() -> Int {
-  :ok(_, _, bytes) = Process.resource_usage() else panic("the process's memory can't be read")
-  bytes
 }

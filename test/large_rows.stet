@@ -1,7 +1,8 @@
 // Sorts ten million rows with the built package, and measures the memory that it takes.
 import predsort { Report }
-import unix { Process }
 import ../bench/shapes { Shape }
+import ./support/checks { check_counts }
+import ./support/memory { peak_memory }
 
 const size = 10_000_000
 
@@ -46,11 +47,6 @@ fn sort_and_check(name: Str, readings: [F64]) -> (Report, Int) {
     }
   }
 
-  if report.tally.total() != size { panic("the report's counts don't add up") }
+  check_counts(report, size)
   (report, growth)
-}
-
-fn peak_memory() -> Int {
-  :ok(_, _, bytes) = Process.resource_usage() else panic("the process's memory can't be read")
-  bytes
 }

@@ -1,9 +1,9 @@
 // Compares the built package with Stet's own sort, on generated columns of every type. Unlike the
 // other tests, this runs on real threads and vector instructions.
 import parallel
-import predsort { Report, SampleSize, Sortable }
 import random { Rng }
 import ../bench/shapes { Shape }
+import ./support/checks { checked_sort, checked_sort_rows }
 
 const default_columns = 150
 
@@ -45,39 +45,11 @@ fn generate(edit rng: Rng) -> List<F64> {
   for _ in 0..=rng.below(3) {
     shape = Shape.all[rng.below(Shape.all.size)]
     var part = shapes.generate(shape, rng.below(1 << rng.between(14, 20)), rng.below(1000))
-    if rng.chance(0.3) { part.sort_by(value => value.key()) }
+    if rng.chance(0.3) { part.sort_by(value => value.ordered_bits()) }
     if rng.chance(0.5) { part.reverse() }
     column.append(part)
   }
 
   if rng.chance(0.4) { rng.shuffle(edit column) }
   column
-}
-
-fn checked_sort<T: Sortable>(input: [T], sample_size: SampleSize = 0) -> Report {
-  var values = copy input
-  report = predsort.sort(edit values, sample_size)
-  expected = input.map(value => value.key()).sorted()
-  if values.map(value => value.key()) != expected { panic("the sorts disagree") }
-  if report.tally.total() != input.size { panic("the report's counts don't add up") }
-  report
-}
-
-fn checked_sort_rows<T: Sortable, C: Sortable>(
-  input: [T],
-  with_input: [C],
-  sample_size: SampleSize = 0,
-) -> Report {
-  var values = copy input, companions = copy with_input
-  report = predsort.sort_rows(edit values, edit companions, sample_size) catch _ {
-    panic("the lengths are the same")
-  }
-
-  expected = List.filled_by(input.size, at => (input[at].key(), with_input[at].key())).sorted()
-  for at, row in expected {
-    if (values[at].key(), companions[at].key()) != row { panic("the sorts of rows disagree") }
-  }
-
-  if report.tally.total() != input.size { panic("the report's counts don't add up") }
-  report
 }
