@@ -1,9 +1,10 @@
 import random
 import sim
 import ./bench/shapes { Shape }
-import ./src/rows { RowBytes, row_numbers }
+import ./src/rows { row_numbers }
 import ./src/sorter { Trap }
 import ./test/support/checks { checked_sort, checked_sort_rows }
+import ./test/support/inputs { Measurement, trap_input }
 
 // As arrays of 8-byte values, these are just large enough to be sorted by prediction, comfortably
 // so, and just large enough for a team.
@@ -112,12 +113,6 @@ test "a caller's own type needn't have a value whose key is 0" {
   var values = List.filled_by(large, at => Altitude { meters: i32(9000 - at) })
   expected = values.reversed()
   expect sort(edit values).prediction is not none and values == expected
-}
-
-// A trap for a short array is built as if it had the smallest plan.
-fn trap_input(trap: Trap, size: Size, row_bytes: RowBytes = 8) -> List<u64> {
-  planned = max(size, least * 8 / row_bytes)
-  trap.input(size, Plan.for_array(planned, row_bytes) else panic("it's large enough for a plan"))
 }
 
 fn sort_trap(trap: Trap, size: Size) -> Report {
@@ -391,15 +386,6 @@ test "a larger sample's errors are lower, and luck sways them less" {
   expect larger[7] < usual[0] and larger[7] - larger[0] < usual[7] - usual[0]
 }
 
-// Its key leaves out the sensor, which is against Sortable's claim.
-data Measurement { reading: i32, sensor: u32 }
-
-Measurement is Sortable {
-  bytes = 8
-  fn key(self) -> u64 { @reading.key() }
-  fn from_key(key: u64) -> Measurement { Measurement { reading: i32.from_key(key), sensor: 0 } }
-}
-
 test "a field that the key leaves out is kept, at every size" {
   set_time_limit(120s)
   var values = List.filled_by(each(1000, 100_000, million), at => Measurement {
@@ -553,128 +539,4 @@ test "the largest sample shrinks where a team starts to need scratch" {
   outcome = sort(edit values, Int.max_value())
   expect values == falling(size).reversed() and outcome.tally == Tally { predicted: size }
   expect outcome.prediction?.sample_size == sample_size and outcome.scratch_bytes == scratch_bytes
-}
-
-// test/measuring.py runs each of the functions from here on with and without its sort, so as
-// to leave out the cost of building the input.
-
-fn measure_trap(trap: Trap, size: Size, sorts: Bool) {
-  var values = trap_input(trap, size)
-  if sorts { _ = sort(edit values) }
-}
-
-fn measure_trap_with_largest_sample(trap: Trap, size: Size, sorts: Bool) {
-  var values = trap_input(trap, size)
-  if sorts { _ = sort(edit values, Int.max_value()) }
-}
-
-fn measure_shape_scratch<T: Sortable>(
-  shape: Shape,
-  size: Size,
-  convert: fn(F64) -> T,
-  sorts: Bool,
-) -> (Size, Size) {
-  measure_scratch(shapes.generate(shape, size, 1).map(convert), sorts)
-}
-
-fn measure_trap_scratch<T: Sortable>(trap: Trap, size: Size, sorts: Bool) -> (Size, Size) {
-  input = trap_input(trap, size, T.bytes)
-  spare_bits = max((input.max() else 0).bit_width() - 8 * T.bytes, 0)
-  measure_scratch(input.map(key => T.from_key(key >> spare_bits)), sorts)
-}
-
-// Returns the scratch that's reported, and how much of it is for other workers' later rounds. That
-// has to be left over here, where the workers take turns.
-fn measure_scratch<T: Sortable>(take values: List<T>, sorts: Bool) -> (Size, Size) {
-  with_ballast(values.size, T.bytes, () => if sorts { sort(edit values).scratch_bytes } else { 0 })
-}
-
-// These two ask for the largest sample.
-fn measure_sample_scratch<T: Sortable>(
-  shape: Shape,
-  size: Size,
-  convert: fn(F64) -> T,
-  sorts: Bool,
-) -> (Size, Size) {
-  var values = shapes.generate(shape, size, 1).map(convert)
-  with_ballast(size, T.bytes, () => {
-    if sorts { sort(edit values, Int.max_value()).scratch_bytes } else { 0 }
-  })
-}
-
-fn measure_sample_rows_scratch(shape: Shape, size: Size, sorts: Bool) -> (Size, Size) {
-  (values, companions) = (shapes.generate(shape, size, 1), shapes.generate(:lognormal, size, 2))
-  measure_rows_scratch(values, companions, sorts, Int.max_value())
-}
-
-fn with_ballast(size: Size, row_bytes: RowBytes, run: fn() -> Size) -> (Size, Size) {
-  // This lifts the heap above what building the input took, so that the sort's peak is the highest.
-  ballast = List.filled(8 * size + (1 << 20), 0)
-  reported = run()
-  expect ballast.last() == 0
-  planned = Plan.for_array(size, row_bytes) else panic("it's large enough for a plan")
-  (reported, (planned.workers - 1) * planned.later_rounds_bytes())
-}
-
-// Where a trap is: in the values, in the companions of one tie or of two, or in both arrays.
-type Placing = in_values | in_one_tie | in_two_ties | in_both
-
-fn trap_rows(trap: Trap, size: Size, placing: Placing) -> (List<u64>, List<u64>) {
-  input = trap_input(trap, size, 16)
-  match placing {
-    :in_values => (input, List.filled_by(size, at => u64(size - at)))
-    :in_one_tie => (List.filled(size, 0), input)
-    :in_two_ties => (List.filled_by(size, at => u64(at % 2)), input)
-    :in_both => (input.map(key => key >> 6), input.reversed())
-  }
-}
-
-fn measure_trap_rows(trap: Trap, size: Size, placing: Placing, sorts: Bool) {
-  var columns = trap_rows(trap, size, placing)
-  if sorts { _ = sort_rows(edit columns.0, edit columns.1) }
-}
-
-fn measure_trap_rows_scratch(
-  trap: Trap,
-  size: Size,
-  placing: Placing,
-  sorts: Bool,
-) -> (Size, Size) {
-  (values, companions) = trap_rows(trap, size, placing)
-  measure_rows_scratch(values, companions, sorts)
-}
-
-fn measure_shape_rows_scratch<T: Sortable, C: Sortable>(
-  shape: Shape,
-  size: Size,
-  convert: fn(F64) -> T,
-  convert_companion: fn(F64) -> C,
-  sorts: Bool,
-) -> (Size, Size) {
-  companions = shapes.generate(:lognormal, size, 2).map(convert_companion)
-  measure_rows_scratch(shapes.generate(shape, size, 1).map(convert), companions, sorts)
-}
-
-fn measure_temperatures_scratch(size: Size, sorts: Bool) -> (Size, Size) {
-  measure_rows_scratch(shapes.temperatures(size), List.filled_by(size, at => at), sorts)
-}
-
-fn measurement(x: F64) -> Measurement {
-  Measurement { reading: i32.wrap((100.0 * x).to_int_clamped()), sensor: 7 }
-}
-
-fn measure_rows_scratch<T: Sortable, C: Sortable>(
-  take values: List<T>,
-  take companions: List<C>,
-  sorts: Bool,
-  sample_size: SampleSize = 0,
-) -> (Size, Size) {
-  with_ballast(values.size, T.bytes + C.bytes, () => {
-    if not sorts { return 0 }
-    outcome = sort_rows(edit values, edit companions, sample_size) catch _ {
-      panic("the lengths are the same")
-    }
-
-    outcome.scratch_bytes
-  })
 }
