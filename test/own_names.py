@@ -2,48 +2,32 @@
 """Checks that making a type Sortable leaves its other traits' names alone."""
 import pathlib
 import re
-import subprocess
+
+from importing import SORTED, depth_program, run
 
 # The members of Sortable that are for callers to give.
 FOR_CALLERS = {"bytes", "key", "from_key", "is_below", "nearest_float"}
 
-PROGRAM = """\
-import predsort { Sortable }
-
-data Depth { meters: i32 }
-
+READING = """\
 trait Reading {
   NAME(self) -> Bool
-}
-
-Depth is Sortable {
-  bytes = 4
-  fn key(self) -> u64 { @meters.key() }
-  fn from_key(key: u64) -> Depth { Depth { meters: i32.from_key(key) } }
-}
-
-Depth is Reading {
-  fn NAME(self) -> Bool { @meters == -9999 }
 }
 
 fn ask<T: Sortable + Reading>(value: T) {
   Console.print("{value.NAME()}")
 }
-
-fn main() {
-  var depths = [Depth { meters: 7 }, Depth { meters: -2 }].list()
-  _ = predsort.sort(edit depths)
-  Console.print("{depths.map(depth => depth.meters)}")
-  Console.print("{depths[0].NAME()}")
-  ask(depths[0])
-}
 """
 
-# The same program, with one line for both traits.
-IN_ONE_LINE = PROGRAM.replace("}\n\nDepth is Reading {\n", "").replace("is Sortable", "is Sortable, Reading")
+MEMBER = "  fn NAME(self) -> Bool { @meters == -9999 }\n"
 
-SOURCE = pathlib.Path("tmp/own_names.stet")
-BUILT = SOURCE.with_suffix("")
+ASK = """\
+  Console.print("{depths[0].NAME()}")
+  ask(depths[0])
+"""
+
+# Depth has a block for each trait, or one line that lists both.
+IN_TWO_BLOCKS = depth_program(declarations=READING + "\nDepth is Reading {\n" + MEMBER + "}\n", after=ASK)
+IN_ONE_LINE = depth_program(traits="Sortable, Reading", members=MEMBER, declarations=READING, after=ASK)
 
 
 def check(program, names):
@@ -52,14 +36,7 @@ def check(program, names):
     for line in program.splitlines(keepends=True):
         lines += [line.replace("NAME", name) for name in names] if "NAME" in line else [line]
 
-    SOURCE.parent.mkdir(exist_ok=True)
-    SOURCE.write_text("".join(lines))
-    try:
-        subprocess.run(["stet", "build", SOURCE, "--dev", "-o", BUILT], check=True)
-    finally:
-        SOURCE.unlink()
-
-    assert subprocess.check_output([BUILT], text=True) == "[-2, 7]\n" + "false\n" * 2 * len(names)
+    assert run("own_names", "".join(lines)) == SORTED + "false\n" * 2 * len(names)
 
 
 def package_names():
@@ -74,7 +51,7 @@ def package_names():
     return names
 
 
-check(PROGRAM, ["is_blank"])
+check(IN_TWO_BLOCKS, ["is_blank"])
 names = sorted(package_names() - FOR_CALLERS)
-check(PROGRAM, names)
+check(IN_TWO_BLOCKS, names)
 check(IN_ONE_LINE, [name for name in names if not name.startswith("predsort_")])
