@@ -2,6 +2,7 @@
 // Usage: columns [COLUMN ...]
 import predsort { Sortable }
 import random { Rng }
+import ./timing
 
 const size = 10_000_000
 const midnight = 1.8e9
@@ -84,11 +85,9 @@ fn arrival(at: Int, edit rng: Rng) -> F64 {
 // Draws a column, and returns the milliseconds that it takes to sort.
 fn time_sort<T: Sortable>(count: Size, draw: fn(Int) -> T) -> F64 {
   var values = List.filled_by(count, at => draw(at))
-  start = Clock.monotonic()
-  _ = predsort.sort(edit values)
-  elapsed = Clock.monotonic() - start
+  elapsed = timing.milliseconds(() => { _ = predsort.sort(edit values) })
   if not values.is_sorted_by(value => value.key()) { panic("the column is out of order") }
-  1000.0 * elapsed.float_seconds()
+  elapsed
 }
 
 fn print_row(name: Str, milliseconds: F64) {

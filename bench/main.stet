@@ -3,6 +3,7 @@
 import predsort
 import sorted/numbers
 import ./shapes { Shape }
+import ./timing { milliseconds }
 
 fn main() -> u8 {
   args = Env.args()
@@ -34,23 +35,21 @@ fn compare(shape: Shape, size: Size) {
   // Each run gets new values, so that the processor can't learn their branches.
   for seed in 0..(2_000_000 / size).clamp(3, 200) {
     var actual = shapes.generate(shape, size, seed), expected = copy actual, other = copy actual
-    ours = ours.min_ignoring_nan(time(size, () => { _ = predsort.sort(edit actual) }))
-    prelude = prelude.min_ignoring_nan(time(size, () => expected.sort()))
-    vector = vector.min_ignoring_nan(time(size, () => numbers.sort_floats(edit other)))
+    ours = ours.min_ignoring_nan(milliseconds(() => { _ = predsort.sort(edit actual) }))
+    prelude = prelude.min_ignoring_nan(milliseconds(() => expected.sort()))
+    vector = vector.min_ignoring_nan(milliseconds(() => numbers.sort_floats(edit other)))
     for at, value in actual {
       is_right = value == expected[at] or (value.is_nan() and expected[at].is_nan())
       if not is_right { panic("the sorts disagree") }
     }
   }
 
-  Console.print("{shape.name.pad_end(16)}{cell(ours, 10)}{cell(prelude, 11)}{cell(vector, 13)}")
+  Console.print(
+    shape.name.pad_end(16) + cell(ours, size, 10) + cell(prelude, size, 11) + cell(vector, size, 13)
+  )
 }
 
-// Returns the nanoseconds that the work takes for each value.
-fn time(size: Size, work: fn()) -> F64 {
-  start = Clock.monotonic()
-  work()
-  1e9 * (Clock.monotonic() - start).float_seconds() / F64(size)
+// Shows a time in milliseconds as nanoseconds for each value.
+fn cell(time: F64, size: Size, width: Size) -> Text {
+  (1e6 * time / F64(size)).to_fixed(1).pad_start(width)
 }
-
-fn cell(nanoseconds: F64, width: Size) -> Text { nanoseconds.to_fixed(1).pad_start(width) }

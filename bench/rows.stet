@@ -1,6 +1,8 @@
 // Times the sort of ten million rows against copying them into pairs and sorting those.
 import predsort
 import random { Rng }
+import ./shapes
+import ./timing { milliseconds }
 
 const size = 10_000_000
 const runs = 5
@@ -25,11 +27,7 @@ fn main() {
 fn draw(column: Column, at: Int, edit rng: Rng) -> F64 {
   match column {
     :normal => rng.normal()
-    :rounded => if rng.chance(0.01) {
-      F64.nan()
-    } else {
-      (120.0 + 90.0 * rng.normal()).round() / 10.0
-    }
+    :rounded => shapes.temperature(edit rng, wild_share: 0.0)
     :hundredths => (1200.0 + 900.0 * rng.normal()).round() / 100.0
     :ten_values => F64(rng.below(10))
     :two_values => F64(rng.below(2))
@@ -42,22 +40,22 @@ fn draw(column: Column, at: Int, edit rng: Rng) -> F64 {
 fn time_each_way(input: [F64]) -> [F64; 4] {
   var values = copy input, numbers = List.filled_by(size, at => at)
   var pairs = List<(F64, Int)>(), by_value = List<(F64, Int)>()
-  as_pairs = time(() => {
+  as_pairs = milliseconds(() => {
     pairs = List.filled_by(size, at => (values[at], numbers[at]))
     pairs.sort_by(pair => (pair.0.ordered_bits(), pair.1))
   })
 
-  stably = time(() => {
+  stably = milliseconds(() => {
     by_value = List.filled_by(size, at => (values[at], numbers[at]))
     by_value.sort_by(pair => pair.0.ordered_bits())
   })
 
-  in_place = time(() => {
+  in_place = milliseconds(() => {
     _ = predsort.sort_rows(edit values, edit numbers) catch _ { panic("the lengths are the same") }
   })
 
   var bare = copy input
-  alone = time(() => { _ = predsort.sort(edit bare) })
+  alone = milliseconds(() => { _ = predsort.sort(edit bare) })
 
   for at, number in numbers {
     if number != pairs[at].1 or number != by_value[at].1 { panic("the sorts disagree") }
@@ -65,10 +63,4 @@ fn time_each_way(input: [F64]) -> [F64; 4] {
   }
 
   [in_place, as_pairs, stably, alone]
-}
-
-fn time(work: fn()) -> F64 {
-  start = Clock.monotonic()
-  work()
-  1000.0 * (Clock.monotonic() - start).float_seconds()
 }

@@ -23,14 +23,17 @@ pub fn generate(shape: Shape, size: Size, seed: Int) -> List<F64> {
   List.filled_by(size, at => draw(shape, at, edit rng))
 }
 
-// Rounded to tenths, with 1% missing and about one in a million wild.
+// About one in a million is wild.
 pub fn temperatures(size: Size) -> List<F64> {
   var rng = random.new(1)
-  List.filled_by(size, _ => {
-    if rng.chance(0.01) { return F64.nan() }
-    if rng.chance(0.000001) { return (1e300).copysign(rng.normal()) }
-    (120.0 + 90.0 * rng.normal()).round() / 10.0
-  })
+  List.filled_by(size, _ => temperature(edit rng, wild_share: 0.000001))
+}
+
+// Rounded to tenths, with 1% missing.
+pub fn temperature(edit rng: Rng, wild_share: F64) -> F64 {
+  if rng.chance(0.01) { return F64.nan() }
+  if rng.chance(wild_share) { return (1e300).copysign(rng.normal()) }
+  (120.0 + 90.0 * rng.normal()).round() / 10.0
 }
 
 const extremes = [-F64.infinity(), -1e300, -5e-324, -0.0, 0.0, 1e300, F64.infinity(), F64.nan()]
