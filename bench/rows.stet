@@ -54,6 +54,7 @@ fn time_each_way(input: [F64]) -> [F64; 4] {
     _ = predsort.sort_rows(edit values, edit numbers) catch _ { panic("the lengths are the same") }
   })
 
+  // The prover needs this call of `sort` too, for the reason that test/large_rows.stet gives.
   var bare = copy input
   alone = milliseconds(() => { _ = predsort.sort(edit bare) })
 
