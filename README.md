@@ -1,87 +1,47 @@
 # predsort
-Sorts a large array of numbers in place, by learning its rough distribution from a sample and sending
-each value near its final place. The result is exactly sorted, and comes with a report on how well the
-predictions did. By default, scratch is under 2% of ten million F64s, and it's never more than 2 MiB. An array of 640 KiB or more is
-sorted on up to four cores, and the report is the same on any number of them. `sort_rows` does the same
-while it carries a second column along.
+This Stet package sorts a large array of numbers in place, such as a column of measurements. It learns their rough
+distribution from a sample, and sends each value near its final place, which is several times as fast as an ordinary sort.
+The result is exactly sorted, and comes with a report on how well the predictions did. Where they do badly, it falls
+back to a sort that takes n log n time at worst.
 
-Add it to a program with `stet add DIR local/predsort`, where DIR is this folder.
+The sort's extra memory, or scratch, is at most a quarter of the array, and never more than 2 MiB. An array of 640 KiB or
+more is sorted on up to four cores, and the report is the same on any number of them.
+
+## Sorting an array
+In your program's folder, run `stet add DIR local/predsort`, where DIR is this folder. Then put this in src/main.stet, and
+run it with `stet run src/main.stet`:
 
 ```stet
 import local/predsort
 
 fn main() {
-  var readings = List.filled_by(1_000_000, i => F64(i).sin())
+  var readings = List.filled_by(1_000_000, i => F64(7919 * i % 1_000_000) / 100.0)
   report = predsort.sort(edit readings)
-  Console.print("from {readings[0].to_fixed(1)}, with {report.tally.fallback} hard to predict")
+  Console.print("from {readings[0]} to {readings[readings.size - 1]}")
   Console.print("{report}")
 }
 ```
 
-`sort` takes a list or slice of F64, F32, Int, i32, u64 or u32. -0.0 comes before 0.0, and NaN comes
-last. demo/main.stet is a longer example: `stet build demo/main.stet -o tmp/demo && tmp/demo`.
+It prints:
+
+```text
+from 0 to 9999.99
+1000000 values: 1000000 predicted, 0 repeated, 0 presorted, 0 by the fallback; 21 segments from a sample of 1328, 155 buckets, 0 overfull, error 7.1%; 1060052 bytes of scratch
+```
+
+`sort` takes a list or slice of F64, F32, Int, i32, u64 or u32. -0.0 comes before 0.0, and NaN comes last. All NaNs count
+as one value, so a NaN's sign and payload may change. For full speed, use `stet build`, since `stet run` doesn't optimize.
+This folder has a longer example, which you can run with `stet build demo/main.stet -o tmp/demo && tmp/demo`.
 
 | In the report | Meaning |
 |-|-|
 | `tally.predicted` | Values that were placed by prediction, and finished by insertion sort if they needed it |
-| `tally.repeated` | Copies of heavily repeated values, which had places of their own. If there's a `prediction`, that's every value with over 32 copies, except in an overfull bucket that needed sorting |
+| `tally.repeated` | Copies of heavily repeated values, which had places of their own. If there's a `prediction`, that's every value with over 32 copies in the array, except in an overfull bucket that needed sorting |
 | `tally.presorted` | Values that were found in order. One with over 32 copies is only here if the whole array was in order |
-| `tally.fallback` | The other values that the fallback sorted. The four counts add up to `size` |
+| `tally.fallback` | Values that the fallback sorted, because the array was under 128 KiB, their bucket was far fuller than predicted, or prediction ran out of tries. The four counts add up to `size` |
 | `prediction` | The first round's model: `sample_size`, `segments`, `buckets`, `overfull_buckets` and `error`. None if the array was in order, or under 128 KiB |
 | `prediction.error` | The share of values surplus to their buckets' predicted sizes, from 0 to 1. Smooth data usually gives under 0.15 |
-| `scratch_bytes` | The most scratch that the sort could have held at once |
-
-To sort a type of your own, make it `Sortable`, as proved.stet does. It has to meet the claims in
-src/keys.stet, such as that `from_key` gives back the whole value. Its `bytes` has to be 4 or 8, or the program
-doesn't build, but is taken on trust. A type that really has another size still sorts, but the limits on scratch and
-`scratch_bytes` don't hold for it. `Sortable` gives your type five names: `bytes`, `key` and `from_key`, which you
-write, and `is_below` and `nearest_float`, which you may. A trait of yours that has one of those five has to be named in
-the call. The names that the package keeps for its own use begin with `predsort_`.
-
-**If your key leaves something out by mistake, your values still come back whole,** at every size and in both sorts,
-since values of your own types are only ever moved. Each keeps its companion. Equal keys come out in any order, which can
-change with `sample_size`, except that rows put them in the order of their companions' keys.
-The limit is that such a type can't be shipped: `stet prove` and
-`stet release` still refuse it, whatever the array's size.
-
-That can cost any type of your own some speed. On ten million rounded or few distinct values, which could otherwise be counted,
-`sort` takes up to four times as long: 19 to 31 ms in place of 7 to 12, on a shared machine with four cores. Columns of
-distinct values lost nothing that could be measured, and `sort_rows` takes up to a third longer where values are tied.
-
-## Choosing the sample's size
-The sort's own sample is small, so luck sways the report's error. Either sort takes a `sample_size`, which is the
-size that the first round aims for:
-
-```stet
-import local/predsort
-
-fn main() {
-  var readings = List.filled_by(1_000_000, i => F64(i).sin())
-  report = predsort.sort(edit readings, sample_size: 20_000)
-  if report.prediction is some(model) {
-    Console.print("error {model.error.to_fixed(3)}, from a sample of {model.sample_size}")
-  }
-}
-```
-
-Any Int from 0 up is accepted, and the arrays come back the same. One that's no larger than the sort's own choice
-changes nothing. A larger sample usually lowers the error too, so compare columns at the same sample size.
-
-**A sample is cut short where it would break the limits on scratch,** since each of its values takes 8 bytes.
-`prediction.sample_size` says how many were really drawn. The largest sample adds about 10 ms to a sort of ten million.
-
-| F64s | The sort's own sample | The largest |
-|-:|-:|-:|
-| 20,000 | 288 | 2,138 |
-| 100,000 | 448 | 3,148 |
-| 1,000,000 | 1,328 | 118,821 |
-| 10,000,000 | 3,456 | 84,347 |
-
-Repeats are predicted well once the sample has a few copies of each. A column that cycles through 2 to 200 values has an
-error under 0.05 for a million values with a sample of 20,000, and under 0.1 for 20,000 with a sample of 2,000.
-**The error can still leap where values come in tight clusters, and each is too rare to be sampled twice,** since a larger
-sample can put several clusters on one segment. A million values in 64 such clusters, with 3,000 different ones in each,
-give 0.17 with the sort's own sample, and 0.48 with 20,000.
+| `scratch_bytes` | The most scratch that the sort could have held at once. By default, it's under 2% of ten million F64s |
 
 ## Carrying a second column
 `sort_rows` sorts two arrays in place, the values and their companions. Each may have any of the types above.
@@ -98,9 +58,15 @@ fn main() {
   var row_numbers = List.filled_by(latencies.size, row => row)
   _ = predsort.sort_rows(edit latencies, edit row_numbers)
 
-  // This prints /health, /, /search and /export, in that order.
   for at, row in row_numbers { Console.print("{paths[row]} took {latencies[at]} ms") }
 }
+```
+
+```text
+/health took 15 ms
+/ took 15 ms
+/search took 120 ms
+/export took 980 ms
 ```
 
 If the lengths differ, it fails with `LengthMismatch { values, companions }`, and changes neither array.
@@ -109,10 +75,67 @@ The report counts each row by how its value reached its place, and ordering tied
 Scratch is at most a quarter of the two arrays together, and at most 2 MiB, ties included. The 128 KiB and
 640 KiB above also count both arrays.
 
+## Choosing the sample's size
+The sort's own sample is small, so luck sways the report's error. Either sort takes a `sample_size`, which is the
+size that the first round aims for:
+
+```stet
+import local/predsort
+
+fn main() {
+  var readings = List.filled_by(1_000_000, i => F64(7919 * i % 1_000_000) / 100.0)
+  report = predsort.sort(edit readings, sample_size: 20_000)
+  if report.prediction is some(model) {
+    Console.print("error {model.error.to_fixed(3)}, from a sample of {model.sample_size}")
+  }
+}
+```
+
+```text
+error 0.048, from a sample of 20000
+```
+
+Any Int from 0 up is accepted, and the arrays come back the same. One that's no larger than the sort's own choice
+changes nothing. A larger sample comes from the whole array, with no position drawn twice. It usually lowers the
+error too, so compare columns at the same sample size.
+
+**A sample is cut short where it would break the limits on scratch,** since each extra value adds 8 bytes.
+`prediction.sample_size` says how many were really drawn. The largest sample adds about 10 ms to a sort of ten million.
+
+| F64s | The sort's own sample | The largest |
+|-:|-:|-:|
+| 20,000 | 288 | 2,138 |
+| 100,000 | 448 | 3,148 |
+| 1,000,000 | 1,328 | 118,821 |
+| 10,000,000 | 3,456 | 84,347 |
+
+Repeats are predicted well once the sample has a few copies of each. A column that cycles through 2 to 200 values has an
+error under 0.05 for a million values with a sample of 20,000, and under 0.1 for 20,000 with a sample of 2,000.
+**The error can still leap where values come in tight clusters, and each is too rare to be sampled twice,** since a larger
+sample can put several clusters on one segment. A million values in 64 such clusters, with 3,000 different ones in each,
+give 0.17 with the sort's own sample, and 0.48 with 20,000.
+
+## Sorting a type of your own
+Make the type `Sortable`, as proved.stet does. You write `bytes`, `key` and `from_key`, and you may write `is_below` and
+`nearest_float`. They have to meet the claims in src/keys.stet, such as that `from_key` gives back the whole value.
+
+- **Size.** `bytes` has to be 4 or 8, or the type is refused where it's declared. It's taken on trust, so a type that really
+  has another size still sorts, but the limits on scratch and `scratch_bytes` don't hold for it.
+- **Names.** If a trait of yours has one of those five names, you have to name the trait in the call. The names that the
+  package keeps for its own use begin with `predsort_`.
+- **A key that leaves something out.** Your values still come back whole, and each keeps its companion, since values of your
+  own types are only ever moved. Equal keys come out in any order, which can change with `sample_size`, except that rows put
+  them in the order of their companions' keys. Such a type can't be shipped, since `stet prove` and `stet release` refuse it.
+- **Speed.** Your type's repeats are never counted instead of moved, its short moves aren't made in vectors, and its tied
+  values move with their companions. On ten million rounded or few distinct values, `sort` takes up to four times as long,
+  and `sort_rows` takes up to a third longer where values are tied. Distinct values lose nothing that could be measured.
+- **The report.** For the same reason, its counts can differ from those of the plain numbers, as in how many are
+  `predicted` and how many `presorted`. They still say what happened.
+
 ## How it works
 1. Each value has an integer key in the same order, so no rounding or infinity reaches the model.
 2. A rising chain of straight segments is fitted to a sample, and worked out into a table. A value that's
-   heavily repeated in the sample gets a bucket of its own, and outliers get a bucket at each end.
+   frequent in the sample gets a bucket of its own, and outliers get a bucket at each end.
    A segment's buckets are predicted to fill evenly, unless the sample's repeats show that they won't.
 3. Values are distributed into up to 432 buckets, in place, through small reusable fragments.
 4. A bucket that's too large for the cache gets a model of its own, for up to three rounds. One that
@@ -123,11 +146,12 @@ Scratch is at most a quarter of the two arrays together, and at most 2 MiB, ties
 
 If nearly all of the sample falls on a few thousand steps, as rounded readings do, each step gets a place
 of its own first. Its copies are counted instead of moved, and only the other values go through 2 to 5.
-A type of your own is never counted, and its short moves aren't made in vectors.
 
 Rows go through 1 to 5 in the same code, which moves each companion with its value. They're never counted
-instead of moved, and their short moves aren't made in vectors. Then the companions of each run of equal
-values are sorted as a bucket would be, on one core for each run. Values of your own type move with them.
+instead of moved, so their report can differ from that of the values alone, and their short moves aren't made in vectors.
+Then the companions of each run of equal values are sorted as a bucket would be, on one core for each run.
+
+To read the code, start with predsort.stet, and then src/sorter.stet, src/rounds.stet and src/ties.stet.
 
 ## Speed
 Milliseconds to sort ten million F64s, unless the row says otherwise, on a shared AMD EPYC with AVX-512.
@@ -214,30 +238,18 @@ On four cores it took about a minute and a half for two types, and four minutes 
 a few other types and pairs, which doesn't promise that they will be for yours.
 
 ## What's only tested
-- **That a sort returns.** Indexes and sums that aren't proved are checked at run time, and would panic. The
-  sort is run on generated lists, 15 shapes of data and 7 traps that are built to defeat it, and on real threads
-  with up to a hundred million values, or ten million rows.
-- **The other 30 pairs of types,** and a caller's other types in rows. All 36 are compared with a sort of pairs.
-- **That a type whose key leaves something out comes back whole,** alone and in either array of rows.
-- **That the whole sort takes n log n time.** test/costs.py counts its work on each trap, at up to four million
-  values. The traps include the fallback's worst order, an overfull bucket that arrives in that order, and an input
-  that misleads the sample in every round. For up to a million rows, test/row_costs.py puts each trap in the values, in tied
-  companions, and in both.
-- **That a sort keeps to its planned scratch,** since the plan is a formula that's kept by hand. test/costs.py
-  compares the peak heap with the report, to the byte, for every type and shape, alone and as a team, for the traps
-  as integers, and for floats under the plans for over ten million. On real threads, test/large.stet allows
-  15 sorts of ten million values to raise the process's peak memory by 2 MiB in all. Stet keeps some freed memory,
-  so sorts of many different sizes can raise it a little more. Rows are checked in both ways too: to the byte for
-  each width of row, with every shape and trap and with all rows tied, and on real threads by test/large_rows.stet.
-  Its 16 sorts each report 1.47 MB, and with what Stet keeps, together raise the peak by 1.5 to 1.9 MB.
-  The largest sample is checked to the byte for F64s, u32s and rows of two F64s, with every shape. It takes the reported
-  scratch right up to the limit, so with what Stet keeps, a process can grow by a little more: up to 2.2 MB, measured by hand.
-- That the model is fitted to the sample that's reported, and that an enlarged sample is no larger than was asked for,
-  comes from the whole array, and has no position twice. That a small `sample_size` changes nothing.
-- That columns of repeats have a low error. test/cycles.stet holds each cycle of 2 to 200 F64s or Ints to under 0.25.
-- That a type that declares 0 bytes is refused at its declaration, by test/declared_sizes.py. That your traits can use
-  any ordinary name in the package but `Sortable`'s five, by test/own_names.py.
-- That repeated values get their own places, which buckets are overfull and so go to the fallback, which count
-  each value goes under, the report's other numbers, and that none of those depend on the cores.
+- **A sort returns.** Indexes and sums that aren't proved are checked at run time, and would panic. The tests use generated
+  lists, many shapes of data, and traps that are built to defeat the sort, with up to a hundred million values or ten million rows.
+- **The other 30 pairs of types sort correctly in rows,** and so do a caller's other types.
+- **A whole sort takes n log n time.** Its work is counted on each trap, in the values and in tied companions.
+- **A sort keeps to the scratch that it reports.** The peak heap is compared with the report, to the byte. The threads' stacks
+  aren't counted, and Stet keeps some freed memory, so a process can grow by a little more than 2 MiB. That can happen after
+  sorts of many different sizes, or with the largest sample, where 2.2 MB was measured by hand.
+- **The rest of the report is right,** on any number of cores: which count each value goes under, which buckets are overfull
+  and so go to the fallback, and the error. Repeated values get their own places, and columns of repeats have a low error.
+- **The model is fitted to the sample that's reported.** An enlarged sample is no larger than you asked for, comes from the
+  whole array, and has no position twice. A small `sample_size` changes nothing.
+- **A type of your own is treated as described above.** It comes back whole if its key leaves something out, it's refused if it
+  declares 0 bytes, and its other traits can use any ordinary name but `Sortable`'s five.
 
-The .py scripts need Python 3.
+To check all of this, run `stet prove --thorough` and then `stet test --thorough --scripts`. The scripts need Python 3.
