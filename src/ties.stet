@@ -29,15 +29,22 @@ pub fn sort<T: Sortable, C: Sortable>(edit values: [T], edit companions: [C], pl
   claim identical(values, old values) and are_sorted(values, companions)
   claim is_permutation(rows_of(values, companions), rows_of(values, old companions))
 
+  if values.is_empty() { return }
+
   if shortcuts.may_stay_in_ties<T>() {
-    workers = new_workers(no_companions, companions, plan)
-    share_out(workers, edit values, edit companions, (edit worker, edit _, edit tied) => {
-      var blanks = no_companions
-      worker.sort(edit blanks, edit tied)
-    })
+    share_out(
+      edit values,
+      edit companions,
+      no_companions,
+      plan,
+      (edit worker, edit _, edit tied) => {
+        var blanks = no_companions
+        worker.sort(edit blanks, edit tied)
+      },
+    )
   } else {
-    workers = new_workers(values, companions, plan)
-    share_out(workers, edit values, edit companions, (edit worker, edit equals, edit tied) => {
+    first = [values[0]]
+    share_out(edit values, edit companions, first, plan, (edit worker, edit equals, edit tied) => {
       worker.sort(edit equals, edit tied)
     })
   }
@@ -48,16 +55,8 @@ pub fn sort<T: Sortable, C: Sortable>(edit values: [T], edit companions: [C], pl
 // there's no plan.
 type TieWorker<T: Sortable, C: Sortable> { worker: Worker<C, T>? = none }
 
-// With no plan the list is empty, since even that would be scratch.
-fn new_workers<T: Sortable, C: Sortable>(
-  values: [T],
-  companions: [C],
-  planned: Plan?,
-) -> List<TieWorker<T, C>> {
-  plan = planned else return []
-  List.filled_by(plan.workers, _ => TieWorker {
-    worker: Worker.new(new_fragments(companions, values, plan), plan),
-  })
+fn TieWorker.new(values: [T], companions: [C], plan: Plan) -> TieWorker<T, C> {
+  TieWorker { worker: Worker.new(new_fragments(companions, values, plan), plan) }
 }
 
 // The companions are sorted as a bucket of values would be. The worker's tally is ignored.
@@ -76,22 +75,31 @@ fn TieWorker.sort(edit self, edit values: [T], edit companions: [C]) {
   proof rows.same_rows_have_the_same_companions(companions, values, old companions, old values)
 }
 
-// Has one of the workers call `sort_tie` with each tie's values and companions.
+// Has a worker call `sort_tie` with each tie's values and companions. The workers have room to
+// carry whatever `carried` is an example of.
 fn share_out<T: Sortable, C: Sortable, Carried: Sortable>(
-  take workers: List<TieWorker<Carried, C>>,
   edit values: [T],
   edit companions: [C],
+  carried: [Carried],
+  planned: Plan?,
   sort_tie: pure fn(edit TieWorker<Carried, C>, edit [T], edit [C]),
 ) {
-  require companions.size == values.size
+  require values.size > 0, companions.size == values.size
   proved require is_in_order(values)
   claim identical(values, old values) and are_sorted(values, companions)
   claim is_permutation(rows_of(values, companions), rows_of(values, old companions))
 
-  if workers.size < team_size {
-    var worker = workers.pop() else TieWorker {}
+  plan = planned else {
+    var worker = TieWorker<Carried, C> {}
     return sort_each(edit values, edit companions, (edit equals, edit tied) => {
       sort_tie(edit worker, edit equals, edit tied)
+    })
+  }
+
+  var workers = List.filled_by(plan.workers, _ => TieWorker.new(carried, companions, plan))
+  if plan.workers == 1 {
+    return sort_each(edit values, edit companions, (edit equals, edit tied) => {
+      sort_tie(edit workers[0], edit equals, edit tied)
     })
   }
 
