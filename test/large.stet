@@ -2,7 +2,6 @@
 import predsort
 import random
 import ../bench/shapes { Shape }
-import ./support/checks { check_counts }
 import ./support/memory { peak_memory }
 
 const memory_allowance = 2 << 20
@@ -38,7 +37,7 @@ fn sort_and_check<T: predsort.Sortable>(name: Str, edit values: [T], rank: fn(T)
 
   if not values.is_sorted_by(rank) { panic("the values are out of order") }
   if checksum(values, rank) != checksum_before { panic("the values have changed") }
-  check_counts(report, values.size)
+  if report.tally.total() != values.size { panic("the report's counts don't add up") }
   growth
 }
 

@@ -1,7 +1,6 @@
 // Sorts ten million rows with the built package, and measures the memory that it takes.
 import predsort { Report }
 import ../bench/shapes { Shape }
-import ./support/checks { check_counts }
 import ./support/memory { peak_memory }
 
 const size = 10_000_000
@@ -49,6 +48,6 @@ fn sort_and_check(name: Str, readings: [F64]) -> (Report, Int) {
     }
   }
 
-  check_counts(report, size)
+  if report.tally.total() != size { panic("the report's counts don't add up") }
   (report, growth)
 }

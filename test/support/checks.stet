@@ -1,5 +1,6 @@
 // What has to be true after every sort. The tests share this with the scripts, which are built
-// programs, so a check that fails panics.
+// programs, so a check that fails panics. A script that imports it has to call both sorts here. One
+// that's unused is proved for an unknown type, which fails.
 import predsort { Report, SampleSize, Sortable }
 
 // Sorts a copy of the values, checks the result, and returns the report.
@@ -43,7 +44,7 @@ pub fn key_pairs<T: Sortable, C: Sortable>(values: [T], companions: [C]) -> List
   List.filled_by(values.size, at => (values[at].key(), companions[at].key()))
 }
 
-pub fn check_counts(report: Report, size: Size) {
+fn check_counts(report: Report, size: Size) {
   if report.size != size or report.tally.total() != size {
     panic("the report's counts don't add up")
   }
