@@ -22,8 +22,8 @@ fn main() {
   if max(total_growth, report.scratch_bytes) > 2 << 20 { panic("sorting took too much memory") }
 
   // This comes last, so that no scratch could reuse their memory. It calls the package's `sort` for
-  // the prover's sake. Only that leads to the lemmas on counting repeats, and a lemma that a
-  // program never uses is tried for an unknown type, for which these can't be proved.
+  // the prover's sake. In a program of this project that never calls it, the code and the lemmas
+  // that only `sort` uses are tried for an unknown type, and can't be proved.
   _ = predsort.sort(edit small_numbers)
   if not small.is_sorted() or small_numbers != List.filled_by(40_960, at => at - 40_959) {
     panic("the small sort went wrong")
